@@ -1,0 +1,17 @@
+# Notes
+
+## Open questions
+SPEC.md leaves these open. Each is settled for now as it says here, and an association's bylaws may say otherwise.
+
+- **Which tie rule, and who declares it?** The election file does, and there's no default. It picks `backwards`, `forwards` or `lot`, and gives the order of a lot that was drawn before the count. The program draws nothing, so a recount can't come out differently.
+- **Is a ballot good up to its first mistake?** No. One that repeats a candidate, or has any mark that isn't a candidate's letter, is invalid as a whole. So is a blank one.
+- **What becomes of a ballot that ranks only withdrawn candidates?** It's exhausted before round 1. A withdrawal never makes a ballot valid or invalid.
+- **May several candidates go out at once?** No. One goes in each round, even if several have no votes, and that's a tie like any other.
+
+## Rules that must always hold
+1. No ballot is lost or counted twice: in every round, active, exhausted and invalid ballots add up to the number cast.
+2. Removing a candidate never changes the order of my other choices, and my ballot counts for the highest of them.
+3. Nobody wins without more than half of the ballots still in play, and whoever has that many wins.
+4. Only a candidate in last place is eliminated.
+5. A tie for last place is settled by the declared rule, and the report always says so.
+6. A withdrawn candidate gets no votes, and the recount goes as if they had never stood.
