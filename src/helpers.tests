@@ -1,0 +1,29 @@
+// Helpers that several modules' tests share.
+import random
+import ./ballots { Ballot }
+import ./candidates { Candidate, CandidateCount, max_candidates }
+
+pub fn ballot_of(choices: [Candidate]) -> Ballot {
+  var places = [u8(0); max_candidates]
+  for k, choice in choices { places[k] = u8(choice) }
+  Ballot.of(places, choices.size)
+}
+
+pub fn everyone(count: CandidateCount) -> List<Candidate> {
+  var all = List<Candidate>()
+  for candidate in 0..count { all.push(candidate) }
+  all
+}
+
+pub fn shuffled(edit rng: random.Rng, count: CandidateCount) -> List<Candidate> {
+  var order = everyone(count)
+  rng.shuffle(edit order)
+  order
+}
+
+// Returns from one to all of the candidates, in any order.
+pub fn any_ranking(edit rng: random.Rng, count: CandidateCount) -> List<Candidate> {
+  var ranking = shuffled(edit rng, count)
+  ranking.truncate(1 + rng.below(count))
+  ranking
+}
