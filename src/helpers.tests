@@ -2,6 +2,7 @@
 import random
 import ./ballots { Ballot }
 import ./candidates { Candidate, CandidateCount, max_candidates }
+import ./piles { Piles, Votes }
 
 pub fn ballot_of(choices: [Candidate]) -> Ballot {
   var places = [u8(0); max_candidates]
@@ -26,4 +27,17 @@ pub fn any_ranking(edit rng: random.Rng, count: CandidateCount) -> List<Candidat
   var ranking = shuffled(edit rng, count)
   ranking.truncate(1 + rng.below(count))
   ranking
+}
+
+pub fn piles_of(rankings: [List<Candidate>]) -> Piles {
+  var piles = Piles.new()
+  for ranking in rankings { piles.add(ballot_of(ranking)) }
+  piles
+}
+
+// Gives the rest of the candidates no votes.
+pub fn votes_of(first: [Size]) -> Votes {
+  var votes: Votes = [0; max_candidates]
+  for candidate, count in first { votes[candidate] = count }
+  votes
 }

@@ -1,0 +1,97 @@
+// The ballots, sorted into a pile for each candidate as in a count by hand. Only the pile of a
+// candidate who leaves is touched, so a name stays on the other ballots until they next move.
+import arrays
+import ./ballots { Ballot, Sieve }
+import ./candidates { Candidate, max_candidates }
+
+// A number of ballots for each candidate.
+pub type Votes = [Size; max_candidates]
+
+// Why a ballot is invalid.
+pub type Fault = blank | repeated_candidate | unknown_mark
+
+pub data Invalid { blank: Size = 0, repeated_candidate: Size = 0, unknown_mark: Size = 0 }
+
+pub fn Invalid.total(self) -> Int { @blank + @repeated_candidate + @unknown_mark }
+
+// Where one candidate's ballots went.
+pub data Transfer { from: Candidate, ballots: Size, to: Votes, exhausted: Size }
+
+pub type Piles {
+  pub readonly by_candidate: [List<Ballot>; max_candidates],
+  pub readonly exhausted: Size,
+  pub readonly invalid: Invalid,
+  pub readonly cast: Size,
+}
+  // No ballot is lost or counted twice.
+  claim @by_candidate.sum(pile => pile.size) + @exhausted + @invalid.total() == @cast
+
+pub fn Piles.new() -> Piles {
+  Piles {
+    by_candidate: [List<Ballot>(); max_candidates],
+    exhausted: 0,
+    invalid: Invalid {},
+    cast: 0,
+  }
+}
+
+pub inline fn Piles.add(edit self, ballot: Ballot) {
+  claim @cast == old @cast + 1
+
+  @by_candidate[ballot.first_choice()].push(ballot)
+  @cast += 1
+}
+
+pub fn Piles.add_invalid(edit self, fault: Fault) {
+  claim @cast == old @cast + 1
+
+  match fault {
+    :blank => @invalid.blank += 1
+    :repeated_candidate => @invalid.repeated_candidate += 1
+    :unknown_mark => @invalid.unknown_mark += 1
+  }
+
+  @cast += 1
+}
+
+pub fn Piles.votes(self) -> Votes {
+  claim every candidate in 0..max_candidates { result[candidate] == @by_candidate[candidate].size }
+
+  arrays.map(@by_candidate, pile => pile.size)
+}
+
+// Moves each ballot in one candidate's pile to its highest choice among `continuing`.
+pub fn Piles.transfer(edit self, from: Candidate, continuing: [Candidate]) -> Transfer {
+  require not continuing.has(from)
+  claim @cast == old @cast and @invalid == old @invalid
+  claim result.from == from and result.ballots == (old @by_candidate)[from].size
+  claim @exhausted == old @exhausted + result.exhausted
+
+  pile = replace(edit @by_candidate[from], [])
+  before = arrays.map(@by_candidate, each => each.size)
+  exhausted = deal(pile, Sieve.keeping(continuing), edit @by_candidate)
+  @exhausted += exhausted
+
+  var to: Votes = [0; max_candidates]
+  for candidate in 0..max_candidates {
+    to[candidate] = @by_candidate[candidate].size - before[candidate]
+  }
+
+  Transfer { from, ballots: pile.size, to, exhausted }
+}
+
+// Squeezes each ballot and puts it on its new pile. Returns how many had no name left.
+simd fn deal(pile: [Ballot], sieve: Sieve, edit piles: [List<Ballot>; max_candidates]) -> Size {
+  claim piles.sum(each => each.size) + result == (old piles).sum(each => each.size) + pile.size
+
+  var exhausted: Size = 0
+  for ballot in pile {
+    if ballot.squeeze(sieve) is some(squeezed) {
+      piles[squeezed.first_choice()].push(squeezed)
+    } else {
+      exhausted += 1
+    }
+  }
+
+  exhausted
+}
