@@ -1,0 +1,112 @@
+// The count itself: one round after another, until someone has a majority.
+import ./candidates { Candidate }
+import ./piles { Invalid, Piles, Transfer, Votes }
+import ./ties { Tie, TieRule }
+
+pub type Decision =
+  | elected(Candidate)
+  | eliminated(Transfer, Tie?)
+  | no_winner  // No ballot is in play.
+
+// The totals as a round begins, and what they decide.
+pub data Round {
+  continuing: List<Candidate>,
+  votes: Votes,
+  active: Size,
+  exhausted: Size,
+  invalid: Size,
+  decision: Decision,
+}
+
+pub data Count { cast: Size, invalid: Invalid, rounds: List<Round> }
+
+pub fn majority_of(active: Size) -> Size { active / 2 + 1 }
+
+spec fn Round.adds_up_to(self, cast: Int) -> Bool {
+  @active == @votes.sum() and @active + @exhausted + @invalid == cast
+}
+
+// Whether the decision is the one that the votes call for.
+spec fn Round.is_fair(self, rule: TieRule, earlier: [Votes]) -> Bool {
+  match @decision {
+    :elected(winner) => @continuing.has(winner) and 2 * @votes[winner] > @active
+    :no_winner => @active == 0
+    :eliminated(transfer, tie) => (every each in @continuing { 2 * @votes[each] <= @active })
+      and @continuing.has(transfer.from)
+      and (every each in @continuing { @votes[transfer.from] <= @votes[each] })
+      and @discloses(tie, transfer.from, rule, earlier)
+  }
+}
+
+// Whether every candidate who is level with the loser is named in a tie that the rule settled.
+spec fn Round.discloses(
+  self,
+  tie: Tie?,
+  loser: Candidate,
+  rule: TieRule,
+  earlier: [Votes],
+) -> Bool {
+  every other in @continuing {
+    if other != loser and @votes[other] == @votes[loser] {
+      tie is some(told)
+        and told.loser == loser
+        and told.between.has(loser)
+        and told.between.has(other)
+        and rule.goes_out_first(loser, other, earlier)
+    }
+  }
+}
+
+spec fn votes_in(rounds: [Round]) -> [Votes] { rounds.map(round => round.votes) }
+
+pub fn count(take piles: Piles, candidates: [Candidate], rule: TieRule) -> Count {
+  claim result.cast == (old piles).cast
+  claim every round in result.rounds { round.adds_up_to(result.cast) }
+  claim every at, round in result.rounds { round.is_fair(rule, votes_in(result.rounds[..at])) }
+
+  var continuing = copy candidates, rounds = List<Round>()
+  loop {
+    invariant every at, round in rounds { round.is_fair(rule, votes_in(rounds[..at])) }
+
+    round = count_round(edit piles, edit continuing, rule, rounds.map(each => each.votes))
+    is_last = round.decision is not :eliminated(_, _)
+    rounds.push(round)
+    if is_last {
+      return Count { cast: piles.cast, invalid: piles.invalid, rounds }
+    }
+  }
+}
+
+fn count_round(
+  edit piles: Piles,
+  edit continuing: List<Candidate>,
+  rule: TieRule,
+  earlier: [Votes],
+) -> Round {
+  claim piles.cast == (old piles).cast and result.adds_up_to(piles.cast)
+  claim result.is_fair(rule, earlier)
+
+  votes = piles.votes()
+  var round = Round {
+    continuing,
+    votes,
+    active: votes.sum(),
+    exhausted: piles.exhausted,
+    invalid: piles.invalid.total(),
+    decision: :no_winner,
+  }
+
+  if round.active == 0 { return round }
+
+  if continuing.first_where(each => votes[each] >= majority_of(round.active)) is some(winner) {
+    round.decision = :elected(winner)
+    return round
+  }
+
+  last = ties.with_fewest(votes, continuing)
+  tie = if last.size > 1 { rule.settle(last, earlier) } else { none }
+  loser = tie?.loser else last[0]
+  continuing.retain(each => each != loser)
+  round.decision = :eliminated(piles.transfer(loser, continuing), tie)
+  round
+}
