@@ -1,4 +1,5 @@
-import ./helpers { everyone, votes_of }
+import ./candidates { everyone }
+import ./helpers { votes_of }
 import ./piles { Invalid }
 
 test "letters may be run together, or set apart by spaces, tabs and commas" {

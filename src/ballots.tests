@@ -1,5 +1,6 @@
 import random
-import ./helpers { any_ranking, ballot_of, everyone, shuffled }
+import ./candidates { everyone }
+import ./helpers { any_ranking, ballot_of, shuffled }
 
 test "the layout of a word" {
   expect ballot_of(everyone(16)).word == 0xf7e6_d5c4_b3a2_9180

@@ -7,6 +7,12 @@ pub type Candidate = Int where 0 <= it < max_candidates
 // How many candidates an election has.
 pub type CandidateCount = Int where 1 <= it <= max_candidates
 
+pub fn everyone(count: CandidateCount) -> List<Candidate> {
+  var all = List<Candidate>()
+  for candidate in 0..count { all.push(candidate) }
+  all
+}
+
 pub fn letter(candidate: Candidate) -> Text { "{Char(u8('A' + candidate))}" }
 
 // Returns none unless `mark` is one of the first `count` capital letters.

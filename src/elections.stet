@@ -33,7 +33,6 @@ pub table Problem     | message: LogLine {
   no_candidates       | "no candidate is declared before the ballots"
   no_tie_rule         | "no `tie rule:` is declared before the ballots"
   no_lot              | "no `lot:` is declared before the ballots"
-  no_ballots          | "the file ends before its `ballots:` line"
 }
 
 // What a header has declared so far.

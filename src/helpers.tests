@@ -1,19 +1,13 @@
 // Helpers that several modules' tests share.
 import random
 import ./ballots { Ballot }
-import ./candidates { Candidate, CandidateCount, max_candidates }
+import ./candidates { Candidate, CandidateCount, everyone, max_candidates }
 import ./piles { Piles, Votes }
 
 pub fn ballot_of(choices: [Candidate]) -> Ballot {
   var places = [u8(0); max_candidates]
   for k, choice in choices { places[k] = u8(choice) }
   Ballot.of(places, choices.size)
-}
-
-pub fn everyone(count: CandidateCount) -> List<Candidate> {
-  var all = List<Candidate>()
-  for candidate in 0..count { all.push(candidate) }
-  all
 }
 
 pub fn shuffled(edit rng: random.Rng, count: CandidateCount) -> List<Candidate> {

@@ -20,6 +20,10 @@ pub data Round {
 
 pub data Count { cast: Size, invalid: Invalid, rounds: List<Round> }
 
+pub fn Count.winner(self) -> Candidate? {
+  if (try @rounds.last()).decision is :elected(winner) { winner } else { none }
+}
+
 pub fn majority_of(active: Size) -> Size { active / 2 + 1 }
 
 spec fn Round.adds_up_to(self, cast: Int) -> Bool {

@@ -1,4 +1,5 @@
-import ./helpers { everyone, piles_of, votes_of }
+import ./candidates { everyone }
+import ./helpers { piles_of, votes_of }
 
 fn counted(candidates: Int, rankings: [List<Candidate>]) -> List<Round> {
   all = everyone(candidates)
