@@ -1,20 +1,26 @@
-// runoff [FILE]
+// runoff [--withdraw LETTER]... [FILE]
 //
 // Exits with 0 if someone is elected, 1 if nobody is, 2 if the input can't be counted, and 3 if
 // the report couldn't be written.
 import cli
 import io
-import ./candidates
+import ./candidates { Candidate, CandidateCount }
 import ./election_files
 import ./rounds
 import ./text_report
 
 // Counts a ranked election, and prints each round's totals and transfers.
 data Options {
-  file: cli.File?,  // the election file, or standard input if there's none
+  file: cli.File?,       // the election file, or standard input if there's none
+  withdraw: List<Text>,  // count as if this candidate had never stood
 }
 
-Options is cli.Cli { file as "FILE" }
+Options is cli.Cli { file as "FILE", withdraw as "-w --withdraw LETTER" }
+
+fn find_candidate(letter: Str, count: CandidateCount) -> Candidate? {
+  [mark] = letter.bytes else return none
+  candidates.from_letter(mark, count)
+}
 
 fn main() -> u8 {
   options = cli.read<Options>("runoff") catch e { return cli.report(e) }
@@ -24,7 +30,15 @@ fn main() -> u8 {
     return io.report(2, "runoff: {e}")
   }
 
-  count = rounds.count(piles, candidates.everyone(election.candidate_count()), election.tie_rule)
+  var withdrawn = List<Candidate>()
+  for letter in options.withdraw {
+    candidate = find_candidate(letter, election.candidate_count())
+      else return io.report(2, "runoff: --withdraw: no candidate has the letter {letter}")
+
+    withdrawn.push(candidate)
+  }
+
+  count = rounds.count(piles, election.candidate_count(), withdrawn, election.tie_rule)
   io.write_stdout(text_report.render(election, count)) catch e {
     return io.report(3, "runoff: the report is incomplete: {e}")
   }

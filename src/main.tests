@@ -73,3 +73,26 @@ test "a report that can't be written exits with 3" with scenarios {
     expect process.wait_for_exit(1m) == 3
   })
 }
+
+test "a recount says who withdrew, and where their ballots went" with scenarios {
+  with_tool(() => {
+    report = run_command("--withdraw B chair.txt").stdout
+    expect report.contains("""
+      Bo Lindqvist (B) is withdrawn, with 4 ballots to transfer:
+        to Ada Okafor (A)   1
+        to Chloé Marin (C)  2
+        exhausted           1
+
+      Round 1
+      """)
+    expect report.count("Bo Lindqvist") == 1
+  })
+}
+
+test "only a candidate can be withdrawn" with scenarios {
+  with_tool(() => {
+    letter = each("E", "a", "AB")
+    expect run_command("-w {letter} chair.txt")
+      == refused("--withdraw: no candidate has the letter {letter}")
+  })
+}

@@ -1,5 +1,5 @@
 // The count itself: one round after another, until someone has a majority.
-import ./candidates { Candidate }
+import ./candidates { Candidate, CandidateCount, everyone }
 import ./piles { Invalid, Piles, Transfer, Votes }
 import ./ties { Tie, TieRule }
 
@@ -18,7 +18,8 @@ pub data Round {
   decision: Decision,
 }
 
-pub data Count { cast: Size, invalid: Invalid, rounds: List<Round> }
+// The withdrawn candidates' ballots move before the first round.
+pub data Count { cast: Size, invalid: Invalid, withdrawals: List<Transfer>, rounds: List<Round> }
 
 pub fn Count.winner(self) -> Candidate? {
   if (try @rounds.last()).decision is :elected(winner) { winner } else { none }
@@ -63,20 +64,38 @@ spec fn Round.discloses(
 
 spec fn votes_in(rounds: [Round]) -> [Votes] { rounds.map(round => round.votes) }
 
-pub fn count(take piles: Piles, candidates: [Candidate], rule: TieRule) -> Count {
+pub fn count(
+  take piles: Piles,
+  candidate_count: CandidateCount,
+  withdrawn: [Candidate],
+  rule: TieRule,
+) -> Count {
   claim result.cast == (old piles).cast
   claim every round in result.rounds { round.adds_up_to(result.cast) }
   claim every at, round in result.rounds { round.is_fair(rule, votes_in(result.rounds[..at])) }
+  claim every round in result.rounds {
+    every each in round.continuing { not withdrawn.has(each) }
+  }
 
-  var continuing = copy candidates, rounds = List<Round>()
+  var continuing = everyone(candidate_count).filter(each => not withdrawn.has(each))
+  var withdrawals = List<Transfer>()
+  for candidate in 0..candidate_count {
+    if withdrawn.has(candidate) { withdrawals.push(piles.transfer(candidate, continuing)) }
+  }
+
+  var rounds = List<Round>()
   loop {
     invariant every at, round in rounds { round.is_fair(rule, votes_in(rounds[..at])) }
+    invariant every each in continuing { not withdrawn.has(each) }
+    invariant every round in rounds {
+      every each in round.continuing { not withdrawn.has(each) }
+    }
 
     round = count_round(edit piles, edit continuing, rule, rounds.map(each => each.votes))
     is_last = round.decision is not :eliminated(_, _)
     rounds.push(round)
     if is_last {
-      return Count { cast: piles.cast, invalid: piles.invalid, rounds }
+      return Count { cast: piles.cast, invalid: piles.invalid, withdrawals, rounds }
     }
   }
 }
@@ -89,6 +108,8 @@ fn count_round(
 ) -> Round {
   claim piles.cast == (old piles).cast and result.adds_up_to(piles.cast)
   claim result.is_fair(rule, earlier)
+  claim result.continuing == old continuing
+  claim every each in continuing { (old continuing).has(each) }
 
   votes = piles.votes()
   var round = Round {

@@ -1,9 +1,12 @@
-import ./candidates { everyone }
 import ./helpers { piles_of, votes_of }
 
 fn counted(candidates: Int, rankings: [List<Candidate>]) -> List<Round> {
-  all = everyone(candidates)
-  count(piles_of(rankings), all, TieRule { method: :backwards, lot: all }).rounds
+  recounted(candidates, [], rankings).rounds
+}
+
+fn recounted(candidates: Int, withdrawn: [Candidate], rankings: [List<Candidate>]) -> Count {
+  rule = TieRule { method: :backwards, lot: everyone(candidates) }
+  count(piles_of(rankings), candidates, withdrawn, rule)
 }
 
 test "a majority of first choices wins at once" {
@@ -36,4 +39,20 @@ test "a dead heat between the last two is a tie for last place" {
 
 test "nobody wins without a ballot, even unopposed" {
   expect counted(each(1, 2, 16), []).map(round => round.decision) == [:no_winner]
+}
+
+test "a withdrawn candidate's ballots go straight to someone who is still standing" {
+  recount = recounted(4, [1, 0, 1], [[0, 1, 2], [1, 0, 3], [1, 0], [2, 0]])
+
+  expect recount.withdrawals == [
+    Transfer { from: 0, ballots: 1, to: votes_of([0, 0, 1]), exhausted: 0 },
+    Transfer { from: 1, ballots: 2, to: votes_of([0, 0, 0, 1]), exhausted: 1 },
+  ]
+  expect recount.rounds.map(round => (round.continuing, round.active, round.exhausted))
+    == [([2, 3], 3, 1)]
+}
+
+test "nobody wins if everyone withdraws" {
+  recount = recounted(2, [0, 1], [[0, 1], [1]])
+  expect recount.rounds.map(round => (round.exhausted, round.decision)) == [(2, :no_winner)]
 }

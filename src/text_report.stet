@@ -8,6 +8,10 @@ import ./ties { Tie }
 
 pub fn render(election: Election, count: Count) -> Text {
   var sections: List<Text> = [heading(election, count)]
+  for transfer in count.withdrawals {
+    sections.push("{label(election, transfer.from)} is withdrawn" + movements(election, transfer))
+  }
+
   for at, round in count.rounds {
     sections.push(
       "Round {at + 1}\n" + totals(election, round, count.cast) + decision(election, round)
