@@ -1,4 +1,4 @@
-// runoff [--withdraw LETTER]... [FILE]
+// runoff [--json] [--withdraw LETTER]... [FILE]
 //
 // Exits with 0 if someone is elected, 1 if nobody is, 2 if the input can't be counted, and 3 if
 // the report couldn't be written.
@@ -6,6 +6,7 @@ import cli
 import io
 import ./candidates { Candidate, CandidateCount }
 import ./election_files
+import ./json_report
 import ./rounds
 import ./text_report
 
@@ -13,6 +14,7 @@ import ./text_report
 data Options {
   file: cli.File?,       // the election file, or standard input if there's none
   withdraw: List<Text>,  // count as if this candidate had never stood
+  json: Bool,            // print JSON for a results site
 }
 
 Options is cli.Cli { file as "FILE", withdraw as "-w --withdraw LETTER" }
@@ -39,9 +41,13 @@ fn main() -> u8 {
   }
 
   count = rounds.count(piles, election.candidate_count(), withdrawn, election.tie_rule)
-  io.write_stdout(text_report.render(election, count)) catch e {
-    return io.report(3, "runoff: the report is incomplete: {e}")
+  report = if options.json {
+    json_report.render(election, count)
+  } else {
+    text_report.render(election, count)
   }
+
+  io.write_stdout(report) catch e { return io.report(3, "runoff: the report is incomplete: {e}") }
 
   if count.winner() is none { 1 } else { 0 }
 }

@@ -3,6 +3,7 @@ import server/scenarios { CommandResult, run_command, start_command }
 
 const chair: Str = embed "../samples/chair.txt"
 const chair_report: Str = embed "../samples/chair.report.txt"
+const chair_json: Str = embed "../samples/chair.report.json"
 
 const two_candidates = "candidate A: Ada\ncandidate B: Bo\ntie rule: lot\nlot: BA\n"
 
@@ -18,6 +19,12 @@ test "the sample election, from a file or from standard input" with scenarios {
   with_tool(() => {
     expect run_command("chair.txt") == CommandResult { stdout: chair_report }
     expect run_command("", input: chair) == CommandResult { stdout: chair_report }
+  })
+}
+
+test "the sample election as JSON" with scenarios {
+  with_tool(() => {
+    expect run_command("--json chair.txt") == CommandResult { stdout: chair_json }
   })
 }
 

@@ -2,7 +2,7 @@
 // candidate who leaves is touched, so a name stays on the other ballots until they next move.
 import arrays
 import ./ballots { Ballot, Sieve }
-import ./candidates { Candidate, max_candidates }
+import ./candidates { Candidate, everyone, max_candidates }
 
 // A number of ballots for each candidate.
 pub type Votes = [Size; max_candidates]
@@ -16,6 +16,10 @@ pub fn Invalid.total(self) -> Int { @blank + @repeated_candidate + @unknown_mark
 
 // Where one candidate's ballots went.
 pub data Transfer { from: Candidate, ballots: Size, to: Votes, exhausted: Size }
+
+pub fn Transfer.recipients(self) -> List<Candidate> {
+  everyone(max_candidates).filter(each => @to[each] > 0)
+}
 
 pub type Piles {
   pub readonly by_candidate: [List<Ballot>; max_candidates],

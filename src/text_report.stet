@@ -79,12 +79,7 @@ fn disclosure(election: Election, tie: Tie) -> Text {
 fn movements(election: Election, transfer: Transfer) -> Text {
   if transfer.ballots == 0 { return ", with no ballots to transfer.\n" }
 
-  var rows = List<(Text, Size)>()
-  for candidate in 0..election.candidate_count() {
-    gained = transfer.to[candidate]
-    if gained > 0 { rows.push(("to {label(election, candidate)}", gained)) }
-  }
-
+  var rows = transfer.recipients().map(each => ("to {label(election, each)}", transfer.to[each]))
   if transfer.exhausted > 0 { rows.push(("exhausted", transfer.exhausted)) }
   noun = if transfer.ballots == 1 { "ballot" } else { "ballots" }
   ", with {transfer.ballots.with_commas()} {noun} to transfer:\n" + columns(rows)

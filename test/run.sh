@@ -23,6 +23,9 @@ expect_text() {
 expect_exit 0 "$PROGRAM" "$samples/chair.txt"
 diff "$samples/chair.report.txt" out
 
+expect_exit 0 "$PROGRAM" --json "$samples/chair.txt"
+diff "$samples/chair.report.json" out
+
 # A pipe whose writer stops early.
 head -n 20 "$samples/chair.txt" | expect_exit 2 "$PROGRAM"
 expect_text err 'but the file has 11'
