@@ -1,5 +1,10 @@
 // These tests run the real main on a simulated machine.
+import json
+import random
 import server/scenarios { CommandResult, run_command, start_command }
+import ./json_report { Report }
+import ./model { Poll }
+import ./ties { Method }
 
 const chair: Str = embed "../samples/chair.txt"
 const chair_report: Str = embed "../samples/chair.report.txt"
@@ -103,3 +108,86 @@ test "only a candidate can be withdrawn" with scenarios {
       == refused("--withdraw: no candidate has the letter {letter}")
   })
 }
+
+// Polls are small, so ties are common. About one paper in six is damaged or spaced out.
+fn any_poll(seed: u64, method: Method) -> Poll {
+  var rng = random.new(seed)
+  letters = "ABCDEFGHIJKLMNOP".char_list()[..1 + rng.below(16)].map(char => "{char}")
+  var order = copy letters, papers = List<Text>()
+  for _ in 0..rng.below(80) {
+    rng.shuffle(edit order)
+    var marks = copy order[..1 + rng.below(order.size)]
+    oddities: List<Text> = ["A", "B", "P", "Q", "@", "a", "=", " ", ",", "é"]
+    if rng.below(6) == 0 {
+      marks.insert(rng.below(marks.size + 1), oddities[rng.below(oddities.size)])
+    }
+
+    papers.push(if rng.below(30) == 0 { "-" } else { marks.join("") })
+  }
+
+  rng.shuffle(edit order)
+  var withdrawn = List<Text>()
+  for _ in 0..rng.below(4) { withdrawn.push(letters[rng.below(letters.size)]) }
+  Poll { letters, method, lot: order, papers, withdrawn }
+}
+
+fn run_poll(poll: Poll, options: Str) -> CommandResult {
+  var lines = poll.letters.map(each => "candidate {each}: Name {each}")
+  lines += [
+    "tie rule: {poll.method.name}",
+    "lot: {poll.lot.join("")}",
+    "ballots: {poll.papers.size}",
+  ]
+  withdrawals = poll.withdrawn.map(each => " -w {each}").join("")
+  run_command("{options}{withdrawals}", input: (lines + poll.papers).join("\n"))
+}
+
+test "the JSON report matches a plain count" (seed: u64, method: Method) with scenarios {
+  poll = any_poll(seed, method)
+  expected = model.expected_report(poll)
+  with_tool(() => {
+    result = run_poll(poll, "--json")
+    expect json.decode_strict<Report>(result.stdout) == expected
+    expect result.exit_code == if expected.winner is none { 1 } else { 0 }
+  })
+}
+
+test "the text report has a plain count's totals, transfers and ties" (seed: u64, method: Method)
+    with scenarios {
+  poll = any_poll(seed, method)
+  expected = model.expected_report(poll)
+  with_tool(() => {
+    // Without the padding of the columns.
+    report = run_poll(poll, "").stdout.lines().map(line => line.words().list().join(" ")).join("\n")
+    sections = report.split_text("\n\nRound ").list()
+    expect sections.size == 1 + expected.rounds.size
+    for round in expected.rounds {
+      section = sections[round.round]
+      totals = round.votes.map((letter, votes) => "{named(letter)} {votes}\n").join("")
+      expect section.starts_with(
+        "{round.round}\n{totals}Active {round.active}\nExhausted {round.exhausted}\nInvalid {round.invalid}\nCast {expected.cast}\n"
+      )
+      expect section.contains("Tie for") == (round.tie is not none)
+      if round.tie is some(tie) {
+        expect section.contains(
+          "Tie for last place: {tie.between.map(each => named(each)).join(", ")}.\n"
+        )
+        expect section.count("fewest votes") == tie.comparisons.size
+        expect section.contains("first in the lot") == tie.by_lot
+      }
+
+      if round.elected is some(winner) { expect section.contains("{named(winner)} is elected") }
+      if round.eliminated is some(transfer) {
+        expect section.contains("{named(transfer.candidate)} is eliminated")
+        expect section.count("\nto ") == transfer.to.size
+        for letter, gained in transfer.to {
+          expect section.lines().has("to {named(letter)} {gained}")
+        }
+
+        expect section.lines().has("exhausted {transfer.exhausted}") == (transfer.exhausted > 0)
+      }
+    }
+  })
+}
+
+fn named(letter: Str) -> Text { "Name {letter} ({letter})" }
