@@ -49,6 +49,14 @@ pub fn Sieve.keeping(continuing: [Candidate]) -> Sieve {
 // left. The unused places need no special care: they repeat the first choice, so they go or stay
 // with it.
 pub inline fn Ballot.squeeze(self, sieve: Sieve) -> Ballot? {
+  spec left = @unpack().filter(place => sieve.stays[Int(place)] >= 0x80)
+  tested claim (result is none) == left.is_empty()
+  tested claim if result is some(squeezed) {
+    every k, place in squeezed.unpack() {
+      place == left[if k < left.size { k } else { 0 }]
+    }
+  }
+
   places = @unpack()
   stays = shuffle(sieve.stays, places)
   kept = masks.bitmask_x16(k => stays[k] >= 0x80)

@@ -70,6 +70,7 @@ pub fn Piles.transfer(edit self, from: Candidate, continuing: [Candidate]) -> Tr
   claim @cast == old @cast and @invalid == old @invalid
   claim result.from == from and result.ballots == (old @by_candidate)[from].size
   claim @exhausted == old @exhausted + result.exhausted
+  claim result.to.sum() + result.exhausted == result.ballots
 
   pile = replace(edit @by_candidate[from], [])
   before = arrays.map(@by_candidate, each => each.size)

@@ -1,5 +1,5 @@
 // The count itself: one round after another, until someone has a majority.
-import ./candidates { Candidate, CandidateCount, everyone }
+import ./candidates { Candidate, CandidateCount, everyone, max_candidates }
 import ./piles { Invalid, Piles, Transfer, Votes }
 import ./ties { Tie, TieRule }
 
@@ -28,7 +28,13 @@ pub fn Count.winner(self) -> Candidate? {
 pub fn majority_of(active: Size) -> Size { active / 2 + 1 }
 
 spec fn Round.adds_up_to(self, cast: Int) -> Bool {
-  @active == @votes.sum() and @active + @exhausted + @invalid == cast
+  @active == @votes.sum()
+    and @active + @exhausted + @invalid == cast
+    and (every each in 0..max_candidates { @continuing.has(each) or @votes[each] == 0 })
+    and if @decision is :eliminated(transfer, _) {
+      transfer.to.sum() + transfer.exhausted == @votes[transfer.from]
+        and transfer.ballots == @votes[transfer.from]
+    }
 }
 
 // Whether the decision is the one that the votes call for.
@@ -62,6 +68,21 @@ spec fn Round.discloses(
   }
 }
 
+// Whether the candidate is still in the count after this round.
+spec fn Round.carries_on(self, candidate: Candidate) -> Bool {
+  @continuing.has(candidate)
+    and not (@decision is :eliminated(transfer, _) and transfer.from == candidate)
+}
+
+// Whether nobody drops out between two rounds without being eliminated, and nobody comes back.
+spec fn follow_on(rounds: [Round]) -> Bool {
+  every at in 1..rounds.size {
+    rounds[at - 1].decision is :eliminated(_, _) and every each: Candidate {
+      rounds[at].continuing.has(each) == rounds[at - 1].carries_on(each)
+    }
+  }
+}
+
 spec fn votes_in(rounds: [Round]) -> [Votes] { rounds.map(round => round.votes) }
 
 pub fn count(
@@ -71,6 +92,8 @@ pub fn count(
   rule: TieRule,
 ) -> Count {
   claim result.cast == (old piles).cast
+  claim follow_on(result.rounds)
+  claim result.rounds.last() is some(last) and last.decision is not :eliminated(_, _)
   claim every round in result.rounds { round.adds_up_to(result.cast) }
   claim every at, round in result.rounds { round.is_fair(rule, votes_in(result.rounds[..at])) }
   claim every round in result.rounds {
@@ -85,6 +108,14 @@ pub fn count(
 
   var rounds = List<Round>()
   loop {
+    decreases continuing.size
+    invariant follow_on(rounds)
+    invariant if rounds.last() is some(last) {
+      last.decision is :eliminated(_, _)
+        and every each: Candidate { continuing.has(each) == last.carries_on(each) }
+    }
+
+    invariant every round in rounds { round.adds_up_to(piles.cast) }
     invariant every at, round in rounds { round.is_fair(rule, votes_in(rounds[..at])) }
     invariant every each in continuing { not withdrawn.has(each) }
     invariant every round in rounds {
@@ -106,10 +137,17 @@ fn count_round(
   rule: TieRule,
   earlier: [Votes],
 ) -> Round {
+  // The squeeze isn't proved, so this is checked in every round: no ballot is on the pile of a
+  // candidate who has left.
+  require every each in 0..max_candidates {
+    continuing.has(each) or piles.by_candidate[each].is_empty()
+  }
+
   claim piles.cast == (old piles).cast and result.adds_up_to(piles.cast)
   claim result.is_fair(rule, earlier)
   claim result.continuing == old continuing
-  claim every each in continuing { (old continuing).has(each) }
+  claim every each: Candidate { continuing.has(each) == result.carries_on(each) }
+  claim if result.decision is :eliminated(_, _) { continuing.size < (old continuing).size }
 
   votes = piles.votes()
   var round = Round {
