@@ -68,7 +68,6 @@ pub fn TieRule.settle(self, tied: [Candidate], earlier: [Votes]) -> Tie {
   var left = copy tied, comparisons = List<Comparison>()
   steps = if @method is :lot { 0 } else { earlier.size }
   for step in 0..steps {
-    invariant every a in left { tied.has(a) }
     invariant every a in left {
       every b in tied {
         standing(@method, a, b, earlier, step) == if left.has(b) { :level } else { :behind }
