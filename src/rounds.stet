@@ -92,6 +92,7 @@ pub fn count(
   rule: TieRule,
 ) -> Count {
   claim result.cast == (old piles).cast
+  claim terminates
   claim follow_on(result.rounds)
   claim result.rounds.last() is some(last) and last.decision is not :eliminated(_, _)
   claim every round in result.rounds { round.adds_up_to(result.cast) }
