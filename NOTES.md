@@ -15,3 +15,14 @@ SPEC.md leaves these open. Each is settled for now as it says here, and an assoc
 4. Only a candidate in last place is eliminated.
 5. A tie for last place is settled by the declared rule, and the report always says so.
 6. A withdrawn candidate gets no votes, and the recount goes as if they had never stood.
+
+## Other rules
+- An empty line is skipped, and isn't a blank ballot. A line of commas alone is one.
+- A skipped rank, as in `A,,B`, is closed up. Equal ranks, as in `A=B`, are an unknown mark.
+- A ballot with several mistakes is reported under the first from the left.
+- A header line that starts with `#` is a comment. After `ballots:` it's an invalid ballot.
+- The header is UTF-8. Lines may end in LF or CR LF, and the last needs no ending.
+- Names that differ only in case are refused, and so is a name or a title with a control character.
+- A dead heat between the last two is a tie for last place. The other candidate wins in one more round.
+- `--withdraw` takes a letter, and never a name. Withdrawing everyone leaves no winner.
+- A recount's tie rule looks at the recount's own rounds.
