@@ -1,6 +1,5 @@
 // The ballots, sorted into a pile for each candidate as in a count by hand. Only the pile of a
 // candidate who leaves is touched, so a name stays on the other ballots until they next move.
-import arrays
 import ./ballots { Ballot, Sieve }
 import ./candidates { Candidate, everyone, max_candidates }
 
@@ -61,7 +60,15 @@ pub fn Piles.add_invalid(edit self, fault: Fault) {
 pub fn Piles.votes(self) -> Votes {
   claim every candidate in 0..max_candidates { result[candidate] == @by_candidate[candidate].size }
 
-  arrays.map(@by_candidate, pile => pile.size)
+  sizes(@by_candidate)
+}
+
+fn sizes(piles: [List<Ballot>; max_candidates]) -> Votes {
+  claim every candidate in 0..max_candidates { result[candidate] == piles[candidate].size }
+
+  var votes: Votes = [0; max_candidates]
+  for candidate in 0..max_candidates { votes[candidate] = piles[candidate].size }
+  votes
 }
 
 // Moves each ballot in one candidate's pile to its highest choice among `continuing`.
@@ -73,7 +80,7 @@ pub fn Piles.transfer(edit self, from: Candidate, continuing: [Candidate]) -> Tr
   claim result.to.sum() + result.exhausted == result.ballots
 
   pile = replace(edit @by_candidate[from], [])
-  before = arrays.map(@by_candidate, each => each.size)
+  before = sizes(@by_candidate)
   exhausted = deal(pile, Sieve.keeping(continuing), edit @by_candidate)
   @exhausted += exhausted
 
