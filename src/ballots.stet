@@ -1,132 +1,157 @@
 // A valid ballot, packed into one 64-bit word, and the vector code that squeezes names out of it.
-import masks
 import ./candidates { Candidate, max_candidates }
+import ./rows { Bytes, Table, Words, bytes_of, lanes, shuffle, words_of }
 
-// A ballot's sixteen places, one to a byte, as vector code works on them.
-type Row = [u8; max_candidates]
-
-// Each of the sixteen places takes half a byte. All sixteen values of a half byte are candidates,
-// so none is free to mark the end. Instead, the unused places repeat the first choice.
-//
-// Byte k has place k in its low half and place k + 8 in its high half, so a mask and a shift
-// unpack all of them.
-pub type Ballot { word: u64 }
+// Each of the sixteen places takes half a byte, and the first choice has the lowest. All sixteen
+// values of a half byte are candidates, so none is free to mark the end. Instead, the unused
+// places repeat names that came before.
+pub type Ballot = distinct u64
 
 // Packs the first `size` of `places`, which are candidates' numbers in order of preference.
-pub inline fn Ballot.of(places: Row, size: Int) -> Ballot {
+pub inline fn Ballot.of(places: [u8; max_candidates], size: Int) -> Ballot {
   require 1 <= size <= max_candidates
 
-  first = places[0]
-  var row = [u8(0); max_candidates]
+  last = places[size - 1]
+  var row = [u8(0); max_candidates], pairs = [u8(0); 8]
   for k in 0..max_candidates {
-    row[k] = if u8(k) < u8(size) { places[k] } else { first }
+    row[k] = if u8(k) < u8(size) { places[k] } else { last }
   }
 
-  pack(row)
+  for k in 0..8 { pairs[k] = row[2 * k] | (row[2 * k + 1] <<% 4) }
+  Ballot(pairs.load_le64(0))
 }
 
-pub inline fn Ballot.first_choice(self) -> Candidate { Int(@word & 15) }
+pub inline fn Ballot.first_choice(self) -> Candidate { Int(u64(self) & 15) }
 
 pub fn Ballot.choices(self) -> List<Candidate> {
-  var choices: List<Candidate> = [@first_choice()]
-  for place in @unpack() {
-    if place != @first_choice() { choices.push(Int(place)) }
-  }
-
+  var choices = List<Candidate>()
+  for k in 0..max_candidates { choices.push_unique(Int((u64(self) >> (4 * k)) & 15)) }
   choices
 }
 
-// A lookup table of the candidates who stay on the ballots. An entry's top bit is set if they do.
-pub type Sieve { stays: Row }
+// A lookup table of the stage at which each candidate leaves. When a ballot's first choice leaves,
+// the names that stay are those of a later stage.
+pub type Sieve { stages: Table }
 
+// For the ballots of a candidate who isn't one of `continuing`.
 pub fn Sieve.keeping(continuing: [Candidate]) -> Sieve {
-  var stays = [u8(0); max_candidates]
-  for candidate in continuing { stays[candidate] = 0x80 }
-  Sieve { stays }
+  var stages = [u8(0); max_candidates]
+  for candidate in continuing { stages[candidate] = 1 }
+  Sieve { stages }
 }
 
-// Removes the names that the sieve doesn't keep, and closes the gaps. Returns none if no name is
-// left. The unused places need no special care: they repeat the first choice, so they go or stay
-// with it.
-pub inline fn Ballot.squeeze(self, sieve: Sieve) -> Ballot? {
-  spec left = @unpack().filter(place => sieve.stays[Int(place)] >= 0x80)
-  tested claim (result is none) == left.is_empty()
-  tested claim if result is some(squeezed) {
-    every k, place in squeezed.unpack() {
-      place == left[if k < left.size { k } else { 0 }]
+// How many ballots have moved from each candidate to each other one. A ballot that's exhausted is
+// counted as a move from its first choice to the same candidate.
+pub type Moves { counts: [Int; 256], total: Size }
+  where every code in 0..256 { 0 <= counts[code] <= total }
+
+pub fn Moves.new() -> Moves { Moves { counts: [0; 256], total: 0 } }
+
+pub fn Moves.between(self, from: Candidate, to: Candidate) -> Size { @counts[16 * from + to] }
+
+fn Moves.add(edit self, codes: [u8]) {
+  for at, code in codes {
+    // So the count needs no guard.
+    invariant every each in 0..256 { 0 <= @counts[each] <= @total + at }
+
+    @counts[Int(code)] += 1
+  }
+
+  @total += codes.size
+}
+
+// The most ballots that are squeezed in one call. They stay in the cache for what comes next.
+pub const handful_size = 2048
+
+// Moves each ballot on to the highest of its names that stay, and adds that to `moves`. The
+// ballots that aren't exhausted end up at the front, in order, and it returns how many those are.
+pub simd fn squeeze(edit ballots: [Ballot], sieve: Sieve, edit moves: Moves) -> Size {
+  require ballots.size <= handful_size
+  claim result <= ballots.size
+  tested claim ballots[..result].map(ballot => ballot.first_choice())
+    == (old ballots).filter_map(ballot => sieve.next_choice(ballot))
+
+  stages = rows.repeated(sieve.stages)
+  var codes = [u8(0); handful_size + lanes], at = 0, left = 0
+  while at + lanes <= ballots.size {
+    invariant 0 <= left <= at
+
+    var words = [u64(0); lanes]
+    for k in 0..lanes { words[k] = u64(ballots[at + k]) }
+    group = squeeze_group(words, stages)
+    for k in 0..lanes { codes[at + k] = group.codes[k] }
+    for k in 0..lanes { ballots[left + k] = Ballot(group.words[k]) }
+    left += group.left
+    at += lanes
+  }
+
+  // The spare lanes of the last group rank only A, so they're exhausted.
+  var words = [u64(0); lanes]
+  for k, ballot in ballots[at..] { words[k] = u64(ballot) }
+  group = squeeze_group(words, stages)
+  for k in 0..lanes { codes[at + k] = group.codes[k] }
+  for k in 0..group.left { ballots[left + k] = Ballot(group.words[k]) }
+
+  moves.add(codes[..ballots.size])
+  left + group.left
+}
+
+spec fn Sieve.next_choice(self, ballot: Ballot) -> Candidate? {
+  ballot.choices().first_where(choice => @stages[choice] > @stages[ballot.first_choice()])
+}
+
+// `codes` has each lane's index in a `Moves`. The first `left` of `words` aren't exhausted.
+type Squeezed { codes: [u8; lanes], words: Words, left: Int where 0 <= it <= lanes }
+
+inline fn squeeze_group(words: Words, stages: Bytes) -> Squeezed {
+  gaps = find_gaps(words, stages)
+  squeezed = close_gaps(words, gaps)
+
+  var pairs = [u64(0); lanes], codes = [u8(0); lanes]
+  for k in 0..lanes { pairs[k] = (words[k] <<% 4) | (squeezed[k] & 15) }
+  pair_bytes = bytes_of(pairs)
+  for k in 0..lanes { codes[k] = pair_bytes[8 * k] }
+
+  moved = rows.lanes_where(k => gaps[k] != 0)
+  Squeezed { codes, words: rows.close_up(squeezed, moved), left: moved.count_ones() }
+}
+
+// Looks up every name's stage, and returns how many bits of each ballot come before the first name
+// that stays, or 0 if none does.
+inline fn find_gaps(words: Words, stages: Bytes) -> Words {
+  bytes = bytes_of(words)
+  var low = [u8(0); 64], high = [u8(0); 64], stays = [u8(0); 64]
+  for k in 0..64 { low[k] = bytes[k] & 15 }
+  for k in 0..64 { high[k] = bytes[k] >> 4 }
+  low_stages = shuffle(stages, low)
+  high_stages = shuffle(stages, high)
+  now = rows.spread_first(low_stages)
+  for k in 0..64 {
+    stays[k] = if low_stages[k] > now[k] {
+      0x01
+    } else if high_stages[k] > now[k] {
+      0x10
+    } else {
+      0
     }
   }
 
-  places = @unpack()
-  stays = shuffle(sieve.stays, places)
-  kept = masks.bitmask_x16(k => stays[k] >= 0x80)
-  if kept == 0 { return none }
-
-  // One table for all masks would take a megabyte. So each half is closed up by itself, and a
-  // second shuffle joins the two.
-  front = kept & 0xff
-  back = kept >> 8
-  front_picks = closing_picks[Int(front)]
-  back_picks = closing_picks[Int(back)]
-  var picks = [u8(0); max_candidates]
-  for k in 0..max_candidates {
-    picks[k] = if k < 8 { front_picks[k % 8] } else { back_picks[k % 8] | 8 }
-  }
-
-  halves = shuffle(places, picks)
-  pack(shuffle(halves, joining_picks[front.count_ones()][back.count_ones()]))
+  var gaps = words_of(stays)
+  for k in 0..lanes { gaps[k] = u64(gaps[k].trailing_zeros()) % 64 }
+  gaps
 }
 
-// This is one instruction in a `simd fn`.
-inline fn shuffle(source: Row, picks: Row) -> Row {
-  var row = [u8(0); max_candidates]
-  for k in 0..max_candidates { row[k] = source[Int(picks[k] & 15)] }
-  row
-}
-
-// For each mask of eight places, the positions of its set bits, lowest first.
-const closing_picks = make_closing_picks()
-
-fn make_closing_picks() -> [[u8; 8]; 256] {
-  var picks = [[u8(0); 8]; 256]
-  for mask in 0..256 {
-    var size = 0
-    for place in 0..8 {
-      if ((mask >> place) & 1) == 1 {
-        picks[mask][size] = u8(place)
-        size += 1
-      }
-    }
+// A shift removes an odd half byte, and a shuffle the whole bytes. Both fill the end of the ballot
+// with the names that were already there.
+inline fn close_gaps(words: Words, gaps: Words) -> Words {
+  var shifted = [u64(0); lanes], whole_bytes = [u64(0); lanes]
+  for k in 0..lanes {
+    shifted[k] = (words[k] >> Int(gaps[k] & 4)) | (words[k] & (15 << 60))
   }
 
-  picks
-}
+  for k in 0..lanes { whole_bytes[k] = gaps[k] / 8 }
 
-// For each number of names in the front half and in the back half, the picks that put the back
-// half's names after the front half's, and repeat the first name in the places that are left.
-const joining_picks = make_joining_picks()
-
-fn make_joining_picks() -> [[Row; 9]; 9] {
-  var picks = [[[u8(0); max_candidates]; 9]; 9]
-  for front in 0..9 {
-    for back in 0..9 {
-      picks[front][back].fill(if front > 0 { 0 } else { 8 })
-      for k in 0..front { picks[front][back][k] = u8(k) }
-      for k in 0..back { picks[front][back][front + k] = u8(8 + k) }
-    }
-  }
-
-  picks
-}
-
-inline fn pack(row: Row) -> Ballot { Ballot { word: row.load_le64(0) | (row.load_le64(8) <<% 4) } }
-
-inline fn Ballot.unpack(self) -> Row {
-  bytes = @word.le_bytes()
-  var row = [u8(0); max_candidates]
-  for k in 0..max_candidates {
-    row[k] = if k < 8 { bytes[k % 8] & 15 } else { bytes[k % 8] >> 4 }
-  }
-
-  row
+  var picks = rows.spread_first(bytes_of(whole_bytes))
+  for k in 0..64 { picks[k] = min(picks[k] + u8(k % 16), u8((k % 16) | 7)) }
+  words_of(shuffle(bytes_of(shifted), picks))
 }

@@ -1,6 +1,6 @@
 // The ballots, sorted into a pile for each candidate as in a count by hand. Only the pile of a
 // candidate who leaves is touched, so a name stays on the other ballots until they next move.
-import ./ballots { Ballot, Sieve }
+import ./ballots { Ballot, Moves, Sieve, handful_size }
 import ./candidates { Candidate, everyone, max_candidates }
 
 // A number of ballots for each candidate.
@@ -27,7 +27,7 @@ pub type Piles {
   pub readonly cast: Size,
 }
   // No ballot is lost or counted twice.
-  claim @by_candidate.sum(pile => pile.size) + @exhausted + @invalid.total() == @cast
+  tested claim @by_candidate.sum(pile => pile.size) + @exhausted + @invalid.total() == @cast
 
 pub fn Piles.new() -> Piles {
   Piles {
@@ -77,33 +77,32 @@ pub fn Piles.transfer(edit self, from: Candidate, continuing: [Candidate]) -> Tr
   claim @cast == old @cast and @invalid == old @invalid
   claim result.from == from and result.ballots == (old @by_candidate)[from].size
   claim @exhausted == old @exhausted + result.exhausted
-  claim result.to.sum() + result.exhausted == result.ballots
+  tested claim result.to.sum() + result.exhausted == result.ballots
 
   pile = replace(edit @by_candidate[from], [])
-  before = sizes(@by_candidate)
-  exhausted = deal(pile, Sieve.keeping(continuing), edit @by_candidate)
-  @exhausted += exhausted
+  size = pile.size
+  moves = deal(pile, Sieve.keeping(continuing), edit @by_candidate)
 
   var to: Votes = [0; max_candidates]
-  for candidate in 0..max_candidates {
-    to[candidate] = @by_candidate[candidate].size - before[candidate]
-  }
+  for candidate in continuing { to[candidate] = moves.between(from, candidate) }
+  exhausted = moves.between(from, from)
+  @exhausted += exhausted
 
-  Transfer { from, ballots: pile.size, to, exhausted }
+  Transfer { from, ballots: size, to, exhausted }
 }
 
-// Squeezes each ballot and puts it on its new pile. Returns how many had no name left.
-simd fn deal(pile: [Ballot], sieve: Sieve, edit piles: [List<Ballot>; max_candidates]) -> Size {
-  claim piles.sum(each => each.size) + result == (old piles).sum(each => each.size) + pile.size
-
-  var exhausted: Size = 0
-  for ballot in pile {
-    if ballot.squeeze(sieve) is some(squeezed) {
-      piles[squeezed.first_choice()].push(squeezed)
-    } else {
-      exhausted += 1
-    }
+// Squeezes each ballot and puts it on its new pile.
+fn deal(
+  take pile: List<Ballot>,
+  sieve: Sieve,
+  edit piles: [List<Ballot>; max_candidates],
+) -> Moves {
+  var moves = Moves.new()
+  for number in 0..pile.size.ceil_div(handful_size) {
+    edit handful = pile.chunk_up_to(number, handful_size)
+    left = ballots.squeeze(edit handful, sieve, edit moves)
+    for ballot in handful[..left] { piles[ballot.first_choice()].push(ballot) }
   }
 
-  exhausted
+  moves
 }
