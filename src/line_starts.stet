@@ -1,0 +1,122 @@
+// Finds where the lines in a window of text start, with no branch for each line.
+import masks
+import ./rows { lanes }
+
+// How much text is read at a time. It stays in the cache with all that's made from it.
+pub const window_size = 1 << 15
+
+// Vector code looks past the text that it reads, and ignores what it finds there. If a buffer has
+// this many bytes from the start of a window, no u16 that's used as an offset needs a guard.
+pub const readable_size = (1 << 16) + 64
+
+const blocks = window_size / 64
+
+pub table Ending | size: u16 {
+  lf             | 1
+  cr_lf          | 2
+}
+
+// Line k runs from `offsets[k]` to `offsets[k + 1]`, with its ending. The other fields are scratch
+// space with an entry for each block of 64 bytes.
+pub type LineStarts {
+  pub readonly offsets: [u16; window_size + 128] = [0; window_size + 128],
+  ends: [u64; blocks] = [0; blocks],        // a bit for each line that ends in the block
+  later_ends: [u64; blocks] = [0; blocks],  // those that aren't in `quads`
+  // the first four offsets, and the next four
+  quads: [[u16; 4 * blocks]; 2] = [[0; 4 * blocks]; 2],
+}
+
+pub fn LineStarts.new() -> LineStarts { LineStarts {} }
+
+// Finds the lines that end with `ending` in `buffer[..size]`, and returns how many there are.
+// `are_long` only affects the speed, and says that few blocks have more than four.
+pub simd fn LineStarts.find(
+  edit self,
+  buffer: [u8],
+  size: Size,
+  ending: Ending,
+  are_long: Bool,
+) -> Size {
+  require size <= window_size, buffer.size >= readable_size
+
+  used = size.ceil_div(64)
+  if ending is :cr_lf {
+    for block in 0..used {
+      @ends[block] = masks.bitmask_x64(
+        k => (buffer[64 * block + k] == '\r') & (buffer[64 * block + k + 1] == '\n')
+      )
+    }
+  } else {
+    for block in 0..used {
+      @ends[block] = masks.bitmask_x64(k => buffer[64 * block + k] == '\n')
+    }
+  }
+
+  var count = if are_long { @list(used, ending, 1) } else { @list(used, ending, 2) }
+  while @offsets[count] > size { count -= 1 }
+  count
+}
+
+// Turns the bits of `ends` into `offsets`. Each block's first `depth` quads are written whether or
+// not it has that many lines, and the next block writes over any that it didn't have.
+inline fn LineStarts.list(edit self, used: Size, ending: Ending, depth: Int) -> Size {
+  require used <= blocks, 1 <= depth <= 2
+
+  @fill_quads(used, ending, depth)
+
+  var count = 0
+  for block in 0..used {
+    invariant 0 <= count <= 64 * block
+
+    for quad in 0..depth {
+      for k in 0..4 {
+        @offsets[count + 1 + 4 * quad + k] = @quads[quad][4 * block + k]
+      }
+    }
+
+    found = @ends[block].count_ones()
+    if found > 4 * depth {
+      var later = @later_ends[block]
+      for k in 4 * depth..found {
+        @offsets[count + 1 + k] = u16(64 * block + masks.first_set_bit(later)) + ending.size
+        later = masks.clear_first_set_bit(later)
+      }
+    }
+
+    count += found
+  }
+
+  count
+}
+
+// Each lane takes a block, and collects four offsets in the quarters of a word.
+inline fn LineStarts.fill_quads(edit self, used: Size, ending: Ending, depth: Int) {
+  require used <= blocks, 1 <= depth <= 2
+
+  var bases = [u16(0); 4 * lanes]
+  for k in 0..4 * lanes { bases[k] = u16(64 * (k / 4)) + ending.size }
+
+  for group in 0..used.ceil_div(lanes) {
+    var ends = [u64(0); lanes]
+    for k in 0..lanes { ends[k] = @ends[lanes * group + k] }
+
+    for quad in 0..depth {
+      var found = [u64(0); lanes]
+      for quarter in 0..4 {
+        for k in 0..lanes {
+          below = ends[k] -% 1
+          found[k] |= u64((below & ~ends[k]).count_ones()) << (16 * quarter)
+          ends[k] &= below
+        }
+      }
+
+      bytes = rows.bytes_of(found)
+      for k in 0..4 * lanes {
+        @quads[quad][4 * lanes * group + k] =
+          bytes.load_le16(2 * k) +% (bases[k] + u16(64 * lanes * group))
+      }
+    }
+
+    for k in 0..lanes { @later_ends[lanes * group + k] = ends[k] }
+  }
+}
