@@ -1,7 +1,6 @@
-import random
 import ./candidates { everyone }
-import ./helpers { any_ranking, votes_of }
-import ./piles { Invalid }
+import ./helpers { votes_of }
+import ./piles { Invalid, Piles }
 
 test "letters may be run together, or set apart by spaces, tabs and commas" {
   marks = each("CAB", "C A B", "C,A,B,,", ",C,\tA, ,B")
@@ -26,34 +25,11 @@ test "the first mistake is the one that's reported" {
 }
 
 test "every line is a ballot, unless it's empty" {
-  var piles = Piles.new()
-  add_lines(edit piles, "AB\r\n\n  \r\n - \nBB\nZ\n C", 3)
+  var piles = Piles.new(), papers = Papers {}
+  add_lines(edit papers, "AB\r\n\n  \r\n - \nBB\nZ\n C", 3)
+  piles.add(edit papers)
 
   expect piles.votes() == votes_of([1, 0, 1])
   expect piles.invalid == Invalid { blank: 1, repeated_candidate: 1, unknown_mark: 1 }
   expect piles.cast == 5
-}
-
-test "the vector code reads an ordinary ballot of any length itself" {
-  size = each(1..=16)
-  expect parse_compact("\nABCDEFGHIJKLMNOP", 1, size, 16)?.choices() == everyone(size)
-}
-
-// Mostly valid ballots, with some bytes replaced and some lines run together.
-test "the vector code reads what the plain code does" (seed: u64, count: CandidateCount) {
-  var rng = random.new(seed), text = List<u8>()
-  for _ in 0..rng.below(200) {
-    for choice in any_ranking(edit rng, count) { text.extend(candidates.letter(choice)) }
-    text.extend(["\n", "\n", "\n", "\r\n", "\n\n", ""][rng.below(6)])
-    if rng.below(4) == 0 {
-      likely = "@ABPQ -,\r\n".bytes
-      byte = if rng.below(2) == 0 { likely[rng.below(likely.size)] } else { u8(rng.below(256)) }
-      text[text.size - 1 - rng.below(min(text.size, 18))] = byte
-    }
-  }
-
-  var fast = Piles.new(), plain = Piles.new()
-  add_lines(edit fast, text, count)
-  add_lines_plainly(edit plain, text, count)
-  expect fast == plain
 }

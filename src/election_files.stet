@@ -2,8 +2,8 @@
 import io
 import streams
 import system
-import ./ballot_lines
 import ./elections { Election, Header, Problem }
+import ./fast_lines
 import ./piles { Piles }
 
 pub type BadFile = bad_line(Int, Problem) | no_ballots | wrong_cast(declared: Size, found: Size)
@@ -27,8 +27,10 @@ pub fn read_election(take input: io.Reader) -> (Election, Piles) {
 
   // Only a batch of the text is in memory at a time.
   var piles = Piles.new(), batches = streams.LineReader.new_batching(system.no_limit)
+  var reader = fast_lines.Reader.new(election.candidate_count())
   while batches.next(() => input.next()) {
-    ballot_lines.add_lines(edit piles, batches.line_with_ending(), election.candidate_count())
+    text = batches.line_with_ending()
+    reader.add_lines(edit piles, text, text.size)
   }
 
   if piles.cast != election.cast { fail BadFile.wrong_cast(election.cast, piles.cast) }

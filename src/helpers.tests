@@ -2,7 +2,7 @@
 import random
 import ./ballots { Ballot }
 import ./candidates { Candidate, CandidateCount, everyone, max_candidates }
-import ./piles { Piles, Votes }
+import ./piles { Papers, Piles, Votes }
 
 pub fn ballot_of(choices: [Candidate]) -> Ballot {
   var places = [u8(0); max_candidates]
@@ -24,8 +24,8 @@ pub fn any_ranking(edit rng: random.Rng, count: CandidateCount) -> List<Candidat
 }
 
 pub fn piles_of(rankings: [List<Candidate>]) -> Piles {
-  var piles = Piles.new()
-  for ranking in rankings { piles.add(ballot_of(ranking)) }
+  var piles = Piles.new(), papers = Papers { valid: rankings.map(ranking => ballot_of(ranking)) }
+  piles.add(edit papers)
   piles
 }
 

@@ -13,6 +13,30 @@ pub data Invalid { blank: Size = 0, repeated_candidate: Size = 0, unknown_mark: 
 
 pub fn Invalid.total(self) -> Int { @blank + @repeated_candidate + @unknown_mark }
 
+pub fn Invalid.add(edit self, fault: Fault) {
+  match fault {
+    :blank => @blank += 1
+    :repeated_candidate => @repeated_candidate += 1
+    :unknown_mark => @unknown_mark += 1
+  }
+}
+
+fn Invalid.plus(self, other: Invalid) -> Invalid {
+  Invalid {
+    blank: @blank + other.blank,
+    repeated_candidate: @repeated_candidate + other.repeated_candidate,
+    unknown_mark: @unknown_mark + other.unknown_mark,
+  }
+}
+
+// Ballots that have been read, and aren't on a pile yet.
+pub data Papers { valid: List<Ballot> = [], invalid: Invalid = Invalid {} }
+
+// Whether they have the same ballots, in any order.
+pub fn Papers.is_like(self, other: Papers) -> Bool {
+  @valid.sorted() == other.valid.sorted() and @invalid == other.invalid
+}
+
 // Where one candidate's ballots went.
 pub data Transfer { from: Candidate, ballots: Size, to: Votes, exhausted: Size }
 
@@ -38,23 +62,15 @@ pub fn Piles.new() -> Piles {
   }
 }
 
-pub inline fn Piles.add(edit self, ballot: Ballot) {
-  claim @cast == old @cast + 1
+// Leaves `papers` empty.
+pub fn Piles.add(edit self, edit papers: Papers) {
+  claim @cast == old @cast + (old papers).valid.size + (old papers).invalid.total()
 
-  @by_candidate[ballot.first_choice()].push(ballot)
-  @cast += 1
-}
-
-pub fn Piles.add_invalid(edit self, fault: Fault) {
-  claim @cast == old @cast + 1
-
-  match fault {
-    :blank => @invalid.blank += 1
-    :repeated_candidate => @invalid.repeated_candidate += 1
-    :unknown_mark => @invalid.unknown_mark += 1
-  }
-
-  @cast += 1
+  for ballot in papers.valid { @by_candidate[ballot.first_choice()].push(ballot) }
+  @invalid = @invalid.plus(papers.invalid)
+  @cast += papers.valid.size + papers.invalid.total()
+  papers.valid.clear()
+  papers.invalid = Invalid {}
 }
 
 pub fn Piles.votes(self) -> Votes {

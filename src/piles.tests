@@ -2,7 +2,9 @@ import ./helpers { piles_of, votes_of }
 
 test "a ballot goes to the pile of its first choice, and an invalid one to none" {
   var piles = piles_of([[0, 1], [2], [0]])
-  for fault in [Fault.blank, :unknown_mark, :unknown_mark] { piles.add_invalid(fault) }
+  var papers = Papers {}
+  for fault in [Fault.blank, :unknown_mark, :unknown_mark] { papers.invalid.add(fault) }
+  piles.add(edit papers)
 
   expect piles.votes() == votes_of([2, 0, 1])
   expect piles.invalid == Invalid { blank: 1, unknown_mark: 2 }

@@ -1,0 +1,83 @@
+// Checks and packs eight ballots at once, from rows of their letters.
+import ./candidates { CandidateCount, max_candidates }
+import ./rows { Bytes, Words, bytes_of, lanes, shuffle, words_of }
+
+// Sixteen bytes for each of eight ballots. Lane k's are the (k / 2)th sixteen of row k % 2.
+pub type Marks = [Bytes; 2]
+
+// Lookup tables that give each candidate a bit: A to H in the one, and I to P in the other.
+pub type Alphabet { low: Bytes, high: Bytes }
+
+pub fn Alphabet.of(count: CandidateCount) -> Alphabet {
+  var bits = [[u8(0); max_candidates]; 2]
+  for candidate in 0..count { bits[candidate / 8][candidate] = u8(1) << (candidate % 8) }
+  Alphabet { low: rows.repeated(bits[0]), high: rows.repeated(bits[1]) }
+}
+
+// A lane is in `valid` if its word is a valid ballot.
+pub data Packed { words: Words, valid: u8 }
+
+// Packs the first `sizes[k]` marks of each lane, if they're all different candidates' letters.
+// No size may be 0.
+pub inline fn pack(marks: Marks, sizes: Words, alphabet: Alphabet) -> Packed {
+  var lasts = [u64(0); lanes]
+  for k in 0..lanes { lasts[k] = sizes[k] -% 1 }
+  halves = [sort_places(marks[0], lasts, 0), sort_places(marks[1], lasts, 1)]
+
+  var even = [u64(0); lanes], odd = [u64(0); lanes], words = [u64(0); lanes]
+  for k in 0..lanes { even[k] = halves[k % 2][k & 6] }
+  for k in 0..lanes { odd[k] = halves[k % 2][k | 1] }
+  for k in 0..lanes { words[k] = even[k] | (odd[k] <<% 4) }
+
+  ranked = count_candidates(even, odd, alphabet)
+  Packed { words, valid: rows.lanes_where(k => ranked[k] == sizes[k]) }
+}
+
+const evens_first: [u8; 16] = [0, 2, 4, 6, 8, 10, 12, 14, 1, 3, 5, 7, 9, 11, 13, 15]
+
+// Returns a word of even places and a word of odd ones for each ballot in a row, as candidates'
+// numbers. The unused places repeat the last, and a mark below 'A' wraps around to a large number.
+inline fn sort_places(marks: Bytes, lasts: Words, row: Int) -> Words {
+  require 0 <= row <= 1
+
+  last_bytes = bytes_of(lasts)
+  var picks = [u8(0); 64]
+  for k in 0..64 { picks[k] = last_bytes[(k & 48) + 8 * row] }
+  for k in 0..64 { picks[k] = min(picks[k], evens_first[k % 16]) }
+
+  var places = shuffle(marks, picks)
+  for k in 0..64 { places[k] = places[k] -% 'A' }
+  words_of(places)
+}
+
+// Returns how many different candidates each lane's places name.
+inline fn count_candidates(even: Words, odd: Words, alphabet: Alphabet) -> Words {
+  low = bits_in(even, odd, alphabet.low)
+  high = bits_in(even, odd, alphabet.high)
+
+  // Folds the bytes of `low` into byte 0, and those of `high` into byte 4.
+  var bits = [u64(0); lanes]
+  for k in 0..lanes {
+    bits[k] = ((low[k] | (low[k] >> 32)) & 0xffff_ffff)
+      | ((high[k] | (high[k] <<% 32)) & (0xffff_ffff << 32))
+  }
+
+  for k in 0..lanes { bits[k] |= bits[k] >> 16 }
+  for k in 0..lanes { bits[k] = (bits[k] | (bits[k] >> 8)) & 0xff_0000_00ff }
+  for k in 0..lanes { bits[k] = u64(bits[k].count_ones()) }
+  bits
+}
+
+inline fn bits_in(even: Words, odd: Words, bits: Bytes) -> Words {
+  var found = look_up(even, bits)
+  more = look_up(odd, bits)
+  for k in 0..lanes { found[k] |= more[k] }
+  found
+}
+
+// A place of 16 or more is pushed past 127, so it finds nothing.
+inline fn look_up(places: Words, bits: Bytes) -> Words {
+  var picks = bytes_of(places)
+  for k in 0..64 { picks[k] = picks[k].saturating_add(128 - max_candidates) }
+  words_of(shuffle(bits, picks))
+}
