@@ -1,5 +1,4 @@
 import ./candidates { everyone }
-import ./helpers { votes_of }
 import ./piles { Invalid, Piles }
 
 test "letters may be run together, or set apart by spaces, tabs and commas" {
@@ -29,7 +28,7 @@ test "every line is a ballot, unless it's empty" {
   add_lines(edit papers, "AB\r\n\n  \r\n - \nBB\nZ\n C", 3)
   piles.add(edit papers)
 
-  expect piles.votes() == votes_of([1, 0, 1])
+  expect everyone(3).map(each => piles.votes(each)) == [1, 0, 1]
   expect piles.invalid == Invalid { blank: 1, repeated_candidate: 1, unknown_mark: 1 }
   expect piles.cast == 5
 }

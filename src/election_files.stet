@@ -4,6 +4,7 @@ import streams
 import system
 import ./elections { Election, Header, Problem }
 import ./fast_lines
+import ./ledgers { Ledger }
 import ./piles { Piles }
 
 pub type BadFile = bad_line(Int, Problem) | no_ballots | wrong_cast(declared: Size, found: Size)
@@ -19,10 +20,12 @@ BadFile is Shown {
   }
 }
 
-pub fn read_election(take input: io.Reader) -> (Election, Piles) {
+// Reads standard input if there's no path.
+pub fn read_election(path: Path?) -> (Election, Ledger) {
   // A file that was cut short, or had ballots added, is never counted.
   claim if succeeds { result.1.cast == result.0.cast }
 
+  var input = io.reader_or_stdin(path)
   election = read_header(edit input)
 
   // Only a batch of the text is in memory at a time.
@@ -33,8 +36,9 @@ pub fn read_election(take input: io.Reader) -> (Election, Piles) {
     reader.add_lines(edit piles, text, text.size)
   }
 
-  if piles.cast != election.cast { fail BadFile.wrong_cast(election.cast, piles.cast) }
-  (election, piles)
+  ledger = Ledger.of([piles])
+  if ledger.cast != election.cast { fail BadFile.wrong_cast(election.cast, ledger.cast) }
+  (election, ledger)
 }
 
 fn read_header(edit input: io.Reader) -> Election {

@@ -3,23 +3,22 @@
 import masks
 import ./ballot_lines
 import ./ballots { Ballot }
-import ./candidates { CandidateCount }
+import ./candidates { CandidateCount, max_candidates }
 import ./letters { Alphabet }
 import ./line_starts { Ending, LineStarts, readable_size, window_size }
 import ./piles { Papers, Piles }
-import ./rows { lanes }
+import ./rows { Words, lanes }
 
 // `valid` has a bit for each line of the window that the vector code read.
 pub type Reader {
   count: CandidateCount,
-  alphabet: Alphabet,
   starts: Box<LineStarts>,
   valid: List<u8> = [],
   papers: Papers = Papers {},
 }
 
 pub fn Reader.new(count: CandidateCount) -> Reader {
-  Reader { count, alphabet: Alphabet.of(count), starts: Box.of(LineStarts.new()) }
+  Reader { count, starts: Box.of(LineStarts.new()) }
 }
 
 // Adds a ballot, valid or not, for each line of `buffer[..size]` that has more than whitespace. It
@@ -61,7 +60,14 @@ fn Reader.read_window(edit self, buffer: [u8], size: Size) -> Size {
   offsets = @starts.offsets[..lanes * groups + 1]
   @papers.valid.grow_to(lanes * groups, 0)
   @valid.grow_to(groups.round_up(8), 0)
-  pack_compact(buffer, offsets, layout.ending, @alphabet, edit @papers.valid, edit @valid[..groups])
+  edit packed = @papers.valid
+  edit valid = @valid[..groups]
+  if layout.separator is some(separator) {
+    pack_cells(buffer, offsets, layout.ending, separator, @count, edit packed, edit valid)
+  } else {
+    pack_compact(buffer, offsets, layout.ending, @count, edit packed, edit valid)
+  }
+
   @papers.valid.truncate(lines)
 
   // This goes backward, so that a ballot which fills a gap has already been dealt with.
@@ -85,7 +91,7 @@ fn read_plainly(take papers: Papers, text: [u8], count: CandidateCount) -> Paper
 }
 
 // How most lines seem to be written. A wrong guess only costs time.
-type Layout { ending: Ending, has_long_lines: Bool }
+type Layout { ending: Ending, separator: u8?, has_long_lines: Bool }
 
 const sample_size = 256
 
@@ -94,7 +100,13 @@ simd fn Layout.guess(sample: [u8], size: Size) -> Layout {
   require sample.size == sample_size
 
   lines = count_in(sample, size, '\n')
+  var separator: u8? = none
+  for each in " \t,".bytes {
+    if 6 * count_in(sample, size, each) > min(size, sample_size) { separator = each }
+  }
+
   Layout {
+    separator,
     ending: if 2 * count_in(sample, size, '\r') > lines { :cr_lf } else { :lf },
     has_long_lines: 20 * lines < sample_size,
   }
@@ -117,14 +129,14 @@ simd fn pack_compact(
   buffer: [u8],
   offsets: [u16],
   ending: Ending,
-  alphabet: Alphabet,
+  count: CandidateCount,
   edit ballots: [Ballot],
   edit valid: [u8],
 ) {
   require buffer.size >= readable_size
   require ballots.size == lanes * valid.size, offsets.size == ballots.size + 1
 
-  tables = copy alphabet
+  alphabet = Alphabet.of(count)
   for group in 0..valid.size {
     first = lanes * group
     var marks = [[u8(0); 64]; 2], sizes = [u64(0); lanes]
@@ -138,8 +150,78 @@ simd fn pack_compact(
       sizes[k] = u64(max(offsets[first + k + 1] -% offsets[first + k] -% ending.size, 1))
     }
 
-    packed = letters.pack(marks, sizes, tables)
+    packed = letters.pack(marks, sizes, alphabet)
     for k in 0..lanes { ballots[first + k] = Ballot(packed.words[k]) }
     valid[group] = packed.valid
   }
+}
+
+// How many groups' cells are gathered before they're packed.
+const gathered_groups = 16
+
+// For lines with one separator after each letter, and any more of them for the unused ranks.
+simd fn pack_cells(
+  buffer: [u8],
+  offsets: [u16],
+  ending: Ending,
+  separator: u8,
+  count: CandidateCount,
+  edit ballots: [Ballot],
+  edit valid: [u8],
+) {
+  require buffer.size >= readable_size
+  require ballots.size == lanes * valid.size, offsets.size == ballots.size + 1
+
+  // Masks reach a vector soonest by way of memory, so long as they aren't read back at once.
+  alphabet = Alphabet.of(count)
+  var marks = [[[u8(0); 64]; 2]; gathered_groups], filled = [u8(0); 4 * lanes * gathered_groups]
+  for from in 0..valid.size by gathered_groups {
+    groups = min(gathered_groups, valid.size - from)
+    for group in 0..groups {
+      first = lanes * (from + group)
+      for row in 0..2 {
+        var lines = [u8(0); 128]
+        for k in 0..4 {
+          start = Int(offsets[first + 2 * k + row])
+          for at in 0..32 { lines[32 * k + at] = buffer[start + at] }
+        }
+
+        for k in 0..64 { marks[group][row][k] = lines[2 * k] }
+        for pair in 0..2 {
+          mask = masks.bitmask_x64(k => lines[64 * pair + k] != separator)
+          filled.store_le64(4 * lanes * group + 16 * row + 8 * pair, mask)
+        }
+      }
+    }
+
+    for group in 0..groups {
+      first = lanes * (from + group)
+      var lengths = [u64(0); lanes], by_row = [u32(0); lanes], bits = [u64(0); lanes]
+      for k in 0..lanes {
+        lengths[k] = u64(offsets[first + k + 1] -% offsets[first + k] -% ending.size)
+      }
+
+      for k in 0..lanes { by_row[k] = filled.load_le32(4 * (lanes * group + k)) }
+      for k in 0..lanes { bits[k] = u64(by_row[4 * (k % 2) + k / 2]) }
+
+      packed = letters.pack(marks[group], count_marks(bits, lengths), alphabet)
+      for k in 0..lanes { ballots[first + k] = Ballot(packed.words[k]) }
+      valid[from + group] = packed.valid
+    }
+  }
+}
+
+// `filled` has a bit for each of a line's first 32 bytes that isn't a separator. If the line has n
+// such marks, and its first n cells turn out to be letters, then it has nothing else. A line that's
+// too long for the mask, or too short for that many cells, is given more marks than can be valid.
+inline fn count_marks(filled: Words, lengths: Words) -> Words {
+  var sizes = [u64(0); lanes]
+  for k in 0..lanes {
+    in_line = ~(u64.max_value() <<% Int(lengths[k] % 64))
+    size = u64((filled[k] & in_line).count_ones())
+    fits = (lengths[k] <= 32) & (2 * size -% 1 <= lengths[k])
+    sizes[k] = if fits { size } else { max_candidates + 1 }
+  }
+
+  sizes
 }

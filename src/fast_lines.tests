@@ -2,7 +2,12 @@ import random
 import ./candidates { Candidate, everyone }
 import ./helpers { any_ranking, ballot_of }
 
-fn line_of(ranking: [Candidate]) -> Text { ranking.map(each => candidates.letter(each)).join("") }
+// Adds empty cells until there are at least `cells`.
+fn line_of(ranking: [Candidate], separator: Str, cells: Int) -> Text {
+  var marks = ranking.map(each => candidates.letter(each))
+  marks.grow_to(cells, "")
+  marks.join(separator)
+}
 
 fn expect_read_plainly(text: [u8], count: CandidateCount, after: [u8]) {
   var fast = Piles.new(), plain = Piles.new(), papers = read_plainly(Papers {}, text, count)
@@ -18,7 +23,8 @@ fn expect_read_plainly(text: [u8], count: CandidateCount, after: [u8]) {
 
 test "the vector code reads an ordinary ballot of any length itself" {
   ranking = everyone(each(1..=16))
-  var buffer = copy (line_of(ranking) + each("\n", "\r\n")).repeat(8).bytes, reader = Reader.new(16)
+  line = line_of(ranking, each("", ",", " ", "\t"), cells: each(0, 16)) + each("\n", "\r\n")
+  var buffer = copy line.repeat(8).bytes, reader = Reader.new(16)
   size = buffer.size
   buffer.grow_by(readable_size, 0)
 
@@ -31,24 +37,27 @@ test "the vector code reads an ordinary ballot of any length itself" {
 test "the vector code reads what the plain code does" (seed: u64, count: CandidateCount) {
   var rng = random.new(seed), text = List<u8>()
   usual = ["\n", "\r\n"][rng.below(2)]
+  separator = ["", "", ",", ",", " ", "\t", ", "][rng.below(7)]
+  cells = [0, Int(count), 16, 17, 18][rng.below(5)]
   for _ in 0..rng.below(200) {
-    text.extend(line_of(any_ranking(edit rng, count)))
+    text.extend(line_of(any_ranking(edit rng, count), separator, cells))
     text.extend([usual, usual, usual, usual, usual, "\n", "\r\n", "\n\n", ""][rng.below(9)])
     if rng.below(4) == 0 {
       likely = "@ABPQ -,\r\n".bytes
       byte = if rng.below(2) == 0 { likely[rng.below(likely.size)] } else { u8(rng.below(256)) }
-      text[text.size - 1 - rng.below(min(text.size, 18))] = byte
+      text[text.size - 1 - rng.below(min(text.size, 34))] = byte
     }
   }
 
   expect_read_plainly(text, count, after: ["", "\nB\r\nA".repeat(readable_size / 5)][rng.below(2)])
 }
 
-test "no other byte is taken for a letter, in any place" {
+test "no other byte is taken for a letter or a separator, in any place" {
   var text = List<u8>()
-  place = each(0..16)
+  ballot = each("ABCDEFGHIJKLMNOP\n", "A,B,C,D,E,F,G,H,I,J,K,L,M,N,O,P\r\n", "A,B,C,,,,\r\n")
+  place = each(0..ballot.size)
   for byte in 0..256 {
-    var line = copy "ABCDEFGHIJKLMNOP\n".bytes
+    var line = copy ballot.bytes
     line[place] = u8(byte)
     text.extend(line)
   }
@@ -70,4 +79,18 @@ test "a whole window is read even if it has none of the line ending that was gue
   var buffer = copy "AB\n\r".repeat(readable_size).bytes, reader = Reader.new(2)
   expect reader.read_window(buffer, buffer.size) == window_size + 3
   expect reader.papers.valid.size == window_size / 4 + 1
+}
+
+// The third cell of "ABC" would be the first byte of the next line.
+test "a line's cells never come from the next line" {
+  expect_read_plainly(
+    "A,B,C,,,,,,\nABC\nD,,,,,,\n,AB\nAB,C\nE,,,,,\nA,,B\n,A\n".repeat(9),
+    5,
+    after: "",
+  )
+}
+
+test "a mark is found however many empty cells come before it" {
+  lines = List.filled_by(300, cells => "A" + ",".repeat(cells) + "?\n")
+  expect_read_plainly(lines.join(""), 2, after: "")
 }

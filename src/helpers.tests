@@ -2,6 +2,7 @@
 import random
 import ./ballots { Ballot }
 import ./candidates { Candidate, CandidateCount, everyone, max_candidates }
+import ./ledgers { Ledger }
 import ./piles { Papers, Piles, Votes }
 
 pub fn ballot_of(choices: [Candidate]) -> Ballot {
@@ -27,6 +28,12 @@ pub fn piles_of(rankings: [List<Candidate>]) -> Piles {
   var piles = Piles.new(), papers = Papers { valid: rankings.map(ranking => ballot_of(ranking)) }
   piles.add(edit papers)
   piles
+}
+
+// Divides the ballots between two cores.
+pub fn ledger_of(rankings: [List<Candidate>]) -> Ledger {
+  half = rankings.size / 2
+  Ledger.of([piles_of(rankings[..half]), piles_of(rankings[half..])])
 }
 
 // Gives the rest of the candidates no votes.

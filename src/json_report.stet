@@ -2,7 +2,8 @@
 import json { Json }
 import ./candidates { Candidate, everyone, letter }
 import ./elections { Election }
-import ./piles { Invalid, Transfer, Votes }
+import ./ledgers { Transfer }
+import ./piles { Invalid, Votes }
 import ./rounds { Count, Round }
 import ./ties { Method, Tie }
 

@@ -64,6 +64,7 @@ inline fn LineStarts.list(edit self, used: Size, ending: Ending, depth: Int) -> 
 
   @fill_quads(used, ending, depth)
 
+  @offsets[0] = 0
   var count = 0
   for block in 0..used {
     invariant 0 <= count <= 64 * block

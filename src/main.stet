@@ -26,9 +26,7 @@ fn find_candidate(letter: Str, count: CandidateCount) -> Candidate? {
 
 fn main() -> u8 {
   options = cli.read<Options>("runoff") catch e { return cli.report(e) }
-  (election, piles) = election_files.read_election(
-    io.reader_or_stdin(options.file?.path())
-  ) catch e {
+  (election, ledger) = election_files.read_election(options.file?.path()) catch e {
     return io.report(2, "runoff: {e}")
   }
 
@@ -40,7 +38,7 @@ fn main() -> u8 {
     withdrawn.push(candidate)
   }
 
-  count = rounds.count(piles, election.candidate_count(), withdrawn, election.tie_rule)
+  count = rounds.count(ledger, election.candidate_count(), withdrawn, election.tie_rule)
   report = if options.json {
     json_report.render(election, count)
   } else {

@@ -1,6 +1,7 @@
 // The count itself: one round after another, until someone has a majority.
 import ./candidates { Candidate, CandidateCount, everyone, max_candidates }
-import ./piles { Invalid, Piles, Transfer, Votes }
+import ./ledgers { Ledger, Transfer }
+import ./piles { Invalid, Votes }
 import ./ties { Tie, TieRule }
 
 pub type Decision =
@@ -86,12 +87,12 @@ spec fn follow_on(rounds: [Round]) -> Bool {
 spec fn votes_in(rounds: [Round]) -> [Votes] { rounds.map(round => round.votes) }
 
 pub fn count(
-  take piles: Piles,
+  take ledger: Ledger,
   candidate_count: CandidateCount,
   withdrawn: [Candidate],
   rule: TieRule,
 ) -> Count {
-  claim result.cast == (old piles).cast
+  claim result.cast == (old ledger).cast
   claim terminates
   claim follow_on(result.rounds)
   claim result.rounds.last() is some(last) and last.decision is not :eliminated(_, _)
@@ -104,7 +105,7 @@ pub fn count(
   var continuing = everyone(candidate_count).filter(each => not withdrawn.has(each))
   var withdrawals = List<Transfer>()
   for candidate in 0..candidate_count {
-    if withdrawn.has(candidate) { withdrawals.push(piles.transfer(candidate, continuing)) }
+    if withdrawn.has(candidate) { withdrawals.push(ledger.transfer(candidate, continuing)) }
   }
 
   var rounds = List<Round>()
@@ -116,47 +117,45 @@ pub fn count(
         and every each: Candidate { continuing.has(each) == last.carries_on(each) }
     }
 
-    invariant every round in rounds { round.adds_up_to(piles.cast) }
+    invariant every round in rounds { round.adds_up_to(ledger.cast) }
     invariant every at, round in rounds { round.is_fair(rule, votes_in(rounds[..at])) }
     invariant every each in continuing { not withdrawn.has(each) }
     invariant every round in rounds {
       every each in round.continuing { not withdrawn.has(each) }
     }
 
-    round = count_round(edit piles, edit continuing, rule, rounds.map(each => each.votes))
+    round = count_round(edit ledger, edit continuing, rule, rounds.map(each => each.votes))
     is_last = round.decision is not :eliminated(_, _)
     rounds.push(round)
     if is_last {
-      return Count { cast: piles.cast, invalid: piles.invalid, withdrawals, rounds }
+      return Count { cast: ledger.cast, invalid: ledger.invalid, withdrawals, rounds }
     }
   }
 }
 
 fn count_round(
-  edit piles: Piles,
+  edit ledger: Ledger,
   edit continuing: List<Candidate>,
   rule: TieRule,
   earlier: [Votes],
 ) -> Round {
   // The squeeze isn't proved, so this is checked in every round: no ballot is on the pile of a
   // candidate who has left.
-  require every each in 0..max_candidates {
-    continuing.has(each) or piles.by_candidate[each].is_empty()
-  }
+  require every each in 0..max_candidates { continuing.has(each) or ledger.votes[each] == 0 }
 
-  claim piles.cast == (old piles).cast and result.adds_up_to(piles.cast)
+  claim ledger.cast == (old ledger).cast and result.adds_up_to(ledger.cast)
   claim result.is_fair(rule, earlier)
   claim result.continuing == old continuing
   claim every each: Candidate { continuing.has(each) == result.carries_on(each) }
   claim if result.decision is :eliminated(_, _) { continuing.size < (old continuing).size }
 
-  votes = piles.votes()
+  votes = ledger.votes
   var round = Round {
     continuing,
     votes,
     active: votes.sum(),
-    exhausted: piles.exhausted,
-    invalid: piles.invalid.total(),
+    exhausted: ledger.exhausted,
+    invalid: ledger.invalid.total(),
     decision: :no_winner,
   }
 
@@ -171,6 +170,6 @@ fn count_round(
   tie = if last.size > 1 { rule.settle(last, earlier) } else { none }
   loser = tie?.loser else last[0]
   continuing.retain(each => each != loser)
-  round.decision = :eliminated(piles.transfer(loser, continuing), tie)
+  round.decision = :eliminated(ledger.transfer(loser, continuing), tie)
   round
 }

@@ -1,4 +1,4 @@
-import ./helpers { piles_of, votes_of }
+import ./helpers { ledger_of, votes_of }
 
 fn counted(candidates: Int, rankings: [List<Candidate>]) -> List<Round> {
   recounted(candidates, [], rankings).rounds
@@ -6,7 +6,7 @@ fn counted(candidates: Int, rankings: [List<Candidate>]) -> List<Round> {
 
 fn recounted(candidates: Int, withdrawn: [Candidate], rankings: [List<Candidate>]) -> Count {
   rule = TieRule { method: :backwards, lot: everyone(candidates) }
-  count(piles_of(rankings), candidates, withdrawn, rule)
+  count(ledger_of(rankings), candidates, withdrawn, rule)
 }
 
 test "a majority of first choices wins at once" {

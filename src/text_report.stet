@@ -2,7 +2,7 @@
 import unicode
 import ./candidates { Candidate }
 import ./elections { Election }
-import ./piles { Transfer }
+import ./ledgers { Transfer }
 import ./rounds { Count, Round }
 import ./ties { Tie }
 

@@ -1,0 +1,56 @@
+// The totals of the whole election. Each core that read some of the ballots has its own piles, and
+// the ledger adds up what happens to them.
+import ./candidates { Candidate, everyone, max_candidates }
+import ./piles { Invalid, Piles, Votes }
+
+// Where one candidate's ballots went.
+pub data Transfer { from: Candidate, ballots: Size, to: Votes, exhausted: Size }
+
+pub fn Transfer.recipients(self) -> List<Candidate> {
+  everyone(max_candidates).filter(each => @to[each] > 0)
+}
+
+pub type Ledger {
+  pub readonly votes: Votes,
+  pub readonly exhausted: Size,
+  pub readonly invalid: Invalid,
+  pub readonly cast: Size,
+  parts: List<Piles>,
+}
+  // No ballot is lost or counted twice.
+  claim @votes.sum() + @exhausted + @invalid.total() == @cast
+
+pub fn Ledger.of(take parts: List<Piles>) -> Ledger {
+  var votes: Votes = [0; max_candidates], invalid = Invalid {}
+  for candidate in 0..max_candidates { votes[candidate] = parts.sum(each => each.votes(candidate)) }
+  for each in parts { invalid = invalid.plus(each.invalid) }
+  cast = parts.sum(each => each.cast)
+
+  if votes.sum() + invalid.total() != cast { panic("every ballot that's read is on one pile") }
+  Ledger { votes, exhausted: 0, invalid, cast, parts }
+}
+
+// Moves each of one candidate's ballots to its highest choice among `continuing`.
+pub fn Ledger.transfer(edit self, from: Candidate, continuing: [Candidate]) -> Transfer {
+  require not continuing.has(from)
+  claim @cast == old @cast and @invalid == old @invalid
+  claim result.from == from and result.ballots == (old @votes)[from]
+  claim @exhausted == old @exhausted + result.exhausted
+  claim result.to.sum() + result.exhausted == result.ballots
+
+  @parts.parallel_each((_, edit each) => each.deal(from, continuing))
+
+  var to: Votes = [0; max_candidates]
+  for candidate in continuing {
+    to[candidate] = @parts.sum(each => each.moves.between(from, candidate))
+  }
+
+  exhausted = @parts.sum(each => each.moves.between(from, from))
+  ballots = @votes[from]
+  if to.sum() + exhausted != ballots { panic("every ballot moves on or is exhausted") }
+
+  @votes[from] = 0
+  for candidate in 0..max_candidates { @votes[candidate] += to[candidate] }
+  @exhausted += exhausted
+  Transfer { from, ballots, to, exhausted }
+}
