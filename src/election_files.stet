@@ -2,10 +2,12 @@
 import io
 import streams
 import system
+import ./candidates { CandidateCount }
 import ./elections { Election, Header, Problem }
 import ./fast_lines
 import ./ledgers { Ledger }
 import ./piles { Piles }
+import ./stretches { Span }
 
 pub type BadFile = bad_line(Int, Problem) | no_ballots | wrong_cast(declared: Size, found: Size)
 
@@ -20,25 +22,50 @@ BadFile is Shown {
   }
 }
 
+// How much of a file a core takes at a time. A file that has no more is read on one core.
+const stretch_size = 1 << 20
+
 // Reads standard input if there's no path.
 pub fn read_election(path: Path?) -> (Election, Ledger) {
   // A file that was cut short, or had ballots added, is never counted.
   claim if succeeds { result.1.cast == result.0.cast }
 
-  var input = io.reader_or_stdin(path)
+  file = if path is some(named) { io.open(named) } else { io.open_stdin() }
+  var input = if file is some(opened) { opened.reader() } else { io.stdin() }
   election = read_header(edit input)
 
-  // Only a batch of the text is in memory at a time.
-  var piles = Piles.new(), batches = streams.LineReader.new_batching(system.no_limit)
-  var reader = fast_lines.Reader.new(election.candidate_count())
+  count = election.candidate_count()
+  parts = if file is some(opened) and large_body(input) is some(body) {
+    stretches.read(opened, body, count, stretch_size)
+  } else {
+    [read_in_order(edit input, count)]
+  }
+
+  ledger = Ledger.of(parts)
+  if ledger.cast != election.cast { fail BadFile.wrong_cast(election.cast, ledger.cast) }
+  (election, ledger)
+}
+
+// Returns the rest of the file from the header's last line feed, or none if it's short or a pipe.
+fn large_body(input: io.Reader) -> Span? {
+  end = try input.size()
+  if end - input.position() > stretch_size {
+    Span { start: input.position() - 1, end }
+  } else {
+    none
+  }
+}
+
+// Only a batch of the text is in memory at a time.
+fn read_in_order(edit input: io.Reader, count: CandidateCount) -> Piles {
+  var piles = Piles.new(), reader = fast_lines.Reader.new(count)
+  var batches = streams.LineReader.new_batching(system.no_limit)
   while batches.next(() => input.next()) {
     text = batches.line_with_ending()
     reader.add_lines(edit piles, text, text.size)
   }
 
-  ledger = Ledger.of([piles])
-  if ledger.cast != election.cast { fail BadFile.wrong_cast(election.cast, ledger.cast) }
-  (election, ledger)
+  piles
 }
 
 fn read_header(edit input: io.Reader) -> Election {
