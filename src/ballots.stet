@@ -31,7 +31,12 @@ pub fn Ballot.choices(self) -> List<Candidate> {
 
 // A lookup table of the stage at which each candidate leaves. When a ballot's first choice leaves,
 // the names that stay are those of a later stage.
-pub type Sieve { stages: Table }
+pub data Sieve { stages: Table }
+
+pub type Stage = u8 where it <= max_candidates
+
+// The stage of those who never leave. A ballot that reaches one of them has made its last move.
+pub const last_stage: u8 = 0x80
 
 // For the ballots of a candidate who isn't one of `continuing`.
 pub fn Sieve.keeping(continuing: [Candidate]) -> Sieve {
@@ -64,12 +69,14 @@ fn Moves.add(edit self, codes: [u8]) {
 pub const handful_size = 2048
 
 // Moves each ballot on to the highest of its names that stay, and adds that to `moves`. The
-// ballots that aren't exhausted end up at the front, in order, and it returns how many those are.
+// ballots that may move again end up at the front, in order, and it returns how many those are.
 pub simd fn squeeze(edit ballots: [Ballot], sieve: Sieve, edit moves: Moves) -> Size {
   require ballots.size <= handful_size
   claim result <= ballots.size
   tested claim ballots[..result].map(ballot => ballot.first_choice())
-    == (old ballots).filter_map(ballot => sieve.next_choice(ballot))
+    == (old ballots)
+      .filter_map(ballot => sieve.next_choice(ballot))
+      .filter(each => sieve.stages[each] < last_stage)
 
   stages = rows.repeated(sieve.stages)
   var codes = [u8(0); handful_size + lanes], at = 0, left = 0
@@ -100,7 +107,7 @@ spec fn Sieve.next_choice(self, ballot: Ballot) -> Candidate? {
   ballot.choices().first_where(choice => @stages[choice] > @stages[ballot.first_choice()])
 }
 
-// `codes` has each lane's index in a `Moves`. The first `left` of `words` aren't exhausted.
+// `codes` has each lane's index in a `Moves`. The first `left` of `words` may move again.
 type Squeezed { codes: [u8; lanes], words: Words, left: Int where 0 <= it <= lanes }
 
 inline fn squeeze_group(words: Words, stages: Bytes) -> Squeezed {
@@ -112,8 +119,16 @@ inline fn squeeze_group(words: Words, stages: Bytes) -> Squeezed {
   pair_bytes = bytes_of(pairs)
   for k in 0..lanes { codes[k] = pair_bytes[8 * k] }
 
-  moved = rows.lanes_where(k => gaps[k] != 0)
-  Squeezed { codes, words: rows.close_up(squeezed, moved), left: moved.count_ones() }
+  reached = look_up_first(squeezed, stages)
+  goes_on = rows.lanes_where(k => (gaps[k] != 0) & ((reached[k] & last_stage) == 0))
+  Squeezed { codes, words: rows.close_up(squeezed, goes_on), left: goes_on.count_ones() }
+}
+
+// The lowest byte of each word is the entry for that ballot's first choice.
+inline fn look_up_first(words: Words, entries: Bytes) -> Words {
+  var low = bytes_of(words)
+  for k in 0..64 { low[k] &= 15 }
+  words_of(shuffle(entries, low))
 }
 
 // Looks up every name's stage, and returns how many bits of each ballot come before the first name
@@ -154,4 +169,41 @@ inline fn close_gaps(words: Words, gaps: Words) -> Words {
   var picks = rows.spread_first(bytes_of(whole_bytes))
   for k in 0..64 { picks[k] = min(picks[k] + u8(k % 16), u8((k % 16) | 7)) }
   words_of(shuffle(bytes_of(shifted), picks))
+}
+
+// Copies the ballots whose first choice is one of `chosen` to the front of `aside`, and moves the
+// others to the front of `ballots`. Returns how many the others are.
+pub simd fn set_aside(edit ballots: [Ballot], chosen: [Candidate], edit aside: [Ballot]) -> Size {
+  require aside.size >= ballots.size
+  claim result <= ballots.size
+  tested claim ballots[..result]
+    == (old ballots).filter(each => not chosen.has(each.first_choice()))
+  tested claim aside[..ballots.size - result]
+    == (old ballots).filter(each => chosen.has(each.first_choice()))
+
+  is_chosen = Sieve.keeping(chosen).stages
+  entries = rows.repeated(is_chosen)
+  var at = 0, left = 0
+  while at + lanes <= ballots.size {
+    invariant 0 <= left <= at
+
+    var words = [u64(0); lanes]
+    for k in 0..lanes { words[k] = u64(ballots[at + k]) }
+    found = look_up_first(words, entries)
+    stays = rows.lanes_where(k => (found[k] & 1) == 0)
+    (others, taken) = (rows.close_up(words, stays), rows.close_up(words, ~stays))
+    for k in 0..lanes { aside[at - left + k] = Ballot(taken[k]) }
+    for k in 0..lanes { ballots[left + k] = Ballot(others[k]) }
+    left += stays.count_ones()
+    at += lanes
+  }
+
+  for rest in at..ballots.size {
+    ballot = ballots[rest]
+    aside[rest - left] = ballot
+    ballots[left] = ballot
+    left += Int(is_chosen[ballot.first_choice()] == 0)
+  }
+
+  left
 }

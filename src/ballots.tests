@@ -53,7 +53,7 @@ test "squeezing out one name after another keeps the order of the rest" (seed: u
 
 test "a pile is squeezed as each of its ballots would be alone" (seed: u64) {
   var rng = random.new(seed), sieve = Sieve.keeping([])
-  for edit stage in sieve.stages { stage = u8(rng.below(6)) }
+  for edit stage in sieve.stages { stage = [u8(0), 1, 2, 3, 16, last_stage][rng.below(6)] }
   size = rng.below(if rng.below(8) == 0 { handful_size + 1 } else { 30 })
   var pile = List.filled_by(size, _ => ballot_of(any_ranking(edit rng, 16)))
 
@@ -67,4 +67,15 @@ test "a pile is squeezed as each of its ballots would be alone" (seed: u64) {
   left = squeeze(edit pile, sieve, edit moves)
   expect pile[..left] == expected
   expect moves == expected_moves
+}
+
+test "setting ballots aside loses none, and keeps their order" (seed: u64) {
+  var rng = random.new(seed)
+  pile = List.filled_by(rng.below(40), _ => ballot_of(any_ranking(edit rng, 16)))
+  chosen = any_ranking(edit rng, 16)
+
+  var others = copy pile, aside = List.filled(pile.size, Ballot(0))
+  left = set_aside(edit others, chosen, edit aside)
+  expect others[..left] == pile.filter(each => not chosen.has(each.first_choice()))
+  expect aside[..pile.size - left] == pile.filter(each => chosen.has(each.first_choice()))
 }

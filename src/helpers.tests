@@ -2,6 +2,7 @@
 import random
 import ./ballots { Ballot }
 import ./candidates { Candidate, CandidateCount, everyone, max_candidates }
+import ./forecasts { Forecast }
 import ./ledgers { Ledger }
 import ./piles { Papers, Piles, Votes }
 
@@ -24,16 +25,17 @@ pub fn any_ranking(edit rng: random.Rng, count: CandidateCount) -> List<Candidat
   ranking
 }
 
-pub fn piles_of(rankings: [List<Candidate>]) -> Piles {
-  var piles = Piles.new(), papers = Papers { valid: rankings.map(ranking => ballot_of(ranking)) }
+pub fn piles_of(rankings: [List<Candidate>], forecast: Forecast = Forecast.unknown()) -> Piles {
+  var piles = Piles.new(forecast)
+  var papers = Papers { valid: rankings.map(ranking => ballot_of(ranking)) }
   piles.add(edit papers)
   piles
 }
 
 // Divides the ballots between two cores.
-pub fn ledger_of(rankings: [List<Candidate>]) -> Ledger {
+pub fn ledger_of(rankings: [List<Candidate>], forecast: Forecast = Forecast.unknown()) -> Ledger {
   half = rankings.size / 2
-  Ledger.of([piles_of(rankings[..half]), piles_of(rankings[half..])])
+  Ledger.of([piles_of(rankings[..half], forecast), piles_of(rankings[half..], forecast)])
 }
 
 // Gives the rest of the candidates no votes.

@@ -1,6 +1,7 @@
 // The totals of the whole election. Each core that read some of the ballots has its own piles, and
 // the ledger adds up what happens to them.
 import ./candidates { Candidate, everyone, max_candidates }
+import ./forecasts { WrongForecast }
 import ./piles { Invalid, Piles, Votes }
 
 // Where one candidate's ballots went.
@@ -30,13 +31,21 @@ pub fn Ledger.of(take parts: List<Piles>) -> Ledger {
   Ledger { votes, exhausted: 0, invalid, cast, parts }
 }
 
-// Moves each of one candidate's ballots to its highest choice among `continuing`.
+// Moves each of one candidate's ballots to its highest choice among `continuing`. Fails if
+// any early moves counted on something else.
 pub fn Ledger.transfer(edit self, from: Candidate, continuing: [Candidate]) -> Transfer {
   require not continuing.has(from)
   claim @cast == old @cast and @invalid == old @invalid
-  claim result.from == from and result.ballots == (old @votes)[from]
-  claim @exhausted == old @exhausted + result.exhausted
-  claim result.to.sum() + result.exhausted == result.ballots
+  claim if succeeds {
+    result.from == from
+      and result.ballots == (old @votes)[from]
+      and @exhausted == old @exhausted + result.exhausted
+      and result.to.sum() + result.exhausted == result.ballots
+  }
+
+  if not @parts.all(each => each.forecast.allows(from, continuing, @votes)) {
+    fail WrongForecast {}
+  }
 
   @parts.parallel_each((_, edit each) => each.deal(from, continuing))
 

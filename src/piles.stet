@@ -1,7 +1,9 @@
 // The ballots, sorted into a pile for each candidate as in a count by hand. Only the pile of a
-// candidate who leaves is touched, so a name stays on the other ballots until they next move.
-import ./ballots { Ballot, Moves, Sieve, handful_size }
+// candidate who leaves is touched, so a name stays on the other ballots until they next move. A
+// ballot whose moves are forecast makes them as it's added, and is never put on a pile.
+import ./ballots { Ballot, Moves, handful_size }
 import ./candidates { Candidate, max_candidates }
+import ./forecasts { Forecast }
 
 // A number of ballots for each candidate.
 pub type Votes = [Size; max_candidates]
@@ -37,15 +39,18 @@ pub fn Papers.is_like(self, other: Papers) -> Bool {
   @valid.sorted() == other.valid.sorted() and @invalid == other.invalid
 }
 
-// One core's share of the ballots. `moves` has all that they've made.
+// One core's share of the ballots. `moves` has all that they've made, early or not. `aside` is
+// scratch space.
 pub type Piles {
+  pub readonly forecast: Forecast,
   pub readonly by_candidate: [List<Ballot>; max_candidates] = [List<Ballot>(); max_candidates],
   pub readonly moves: Moves = Moves.new(),
   pub readonly invalid: Invalid = Invalid {},
   pub readonly cast: Size = 0,
+  aside: List<Ballot> = [],
 }
 
-pub fn Piles.new() -> Piles { Piles {} }
+pub fn Piles.new(forecast: Forecast = Forecast.unknown()) -> Piles { Piles { forecast } }
 
 // Leaves `papers` empty.
 pub fn Piles.add(edit self, edit papers: Papers) {
@@ -53,20 +58,59 @@ pub fn Piles.add(edit self, edit papers: Papers) {
 
   @invalid = @invalid.plus(papers.invalid)
   @cast += papers.valid.size + papers.invalid.total()
-  @stack(papers.valid)
+  if @forecast == Forecast.unknown() {
+    @stack(papers.valid)
+  } else {
+    @move_early(edit papers.valid)
+  }
+
   papers.valid.clear()
   papers.invalid = Invalid {}
 }
 
-// How many ballots have this first choice. It's only for piles that haven't been dealt.
-pub fn Piles.votes(self, candidate: Candidate) -> Size { @by_candidate[candidate].size }
+// Moves each ballot on until it's exhausted, or reaches a finalist or a candidate who's in doubt.
+fn Piles.move_early(edit self, edit all: [Ballot]) {
+  sieve = @forecast.early_sieve()
+  in_doubt = @forecast.in_doubt()
+  var aside = @aside.take()
+  for number in 0..all.size.ceil_div(handful_size) {
+    edit handful = all.chunk_up_to(number, handful_size)
+    var moving = handful.size
+    while moving > 0 {
+      if not in_doubt.is_empty() {
+        aside.grow_to(moving, 0)
+        others = ballots.set_aside(edit handful[..moving], in_doubt, edit aside)
+        @stack(aside[..moving - others])
+        moving = others
+      }
+
+      moving = ballots.squeeze(edit handful[..moving], sieve, edit @moves)
+    }
+  }
+
+  @aside = aside
+}
+
+// How many ballots had this first choice when they were read.
+pub fn Piles.votes(self, candidate: Candidate) -> Size {
+  // A finalist's own ballots have no later stage to go to, and the ones that arrive stop there.
+  if @forecast.fates[candidate] is :finalist { return @moves.between(candidate, candidate) }
+
+  var votes = @by_candidate[candidate].size
+  for other in 0..max_candidates {
+    votes += @moves.between(candidate, other)
+    if other != candidate { votes -= @moves.between(other, candidate) }
+  }
+
+  votes
+}
 
 // Squeezes each ballot in one candidate's pile, and puts it on the pile of its highest choice among
 // `continuing`.
 pub fn Piles.deal(edit self, from: Candidate, continuing: [Candidate]) {
   require not continuing.has(from)
 
-  sieve = Sieve.keeping(continuing)
+  sieve = @forecast.sieve_keeping(continuing)
   var pile = @by_candidate[from].take()
   for number in 0..pile.size.ceil_div(handful_size) {
     edit handful = pile.chunk_up_to(number, handful_size)

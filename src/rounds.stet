@@ -86,20 +86,32 @@ spec fn follow_on(rounds: [Round]) -> Bool {
 
 spec fn votes_in(rounds: [Round]) -> [Votes] { rounds.map(round => round.votes) }
 
+// Fails if the ballots were read with a forecast that turns out to be wrong.
 pub fn count(
   take ledger: Ledger,
   candidate_count: CandidateCount,
   withdrawn: [Candidate],
   rule: TieRule,
 ) -> Count {
-  claim result.cast == (old ledger).cast
   claim terminates
-  claim follow_on(result.rounds)
-  claim result.rounds.last() is some(last) and last.decision is not :eliminated(_, _)
-  claim every round in result.rounds { round.adds_up_to(result.cast) }
-  claim every at, round in result.rounds { round.is_fair(rule, votes_in(result.rounds[..at])) }
-  claim every round in result.rounds {
-    every each in round.continuing { not withdrawn.has(each) }
+  claim if succeeds { result.cast == (old ledger).cast }
+  claim if succeeds { follow_on(result.rounds) }
+  claim if succeeds {
+    result.rounds.last() is some(last) and last.decision is not :eliminated(_, _)
+  }
+
+  claim if succeeds {
+    every round in result.rounds { round.adds_up_to(result.cast) }
+  }
+
+  claim if succeeds {
+    every at, round in result.rounds { round.is_fair(rule, votes_in(result.rounds[..at])) }
+  }
+
+  claim if succeeds {
+    every round in result.rounds {
+      every each in round.continuing { not withdrawn.has(each) }
+    }
   }
 
   var continuing = everyone(candidate_count).filter(each => not withdrawn.has(each))
@@ -143,11 +155,17 @@ fn count_round(
   // candidate who has left.
   require every each in 0..max_candidates { continuing.has(each) or ledger.votes[each] == 0 }
 
-  claim ledger.cast == (old ledger).cast and result.adds_up_to(ledger.cast)
-  claim result.is_fair(rule, earlier)
-  claim result.continuing == old continuing
-  claim every each: Candidate { continuing.has(each) == result.carries_on(each) }
-  claim if result.decision is :eliminated(_, _) { continuing.size < (old continuing).size }
+  claim ledger.cast == (old ledger).cast
+  claim if succeeds { result.adds_up_to(ledger.cast) }
+  claim if succeeds { result.is_fair(rule, earlier) }
+  claim if succeeds { result.continuing == old continuing }
+  claim if succeeds {
+    every each: Candidate { continuing.has(each) == result.carries_on(each) }
+  }
+
+  claim if succeeds and result.decision is :eliminated(_, _) {
+    continuing.size < (old continuing).size
+  }
 
   votes = ledger.votes
   var round = Round {

@@ -1,0 +1,62 @@
+// A forecast of the order in which candidates will leave the count. With one, a ballot can make
+// its transfers as soon as it's read, and needn't be kept. The count itself is never guessed: it
+// checks each elimination against the forecast, and gives up if they differ.
+import ./ballots { Sieve, Stage, last_stage }
+import ./candidates { Candidate, everyone, max_candidates }
+import ./piles { Votes }
+
+// Candidates leave in the order of their stages.
+pub type Fate =
+  | foreseen(Stage)  // The ballots move on at once, to a later stage.
+  | in_doubt(Stage)  // The order within the stage is too close to call, so the ballots are kept.
+  | finalist         // The candidate never leaves, so the ballots are only counted.
+
+fn Fate.stage(self) -> u8 {
+  match self {
+    :foreseen(stage) | :in_doubt(stage) => stage
+    :finalist => last_stage
+  }
+}
+
+pub data Forecast { fates: [Fate; max_candidates] }
+
+pub data WrongForecast {}
+
+// Keeps every ballot, and is never wrong.
+pub fn Forecast.unknown() -> Forecast { Forecast { fates: [Fate.in_doubt(0); max_candidates] } }
+
+// Whether the moves that were made early are still right if `from` leaves now, and these stay.
+pub fn Forecast.allows(self, from: Candidate, continuing: [Candidate], votes: Votes) -> Bool {
+  fate = @fates[from]
+  if fate is :finalist { return false }
+
+  everyone(max_candidates).all(other => {
+    stage = @fates[other].stage()
+    if stage > fate.stage() { return continuing.has(other) }
+    if stage == fate.stage() { return fate is :in_doubt(_) or not continuing.has(other) }
+
+    // Someone who's withdrawn doesn't continue, even before their ballots have been transferred.
+    not continuing.has(other) and votes[other] == 0
+  })
+}
+
+// For the moves that are made as ballots are read.
+pub fn Forecast.early_sieve(self) -> Sieve {
+  var stages = [u8(0); max_candidates]
+  for candidate, fate in @fates { stages[candidate] = fate.stage() }
+  Sieve { stages }
+}
+
+// For the ballots of a candidate who has really left.
+pub fn Forecast.sieve_keeping(self, continuing: [Candidate]) -> Sieve {
+  var sieve = Sieve.keeping(continuing)
+  for candidate in continuing {
+    if @fates[candidate] is :finalist { sieve.stages[candidate] = last_stage }
+  }
+
+  sieve
+}
+
+pub fn Forecast.in_doubt(self) -> List<Candidate> {
+  everyone(max_candidates).filter(each => @fates[each] is :in_doubt(_))
+}
