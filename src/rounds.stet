@@ -19,6 +19,10 @@ pub data Round {
   decision: Decision,
 }
 
+pub fn Round.loser(self) -> Candidate? {
+  if @decision is :eliminated(transfer, _) { transfer.from } else { none }
+}
+
 // The withdrawn candidates' ballots move before the first round.
 pub data Count { cast: Size, invalid: Invalid, withdrawals: List<Transfer>, rounds: List<Round> }
 
