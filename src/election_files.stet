@@ -1,13 +1,17 @@
-// Reads a whole election file: the header, and then exactly as many ballots as it declares.
+// Counts an election file: the header, and then exactly as many ballots as it declares. A large
+// file is sampled first, so that most ballots needn't be kept, and read again if that misleads.
 import io
 import streams
 import system
-import ./candidates { CandidateCount }
+import ./candidates { Candidate, CandidateCount }
 import ./elections { Election, Header, Problem }
 import ./fast_lines
+import ./forecasts { Forecast, WrongForecast }
 import ./ledgers { Ledger }
 import ./piles { Piles }
-import ./stretches { Span }
+import ./rounds { Count }
+import ./samples
+import ./stretches { Plan, Span }
 
 pub type BadFile = bad_line(Int, Problem) | no_ballots | wrong_cast(declared: Size, found: Size)
 
@@ -22,37 +26,81 @@ BadFile is Shown {
   }
 }
 
-// How much of a file a core takes at a time. A file that has no more is read on one core.
-const stretch_size = 1 << 20
+// A file whose header has been read. `file` is none if standard input isn't a file.
+pub unique type ElectionFile { pub readonly election: Election, file: io.File?, input: io.Reader }
 
 // Reads standard input if there's no path.
-pub fn read_election(path: Path?) -> (Election, Ledger) {
-  // A file that was cut short, or had ballots added, is never counted.
-  claim if succeeds { result.1.cast == result.0.cast }
-
+pub fn open(path: Path?) -> ElectionFile {
   file = if path is some(named) { io.open(named) } else { io.open_stdin() }
   var input = if file is some(opened) { opened.reader() } else { io.stdin() }
   election = read_header(edit input)
+  ElectionFile { election, file, input }
+}
 
-  count = election.candidate_count()
-  parts = if file is some(opened) and large_body(input) is some(body) {
-    stretches.read(opened, body, count, stretch_size)
-  } else {
-    [read_in_order(edit input, count)]
+// A file that has no more than one stretch is read on one core. Tests pass a smaller size.
+pub fn ElectionFile.count(
+  edit self,
+  withdrawn: [Candidate],
+  stretch_size: Size = 1 << 20,
+) -> Count {
+  // A file that was cut short, or had ballots added, is never counted.
+  claim if succeeds { result.cast == @election.cast }
+
+  candidate_count = @election.candidate_count()
+  if @file is some(file) and @large_body(stretch_size) is some(body) {
+    forecast = make_forecast(file, body, stretch_size, @election, withdrawn)
+    plan = Plan { stretch_size }
+    return count_all(
+      stretches.read(file, body, plan, candidate_count, forecast),
+      @election,
+      withdrawn,
+    ) catch WrongForecast(_) {
+      count_all(
+        stretches.read(file, body, plan, candidate_count, Forecast.unknown()),
+        @election,
+        withdrawn,
+      )
+    }
   }
 
-  ledger = Ledger.of(parts)
-  if ledger.cast != election.cast { fail BadFile.wrong_cast(election.cast, ledger.cast) }
-  (election, ledger)
+  count_all([read_in_order(edit @input, candidate_count)], @election, withdrawn)
 }
 
 // Returns the rest of the file from the header's last line feed, or none if it's short or a pipe.
-fn large_body(input: io.Reader) -> Span? {
-  end = try input.size()
-  if end - input.position() > stretch_size {
-    Span { start: input.position() - 1, end }
-  } else {
-    none
+fn ElectionFile.large_body(self, stretch_size: Size) -> Span? {
+  (start, end) = (@input.position(), try @input.size())
+  if end - start > stretch_size { Span { start: start - 1, end } } else { none }
+}
+
+fn count_all(take parts: List<Piles>, election: Election, withdrawn: [Candidate]) -> Count {
+  claim if succeeds { result.cast == election.cast }
+
+  ledger = Ledger.of(parts)
+  if ledger.cast != election.cast { fail BadFile.wrong_cast(election.cast, ledger.cast) }
+  rounds.count(ledger, election.candidate_count(), withdrawn, election.tie_rule)
+}
+
+// The smallest sample has one part in this many of each stretch, and the largest has one in 16.
+const sample_parts = 256
+
+// A larger sample settles more close calls, so one is taken while it costs much less than keeping
+// the ballots that are in doubt.
+fn make_forecast(
+  file: io.File,
+  body: Span,
+  stretch_size: Size,
+  election: Election,
+  withdrawn: [Candidate],
+) -> Forecast {
+  count = election.candidate_count()
+  var plan = Plan { stretch_size: stretch_size.ceil_div(sample_parts), one_in: sample_parts }
+  loop {
+    ledger = Ledger.of(stretches.read(file, body, plan, count, Forecast.unknown()))
+    sample = rounds.count(ledger, count, withdrawn, election.tie_rule)
+    forecast = samples.forecast(sample)
+    next = plan.one_in / 4
+    if next < 16 or samples.kept_by(forecast, sample) <= 2 * sample.cast / next { return forecast }
+    plan.one_in = next
   }
 }
 

@@ -6,8 +6,8 @@ import cli
 import io
 import ./candidates { Candidate, CandidateCount }
 import ./election_files
+import ./forecasts { WrongForecast }
 import ./json_report
-import ./rounds
 import ./text_report
 
 // Counts a ranked election, and prints each round's totals and transfers.
@@ -26,19 +26,27 @@ fn find_candidate(letter: Str, count: CandidateCount) -> Candidate? {
 
 fn main() -> u8 {
   options = cli.read<Options>("runoff") catch e { return cli.report(e) }
-  (election, ledger) = election_files.read_election(options.file?.path()) catch e {
+  var file = election_files.open(options.file?.path()) catch e {
     return io.report(2, "runoff: {e}")
   }
 
-  var withdrawn = List<Candidate>()
-  for letter in options.withdraw {
-    candidate = find_candidate(letter, election.candidate_count())
-      else return io.report(2, "runoff: --withdraw: no candidate has the letter {letter}")
+  election = file.election
 
-    withdrawn.push(candidate)
+  withdrawn =
+    options.withdraw.filter_map(letter => find_candidate(letter, election.candidate_count()))
+  count = file.count(withdrawn) catch e {
+    match e {
+      WrongForecast(_) => panic("a count that keeps every ballot needs no forecast")
+      else => return io.report(2, "runoff: {e}")
+    }
   }
 
-  count = rounds.count(ledger, election.candidate_count(), withdrawn, election.tie_rule)
+  for letter in options.withdraw {
+    if find_candidate(letter, election.candidate_count()) is none {
+      return io.report(2, "runoff: --withdraw: no candidate has the letter {letter}")
+    }
+  }
+
   report = if options.json {
     json_report.render(election, count)
   } else {

@@ -4,6 +4,7 @@ import cores
 import io
 import ./candidates { CandidateCount }
 import ./fast_lines
+import ./forecasts { Forecast }
 import ./line_starts { readable_size }
 import ./piles { Piles }
 
@@ -16,29 +17,36 @@ pub fn Span.size(self) -> Size { @end - @start }
 // while it's used.
 const read_size = 1 << 16
 
+// Which of the text to read: one stretch of this size in every `one_in`.
+pub data Plan { stretch_size: Size, one_in: Size = 1 } where stretch_size > 0 and one_in > 0
+
 // The stretches that no core has taken yet.
-type Unread { rest: Span, stretch_size: Size }
+type Unread { rest: Span, plan: Plan }
 
 fn Unread.next(edit self) -> Span? {
   if @rest.size() == 0 { return none }
-  stretch = Span { start: @rest.start, end: min(@rest.start + @stretch_size, @rest.end) }
-  @rest.start = stretch.end
+  stretch = Span { start: @rest.start, end: min(@rest.start + @plan.stretch_size, @rest.end) }
+  @rest.start = min(@rest.start + @plan.stretch_size * @plan.one_in, @rest.end)
   stretch
 }
 
 locked port Stretches = Unread { next }
 
 // `body` starts at the header's last line feed. Returns each core's piles.
-pub fn read(file: io.File, body: Span, count: CandidateCount, stretch_size: Size) -> List<Piles> {
-  require stretch_size > 0
-
-  with Stretches = Unread { rest: body, stretch_size } {
-    cores.map(List.filled(cores.count(), count), each => read_share(file, body, each))
+pub fn read(
+  file: io.File,
+  body: Span,
+  plan: Plan,
+  count: CandidateCount,
+  forecast: Forecast,
+) -> List<Piles> {
+  with Stretches = Unread { rest: body, plan } {
+    cores.map(List.filled(cores.count(), forecast), each => read_share(file, body, count, each))
   }
 }
 
-fn read_share(file: io.File, body: Span, count: CandidateCount) -> Piles {
-  var piles = Piles.new(), reader = fast_lines.Reader.new(count)
+fn read_share(file: io.File, body: Span, count: CandidateCount, forecast: Forecast) -> Piles {
+  var piles = Piles.new(forecast), reader = fast_lines.Reader.new(count)
   var buffer = List.filled(read_size + readable_size, u8(0))
   while Stretches.next() is some(stretch) {
     var at = next_line(file, stretch, edit buffer) else continue

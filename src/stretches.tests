@@ -1,6 +1,7 @@
 import random
 import system { FakeDisk }
 import ./ballot_lines
+import ./candidates { everyone }
 import ./helpers { any_ranking }
 import ./piles { Papers }
 
@@ -15,7 +16,7 @@ fn expect_read_once(lines: Str, stretch_size: Size) {
   header = "ballots: 0\n"
   body = Span { start: header.size - 1, end: header.size + lines.size }
   var found = Papers {}, expected = Papers {}
-  for piles in read(file_of(header + lines), body, 4, stretch_size) {
+  for piles in read(file_of(header + lines), body, Plan { stretch_size }, 4, Forecast.unknown()) {
     for pile in piles.by_candidate { found.valid.extend(pile) }
     found.invalid = found.invalid.plus(piles.invalid)
   }
@@ -42,9 +43,25 @@ test "a line may be longer than a stretch or a read" {
   expect_read_once("{long}\nC\n{long}", each(5000, 10 * read_size))
 }
 
+test "a sample is spread over the whole file" {
+  file = file_of("\nA\nA\nB\nB\nC\nC\nD")
+  parts = read(
+    file,
+    Span { start: 0, end: 14 },
+    Plan { stretch_size: 2, one_in: 2 },
+    4,
+    Forecast.unknown(),
+  )
+  expect everyone(4).map(candidate => parts.sum(piles => piles.votes(candidate))) == [1, 1, 1, 1]
+}
+
 test "a file that has become shorter isn't counted" {
-  expect read(file_of("\nA\nB\n"), Span { start: 0, end: 7 }, 2, each(2, 100)) fails io.Error {
-    reason: :busy,
-    ..,
-  }
+  plan = Plan { stretch_size: each(2, 100) }
+  expect read(
+    file_of("\nA\nB\n"),
+    Span { start: 0, end: 7 },
+    plan,
+    2,
+    Forecast.unknown(),
+  ) fails io.Error { reason: :busy, .. }
 }

@@ -1,34 +1,58 @@
 #!/usr/bin/env python3
 """Counts ten million ballots among sixteen candidates with the built program, $PROGRAM.
 
-The other tests run vector code a lane at a time, on input that fits in one batch. This one uses the
-processor's real instructions, and lines that cross from one read to the next.
+The other tests run vector code a lane at a time, and on one thread. This one uses the processor's
+real instructions and all its cores, and lines that cross from one read to the next.
 """
 import json
-import os
 import random
 import subprocess
 from collections import Counter
 
 LETTERS = "ABCDEFGHIJKLMNOP"
 COPIES = 250
+INVALID = [""] * 100 + ["ABCA"] * 400 + ["ABQ"] * 500
 
 rng = random.Random(1)
-rankings = [rng.sample(LETTERS, rng.randint(1, 16)) for _ in range(39_000)]
-lines = [rng.choice([""] * 9 + [","]).join(ranking) for ranking in rankings]
-lines += ["-"] * 100 + ["ABCA"] * 400 + ["ABQ"] * 500
-rng.shuffle(lines)
-block = "".join(line + rng.choice(["\n", "\r\n"]) for line in lines)
-huge_line = "A" * 5_000_000 + "\n"
-cast = COPIES * len(lines) + 1
-
-with open("election.txt", "w", newline="") as file:
-    file.writelines(f"candidate {letter}: Name {letter}\n" for letter in LETTERS)
-    file.write(f"tie rule: lot\nlot: {LETTERS}\nballots: {cast}\n{huge_line}")
-    file.writelines(block for _ in range(COPIES))
 
 
-def tally(continuing):
+def level_ranking():
+    """Many rounds are too close to forecast."""
+    return rng.sample(LETTERS, rng.randint(1, 16))
+
+
+def uneven_ranking():
+    order = sorted(LETTERS, key=lambda letter: rng.expovariate(0.8 ** LETTERS.index(letter)))
+    return order[: rng.randint(1, 16)]
+
+
+def mixed_line(marks):
+    return (rng.choice([""] * 9 + [","]).join(marks) or "-") + rng.choice(["\n", "\r\n"])
+
+
+def compact_line(marks):
+    return ("".join(marks) or "-") + "\n"
+
+
+def spreadsheet_line(marks):
+    return ",".join([*marks] + [""] * (16 - len(marks))) + "\r\n"
+
+
+def write_election(rankings, line_of):
+    """Returns the number of ballots cast."""
+    lines = [line_of(marks) for marks in rankings + INVALID]
+    rng.shuffle(lines)
+    block = "".join(lines)
+    huge_line = "A" * 5_000_000 + "\n"
+    cast = COPIES * len(lines) + 1
+    with open("election.txt", "w", newline="") as file:
+        file.writelines(f"candidate {letter}: Name {letter}\n" for letter in LETTERS)
+        file.write(f"tie rule: lot\nlot: {LETTERS}\nballots: {cast}\n{huge_line}")
+        file.writelines(block for _ in range(COPIES))
+    return cast
+
+
+def tally(rankings, continuing):
     """Counts the ballots afresh. The exhausted ones are under None."""
     favorites = Counter(
         next((choice for choice in ranking if choice in continuing), None) for ranking in rankings
@@ -36,10 +60,16 @@ def tally(continuing):
     return Counter({letter: count * COPIES for letter, count in favorites.items()})
 
 
-def check(withdrawn):
-    options = [word for letter in withdrawn for word in ("--withdraw", letter)]
-    output = subprocess.check_output([os.environ["PROGRAM"], "--json", *options, "election.txt"])
-    report = json.loads(output)
+def run(withdrawn):
+    """Counts the file by name, as standard input and through a pipe, which all have to agree."""
+    command = '"$PROGRAM" --json' + "".join(f" --withdraw {letter}" for letter in withdrawn)
+    ways = [f"{command} election.txt", f"{command} < election.txt", f"cat election.txt | {command}"]
+    [output] = {subprocess.check_output(way, shell=True) for way in ways}
+    return json.loads(output)
+
+
+def check(rankings, cast, withdrawn):
+    report = run(withdrawn)
     assert report["cast"] == cast
     assert report["invalid"] == {
         "blank": 100 * COPIES,
@@ -49,7 +79,7 @@ def check(withdrawn):
 
     continuing = [letter for letter in LETTERS if letter not in withdrawn]
     for round in report["rounds"]:
-        votes = tally(continuing)
+        votes = tally(rankings, continuing)
         assert round["votes"] == {letter: votes[letter] for letter in continuing}
         assert round["exhausted"] == votes[None]
         assert round["active"] == sum(round["votes"].values())
@@ -57,7 +87,7 @@ def check(withdrawn):
         if round["elected"] is None:
             loser = min(continuing, key=lambda letter: votes[letter])
             continuing.remove(loser)
-            gains = tally(continuing) - votes
+            gains = tally(rankings, continuing) - votes
             assert round["eliminated"] == {
                 "candidate": loser,
                 "ballots": votes[loser],
@@ -69,5 +99,12 @@ def check(withdrawn):
     assert 2 * last["votes"][report["winner"]] > last["active"]
 
 
-check(withdrawn="")
-check(withdrawn="AHP")
+for any_ranking, line_of in [
+    (level_ranking, mixed_line),
+    (uneven_ranking, compact_line),
+    (uneven_ranking, spreadsheet_line),
+]:
+    rankings = [any_ranking() for _ in range(39_000)]
+    cast = write_election(rankings, line_of)
+    check(rankings, cast, withdrawn="")
+    check(rankings, cast, withdrawn="AHP")

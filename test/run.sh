@@ -31,6 +31,10 @@ head -n 20 "$samples/chair.txt" | expect_exit 2 "$PROGRAM"
 expect_text err 'but the file has 11'
 test ! -s out
 
+# A pipe that has a name.
+cat "$samples/chair.txt" | expect_exit 0 "$PROGRAM" /dev/stdin
+diff "$samples/chair.report.txt" out
+
 expect_exit 2 "$PROGRAM" missing
 expect_text err 'no such file or folder'
 

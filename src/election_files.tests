@@ -1,0 +1,73 @@
+import random
+import system { FakeDisk }
+import ./candidates { everyone }
+import ./helpers { any_ranking }
+
+with Fs, Disk, FileInfo, FileControl = FakeDisk.new()
+
+const in_order = 1 << 40
+
+fn save(count: CandidateCount, lines: [Text], cast: Size) {
+  letters = everyone(count).map(each => candidates.letter(each))
+  var header = letters.map(each => "candidate {each}: Name {each}")
+  header += ["tie rule: backwards", "lot: {letters.join("")}", "ballots: {cast}"]
+  Fs.files["election"] = copy ("\u{feff}" + (header + lines).join("\n")).bytes
+}
+
+fn counted(withdrawn: [Candidate], stretch_size: Size) -> Count {
+  var file = open("election")
+  file.count(withdrawn, stretch_size)
+}
+
+fn forecast_for(stretch_size: Size) -> Forecast {
+  opened = open("election")
+  some(file) = opened.file else panic("it was opened by name")
+  body = opened.large_body(stretch_size) else panic("it has several stretches")
+  make_forecast(file, body, stretch_size, opened.election, [])
+}
+
+test "a file is counted the same on all cores as in order" (seed: u64, count: CandidateCount) {
+  var rng = random.new(seed), lines = List<Text>()
+  separator = ["", ","][rng.below(2)]
+  for _ in 0..rng.below(400) {
+    marks = any_ranking(edit rng, count).map(each => candidates.letter(each))
+    lines.push(marks.join(separator) + if rng.below(20) == 0 { "A" } else { "" })
+  }
+
+  save(count, lines, lines.size)
+  withdrawn = List.filled_by(rng.below(3), _ => Candidate(rng.below(count)))
+  expect counted(withdrawn, 1 + rng.below(1000)) == counted(withdrawn, in_order)
+}
+
+// Every line takes four bytes, so the smallest sample of stretches of 1,024 has every 256th.
+fn lines_with(sampled: [Str], others: [Str]) -> List<Text> {
+  List.filled_by(256 * 200, at => {
+    if at % 256 == 0 { sampled[at / 256 % sampled.size] } else { others[at % others.size] }
+  })
+}
+
+const c_is_last: [Str] = ["ABC", "BCA", "ACB", "BAC", "ABC", "BAC", "ACB", "BCA", "CBA", "CBA"]
+const a_is_last: [Str] = ["CBA", "BCA", "CAB", "BAC", "ABC"]
+
+test "a file that belies its sample is read again" {
+  lines = lines_with(sampled: c_is_last, others: a_is_last)
+  save(3, lines, lines.size)
+
+  expect forecast_for(1024).fates[..3] == [:finalist, :finalist, :foreseen(1)]
+  count = counted([], 1024)
+  expect count.rounds[0].loser() == 0
+  expect count == counted([], in_order)
+}
+
+test "a larger sample settles a close call" {
+  lines = lines_with(sampled: ["ABC", "BCA", "CAB"], others: a_is_last)
+  save(3, lines, lines.size)
+
+  expect forecast_for(1024).fates[..3] == [:foreseen(1), :finalist, :finalist]
+}
+
+test "a large file with too few or too many ballots isn't counted" {
+  cast = each(99, 101)
+  save(2, List.filled(100, "AB"), cast)
+  expect counted([], 16) fails BadFile.wrong_cast(cast, 100)
+}
