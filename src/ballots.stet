@@ -54,7 +54,7 @@ pub fn Moves.new() -> Moves { Moves { counts: [0; 256], total: 0 } }
 
 pub fn Moves.between(self, from: Candidate, to: Candidate) -> Size { @counts[16 * from + to] }
 
-fn Moves.add(edit self, codes: [u8]) {
+inline fn Moves.add(edit self, codes: [u8]) {
   for at, code in codes {
     // So the count needs no guard.
     invariant every each in 0..256 { 0 <= @counts[each] <= @total + at }
@@ -67,6 +67,10 @@ fn Moves.add(edit self, codes: [u8]) {
 
 // The most ballots that are squeezed in one call. They stay in the cache for what comes next.
 pub const handful_size = 2048
+
+// A move is added up this many ballots after it's made. By then its code is ready, so the adding
+// runs alongside the vector code and doesn't wait for it.
+const lag = 4 * lanes
 
 // Moves each ballot on to the highest of its names that stay, and adds that to `moves`. The
 // ballots that may move again end up at the front, in order, and it returns how many those are.
@@ -82,6 +86,8 @@ pub simd fn squeeze(edit ballots: [Ballot], sieve: Sieve, edit moves: Moves) -> 
   var codes = [u8(0); handful_size + lanes], at = 0, left = 0
   while at + lanes <= ballots.size {
     invariant 0 <= left <= at
+
+    if at >= lag { moves.add(codes[at - lag..at - lag + lanes]) }
 
     var words = [u64(0); lanes]
     for k in 0..lanes { words[k] = u64(ballots[at + k]) }
@@ -99,7 +105,7 @@ pub simd fn squeeze(edit ballots: [Ballot], sieve: Sieve, edit moves: Moves) -> 
   for k in 0..lanes { codes[at + k] = group.codes[k] }
   for k in 0..group.left { ballots[left + k] = Ballot(group.words[k]) }
 
-  moves.add(codes[..ballots.size])
+  moves.add(codes[max(at - lag, 0)..ballots.size])
   left + group.left
 }
 
@@ -167,7 +173,7 @@ inline fn close_gaps(words: Words, gaps: Words) -> Words {
   for k in 0..lanes { whole_bytes[k] = gaps[k] / 8 }
 
   var picks = rows.spread_first(bytes_of(whole_bytes))
-  for k in 0..64 { picks[k] = min(picks[k] + u8(k % 16), u8((k % 16) | 7)) }
+  for k in 0..64 { picks[k] = min(picks[k], u8(7 - k % 8)) + u8(k % 16) }
   words_of(shuffle(bytes_of(shifted), picks))
 }
 

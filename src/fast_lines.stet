@@ -6,7 +6,7 @@ import ./ballots { Ballot }
 import ./candidates { CandidateCount, max_candidates }
 import ./letters { Alphabet }
 import ./line_starts { Ending, LineStarts, readable_size, window_size }
-import ./piles { Papers, Piles }
+import ./piles { Invalid, Papers, Piles }
 import ./rows { Words, lanes }
 
 // `valid` has a bit for each line of the window that the vector code read.
@@ -39,19 +39,19 @@ pub fn Reader.add_lines(edit self, edit piles: Piles, buffer: [u8], size: Size) 
   }
 }
 
-// Adds some of the first lines of `buffer[..size]` to `papers`, and returns how many bytes they
-// take.
+// Makes `papers` the ballots on some of the first lines of `buffer[..size]`, and returns how many
+// bytes those take. It writes over the last window's ballots, which saves filling the list first.
 fn Reader.read_window(edit self, buffer: [u8], size: Size) -> Size {
-  require 0 < size <= buffer.size, buffer.size >= readable_size, @papers.valid.is_empty()
+  require 0 < size <= buffer.size, buffer.size >= readable_size
   tested claim 0 < result <= size and (result == size or buffer[result - 1] == '\n')
-  tested claim @papers.is_like(read_plainly(old @papers, buffer[..result], @count))
+  tested claim @papers.is_like(read_plainly(buffer[..result], @count))
 
   layout = Layout.guess(buffer[..sample_size], size)
   lines = @starts.value.find(buffer, min(size, window_size), layout.ending, layout.has_long_lines)
   if lines == 0 {
     last = min(size, window_size) - 1
     end = min(last + buffer[last..size].find_or_end('\n') + 1, size)
-    ballot_lines.add_lines(edit @papers, buffer[..end], @count)
+    @papers = read_plainly(buffer[..end], @count)
     return end
   }
 
@@ -59,8 +59,9 @@ fn Reader.read_window(edit self, buffer: [u8], size: Size) -> Size {
   groups = lines.ceil_div(lanes)
   offsets = @starts.offsets[..lanes * groups + 1]
   @papers.valid.grow_to(lanes * groups, 0)
+  @papers.invalid = Invalid {}
   @valid.grow_to(groups.round_up(8), 0)
-  edit packed = @papers.valid
+  edit packed = @papers.valid[..lanes * groups]
   edit valid = @valid[..groups]
   if layout.separator is some(separator) {
     pack_cells(buffer, offsets, layout.ending, separator, @count, edit packed, edit valid)
@@ -85,7 +86,8 @@ fn Reader.read_window(edit self, buffer: [u8], size: Size) -> Size {
   offsets[lines]
 }
 
-fn read_plainly(take papers: Papers, text: [u8], count: CandidateCount) -> Papers {
+fn read_plainly(text: [u8], count: CandidateCount) -> Papers {
+  var papers = Papers {}
   ballot_lines.add_lines(edit papers, text, count)
   papers
 }

@@ -52,7 +52,7 @@ pub type Piles {
 
 pub fn Piles.new(forecast: Forecast = Forecast.unknown()) -> Piles { Piles { forecast } }
 
-// Leaves `papers` empty.
+// It may use `papers` as scratch space.
 pub fn Piles.add(edit self, edit papers: Papers) {
   claim @cast == old @cast + (old papers).valid.size + (old papers).invalid.total()
 
@@ -63,9 +63,6 @@ pub fn Piles.add(edit self, edit papers: Papers) {
   } else {
     @move_early(edit papers.valid)
   }
-
-  papers.valid.clear()
-  papers.invalid = Invalid {}
 }
 
 // Moves each ballot on until it's exhausted, or reaches a finalist or a candidate who's in doubt.
