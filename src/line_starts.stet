@@ -2,8 +2,9 @@
 import masks
 import ./rows { lanes }
 
-// How much text is read at a time. It stays in the cache with all that's made from it.
-pub const window_size = 1 << 15
+// How much text is read at a time. It stays in the cache with all that's made from it, and its
+// offsets fit in a u16.
+pub const window_size = 60 << 10
 
 // Vector code looks past the text that it reads, and ignores what it finds there. If a buffer has
 // this many bytes from the start of a window, no u16 that's used as an offset needs a guard.

@@ -5,17 +5,13 @@ import io
 import ./candidates { CandidateCount }
 import ./fast_lines
 import ./forecasts { Forecast }
-import ./line_starts { readable_size }
+import ./line_starts { readable_size, window_size }
 import ./piles { Piles }
 
 // The bytes of a file from `start` up to `end`.
 pub data Span { start: Size, end: Size } where start <= end
 
 pub fn Span.size(self) -> Size { @end - @start }
-
-// How much is read at a time. The system copies it into the cache, where it's still to be found
-// while it's used.
-const read_size = 1 << 16
 
 // Which of the text to read: one stretch of this size in every `one_in`.
 pub data Plan { stretch_size: Size, one_in: Size = 1 } where stretch_size > 0 and one_in > 0
@@ -47,7 +43,7 @@ pub fn read(
 
 fn read_share(file: io.File, body: Span, count: CandidateCount, forecast: Forecast) -> Piles {
   var piles = Piles.new(forecast), reader = fast_lines.Reader.new(count)
-  var buffer = List.filled(read_size + readable_size, u8(0))
+  var buffer = List.filled(window_size + readable_size, u8(0))
   while Stretches.next() is some(stretch) {
     var at = next_line(file, stretch, edit buffer) else continue
     end = next_line(file, Span { start: stretch.end, end: body.end }, edit buffer) else body.end
@@ -77,7 +73,7 @@ fn next_line(file: io.File, span: Span, edit buffer: [u8]) -> Size? {
 // Reads at least one of the span's lines, and returns the size of those that it read whole. The
 // buffer grows if a line needs it to, and keeps `readable_size` to spare.
 fn read_lines(file: io.File, span: Span, edit buffer: List<u8>) -> Size {
-  var size = min(read_size, span.size())
+  var size = min(window_size, span.size())
   loop {
     buffer.grow_to(size + readable_size, 0)
     read_exactly(file, span.start, edit buffer[..size])

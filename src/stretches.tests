@@ -39,8 +39,8 @@ test "each line is read once, in whatever order the cores take their turns" (see
 }
 
 test "a line may be longer than a stretch or a read" {
-  long = "A" + " ".repeat(each(read_size - 3, read_size - 2, 3 * read_size)) + "B"
-  expect_read_once("{long}\nC\n{long}", each(5000, 10 * read_size))
+  long = "A" + " ".repeat(each(window_size - 3, window_size - 2, 3 * window_size)) + "B"
+  expect_read_once("{long}\nC\n{long}", each(5000, 10 * window_size))
 }
 
 test "a sample is spread over the whole file" {
