@@ -38,3 +38,9 @@ pub fn add_lines(edit papers: Papers, text: [u8], count: CandidateCount) {
     papers.valid.push(ballot)
   }
 }
+
+pub fn read(text: [u8], count: CandidateCount) -> Papers {
+  var papers = Papers {}
+  add_lines(edit papers, text, count)
+  papers
+}

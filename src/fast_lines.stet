@@ -4,6 +4,7 @@ import masks
 import ./ballot_lines
 import ./ballots { Ballot }
 import ./candidates { CandidateCount, max_candidates }
+import ./faults
 import ./letters { Alphabet }
 import ./line_starts { Ending, LineStarts, readable_size, window_size }
 import ./piles { Invalid, Papers, Piles }
@@ -44,14 +45,14 @@ pub fn Reader.add_lines(edit self, edit piles: Piles, buffer: [u8], size: Size) 
 fn Reader.read_window(edit self, buffer: [u8], size: Size) -> Size {
   require 0 < size <= buffer.size, buffer.size >= readable_size
   tested claim 0 < result <= size and (result == size or buffer[result - 1] == '\n')
-  tested claim @papers.is_like(read_plainly(buffer[..result], @count))
+  tested claim @papers.is_like(ballot_lines.read(buffer[..result], @count))
 
   layout = Layout.guess(buffer[..sample_size], size)
   lines = @starts.value.find(buffer, min(size, window_size), layout.ending, layout.has_long_lines)
   if lines == 0 {
     last = min(size, window_size) - 1
     end = min(last + buffer[last..size].find_or_end('\n') + 1, size)
-    @papers = read_plainly(buffer[..end], @count)
+    @papers = ballot_lines.read(buffer[..end], @count)
     return end
   }
 
@@ -70,26 +71,43 @@ fn Reader.read_window(edit self, buffer: [u8], size: Size) -> Size {
   }
 
   @papers.valid.truncate(lines)
+  read_others(buffer, offsets[..lines + 1], layout.ending, @count, @valid, edit @papers)
+  offsets[lines]
+}
 
+// Replaces the words of the lines that aren't in `valid` with whatever those lines really have.
+simd fn read_others(
+  buffer: [u8],
+  offsets: [u16],
+  ending: Ending,
+  count: CandidateCount,
+  valid: [u8],
+  edit papers: Papers,
+) {
   // This goes backward, so that a ballot which fills a gap has already been dealt with.
+  lines = offsets.size - 1
   for word in reverse 0..lines.ceil_div(64) {
-    var others = ~@valid.load_le64(8 * word) & (u64.max_value() >> max(64 * word + 64 - lines, 0))
+    var others = ~valid.load_le64(8 * word) & (u64.max_value() >> max(64 * word + 64 - lines, 0))
     while others != 0 {
       bit = others.bit_width() - 1
       others ^= u64(1) << bit
       line = 64 * word + bit
-      @papers.valid.swap_remove(line)
-      ballot_lines.add_lines(edit @papers, buffer[offsets[line]..offsets[line + 1]], @count)
+      papers.valid.swap_remove(line)
+
+      (start, end) = (Int(offsets[line]), Int(offsets[line + 1]))
+      size = end - start - ending.size
+      found = if size <= faults.max_line_size {
+        faults.find(buffer[start..], size, count)
+      } else {
+        Invalid {}
+      }
+
+      papers.invalid = papers.invalid.plus(found)
+      if found.total() == 0 {
+        ballot_lines.add_lines(edit papers, buffer[start..end], count)
+      }
     }
   }
-
-  offsets[lines]
-}
-
-fn read_plainly(text: [u8], count: CandidateCount) -> Papers {
-  var papers = Papers {}
-  ballot_lines.add_lines(edit papers, text, count)
-  papers
 }
 
 // How most lines seem to be written. A wrong guess only costs time.

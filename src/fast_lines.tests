@@ -10,7 +10,7 @@ fn line_of(ranking: [Candidate], separator: Str, cells: Int) -> Text {
 }
 
 fn expect_read_plainly(text: [u8], count: CandidateCount, after: [u8]) {
-  var fast = Piles.new(), plain = Piles.new(), papers = read_plainly(text, count)
+  var fast = Piles.new(), plain = Piles.new(), papers = ballot_lines.read(text, count)
   var reader = Reader.new(count)
   reader.add_lines(edit fast, concat([text, after]), text.size)
   plain.add(edit papers)

@@ -1,0 +1,30 @@
+import random
+
+fn found_in(line: [u8], count: CandidateCount = 3) -> Invalid {
+  find(concat([line, "AA?,".repeat(8)]), line.size, count)
+}
+
+test "the usual mistakes are found without the plain reader" {
+  expect found_in(each("-", ",", ",".repeat(32))) == Invalid { blank: 1 }
+  expect found_in(each("ABA", "A,B,B,,", "A A", "AA?")) == Invalid { repeated_candidate: 1 }
+  expect found_in(each("D", "A?A", "A,-,,", ",-", "A=B", "Aa", "É")) == Invalid { unknown_mark: 1 }
+}
+
+test "any other line is left to the plain reader" {
+  expect found_in(each("", " ", " -", "AB", "A, B", "AB\r", "A\nA", "\u{c}A")) == Invalid {}
+}
+
+test "a mistake is the one that the plain reader finds" (seed: u64, count: CandidateCount) {
+  var rng = random.new(seed)
+  for _ in 0..50 {
+    likely = ["ABCDEFGHIJKLMNOP,,,,,,,,", ",, \t-", "AB-\r"][rng.below(3)].bytes
+    line = List.filled_by(rng.below(1 + [3, max_line_size][rng.below(2)]), _ => {
+      if rng.below(12) == 0 { u8(rng.below(256)) } else { likely[rng.below(likely.size)] }
+    })
+
+    found = found_in(line, count)
+    if found.total() > 0 {
+      expect ballot_lines.read(line, count) == Papers { invalid: found }
+    }
+  }
+}
