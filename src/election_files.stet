@@ -46,30 +46,8 @@ pub fn ElectionFile.count(
   // A file that was cut short, or had ballots added, is never counted.
   claim if succeeds { result.cast == @election.cast }
 
-  candidate_count = @election.candidate_count()
-  if @file is some(file) and @large_body(stretch_size) is some(body) {
-    forecast = make_forecast(file, body, stretch_size, @election, withdrawn)
-    plan = Plan { stretch_size }
-    return count_all(
-      stretches.read(file, body, plan, candidate_count, forecast),
-      @election,
-      withdrawn,
-    ) catch WrongForecast(_) {
-      count_all(
-        stretches.read(file, body, plan, candidate_count, Forecast.unknown()),
-        @election,
-        withdrawn,
-      )
-    }
-  }
-
-  count_all([read_in_order(edit @input, candidate_count)], @election, withdrawn)
-}
-
-// Returns the rest of the file from the header's last line feed, or none if it's short or a pipe.
-fn ElectionFile.large_body(self, stretch_size: Size) -> Span? {
-  (start, end) = (@input.position(), try @input.size())
-  if end - start > stretch_size { Span { start: start - 1, end } } else { none }
+  if @as_large(stretch_size) is some(large) { return large.count(@election, withdrawn) }
+  count_all([read_in_order(edit @input, @election.candidate_count())], @election, withdrawn)
 }
 
 fn count_all(take parts: List<Piles>, election: Election, withdrawn: [Candidate]) -> Count {
@@ -80,28 +58,51 @@ fn count_all(take parts: List<Piles>, election: Election, withdrawn: [Candidate]
   rounds.count(ledger, election.candidate_count(), withdrawn, election.tie_rule)
 }
 
-// The smallest sample has one part in this many of each stretch, and the largest has one in 16.
-const sample_parts = 256
+// A file that's read on all cores. `body` starts at the header's last line feed.
+type LargeFile { file: read io.File, body: Span, stretch_size: Size }
 
-// A larger sample settles more close calls, so one is taken while it costs much less than keeping
-// the ballots that are in doubt.
-fn make_forecast(
-  file: io.File,
-  body: Span,
-  stretch_size: Size,
-  election: Election,
-  withdrawn: [Candidate],
-) -> Forecast {
-  count = election.candidate_count()
-  var plan = Plan { stretch_size: stretch_size.ceil_div(sample_parts), one_in: sample_parts }
-  loop {
-    ledger = Ledger.of(stretches.read(file, body, plan, count, Forecast.unknown()))
-    sample = rounds.count(ledger, count, withdrawn, election.tie_rule)
-    forecast = samples.forecast(sample)
-    next = plan.one_in / 4
-    if next < 16 or samples.kept_by(forecast, sample) <= 2 * sample.cast / next { return forecast }
-    plan.one_in = next
+// Returns none for a short file or a pipe.
+fn ElectionFile.as_large(self, stretch_size: Size) -> LargeFile? {
+  some(file) = @file else return none
+  (start, end) = (@input.position(), try @input.size())
+  if end - start <= stretch_size { return none }
+  LargeFile { file, body: Span { start: start - 1, end }, stretch_size }
+}
+
+fn LargeFile.count(self, election: Election, withdrawn: [Candidate]) -> Count {
+  claim if succeeds { result.cast == election.cast }
+
+  forecast = @forecast(election, withdrawn)
+  count_all(@read(1, election, forecast), election, withdrawn) catch WrongForecast(_) {
+    count_all(@read(1, election, Forecast.unknown()), election, withdrawn)
   }
+}
+
+// The first sample is one part in this many of the file, and each of the others is four times the
+// one before.
+const smallest_sample = 1024
+const largest_sample = 16
+
+// A larger sample settles more close calls, so one is taken while it's much smaller than the
+// ballots that would otherwise be kept.
+fn LargeFile.forecast(self, election: Election, withdrawn: [Candidate]) -> Forecast {
+  var one_in = smallest_sample
+  loop {
+    decreases one_in
+
+    ledger = Ledger.of(@read(one_in, election, Forecast.unknown()))
+    sample = rounds.count(ledger, election.candidate_count(), withdrawn, election.tie_rule)
+    forecast = samples.forecast(sample)
+    if one_in <= largest_sample { return forecast }
+    one_in /= 4
+    if samples.kept_by(forecast, sample) <= 2 * sample.cast / one_in { return forecast }
+  }
+}
+
+// Reads one part in `one_in` of each stretch.
+fn LargeFile.read(self, one_in: Size, election: Election, forecast: Forecast) -> List<Piles> {
+  plan = Plan { stretch_size: @stretch_size.ceil_div(one_in), one_in }
+  stretches.read(@file, @body, plan, election.candidate_count(), forecast)
 }
 
 // Only a batch of the text is in memory at a time.

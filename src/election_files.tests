@@ -21,9 +21,8 @@ fn counted(withdrawn: [Candidate], stretch_size: Size) -> Count {
 
 fn forecast_for(stretch_size: Size) -> Forecast {
   opened = open("election")
-  some(file) = opened.file else panic("it was opened by name")
-  body = opened.large_body(stretch_size) else panic("it has several stretches")
-  make_forecast(file, body, stretch_size, opened.election, [])
+  large = opened.as_large(stretch_size) else panic("it has several stretches")
+  large.forecast(opened.election, [])
 }
 
 test "a file is counted the same on all cores as in order" (seed: u64, count: CandidateCount) {
