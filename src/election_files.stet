@@ -83,20 +83,33 @@ fn LargeFile.count(self, election: Election, withdrawn: [Candidate]) -> Count {
 const smallest_sample = 1024
 const largest_sample = 16
 
-// A larger sample settles more close calls, so one is taken while it's much smaller than the
-// ballots that would otherwise be kept.
+// A larger sample settles more close calls, so one is taken while it's smaller than the
+// ballots that would otherwise be kept. Each is read with the last one's forecast.
 fn LargeFile.forecast(self, election: Election, withdrawn: [Candidate]) -> Forecast {
-  var one_in = smallest_sample
+  var one_in = smallest_sample, forecast = Forecast.unknown()
   loop {
     decreases one_in
 
-    ledger = Ledger.of(@read(one_in, election, Forecast.unknown()))
-    sample = rounds.count(ledger, election.candidate_count(), withdrawn, election.tie_rule)
+    sample = @count_sample(one_in, election, withdrawn, forecast) catch WrongForecast(_) {
+      @count_sample(one_in, election, withdrawn, Forecast.unknown())
+    }
+
     forecast = samples.forecast(sample)
     if one_in <= largest_sample { return forecast }
     one_in /= 4
-    if samples.kept_by(forecast, sample) <= 2 * sample.cast / one_in { return forecast }
+    if samples.kept_by(forecast, sample) <= sample.cast / one_in { return forecast }
   }
+}
+
+fn LargeFile.count_sample(
+  self,
+  one_in: Size,
+  election: Election,
+  withdrawn: [Candidate],
+  forecast: Forecast,
+) -> Count {
+  ledger = Ledger.of(@read(one_in, election, forecast))
+  rounds.count(ledger, election.candidate_count(), withdrawn, election.tie_rule)
 }
 
 // Reads one part in `one_in` of each stretch.

@@ -65,6 +65,14 @@ test "a larger sample settles a close call" {
   expect forecast_for(1024).fates[..3] == [:foreseen(1), :finalist, :finalist]
 }
 
+test "a larger sample may overturn what the first one foresaw" {
+  lines =
+    lines_with(sampled: ["ABC", "BCA", "CAB"], others: ["DAB", "DBC", "DCA", "ABC", "ABC", "BCA"])
+  save(4, lines, lines.size)
+
+  expect forecast_for(1024).fates[3] == :finalist
+}
+
 test "a large file with too few or too many ballots isn't counted" {
   cast = each(99, 101)
   save(2, List.filled(100, "AB"), cast)
