@@ -58,34 +58,34 @@ fn Reader.read_window(edit self, buffer: [u8], size: Size) -> Size {
 
   // The spare lanes of the last group read whatever their old offsets point to.
   groups = lines.ceil_div(lanes)
-  offsets = @starts.offsets[..lanes * groups + 1]
+  (offsets, lengths) = (@starts.offsets[..lanes * groups], @starts.lengths[..lanes * groups])
   @papers.valid.grow_to(lanes * groups, 0)
   @papers.invalid = Invalid {}
   @valid.grow_to(groups.round_up(8), 0)
   edit packed = @papers.valid[..lanes * groups]
   edit valid = @valid[..groups]
   if layout.separator is some(separator) {
-    pack_cells(buffer, offsets, layout.ending, separator, @count, edit packed, edit valid)
+    pack_cells(buffer, offsets, lengths, separator, @count, edit packed, edit valid)
   } else {
-    pack_compact(buffer, offsets, layout.ending, @count, edit packed, edit valid)
+    pack_compact(buffer, offsets, lengths, @count, edit packed, edit valid)
   }
 
   @papers.valid.truncate(lines)
-  read_others(buffer, offsets[..lines + 1], layout.ending, @count, @valid, edit @papers)
-  offsets[lines]
+  read_others(buffer, @starts.offsets[..lines + 1], lengths[..lines], @count, @valid, edit @papers)
+  @starts.offsets[lines]
 }
 
 // Replaces the words of the lines that aren't in `valid` with whatever those lines really have.
 simd fn read_others(
   buffer: [u8],
   offsets: [u16],
-  ending: Ending,
+  lengths: [u16],
   count: CandidateCount,
   valid: [u8],
   edit papers: Papers,
 ) {
   // This goes backward, so that a ballot which fills a gap has already been dealt with.
-  lines = offsets.size - 1
+  lines = lengths.size
   for word in reverse 0..lines.ceil_div(64) {
     var others = ~valid.load_le64(8 * word) & (u64.max_value() >> max(64 * word + 64 - lines, 0))
     while others != 0 {
@@ -95,7 +95,7 @@ simd fn read_others(
       papers.valid.swap_remove(line)
 
       (start, end) = (Int(offsets[line]), Int(offsets[line + 1]))
-      size = end - start - ending.size
+      size = lengths[line]
       found = if size <= faults.max_line_size {
         faults.find(buffer[start..], size, count)
       } else {
@@ -120,6 +120,7 @@ simd fn Layout.guess(sample: [u8], size: Size) -> Layout {
   require sample.size == sample_size
 
   lines = count_in(sample, size, '\n')
+  returns = count_in(sample, size, '\r')
   var separator: u8? = none
   for each in " \t,".bytes {
     if 6 * count_in(sample, size, each) > min(size, sample_size) { separator = each }
@@ -127,7 +128,7 @@ simd fn Layout.guess(sample: [u8], size: Size) -> Layout {
 
   Layout {
     separator,
-    ending: if 2 * count_in(sample, size, '\r') > lines { :cr_lf } else { :lf },
+    ending: if returns == 0 { :lf } else if returns >= lines { :cr_lf } else { :either },
     has_long_lines: 20 * lines < sample_size,
   }
 }
@@ -148,13 +149,15 @@ inline fn count_in(sample: [u8], size: Size, byte: u8) -> Int {
 simd fn pack_compact(
   buffer: [u8],
   offsets: [u16],
-  ending: Ending,
+  lengths: [u16],
   count: CandidateCount,
   edit ballots: [Ballot],
   edit valid: [u8],
 ) {
   require buffer.size >= readable_size
-  require ballots.size == lanes * valid.size, offsets.size == ballots.size + 1
+  require ballots.size == lanes * valid.size,
+    offsets.size == ballots.size,
+    lengths.size == ballots.size
 
   alphabet = Alphabet.of(count)
   for group in 0..valid.size {
@@ -166,9 +169,7 @@ simd fn pack_compact(
     }
 
     // An empty line is given its ending as a mark, which isn't a letter.
-    for k in 0..lanes {
-      sizes[k] = u64(max(offsets[first + k + 1] -% offsets[first + k] -% ending.size, 1))
-    }
+    for k in 0..lanes { sizes[k] = u64(max(lengths[first + k], 1)) }
 
     packed = letters.pack(marks, sizes, alphabet)
     for k in 0..lanes { ballots[first + k] = Ballot(packed.words[k]) }
@@ -183,14 +184,16 @@ const gathered_groups = 16
 simd fn pack_cells(
   buffer: [u8],
   offsets: [u16],
-  ending: Ending,
+  lengths: [u16],
   separator: u8,
   count: CandidateCount,
   edit ballots: [Ballot],
   edit valid: [u8],
 ) {
   require buffer.size >= readable_size
-  require ballots.size == lanes * valid.size, offsets.size == ballots.size + 1
+  require ballots.size == lanes * valid.size,
+    offsets.size == ballots.size,
+    lengths.size == ballots.size
 
   // Masks reach a vector soonest by way of memory, so long as they aren't read back at once.
   alphabet = Alphabet.of(count)
@@ -216,15 +219,12 @@ simd fn pack_cells(
 
     for group in 0..groups {
       first = lanes * (from + group)
-      var lengths = [u64(0); lanes], by_row = [u32(0); lanes], bits = [u64(0); lanes]
-      for k in 0..lanes {
-        lengths[k] = u64(offsets[first + k + 1] -% offsets[first + k] -% ending.size)
-      }
-
+      var widened = [u64(0); lanes], by_row = [u32(0); lanes], bits = [u64(0); lanes]
+      for k in 0..lanes { widened[k] = lengths[first + k] }
       for k in 0..lanes { by_row[k] = filled.load_le32(4 * (lanes * group + k)) }
       for k in 0..lanes { bits[k] = u64(by_row[4 * (k % 2) + k / 2]) }
 
-      packed = letters.pack(marks[group], count_marks(bits, lengths), alphabet)
+      packed = letters.pack(marks[group], count_marks(bits, widened), alphabet)
       for k in 0..lanes { ballots[first + k] = Ballot(packed.words[k]) }
       valid[from + group] = packed.valid
     }

@@ -33,15 +33,29 @@ test "the vector code reads an ordinary ballot of any length itself" {
   expect reader.papers.valid == List.filled(8, ballot_of(ranking))
 }
 
+test "the vector code reads a mixture of line endings itself" {
+  var buffer = copy "AB\nBA\r\n".repeat(4).bytes, reader = Reader.new(2)
+  size = buffer.size
+  buffer.grow_by(readable_size, 0)
+
+  expect reader.read_window(buffer, size) == size
+  expect reader.valid[0] == 0xff
+}
+
 // Mostly valid ballots, with some bytes replaced and some lines run together.
 test "the vector code reads what the plain code does" (seed: u64, count: CandidateCount) {
   var rng = random.new(seed), text = List<u8>()
   usual = ["\n", "\r\n"][rng.below(2)]
   separator = ["", "", ",", ",", " ", "\t", ", "][rng.below(7)]
   cells = [0, Int(count), 16, 17, 18][rng.below(5)]
-  for _ in 0..rng.below(200) {
+  tidy_lines = rng.below(2) * 40  // So that the layout is guessed from one line ending.
+  for line in 0..rng.below(200) {
     text.extend(line_of(any_ranking(edit rng, count), separator, cells))
-    text.extend([usual, usual, usual, usual, usual, "\n", "\r\n", "\n\n", ""][rng.below(9)])
+    text.extend(
+      [usual, usual, usual, usual, usual, "\n", "\r\n", "\n\n", ""][
+        if line < tidy_lines { 0 } else { rng.below(9) }
+      ]
+    )
     if rng.below(4) == 0 {
       likely = "@ABPQ -,\r\n".bytes
       byte = if rng.below(2) == 0 { likely[rng.below(likely.size)] } else { u8(rng.below(256)) }

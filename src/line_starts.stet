@@ -12,15 +12,18 @@ pub const readable_size = (1 << 16) + 64
 
 const blocks = window_size / 64
 
+// `size` is that of the bytes that are searched for.
 pub table Ending | size: u16 {
   lf             | 1
   cr_lf          | 2
+  either         | 1
 }
 
-// Line k runs from `offsets[k]` to `offsets[k + 1]`, with its ending. The other fields are scratch
-// space with an entry for each block of 64 bytes.
+// Line k runs from `offsets[k]` to `offsets[k + 1]`, and has `lengths[k]` bytes before its ending.
+// The other fields are scratch space with an entry for each block of 64 bytes.
 pub type LineStarts {
   pub readonly offsets: [u16; window_size + 128] = [0; window_size + 128],
+  pub readonly lengths: [u16; window_size + 128] = [0; window_size + 128],
   ends: [u64; blocks] = [0; blocks],        // a bit for each line that ends in the block
   later_ends: [u64; blocks] = [0; blocks],  // those that aren't in `quads`
   // the first four offsets, and the next four
@@ -31,7 +34,23 @@ pub fn LineStarts.new() -> LineStarts { LineStarts {} }
 
 // Finds the lines that end with `ending` in `buffer[..size]`, and returns how many there are.
 // `are_long` only affects the speed, and says that few blocks have more than four.
-pub simd fn LineStarts.find(
+pub fn LineStarts.find(
+  edit self,
+  buffer: [u8],
+  size: Size,
+  ending: Ending,
+  are_long: Bool,
+) -> Size {
+  require size <= window_size, buffer.size >= readable_size
+
+  // `bench/load.sh` slows by a sixth if `find_offsets` loses its version for AVX-512, as it can
+  // when other loops are added to it. `stet build -v` lists those versions.
+  count = @find_offsets(buffer, size, ending, are_long)
+  @measure(buffer, count, ending)
+  count
+}
+
+simd fn LineStarts.find_offsets(
   edit self,
   buffer: [u8],
   size: Size,
@@ -56,6 +75,30 @@ pub simd fn LineStarts.find(
   var count = if are_long { @list(used, ending, 1) } else { @list(used, ending, 2) }
   while @offsets[count] > size { count -= 1 }
   count
+}
+
+simd fn LineStarts.measure(edit self, buffer: [u8], count: Size, ending: Ending) {
+  require count <= window_size, buffer.size >= readable_size
+
+  // The last row runs on into old offsets, where a length may wrap around. Nothing uses those.
+  ending_size = ending.size
+  for first in 0..count by 32 {
+    var row = [u16(0); 32]
+    for k in 0..32 {
+      row[k] = @offsets[first + k + 1] -% @offsets[first + k] -% ending_size
+    }
+
+    for k in 0..32 { @lengths[first + k] = row[k] }
+  }
+
+  if ending is not :either { return }
+
+  for k in 0..count {
+    length = @lengths[k]
+    if length > 0 {
+      @lengths[k] -= u16(Int(buffer[Int(@offsets[k]) + length - 1] == '\r'))
+    }
+  }
 }
 
 // Turns the bits of `ends` into `offsets`. Each block's first `depth` quads are written whether or

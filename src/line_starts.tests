@@ -10,6 +10,11 @@ fn expect_starts(buffer: [u8], size: Size, ending: Ending, are_long: Bool) {
   var starts = LineStarts.new()
   count = starts.find(buffer, size, ending, are_long)
   expect starts.offsets[..count + 1] == expected
+  for k in 0..count {
+    line = buffer[expected[k]..expected[k + 1]]
+    has_return = ending is not :lf and line.ends_with("\r\n")
+    expect starts.lengths[k] == line.size - 1 - Int(has_return)
+  }
 }
 
 test "lines are found however close together they are" (seed: u64, ending: Ending, are_long: Bool) {
