@@ -47,7 +47,7 @@ pub fn Sieve.keeping(continuing: [Candidate]) -> Sieve {
 
 // How many ballots have moved from each candidate to each other one. A ballot that's exhausted is
 // counted as a move from its first choice to the same candidate.
-pub type Moves { counts: [Int; 256], total: Size }
+pub type Moves { counts: [Int; 256], pub readonly total: Size }
   where every code in 0..256 { 0 <= counts[code] <= total }
 
 pub fn Moves.new() -> Moves { Moves { counts: [0; 256], total: 0 } }
@@ -75,7 +75,9 @@ const lag = 4 * lanes
 // Moves each ballot on to the highest of its names that stay, and adds that to `moves`. The
 // ballots that may move again end up at the front, in order, and it returns how many those are.
 pub simd fn squeeze(edit ballots: [Ballot], sieve: Sieve, edit moves: Moves) -> Size {
-  require ballots.size <= handful_size
+  require ballots.size <= handful_size, moves.total + ballots.size <= Size.largest()
+  claim never panics
+  claim moves.total == (old moves).total + ballots.size
   claim result <= ballots.size
   tested claim ballots[..result].map(ballot => ballot.first_choice())
     == (old ballots)
@@ -86,6 +88,7 @@ pub simd fn squeeze(edit ballots: [Ballot], sieve: Sieve, edit moves: Moves) -> 
   var codes = [u8(0); handful_size + lanes], at = 0, left = 0
   while at + lanes <= ballots.size {
     invariant 0 <= left <= at
+    invariant at % lanes == 0 and moves.total == (old moves).total + max(at - lag, 0)
 
     if at >= lag { moves.add(codes[at - lag..at - lag + lanes]) }
 
@@ -93,28 +96,34 @@ pub simd fn squeeze(edit ballots: [Ballot], sieve: Sieve, edit moves: Moves) -> 
     for k in 0..lanes { words[k] = u64(ballots[at + k]) }
     group = squeeze_group(words, stages)
     for k in 0..lanes { codes[at + k] = group.codes[k] }
-    for k in 0..lanes { ballots[left + k] = Ballot(group.words[k]) }
-    left += group.left
+    closed = rows.close_up(group.words, group.goes_on)
+    for k in 0..lanes { ballots[left + k] = Ballot(closed[k]) }
+    left += group.goes_on.count_ones()
     at += lanes
   }
 
-  // The spare lanes of the last group rank only A, so they're exhausted.
+  // The last group has spare lanes.
   var words = [u64(0); lanes]
   for k, ballot in ballots[at..] { words[k] = u64(ballot) }
   group = squeeze_group(words, stages)
   for k in 0..lanes { codes[at + k] = group.codes[k] }
-  for k in 0..group.left { ballots[left + k] = Ballot(group.words[k]) }
+  for k in 0..ballots.size - at {
+    invariant 0 <= left <= at + k
+
+    ballots[left] = Ballot(group.words[k])
+    left += Int((group.goes_on >> k) & 1)
+  }
 
   moves.add(codes[max(at - lag, 0)..ballots.size])
-  left + group.left
+  left
 }
 
 spec fn Sieve.next_choice(self, ballot: Ballot) -> Candidate? {
   ballot.choices().first_where(choice => @stages[choice] > @stages[ballot.first_choice()])
 }
 
-// `codes` has each lane's index in a `Moves`. The first `left` of `words` may move again.
-type Squeezed { codes: [u8; lanes], words: Words, left: Int where 0 <= it <= lanes }
+// `codes` has each lane's index in a `Moves`. `goes_on` has the lanes that may move again.
+type Squeezed { codes: [u8; lanes], words: Words, goes_on: u8 }
 
 inline fn squeeze_group(words: Words, stages: Bytes) -> Squeezed {
   gaps = find_gaps(words, stages)
@@ -127,7 +136,7 @@ inline fn squeeze_group(words: Words, stages: Bytes) -> Squeezed {
 
   reached = look_up_first(squeezed, stages)
   goes_on = rows.lanes_where(k => (gaps[k] != 0) & ((reached[k] & last_stage) == 0))
-  Squeezed { codes, words: rows.close_up(squeezed, goes_on), left: goes_on.count_ones() }
+  Squeezed { codes, words: squeezed, goes_on }
 }
 
 // The lowest byte of each word is the entry for that ballot's first choice.

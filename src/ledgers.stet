@@ -47,7 +47,7 @@ pub fn Ledger.transfer(edit self, from: Candidate, continuing: [Candidate]) -> T
     fail WrongForecast {}
   }
 
-  @parts.parallel_each((_, edit each) => each.deal(from, continuing))
+  deal_all(edit @parts, from, continuing)
 
   var to: Votes = [0; max_candidates]
   for candidate in continuing {
@@ -62,4 +62,12 @@ pub fn Ledger.transfer(edit self, from: Candidate, continuing: [Candidate]) -> T
   for candidate in 0..max_candidates { @votes[candidate] += to[candidate] }
   @exhausted += exhausted
   Transfer { from, ballots, to, exhausted }
+}
+
+// The count is only proved to end if nothing in a parallel loop can panic.
+fn deal_all(edit parts: [Piles], from: Candidate, continuing: [Candidate]) {
+  require not continuing.has(from)
+  require every each in parts { each.can_count_moves(from) }
+
+  parts.parallel_each((_, edit each) => each.deal(from, continuing))
 }

@@ -105,15 +105,21 @@ pub fn Piles.votes(self, candidate: Candidate) -> Size {
 // Squeezes each ballot in one candidate's pile, and puts it on the pile of its highest choice among
 // `continuing`.
 pub fn Piles.deal(edit self, from: Candidate, continuing: [Candidate]) {
-  require not continuing.has(from)
+  require not continuing.has(from), @can_count_moves(from)
 
   sieve = @forecast.sieve_keeping(continuing)
   var pile = @by_candidate[from].take()
   for number in 0..pile.size.ceil_div(handful_size) {
+    invariant @moves.total == (old @moves).total + min(number * handful_size, pile.size)
+
     edit handful = pile.chunk_up_to(number, handful_size)
     left = ballots.squeeze(edit handful, sieve, edit @moves)
     @stack(handful[..left])
   }
+}
+
+pub fn Piles.can_count_moves(self, from: Candidate) -> Bool {
+  @moves.total + @by_candidate[from].size <= Size.largest()
 }
 
 fn Piles.stack(edit self, handful: [Ballot]) {
