@@ -1,5 +1,7 @@
 // Reads ballots' lines eight at a time. It takes the valid ballots that are written in the same way
 // as their neighbors, and leaves every other line to the plain reader in ballot_lines.
+must only panic explicitly
+
 import masks
 import ./ballot_lines
 import ./ballots { Ballot }
@@ -84,6 +86,9 @@ simd fn read_others(
   valid: [u8],
   edit papers: Papers,
 ) {
+  require buffer.size >= readable_size, offsets.size == lengths.size + 1
+  require valid.size >= 8 * lengths.size.ceil_div(64)
+
   // This goes backward, so that a ballot which fills a gap has already been dealt with.
   lines = lengths.size
   for word in reverse 0..lines.ceil_div(64) {
@@ -92,9 +97,14 @@ simd fn read_others(
       bit = others.bit_width() - 1
       others ^= u64(1) << bit
       line = 64 * word + bit
+      if line >= min(lines, papers.valid.size) {
+        panic("the lines before a gap are still in place")
+      }
+
       papers.valid.swap_remove(line)
 
       (start, end) = (Int(offsets[line]), Int(offsets[line + 1]))
+      if start > end { panic("a window's lines are in order") }
       size = lengths[line]
       found = if size <= faults.max_line_size {
         faults.find(buffer[start..], size, count)

@@ -1,5 +1,7 @@
 // Finds what's wrong with an invalid ballot by testing all of its bytes at once. Invalid ballots
 // are rare, but a loop over one's marks mispredicts enough branches to take as long as 15 others.
+must only panic explicitly
+
 import masks
 import ./ballot_lines
 import ./candidates { CandidateCount }

@@ -1,4 +1,6 @@
 // Checks and packs eight ballots at once, from rows of their letters.
+must only panic explicitly
+
 import ./candidates { CandidateCount, max_candidates }
 import ./rows { Bytes, Words, bytes_of, lanes, shuffle, words_of }
 

@@ -1,4 +1,6 @@
 // Finds where the lines in a window of text start, with no branch for each line.
+must only panic explicitly
+
 import masks
 import ./rows { lanes }
 
@@ -73,7 +75,7 @@ simd fn LineStarts.find_offsets(
   }
 
   var count = if are_long { @list(used, ending, 1) } else { @list(used, ending, 2) }
-  while @offsets[count] > size { count -= 1 }
+  while count > 0 and @offsets[count] > size { count -= 1 }
   count
 }
 
@@ -96,7 +98,7 @@ simd fn LineStarts.measure(edit self, buffer: [u8], count: Size, ending: Ending)
   for k in 0..count {
     length = @lengths[k]
     if length > 0 {
-      @lengths[k] -= u16(Int(buffer[Int(@offsets[k]) + length - 1] == '\r'))
+      @lengths[k] -= u16(Int(buffer.get(Int(@offsets[k]) + length - 1) == '\r'))
     }
   }
 }
