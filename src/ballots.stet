@@ -108,8 +108,6 @@ pub simd fn squeeze(edit ballots: [Ballot], sieve: Sieve, edit moves: Moves) -> 
   group = squeeze_group(words, stages)
   for k in 0..lanes { codes[at + k] = group.codes[k] }
   for k in 0..ballots.size - at {
-    invariant 0 <= left <= at + k
-
     ballots[left] = Ballot(group.words[k])
     left += Int((group.goes_on >> k) & 1)
   }

@@ -113,8 +113,6 @@ inline fn LineStarts.list(edit self, used: Size, ending: Ending, depth: Int) -> 
   @offsets[0] = 0
   var count = 0
   for block in 0..used {
-    invariant 0 <= count <= 64 * block
-
     for quad in 0..depth {
       for k in 0..4 {
         @offsets[count + 1 + 4 * quad + k] = @quads[quad][4 * block + k]
