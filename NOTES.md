@@ -15,6 +15,7 @@ SPEC.md leaves these open. Each is settled for now as it says here, and an assoc
 4. Only a candidate in last place is eliminated.
 5. A tie for last place is settled by the declared rule, and the report always says so.
 6. A withdrawn candidate gets no votes, and the recount goes as if they had never stood.
+7. A sample never decides anything. The report is the same from a file or a pipe, and on any number of cores.
 
 ## Other rules
 - An empty line is skipped, and isn't a blank ballot. A line of commas alone is one.

@@ -45,9 +45,28 @@ Candidates go by their letters, and `candidates` gives their names. Every field 
 - A tie has who it was `between`, the `comparisons` with earlier rounds that narrowed it, and whether it was settled `by_lot`.
 
 ## How it works
-A ballot is one 64-bit word, with a half byte for each place (src/ballots.stet). Ballots lie in a pile for each candidate, and only the pile of a candidate who leaves is touched. One vector lookup finds the names that have left, and two shuffles close the gaps.
+A ballot is one 64-bit word, with a half byte for each place (src/ballots.stet). When its first choice leaves, a vector lookup finds the next name that stays, and a shuffle removes those before it. Ballots are read and squeezed eight at a time.
 
-On one core of a 2.1 GHz Xeon, 50 million ballots among sixteen candidates take 1.5 s and 430 MB, and a billion take 33 s of CPU time and 8 GB. Ballots with spaces or commas take about three times as long.
+Ballots lie in a pile for each candidate, and only the pile of a candidate who leaves is touched. A file of over a megabyte is read on all cores, and most of its ballots never need a pile:
+
+1. A sample is counted, to forecast the order of elimination (src/samples.stet).
+2. Each ballot makes its forecast transfers as it's read, and is then dropped. It's only kept if it reaches a candidate whose place in the order is too close to call.
+3. The rounds are decided from the totals of all the ballots, never from the sample. If an elimination doesn't fit the forecast (src/forecasts.stet), the file is read again and every ballot is kept.
+
+A pipe can't be sampled, so it's read on one core and every ballot is kept.
+
+## Speed
+These are for 100 million ballots among sixteen candidates, on four cores of a Xeon with AVX-512, with the file in the system's cache. `PROGRAM=tmp/runoff bench/load.sh FOLDER` writes and times the first two. A recount takes about as long as a count.
+
+| Election | Time | Memory |
+|-|-|-|
+| Uneven support, letters run together (1.0 GB) | 0.2 s | 7 MB |
+| The same, as a spreadsheet exports it (2.6 GB) | 0.3 s | 7 MB |
+| Level support, so that every round is close | 0.7 s | 1 GB |
+| A file that its sample misrepresents | 0.9 s | 0.9 GB |
+| The first two through a pipe | 2 s and 3.5 s | 0.9 GB |
+
+Each ballot that's kept takes 8 bytes, so one close round can add 100 MB or more. With only AVX2, the first two take twice as long. Lines that are written in some other way, such as `A, B, C` or `A,,B`, go to a plain reader that's over ten times slower.
 
 ## What's proved
 The rounds always come to an end. Unless a check at run time stops the program before it prints anything:
@@ -58,10 +77,15 @@ The rounds always come to an end. Unless a check at run time stops the program b
 - If anyone is level with them, the count records a tie that names both, and the declared rule puts the eliminated one out first.
 - A withdrawn candidate is in no round.
 
+The sums in the first of those hold because they're checked on every call, as below.
+
 ## What's checked at run time
-Before each round, no ballot is with a candidate who was eliminated or withdrawn.
+- Once the ballots are read, the first choices and the invalid ballots add up to the number read.
+- Each transfer adds up to the votes of the candidate who leaves, and fits the forecast that the ballots were read with.
+- Before each round, no vote is with a candidate who was eliminated or withdrawn.
 
 ## What's only tested
-- Removing candidates keeps the order of a voter's other choices. It's tried with all 65,536 sets of names on a full ballot, and on generated rankings.
-- Reading the file, and which ballots are invalid. The vector reader is compared with a plain one.
-- Each ballot counts for its highest remaining choice, a recount goes as if the withdrawn had never stood, and both reports show what was counted, including each tie. These are compared with a plain count on generated elections, and test/large.py, which needs Python 3, checks the totals and transfers of ten million ballots.
+- Removing candidates keeps the order of a voter's other choices. It's tried with all 32,768 sets of names that can leave a full ballot along with its first choice, and on generated rankings.
+- Reading the file, and which ballots are invalid. The vector reader is compared with a plain one, and reading on all cores with reading in order.
+- A forecast never changes a result. Right and wrong ones are tried on generated elections, against a count that keeps every ballot.
+- Each ballot counts for its highest remaining choice, a recount goes as if the withdrawn had never stood, and both reports show what was counted, including each tie. These are compared with a plain count on generated elections, and test/large.py, which needs Python 3, checks the totals and transfers of three elections of ten million ballots.
