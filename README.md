@@ -63,7 +63,7 @@ These are for 100 million ballots among sixteen candidates, on four cores of a X
 | Uneven support, letters run together (1.0 GB) | 0.2 s | 7 MB |
 | The same, as a spreadsheet exports it (2.6 GB) | 0.3 s | 7 MB |
 | Level support, so that every round is close | 0.7 s | 1 GB |
-| A file that its sample misrepresents | 0.9 s | 0.9 GB |
+| A file that its sample misrepresents | 0.7 s | 0.9 GB |
 | The first two through a pipe | 2 s and 3.5 s | 0.9 GB |
 
 Each ballot that's kept takes 8 bytes, so one close round can add 100 MB or more. With only AVX2, the first two take twice as long. Lines that are written in some other way, such as `A, B, C` or `A,,B`, go to a plain reader that's over ten times slower.
