@@ -1,8 +1,8 @@
 #!/usr/bin/env python3
-"""Counts ten million ballots among sixteen candidates with the built program, $PROGRAM.
+"""Counts up to ten million ballots among sixteen candidates with the built program, $PROGRAM.
 
 The other tests run vector code a lane at a time, and on one thread. This one uses the processor's
-real instructions and all its cores, and lines that cross from one read to the next.
+real instructions and several numbers of cores, and lines that cross from one read to the next.
 """
 import json
 import random
@@ -11,6 +11,8 @@ from collections import Counter
 
 LETTERS = "ABCDEFGHIJKLMNOP"
 COPIES = 250
+CORES = [1, 2, 3, 7, 16]
+STRETCH_SIZE = 1 << 20
 INVALID = [""] * 100 + ["ABCA"] * 400 + ["ABQ"] * 500
 
 rng = random.Random(1)
@@ -38,12 +40,22 @@ def spreadsheet_line(marks):
     return ",".join([*marks] + [""] * (16 - len(marks))) + "\r\n"
 
 
-def write_election(rankings, line_of):
+def padded_line(marks):
+    return ",".join(marks).ljust(31, ",") + "\n"
+
+
+def weakest_first(lines):
+    """If these fill a stretch of the file, a sample only sees the votes for those who go out."""
+    assert len("".join(lines)) == STRETCH_SIZE
+    lines.sort(reverse=True)
+
+
+def write_election(rankings, line_of, arrange):
     """Returns the number of ballots cast."""
     lines = [line_of(marks) for marks in rankings + INVALID]
-    rng.shuffle(lines)
+    arrange(lines)
     block = "".join(lines)
-    huge_line = "A" * 5_000_000 + "\n"
+    huge_line = "A" * (5 * STRETCH_SIZE - 1) + "\n"
     cast = COPIES * len(lines) + 1
     with open("election.txt", "w", newline="") as file:
         file.writelines(f"candidate {letter}: Name {letter}\n" for letter in LETTERS)
@@ -61,10 +73,13 @@ def tally(rankings, continuing):
 
 
 def run(withdrawn):
-    """Counts the file by name, as standard input and through a pipe, which all have to agree."""
+    """Counts the file by name, as standard input, through a pipe and on each number of cores."""
     command = '"$PROGRAM" --json' + "".join(f" --withdraw {letter}" for letter in withdrawn)
     ways = [f"{command} election.txt", f"{command} < election.txt", f"cat election.txt | {command}"]
-    [output] = {subprocess.check_output(way, shell=True) for way in ways}
+    ways += [f"STET_CORES={cores} {command} election.txt" for cores in CORES]
+    [output, *others] = [subprocess.check_output(way, shell=True) for way in ways]
+    for way, other in zip(ways[1:], others):
+        assert other == output, f"{way} gives another report"
     return json.loads(output)
 
 
@@ -99,12 +114,13 @@ def check(rankings, cast, withdrawn):
     assert 2 * last["votes"][report["winner"]] > last["active"]
 
 
-for any_ranking, line_of in [
-    (level_ranking, mixed_line),
-    (uneven_ranking, compact_line),
-    (uneven_ranking, spreadsheet_line),
+for any_ranking, size, line_of, arrange in [
+    (level_ranking, 39_000, mixed_line, rng.shuffle),
+    (uneven_ranking, 39_000, compact_line, rng.shuffle),
+    (uneven_ranking, 39_000, spreadsheet_line, rng.shuffle),
+    (uneven_ranking, STRETCH_SIZE // 32 - len(INVALID), padded_line, weakest_first),
 ]:
-    rankings = [any_ranking() for _ in range(39_000)]
-    cast = write_election(rankings, line_of)
+    rankings = [any_ranking() for _ in range(size)]
+    cast = write_election(rankings, line_of, arrange)
     check(rankings, cast, withdrawn="")
     check(rankings, cast, withdrawn="AHP")
