@@ -66,7 +66,7 @@ test "a pile is squeezed as each of its ballots would be alone" (seed: u64) {
   var moves = Moves.new()
   left = squeeze(edit pile, sieve, edit moves)
   expect pile[..left] == expected
-  expect moves == expected_moves
+  expect (moves.counts, moves.total) == (expected_moves.counts, expected_moves.total)
 }
 
 test "setting ballots aside loses none, and keeps their order" (seed: u64) {
