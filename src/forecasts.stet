@@ -3,7 +3,7 @@
 // checks each elimination against the forecast, and gives up if they differ.
 import ./ballots { Sieve, Stage, last_stage }
 import ./candidates { Candidate, everyone, max_candidates }
-import ./piles { Votes }
+import ./departures { Departure }
 
 // Candidates leave in the order of their stages.
 pub type Fate =
@@ -25,18 +25,19 @@ pub data WrongForecast {}
 // Keeps every ballot, and is never wrong.
 pub fn Forecast.unknown() -> Forecast { Forecast { fates: [Fate.in_doubt(0); max_candidates] } }
 
-// Whether the moves that were made early are still right if `from` leaves now, and these stay.
-pub fn Forecast.allows(self, from: Candidate, continuing: [Candidate], votes: Votes) -> Bool {
-  fate = @fates[from]
+// Whether the moves that were made early are still right if this candidate leaves now.
+pub fn Forecast.allows(self, departure: Departure) -> Bool {
+  fate = @fates[departure.from]
   if fate is :finalist { return false }
 
   everyone(max_candidates).all(other => {
     stage = @fates[other].stage()
-    if stage > fate.stage() { return continuing.has(other) }
-    if stage == fate.stage() { return fate is :in_doubt(_) or not continuing.has(other) }
+    if stage > fate.stage() { return departure.after.has(other) }
+    if stage < fate.stage() { return not departure.before.has(other) }
 
-    // Someone who's withdrawn doesn't continue, even before their ballots have been transferred.
-    not continuing.has(other) and votes[other] == 0
+    // An early move passes over everyone else of the same stage.
+    (fate is :in_doubt(_) or not departure.after.has(other))
+      and (@fates[other] is :in_doubt(_) or departure.before.has(other))
   })
 }
 

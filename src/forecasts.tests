@@ -1,6 +1,6 @@
 import random
 import ./candidates { CandidateCount }
-import ./helpers { any_ranking, ledger_of, piles_of, votes_of }
+import ./helpers { any_ranking, ledger_of, piles_of }
 import ./rounds { Count }
 import ./ties { TieRule }
 
@@ -24,14 +24,22 @@ fn counted(
 test "a forecast allows only the eliminations that it foresaw" {
   forecast = forecast_of([:foreseen(1), :in_doubt(2), :in_doubt(2), :foreseen(3), :finalist])
 
-  expect forecast.allows(0, [1, 2, 3, 4], votes_of([1, 2, 3, 4, 5]))
-  expect not forecast.allows(1, [0, 2, 3, 4], votes_of([1, 2, 3, 4, 5]))
-  expect forecast.allows(1, [2, 3, 4], votes_of([0, 2, 3, 4, 5]))
-  expect forecast.allows(2, [1, 3, 4], votes_of([0, 3, 2, 4, 5]))
-  expect forecast.allows(1, [3, 4], votes_of([0, 3, 0, 4, 5]))
-  expect not forecast.allows(3, [1, 4], votes_of([0, 5, 0, 4, 5]))
-  expect not forecast.allows(3, [], votes_of([0, 0, 0, 4, 5]))
-  expect not forecast.allows(4, [], votes_of([0, 0, 0, 0, 5]))
+  expect forecast.allows(Departure.eliminating(0, [0, 1, 2, 3, 4]))
+  expect not forecast.allows(Departure.eliminating(1, [0, 1, 2, 3, 4]))
+  expect forecast.allows(Departure.eliminating(1, [1, 2, 3, 4]))
+  expect forecast.allows(Departure.eliminating(2, [1, 2, 3, 4]))
+  expect forecast.allows(Departure.eliminating(1, [1, 3, 4]))
+  expect not forecast.allows(Departure.eliminating(3, [1, 3, 4]))
+  expect not forecast.allows(Departure.eliminating(3, [3]))
+  expect not forecast.allows(Departure.eliminating(4, [4]))
+}
+
+test "those who are foreseen to leave together can be withdrawn, and not eliminated in turn" {
+  forecast = forecast_of([:foreseen(0), :foreseen(0), :finalist])
+
+  expect forecast.allows(Departure.withdrawing(each(0, 1), [2]))
+  expect not forecast.allows(Departure.eliminating(0, [0, 1, 2]))
+  expect not forecast.allows(Departure.eliminating(1, [1, 2]))
 }
 
 test "a forecast is wrong if it passes ballots from one withdrawn candidate to another" {

@@ -1,6 +1,7 @@
 // The totals of the whole election. Each core that read some of the ballots has its own piles, and
 // the ledger adds up what happens to them.
 import ./candidates { Candidate, everyone, max_candidates }
+import ./departures { Departure }
 import ./forecasts { WrongForecast }
 import ./piles { Invalid, Piles, Votes }
 
@@ -31,26 +32,24 @@ pub fn Ledger.of(take parts: List<Piles>) -> Ledger {
   Ledger { votes, exhausted: 0, invalid, cast, parts }
 }
 
-// Moves each of one candidate's ballots to its highest choice among `continuing`. Fails if
+// Moves each ballot of a candidate who leaves to its highest choice among those who stay. Fails if
 // any early moves counted on something else.
-pub fn Ledger.transfer(edit self, from: Candidate, continuing: [Candidate]) -> Transfer {
-  require not continuing.has(from)
+pub fn Ledger.transfer(edit self, departure: Departure) -> Transfer {
   claim @cast == old @cast and @invalid == old @invalid
   claim if succeeds {
-    result.from == from
-      and result.ballots == (old @votes)[from]
+    result.from == departure.from
+      and result.ballots == (old @votes)[departure.from]
       and @exhausted == old @exhausted + result.exhausted
       and result.to.sum() + result.exhausted == result.ballots
   }
 
-  if not @parts.all(each => each.forecast.allows(from, continuing, @votes)) {
-    fail WrongForecast {}
-  }
+  if not @parts.all(each => each.forecast.allows(departure)) { fail WrongForecast {} }
 
-  deal_all(edit @parts, from, continuing)
+  deal_all(edit @parts, departure)
 
+  from = departure.from
   var to: Votes = [0; max_candidates]
-  for candidate in continuing {
+  for candidate in departure.after {
     to[candidate] = @parts.sum(each => each.moves.between(from, candidate))
   }
 
@@ -65,9 +64,8 @@ pub fn Ledger.transfer(edit self, from: Candidate, continuing: [Candidate]) -> T
 }
 
 // The count is only proved to end if nothing in a parallel loop can panic.
-fn deal_all(edit parts: [Piles], from: Candidate, continuing: [Candidate]) {
-  require not continuing.has(from)
-  require every each in parts { each.can_count_moves(from) }
+fn deal_all(edit parts: [Piles], departure: Departure) {
+  require every each in parts { each.can_count_moves(departure.from) }
 
-  parts.parallel_each((_, edit each) => each.deal(from, continuing))
+  parts.parallel_each((_, edit each) => each.deal(departure))
 }

@@ -3,6 +3,7 @@
 // ballot whose moves are forecast makes them as it's added, and is never put on a pile.
 import ./ballots { Ballot, Moves, handful_size }
 import ./candidates { Candidate, max_candidates }
+import ./departures { Departure }
 import ./forecasts { Forecast }
 
 // A number of ballots for each candidate.
@@ -102,13 +103,13 @@ pub fn Piles.votes(self, candidate: Candidate) -> Size {
   votes
 }
 
-// Squeezes each ballot in one candidate's pile, and puts it on the pile of its highest choice among
-// `continuing`.
-pub fn Piles.deal(edit self, from: Candidate, continuing: [Candidate]) {
-  require not continuing.has(from), @can_count_moves(from)
+// Squeezes each ballot in the pile of a candidate who leaves, and puts it on the pile of its
+// highest choice among those who stay.
+pub fn Piles.deal(edit self, departure: Departure) {
+  require @can_count_moves(departure.from)
 
-  sieve = @forecast.sieve_keeping(continuing)
-  var pile = @by_candidate[from].take()
+  sieve = @forecast.sieve_keeping(departure.after)
+  var pile = @by_candidate[departure.from].take()
   for number in 0..pile.size.ceil_div(handful_size) {
     invariant @moves.total == (old @moves).total + min(number * handful_size, pile.size)
 

@@ -14,8 +14,8 @@ test "a ballot goes to the pile of its first choice, and an invalid one to none"
 
 test "a ballot that's dealt loses the names that have left from its head" {
   var piles = piles_of([[0, 1, 3, 2], [0, 1], [0, 2], [1, 0, 2], [3]])
-  piles.deal(1, [0, 2, 3])
-  piles.deal(0, [2, 3])
+  piles.deal(Departure.eliminating(1, [0, 1, 2, 3]))
+  piles.deal(Departure.eliminating(0, [0, 2, 3]))
 
   expect piles.by_candidate[3].map(ballot => ballot.choices()) == [[3], [3, 2]]
   expect piles.by_candidate[..3].map(pile => pile.size) == [0, 0, 2]
@@ -24,7 +24,7 @@ test "a ballot that's dealt loses the names that have left from its head" {
 test "a pile of several handfuls is dealt whole" {
   size = 2 * handful_size + each(0, 5)
   var piles = piles_of(List.filled_by(size, k => [0, 1 + k % 2]))
-  piles.deal(0, [1])
+  piles.deal(Departure.eliminating(0, [0, 1]))
 
   expect piles.by_candidate[1].size == size.ceil_div(2)
   expect piles.moves.between(0, 0) == size / 2

@@ -1,5 +1,6 @@
 // The count itself: one round after another, until someone has a majority.
 import ./candidates { Candidate, CandidateCount, everyone, max_candidates }
+import ./departures { Departure }
 import ./ledgers { Ledger, Transfer }
 import ./piles { Invalid, Votes }
 import ./ties { Tie, TieRule }
@@ -121,7 +122,9 @@ pub fn count(
   var continuing = everyone(candidate_count).filter(each => not withdrawn.has(each))
   var withdrawals = List<Transfer>()
   for candidate in 0..candidate_count {
-    if withdrawn.has(candidate) { withdrawals.push(ledger.transfer(candidate, continuing)) }
+    if withdrawn.has(candidate) {
+      withdrawals.push(ledger.transfer(Departure.withdrawing(candidate, continuing)))
+    }
   }
 
   var rounds = List<Round>()
@@ -191,7 +194,8 @@ fn count_round(
   last = ties.with_fewest(votes, continuing)
   tie = if last.size > 1 { rule.settle(last, earlier) } else { none }
   loser = tie?.loser else last[0]
-  continuing.retain(each => each != loser)
-  round.decision = :eliminated(ledger.transfer(loser, continuing), tie)
+  departure = Departure.eliminating(loser, continuing)
+  continuing = departure.after
+  round.decision = :eliminated(ledger.transfer(departure), tie)
   round
 }
