@@ -97,6 +97,15 @@ pub proof fn squeezing_keeps_order(sieve: Sieve, ballot: Ballot, among: [Candida
   skip_keeps_order(ballot, sieve.gap(ballot), among)
 }
 
+// A squeezed ballot starts with the highest name that stays, or as it did if it's exhausted.
+pub proof fn squeezing_reaches_favorite(sieve: Sieve, ballot: Ballot, staying: [Candidate]) {
+  require every name: Candidate { staying.has(name) == sieve.stays(ballot, name) }
+  claim sieve.squeezed(ballot).place(0) == (ballot.favorite(staying) else ballot.place(0))
+
+  squeezing_keeps_order(sieve, ballot, staying)
+  has_no_favorite(ballot, staying)
+}
+
 // Whether the ballot may move again after it's squeezed.
 pub spec fn Sieve.goes_on(self, ballot: Ballot) -> Bool {
   next = @squeezed(ballot).place(0)

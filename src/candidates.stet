@@ -8,6 +8,8 @@ pub type Candidate = Int where 0 <= it < max_candidates
 pub type CandidateCount = Int where 1 <= it <= max_candidates
 
 pub fn everyone(count: CandidateCount) -> List<Candidate> {
+  claim result == range_list(0, count)
+
   var all = List<Candidate>()
   for candidate in 0..count { all.push(candidate) }
   all

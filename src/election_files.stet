@@ -51,6 +51,7 @@ pub fn ElectionFile.count(
 }
 
 fn count_all(take parts: List<Piles>, election: Election, withdrawn: [Candidate]) -> Count {
+  proved require every piles in parts { piles.dealt.is_empty() }
   claim if succeeds { result.cast == election.cast }
 
   ledger = Ledger.of(parts)
@@ -114,12 +115,18 @@ fn LargeFile.count_sample(
 
 // Reads one part in `one_in` of each stretch.
 fn LargeFile.read(self, one_in: Size, election: Election, forecast: Forecast) -> List<Piles> {
+  claim if succeeds {
+    every piles in result { piles.is_as_read(forecast) }
+  }
+
   plan = Plan { stretch_size: @stretch_size.ceil_div(one_in), one_in }
   stretches.read(@file, @body, plan, election.candidate_count(), forecast)
 }
 
 // Only a batch of the text is in memory at a time.
 fn read_in_order(edit input: io.Reader, count: CandidateCount) -> Piles {
+  claim if succeeds { result.is_as_read(Forecast.unknown()) }
+
   var piles = Piles.new(), reader = fast_lines.Reader.new(count)
   var batches = streams.LineReader.new_batching(system.no_limit)
   while batches.next(() => input.next()) {

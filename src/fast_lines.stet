@@ -28,6 +28,8 @@ pub fn Reader.new(count: CandidateCount) -> Reader {
 // saves a copy if the buffer has `readable_size` more bytes, whatever they are.
 pub fn Reader.add_lines(edit self, edit piles: Piles, buffer: [u8], size: Size) {
   require size <= buffer.size
+  proved require piles.dealt.is_empty()
+  claim piles.is_as_read((old piles).forecast)
 
   var at: Size = 0
   while at < size and buffer.size - at >= readable_size {

@@ -11,7 +11,7 @@ pub type Fate =
   | in_doubt(Stage)  // The order within the stage is too close to call, so the ballots are kept.
   | finalist         // The candidate never leaves, so the ballots are only counted.
 
-fn Fate.stage(self) -> u8 {
+pub fn Fate.stage(self) -> u8 {
   match self {
     :foreseen(stage) | :in_doubt(stage) => stage
     :finalist => last_stage
@@ -27,6 +27,8 @@ pub fn Forecast.unknown() -> Forecast { Forecast { fates: [Fate.in_doubt(0); max
 
 // Whether the moves that were made early are still right if this candidate leaves now.
 pub fn Forecast.allows(self, departure: Departure) -> Bool {
+  claim result == @fits(departure)
+
   fate = @fates[departure.from]
   if fate is :finalist { return false }
 
@@ -41,8 +43,21 @@ pub fn Forecast.allows(self, departure: Departure) -> Bool {
   })
 }
 
+pub spec fn Forecast.fits(self, departure: Departure) -> Bool {
+  fate = @fates[departure.from]
+  fate is not :finalist and every other in 0..max_candidates {
+    stage = @fates[other].stage()
+    (if stage > fate.stage() { departure.after.has(other) })
+      and (if stage < fate.stage() { not departure.before.has(other) })
+      and (if stage == fate.stage() and fate is :foreseen(_) { not departure.after.has(other) })
+      and if stage == fate.stage() and @fates[other] is :foreseen(_) { departure.before.has(other) }
+  }
+}
+
 // For the moves that are made as ballots are read.
 pub fn Forecast.early_sieve(self) -> Sieve {
+  claim @is_early_sieve(result)
+
   var stages = [u8(0); max_candidates]
   for candidate, fate in @fates { stages[candidate] = fate.stage() }
   Sieve { stages }
@@ -50,8 +65,19 @@ pub fn Forecast.early_sieve(self) -> Sieve {
 
 // For the ballots of a candidate who has really left.
 pub fn Forecast.sieve_keeping(self, continuing: [Candidate]) -> Sieve {
+  claim @is_sieve_keeping(result, continuing)
+
   var sieve = Sieve.keeping(continuing)
-  for candidate in continuing {
+  for at, candidate in continuing {
+    invariant every each in 0..max_candidates {
+      sieve.stages[each]
+        == if continuing[..at].has(each) and @fates[each] is :finalist {
+          last_stage
+        } else {
+          Int(continuing.has(each))
+        }
+    }
+
     if @fates[candidate] is :finalist { sieve.stages[candidate] = last_stage }
   }
 
@@ -59,5 +85,24 @@ pub fn Forecast.sieve_keeping(self, continuing: [Candidate]) -> Sieve {
 }
 
 pub fn Forecast.in_doubt(self) -> List<Candidate> {
+  claim every each: Candidate { result.has(each) == (@fates[each] is :in_doubt(_)) }
+
   everyone(max_candidates).filter(each => @fates[each] is :in_doubt(_))
+}
+
+pub spec fn Forecast.is_early_sieve(self, sieve: Sieve) -> Bool {
+  every each in 0..max_candidates { sieve.stages[each] == @fates[each].stage() }
+}
+
+pub spec fn Forecast.is_sieve_keeping(self, sieve: Sieve, continuing: [Candidate]) -> Bool {
+  every each in 0..max_candidates {
+    sieve.stages[each]
+      == if not continuing.has(each) {
+        0
+      } else if @fates[each] is :finalist {
+        last_stage
+      } else {
+        1
+      }
+  }
 }

@@ -1,5 +1,8 @@
 // The totals of the whole election. Each core that read some of the ballots has its own piles, and
 // the ledger adds up what happens to them.
+part proofs/ledgers
+
+import ./ballots { Ballot }
 import ./candidates { Candidate, everyone, max_candidates }
 import ./departures { Departure }
 import ./forecasts { WrongForecast }
@@ -21,15 +24,51 @@ pub type Ledger {
 }
   // No ballot is lost or counted twice.
   claim @votes.sum() + @exhausted + @invalid.total() == @cast
+  claim @ballots().size + @invalid.total() == @cast
+
+// The valid ballots, as they were read.
+pub spec fn Ledger.ballots(self) -> [Ballot] { added_to(@parts) }
+
+pub spec fn added_to(parts: [Piles]) -> [Ballot] { parts.flat_map(each => each.added) }
 
 pub fn Ledger.of(take parts: List<Piles>) -> Ledger {
-  var votes: Votes = [0; max_candidates], invalid = Invalid {}
-  for candidate in 0..max_candidates { votes[candidate] = parts.sum(each => each.votes(candidate)) }
-  for each in parts { invalid = invalid.plus(each.invalid) }
-  cast = parts.sum(each => each.cast)
+  proved require every each in parts { each.dealt.is_empty() }
+  claim result.ballots() == added_to(old parts) and result.exhausted == 0
+  claim every candidate: Candidate {
+    result.votes[candidate] == result.ballots().count(ballot => ballot.place(0) == candidate)
+  }
 
-  if votes.sum() + invalid.total() != cast { panic("every ballot that's read is on one pile") }
-  Ledger { votes, exhausted: 0, invalid, cast, parts }
+  var votes: Votes = [0; max_candidates], invalid = Invalid {}
+  for candidate in 0..max_candidates {
+    invariant every done in 0..candidate {
+      votes[done] == added_to(parts).count(ballot => ballot.place(0) == done)
+    }
+
+    votes[candidate] = first_choices(parts, candidate)
+  }
+
+  for at, each in parts {
+    invariant parts[..at].sum(done => done.cast) == added_to(parts[..at]).size + invalid.total()
+
+    invalid = invalid.plus(each.invalid)
+  }
+
+  proof shares_add_up(added_to(parts), ballot => ballot.place(0), votes)
+  Ledger { votes, exhausted: 0, invalid, cast: parts.sum(each => each.cast), parts }
+}
+
+fn first_choices(parts: [Piles], candidate: Candidate) -> Size {
+  proved require every each in parts { each.dealt.is_empty() }
+  claim result == added_to(parts).count(ballot => ballot.place(0) == candidate)
+
+  var votes = 0
+  for at, each in parts {
+    invariant votes == added_to(parts[..at]).count(ballot => ballot.place(0) == candidate)
+
+    votes += each.votes(candidate)
+  }
+
+  votes
 }
 
 // Moves each ballot of a candidate who leaves to its highest choice among those who stay. Fails if

@@ -1,7 +1,9 @@
 // The ballots, sorted into a pile for each candidate as in a count by hand. Only the pile of a
 // candidate who leaves is touched, so a name stays on the other ballots until they next move. A
 // ballot whose moves are forecast makes them as it's added, and is never put on a pile.
-import ./ballots { Ballot, Moves, handful_size }
+part proofs/piles
+
+import ./ballots { Ballot, Moves, Sieve, handful_size }
 import ./candidates { Candidate, max_candidates }
 import ./departures { Departure }
 import ./forecasts { Forecast }
@@ -40,62 +42,162 @@ pub fn Papers.is_like(self, other: Papers) -> Bool {
   @valid.sorted() == other.valid.sorted() and @invalid == other.invalid
 }
 
+// A pile for each candidate, of the ballots that start with their name.
+type Stacks = [List<Ballot>; max_candidates]
+
 // One core's share of the ballots. `moves` has all that they've made, early or not. `aside` is
-// scratch space.
+// scratch space. For proofs, `added` has the valid ballots as they were read, and `dealt` has the
+// departures so far.
 pub type Piles {
   pub readonly forecast: Forecast,
-  pub readonly by_candidate: [List<Ballot>; max_candidates] = [List<Ballot>(); max_candidates],
+  pub readonly by_candidate: Stacks = [List<Ballot>(); max_candidates],
   pub readonly moves: Moves = Moves.new(),
   pub readonly invalid: Invalid = Invalid {},
   pub readonly cast: Size = 0,
   aside: List<Ballot> = [],
+  pub readonly added: ProofOnly<List<Ballot>> = proof_only([]),
+  pub readonly dealt: ProofOnly<List<Departure>> = proof_only([]),
 }
+  claim @cast == @added.size + @invalid.total()
+  claim are_in_place(@by_candidate, @forecast)
+  // The moves and the piles say all that the count may still ask about the ballots that were read.
+  claim every question: Question {
+    if question.is_open(@forecast, @dealt) {
+      question.answer(@added) == question.answer_from(@forecast, @moves.made, @by_candidate)
+    }
+  }
 
-pub fn Piles.new(forecast: Forecast = Forecast.unknown()) -> Piles { Piles { forecast } }
+pub fn Piles.new(forecast: Forecast = Forecast.unknown()) -> Piles {
+  claim result.is_as_read(forecast) and result.added.is_empty() and result.invalid == Invalid {}
+
+  Piles { forecast }
+}
 
 // It may use `papers` as scratch space.
 pub fn Piles.add(edit self, edit papers: Papers) {
+  proved require @dealt.is_empty()
   claim @cast == old @cast + (old papers).valid.size + (old papers).invalid.total()
+  claim @added == old @added + (old papers).valid
+  claim @invalid == (old @invalid).plus((old papers).invalid)
 
   @invalid = @invalid.plus(papers.invalid)
   @cast += papers.valid.size + papers.invalid.total()
+  @added = proof_only(@added + papers.valid)
   if @forecast == Forecast.unknown() {
-    @stack(papers.valid)
+    stack(edit @by_candidate, papers.valid, proof_only(@forecast))
   } else {
-    @move_early(edit papers.valid)
+    move_early(edit papers.valid, @forecast, edit @by_candidate, edit @moves, edit @aside)
   }
 }
 
 // Moves each ballot on until it's exhausted, or reaches a finalist or a candidate who's in doubt.
-fn Piles.move_early(edit self, edit all: [Ballot]) {
-  sieve = @forecast.early_sieve()
-  in_doubt = @forecast.in_doubt()
-  var aside = @aside.take()
-  for number in 0..all.size.ceil_div(handful_size) {
-    edit handful = all.chunk_up_to(number, handful_size)
-    var moving = handful.size
-    while moving > 0 {
-      if not in_doubt.is_empty() {
-        aside.grow_to(moving, 0)
-        others = ballots.set_aside(edit handful[..moving], in_doubt, edit aside)
-        @stack(aside[..moving - others])
-        moving = others
-      }
-
-      moving = ballots.squeeze(edit handful[..moving], sieve, edit @moves)
+fn move_early(
+  edit all: [Ballot],
+  forecast: Forecast,
+  edit stacks: Stacks,
+  edit moves: Moves,
+  edit aside: List<Ballot>,
+) {
+  proved require are_in_place(stacks, forecast)
+  claim are_in_place(stacks, forecast)
+  claim every question: Question {
+    if question.is_open(forecast, []) {
+      question.answer_from(forecast, moves.made, stacks)
+        == question.answer_from(forecast, (old moves).made, old stacks) + question.answer(old all)
     }
   }
 
-  @aside = aside
+  sieve = forecast.early_sieve()
+  in_doubt = forecast.in_doubt()
+  for number in 0..all.size.ceil_div(handful_size) {
+    spec done = min(number * handful_size, all.size)
+
+    invariant are_in_place(stacks, forecast)
+    invariant all[done..] == (old all)[done..]
+    invariant every question: Question {
+      if question.is_open(forecast, []) {
+        question.answer_from(forecast, moves.made, stacks)
+          == question.answer_from(forecast, (old moves).made, old stacks)
+            + question.answer((old all)[..done])
+      }
+    }
+
+    edit handful = all.chunk_up_to(number, handful_size)
+    move_handful(
+      edit handful,
+      sieve,
+      in_doubt,
+      edit stacks,
+      edit moves,
+      edit aside,
+      proof_only(forecast),
+    )
+  }
+}
+
+inline fn move_handful(
+  edit handful: [Ballot],
+  sieve: Sieve,
+  in_doubt: [Candidate],
+  edit stacks: Stacks,
+  edit moves: Moves,
+  edit aside: List<Ballot>,
+  forecast: ProofOnly<Forecast>,
+) {
+  proved require are_in_place(stacks, forecast), forecast.is_early_sieve(sieve)
+  proved require every each: Candidate {
+    in_doubt.has(each) == (forecast.fates[each] is :in_doubt(_))
+  }
+
+  claim are_in_place(stacks, forecast)
+  claim every question: Question {
+    if question.is_open(forecast, []) {
+      question.answer_from(forecast, moves.made, stacks)
+        == question.answer_from(forecast, (old moves).made, old stacks)
+          + question.answer(old handful)
+    }
+  }
+
+  var moving = handful.size
+  while moving > 0 {
+    invariant moving <= handful.size and are_in_place(stacks, forecast)
+    invariant every question: Question {
+      if question.is_open(forecast, []) {
+        question.answer_from(forecast, moves.made, stacks) + question.answer(handful[..moving])
+          == question.answer_from(forecast, (old moves).made, old stacks)
+            + question.answer(old handful)
+      }
+    }
+
+    if not in_doubt.is_empty() {
+      aside.grow_to(moving, 0)
+      spec all = handful[..moving]
+      others = ballots.set_aside(edit handful[..moving], in_doubt, edit aside)
+      proof setting_aside_keeps_answers(all, in_doubt, handful[..others], aside[..moving - others])
+      stack(edit stacks, aside[..moving - others], forecast)
+      moving = others
+    }
+
+    proof early_moves_keep_answers(forecast, sieve, handful[..moving], moves.made)
+    moving = ballots.squeeze(edit handful[..moving], sieve, edit moves)
+  }
 }
 
 // How many ballots had this first choice when they were read.
 pub fn Piles.votes(self, candidate: Candidate) -> Size {
+  proved require @dealt.is_empty()
+  claim result == @added.count(ballot => ballot.place(0) == candidate)
+
+  proof first_choices_are_known(self, candidate)
+
   // A finalist's own ballots have no later stage to go to, and the ones that arrive stop there.
   if @forecast.fates[candidate] is :finalist { return @moves.between(candidate, candidate) }
 
   var votes = @by_candidate[candidate].size
   for other in 0..max_candidates {
+    invariant votes == @by_candidate[candidate].size + net_moves(@moves.made, candidate, other)
+
+    proof net_moves_grow(@moves.made, candidate, other)
     votes += @moves.between(candidate, other)
     if other != candidate { votes -= @moves.between(other, candidate) }
   }
@@ -107,15 +209,80 @@ pub fn Piles.votes(self, candidate: Candidate) -> Size {
 // highest choice among those who stay.
 pub fn Piles.deal(edit self, departure: Departure) {
   require @can_count_moves(departure.from)
+  claim @dealt == old @dealt + [departure]
+  claim every each: Candidate {
+    if (old self).keeps_none_for(each) or each == departure.from {
+      departure.after.has(each) or @keeps_none_for(each)
+    }
+  }
+
+  // No ballot is lost, and each goes where it should, whether it moves now or moved early.
+  claim if (old self).is_ready_for(departure) { @has_moved(departure) }
 
   sieve = @forecast.sieve_keeping(departure.after)
   var pile = @by_candidate[departure.from].take()
+  deal_pile(
+    edit pile,
+    sieve,
+    edit @by_candidate,
+    edit @moves,
+    proof_only(@forecast),
+    proof_only(departure),
+  )
+  @dealt = proof_only(@dealt + [departure])
+  proof {
+    taking_a_pile((old self).by_candidate, departure.from)
+    if (old self).is_ready_for(departure) {
+      moves_are_known(@added, @forecast, @dealt, @moves.made, @by_candidate, departure)
+    }
+  }
+}
+
+fn deal_pile(
+  edit pile: [Ballot],
+  sieve: Sieve,
+  edit stacks: Stacks,
+  edit moves: Moves,
+  forecast: ProofOnly<Forecast>,
+  departure: ProofOnly<Departure>,
+) {
+  require moves.total + pile.size <= Size.largest()
+  proved require are_in_place(stacks, forecast), forecast.is_sieve_keeping(sieve, departure.after)
+  proved require every ballot in pile { ballot.place(0) == departure.from }
+  claim are_in_place(stacks, forecast)
+  claim every each: Candidate {
+    departure.after.has(each) or stacks[each] == (old stacks)[each]
+  }
+
+  claim every question: Question {
+    if question.is_open(forecast, [departure]) {
+      question.answer_from(forecast, moves.made, stacks)
+        == question.answer_from(forecast, (old moves).made, old stacks) + question.answer(old pile)
+    }
+  }
+
   for number in 0..pile.size.ceil_div(handful_size) {
-    invariant @moves.total == (old @moves).total + min(number * handful_size, pile.size)
+    spec done = min(number * handful_size, pile.size)
+
+    invariant moves.total == (old moves).total + min(number * handful_size, pile.size)
+    invariant are_in_place(stacks, forecast)
+    invariant pile[done..] == (old pile)[done..]
+    invariant every each: Candidate {
+      departure.after.has(each) or stacks[each] == (old stacks)[each]
+    }
+
+    invariant every question: Question {
+      if question.is_open(forecast, [departure]) {
+        question.answer_from(forecast, moves.made, stacks)
+          == question.answer_from(forecast, (old moves).made, old stacks)
+            + question.answer((old pile)[..done])
+      }
+    }
 
     edit handful = pile.chunk_up_to(number, handful_size)
-    left = ballots.squeeze(edit handful, sieve, edit @moves)
-    @stack(handful[..left])
+    proof dealing_keeps_answers(forecast, departure, sieve, handful, moves.made)
+    left = ballots.squeeze(edit handful, sieve, edit moves)
+    stack(edit stacks, handful[..left], forecast)
   }
 }
 
@@ -123,6 +290,52 @@ pub fn Piles.can_count_moves(self, from: Candidate) -> Bool {
   @moves.total + @by_candidate[from].size <= Size.largest()
 }
 
-fn Piles.stack(edit self, handful: [Ballot]) {
-  for ballot in handful { @by_candidate[ballot.first_choice()].push(ballot) }
+// Whether the ballots were read with this forecast, and none has been dealt since.
+pub spec fn Piles.is_as_read(self, forecast: Forecast) -> Bool {
+  @forecast == forecast and @dealt.is_empty()
+}
+
+pub fn Piles.keeps_none_for(self, candidate: Candidate) -> Bool {
+  @by_candidate[candidate].is_empty()
+}
+
+pub spec fn Piles.is_ready_for(self, departure: Departure) -> Bool {
+  @forecast.fits(departure)
+    and (every earlier in @dealt { earlier.precedes(departure) })
+    and every each: Candidate { departure.before.has(each) or @keeps_none_for(each) }
+}
+
+// Whether the moves from this candidate are those that a count by hand would make.
+pub spec fn Piles.has_moved(self, departure: Departure) -> Bool {
+  from = departure.from
+  @moves.between(from, from) == @added.count(ballot => departure.sends(ballot, none))
+    and every to in departure.after {
+      @moves.between(from, to) == @added.count(ballot => departure.sends(ballot, to))
+    }
+}
+
+fn stack(edit stacks: Stacks, handful: [Ballot], forecast: ProofOnly<Forecast>) {
+  proved require are_in_place(stacks, forecast)
+  proved require every ballot in handful { forecast.fates[ballot.place(0)] is not :finalist }
+  claim are_in_place(stacks, forecast)
+  claim every each: Candidate {
+    stacks[each] == (old stacks)[each] or any ballot in handful { ballot.place(0) == each }
+  }
+
+  claim every question: Question {
+    question.answer_in(stacks) == question.answer_in(old stacks) + question.answer(handful)
+  }
+
+  for at, ballot in handful {
+    invariant are_in_place(stacks, forecast)
+    invariant every each: Candidate {
+      stacks[each] == (old stacks)[each] or any other in handful { other.place(0) == each }
+    }
+
+    invariant every question: Question {
+      question.answer_in(stacks) == question.answer_in(old stacks) + question.answer(handful[..at])
+    }
+
+    stacks[ballot.first_choice()].push(ballot)
+  }
 }

@@ -36,12 +36,18 @@ pub fn read(
   count: CandidateCount,
   forecast: Forecast,
 ) -> List<Piles> {
+  claim if succeeds {
+    every piles in result { piles.is_as_read(forecast) }
+  }
+
   with Stretches = Unread { rest: body, plan } {
     cores.map(List.filled(cores.count(), forecast), each => read_share(file, body, count, each))
   }
 }
 
 fn read_share(file: io.File, body: Span, count: CandidateCount, forecast: Forecast) -> Piles {
+  claim if succeeds { result.is_as_read(forecast) }
+
   var piles = Piles.new(forecast), reader = fast_lines.Reader.new(count)
   var buffer = List.filled(window_size + readable_size, u8(0))
   while Stretches.next() is some(stretch) {

@@ -1,0 +1,15 @@
+// Lemmas on adding up numbers of ballots.
+part of ledgers
+
+// If each ballot counts for at most one candidate, their votes add up to those that count for any.
+proof fn shares_add_up(ballots: [Ballot], holder: fn(Ballot) -> Candidate?, votes: Votes) {
+  require every each: Candidate {
+    votes[each] == ballots.count(ballot => holder(ballot) == each)
+  }
+
+  claim votes.sum() == ballots.count(ballot => holder(ballot) is not none)
+
+  prove every end in 0..max_candidates + 1 {
+    votes[..end].sum() == ballots.count(ballot => holder(ballot) is some(each) and each < end)
+  }
+}
