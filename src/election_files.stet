@@ -46,6 +46,9 @@ pub fn ElectionFile.count(
   // A file that was cut short, or had ballots added, is never counted.
   claim if succeeds { result.cast == @election.cast }
 
+  // A wrong forecast is always made good, by a count that keeps every ballot.
+  claim never fails WrongForecast
+
   if @as_large(stretch_size) is some(large) { return large.count(@election, withdrawn) }
   count_all([read_in_order(edit @input, @election.candidate_count())], @election, withdrawn)
 }
@@ -53,6 +56,9 @@ pub fn ElectionFile.count(
 fn count_all(take parts: List<Piles>, election: Election, withdrawn: [Candidate]) -> Count {
   proved require every piles in parts { piles.dealt.is_empty() }
   claim if succeeds { result.cast == election.cast }
+  claim if every piles in old parts { piles.forecast == Forecast.unknown() } {
+    never fails WrongForecast
+  }
 
   ledger = Ledger.of(parts)
   if ledger.cast != election.cast { fail BadFile.wrong_cast(election.cast, ledger.cast) }
@@ -72,6 +78,7 @@ fn ElectionFile.as_large(self, stretch_size: Size) -> LargeFile? {
 
 fn LargeFile.count(self, election: Election, withdrawn: [Candidate]) -> Count {
   claim if succeeds { result.cast == election.cast }
+  claim never fails WrongForecast
 
   forecast = @forecast(election, withdrawn)
   count_all(@read(1, election, forecast), election, withdrawn) catch WrongForecast(_) {
@@ -87,6 +94,8 @@ const largest_sample = 16
 // A larger sample settles more close calls, so one is taken while it's smaller than the
 // ballots that would otherwise be kept. Each is read with the last one's forecast.
 fn LargeFile.forecast(self, election: Election, withdrawn: [Candidate]) -> Forecast {
+  claim never fails WrongForecast
+
   var one_in = smallest_sample, forecast = Forecast.unknown()
   loop {
     decreases one_in
@@ -109,6 +118,8 @@ fn LargeFile.count_sample(
   withdrawn: [Candidate],
   forecast: Forecast,
 ) -> Count {
+  claim if forecast == Forecast.unknown() { never fails WrongForecast }
+
   ledger = Ledger.of(@read(one_in, election, forecast))
   rounds.count(ledger, election.candidate_count(), withdrawn, election.tie_rule)
 }

@@ -5,7 +5,7 @@ part proofs/ledgers
 import ./ballots { Ballot }
 import ./candidates { Candidate, everyone, max_candidates }
 import ./departures { Departure }
-import ./forecasts { WrongForecast }
+import ./forecasts { Forecast, WrongForecast }
 import ./piles { Invalid, Piles, Votes }
 
 // Where one candidate's ballots went.
@@ -15,28 +15,77 @@ pub fn Transfer.recipients(self) -> List<Candidate> {
   everyone(max_candidates).filter(each => @to[each] > 0)
 }
 
+// Whether it moves just the ballots whose highest choice among `before` is this candidate, each to
+// its highest choice among `after`.
+pub spec fn Transfer.moves(
+  self,
+  ballots: [Ballot],
+  before: [Candidate],
+  after: [Candidate],
+) -> Bool {
+  @ballots == ballots.count(ballot => ballot.favorite(before) == @from)
+    and @exhausted == ballots.count(
+      ballot => ballot.favorite(before) == @from and ballot.favorite(after) is none
+    )
+    and every each: Candidate {
+      @to[each] == ballots.count(
+        ballot => ballot.favorite(before) == @from and ballot.favorite(after) == each
+      )
+    }
+}
+
+// Whether these are the votes before and after it.
+pub spec fn Transfer.turns(self, before: Votes, after: Votes) -> Bool {
+  every each: Candidate {
+    after[each] == if each == @from { 0 } else { before[each] + @to[each] }
+  }
+}
+
 pub type Ledger {
   pub readonly votes: Votes,
   pub readonly exhausted: Size,
   pub readonly invalid: Invalid,
   pub readonly cast: Size,
   parts: List<Piles>,
+  pub readonly departed: ProofOnly<List<Departure>> = proof_only([]),
 }
   // No ballot is lost or counted twice.
   claim @votes.sum() + @exhausted + @invalid.total() == @cast
   claim @ballots().size + @invalid.total() == @cast
+  claim every each in @parts { each.dealt == @departed }
 
 // The valid ballots, as they were read.
 pub spec fn Ledger.ballots(self) -> [Ballot] { added_to(@parts) }
 
 pub spec fn added_to(parts: [Piles]) -> [Ballot] { parts.flat_map(each => each.added) }
 
+pub fn Ledger.keeps_none_for(self, candidate: Candidate) -> Bool {
+  @parts.all(each => each.keeps_none_for(candidate))
+}
+
+pub spec fn Ledger.keeps_every_ballot(self) -> Bool {
+  every each in @parts { each.forecast == Forecast.unknown() }
+}
+
+// Whether no ballot has been transferred yet.
+pub spec fn Ledger.is_as_read(self) -> Bool {
+  @departed.is_empty() and @exhausted == 0 and every each: Candidate {
+    @votes[each] == @ballots().count(ballot => ballot.place(0) == each)
+  }
+}
+
+pub spec fn Ledger.is_ready_for(self, departure: Departure) -> Bool {
+  @votes[departure.from]
+      == @ballots().count(ballot => ballot.favorite(departure.before) == departure.from)
+    and (every earlier in @departed { earlier.precedes(departure) })
+    and every each: Candidate { departure.before.has(each) or @keeps_none_for(each) }
+}
+
 pub fn Ledger.of(take parts: List<Piles>) -> Ledger {
   proved require every each in parts { each.dealt.is_empty() }
-  claim result.ballots() == added_to(old parts) and result.exhausted == 0
-  claim every candidate: Candidate {
-    result.votes[candidate] == result.ballots().count(ballot => ballot.place(0) == candidate)
-  }
+  claim result.ballots() == added_to(old parts) and result.is_as_read()
+  claim result.keeps_every_ballot()
+    == every each in old parts { each.forecast == Forecast.unknown() }
 
   var votes: Votes = [0; max_candidates], invalid = Invalid {}
   for candidate in 0..max_candidates {
@@ -74,7 +123,22 @@ fn first_choices(parts: [Piles], candidate: Candidate) -> Size {
 // Moves each ballot of a candidate who leaves to its highest choice among those who stay. Fails if
 // any early moves counted on something else.
 pub fn Ledger.transfer(edit self, departure: Departure) -> Transfer {
-  claim @cast == old @cast and @invalid == old @invalid
+  proved require @is_ready_for(departure)
+  claim @cast == old @cast and @invalid == old @invalid and @ballots() == (old self).ballots()
+  claim if (old self).keeps_every_ballot() { succeeds and @keeps_every_ballot() }
+  claim if succeeds { result.moves(@ballots(), departure.before, departure.after) }
+  claim if succeeds {
+    result.turns(old @votes, @votes) and @departed == old @departed + [departure]
+  }
+
+  claim if succeeds {
+    every each: Candidate {
+      if (old self).keeps_none_for(each) or each == departure.from {
+        departure.after.has(each) or @keeps_none_for(each)
+      }
+    }
+  }
+
   claim if succeeds {
     result.from == departure.from
       and result.ballots == (old @votes)[departure.from]
@@ -82,29 +146,75 @@ pub fn Ledger.transfer(edit self, departure: Departure) -> Transfer {
       and result.to.sum() + result.exhausted == result.ballots
   }
 
-  if not @parts.all(each => each.forecast.allows(departure)) { fail WrongForecast {} }
-
-  deal_all(edit @parts, departure)
-
-  from = departure.from
-  var to: Votes = [0; max_candidates]
-  for candidate in departure.after {
-    to[candidate] = @parts.sum(each => each.moves.between(from, candidate))
+  for each in @parts {
+    if not each.forecast.allows(departure) { fail WrongForecast {} }
   }
 
-  exhausted = @parts.sum(each => each.moves.between(from, from))
-  ballots = @votes[from]
-  if to.sum() + exhausted != ballots { panic("every ballot moves on or is exhausted") }
+  deal_all(edit @parts, departure)
+  @departed = proof_only(@departed + [departure])
+  transfer = add_up_moves(@parts, departure, @votes[departure.from])
 
-  @votes[from] = 0
-  for candidate in 0..max_candidates { @votes[candidate] += to[candidate] }
-  @exhausted += exhausted
-  Transfer { from, ballots, to, exhausted }
+  @votes[departure.from] = 0
+  for candidate in 0..max_candidates { @votes[candidate] += transfer.to[candidate] }
+  @exhausted += transfer.exhausted
+  transfer
 }
 
 // The count is only proved to end if nothing in a parallel loop can panic.
 fn deal_all(edit parts: [Piles], departure: Departure) {
   require every each in parts { each.can_count_moves(departure.from) }
+  proved require every each in parts { each.is_ready_for(departure) }
+  claim added_to(parts) == added_to(old parts)
+  claim every at, each in parts { is_dealt((old parts)[at], each, departure) }
 
-  parts.parallel_each((_, edit each) => each.deal(departure))
+  parts.parallel_each((at, edit each) => {
+    invariant every done in 0..at { is_dealt((old parts)[done], parts[done], departure) }
+    invariant every rest in at..parts.size { identical(parts[rest], (old parts)[rest]) }
+
+    each.deal(departure)
+  })
+}
+
+fn add_up_moves(parts: [Piles], departure: Departure, ballots: Size) -> Transfer {
+  spec all = added_to(parts)
+  proved require every each in parts { each.has_moved(departure) }
+  proved require ballots == all.count(ballot => ballot.favorite(departure.before) == departure.from)
+  claim result.from == departure.from and result.moves(all, departure.before, departure.after)
+  claim result.to.sum() + result.exhausted == ballots and result.to[departure.from] == 0
+
+  var to: Votes = [0; max_candidates]
+  for candidate in 0..max_candidates {
+    invariant every each in 0..max_candidates {
+      to[each]
+        == if each < candidate { all.count(ballot => departure.sends(ballot, each)) } else { 0 }
+    }
+
+    if departure.after.has(candidate) { to[candidate] = moves_to(parts, departure, candidate) }
+  }
+
+  proof shares_add_up(
+    all,
+    ballot => if ballot.favorite(departure.before) == departure.from {
+      ballot.favorite(departure.after)
+    } else {
+      none
+    },
+    to,
+  )
+  Transfer { from: departure.from, ballots, to, exhausted: moves_to(parts, departure, none) }
+}
+
+fn moves_to(parts: [Piles], departure: Departure, to: Candidate?) -> Size {
+  proved require every each in parts { each.has_moved(departure) }
+  proved require if to is some(name) { departure.after.has(name) }
+  claim result == added_to(parts).count(ballot => departure.sends(ballot, to))
+
+  var moves = 0
+  for at, each in parts {
+    invariant moves == added_to(parts[..at]).count(ballot => departure.sends(ballot, to))
+
+    moves += each.moves.between(departure.from, to else departure.from)
+  }
+
+  moves
 }

@@ -1,4 +1,7 @@
 // The count itself: one round after another, until someone has a majority.
+part proofs/rounds
+
+import ./ballots { Ballot }
 import ./candidates { Candidate, CandidateCount, everyone, max_candidates }
 import ./departures { Departure }
 import ./ledgers { Ledger, Transfer }
@@ -41,6 +44,33 @@ spec fn Round.adds_up_to(self, cast: Int) -> Bool {
       transfer.to.sum() + transfer.exhausted == @votes[transfer.from]
         and transfer.ballots == @votes[transfer.from]
     }
+}
+
+// Whether each ballot counts for its highest choice among those who continue, and the transfer
+// takes each of the loser's to the highest of the others.
+spec fn Round.counts(self, ballots: [Ballot]) -> Bool {
+  is_tally(@votes, @exhausted, ballots, @continuing)
+    and if @decision is :eliminated(transfer, _) {
+      transfer.moves(ballots, @continuing, @continuing.filter(each => each != transfer.from))
+    }
+}
+
+spec fn is_tally(votes: Votes, exhausted: Int, ballots: [Ballot], among: [Candidate]) -> Bool {
+  exhausted == ballots.count(ballot => ballot.favorite(among) is none) and every each: Candidate {
+    votes[each] == ballots.count(ballot => ballot.favorite(among) == each)
+  }
+}
+
+// Whether each candidate who isn't standing has one transfer, of their first choices.
+spec fn are_withdrawals(
+  transfers: [Transfer],
+  ballots: [Ballot],
+  candidate_count: Int,
+  standing: [Candidate],
+) -> Bool {
+  transfers.map(each => Int(each.from))
+      == range_list(0, candidate_count).filter(each => not standing.has(each))
+    and every each in transfers { each.moves(ballots, everyone(max_candidates), standing) }
 }
 
 // Whether the decision is the one that the votes call for.
@@ -98,8 +128,34 @@ pub fn count(
   withdrawn: [Candidate],
   rule: TieRule,
 ) -> Count {
+  spec ballots = (old ledger).ballots()
+
+  // The reader never passes on a ballot that names anyone else.
+  require every each in candidate_count..max_candidates {
+    ledger.votes[each] == 0 and ledger.keeps_none_for(each)
+  }
+
+  proved require ledger.is_as_read()
+
   claim terminates
-  claim if succeeds { result.cast == (old ledger).cast }
+  claim if (old ledger).keeps_every_ballot() { succeeds }
+  claim if succeeds {
+    every round in result.rounds { round.counts(ballots) }
+  }
+
+  claim if succeeds {
+    result.cast == (old ledger).cast and result.invalid == (old ledger).invalid
+  }
+
+  claim if succeeds {
+    are_withdrawals(
+      result.withdrawals,
+      ballots,
+      candidate_count,
+      everyone(candidate_count).filter(each => not withdrawn.has(each)),
+    )
+  }
+
   claim if succeeds { follow_on(result.rounds) }
   claim if succeeds {
     result.rounds.last() is some(last) and last.decision is not :eliminated(_, _)
@@ -120,16 +176,14 @@ pub fn count(
   }
 
   var continuing = everyone(candidate_count).filter(each => not withdrawn.has(each))
-  var withdrawals = List<Transfer>()
-  for candidate in 0..candidate_count {
-    if withdrawn.has(candidate) {
-      withdrawals.push(ledger.transfer(Departure.withdrawing(candidate, continuing)))
-    }
-  }
+  withdrawals = withdraw(edit ledger, candidate_count, continuing)
 
   var rounds = List<Round>()
   loop {
     decreases continuing.size
+    invariant ledger.ballots() == ballots and is_settled(ledger, continuing)
+    invariant if (old ledger).keeps_every_ballot() { ledger.keeps_every_ballot() }
+    invariant every round in rounds { round.counts(ballots) }
     invariant follow_on(rounds)
     invariant if rounds.last() is some(last) {
       last.decision is :eliminated(_, _)
@@ -152,17 +206,73 @@ pub fn count(
   }
 }
 
+// Transfers the ballots of each candidate who isn't `standing`.
+fn withdraw(
+  edit ledger: Ledger,
+  candidate_count: CandidateCount,
+  standing: [Candidate],
+) -> List<Transfer> {
+  spec ballots = (old ledger).ballots()
+  proved require ledger.is_as_read()
+  proved require every each in candidate_count..max_candidates {
+    ledger.votes[each] == 0 and ledger.keeps_none_for(each) and not standing.has(each)
+  }
+
+  claim ledger.ballots() == ballots
+    and ledger.cast == (old ledger).cast
+    and ledger.invalid == (old ledger).invalid
+  claim if (old ledger).keeps_every_ballot() { succeeds and ledger.keeps_every_ballot() }
+  claim if succeeds { is_settled(ledger, standing) }
+  claim if succeeds { are_withdrawals(result, ballots, candidate_count, standing) }
+
+  proof first_choices_are_candidates(ledger, candidate_count)
+  var transfers = List<Transfer>()
+  for candidate in 0..candidate_count {
+    invariant ledger.ballots() == ballots
+      and ledger.cast == (old ledger).cast
+      and ledger.invalid == (old ledger).invalid
+    invariant if (old ledger).keeps_every_ballot() { ledger.keeps_every_ballot() }
+    invariant are_withdrawals(transfers, ballots, candidate, standing)
+    invariant is_part_withdrawn(ledger.votes, ledger.exhausted, ballots, standing, candidate)
+    invariant every earlier in ledger.departed {
+      earlier.from < candidate and earlier.after == standing
+    }
+
+    invariant every each: Candidate {
+      standing.has(each) or candidate <= each < candidate_count or ledger.keeps_none_for(each)
+    }
+
+    spec (votes, exhausted) = (ledger.votes, ledger.exhausted)
+    if standing.has(candidate) {
+      proof standing_changes_nothing(votes, exhausted, ballots, standing, candidate)
+      continue
+    }
+
+    departure = Departure.withdrawing(candidate, standing)
+    proof withdrawn_have_first_choices(votes, exhausted, ballots, departure)
+    transfer = ledger.transfer(departure)
+    proof withdrawal_keeps_tally(votes, exhausted, ballots, departure, transfer, ledger.votes)
+    transfers.push(transfer)
+  }
+
+  proof all_are_withdrawn(ledger.votes, ledger.exhausted, ballots, standing, candidate_count)
+  transfers
+}
+
 fn count_round(
   edit ledger: Ledger,
   edit continuing: List<Candidate>,
   rule: TieRule,
   earlier: [Votes],
 ) -> Round {
-  // The squeeze isn't proved, so this is checked in every round: no ballot is on the pile of a
-  // candidate who has left.
-  require every each in 0..max_candidates { continuing.has(each) or ledger.votes[each] == 0 }
+  proved require is_settled(ledger, continuing)
+  claim ledger.cast == (old ledger).cast and ledger.invalid == (old ledger).invalid
+  claim ledger.ballots() == (old ledger).ballots()
+  claim if (old ledger).keeps_every_ballot() { succeeds and ledger.keeps_every_ballot() }
+  claim if succeeds {
+    is_settled(ledger, continuing) and result.counts(ledger.ballots())
+  }
 
-  claim ledger.cast == (old ledger).cast
   claim if succeeds { result.adds_up_to(ledger.cast) }
   claim if succeeds { result.is_fair(rule, earlier) }
   claim if succeeds { result.continuing == old continuing }
@@ -175,6 +285,7 @@ fn count_round(
   }
 
   votes = ledger.votes
+  proof only_those_among_have_votes(votes, ledger.exhausted, ledger.ballots(), continuing)
   var round = Round {
     continuing,
     votes,
@@ -196,6 +307,15 @@ fn count_round(
   loser = tie?.loser else last[0]
   departure = Departure.eliminating(loser, continuing)
   continuing = departure.after
-  round.decision = :eliminated(ledger.transfer(departure), tie)
+  transfer = ledger.transfer(departure)
+  proof elimination_keeps_tally(
+    round.votes,
+    round.exhausted,
+    ledger.ballots(),
+    departure,
+    transfer,
+    ledger.votes,
+  )
+  round.decision = :eliminated(transfer, tie)
   round
 }

@@ -13,3 +13,15 @@ proof fn shares_add_up(ballots: [Ballot], holder: fn(Ballot) -> Candidate?, vote
     votes[..end].sum() == ballots.count(ballot => holder(ballot) is some(each) and each < end)
   }
 }
+
+spec fn is_dealt(before: Piles, after: Piles, departure: Departure) -> Bool {
+  after.added == before.added
+    and after.forecast == before.forecast
+    and after.dealt == before.dealt + [departure]
+    and after.has_moved(departure)
+    and every each: Candidate {
+      if before.keeps_none_for(each) or each == departure.from {
+        departure.after.has(each) or after.keeps_none_for(each)
+      }
+    }
+}
