@@ -82,6 +82,7 @@ spec fn Round.is_fair(self, rule: TieRule, earlier: [Votes]) -> Bool {
       and @continuing.has(transfer.from)
       and (every each in @continuing { @votes[transfer.from] <= @votes[each] })
       and @discloses(tie, transfer.from, rule, earlier)
+      and @is_true_tie(tie, transfer.from, rule, earlier)
   }
 }
 
@@ -104,18 +105,36 @@ spec fn Round.discloses(
   }
 }
 
-// Whether the candidate is still in the count after this round.
-spec fn Round.carries_on(self, candidate: Candidate) -> Bool {
-  @continuing.has(candidate)
-    and not (@decision is :eliminated(transfer, _) and transfer.from == candidate)
+// Whether there's a tie just if others are level with the loser, and it names nobody else.
+spec fn Round.is_true_tie(
+  self,
+  tie: Tie?,
+  loser: Candidate,
+  rule: TieRule,
+  earlier: [Votes],
+) -> Bool {
+  level = @continuing.filter(each => @votes[each] == @votes[loser])
+  match tie {
+    some(told) => level.size > 1
+      and told.between == level
+      and told.loser == loser
+      and rule.explains(told, earlier)
+    none => level == [loser]
+  }
 }
 
-// Whether nobody drops out between two rounds without being eliminated, and nobody comes back.
+// Whether the next round starts with this one's totals plus its transfer, and without its loser.
+spec fn Round.leads_to(self, continuing: [Candidate], votes: Votes, exhausted: Int) -> Bool {
+  @decision is :eliminated(transfer, _)
+    and continuing == @continuing.filter(each => each != transfer.from)
+    and transfer.turns(@votes, votes)
+    and exhausted == @exhausted + transfer.exhausted
+}
+
+// Nobody drops out between two rounds without being eliminated, and nobody comes back.
 spec fn follow_on(rounds: [Round]) -> Bool {
   every at in 1..rounds.size {
-    rounds[at - 1].decision is :eliminated(_, _) and every each: Candidate {
-      rounds[at].continuing.has(each) == rounds[at - 1].carries_on(each)
-    }
+    rounds[at - 1].leads_to(rounds[at].continuing, rounds[at].votes, rounds[at].exhausted)
   }
 }
 
@@ -129,6 +148,7 @@ pub fn count(
   rule: TieRule,
 ) -> Count {
   spec ballots = (old ledger).ballots()
+  spec standing = everyone(candidate_count).filter(each => not withdrawn.has(each))
 
   // The reader never passes on a ballot that names anyone else.
   require every each in candidate_count..max_candidates {
@@ -148,12 +168,11 @@ pub fn count(
   }
 
   claim if succeeds {
-    are_withdrawals(
-      result.withdrawals,
-      ballots,
-      candidate_count,
-      everyone(candidate_count).filter(each => not withdrawn.has(each)),
-    )
+    are_withdrawals(result.withdrawals, ballots, candidate_count, standing)
+  }
+
+  claim if succeeds {
+    result.rounds.first() is some(first) and first.continuing == standing
   }
 
   claim if succeeds { follow_on(result.rounds) }
@@ -186,8 +205,9 @@ pub fn count(
     invariant every round in rounds { round.counts(ballots) }
     invariant follow_on(rounds)
     invariant if rounds.last() is some(last) {
-      last.decision is :eliminated(_, _)
-        and every each: Candidate { continuing.has(each) == last.carries_on(each) }
+      last.leads_to(continuing, ledger.votes, ledger.exhausted) and rounds[0].continuing == standing
+    } else {
+      continuing == standing
     }
 
     invariant every round in rounds { round.adds_up_to(ledger.cast) }
@@ -275,13 +295,14 @@ fn count_round(
 
   claim if succeeds { result.adds_up_to(ledger.cast) }
   claim if succeeds { result.is_fair(rule, earlier) }
-  claim if succeeds { result.continuing == old continuing }
   claim if succeeds {
-    every each: Candidate { continuing.has(each) == result.carries_on(each) }
+    (result.continuing, result.votes, result.exhausted)
+      == (old continuing, (old ledger).votes, (old ledger).exhausted)
   }
 
   claim if succeeds and result.decision is :eliminated(_, _) {
-    continuing.size < (old continuing).size
+    result.leads_to(continuing, ledger.votes, ledger.exhausted)
+      and continuing.size < (old continuing).size
   }
 
   votes = ledger.votes

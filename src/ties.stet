@@ -1,4 +1,6 @@
 // Settles a tie for last place by the election's declared rule, and records how.
+part proofs/ties
+
 import ./candidates { Candidate }
 import ./piles { Votes }
 
@@ -27,6 +29,7 @@ pub fn with_fewest(votes: Votes, among: [Candidate]) -> List<Candidate> {
   }
 
   claim result.is_empty() == among.is_empty()
+  claim every last in result { result == among.filter(each => votes[each] == votes[last]) }
 
   last = among.min_by(each => votes[each]) else return []
   among.filter(each => votes[each] == votes[last])
@@ -59,15 +62,54 @@ spec fn standing(
   if votes[a] < votes[b] { :behind } else if votes[a] > votes[b] { :ahead } else { :level }
 }
 
+// Those of `tied` who are ahead of none of the others, once the method has looked at this many
+// rounds.
+spec fn still_tied(
+  method: Method,
+  tied: [Candidate],
+  earlier: [Votes],
+  looked: Int,
+) -> [Candidate] {
+  tied.filter(a => every b in tied { standing(method, a, b, earlier, looked) is not :ahead })
+}
+
+// The number of each round so far that told some of the tied apart, and who was left.
+spec fn narrowings(
+  method: Method,
+  tied: [Candidate],
+  earlier: [Votes],
+  looked: Int,
+) -> [(Int, [Candidate])] {
+  if looked <= 0 { return [] }
+  so_far = narrowings(method, tied, earlier, looked - 1)
+  left = still_tied(method, tied, earlier, looked)
+  if left.size == still_tied(method, tied, earlier, looked - 1).size { return so_far }
+  so_far + [(if method is :forwards { looked } else { earlier.size + 1 - looked }, left)]
+}
+
+// Whether the tie's loser is the rule's, and its record says truly how the rule got there.
+pub spec fn TieRule.explains(self, tie: Tie, earlier: [Votes]) -> Bool {
+  looked = if @method is :lot { 0 } else { earlier.size }
+  left = still_tied(@method, tie.between, earlier, looked)
+  tie.comparisons.map(each => each.told()) == narrowings(@method, tie.between, earlier, looked)
+    and tie.is_by_lot == (left.size > 1)
+    and @lot.first_where(each => left.has(each)) == tie.loser
+}
+
+spec fn Comparison.told(self) -> (Int, [Candidate]) { (@round, @fewest) }
+
 // `earlier` has the votes of each round before this one, starting with the first.
 pub fn TieRule.settle(self, tied: [Candidate], earlier: [Votes]) -> Tie {
   require not tied.is_empty()
   claim result.between == tied and tied.has(result.loser)
   claim every other in tied { @goes_out_first(result.loser, other, earlier) }
+  claim @explains(result, earlier)
 
   var left = copy tied, comparisons = List<Comparison>()
   steps = if @method is :lot { 0 } else { earlier.size }
   for step in 0..steps {
+    invariant left == still_tied(@method, tied, earlier, step) and not left.is_empty()
+    invariant comparisons.map(each => each.told()) == narrowings(@method, tied, earlier, step)
     invariant every a in left {
       every b in tied {
         standing(@method, a, b, earlier, step) == if left.has(b) { :level } else { :behind }
@@ -76,6 +118,7 @@ pub fn TieRule.settle(self, tied: [Candidate], earlier: [Votes]) -> Tie {
 
     index = if @method is :backwards { earlier.size - 1 - step } else { step }
     fewest = with_fewest(earlier[index], left)
+    proof one_more_round(@method, tied, earlier, step, earlier[index], fewest[0])
     if fewest.size < left.size { comparisons.push(Comparison { round: index + 1, fewest }) }
     left = fewest
   }

@@ -1,0 +1,58 @@
+// Why narrowing a tie one round at a time leaves those whom the rule says.
+part of ties
+
+proof fn one_more_round(
+  method: Method,
+  tied: [Candidate],
+  earlier: [Votes],
+  looked: Int,
+  votes: Votes,
+  last: Candidate,
+) {
+  left = still_tied(method, tied, earlier, looked)
+
+  require method is not :lot, 0 <= looked < earlier.size
+  require votes == earlier[if method is :forwards { looked } else { earlier.size - 1 - looked }]
+  require left.has(last), every each in left { votes[last] <= votes[each] }
+  require every a in left {
+    every b in tied {
+      standing(method, a, b, earlier, looked) == if left.has(b) { :level } else { :behind }
+    }
+  }
+
+  claim still_tied(method, tied, earlier, looked + 1)
+    == left.filter(each => votes[each] == votes[last])
+
+  prove every a in tied {
+    (every b in tied { standing(method, a, b, earlier, looked + 1) is not :ahead })
+      == ((every b in tied { standing(method, a, b, earlier, looked) is not :ahead })
+        and votes[a] == votes[last])
+  } by {
+    if left.has(a) {
+      prove (standing(method, a, last, earlier, looked + 1) is :ahead) == (votes[a] != votes[last])
+    } else {
+      prove every b in tied {
+        if standing(method, a, b, earlier, looked) is :ahead {
+          standing(method, a, b, earlier, looked + 1) is :ahead
+        }
+      }
+    }
+  }
+
+  filter_twice(
+    tied,
+    a => every b in tied { standing(method, a, b, earlier, looked) is not :ahead },
+    a => votes[a] == votes[last],
+    a => every b in tied { standing(method, a, b, earlier, looked + 1) is not :ahead },
+  )
+}
+
+proof fn filter_twice(
+  group: [Candidate],
+  first: fn(Candidate) -> Bool,
+  second: fn(Candidate) -> Bool,
+  both: fn(Candidate) -> Bool,
+) {
+  require every each in group { both(each) == (first(each) and second(each)) }
+  claim group.filter(both) == group.filter(first).filter(second)
+}
