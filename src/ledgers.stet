@@ -3,7 +3,7 @@
 part proofs/ledgers
 
 import ./ballots { Ballot }
-import ./candidates { Candidate, everyone, max_candidates }
+import ./candidates { Candidate, CandidateCount, everyone, max_candidates }
 import ./departures { Departure }
 import ./forecasts { Forecast, WrongForecast }
 import ./piles { Invalid, Piles, Votes }
@@ -61,6 +61,11 @@ pub spec fn added_to(parts: [Piles]) -> [Ballot] { parts.flat_map(each => each.a
 
 pub fn Ledger.keeps_none_for(self, candidate: Candidate) -> Bool {
   @parts.all(each => each.keeps_none_for(candidate))
+}
+
+// Whether every vote and every ballot that's kept is with one of this many candidates.
+pub fn Ledger.has_only_the_first(self, count: CandidateCount) -> Bool {
+  every each in count..max_candidates { @votes[each] == 0 and @keeps_none_for(each) }
 }
 
 pub spec fn Ledger.keeps_every_ballot(self) -> Bool {

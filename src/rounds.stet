@@ -1,5 +1,5 @@
 // The count itself: one round after another, until someone has a majority.
-part proofs/rounds
+part proofs/rounds, proofs/agreement
 
 import ./ballots { Ballot }
 import ./candidates { Candidate, CandidateCount, everyone, max_candidates }
@@ -78,7 +78,8 @@ spec fn Round.is_fair(self, rule: TieRule, earlier: [Votes]) -> Bool {
   match @decision {
     :elected(winner) => @continuing.has(winner) and 2 * @votes[winner] > @active
     :no_winner => @active == 0
-    :eliminated(transfer, tie) => (every each in @continuing { 2 * @votes[each] <= @active })
+    :eliminated(transfer, tie) => @active > 0
+      and (every each in @continuing { 2 * @votes[each] <= @active })
       and @continuing.has(transfer.from)
       and (every each in @continuing { @votes[transfer.from] <= @votes[each] })
       and @discloses(tie, transfer.from, rule, earlier)
@@ -151,10 +152,7 @@ pub fn count(
   spec standing = everyone(candidate_count).filter(each => not withdrawn.has(each))
 
   // The reader never passes on a ballot that names anyone else.
-  require every each in candidate_count..max_candidates {
-    ledger.votes[each] == 0 and ledger.keeps_none_for(each)
-  }
-
+  require ledger.has_only_the_first(candidate_count)
   proved require ledger.is_as_read()
 
   claim terminates
@@ -226,6 +224,38 @@ pub fn count(
   }
 }
 
+// Neither the forecasts, nor the order of the ballots, nor how the cores shared them, can change
+// anything in a count.
+pub proof fn only_the_ballots_decide(
+  one: Ledger,
+  other: Ledger,
+  candidate_count: CandidateCount,
+  withdrawn: [Candidate],
+  rule: TieRule,
+) {
+  require one.is_as_read(), one.has_only_the_first(candidate_count)
+  require other.is_as_read(), other.has_only_the_first(candidate_count)
+  require is_permutation(one.ballots(), other.ballots()), one.invalid == other.invalid
+  claim if count(one, candidate_count, withdrawn, rule) returns a
+      and count(other, candidate_count, withdrawn, rule) returns b {
+    a == b
+  }
+
+  if count(one, candidate_count, withdrawn, rule) returns a
+      and count(other, candidate_count, withdrawn, rule) returns b {
+    standing = everyone(candidate_count).filter(each => not withdrawn.has(each))
+    withdrawals_agree(
+      a.withdrawals,
+      b.withdrawals,
+      one.ballots(),
+      other.ballots(),
+      candidate_count,
+      standing,
+    )
+    all_rounds_agree(a.rounds, b.rounds, one.ballots(), other.ballots(), a.cast, rule)
+  }
+}
+
 // Transfers the ballots of each candidate who isn't `standing`.
 fn withdraw(
   edit ledger: Ledger,
@@ -234,10 +264,8 @@ fn withdraw(
 ) -> List<Transfer> {
   spec ballots = (old ledger).ballots()
   proved require ledger.is_as_read()
-  proved require every each in candidate_count..max_candidates {
-    ledger.votes[each] == 0 and ledger.keeps_none_for(each) and not standing.has(each)
-  }
-
+  proved require ledger.has_only_the_first(candidate_count),
+    every each in standing { each < candidate_count }
   claim ledger.ballots() == ballots
     and ledger.cast == (old ledger).cast
     and ledger.invalid == (old ledger).invalid

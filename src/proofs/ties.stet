@@ -56,3 +56,15 @@ proof fn filter_twice(
   require every each in group { both(each) == (first(each) and second(each)) }
   claim group.filter(both) == group.filter(first).filter(second)
 }
+
+pub proof fn explained_ties_agree(rule: TieRule, a: Tie, b: Tie, earlier: [Votes]) {
+  require rule.explains(a, earlier), rule.explains(b, earlier), a.between == b.between
+  claim a == b
+
+  prove a.comparisons.size == b.comparisons.size
+  prove every at, each in a.comparisons { each.told() == b.comparisons[at].told() } by {
+    prove a.comparisons.map(one => one.told())[at] == b.comparisons.map(one => one.told())[at]
+  }
+
+  prove a.comparisons == b.comparisons
+}
