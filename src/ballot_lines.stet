@@ -1,18 +1,79 @@
 // Reads ballots that are written one to a line, as candidates' letters in order of preference.
 must only panic explicitly
 
+part proofs/ballot_lines
+
 import ./ballots { Ballot }
 import ./candidates { CandidateCount, max_candidates }
-import ./piles { Fault, Papers }
+import ./piles { Fault, Paper, Papers }
+
+pub spec fn is_separator(byte: u8) -> Bool { byte == ' ' or byte == '\t' or byte == ',' }
+
+pub spec fn is_letter(mark: u8, count: CandidateCount) -> Bool { 'A' <= mark < 'A' + count }
+
+pub spec fn marks_in(line: [u8]) -> [u8] { line.filter(byte => not is_separator(byte)) }
+
+pub spec fn are_different_letters(marks: [u8], count: CandidateCount) -> Bool {
+  every at, mark in marks {
+    is_letter(mark, count) and every before in 0..at { marks[before] != mark }
+  }
+}
+
+pub spec fn first_mistake(marks: [u8], count: CandidateCount) -> Fault? {
+  claim (result is none) == are_different_letters(marks, count)
+
+  last = try marks.last()
+  before = marks[..marks.size - 1]
+  if first_mistake(before, count) is some(fault) { return fault }
+  if not is_letter(last, count) { return :unknown_mark }
+  if before.has(last) { :repeated_candidate } else { none }
+}
+
+pub spec fn ballot_with(letters: [u8]) -> Ballot {
+  Ballot.ranking(letters.map(each => Int(each) - 'A'))
+}
+
+// The ballot on a line that has been trimmed, and isn't empty.
+pub spec fn paper_on(line: [u8], count: CandidateCount) -> Paper {
+  marks = marks_in(line)
+  if line == "-".bytes or marks.is_empty() { return :invalid(:blank) }
+  if first_mistake(marks, count) is some(fault) {
+    :invalid(fault)
+  } else {
+    :valid(ballot_with(marks))
+  }
+}
+
+pub spec fn has_paper(line: [u8], paper: Paper, count: CandidateCount) -> Bool {
+  not line.trim().is_empty() and paper_on(line.trim(), count) == paper
+}
+
+// How many of the text's lines have this ballot.
+pub spec fn lines_with(paper: Paper, text: [u8], count: CandidateCount) -> Int {
+  opaque
+
+  text.parts('\n').count(line => has_paper(line, paper, count))
+}
 
 // Fails with the first thing that's wrong, from the left.
 pub fn parse_ballot(marks: [u8], count: CandidateCount) -> Ballot {
+  claim match paper_on(marks, count) {
+    :valid(ballot) => succeeds and result == ballot
+    :invalid(fault) => fails found and found == fault
+  }
+
   if marks == "-".bytes { fail Fault.blank }
 
   var places = [u8(0); max_candidates], is_ranked = [false; max_candidates], size = 0
-  for mark in marks {
-    invariant size == is_ranked.count(each => each)
+  for at, mark in marks {
+    spec so_far = marks_in(marks[..at])
 
+    invariant size == is_ranked.count(each => each)
+    invariant size == so_far.size and first_mistake(so_far, count) is none
+    invariant every k in 0..size { places[k] + 'A' == so_far[k] }
+    invariant every each in 0..max_candidates { is_ranked[each] == so_far.has(u8('A' + each)) }
+
+    proof one_more_byte(marks, at, count)
     if mark is ' ' | '\t' | ',' { continue }
     candidate = candidates.from_letter(mark, count) else fail Fault.unknown_mark
     if is_ranked[candidate] { fail Fault.repeated_candidate }
@@ -22,12 +83,24 @@ pub fn parse_ballot(marks: [u8], count: CandidateCount) -> Ballot {
   }
 
   if size == 0 { fail Fault.blank }
+  prove places[..size].map(place => Int(place)) == marks_in(marks).map(each => Int(each) - 'A')
   Ballot.of(places, size)
 }
 
 // Adds a ballot, valid or not, for each line of `text` that has more than whitespace.
 pub fn add_lines(edit papers: Papers, text: [u8], count: CandidateCount) {
+  claim papers.valid.starts_with((old papers).valid)
+  claim every paper: Paper {
+    papers.number_of(paper) == (old papers).number_of(paper) + lines_with(paper, text, count)
+  }
+
   for line in text.split('\n') {
+    invariant papers.valid.starts_with((old papers).valid)
+    invariant every paper: Paper {
+      papers.number_of(paper) + _rest.remaining().count(each => has_paper(each, paper, count))
+        == (old papers).number_of(paper) + lines_with(paper, text, count)
+    }
+
     marks = line.trim()
     if marks.is_empty() { continue }
     ballot = parse_ballot(marks, count) catch fault {
@@ -40,6 +113,8 @@ pub fn add_lines(edit papers: Papers, text: [u8], count: CandidateCount) {
 }
 
 pub fn read(text: [u8], count: CandidateCount) -> Papers {
+  claim every paper: Paper { result.number_of(paper) == lines_with(paper, text, count) }
+
   var papers = Papers {}
   add_lines(edit papers, text, count)
   papers

@@ -27,9 +27,31 @@ pub spec fn Ballot.favorite(self, among: [Candidate]) -> Candidate? {
   @place(try range_list(0, max_candidates).find_where(k => among.has(@place(k))))
 }
 
+// The ballot of a voter who makes these choices, in this order.
+pub spec fn Ballot.ranking(choices: [Int]) -> Ballot {
+  opaque
+
+  Ballot(first_places(choices, max_candidates))
+}
+
+// A ballot counts for the first of the voter's choices that it can.
+pub proof fn packing_keeps_order(choices: [Int], among: [Candidate]) {
+  require 1 <= choices.size <= max_candidates, every each in choices { 0 <= each < max_candidates }
+  claim Ballot.ranking(choices).favorite(among) == choices.first_where(each => among.has(each))
+
+  ballot = Ballot.ranking(choices)
+  places_of_ranking(choices)
+  has_no_favorite(ballot, among)
+  if choices.find_where(each => among.has(each)) is some(at) {
+    highest_is_favorite(ballot, among, at)
+  }
+}
+
 // Packs the first `size` of `places`, which are candidates' numbers in order of preference.
 pub inline fn Ballot.of(places: [u8; max_candidates], size: Int) -> Ballot {
   require 1 <= size <= max_candidates
+  proved require every place in places[..size] { place < max_candidates }
+  claim result == Ballot.ranking(places[..size].map(place => Int(place)))
 
   last = places[size - 1]
   var row = [u8(0); max_candidates], pairs = [u8(0); 8]
@@ -38,6 +60,8 @@ pub inline fn Ballot.of(places: [u8; max_candidates], size: Int) -> Ballot {
   }
 
   for k in 0..8 { pairs[k] = row[2 * k] | (row[2 * k + 1] <<% 4) }
+  proof pairs_are_places(row, pairs, Ballot(pairs.load_le64(0)))
+  proof is_ranking(Ballot(pairs.load_le64(0)), places[..size].map(place => Int(place)))
   Ballot(pairs.load_le64(0))
 }
 

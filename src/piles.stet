@@ -37,6 +37,20 @@ pub fn Invalid.plus(self, other: Invalid) -> Invalid {
 // Ballots that have been read, and aren't on a pile yet.
 pub data Papers { valid: List<Ballot> = [], invalid: Invalid = Invalid {} }
 
+// One ballot, valid or not.
+pub spec type Paper = valid(Ballot) | invalid(Fault)
+
+pub spec fn Paper.number_among(self, valid: [Ballot], invalid: Invalid) -> Int {
+  match self {
+    :valid(ballot) => valid.count(each => each == ballot)
+    :invalid(:blank) => invalid.blank
+    :invalid(:repeated_candidate) => invalid.repeated_candidate
+    :invalid(:unknown_mark) => invalid.unknown_mark
+  }
+}
+
+pub spec fn Papers.number_of(self, paper: Paper) -> Int { paper.number_among(@valid, @invalid) }
+
 // Whether they have the same ballots, in any order.
 pub fn Papers.is_like(self, other: Papers) -> Bool {
   @valid.sorted() == other.valid.sorted() and @invalid == other.invalid

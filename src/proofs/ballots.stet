@@ -181,3 +181,62 @@ proof fn skip_keeps_order(ballot: Ballot, gap: Int, among: [Candidate]) {
     }
   }
 }
+
+// A word with just the first places filled in. Those after the last choice repeat it.
+spec fn first_places(choices: [Int], size: Int) -> u64 {
+  require 0 <= size <= max_candidates
+
+  if size == 0 { return 0 }
+  choice = choices.get(min(size, choices.size) - 1) else 0
+  with_place(first_places(choices, size - 1), size - 1, u64(choice.clamp(0, 15)))
+}
+
+spec fn with_place(word: u64, at: Int, choice: u64) -> u64 {
+  opaque
+
+  require 0 <= at < max_candidates, choice < 16
+  claim every k in 0..max_candidates {
+    Ballot(result).place(k) == if k == at { Int(choice) } else { Ballot(word).place(k) }
+  } by {
+    cases at
+  }
+
+  (word & ~(u64(15) << (4 * at))) | (choice << (4 * at))
+}
+
+proof fn places_of_ranking(choices: [Int]) {
+  require 1 <= choices.size <= max_candidates, every each in choices { 0 <= each < max_candidates }
+  claim every k in 0..max_candidates {
+    Ballot.ranking(choices).place(k) == choices[min(k, choices.size - 1)]
+  }
+
+  prove every size in 0..max_candidates + 1 {
+    every k in 0..size {
+      Ballot(first_places(choices, size)).place(k) == choices[min(k, choices.size - 1)]
+    }
+  }
+}
+
+pub proof fn is_ranking(ballot: Ballot, choices: [Int]) {
+  require 1 <= choices.size <= max_candidates, every each in choices { 0 <= each < max_candidates }
+  require every k in 0..max_candidates { ballot.place(k) == choices[min(k, choices.size - 1)] }
+  claim ballot == Ballot.ranking(choices)
+
+  places_of_ranking(choices)
+  same_places(ballot, Ballot.ranking(choices))
+}
+
+proof fn same_places(a: Ballot, b: Ballot) {
+  require every k in 0..16 { a.place(k) == b.place(k) }
+  claim a == b by bits
+}
+
+proof fn pairs_are_places(row: [u8; 16], pairs: [u8; 8], ballot: Ballot) {
+  require every k in 0..16 { row[k] < 16 }
+  require every k in 0..8 { pairs[k] == row[2 * k] | (row[2 * k + 1] <<% 4) }
+  require ballot == Ballot(pairs.load_le64(0))
+  claim every k in 0..16 { ballot.place(k) == row[k] } by {
+    places_in_byte(ballot, k / 2)
+    prove byte_of(u64(ballot), k / 2) == pairs[k / 2] by { cases k / 2 }
+  }
+}
