@@ -2,10 +2,12 @@
 // are rare, but a loop over one's marks mispredicts enough branches to take as long as 15 others.
 must only panic explicitly
 
+part proofs/faults
+
 import masks
-import ./ballot_lines
+import ./ballot_lines { has_no_breaks, is_letter, is_separator, lines_with, marks_in, ranked_in }
 import ./candidates { CandidateCount }
-import ./piles { Invalid, Papers }
+import ./piles { Fault, Invalid, Paper, Papers }
 
 pub const max_line_size = 32
 
@@ -13,8 +15,10 @@ pub const max_line_size = 32
 // counts nothing for a valid or empty line, or one that trimming might change.
 pub inline fn find(text: [u8], size: Size, count: CandidateCount) -> Invalid {
   require size <= max_line_size <= text.size
-  tested claim result.total() == 0
-    or Papers { invalid: result } == ballot_lines.read(text[..size], count)
+  claim result.total() == 0 or has_no_breaks(text[..size])
+  claim result.total() == 0 or every paper: Paper {
+    paper.number_among([], result) == lines_with(paper, text[..size], count)
+  }
 
   in_line = u32((u64(1) << size) - 1)
   commas = in_line & masks.bitmask_x32(k => text[k] == ',')
@@ -23,17 +27,55 @@ pub inline fn find(text: [u8], size: Size, count: CandidateCount) -> Invalid {
   unknown = in_line & ~(commas | spaces | letters)
   has_control = (unknown & masks.bitmask_x32(k => text[k] < ' ')) != 0
   is_dash = (size == 1) & (text[0] == '-')
+  spec line = text[..size]
+  proof masks_describe(
+    text[..max_line_size],
+    size,
+    count,
+    in_line,
+    commas,
+    spaces,
+    letters,
+    unknown,
+  )
   if has_control | ((spaces != 0) & (letters == 0)) { return Invalid {} }
 
   // The first mistake is the one that counts.
   first_letters = letters & (unknown -% 1) & ~unknown
-  var ranked: u32 = 0
-  for k in 0..max_line_size { ranked |= ((first_letters >> k) & 1) <<% Int(text[k] & 31) }
-
-  is_repeated = ranked.count_ones() < first_letters.count_ones()
+  spec known = line[..min(unknown.trailing_zeros(), size)]
+  proof before_the_first_unknown(line, count, letters, unknown)
+  is_repeated = has_repeat(text, first_letters, proof_only(known), proof_only(count))
+  proof fault_is_found(line, known.size, count, is_repeated)
   Invalid {
     blank: Int(is_dash | ((commas == in_line) & (size > 0))),
     repeated_candidate: Int(is_repeated),
     unknown_mark: Int((unknown != 0) & (not is_repeated) & (not is_dash)),
   }
+}
+
+// `letters` has a bit for each of the letters that `text` starts with, which are those in `known`.
+inline fn has_repeat(
+  text: [u8],
+  letters: u32,
+  known: ProofOnly<List<u8>>,
+  count: ProofOnly<CandidateCount>,
+) -> Bool {
+  require text.size >= max_line_size
+  proved require known.size <= max_line_size, known == text[..known.size], is_known(known, count)
+  proved require every k in 0..32 {
+    has_bit(letters, k) == (k < known.size and is_letter(known[k], count))
+  }
+
+  claim result == (ballot_lines.first_mistake(marks_in(known), count) is not none)
+
+  var ranked: u32 = 0
+  for k in 0..max_line_size {
+    invariant ranked == 2 * ranked_in(marks_in(known[..min(k, known.size)]), count)
+
+    proof ranking_one_more(known, count, letters, k, text[k], ranked)
+    ranked |= ((letters >> k) & 1) <<% Int(text[k] & 31)
+  }
+
+  proof counting_shows_a_repeat(known, count, letters, ranked)
+  ranked.count_ones() < letters.count_ones()
 }

@@ -25,3 +25,102 @@ pub proof fn one_more_byte(line: [u8], at: Int, count: CandidateCount) {
   prove marks_in(line) == after + marks_in(line[at + 1..])
   first_mistake_stands(marks_in(line), after.size, count)
 }
+
+// A bit for each candidate whose letter is one of the marks.
+pub spec fn ranked_in(marks: [u8], count: CandidateCount) -> u64 {
+  last = marks.last() else return 0
+  ranked_in(marks[..marks.size - 1], count) | bit_of(last, count)
+}
+
+pub spec fn bit_of(mark: u8, count: CandidateCount) -> u64 {
+  if is_letter(mark, count) { u64(1) << (Int(mark) - 'A') } else { 0 }
+}
+
+pub proof fn ranked_has_the_letters(marks: [u8], count: CandidateCount) {
+  claim ranked_in(marks, count) < 1 << max_candidates
+  claim every each in 0..max_candidates {
+    has_bit(ranked_in(marks, count), each) == (each < count and marks.has(u8('A' + each)))
+  }
+
+  if marks.last() is some(last) {
+    before = marks[..marks.size - 1]
+    ranked_has_the_letters(before, count)
+    if is_letter(last, count) { setting_a_bit(ranked_in(before, count), Int(last) - 'A') }
+  }
+}
+
+// The vector code tests a ballot by counting the candidates that it ranks.
+pub proof fn different_letters_rank_as_many(marks: [u8], count: CandidateCount) {
+  claim ranked_in(marks, count).count_ones() <= marks.size
+  claim (ranked_in(marks, count).count_ones() == marks.size)
+    == (first_mistake(marks, count) is none)
+
+  if marks.last() is some(last) {
+    before = marks[..marks.size - 1]
+    different_letters_rank_as_many(before, count)
+    ranked_has_the_letters(before, count)
+    if is_letter(last, count) { setting_a_bit(ranked_in(before, count), Int(last) - 'A') }
+  }
+}
+
+proof fn setting_a_bit(bits: u64, at: Int) {
+  require bits < 1 << 16, 0 <= at < 16
+
+  more = bits | (u64(1) << at)
+  claim more < 1 << 16 by bits
+  claim every k in 0..16 { has_bit(more, k) == (has_bit(bits, k) or k == at) } by bits
+  claim more.count_ones() == bits.count_ones() + Int(not has_bit(bits, at)) by bits
+}
+
+// Whether trimming can only take separators from it.
+pub spec fn has_no_breaks(line: [u8]) -> Bool {
+  every byte in line { byte >= ' ' or byte == '\t' }
+}
+
+spec fn is_white(byte: u8) -> Bool {
+  byte == ' ' or byte == '\t' or byte == '\n' or byte == '\r' or byte == 12
+}
+
+proof fn trimming_is(line: [u8], start: Int, end: Int) {
+  require 0 <= start <= end <= line.size
+  require every at in 0..line.size { start <= at < end or is_white(line[at]) }
+  require start == end or not (is_white(line[start]) or is_white(line[end - 1]))
+  claim line.trim() == line[start..end]
+}
+
+spec fn trim_start(line: [u8]) -> Int { line.find_where(byte => not is_white(byte)) else 0 }
+
+spec fn trim_end(line: [u8]) -> Int {
+  (line.find_last_where(byte => not is_white(byte)) else -1) + 1
+}
+
+pub proof fn trimming_keeps_marks(line: [u8]) {
+  require has_no_breaks(line)
+  claim marks_in(line.trim()) == marks_in(line)
+  claim if line.size > 0 and not is_white(line[0]) { not line.trim().is_empty() }
+  claim if line == "-".bytes { line.trim() == line }
+  claim if line.trim() == "-".bytes and line != "-".bytes { line.has(' ') or line.has('\t') }
+
+  (start, end) = (trim_start(line), trim_end(line))
+  trimming_is(line, start, end)
+  prove marks_in(line[..start]).is_empty() by {
+    filter_none(line[..start], byte => not is_separator(byte))
+  }
+
+  prove marks_in(line[end..]).is_empty() by {
+    filter_none(line[end..], byte => not is_separator(byte))
+  }
+
+  prove line == line[..start] + line[start..end] + line[end..]
+  if start > 0 { prove line[0] == ' ' or line[0] == '\t' }
+  if end < line.size { prove line[end] == ' ' or line[end] == '\t' }
+}
+
+pub proof fn one_line(line: [u8], count: CandidateCount) {
+  require not line.has('\n')
+  claim every paper: Paper {
+    lines_with(paper, line, count) == Int(has_paper(line, paper, count))
+  }
+
+  parts_one(line, '\n')
+}
