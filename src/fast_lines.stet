@@ -48,7 +48,7 @@ pub fn Reader.add_lines(edit self, edit piles: Piles, buffer: [u8], size: Size) 
 // bytes those take. It writes over the last window's ballots, which saves filling the list first.
 fn Reader.read_window(edit self, buffer: [u8], size: Size) -> Size {
   require 0 < size <= buffer.size, buffer.size >= readable_size
-  tested claim 0 < result <= size and (result == size or buffer[result - 1] == '\n')
+  claim 0 < result <= size and (result == size or buffer[result - 1] == '\n')
   tested claim @papers.is_like(ballot_lines.read(buffer[..result], @count))
 
   layout = Layout.guess(buffer[..sample_size], size)
