@@ -2,12 +2,14 @@
 // as their neighbors, and leaves every other line to the plain reader in ballot_lines.
 must only panic explicitly
 
+part proofs/fast_lines
+
 import masks
-import ./ballot_lines
+import ./ballot_lines { is_letter, is_separator, marks_in }
 import ./ballots { Ballot }
 import ./candidates { CandidateCount, max_candidates }
 import ./faults
-import ./letters { Alphabet }
+import ./letters { Alphabet, Marks }
 import ./line_starts { Ending, LineStarts, readable_size, window_size }
 import ./piles { Invalid, Papers, Piles }
 import ./rows { Words, lanes }
@@ -130,6 +132,7 @@ const sample_size = 256
 // Only the first `size` bytes of the sample are text.
 simd fn Layout.guess(sample: [u8], size: Size) -> Layout {
   require sample.size == sample_size
+  claim if result.separator is some(separator) { is_separator(separator) }
 
   lines = count_in(sample, size, '\n')
   returns = count_in(sample, size, '\r')
@@ -170,23 +173,53 @@ simd fn pack_compact(
   require ballots.size == lanes * valid.size,
     offsets.size == ballots.size,
     lengths.size == ballots.size
+  claim are_packed(buffer, offsets, lengths, count, ballots, valid, ballots.size)
 
   alphabet = Alphabet.of(count)
   for group in 0..valid.size {
+    invariant are_packed(buffer, offsets, lengths, count, ballots, valid, lanes * group)
+
     first = lanes * group
-    var marks = [[u8(0); 64]; 2], sizes = [u64(0); lanes]
-    for lane in 0..lanes {
-      start = Int(offsets[first + lane])
-      for k in 0..16 { marks[lane % 2][16 * (lane / 2) + k] = buffer[start + k] }
-    }
+    marks = gather_letters(buffer, offsets[first..first + lanes])
+    var sizes = [u64(0); lanes]
 
     // An empty line is given its ending as a mark, which isn't a letter.
     for k in 0..lanes { sizes[k] = u64(max(lengths[first + k], 1)) }
 
     packed = letters.pack(marks, sizes, alphabet)
+    prove every k in 0..lanes {
+      if has_bit(packed.valid, k) {
+        is_packed(buffer, offsets[first + k], lengths[first + k], count, Ballot(packed.words[k]))
+      }
+    } by {
+      letters_are_packed(
+        buffer,
+        offsets[first + k],
+        lengths[first + k],
+        count,
+        Ballot(packed.words[k]),
+        letters.marks_of(marks, k),
+      )
+    }
+
     for k in 0..lanes { ballots[first + k] = Ballot(packed.words[k]) }
     valid[group] = packed.valid
   }
+}
+
+inline fn gather_letters(buffer: [u8], offsets: [u16]) -> Marks {
+  require buffer.size >= readable_size, offsets.size == lanes
+  claim every lane in 0..lanes { has_bytes(result, lane, buffer, offsets[lane], 1) }
+
+  var marks = [[u8(0); 64]; 2]
+  for lane in 0..lanes {
+    invariant every done in 0..lane { has_bytes(marks, done, buffer, offsets[done], 1) }
+
+    start = Int(offsets[lane])
+    for k in 0..16 { marks[lane % 2][16 * (lane / 2) + k] = buffer[start + k] }
+  }
+
+  marks
 }
 
 // How many groups' cells are gathered before they're packed.
@@ -206,47 +239,142 @@ simd fn pack_cells(
   require ballots.size == lanes * valid.size,
     offsets.size == ballots.size,
     lengths.size == ballots.size
+  proved require is_separator(separator)
+  claim are_packed(buffer, offsets, lengths, count, ballots, valid, ballots.size)
 
   // Masks reach a vector soonest by way of memory, so long as they aren't read back at once.
   alphabet = Alphabet.of(count)
-  var marks = [[[u8(0); 64]; 2]; gathered_groups], filled = [u8(0); 4 * lanes * gathered_groups]
+  var marks = [[[u8(0); 64]; 2]; gathered_groups], filled = [[u8(0); 4 * lanes]; gathered_groups]
   for from in 0..valid.size by gathered_groups {
+    invariant are_packed(buffer, offsets, lengths, count, ballots, valid, lanes * from)
+
     groups = min(gathered_groups, valid.size - from)
     for group in 0..groups {
-      first = lanes * (from + group)
-      for row in 0..2 {
-        var lines = [u8(0); 128]
-        for k in 0..4 {
-          start = Int(offsets[first + 2 * k + row])
-          for at in 0..32 { lines[32 * k + at] = buffer[start + at] }
-        }
-
-        for k in 0..64 { marks[group][row][k] = lines[2 * k] }
-        for pair in 0..2 {
-          mask = masks.bitmask_x64(k => lines[64 * pair + k] != separator)
-          filled.store_le64(4 * lanes * group + 16 * row + 8 * pair, mask)
-        }
+      invariant every done in 0..group {
+        are_gathered(marks[done], filled[done], buffer, offsets, lanes * (from + done), separator)
       }
+
+      gather_cells(
+        buffer,
+        offsets,
+        lanes * (from + group),
+        separator,
+        edit marks[group],
+        edit filled[group],
+      )
     }
 
     for group in 0..groups {
+      invariant are_packed(buffer, offsets, lengths, count, ballots, valid, lanes * (from + group))
+
       first = lanes * (from + group)
-      var widened = [u64(0); lanes], by_row = [u32(0); lanes], bits = [u64(0); lanes]
+      var widened = [u64(0); lanes]
       for k in 0..lanes { widened[k] = lengths[first + k] }
-      for k in 0..lanes { by_row[k] = filled.load_le32(4 * (lanes * group + k)) }
-      for k in 0..lanes { bits[k] = u64(by_row[4 * (k % 2) + k / 2]) }
+      bits = masks_by_lane(filled[group])
 
       packed = letters.pack(marks[group], count_marks(bits, widened), alphabet)
+      prove are_gathered(marks[group], filled[group], buffer, offsets, first, separator)
+      prove every k in 0..lanes {
+        if has_bit(packed.valid, k) {
+          is_packed(buffer, offsets[first + k], lengths[first + k], count, Ballot(packed.words[k]))
+        }
+      } by {
+        cells_are_packed(
+          buffer,
+          offsets[first + k],
+          lengths[first + k],
+          count,
+          Ballot(packed.words[k]),
+          letters.marks_of(marks[group], k),
+          bits[k],
+          separator,
+        )
+      }
+
       for k in 0..lanes { ballots[first + k] = Ballot(packed.words[k]) }
       valid[from + group] = packed.valid
     }
   }
 }
 
+// A 32-bit mask for each of eight lines, in the order of their `Marks`.
+type Filled = [u8; 4 * lanes]
+
+// Takes every other byte of eight lines, and notes which of their bytes aren't separators.
+inline fn gather_cells(
+  buffer: [u8],
+  offsets: [u16],
+  first: Size,
+  separator: u8,
+  edit marks: Marks,
+  edit filled: Filled,
+) {
+  require buffer.size >= readable_size, first + lanes <= offsets.size
+  claim are_gathered(marks, filled, buffer, offsets, first, separator)
+
+  for row in 0..2 {
+    invariant every lane in 0..lanes {
+      if lane % 2 < row { has_bytes(marks, lane, buffer, offsets[first + lane], 2) }
+    }
+
+    invariant every lane in 0..lanes {
+      if lane % 2 < row {
+        shows_marks(mask_of(filled, lane), buffer, offsets[first + lane], separator)
+      }
+    }
+
+    lines = four_lines(buffer, offsets, first + row)
+    for k in 0..64 { marks[row][k] = lines[2 * k] }
+    for pair in 0..2 {
+      invariant every lane in 0..lanes {
+        if lane % 2 < row or (lane % 2 == row and lane / 4 < pair) {
+          shows_marks(mask_of(filled, lane), buffer, offsets[first + lane], separator)
+        }
+      }
+
+      mask = masks.bitmask_x64(k => lines[64 * pair + k] != separator)
+      spec before = filled
+      filled.store_le64(16 * row + 8 * pair, mask)
+      proof two_masks_are_stored(before, filled, row, pair, mask)
+    }
+  }
+}
+
+// The first 32 bytes of every other line.
+inline fn four_lines(buffer: [u8], offsets: [u16], first: Size) -> [u8; 128] {
+  require buffer.size >= readable_size, first + lanes - 1 <= offsets.size
+  claim every k in 0..128 { result[k] == buffer[offsets[first + k / 32 * 2] + k % 32] }
+
+  var lines = [u8(0); 128]
+  for k in 0..4 {
+    invariant every done in 0..32 * k {
+      lines[done] == buffer[offsets[first + done / 32 * 2] + done % 32]
+    }
+
+    start = Int(offsets[first + 2 * k])
+    for at in 0..32 { lines[32 * k + at] = buffer[start + at] }
+  }
+
+  lines
+}
+
+inline fn masks_by_lane(filled: Filled) -> Words {
+  claim every lane in 0..lanes { result[lane] == mask_of(filled, lane) }
+
+  var by_row = [u32(0); lanes], bits = [u64(0); lanes]
+  for k in 0..lanes { by_row[k] = filled.load_le32(4 * k) }
+  for k in 0..lanes { bits[k] = u64(by_row[4 * (k % 2) + k / 2]) }
+  bits
+}
+
 // `filled` has a bit for each of a line's first 32 bytes that isn't a separator. If the line has n
 // such marks, and its first n cells turn out to be letters, then it has nothing else. A line that's
 // too long for the mask, or too short for that many cells, is given more marks than can be valid.
 inline fn count_marks(filled: Words, lengths: Words) -> Words {
+  claim every k in 0..lanes {
+    result[k] == marks_counted(filled[k], lengths[k]) and result[k] > 0
+  }
+
   var sizes = [u64(0); lanes]
   for k in 0..lanes {
     in_line = ~(u64.max_value() <<% Int(lengths[k] % 64))
