@@ -5,24 +5,26 @@ must only panic explicitly
 part proofs/fast_lines
 
 import masks
-import ./ballot_lines { is_letter, is_separator, marks_in }
+import ./ballot_lines { is_letter, is_separator, lines_with, marks_in }
 import ./ballots { Ballot }
 import ./candidates { CandidateCount, max_candidates }
 import ./faults
 import ./letters { Alphabet, Marks }
-import ./line_starts { Ending, LineStarts, readable_size, window_size }
-import ./piles { Invalid, Papers, Piles }
+import ./line_starts { Ending, LineStarts, is_line, readable_size, window_size }
+import ./piles { Invalid, Paper, Papers, Piles }
 import ./rows { Words, lanes }
 
 // `valid` has a bit for each line of the window that the vector code read.
 pub type Reader {
-  count: CandidateCount,
+  pub readonly count: CandidateCount,
   starts: Box<LineStarts>,
   valid: List<u8> = [],
   papers: Papers = Papers {},
 }
 
 pub fn Reader.new(count: CandidateCount) -> Reader {
+  claim result.count == count
+
   Reader { count, starts: Box.of(LineStarts.new()) }
 }
 
@@ -31,17 +33,32 @@ pub fn Reader.new(count: CandidateCount) -> Reader {
 pub fn Reader.add_lines(edit self, edit piles: Piles, buffer: [u8], size: Size) {
   require size <= buffer.size
   proved require piles.dealt.is_empty()
-  claim piles.is_as_read((old piles).forecast)
+  claim piles.is_as_read((old piles).forecast) and @count == old @count
+  claim every paper: Paper {
+    piles.number_of(paper)
+      == (old piles).number_of(paper) + lines_with(paper, buffer[..size], @count)
+  }
 
+  proof ballot_lines.texts_add_up([], buffer[..size], @count)
   var at: Size = 0
   while at < size and buffer.size - at >= readable_size {
-    at += @read_window(buffer[at..], size - at)
+    invariant at <= size and piles.is_as_read((old piles).forecast) and @count == old @count
+    invariant every paper: Paper {
+      piles.number_of(paper) + lines_with(paper, buffer[at..size], @count)
+        == (old piles).number_of(paper) + lines_with(paper, buffer[..size], @count)
+    }
+
+    end = at + @read_window(buffer[at..], size - at)
+    proof cutting_loses_nothing(buffer, at, end, size, @count)
+    prove buffer[at..][..end - at] == buffer[at..end]
     piles.add(edit @papers)
+    at = end
   }
 
   if at < size {
     var padded = copy buffer[at..size]
     padded.grow_by(readable_size, 0)
+    prove padded[..size - at] == buffer[at..size]
     @add_lines(edit piles, padded, size - at)
   }
 }
@@ -51,7 +68,10 @@ pub fn Reader.add_lines(edit self, edit piles: Piles, buffer: [u8], size: Size) 
 fn Reader.read_window(edit self, buffer: [u8], size: Size) -> Size {
   require 0 < size <= buffer.size, buffer.size >= readable_size
   claim 0 < result <= size and (result == size or buffer[result - 1] == '\n')
-  tested claim @papers.is_like(ballot_lines.read(buffer[..result], @count))
+  claim @count == old @count
+  claim every paper: Paper {
+    @papers.number_of(paper) == lines_with(paper, buffer[..result], @count)
+  }
 
   layout = Layout.guess(buffer[..sample_size], size)
   lines = @starts.value.find(buffer, min(size, window_size), layout.ending, layout.has_long_lines)
@@ -77,6 +97,15 @@ fn Reader.read_window(edit self, buffer: [u8], size: Size) -> Size {
   }
 
   @papers.valid.truncate(lines)
+  prove are_packed(
+    buffer,
+    @starts.offsets[..lines + 1],
+    lengths[..lines],
+    @count,
+    @papers.valid,
+    @valid,
+    lines,
+  )
   read_others(buffer, @starts.offsets[..lines + 1], lengths[..lines], @count, @valid, edit @papers)
   @starts.offsets[lines]
 }
@@ -92,35 +121,123 @@ simd fn read_others(
 ) {
   require buffer.size >= readable_size, offsets.size == lengths.size + 1
   require valid.size >= 8 * lengths.size.ceil_div(64)
+  spec words = (old papers).valid
+  proved require papers.valid.size == lengths.size, papers.invalid == Invalid {}
+  proved require offsets[0] == 0, are_lines(buffer, offsets, lengths)
+  proved require are_packed(buffer, offsets, lengths, count, words, valid, lengths.size)
+  claim every paper: Paper {
+    papers.number_of(paper) == lines_with(paper, buffer[..offsets[lengths.size]], count)
+  }
 
   // This goes backward, so that a ballot which fills a gap has already been dealt with.
   lines = lengths.size
+  spec var next = lines  // The first of the lines that have been dealt with.
+  proof lines_are_in_order(buffer, offsets, lengths)
+  proof nothing_is_replaced_yet(papers, buffer, offsets[lines], count)
   for word in reverse 0..lines.ceil_div(64) {
+    invariant 0 <= next <= lines and next == min(64 * word, lines)
+    invariant is_read_from(papers, words[..next], buffer[offsets[next]..offsets[lines]], count)
+
     var others = ~valid.load_le64(8 * word) & (u64.max_value() >> max(64 * word + 64 - lines, 0))
+    proof mask_has_the_others(valid, word, lines, others)
     while others != 0 {
+      invariant 64 * word <= next <= min(64 * word + 64, lines)
+      invariant every k in 0..64 {
+        has_bit(others, k) == (64 * word + k < next and not is_valid(valid, 64 * word + k))
+      }
+
+      invariant is_read_from(papers, words[..next], buffer[offsets[next]..offsets[lines]], count)
+
       bit = others.bit_width() - 1
+      proof highest_bit_goes(others, bit)
       others ^= u64(1) << bit
       line = 64 * word + bit
+      prove every later in line + 1..next { is_valid(valid, later) } by {
+        prove not has_bit(others, later - 64 * word)
+      }
+
+      proof valid_lines_are_read(
+        papers,
+        buffer,
+        offsets,
+        lengths,
+        count,
+        words,
+        valid,
+        line + 1,
+        next,
+      )
       if line >= min(lines, papers.valid.size) {
         panic("the lines before a gap are still in place")
       }
 
-      papers.valid.swap_remove(line)
-
-      (start, end) = (Int(offsets[line]), Int(offsets[line + 1]))
+      (start, end) = (offsets[line], offsets[line + 1])
       if start > end { panic("a window's lines are in order") }
-      size = lengths[line]
-      found = if size <= faults.max_line_size {
-        faults.find(buffer[start..], size, count)
-      } else {
-        Invalid {}
-      }
-
-      papers.invalid = papers.invalid.plus(found)
-      if found.total() == 0 {
-        ballot_lines.add_lines(edit papers, buffer[start..end], count)
-      }
+      spec before = papers
+      replace_word(edit papers, line, buffer, start, end, lengths[line], count)
+      proof word_is_replaced(
+        before,
+        papers,
+        words[..line + 1],
+        buffer,
+        start,
+        end,
+        offsets[lines],
+        count,
+      )
+      spec next = line
     }
+
+    prove every later in 64 * word..next { is_valid(valid, later) } by {
+      prove not has_bit(others, later - 64 * word)
+    }
+
+    proof valid_lines_are_read(
+      papers,
+      buffer,
+      offsets,
+      lengths,
+      count,
+      words,
+      valid,
+      64 * word,
+      next,
+    )
+    spec next = 64 * word
+  }
+}
+
+// Takes out the word for the line in `buffer[start..end]`, and adds whatever that really has.
+inline fn replace_word(
+  edit papers: Papers,
+  line: Size,
+  buffer: [u8],
+  start: u16,
+  end: u16,
+  length: u16,
+  count: CandidateCount,
+) {
+  require buffer.size >= readable_size, line < papers.valid.size, start <= end
+  proved require is_line(buffer, start, end, length)
+  claim is_replaced(old papers, papers, line, buffer[start..end], count)
+
+  papers.valid.swap_remove(line)
+  found = if length <= faults.max_line_size {
+    faults.find(buffer[start..], length, count)
+  } else {
+    Invalid {}
+  }
+
+  proof {
+    if found.total() > 0 {
+      prove buffer[start..][..length] == buffer[start..start + length]
+      ending_makes_no_difference(buffer, start, end, length, count)
+    }
+  }
+
+  papers.invalid = papers.invalid.plus(found)
+  if found.total() == 0 {
+    ballot_lines.add_lines(edit papers, buffer[start..end], count)
   }
 }
 

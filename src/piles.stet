@@ -51,11 +51,6 @@ pub spec fn Paper.number_among(self, valid: [Ballot], invalid: Invalid) -> Int {
 
 pub spec fn Papers.number_of(self, paper: Paper) -> Int { paper.number_among(@valid, @invalid) }
 
-// Whether they have the same ballots, in any order.
-pub fn Papers.is_like(self, other: Papers) -> Bool {
-  @valid.sorted() == other.valid.sorted() and @invalid == other.invalid
-}
-
 // A pile for each candidate, of the ballots that start with their name.
 type Stacks = [List<Ballot>; max_candidates]
 
@@ -308,6 +303,8 @@ pub fn Piles.can_count_moves(self, from: Candidate) -> Bool {
 pub spec fn Piles.is_as_read(self, forecast: Forecast) -> Bool {
   @forecast == forecast and @dealt.is_empty()
 }
+
+pub spec fn Piles.number_of(self, paper: Paper) -> Int { paper.number_among(@added, @invalid) }
 
 pub fn Piles.keeps_none_for(self, candidate: Candidate) -> Bool {
   @by_candidate[candidate].is_empty()

@@ -22,7 +22,7 @@ fn expect_read_once(lines: Str, stretch_size: Size) {
   }
 
   ballot_lines.add_lines(edit expected, lines, 4)
-  expect found.is_like(expected)
+  expect (found.valid.sorted(), found.invalid) == (expected.valid.sorted(), expected.invalid)
 }
 
 test "each line is read once, wherever the stretches are cut" {

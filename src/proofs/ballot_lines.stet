@@ -124,3 +124,68 @@ pub proof fn one_line(line: [u8], count: CandidateCount) {
 
   parts_one(line, '\n')
 }
+
+// A text can be cut after any line feed.
+pub proof fn texts_add_up(first: [u8], second: [u8], count: CandidateCount) {
+  require first.is_empty() or first[first.size - 1] == '\n'
+  claim every paper: Paper { lines_with(paper, [], count) == 0 }
+  claim every paper: Paper {
+    lines_with(paper, first + second, count)
+      == lines_with(paper, first, count) + lines_with(paper, second, count)
+  }
+
+  one_line([], count)
+  if not first.is_empty() {
+    lines = first[..first.size - 1]
+    prove first == lines + ['\n'] + [] and first + second == lines + ['\n'] + second
+    feed_parts_texts(lines, [], count)
+    feed_parts_texts(lines, second, count)
+  }
+}
+
+proof fn feed_parts_texts(first: [u8], second: [u8], count: CandidateCount) {
+  claim every paper: Paper {
+    lines_with(paper, first + ['\n'] + second, count)
+      == lines_with(paper, first, count) + lines_with(paper, second, count)
+  }
+
+  parts_join(first, '\n', second)
+}
+
+pub proof fn ending_adds_nothing(line: [u8], ending: [u8], count: CandidateCount) {
+  require has_no_breaks(line), ending == ['\n'] or ending == ['\r', '\n']
+  claim every paper: Paper {
+    lines_with(paper, line + ending, count) == lines_with(paper, line, count)
+  }
+
+  before = line + ending[..ending.size - 1]
+  prove line + ending == before + ['\n'] + []
+  feed_parts_texts(before, [], count)
+  one_line([], count)
+  one_line(line, count)
+  one_line(before, count)
+  (start, end) = (trim_start(line), trim_end(line))
+  trimming_is(line, start, end)
+  trimming_is(before, start, end)
+  prove before.trim() == line.trim()
+}
+
+pub proof fn different_letters_are_valid(line: [u8], count: CandidateCount) {
+  marks = marks_in(line)
+
+  require not marks.is_empty(), are_different_letters(marks, count)
+
+  claim has_no_breaks(line)
+  claim every paper: Paper {
+    lines_with(paper, line, count) == Int(paper == :valid(ballot_with(marks)))
+  }
+
+  prove every byte in line { is_separator(byte) or is_letter(byte, count) } by {
+    prove is_separator(byte) or marks.has(byte)
+  }
+
+  one_line(line, count)
+  trimming_keeps_marks(line)
+  prove is_letter(marks[0], count)
+  prove not line.trim().is_empty() and line.trim() != "-".bytes
+}

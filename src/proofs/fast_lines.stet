@@ -188,3 +188,219 @@ proof fn cells_are_packed(
 
   cells_are_the_marks(line, marks[..size])
 }
+
+spec fn are_lines(buffer: [u8], offsets: [u16], lengths: [u16]) -> Bool {
+  offsets.size == lengths.size + 1
+    and every k in 0..lengths.size { is_line(buffer, offsets[k], offsets[k + 1], lengths[k]) }
+}
+
+proof fn lines_are_in_order(buffer: [u8], offsets: [u16], lengths: [u16]) {
+  require are_lines(buffer, offsets, lengths)
+  claim every k in 0..offsets.size { offsets[k] <= offsets[lengths.size] }
+
+  prove every later in 0..offsets.size {
+    every k in 0..later + 1 { offsets[k] <= offsets[later] }
+  }
+}
+
+proof fn cutting_loses_nothing(
+  buffer: [u8],
+  start: Int,
+  cut: Int,
+  end: Int,
+  count: CandidateCount,
+) {
+  require 0 <= start < cut <= end <= buffer.size, cut == end or buffer[cut - 1] == '\n'
+  claim every paper: Paper { lines_with(paper, buffer[end..end], count) == 0 }
+  claim every paper: Paper {
+    lines_with(paper, buffer[start..end], count)
+      == lines_with(paper, buffer[start..cut], count) + lines_with(paper, buffer[cut..end], count)
+  }
+
+  ballot_lines.texts_add_up([], [], count)
+  prove buffer[end..end] == [] and buffer[start..end] == buffer[start..cut] + buffer[cut..end]
+  if cut < end {
+    ballot_lines.texts_add_up(buffer[start..cut], buffer[cut..end], count)
+  }
+}
+
+proof fn ending_makes_no_difference(
+  buffer: [u8],
+  start: Int,
+  end: Int,
+  length: Int,
+  count: CandidateCount,
+) {
+  require is_line(buffer, start, end, length),
+    ballot_lines.has_no_breaks(buffer[start..start + length])
+  claim every paper: Paper {
+    lines_with(paper, buffer[start..end], count)
+      == lines_with(paper, buffer[start..start + length], count)
+  }
+
+  prove buffer[start..end] == buffer[start..start + length] + buffer[start + length..end]
+
+  ballot_lines.ending_adds_nothing(
+    buffer[start..start + length],
+    buffer[start + length..end],
+    count,
+  )
+}
+
+proof fn packed_line_is_its_ballot(
+  buffer: [u8],
+  start: Int,
+  end: Int,
+  length: Int,
+  count: CandidateCount,
+  ballot: Ballot,
+) {
+  require is_line(buffer, start, end, length), is_packed(buffer, start, length, count, ballot)
+  claim every paper: Paper {
+    lines_with(paper, buffer[start..end], count) == Int(paper == :valid(ballot))
+  }
+
+  unfold is_packed(buffer, start, length, count, ballot)
+  prove length > 0
+  line = buffer[start..start + length]
+  unfold letters.spell(marks_in(line), ballot, count)
+  ballot_lines.different_letters_are_valid(line, count)
+  ending_makes_no_difference(buffer, start, end, length, count)
+}
+
+// Whether the papers are these words, still in place, and then the ballots in the text.
+spec fn is_read_from(papers: Papers, words: [Ballot], text: [u8], count: CandidateCount) -> Bool {
+  words.is_prefix_of(papers.valid) and every paper: Paper {
+    papers.number_of(paper)
+      == paper.number_among(words, Invalid {}) + lines_with(paper, text, count)
+  }
+}
+
+proof fn nothing_is_replaced_yet(papers: Papers, buffer: [u8], end: Int, count: CandidateCount) {
+  require papers.invalid == Invalid {}, 0 <= end <= buffer.size
+  claim is_read_from(papers, papers.valid, buffer[end..end], count)
+
+  ballot_lines.texts_add_up([], [], count)
+  prove buffer[end..end] == []
+}
+
+proof fn valid_lines_are_read(
+  papers: Papers,
+  buffer: [u8],
+  offsets: [u16],
+  lengths: [u16],
+  count: CandidateCount,
+  words: [Ballot],
+  valid: [u8],
+  first: Int,
+  next: Int,
+) {
+  decreases next - first
+
+  lines = lengths.size
+
+  require buffer.size >= readable_size,
+    are_lines(buffer, offsets, lengths),
+    are_packed(buffer, offsets, lengths, count, words, valid, lines)
+  require every k in 0..offsets.size { offsets[k] <= offsets[lines] }
+  require 0 <= first <= next <= lines, every line in first..next { is_valid(valid, line) }
+  require is_read_from(papers, words[..next], buffer[offsets[next]..offsets[lines]], count)
+
+  claim is_read_from(papers, words[..first], buffer[offsets[first]..offsets[lines]], count)
+
+  if first < next {
+    line = next - 1
+    packed_line_is_its_ballot(
+      buffer,
+      offsets[line],
+      offsets[next],
+      lengths[line],
+      count,
+      words[line],
+    )
+    cutting_loses_nothing(buffer, offsets[line], offsets[next], offsets[lines], count)
+    one_more_word(words[..next])
+    prove is_read_from(papers, words[..line], buffer[offsets[line]..offsets[lines]], count)
+    valid_lines_are_read(papers, buffer, offsets, lengths, count, words, valid, first, line)
+  }
+}
+
+proof fn one_more_word(words: [Ballot]) {
+  last = words.size - 1
+
+  require last >= 0
+
+  claim every paper: Paper {
+    paper.number_among(words, Invalid {})
+      == paper.number_among(words[..last], Invalid {}) + Int(paper == :valid(words[last]))
+  }
+}
+
+spec fn is_replaced(
+  before: Papers,
+  after: Papers,
+  line: Int,
+  text: [u8],
+  count: CandidateCount,
+) -> Bool {
+  0 <= line < before.valid.size
+    and before.valid[..line].is_prefix_of(after.valid)
+    and every paper: Paper {
+      after.number_of(paper) + Int(paper == :valid(before.valid[line]))
+        == before.number_of(paper) + lines_with(paper, text, count)
+    }
+}
+
+proof fn word_is_replaced(
+  before: Papers,
+  after: Papers,
+  words: [Ballot],
+  buffer: [u8],
+  start: Int,
+  cut: Int,
+  end: Int,
+  count: CandidateCount,
+) {
+  line = words.size - 1
+
+  require 0 <= start < cut <= end <= buffer.size, buffer[cut - 1] == '\n'
+  require is_read_from(before, words, buffer[cut..end], count),
+    is_replaced(before, after, line, buffer[start..cut], count)
+
+  claim is_read_from(after, words[..line], buffer[start..end], count)
+
+  cutting_loses_nothing(buffer, start, cut, end, count)
+  one_more_word(words)
+}
+
+proof fn mask_has_the_others(valid: [u8], word: Int, lines: Int, others: u64) {
+  require 0 <= 64 * word < lines, 8 * word + 8 <= valid.size
+  require others == ~valid.load_le64(8 * word) & (u64.max_value() >> max(64 * word + 64 - lines, 0))
+  claim every k in 0..64 {
+    has_bit(others, k) == (64 * word + k < lines and not is_valid(valid, 64 * word + k))
+  }
+
+  bits = valid.load_le64(8 * word)
+  bits_that_are_clear(bits, max(64 * word + 64 - lines, 0))
+  prove every at in 0..8 { rows.byte_of(bits, at) == valid[8 * word + at] } by { cases at }
+}
+
+proof fn bits_that_are_clear(bits: u64, spare: Int) {
+  require 0 <= spare < 64
+  claim every k in 0..64 {
+    has_bit(~bits & (u64.max_value() >> spare), k) == (k < 64 - spare and not has_bit(bits, k))
+  } by bits
+
+  claim every k in 0..64 {
+    has_bit(bits, k) == has_bit(rows.byte_of(bits, k / 8), k % 8)
+  } by bits
+}
+
+proof fn highest_bit_goes(bits: u64, bit: Int) {
+  require bits != 0, bit == bits.bit_width() - 1
+  claim 0 <= bit < 64 and has_bit(bits, bit) by bits
+  claim every k in 0..64 { k <= bit or not has_bit(bits, k) } by bits
+  claim every k in 0..64 {
+    has_bit(bits ^ (u64(1) << bit), k) == (k != bit and has_bit(bits, k))
+  } by bits
+}
