@@ -32,7 +32,9 @@ pub fn Reader.new(count: CandidateCount) -> Reader {
 // saves a copy if the buffer has `readable_size` more bytes, whatever they are.
 pub fn Reader.add_lines(edit self, edit piles: Piles, buffer: [u8], size: Size) {
   require size <= buffer.size
+  decreases Int(buffer.size - size < readable_size)
   proved require piles.dealt.is_empty()
+  claim terminates
   claim piles.is_as_read((old piles).forecast) and @count == old @count
   claim every paper: Paper {
     piles.number_of(paper)
@@ -42,6 +44,7 @@ pub fn Reader.add_lines(edit self, edit piles: Piles, buffer: [u8], size: Size) 
   proof ballot_lines.texts_add_up([], buffer[..size], @count)
   var at: Size = 0
   while at < size and buffer.size - at >= readable_size {
+    decreases size - at
     invariant at <= size and piles.is_as_read((old piles).forecast) and @count == old @count
     invariant every paper: Paper {
       piles.number_of(paper) + lines_with(paper, buffer[at..size], @count)
@@ -141,6 +144,7 @@ simd fn read_others(
     var others = ~valid.load_le64(8 * word) & (u64.max_value() >> max(64 * word + 64 - lines, 0))
     proof mask_has_the_others(valid, word, lines, others)
     while others != 0 {
+      decreases next
       invariant 64 * word <= next <= min(64 * word + 64, lines)
       invariant every k in 0..64 {
         has_bit(others, k) == (64 * word + k < next and not is_valid(valid, 64 * word + k))

@@ -168,8 +168,13 @@ inline fn move_handful(
   }
 
   var moving = handful.size
+  spec var passes = 0
   while moving > 0 {
-    invariant moving <= handful.size and are_in_place(stacks, forecast)
+    // Each move is to a later stage.
+    decreases ballots.last_stage - passes
+    invariant moving <= handful.size and (moving == 0 or passes < ballots.last_stage)
+    invariant every ballot in handful[..moving] { sieve.stages[ballot.place(0)] >= passes }
+    invariant are_in_place(stacks, forecast)
     invariant every question: Question {
       if question.is_open(forecast, []) {
         question.answer_from(forecast, moves.made, stacks) + question.answer(handful[..moving])
@@ -188,7 +193,9 @@ inline fn move_handful(
     }
 
     proof early_moves_keep_answers(forecast, sieve, handful[..moving], moves.made)
+    proof moves_are_to_later_stages(sieve, handful[..moving], passes)
     moving = ballots.squeeze(edit handful[..moving], sieve, edit moves)
+    spec passes += 1
   }
 }
 

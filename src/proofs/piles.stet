@@ -128,6 +128,17 @@ proof fn early_moves_keep_answers(forecast: Forecast, sieve: Sieve, all: [Ballot
   }
 }
 
+proof fn moves_are_to_later_stages(sieve: Sieve, all: [Ballot], stage: Int) {
+  require every ballot in all { sieve.stages[ballot.place(0)] >= stage }
+  claim every ballot in sieve.moving_on(all) {
+    stage < sieve.stages[ballot.place(0)] < ballots.last_stage
+  }
+
+  claim sieve.moving_on(all).is_empty() or stage + 1 < ballots.last_stage by {
+    prove sieve.moving_on(all).first() is none or sieve.moving_on(all).has(sieve.moving_on(all)[0])
+  }
+}
+
 proof fn dealing_keeps_answer(
   question: Question,
   forecast: Forecast,
