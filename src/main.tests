@@ -5,6 +5,7 @@ import server/scenarios { CommandResult, run_command, start_command }
 import ./json_report { Report }
 import ./model { Poll }
 import ./ties { Method }
+import ./wording
 
 const chair: Str = embed "../samples/chair.txt"
 const chair_report: Str = embed "../samples/chair.report.txt"
@@ -152,42 +153,12 @@ test "the JSON report matches a plain count" (seed: u64, method: Method) with sc
   })
 }
 
-test "the text report has a plain count's totals, transfers and ties" (seed: u64, method: Method)
+test "the text report says just what a plain count does" (seed: u64, method: Method)
     with scenarios {
   poll = any_poll(seed, method)
-  expected = model.expected_report(poll)
+  expected = wording.lines_of(model.expected_report(poll))
   with_tool(() => {
     // Without the padding of the columns.
-    report = run_poll(poll, "").stdout.lines().map(line => line.words().list().join(" ")).join("\n")
-    sections = report.split_text("\n\nRound ").list()
-    expect sections.size == 1 + expected.rounds.size
-    for round in expected.rounds {
-      section = sections[round.round]
-      totals = round.votes.map((letter, votes) => "{named(letter)} {votes}\n").join("")
-      expect section.starts_with(
-        "{round.round}\n{totals}Active {round.active}\nExhausted {round.exhausted}\nInvalid {round.invalid}\nCast {expected.cast}\n"
-      )
-      expect section.contains("Tie for") == (round.tie is not none)
-      if round.tie is some(tie) {
-        expect section.contains(
-          "Tie for last place: {tie.between.map(each => named(each)).join(", ")}.\n"
-        )
-        expect section.count("fewest votes") == tie.comparisons.size
-        expect section.contains("first in the lot") == tie.by_lot
-      }
-
-      if round.elected is some(winner) { expect section.contains("{named(winner)} is elected") }
-      if round.eliminated is some(transfer) {
-        expect section.contains("{named(transfer.candidate)} is eliminated")
-        expect section.count("\nto ") == transfer.to.size
-        for letter, gained in transfer.to {
-          expect section.lines().has("to {named(letter)} {gained}")
-        }
-
-        expect section.lines().has("exhausted {transfer.exhausted}") == (transfer.exhausted > 0)
-      }
-    }
+    expect run_poll(poll, "").stdout.lines().map(line => line.words().list().join(" ")) == expected
   })
 }
-
-fn named(letter: Str) -> Text { "Name {letter} ({letter})" }
