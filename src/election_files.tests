@@ -2,15 +2,16 @@ import random
 import system { FakeDisk }
 import ./candidates { everyone }
 import ./helpers { any_ranking }
+import ./ties { Method }
 
 with Fs, Disk, FileInfo, FileControl = FakeDisk.new()
 
 const in_order = 1 << 40
 
-fn save(count: CandidateCount, lines: [Text], cast: Size) {
+fn save(count: CandidateCount, lines: [Text], cast: Size, method: Method = :backwards) {
   letters = everyone(count).map(each => candidates.letter(each))
   var header = letters.map(each => "candidate {each}: Name {each}")
-  header += ["tie rule: backwards", "lot: {letters.join("")}", "ballots: {cast}"]
+  header += ["tie rule: {method.name}", "lot: {letters.join("")}", "ballots: {cast}"]
   Fs.files["election"] = copy ("\u{feff}" + (header + lines).join("\n")).bytes
 }
 
@@ -25,7 +26,11 @@ fn forecast_for(stretch_size: Size) -> Forecast {
   large.forecast(opened.election, [])
 }
 
-test "a file is counted the same on all cores as in order" (seed: u64, count: CandidateCount) {
+test "a file is counted the same on all cores as in order" (
+  seed: u64,
+  count: CandidateCount,
+  method: Method,
+) {
   var rng = random.new(seed), lines = List<Text>()
   separator = ["", ","][rng.below(2)]
   for _ in 0..rng.below(400) {
@@ -33,9 +38,19 @@ test "a file is counted the same on all cores as in order" (seed: u64, count: Ca
     lines.push(marks.join(separator) + if rng.below(20) == 0 { "A" } else { "" })
   }
 
-  save(count, lines, lines.size)
+  save(count, lines, lines.size, method)
   withdrawn = List.filled_by(rng.below(3), _ => Candidate(rng.below(count)))
   expect counted(withdrawn, 1 + rng.below(1000)) == counted(withdrawn, in_order)
+}
+
+test "a failing disk never changes a count" {
+  lines = List.filled_by(12, at => c_is_last[at % c_is_last.size]).map(line => "{line}")
+  save(3, lines, lines.size)
+  expected = counted([], in_order)
+
+  stretch_size = each(16, in_order)
+  found = simulate(() => counted([], stretch_size)) catch io.Error(_) { return }
+  expect found == expected
 }
 
 // Every line takes four bytes, so the smallest sample of stretches of 1,024 has every 256th.
