@@ -75,6 +75,8 @@ spec fn are_withdrawals(
 
 // Whether the decision is the one that the votes call for.
 spec fn Round.is_fair(self, rule: TieRule, earlier: [Votes]) -> Bool {
+  opaque
+
   match @decision {
     :elected(winner) => @continuing.has(winner) and 2 * @votes[winner] > @active
     :no_winner => @active == 0
@@ -217,6 +219,9 @@ pub fn count(
 
     round = count_round(edit ledger, edit continuing, rule, rounds.map(each => each.votes))
     is_last = round.decision is not :eliminated(_, _)
+
+    // Without this, the search for a proof runs out.
+    proof one_more_fair_round(rounds, round, rule)
     rounds.push(round)
     if is_last {
       return Count { cast: ledger.cast, invalid: ledger.invalid, withdrawals, rounds }

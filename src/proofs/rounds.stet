@@ -156,3 +156,14 @@ proof fn first_choices_are_candidates(ledger: Ledger, count: CandidateCount) {
     prove ledger.votes[ballot.place(0)] > 0
   }
 }
+
+proof fn one_more_fair_round(earlier: [Round], next: Round, rule: TieRule) {
+  all = earlier + [next]
+
+  require every at, round in earlier { round.is_fair(rule, votes_in(earlier[..at])) }
+  require next.is_fair(rule, votes_in(earlier))
+
+  claim every at, round in all { round.is_fair(rule, votes_in(all[..at])) } by {
+    prove all[..at] == earlier[..at]
+  }
+}
