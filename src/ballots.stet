@@ -41,7 +41,6 @@ pub proof fn packing_keeps_order(choices: [Int], among: [Candidate]) {
 
   ballot = Ballot.ranking(choices)
   places_of_ranking(choices)
-  has_no_favorite(ballot, among)
   if choices.find_where(each => among.has(each)) is some(at) {
     highest_is_favorite(ballot, among, at)
   }
@@ -127,7 +126,6 @@ pub proof fn squeezing_reaches_favorite(sieve: Sieve, ballot: Ballot, staying: [
   claim sieve.squeezed(ballot).place(0) == (ballot.favorite(staying) else ballot.place(0))
 
   squeezing_keeps_order(sieve, ballot, staying)
-  has_no_favorite(ballot, staying)
 }
 
 // Whether the ballot may move again after it's squeezed.
@@ -202,12 +200,13 @@ pub simd fn squeeze(edit ballots: [Ballot], sieve: Sieve, edit moves: Moves) -> 
   stages = rows.repeated(sieve.stages)
   var codes = [u8(0); handful_size + lanes], at = 0, left = 0
   while at + lanes <= ballots.size {
-    invariant 0 <= left <= at
     invariant at % lanes == 0 and moves.total == (old moves).total + max(at - lag, 0)
     invariant every i in at..ballots.size { ballots[i] == (old ballots)[i] }
-    invariant ballots[..left] == sieve.moving_on((old ballots)[..at])
     invariant every i in 0..at { codes[i] == sieve.move_of((old ballots)[i]) }
     invariant moves.made == (old moves).made + sieve.moves_of((old ballots)[..max(at - lag, 0)])
+
+    // The front has those that go on, out of all that have been squeezed.
+    invariant 0 <= left <= at and ballots[..left] == sieve.moving_on((old ballots)[..at])
 
     if at >= lag { moves.add(codes[at - lag..at - lag + lanes]) }
 
@@ -256,16 +255,9 @@ inline fn squeeze_group(words: Words, stages: Bytes, sieve: ProofOnly<Sieve>) ->
 
   gaps = find_gaps(words, stages, sieve)
   squeezed = close_gaps(words, gaps)
-  prove every k in 0..lanes { Ballot(squeezed[k]) == sieve.squeezed(Ballot(words[k])) }
   codes = move_codes(words, squeezed)
 
   reached = look_up_first(squeezed, stages)
-  prove every k in 0..lanes {
-    sieve.goes_on(Ballot(words[k])) == (gaps[k] != 0 and (reached[k] & last_stage) == 0)
-  } by {
-    gap_and_stage_decide(sieve, Ballot(words[k]), reached[k])
-  }
-
   goes_on = rows.lanes_where(k => (gaps[k] != 0) & ((reached[k] & last_stage) == 0))
   Squeezed { codes, words: squeezed, goes_on }
 }
@@ -281,8 +273,6 @@ inline fn move_codes(from: Words, to: Words) -> [u8; lanes] {
   for k in 0..lanes { codes[k] = pair_bytes[8 * k] }
   prove every k in 0..lanes {
     byte_of(pairs[k], 0) == 16 * Ballot(from[k]).place(0) + Ballot(to[k]).place(0)
-  } by {
-    first_places_pair_up(from[k], to[k])
   }
 
   codes
@@ -329,9 +319,7 @@ inline fn find_gaps(words: Words, stages: Bytes, sieve: ProofOnly<Sieve>) -> Wor
     places_in_byte(Ballot(words[k / 8]), k % 8)
   }
 
-  prove every k in 0..64 { low_stages[k] == sieve.stages[low[k]] }
   prove every k in 0..64 { high_stages[k] == sieve.stages[high[k]] }
-  prove every k in 0..64 { now[k] == sieve.stages[Ballot(words[k / 8]).place(0)] }
   prove every k in 0..64 { stays[k] == sieve.flags(Ballot(words[k / 8]), k % 8) }
 
   var gaps = words_of(stays)
@@ -391,7 +379,6 @@ pub simd fn set_aside(edit ballots: [Ballot], chosen: [Candidate], edit aside: [
   entries = rows.repeated(is_chosen)
   var at = 0, left = 0
   while at + lanes <= ballots.size {
-    invariant 0 <= left <= at
     invariant every i in at..ballots.size { ballots[i] == (old ballots)[i] }
     invariant ballots[..left]
       == (old ballots)[..at].filter(each => not chosen.has(each.first_choice()))
@@ -429,7 +416,6 @@ pub simd fn set_aside(edit ballots: [Ballot], chosen: [Candidate], edit aside: [
   }
 
   for rest in at..ballots.size {
-    invariant 0 <= left <= rest
     invariant every i in rest..ballots.size { ballots[i] == (old ballots)[i] }
     invariant ballots[..left]
       == (old ballots)[..rest].filter(each => not chosen.has(each.first_choice()))

@@ -45,7 +45,6 @@ pub fn Reader.add_lines(edit self, edit piles: Piles, buffer: [u8], size: Size) 
   var at: Size = 0
   while at < size and buffer.size - at >= readable_size {
     decreases size - at
-    invariant at <= size and piles.is_as_read((old piles).forecast) and @count == old @count
     invariant every paper: Paper {
       piles.number_of(paper) + lines_with(paper, buffer[at..size], @count)
         == (old piles).number_of(paper) + lines_with(paper, buffer[..size], @count)
@@ -53,7 +52,6 @@ pub fn Reader.add_lines(edit self, edit piles: Piles, buffer: [u8], size: Size) 
 
     end = at + @read_window(buffer[at..], size - at)
     proof cutting_loses_nothing(buffer, at, end, size, @count)
-    prove buffer[at..][..end - at] == buffer[at..end]
     piles.add(edit @papers)
     at = end
   }
@@ -61,7 +59,6 @@ pub fn Reader.add_lines(edit self, edit piles: Piles, buffer: [u8], size: Size) 
   if at < size {
     var padded = copy buffer[at..size]
     padded.grow_by(readable_size, 0)
-    prove padded[..size - at] == buffer[at..size]
     @add_lines(edit piles, padded, size - at)
   }
 }
@@ -100,15 +97,6 @@ fn Reader.read_window(edit self, buffer: [u8], size: Size) -> Size {
   }
 
   @papers.valid.truncate(lines)
-  prove are_packed(
-    buffer,
-    @starts.offsets[..lines + 1],
-    lengths[..lines],
-    @count,
-    @papers.valid,
-    @valid,
-    lines,
-  )
   read_others(buffer, @starts.offsets[..lines + 1], lengths[..lines], @count, @valid, edit @papers)
   @starts.offsets[lines]
 }
@@ -150,15 +138,10 @@ simd fn read_others(
         has_bit(others, k) == (64 * word + k < next and not is_valid(valid, 64 * word + k))
       }
 
-      invariant is_read_from(papers, words[..next], buffer[offsets[next]..offsets[lines]], count)
-
       bit = others.bit_width() - 1
       proof highest_bit_goes(others, bit)
       others ^= u64(1) << bit
       line = 64 * word + bit
-      prove every later in line + 1..next { is_valid(valid, later) } by {
-        prove not has_bit(others, later - 64 * word)
-      }
 
       proof valid_lines_are_read(
         papers,
@@ -234,7 +217,6 @@ inline fn replace_word(
 
   proof {
     if found.total() > 0 {
-      prove buffer[start..][..length] == buffer[start..start + length]
       ending_makes_no_difference(buffer, start, end, length, count)
     }
   }
@@ -334,8 +316,6 @@ inline fn gather_letters(buffer: [u8], offsets: [u16]) -> Marks {
 
   var marks = [[u8(0); 64]; 2]
   for lane in 0..lanes {
-    invariant every done in 0..lane { has_bytes(marks, done, buffer, offsets[done], 1) }
-
     start = Int(offsets[lane])
     for k in 0..16 { marks[lane % 2][16 * (lane / 2) + k] = buffer[start + k] }
   }
@@ -367,8 +347,6 @@ simd fn pack_cells(
   alphabet = Alphabet.of(count)
   var marks = [[[u8(0); 64]; 2]; gathered_groups], filled = [[u8(0); 4 * lanes]; gathered_groups]
   for from in 0..valid.size by gathered_groups {
-    invariant are_packed(buffer, offsets, lengths, count, ballots, valid, lanes * from)
-
     groups = min(gathered_groups, valid.size - from)
     for group in 0..groups {
       invariant every done in 0..group {
@@ -434,29 +412,11 @@ inline fn gather_cells(
   claim are_gathered(marks, filled, buffer, offsets, first, separator)
 
   for row in 0..2 {
-    invariant every lane in 0..lanes {
-      if lane % 2 < row { has_bytes(marks, lane, buffer, offsets[first + lane], 2) }
-    }
-
-    invariant every lane in 0..lanes {
-      if lane % 2 < row {
-        shows_marks(mask_of(filled, lane), buffer, offsets[first + lane], separator)
-      }
-    }
-
     lines = four_lines(buffer, offsets, first + row)
     for k in 0..64 { marks[row][k] = lines[2 * k] }
     for pair in 0..2 {
-      invariant every lane in 0..lanes {
-        if lane % 2 < row or (lane % 2 == row and lane / 4 < pair) {
-          shows_marks(mask_of(filled, lane), buffer, offsets[first + lane], separator)
-        }
-      }
-
       mask = masks.bitmask_x64(k => lines[64 * pair + k] != separator)
-      spec before = filled
       filled.store_le64(16 * row + 8 * pair, mask)
-      proof two_masks_are_stored(before, filled, row, pair, mask)
     }
   }
 }
@@ -468,10 +428,6 @@ inline fn four_lines(buffer: [u8], offsets: [u16], first: Size) -> [u8; 128] {
 
   var lines = [u8(0); 128]
   for k in 0..4 {
-    invariant every done in 0..32 * k {
-      lines[done] == buffer[offsets[first + done / 32 * 2] + done % 32]
-    }
-
     start = Int(offsets[first + 2 * k])
     for at in 0..32 { lines[32 * k + at] = buffer[start + at] }
   }

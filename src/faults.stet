@@ -7,7 +7,7 @@ part proofs/faults
 import masks
 import ./ballot_lines { has_no_breaks, is_letter, is_separator, lines_with, marks_in, ranked_in }
 import ./candidates { CandidateCount }
-import ./piles { Fault, Invalid, Paper, Papers }
+import ./piles { Fault, Invalid, Paper }
 
 pub const max_line_size = 32
 
@@ -70,6 +70,7 @@ inline fn has_repeat(
 
   var ranked: u32 = 0
   for k in 0..max_line_size {
+    // Each letter's bit is one higher than its candidate's number.
     invariant ranked == 2 * ranked_in(marks_in(known[..min(k, known.size)]), count)
 
     proof ranking_one_more(known, count, letters, k, text[k], ranked)

@@ -116,12 +116,7 @@ fn first_choices(parts: [Piles], candidate: Candidate) -> Size {
   claim result == added_to(parts).count(ballot => ballot.place(0) == candidate)
 
   var votes = 0
-  for at, each in parts {
-    invariant votes == added_to(parts[..at]).count(ballot => ballot.place(0) == candidate)
-
-    votes += each.votes(candidate)
-  }
-
+  for each in parts { votes += each.votes(candidate) }
   votes
 }
 
@@ -173,7 +168,6 @@ fn deal_all(edit parts: [Piles], departure: Departure) {
   claim every at, each in parts { is_dealt((old parts)[at], each, departure) }
 
   parts.parallel_each((at, edit each) => {
-    invariant every done in 0..at { is_dealt((old parts)[done], parts[done], departure) }
     invariant every rest in at..parts.size { identical(parts[rest], (old parts)[rest]) }
 
     each.deal(departure)

@@ -71,8 +71,6 @@ pub inline fn pack(marks: Marks, sizes: Words, alphabet: Alphabet) -> Packed {
   ranked = count_candidates(even, odd, alphabet)
   prove every k in 0..lanes {
     are_places(even[k], odd[k], marks_of(marks, k), byte_of(lasts[k], 0))
-  } by {
-    cases k
   }
 
   prove every k in 0..lanes {
@@ -107,7 +105,6 @@ inline fn sort_places(marks: Bytes, lasts: Words, row: Int) -> Words {
   for k in 0..64 { picks[k] = last_bytes[(k & 48) + 8 * row] }
   for k in 0..64 { picks[k] = min(picks[k], evens_first[k % 16]) }
 
-  prove every k in 0..64 { evens_first[k % 16] == 2 * (k % 8) + k % 16 / 8 } by { cases k % 16 }
   prove every k in 0..64 {
     picks[k] == min(Int(byte_of(lasts[2 * (k / 16) + row], 0)), 2 * (k % 8) + k % 16 / 8)
   }
@@ -166,8 +163,6 @@ inline fn bits_in(even: Words, odd: Words, bits: Bytes) -> Words {
     every at in 0..8 {
       byte_of(found[k] | more[k], at) == byte_of(found[k], at) | byte_of(more[k], at)
     }
-  } by {
-    bytes_are_apart(found[k], more[k])
   }
 
   for k in 0..lanes { found[k] |= more[k] }

@@ -77,29 +77,19 @@ simd fn LineStarts.find_offsets(
   used = size.ceil_div(64)
   if ending is :cr_lf {
     for block in 0..used {
-      invariant every done in 0..block { marks_ends(@ends[done], buffer, done, ending) }
-
       @ends[block] = masks.bitmask_x64(
         k => (buffer[64 * block + k] == '\r') & (buffer[64 * block + k + 1] == '\n')
       )
     }
   } else {
     for block in 0..used {
-      invariant every done in 0..block { marks_ends(@ends[done], buffer, done, ending) }
-
       @ends[block] = masks.bitmask_x64(k => buffer[64 * block + k] == '\n')
     }
   }
 
   var count = if are_long { @list(used, ending, 1) } else { @list(used, ending, 2) }
   proof set_bits_are_ends(buffer, @ends[..used], @offsets[..count + 1], ending)
-  spec listed = count
-  while count > 0 and @offsets[count] > size {
-    invariant 0 <= count <= listed
-
-    count -= 1
-  }
-
+  while count > 0 and @offsets[count] > size { count -= 1 }
   count
 }
 
@@ -124,16 +114,9 @@ simd fn LineStarts.measure(edit self, buffer: [u8], count: Size, ending: Ending)
     for k in 0..32 { @lengths[first + k] = row[k] }
   }
 
-  prove every k in 0..count { @lengths[k] == @offsets[k + 1] - @offsets[k] - ending_size }
   if ending is not :either { return }
 
   for k in 0..count {
-    invariant every done in 0..k {
-      is_line(buffer, @offsets[done], @offsets[done + 1], @lengths[done])
-    }
-
-    invariant every rest in k..count { @lengths[rest] == @offsets[rest + 1] - @offsets[rest] - 1 }
-
     length = @lengths[k]
     if length > 0 {
       @lengths[k] -= u16(Int(buffer.get(Int(@offsets[k]) + length - 1) == '\r'))
@@ -159,7 +142,6 @@ inline fn LineStarts.list(edit self, used: Size, ending: Ending, depth: Int) -> 
     spec before = @offsets[..count + 1]
     spec (ends, base) = (@ends[block], 64 * block + ending.size)
     for quad in 0..depth {
-      invariant @offsets[..count + 1] == before
       invariant every k in 0..4 * quad { @offsets[count + 1 + k] == base + position(ends, k) }
 
       for k in 0..4 {
@@ -174,7 +156,6 @@ inline fn LineStarts.list(edit self, used: Size, ending: Ending, depth: Int) -> 
         invariant @offsets[..count + 1] == before and later == without_lowest(ends, k)
         invariant every done in 0..k { @offsets[count + 1 + done] == base + position(ends, done) }
 
-        proof lowest_bit_goes(later)
         @offsets[count + 1 + k] = u16(64 * block + masks.first_set_bit(later)) + ending.size
         later = masks.clear_first_set_bit(later)
       }
@@ -201,10 +182,6 @@ inline fn LineStarts.fill_quads(edit self, used: Size, ending: Ending, depth: In
   prove every k in 0..4 * lanes { bases[k] == 64 * (k / 4) + ending.size }
 
   for group in 0..used.ceil_div(lanes) {
-    invariant every quad in 0..depth {
-      has_quads(@quads[quad], @ends, quad, lanes * group, ending.size)
-    }
-
     invariant every block in 0..lanes * group {
       @later_ends[block] == without_lowest(@ends[block], 4 * depth)
     }
@@ -234,10 +211,7 @@ inline fn LineStarts.fill_quads(edit self, used: Size, ending: Ending, depth: In
         clearing_adds_up(@ends[lanes * group + k / 4], 4 * quad, k % 4)
       }
 
-      spec quads = @quads
       for k in 0..4 * lanes {
-        invariant every at in 0..4 * lanes * group { @quads[quad][at] == quads[quad][at] }
-        invariant @quads[1 - quad] == quads[1 - quad]
         invariant every at in 4 * lanes * group..4 * lanes * group + k {
           @quads[quad][at] == quad_entry(@ends, quad, at, ending.size)
         }

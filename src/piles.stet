@@ -121,7 +121,6 @@ fn move_early(
   for number in 0..all.size.ceil_div(handful_size) {
     spec done = min(number * handful_size, all.size)
 
-    invariant are_in_place(stacks, forecast)
     invariant all[done..] == (old all)[done..]
     invariant every question: Question {
       if question.is_open(forecast, []) {
@@ -247,7 +246,6 @@ pub fn Piles.deal(edit self, departure: Departure) {
   )
   @dealt = proof_only(@dealt + [departure])
   proof {
-    taking_a_pile((old self).by_candidate, departure.from)
     if (old self).is_ready_for(departure) {
       moves_are_known(@added, @forecast, @dealt, @moves.made, @by_candidate, departure)
     }
@@ -344,15 +342,8 @@ fn stack(edit stacks: Stacks, handful: [Ballot], forecast: ProofOnly<Forecast>) 
     question.answer_in(stacks) == question.answer_in(old stacks) + question.answer(handful)
   }
 
-  for at, ballot in handful {
+  for ballot in handful {
     invariant are_in_place(stacks, forecast)
-    invariant every each: Candidate {
-      stacks[each] == (old stacks)[each] or any other in handful { other.place(0) == each }
-    }
-
-    invariant every question: Question {
-      question.answer_in(stacks) == question.answer_in(old stacks) + question.answer(handful[..at])
-    }
 
     stacks[ballot.first_choice()].push(ballot)
   }

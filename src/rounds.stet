@@ -201,21 +201,13 @@ pub fn count(
   loop {
     decreases continuing.size
     invariant ledger.ballots() == ballots and is_settled(ledger, continuing)
-    invariant if (old ledger).keeps_every_ballot() { ledger.keeps_every_ballot() }
-    invariant every round in rounds { round.counts(ballots) }
-    invariant follow_on(rounds)
     invariant if rounds.last() is some(last) {
       last.leads_to(continuing, ledger.votes, ledger.exhausted) and rounds[0].continuing == standing
     } else {
       continuing == standing
     }
 
-    invariant every round in rounds { round.adds_up_to(ledger.cast) }
-    invariant every at, round in rounds { round.is_fair(rule, votes_in(rounds[..at])) }
     invariant every each in continuing { not withdrawn.has(each) }
-    invariant every round in rounds {
-      every each in round.continuing { not withdrawn.has(each) }
-    }
 
     round = count_round(edit ledger, edit continuing, rule, rounds.map(each => each.votes))
     is_last = round.decision is not :eliminated(_, _)
@@ -284,8 +276,6 @@ fn withdraw(
     invariant ledger.ballots() == ballots
       and ledger.cast == (old ledger).cast
       and ledger.invalid == (old ledger).invalid
-    invariant if (old ledger).keeps_every_ballot() { ledger.keeps_every_ballot() }
-    invariant are_withdrawals(transfers, ballots, candidate, standing)
     invariant is_part_withdrawn(ledger.votes, ledger.exhausted, ballots, standing, candidate)
     invariant every earlier in ledger.departed {
       earlier.from < candidate and earlier.after == standing

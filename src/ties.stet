@@ -110,6 +110,8 @@ pub fn TieRule.settle(self, tied: [Candidate], earlier: [Votes]) -> Tie {
   for step in 0..steps {
     invariant left == still_tied(@method, tied, earlier, step) and not left.is_empty()
     invariant comparisons.map(each => each.told()) == narrowings(@method, tied, earlier, step)
+
+    // Those who are left are level with each other, and behind all who have been cleared.
     invariant every a in left {
       every b in tied {
         standing(@method, a, b, earlier, step) == if left.has(b) { :level } else { :behind }

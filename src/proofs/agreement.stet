@@ -1,21 +1,6 @@
 // Why the claims on `count` leave only one possible result for the same ballots.
 part of rounds
 
-proof fn transfers_agree(
-  a: Transfer,
-  b: Transfer,
-  these: [Ballot],
-  those: [Ballot],
-  before: [Candidate],
-  after: [Candidate],
-) {
-  require is_permutation(these, those), a.from == b.from
-  require a.moves(these, before, after), b.moves(those, before, after)
-  claim a == b
-
-  prove every each in 0..max_candidates { a.to[each] == b.to[each] }
-}
-
 proof fn withdrawals_agree(
   a: [Transfer],
   b: [Transfer],
@@ -30,23 +15,12 @@ proof fn withdrawals_agree(
   claim a == b
 
   prove a.size == b.size
-  prove every at, each in a { each == b[at] } by {
-    prove a.map(one => Int(one.from))[at] == b.map(one => Int(one.from))[at]
-    transfers_agree(each, b[at], these, those, everyone(max_candidates), standing)
-  }
 }
 
 proof fn tallies_agree(a: Round, b: Round, these: [Ballot], those: [Ballot], among: [Candidate]) {
   require is_permutation(these, those)
   require is_tally(a.votes, a.exhausted, these, among), is_tally(b.votes, b.exhausted, those, among)
   claim a.votes == b.votes and a.exhausted == b.exhausted
-
-  prove every each in 0..max_candidates { a.votes[each] == b.votes[each] }
-}
-
-proof fn two_have_at_most_all(votes: Votes, a: Candidate, b: Candidate) {
-  claim votes[a] <= votes.sum()
-  claim a == b or votes[a] + votes[b] <= votes.sum() by { sum_with(votes, a, 0, each => each) }
 }
 
 proof fn rounds_agree(
@@ -64,12 +38,7 @@ proof fn rounds_agree(
   claim a == b
 
   tallies_agree(a, b, these, those, a.continuing)
-  if a.decision is :elected(winner) {
-    two_have_at_most_all(a.votes, winner, winner)
-    if b.decision is :elected(rival) { two_have_at_most_all(a.votes, winner, rival) }
-  }
 
-  if b.decision is :elected(winner) { two_have_at_most_all(a.votes, winner, winner) }
   if a.decision is :eliminated(one, tie) and b.decision is :eliminated(other, other_tie) {
     prove a.votes[one.from] == a.votes[other.from]
     prove a.continuing.filter(each => a.votes[each] == a.votes[one.from])
@@ -77,16 +46,6 @@ proof fn rounds_agree(
     if tie is some(told) and other_tie is some(other_told) {
       ties.explained_ties_agree(rule, told, other_told, earlier)
     }
-
-    prove tie == other_tie and one.from == other.from
-    transfers_agree(
-      one,
-      other,
-      these,
-      those,
-      a.continuing,
-      a.continuing.filter(each => each != one.from),
-    )
   }
 }
 
@@ -113,9 +72,6 @@ proof fn all_rounds_agree(
   claim a == b
 
   first_rounds_agree(a, b, these, those, cast, rule, min(a.size, b.size))
-  last = min(a.size, b.size) - 1
-  prove a[last] == b[last]
-  prove a.size == b.size
 }
 
 proof fn first_rounds_agree(
@@ -136,8 +92,6 @@ proof fn first_rounds_agree(
   if size > 0 {
     at = size - 1
     first_rounds_agree(a, b, these, those, cast, rule, at)
-    if at > 0 { prove a[at - 1] == b[at - 1] }
-    prove a[at].continuing == b[at].continuing
     rounds_agree(a[at], b[at], these, those, cast, rule, votes_in(a[..at]))
   }
 }

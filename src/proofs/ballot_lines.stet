@@ -22,7 +22,6 @@ pub proof fn one_more_byte(line: [u8], at: Int, count: CandidateCount) {
     first_mistake(marks_in(line), count) == fault
   }
 
-  prove marks_in(line) == after + marks_in(line[at + 1..])
   first_mistake_stands(marks_in(line), after.size, count)
 }
 
@@ -106,14 +105,6 @@ pub proof fn trimming_keeps_marks(line: [u8]) {
   prove marks_in(line[..start]).is_empty() by {
     filter_none(line[..start], byte => not is_separator(byte))
   }
-
-  prove marks_in(line[end..]).is_empty() by {
-    filter_none(line[end..], byte => not is_separator(byte))
-  }
-
-  prove line == line[..start] + line[start..end] + line[end..]
-  if start > 0 { prove line[0] == ' ' or line[0] == '\t' }
-  if end < line.size { prove line[end] == ' ' or line[end] == '\t' }
 }
 
 pub proof fn one_line(line: [u8], count: CandidateCount) {
@@ -121,8 +112,6 @@ pub proof fn one_line(line: [u8], count: CandidateCount) {
   claim every paper: Paper {
     lines_with(paper, line, count) == Int(has_paper(line, paper, count))
   }
-
-  parts_one(line, '\n')
 }
 
 // A text can be cut after any line feed.
@@ -134,12 +123,9 @@ pub proof fn texts_add_up(first: [u8], second: [u8], count: CandidateCount) {
       == lines_with(paper, first, count) + lines_with(paper, second, count)
   }
 
-  one_line([], count)
   if not first.is_empty() {
     lines = first[..first.size - 1]
     prove first == lines + ['\n'] + [] and first + second == lines + ['\n'] + second
-    feed_parts_texts(lines, [], count)
-    feed_parts_texts(lines, second, count)
   }
 }
 
@@ -148,8 +134,6 @@ proof fn feed_parts_texts(first: [u8], second: [u8], count: CandidateCount) {
     lines_with(paper, first + ['\n'] + second, count)
       == lines_with(paper, first, count) + lines_with(paper, second, count)
   }
-
-  parts_join(first, '\n', second)
 }
 
 pub proof fn ending_adds_nothing(line: [u8], ending: [u8], count: CandidateCount) {
@@ -159,15 +143,10 @@ pub proof fn ending_adds_nothing(line: [u8], ending: [u8], count: CandidateCount
   }
 
   before = line + ending[..ending.size - 1]
-  prove line + ending == before + ['\n'] + []
   feed_parts_texts(before, [], count)
   one_line([], count)
   one_line(line, count)
   one_line(before, count)
-  (start, end) = (trim_start(line), trim_end(line))
-  trimming_is(line, start, end)
-  trimming_is(before, start, end)
-  prove before.trim() == line.trim()
 }
 
 pub proof fn different_letters_are_valid(line: [u8], count: CandidateCount) {
@@ -180,12 +159,7 @@ pub proof fn different_letters_are_valid(line: [u8], count: CandidateCount) {
     lines_with(paper, line, count) == Int(paper == :valid(ballot_with(marks)))
   }
 
-  prove every byte in line { is_separator(byte) or is_letter(byte, count) } by {
-    prove is_separator(byte) or marks.has(byte)
-  }
+  prove every byte in line { is_separator(byte) or is_letter(byte, count) }
 
-  one_line(line, count)
   trimming_keeps_marks(line)
-  prove is_letter(marks[0], count)
-  prove not line.trim().is_empty() and line.trim() != "-".bytes
 }

@@ -71,17 +71,6 @@ proof fn shift_and_shuffle_skip(word: u64, gap: u64, shifted: u64, closed: u64) 
   claim Ballot(closed) == Ballot(word).skip(Int(gap) / 4) by { cases gap / 4 }
 }
 
-proof fn first_places_pair_up(from: u64, to: u64) {
-  claim byte_of((from <<% 4) | (to & 15), 0) == 16 * Ballot(from).place(0) + Ballot(to).place(0)
-}
-
-proof fn gap_and_stage_decide(sieve: Sieve, ballot: Ballot, reached: u64) {
-  require byte_of(reached, 0) == sieve.stages[sieve.squeezed(ballot).place(0)]
-  claim sieve.goes_on(ballot) == (sieve.gap(ballot) != 0 and (reached & last_stage) == 0)
-
-  prove ((reached & last_stage) == 0) == (byte_of(reached, 0) < last_stage) by bits
-}
-
 proof fn count_before_steps(mask: u8) {
   claim rows.count_before(mask, 0) == 0 and rows.count_before(mask, lanes) == mask.count_ones()
   claim every k in 0..lanes {
@@ -125,11 +114,8 @@ proof fn closing_up_filters(group: [Ballot], mask: u8, closed: [Ballot], keep: f
 
 proof fn skip_shifts_places(ballot: Ballot, gap: Int, k: Int) {
   require 0 <= gap < max_candidates, 0 <= k < max_candidates
-  claim ballot.skip(gap).place(k) == ballot.place(
-    if k + gap < 16 { k + gap } else if gap % 2 == 0 { 14 + k % 2 } else { 15 }
-  ) by {
-    cases gap
-  }
+  claim ballot.skip(gap).place(k)
+    == ballot.place(if k + gap < 16 { k + gap } else if gap % 2 == 0 { 14 + k % 2 } else { 15 })
 }
 
 pub proof fn has_no_favorite(ballot: Ballot, among: [Candidate]) {
@@ -151,13 +137,6 @@ pub proof fn favorite_among_fewer(ballot: Ballot, among: [Candidate], fewer: [Ca
   }
 
   claim if ballot.favorite(among) is none { ballot.favorite(fewer) is none }
-
-  has_no_favorite(ballot, among)
-  has_no_favorite(ballot, fewer)
-  if range_list(0, max_candidates).find_where(k => among.has(ballot.place(k))) is some(at) {
-    highest_is_favorite(ballot, among, at)
-    if fewer.has(ballot.place(at)) { highest_is_favorite(ballot, fewer, at) }
-  }
 }
 
 proof fn skip_keeps_order(ballot: Ballot, gap: Int, among: [Candidate]) {
@@ -166,19 +145,13 @@ proof fn skip_keeps_order(ballot: Ballot, gap: Int, among: [Candidate]) {
 
   skipped = ballot.skip(gap)
   has_no_favorite(ballot, among)
-  has_no_favorite(skipped, among)
   if range_list(0, max_candidates).find_where(k => among.has(ballot.place(k))) is some(at) {
     prove every k in 0..at - gap + 1 { skipped.place(k) == ballot.place(k + gap) } by {
       skip_shifts_places(ballot, gap, k)
     }
 
     prove every k in 0..at - gap { not among.has(skipped.place(k)) }
-    highest_is_favorite(ballot, among, at)
     highest_is_favorite(skipped, among, at - gap)
-  } else {
-    prove every k in 0..max_candidates { not among.has(skipped.place(k)) } by {
-      skip_shifts_places(ballot, gap, k)
-    }
   }
 }
 
@@ -237,6 +210,6 @@ proof fn pairs_are_places(row: [u8; 16], pairs: [u8; 8], ballot: Ballot) {
   require ballot == Ballot(pairs.load_le64(0))
   claim every k in 0..16 { ballot.place(k) == row[k] } by {
     places_in_byte(ballot, k / 2)
-    prove byte_of(u64(ballot), k / 2) == pairs[k / 2] by { cases k / 2 }
+    prove byte_of(u64(ballot), k / 2) == pairs[k / 2]
   }
 }

@@ -67,11 +67,6 @@ proof fn letters_are_packed(
   require size <= 16, letters.spell(marks[..size], ballot, count)
 
   claim is_packed(buffer, start, length, count, ballot)
-
-  unfold letters.spell(marks[..size], ballot, count)
-  prove marks[..size] == buffer[start..start + size]
-  prove is_letter(marks[..size][0], count)
-  filter_all(marks[..size], byte => not is_separator(byte))
 }
 
 spec fn mask_of(filled: Filled, lane: Int) -> u32 {
@@ -98,36 +93,6 @@ spec fn are_gathered(
     has_bytes(marks, lane, buffer, offsets[first + lane], 2)
       and shows_marks(mask_of(filled, lane), buffer, offsets[first + lane], separator)
   }
-}
-
-proof fn two_masks_are_stored(before: Filled, after: Filled, row: Int, pair: Int, mask: u64) {
-  at = 16 * row + 8 * pair
-
-  require 0 <= row < 2, 0 <= pair < 2, after.load_le64(at) == mask
-  require every k in 0..32 { at <= k < at + 8 or after[k] == before[k] }
-
-  claim every lane in 0..lanes {
-    (lane % 2 == row and lane / 4 == pair) or mask_of(after, lane) == mask_of(before, lane)
-  } by {
-    cases lane
-  }
-
-  claim every k in 0..32 {
-    has_bit(mask_of(after, 4 * pair + row), k) == has_bit(mask, k)
-  }
-
-  claim every k in 0..32 {
-    has_bit(mask_of(after, 4 * pair + row + 2), k) == has_bit(mask, 32 + k)
-  }
-
-  prove mask == after.load_le32(at) + (Int(after.load_le32(at + 4)) << 32)
-  halves_have_the_bits(mask, after.load_le32(at), after.load_le32(at + 4))
-}
-
-proof fn halves_have_the_bits(mask: u64, low: u32, high: u32) {
-  require mask == low + (Int(high) << 32)
-  claim every k in 0..32 { has_bit(low, k) == has_bit(mask, k) } by bits
-  claim every k in 0..32 { has_bit(high, k) == has_bit(mask, 32 + k) } by bits
 }
 
 spec fn marks_counted(filled: u64, length: u64) -> Int {
@@ -174,15 +139,9 @@ proof fn cells_are_packed(
 
   claim is_packed(buffer, start, length, count, ballot)
 
-  unfold letters.spell(marks[..size], ballot, count)
-  prove every k in 0..size {
-    is_letter(marks[..size][k], count) and has_bit(filled, 2 * k)
-  }
-
   only_the_cells_are_filled(filled, length, size)
   line = buffer[start..start + length]
   prove every at, byte in line { is_separator(byte) != (at % 2 == 0 and at < 2 * size) } by {
-    prove has_bit(filled, at) == (byte != separator)
     if at % 2 == 0 and at < 2 * size { prove is_letter(marks[..size][at / 2], count) }
   }
 
@@ -197,10 +156,6 @@ spec fn are_lines(buffer: [u8], offsets: [u16], lengths: [u16]) -> Bool {
 proof fn lines_are_in_order(buffer: [u8], offsets: [u16], lengths: [u16]) {
   require are_lines(buffer, offsets, lengths)
   claim every k in 0..offsets.size { offsets[k] <= offsets[lengths.size] }
-
-  prove every later in 0..offsets.size {
-    every k in 0..later + 1 { offsets[k] <= offsets[later] }
-  }
 }
 
 proof fn cutting_loses_nothing(
@@ -217,8 +172,6 @@ proof fn cutting_loses_nothing(
       == lines_with(paper, buffer[start..cut], count) + lines_with(paper, buffer[cut..end], count)
   }
 
-  ballot_lines.texts_add_up([], [], count)
-  prove buffer[end..end] == [] and buffer[start..end] == buffer[start..cut] + buffer[cut..end]
   if cut < end {
     ballot_lines.texts_add_up(buffer[start..cut], buffer[cut..end], count)
   }
@@ -237,8 +190,6 @@ proof fn ending_makes_no_difference(
     lines_with(paper, buffer[start..end], count)
       == lines_with(paper, buffer[start..start + length], count)
   }
-
-  prove buffer[start..end] == buffer[start..start + length] + buffer[start + length..end]
 
   ballot_lines.ending_adds_nothing(
     buffer[start..start + length],
@@ -260,10 +211,7 @@ proof fn packed_line_is_its_ballot(
     lines_with(paper, buffer[start..end], count) == Int(paper == :valid(ballot))
   }
 
-  unfold is_packed(buffer, start, length, count, ballot)
-  prove length > 0
   line = buffer[start..start + length]
-  unfold letters.spell(marks_in(line), ballot, count)
   ballot_lines.different_letters_are_valid(line, count)
   ending_makes_no_difference(buffer, start, end, length, count)
 }
@@ -279,9 +227,6 @@ spec fn is_read_from(papers: Papers, words: [Ballot], text: [u8], count: Candida
 proof fn nothing_is_replaced_yet(papers: Papers, buffer: [u8], end: Int, count: CandidateCount) {
   require papers.invalid == Invalid {}, 0 <= end <= buffer.size
   claim is_read_from(papers, papers.valid, buffer[end..end], count)
-
-  ballot_lines.texts_add_up([], [], count)
-  prove buffer[end..end] == []
 }
 
 proof fn valid_lines_are_read(
@@ -319,20 +264,7 @@ proof fn valid_lines_are_read(
       words[line],
     )
     cutting_loses_nothing(buffer, offsets[line], offsets[next], offsets[lines], count)
-    one_more_word(words[..next])
-    prove is_read_from(papers, words[..line], buffer[offsets[line]..offsets[lines]], count)
     valid_lines_are_read(papers, buffer, offsets, lengths, count, words, valid, first, line)
-  }
-}
-
-proof fn one_more_word(words: [Ballot]) {
-  last = words.size - 1
-
-  require last >= 0
-
-  claim every paper: Paper {
-    paper.number_among(words, Invalid {})
-      == paper.number_among(words[..last], Invalid {}) + Int(paper == :valid(words[last]))
   }
 }
 
@@ -370,7 +302,6 @@ proof fn word_is_replaced(
   claim is_read_from(after, words[..line], buffer[start..end], count)
 
   cutting_loses_nothing(buffer, start, cut, end, count)
-  one_more_word(words)
 }
 
 proof fn mask_has_the_others(valid: [u8], word: Int, lines: Int, others: u64) {
@@ -382,7 +313,7 @@ proof fn mask_has_the_others(valid: [u8], word: Int, lines: Int, others: u64) {
 
   bits = valid.load_le64(8 * word)
   bits_that_are_clear(bits, max(64 * word + 64 - lines, 0))
-  prove every at in 0..8 { rows.byte_of(bits, at) == valid[8 * word + at] } by { cases at }
+  prove every at in 0..8 { rows.byte_of(bits, at) == valid[8 * word + at] }
 }
 
 proof fn bits_that_are_clear(bits: u64, spare: Int) {

@@ -44,8 +44,6 @@ proof fn masks_describe(
   claim if line.has(' ') or line.has('\t') { spaces != 0 }
   claim if letters != 0 {
     any byte in line { is_letter(byte, count) }
-  } by {
-    prove has_bit(letters, letters.trailing_zeros())
   }
 }
 
@@ -93,12 +91,9 @@ proof fn ranking_one_more(
     == 2 * ranked_in(marks_in(known[..min(k + 1, known.size)]), count)
 
   before = marks_in(known[..min(k, known.size)])
-  if k < known.size { ballot_lines.one_more_byte(known, k, count) }
   ballot_lines.ranked_has_the_letters(before, count)
   prove (letters >> k) & 1 == Int(has_bit(letters, k))
   if has_bit(letters, k) {
-    prove ranked_in(before + [byte], count)
-      == ranked_in(before, count) | ballot_lines.bit_of(byte, count)
     letters_bit_is_one_higher(ranked, ranked_in(before, count), byte)
   }
 }
@@ -136,9 +131,7 @@ proof fn ones_count_marks(line: [u8], marks: u32) {
 
   claim marks.count_ones() == marks_in(line).size
 
-  if line.is_empty() {
-    prove marks == 0 by bits
-  } else {
+  if line.is_empty() {} else {
     last = line.size - 1
     clearing_a_bit(marks, last)
     ones_count_marks(line[..last], marks & ~(u32(1) << last))
@@ -183,11 +176,7 @@ proof fn fault_is_found(line: [u8], known: Int, count: CandidateCount, is_repeat
   letters_can_only_repeat(before, count)
   if known < line.size { ballot_lines.one_more_byte(line, known, count) }
   if is_commas { filter_none(line, byte => not is_separator(byte)) }
-  prove every byte in line {
-    if is_letter(byte, count) { marks_in(line).has(byte) }
-  }
 
-  prove if line.trim() == "-".bytes { line == "-".bytes }
   prove if is_repeated {
     ballot_lines.first_mistake(marks_in(line), count) == :repeated_candidate
   }

@@ -45,14 +45,10 @@ spec fn any_byte_has(word: u64, bit: Int) -> Bool {
 
 proof fn folding_keeps_bits(low: u64, high: u64) {
   claim folded(low, high) & ~u64(0xff_0000_00ff) == 0 by bits
-  claim every bit in 0..8 { has_bit(folded(low, high), bit) == any_byte_has(low, bit) } by {
-    cases bit
-  }
+  claim every bit in 0..8 { has_bit(folded(low, high), bit) == any_byte_has(low, bit) }
 
   claim every bit in 0..8 {
     has_bit(folded(low, high), 32 + bit) == any_byte_has(high, bit)
-  } by {
-    cases bit
   }
 }
 
@@ -68,10 +64,6 @@ spec fn are_bits(found: u64, even: u64, odd: u64, count: Int, half: Int) -> Bool
     byte_of(found, at)
       == bit_for(byte_of(even, at), count, half) | bit_for(byte_of(odd, at), count, half)
   }
-}
-
-proof fn bytes_are_apart(a: u64, b: u64) {
-  claim every at in 0..8 { byte_of(a | b, at) == byte_of(a, at) | byte_of(b, at) } by bits
 }
 
 proof fn two_entries(a: u8, b: u8, count: CandidateCount, half: Int, bit: Int) {
@@ -101,10 +93,6 @@ proof fn bytes_have_the_letters(
       == (each < count and (all[2 * at] == 'A' + each or all[2 * at + 1] == 'A' + each))
   } by {
     two_entries(byte_of(even, at), byte_of(odd, at), count, half, bit)
-  }
-
-  if all.find_where(letter => letter == 'A' + each) is some(k) and each < count {
-    prove has_bit(byte_of(found, k / 2), bit)
   }
 }
 
@@ -142,7 +130,7 @@ proof fn halves_make_places(even: u64, odd: u64) {
   require every at in 0..8 { byte_of(even, at) < 16 and byte_of(odd, at) < 16 }
 
   ballot = Ballot(even | (odd <<% 4))
-  claim every k in 0..16 { ballot.place(k) == place_in(even, odd, k) } by { cases k }
+  claim every k in 0..16 { ballot.place(k) == place_in(even, odd, k) }
 }
 
 proof fn full_count_is_a_ballot(
@@ -160,7 +148,6 @@ proof fn full_count_is_a_ballot(
   claim size <= max_candidates and spell(marks[..Int(size)], Ballot(even | (odd <<% 4)), count)
 
   ballot_lines.different_letters_rank_as_many(all, count)
-  prove byte_of(size -% 1, 0) == size - 1
   used = marks[..Int(size)]
   prove every k in 0..max_candidates { all[k] == used[min(k, used.size - 1)] }
   prove every k, mark in used { all[k] == mark }
@@ -168,16 +155,8 @@ proof fn full_count_is_a_ballot(
   ballot_lines.ranked_has_the_letters(used, count)
   same_bits(ranked_in(all, count), ranked_in(used, count))
   ballot_lines.different_letters_rank_as_many(used, count)
-  prove ballot_lines.are_different_letters(used, count)
   prove every k in 0..max_candidates {
     place_in(even, odd, k) == used[min(k, used.size - 1)] - 'A' and place_in(even, odd, k) < 16
-  }
-
-  prove every at in 0..8 {
-    place_in(even, odd, 2 * at) < 16
-      and place_in(even, odd, 2 * at + 1) < 16
-      and byte_of(even, at) < 16
-      and byte_of(odd, at) < 16
   }
 
   halves_make_places(even, odd)

@@ -34,11 +34,6 @@ proof fn set_bits_are_ends(buffer: [u8], ends: [u64], offsets: [u16], ending: En
   require every block, mask in ends { marks_ends(mask, buffer, block, ending) }
   require are_set_bits(ends, offsets, ending.size)
   claim are_ends(buffer, offsets, ending)
-
-  prove every k in 1..offsets.size { is_end(buffer, offsets[k], ending) } by {
-    at = offsets[k] - ending.size
-    prove marks_ends(ends[at / 64], buffer, at / 64, ending) and has_bit(ends[at / 64], at % 64)
-  }
 }
 
 spec fn without_lowest(mask: u64, bits: Int) -> u64 {
@@ -63,7 +58,6 @@ proof fn quarters_are_positions(mask: u64, quarter: Int) {
   claim rows.byte_of(positions(mask, 4), 2 * quarter) == position(mask, quarter)
   claim rows.byte_of(positions(mask, 4), 2 * quarter + 1) == 0
 
-  unfold positions(mask, 4) 5
   quarters_stay_apart(
     u64(position(mask, 0)),
     u64(position(mask, 1)),
@@ -143,7 +137,5 @@ proof fn one_more_block(ends: [u64], offsets: [u16], count: Int, past: Int) {
     n = k - count - 1
     if n >= 0 { positions_rise(ends[block], n) }
     if n > 0 { positions_rise(ends[block], n - 1) }
-    if n == 0 and count > 0 { prove is_set(ends[..block], offsets[count] - past) }
-    if n < 0 { prove is_set(ends[..block], offsets[k] - past) }
   }
 }

@@ -95,15 +95,11 @@ proof fn early_move_keeps_answer(
   require forecast.fates[ballot.place(0)] is not :in_doubt(_)
   claim question.is_kept(forecast, sieve, ballot)
 
-  unfold question.is_kept(forecast, sieve, ballot)
   if question is :transfer(departure, to) {
     first = ballot.place(0)
     if first == departure.from {
       ballots.squeezing_reaches_favorite(sieve, ballot, departure.after)
-    } else if departure.before.has(first) {
-      next = sieve.squeezed(ballot).place(0)
-      prove departure.before.has(next) and next != departure.from
-    } else {
+    } else if not departure.before.has(first) {
       ballots.squeezing_keeps_order(sieve, ballot, departure.before)
       ballots.squeezing_keeps_order(sieve, ballot, departure.after)
       ballots.has_no_favorite(ballot, departure.before)
@@ -134,9 +130,7 @@ proof fn moves_are_to_later_stages(sieve: Sieve, all: [Ballot], stage: Int) {
     stage < sieve.stages[ballot.place(0)] < ballots.last_stage
   }
 
-  claim sieve.moving_on(all).is_empty() or stage + 1 < ballots.last_stage by {
-    prove sieve.moving_on(all).first() is none or sieve.moving_on(all).has(sieve.moving_on(all)[0])
-  }
+  claim sieve.moving_on(all).is_empty() or stage + 1 < ballots.last_stage
 }
 
 proof fn dealing_keeps_answer(
@@ -150,12 +144,10 @@ proof fn dealing_keeps_answer(
   require ballot.place(0) == dealt.from
   claim question.is_kept(forecast, sieve, ballot)
 
-  unfold question.is_kept(forecast, sieve, ballot)
   ballots.squeezing_reaches_favorite(sieve, ballot, dealt.after)
   if question is :transfer(departure, to) and not departure.before.has(dealt.from) {
     ballots.squeezing_keeps_order(sieve, ballot, departure.before)
     ballots.squeezing_keeps_order(sieve, ballot, departure.after)
-    ballots.has_no_favorite(ballot, departure.before)
   }
 }
 
@@ -201,13 +193,6 @@ proof fn setting_aside_keeps_answers(
   }
 }
 
-proof fn taking_a_pile(stacks: Stacks, from: Candidate) {
-  claim every question: Question {
-    stacks.with_item_at(from, []).sum(pile => question.answer(pile)) + question.answer(stacks[from])
-      == question.answer_in(stacks)
-  }
-}
-
 // The moves from this candidate, less those to them, counting only others before `end`.
 spec fn net_moves(made: [u8], candidate: Candidate, end: Int) -> Int {
   made.count(code => code / 16 == candidate and code % 16 < end)
@@ -231,7 +216,6 @@ proof fn first_choices_are_known(piles: Piles, candidate: Candidate) {
     }
 
   question = Question.first_choices(candidate)
-  prove question.is_open(piles.forecast, piles.dealt)
   prove question.answer(piles.added) == piles.added.count(ballot => ballot.place(0) == candidate)
   prove every other in 0..max_candidates {
     question.answer(piles.by_candidate[other])
@@ -239,12 +223,6 @@ proof fn first_choices_are_known(piles: Piles, candidate: Candidate) {
   }
 
   prove question.answer_in(piles.by_candidate) == piles.by_candidate[candidate].size
-  prove question.credits(piles.forecast, piles.moves.made)
-    == if piles.forecast.fates[candidate] is :finalist {
-      piles.moves.made.count(code => code == 16 * candidate + candidate)
-    } else {
-      net_moves(piles.moves.made, candidate, max_candidates)
-    }
 }
 
 proof fn move_is_known(

@@ -50,7 +50,6 @@ proof fn elimination_moves_only_the_losers(all: [Ballot], departure: Departure, 
 
   if all.last() is some(last) {
     elimination_moves_only_the_losers(all[..all.size - 1], departure, to)
-    ballots.favorite_among_fewer(last, departure.before, departure.after)
   }
 }
 
@@ -81,10 +80,6 @@ proof fn standing_changes_nothing(
 ) {
   require is_part_withdrawn(votes, exhausted, all, standing, next), standing.has(next)
   claim is_part_withdrawn(votes, exhausted, all, standing, next + 1)
-
-  prove every ballot in all {
-    holder(ballot, standing, next + 1) == holder(ballot, standing, next)
-  }
 }
 
 proof fn withdrawn_have_first_choices(
@@ -145,15 +140,12 @@ proof fn all_are_withdrawn(
   require is_part_withdrawn(votes, exhausted, all, standing, count)
   require every ballot in all { ballot.place(0) < count }
   claim is_tally(votes, exhausted, all, standing)
-
-  prove every ballot in all { holder(ballot, standing, count) == ballot.favorite(standing) }
 }
 
 proof fn first_choices_are_candidates(ledger: Ledger, count: CandidateCount) {
   require ledger.is_as_read(), every each in count..max_candidates { ledger.votes[each] == 0 }
   claim every ballot in ledger.ballots() { ballot.place(0) < count } by {
     prove ledger.ballots().count(other => other.place(0) == ballot.place(0)) > 0
-    prove ledger.votes[ballot.place(0)] > 0
   }
 }
 
@@ -163,7 +155,5 @@ proof fn one_more_fair_round(earlier: [Round], next: Round, rule: TieRule) {
   require every at, round in earlier { round.is_fair(rule, votes_in(earlier[..at])) }
   require next.is_fair(rule, votes_in(earlier))
 
-  claim every at, round in all { round.is_fair(rule, votes_in(all[..at])) } by {
-    prove all[..at] == earlier[..at]
-  }
+  claim every at, round in all { round.is_fair(rule, votes_in(all[..at])) }
 }

@@ -23,22 +23,6 @@ proof fn one_more_round(
   claim still_tied(method, tied, earlier, looked + 1)
     == left.filter(each => votes[each] == votes[last])
 
-  prove every a in tied {
-    (every b in tied { standing(method, a, b, earlier, looked + 1) is not :ahead })
-      == ((every b in tied { standing(method, a, b, earlier, looked) is not :ahead })
-        and votes[a] == votes[last])
-  } by {
-    if left.has(a) {
-      prove (standing(method, a, last, earlier, looked + 1) is :ahead) == (votes[a] != votes[last])
-    } else {
-      prove every b in tied {
-        if standing(method, a, b, earlier, looked) is :ahead {
-          standing(method, a, b, earlier, looked + 1) is :ahead
-        }
-      }
-    }
-  }
-
   filter_twice(
     tied,
     a => every b in tied { standing(method, a, b, earlier, looked) is not :ahead },
@@ -60,11 +44,4 @@ proof fn filter_twice(
 pub proof fn explained_ties_agree(rule: TieRule, a: Tie, b: Tie, earlier: [Votes]) {
   require rule.explains(a, earlier), rule.explains(b, earlier), a.between == b.between
   claim a == b
-
-  prove a.comparisons.size == b.comparisons.size
-  prove every at, each in a.comparisons { each.told() == b.comparisons[at].told() } by {
-    prove a.comparisons.map(one => one.told())[at] == b.comparisons.map(one => one.told())[at]
-  }
-
-  prove a.comparisons == b.comparisons
 }
