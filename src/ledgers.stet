@@ -6,7 +6,7 @@ import ./ballots { Ballot }
 import ./candidates { Candidate, CandidateCount, everyone, max_candidates }
 import ./departures { Departure }
 import ./forecasts { Forecast, WrongForecast }
-import ./piles { Invalid, Piles, Votes }
+import ./piles { Fault, Invalid, Piles, Votes }
 
 // Where one candidate's ballots went.
 pub data Transfer { from: Candidate, ballots: Size, to: Votes, exhausted: Size }
@@ -89,6 +89,10 @@ pub spec fn Ledger.is_ready_for(self, departure: Departure) -> Bool {
 pub fn Ledger.of(take parts: List<Piles>) -> Ledger {
   proved require every each in parts { each.dealt.is_empty() }
   claim result.ballots() == added_to(old parts) and result.is_as_read()
+  claim every fault: Fault {
+    result.invalid.number_with(fault) == (old parts).sum(each => each.invalid.number_with(fault))
+  }
+
   claim result.keeps_every_ballot()
     == every each in old parts { each.forecast == Forecast.unknown() }
 
@@ -103,6 +107,9 @@ pub fn Ledger.of(take parts: List<Piles>) -> Ledger {
 
   for at, each in parts {
     invariant parts[..at].sum(done => done.cast) == added_to(parts[..at]).size + invalid.total()
+    invariant every fault: Fault {
+      invalid.number_with(fault) == parts[..at].sum(done => done.invalid.number_with(fault))
+    }
 
     invalid = invalid.plus(each.invalid)
   }

@@ -18,6 +18,14 @@ pub data Invalid { blank: Size = 0, repeated_candidate: Size = 0, unknown_mark: 
 
 pub fn Invalid.total(self) -> Int { @blank + @repeated_candidate + @unknown_mark }
 
+pub spec fn Invalid.number_with(self, fault: Fault) -> Int {
+  match fault {
+    :blank => @blank
+    :repeated_candidate => @repeated_candidate
+    :unknown_mark => @unknown_mark
+  }
+}
+
 pub fn Invalid.add(edit self, fault: Fault) {
   match fault {
     :blank => @blank += 1
@@ -43,9 +51,7 @@ pub spec type Paper = valid(Ballot) | invalid(Fault)
 pub spec fn Paper.number_among(self, valid: [Ballot], invalid: Invalid) -> Int {
   match self {
     :valid(ballot) => valid.count(each => each == ballot)
-    :invalid(:blank) => invalid.blank
-    :invalid(:repeated_candidate) => invalid.repeated_candidate
-    :invalid(:unknown_mark) => invalid.unknown_mark
+    :invalid(fault) => invalid.number_with(fault)
   }
 }
 

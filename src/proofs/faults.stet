@@ -131,7 +131,7 @@ proof fn ones_count_marks(line: [u8], marks: u32) {
 
   claim marks.count_ones() == marks_in(line).size
 
-  if line.is_empty() {} else {
+  if not line.is_empty() {
     last = line.size - 1
     clearing_a_bit(marks, last)
     ones_count_marks(line[..last], marks & ~(u32(1) << last))
