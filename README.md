@@ -69,23 +69,36 @@ These are for 100 million ballots among sixteen candidates, on four cores of a X
 Each ballot that's kept takes 8 bytes, so one close round can add 100 MB or more. With only AVX2, the first two take twice as long. Lines that are written in some other way, such as `A, B, C` or `A,,B`, go to a plain reader that's over ten times slower.
 
 ## What's proved
-The rounds always come to an end. Unless a check at run time stops the program before it prints anything:
+The proofs are of the vector code that really runs, and of any number of ballots. Their lemmas are in src/proofs/. They cover two stages, and the code that joins the two is only tested.
 
-- In every round, active, exhausted and invalid ballots add up to the number cast, which is the number in the header. Each round's transfer adds up to the eliminated candidate's votes.
-- A winner has more than half of the active ballots. Nobody is eliminated while a candidate has that many, and there's no winner only if no ballot is active.
+**From a piece of text to its ballots** (`Reader.add_lines` in src/fast_lines.stet):
+
+- Each line that has more than whitespace becomes exactly one ballot, and nothing else does.
+- A valid ballot has the voter's choices in the order that they were written. An invalid one is counted as blank, or under its first mistake from the left.
+
+**From the ballots that were read to the rounds** (`count` in src/rounds.stet):
+
+- In every round, active, exhausted and invalid ballots add up to the number cast, which is the number in the header.
+- Squeezing a ballot never changes the order of the names that stay, and neither drops nor adds one.
+- In every round, each ballot counts for its highest choice among those who remain, and is exhausted only if it has none.
+- A transfer says just where the ballots of the candidate who left went. Each round's totals are the last round's plus its transfer.
+- A winner has more than half of the active ballots. Nobody is eliminated while a candidate has that many, and there's no winner exactly when no ballot is active.
 - The eliminated candidate has the fewest votes, and nobody else leaves in that round.
-- If anyone is level with them, the count records a tie that names both, and the declared rule puts the eliminated one out first.
-- A withdrawn candidate is in no round.
+- A tie is recorded exactly when others are level with them, and names just those who are level. The declared rule picks who goes out, and the record says truly which earlier rounds narrowed the tie, and whether the lot was needed.
+- The first round has everyone who isn't withdrawn, and a withdrawn candidate is in no round and has no votes.
+- Two counts of the same ballots agree in every detail, whatever the forecast, the order of the ballots, and how the cores shared them.
+- A wrong forecast never makes a count fail. The file is read again with every ballot kept, and that count needs no forecast.
 
-The sums in the first of those hold because they're checked on every call, as below.
+Both stages always come to an end. Neither is proved never to panic, but nothing is printed until the count is complete.
 
 ## What's checked at run time
-- Once the ballots are read, the first choices and the invalid ballots add up to the number read.
-- Each transfer adds up to the votes of the candidate who leaves, and fits the forecast that the ballots were read with.
-- Before each round, no vote is with a candidate who was eliminated or withdrawn.
+- The file has as many ballots as its header says, or it's refused.
+- Each elimination and withdrawal fits the forecast that the ballots were read with, or they're read again.
+- Before the rounds, no ballot is with someone who isn't a candidate. When a tie is settled, the lot has one of those who are left in it. The program panics if either is false, or if a total overflows.
 
 ## What's only tested
-- Removing candidates keeps the order of a voter's other choices. It's tried with all 32,768 sets of names that can leave a full ballot along with its first choice, and on generated rankings.
-- Reading the file, and which ballots are invalid. The vector reader is compared with a plain one, and reading on all cores with reading in order.
-- A forecast never changes a result. Right and wrong ones are tried on generated elections, against a count that keeps every ballot.
-- Each ballot counts for its highest remaining choice, a recount goes as if the withdrawn had never stood, and both reports show what was counted, including each tie. These are compared with a plain count on generated elections, and test/large.py, which needs Python 3, checks the totals and transfers of three elections of ten million ballots.
+- Reading the header and the options, and passing the tie rule and the withdrawals on to the count.
+- Cutting a file or a pipe into pieces of text, so that each line is in just one. Reading on all cores is compared with reading in order, wherever the cuts fall, in any order of turns, and on a failing disk.
+- That both reports and the exit code show what was counted, including each tie. On generated elections, every line of the text and every field of the JSON is compared with a plain count.
+- That the built program gives the same report from a file, from a pipe, and on 1, 2, 3, 7 and 16 cores. test/large.py, which needs Python 3, tries that on four elections of eight to ten million ballots, one of which misleads its sample, and checks their totals and transfers.
+- That a forecast is usually right, and that the vector code reads ordinary lines itself. Those only affect time and memory.
