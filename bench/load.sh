@@ -1,5 +1,5 @@
 #!/bin/sh
-# Runs the load that TICKET.md describes with $PROGRAM, and prints each run's time and peak memory.
+# Runs the load that README.md describes with $PROGRAM, and prints each run's time and peak memory.
 # The first run writes the elections into the folder that's given, which takes 3.7 GB.
 set -eu
 
