@@ -1,5 +1,6 @@
 import random
 import system { FakeDisk }
+import tasks
 import ./candidates { everyone }
 import ./helpers { any_ranking }
 import ./ties { Method }
@@ -92,4 +93,16 @@ test "a large file with too few or too many ballots isn't counted" {
   cast = each(99, 101)
   save(2, List.filled(100, "AB"), cast)
   expect counted([], 16) fails BadFile.wrong_cast(cast, 100)
+}
+
+// Ada wins before and after, but Bo would win with the start of the one and the end of the other.
+test "a file whose ballots are sorted during the count isn't counted" {
+  header = "candidate A: Ada\ncandidate B: Bo\ntie rule: lot\nlot: BA\nballots: 5000\n"
+  (for_ada, for_bo) = ("A\n".repeat(3000), "B\n".repeat(2000))
+  Fs.write_file("election", header + for_bo + for_ada)
+  var file = open("election")
+
+  _ = tasks.sleep(1s)
+  Fs.write_file("election", header + for_ada + for_bo)
+  expect file.count([]) fails io.Error { reason: :changed, .. }
 }
