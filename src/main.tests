@@ -1,7 +1,9 @@
 // These tests run the real main on a simulated machine.
 import json
 import random
-import server/scenarios { CommandResult, run_command, start_command }
+import sim
+import tasks
+import server/scenarios { CommandResult, run_command, start_command, write_file }
 import ./json_report { Report }
 import ./model { Poll }
 import ./ties { Method }
@@ -76,6 +78,50 @@ test "input that can't be read, or has a bad header, is refused" with scenarios 
     expect run_command("", input: "") == refused("the file ends before its `ballots:` line")
     expect run_command("", input: chair.replace("backwards", "coin"))
       == refused("line 7: the tie rule has to be backwards, forwards or lot")
+  })
+}
+
+// Each letter stands for 300 ballots, whose lines are padded to this width.
+fn election_of(letters: Str, width: Int) -> Text {
+  blocks = letters.char_list().map(letter => "{letter}{" ".repeat(width - 1)}\n".repeat(300))
+  "{two_candidates}ballots: {300 * letters.size}\n{blocks.join("")}"
+}
+
+const max_file_operations = 50
+
+test "a report is of one version of the file, whenever and however that changes" with scenarios {
+  width = each(8, 700)  // The wider file is sampled, and read on all cores.
+  before = election_of("BBAAA", width)
+  after = match each(0..5) {
+    0 => election_of("AAABB", width)
+    1 => election_of("BBBBA", width).replace("Ada", "Eve")
+    2 => election_of("BBBBAAA", width)
+    3 => election_of("BAA", width)
+    else => before + "B\n"
+  }
+
+  operation = each(1..=max_file_operations)
+  with_tool(() => {
+    write_file("election", before)
+    _ = tasks.sleep(1s)
+    (result, change) = sim.pause_at_file_operation(
+      operation,
+      1m,
+      () => run_command("election"),
+      _ => write_file("election", after),
+    )
+
+    if change is none {
+      expect result == run_command("", input: before)
+      return
+    }
+
+    expect operation < max_file_operations  // So none was left out.
+    if result.exit_code == 2 {
+      expect result.stdout == ""
+    } else {
+      expect [before, after].any(version => run_command("", input: version) == result)
+    }
   })
 }
 
