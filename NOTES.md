@@ -16,6 +16,7 @@ SPEC.md leaves these open. Each is settled for now as it says here, and an assoc
 5. A tie for last place is settled by the declared rule, and the report always says so.
 6. A withdrawn candidate gets no votes, and the recount goes as if they had never stood.
 7. A sample never decides anything. The report is the same from a file or a pipe, and on any number of cores.
+8. A report is of one version of the file, and never of parts of two.
 
 ## Other rules
 - An empty line is skipped, and isn't a blank ballot. A line of commas alone is one.
@@ -23,6 +24,7 @@ SPEC.md leaves these open. Each is settled for now as it says here, and an assoc
 - A ballot with several mistakes is reported under the first from the left.
 - A header line that starts with `#` is a comment. After `ballots:` it's an invalid ballot.
 - The header is UTF-8. Lines may end in LF or CR LF, and the last needs no ending.
+- A file that's written to, or even touched, during its count is refused. If another is renamed over it, the one that was opened is counted.
 - Names that differ only in case are refused, and so is a name or a title with a control character.
 - A dead heat between the last two is a tie for last place. The other candidate wins in one more round.
 - `--withdraw` takes a letter, and never a name. Withdrawing everyone leaves no winner.

@@ -26,15 +26,30 @@ BadFile is Shown {
   }
 }
 
-// A file whose header has been read. `file` is none if standard input isn't a file.
-pub unique type ElectionFile { pub readonly election: Election, file: io.File?, input: io.Reader }
+// A file whose header has been read. `file` is none if standard input isn't a file, and `version`
+// is from before the first read.
+pub unique type ElectionFile {
+  pub readonly election: Election,
+  file: io.File?,
+  version: Version?,
+  input: io.Reader,
+}
+
+type Version { size: Int, modified: system.FileTime }
+
+// Returns none for a pipe or a device, which is written to as it's read.
+fn version_of(file: io.File) -> Version? {
+  stat = file.stat()
+  if stat.kind is :file { Version { size: stat.size, modified: stat.modified } } else { none }
+}
 
 // Reads standard input if there's no path.
 pub fn open(path: Path?) -> ElectionFile {
   file = if path is some(named) { io.open(named) } else { io.open_stdin() }
+  version = if file is some(opened) { version_of(opened) } else { none }
   var input = if file is some(opened) { opened.reader() } else { io.stdin() }
   election = read_header(edit input)
-  ElectionFile { election, file, input }
+  ElectionFile { election, file, version, input }
 }
 
 // A file that has no more than one stretch is read on one core. Tests pass a smaller size.
@@ -49,8 +64,15 @@ pub fn ElectionFile.count(
   // A wrong forecast is always made good, by a count that keeps every ballot.
   claim never fails WrongForecast
 
-  if @as_large(stretch_size) is some(large) { return large.count(@election, withdrawn) }
-  count_all([read_in_order(edit @input, @election.candidate_count())], @election, withdrawn)
+  count = if @as_large(stretch_size) is some(large) {
+    large.count(@election, withdrawn)
+  } else {
+    count_all([read_in_order(edit @input, @election.candidate_count())], @election, withdrawn)
+  }
+
+  // Parts of two versions can add up to the number cast, and elect someone who wins in neither.
+  if @file is some(file) and version_of(file) != @version { fail file.error(:changed) }
+  count
 }
 
 fn count_all(take parts: List<Piles>, election: Election, withdrawn: [Candidate]) -> Count {

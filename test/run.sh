@@ -35,6 +35,12 @@ test ! -s out
 cat "$samples/chair.txt" | expect_exit 0 "$PROGRAM" /dev/stdin
 diff "$samples/chair.report.txt" out
 
+# Unlike a file, it may be written to while it's read.
+mkfifo pipe
+{ head -n 20 "$samples/chair.txt"; sleep 1; tail -n +21 "$samples/chair.txt"; } > pipe &
+expect_exit 0 "$PROGRAM" pipe
+diff "$samples/chair.report.txt" out
+
 expect_exit 2 "$PROGRAM" missing
 expect_text err 'no such file or folder'
 
