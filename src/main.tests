@@ -156,6 +156,15 @@ test "only a candidate can be withdrawn" with scenarios {
   })
 }
 
+test "a mistyped withdrawal is refused without waiting for the ballots" with scenarios {
+  with_tool(() => {
+    process = start_command("-w A -w b")
+    process.type_text(two_candidates + "ballots: 2\n")
+    expect process.wait_for_exit(1m) == 2
+    expect process.stderr() == "runoff: --withdraw: no candidate has the letter b\n"
+  })
+}
+
 // Polls are small, so ties are common. About one paper in six is damaged or spaced out.
 fn any_poll(seed: u64, method: Method) -> Poll {
   var rng = random.new(seed)
