@@ -24,6 +24,15 @@ fn find_candidate(letter: Str, count: CandidateCount) -> Candidate? {
   candidates.from_letter(mark, count)
 }
 
+// No count starts unless it withdraws just the candidates whose letters were given.
+claim before election_files.ElectionFile.count(file, withdrawn, _) {
+  any cli.read<Options>(_, _, _, _, _) returned options {
+    withdrawn.size == options.withdraw.size and every at, each in withdrawn {
+      each < file.election.names.size and options.withdraw[at].bytes == [u8('A' + each)]
+    }
+  }
+}
+
 fn main() -> u8 {
   options = cli.read<Options>("runoff") catch e { return cli.report(e) }
   var file = election_files.open(options.file?.path()) catch e {
