@@ -41,18 +41,18 @@ fn main() -> u8 {
 
   election = file.election
 
-  withdrawn =
-    options.withdraw.filter_map(letter => find_candidate(letter, election.candidate_count()))
+  var withdrawn = List<Candidate>()
+  for letter in options.withdraw {
+    candidate = find_candidate(letter, election.candidate_count())
+      else return io.report(2, "runoff: --withdraw: no candidate has the letter {letter}")
+
+    withdrawn.push(candidate)
+  }
+
   count = file.count(withdrawn) catch e {
     match e {
       WrongForecast(_) => panic("a count that keeps every ballot needs no forecast")
       else => return io.report(2, "runoff: {e}")
-    }
-  }
-
-  for letter in options.withdraw {
-    if find_candidate(letter, election.candidate_count()) is none {
-      return io.report(2, "runoff: --withdraw: no candidate has the letter {letter}")
     }
   }
 
