@@ -95,6 +95,13 @@ test "a large file with too few or too many ballots isn't counted" {
   expect counted([], 16) fails BadFile.wrong_cast(cast, 100)
 }
 
+test "in a large file too, a letter that no candidate has is an unknown mark" {
+  count = CandidateCount(each(1..16))
+  stranger = candidates.letter(count)
+  save(count, ["A", stranger, "A{stranger}"], 3)
+  expect counted([], 2).invalid.unknown_mark == 2
+}
+
 // Ada wins before and after, but Bo would win with the start of the one and the end of the other.
 test "a file whose ballots are sorted during the count isn't counted" {
   header = "candidate A: Ada\ncandidate B: Bo\ntie rule: lot\nlot: BA\nballots: 5000\n"
@@ -104,5 +111,12 @@ test "a file whose ballots are sorted during the count isn't counted" {
 
   _ = tasks.sleep(1s)
   Fs.write_file("election", header + for_ada + for_bo)
+  expect file.count([]) fails io.Error { reason: :changed, .. }
+}
+
+test "a file that grows within one tick of the disk's clock isn't counted" {
+  save(2, ["A"], 1)
+  var file = open("election")
+  Fs.files["election"].extend("\nB")
   expect file.count([]) fails io.Error { reason: :changed, .. }
 }
