@@ -16,7 +16,12 @@ pub type Fault = blank | repeated_candidate | unknown_mark
 
 pub data Invalid { blank: Size = 0, repeated_candidate: Size = 0, unknown_mark: Size = 0 }
 
-pub fn Invalid.total(self) -> Int { @blank + @repeated_candidate + @unknown_mark }
+pub fn Invalid.total(self) -> Int {
+  // The claims that ballots add up all rest on this, so no reason may be left out or added twice.
+  claim result == Fault.all.sum(fault => @number_with(fault))
+
+  @blank + @repeated_candidate + @unknown_mark
+}
 
 pub spec fn Invalid.number_with(self, fault: Fault) -> Int {
   match fault {
