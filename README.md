@@ -69,16 +69,16 @@ These are for 100 million ballots among sixteen candidates, on four cores of a X
 Each ballot that's kept takes 8 bytes, so one close round can add 100 MB or more. With only AVX2, the first two take twice as long. Lines that are written in some other way, such as `A, B, C` or `A,,B`, go to a plain reader that's over ten times slower.
 
 ## What's proved
-The proofs are of the vector code that really runs, and of any number of ballots. Their lemmas are in src/proofs/. They cover two stages, and the code that joins the two is only tested.
+The proofs are of the vector code that really runs, and of any number of ballots. Their lemmas are in src/proofs/. They cover two stages. That the first is given all of the file, and the second all of the first's ballots, is only tested.
 
 **From a piece of text to its ballots** (`Reader.add_lines` in src/fast_lines.stet):
 
 - Each line that has more than whitespace becomes exactly one ballot, and nothing else does.
 - A valid ballot has the voter's choices in the order that they were written. An invalid one is counted as blank, or under its first mistake from the left.
 
-**From the ballots that were read to the rounds** (`count` in src/rounds.stet):
+**From the ballots that were read to the rounds** (`count` in src/rounds.stet, and its callers):
 
-- In every round, active, exhausted and invalid ballots add up to the number cast, which is the number in the header.
+- In every round, active, exhausted and invalid ballots add up to the number that were read.
 - Squeezing a ballot never changes the order of the names that stay, and neither drops nor adds one.
 - In every round, each ballot counts for its highest choice among those who remain, and is exhausted only if it has none.
 - A transfer says just where the ballots of the candidate who left went. Each round's totals are the last round's plus its transfer.
@@ -86,6 +86,7 @@ The proofs are of the vector code that really runs, and of any number of ballots
 - The eliminated candidate has the fewest votes, and nobody else leaves in that round.
 - A tie is recorded exactly when others are level with them, and names just those who are level. The declared rule picks who goes out, and the record says truly which earlier rounds narrowed the tie, and whether the lot was needed.
 - The first round has everyone who isn't withdrawn, and a withdrawn candidate is in no round and has no votes.
+- The count is among the header's candidates and under its tie rule, and withdraws just those whose letters were given, however the file is read.
 - Two counts of the same ballots agree in every detail, whatever the forecast, the order of the ballots, and how the cores shared them.
 - A wrong forecast never makes a count fail. The file is read again with every ballot kept, and that count needs no forecast.
 
@@ -98,8 +99,9 @@ Both stages always come to an end. Neither is proved never to panic, but nothing
 - Before the rounds, no ballot is with someone who isn't a candidate. When a tie is settled, the lot has one of those who are left in it. The program panics if either is false, or if a total overflows.
 
 ## What's only tested
-- Reading the header and the options, and passing the tie rule and the withdrawals on to the count.
+- Reading the header and the options, and telling the reader which letters are candidates'.
 - Cutting a file or a pipe into pieces of text, so that each line is in just one. Reading on all cores is compared with reading in order, wherever the cuts fall, in any order of turns, and on a failing disk.
+- That a change to the file is noticed. A test rewrites it before each of the program's file operations in turn.
 - That both reports and the exit code show what was counted, including each tie. On generated elections, every line of the text and every field of the JSON is compared with a plain count.
 - That the built program gives the same report from a file, from a pipe, and on 1, 2, 3, 7 and 16 cores. test/large.py, which needs Python 3, tries that on four elections of eight to ten million ballots, one of which misleads its sample, and checks their totals and transfers.
 - That a forecast is usually right, and that the vector code reads ordinary lines itself. Those only affect time and memory.

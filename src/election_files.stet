@@ -3,7 +3,7 @@
 import io
 import streams
 import system
-import ./candidates { Candidate, CandidateCount }
+import ./candidates { Candidate, CandidateCount, everyone }
 import ./elections { Election, Header, Problem }
 import ./fast_lines
 import ./forecasts { Forecast, WrongForecast }
@@ -52,14 +52,19 @@ pub fn open(path: Path?) -> ElectionFile {
   ElectionFile { election, file, version, input }
 }
 
+// Whether it has the header's number of ballots, candidates and tie rule, and these withdrawals.
+spec fn is_as_declared(count: Count, election: Election, withdrawn: [Candidate]) -> Bool {
+  standing = everyone(election.names.size).filter(each => not withdrawn.has(each))
+  count.cast == election.cast and count.follows_rules(standing, election.tie_rule)
+}
+
 // A file that has no more than one stretch is read on one core. Tests pass a smaller size.
 pub fn ElectionFile.count(
   edit self,
   withdrawn: [Candidate],
   stretch_size: Size = 1 << 20,
 ) -> Count {
-  // A file that was cut short, or had ballots added, is never counted.
-  claim if succeeds { result.cast == @election.cast }
+  claim if succeeds { is_as_declared(result, @election, withdrawn) }
 
   // A wrong forecast is always made good, by a count that keeps every ballot.
   claim never fails WrongForecast
@@ -77,7 +82,7 @@ pub fn ElectionFile.count(
 
 fn count_all(take parts: List<Piles>, election: Election, withdrawn: [Candidate]) -> Count {
   proved require every piles in parts { piles.dealt.is_empty() }
-  claim if succeeds { result.cast == election.cast }
+  claim if succeeds { is_as_declared(result, election, withdrawn) }
   claim if every piles in old parts { piles.forecast == Forecast.unknown() } {
     never fails WrongForecast
   }
@@ -99,7 +104,7 @@ fn ElectionFile.as_large(self, stretch_size: Size) -> LargeFile? {
 }
 
 fn LargeFile.count(self, election: Election, withdrawn: [Candidate]) -> Count {
-  claim if succeeds { result.cast == election.cast }
+  claim if succeeds { is_as_declared(result, election, withdrawn) }
   claim never fails WrongForecast
 
   forecast = @forecast(election, withdrawn)

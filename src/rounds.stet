@@ -143,6 +143,16 @@ spec fn follow_on(rounds: [Round]) -> Bool {
 
 spec fn votes_in(rounds: [Round]) -> [Votes] { rounds.map(round => round.votes) }
 
+// What can be said of a count without its ballots: it starts with those who are standing, and runs
+// to its end by rounds that add up, and are decided fairly under this tie rule.
+pub spec fn Count.follows_rules(self, standing: [Candidate], rule: TieRule) -> Bool {
+  (@rounds.first() is some(first) and first.continuing == standing)
+    and (@rounds.last() is some(last) and last.decision is not :eliminated(_, _))
+    and follow_on(@rounds)
+    and (every round in @rounds { round.adds_up_to(@cast) })
+    and every at, round in @rounds { round.is_fair(rule, votes_in(@rounds[..at])) }
+}
+
 // Fails if the ballots were read with a forecast that turns out to be wrong.
 pub fn count(
   take ledger: Ledger,
