@@ -93,7 +93,7 @@ The proofs are of the vector code that really runs, and of any number of ballots
 Both stages always come to an end. Neither is proved never to panic, but nothing is printed until the count is complete.
 
 ## What's checked at run time
-- The file has as many ballots as its header says, or it's refused.
+- The file has as many ballots as its header says, or it's refused. A cut inside the last ballot isn't noticed (see NOTES.md).
 - The file has the same size and modification time after the count as before it, or it's refused. A write that leaves both as they were isn't noticed.
 - Each elimination and withdrawal fits the forecast that the ballots were read with, or they're read again.
 - Before the rounds, no ballot is with someone who isn't a candidate. When a tie is settled, the lot has one of those who are left in it. The program panics if either is false, or if a total overflows.
