@@ -94,7 +94,7 @@ Both stages always come to an end. Neither is proved never to panic, but nothing
 
 ## What's checked at run time
 - The file has as many ballots as its header says, or it's refused. A cut inside the last ballot isn't noticed (see NOTES.md).
-- The file has the same size and modification time after the count as before it, or it's refused. A write that leaves both as they were isn't noticed.
+- The file has the same size and modification time after the count as before it, or it's refused. A write that leaves both as they were isn't noticed. Standard input that's already partly read, or is open for writing too, is taken as a pipe and has no such check.
 - Each elimination and withdrawal fits the forecast that the ballots were read with, or they're read again.
 - Before the rounds, no ballot is with someone who isn't a candidate. When a tie is settled, the lot has one of those who are left in it. The program panics if either is false, or if a total overflows.
 
