@@ -4,12 +4,7 @@
 SPEC.md leaves these open. Each is settled for now as it says here, and an association's bylaws may say otherwise.
 
 - **Must the last ballot end with a line ending?** No, so a file or a pipe that's cut off inside its last ballot is counted, with that ballot shortened. That can change the winner: Bo wins `A`, `A`, `B`, `B`, `CB`, but without the last `B` it's a dead heat. Requiring the ending would catch every cut, and would refuse files from editors that write none.
-- **Which tie rule, and who declares it?** The election file does, and there's no default. It picks `backwards`, `forwards` or `lot`, and gives the order of a lot that was drawn before the count. The program draws nothing, so a recount can't come out differently.
-- **Is a ballot good up to its first mistake?** No. One that repeats a candidate, or has any mark that isn't a candidate's letter, is invalid as a whole. So is a blank one.
 - **How does a spreadsheet write a blank ballot?** As commas alone. `-,,` is reported as an unknown mark, and a line of tabs alone is skipped, so that its file is refused as a ballot short. Both could be taken as blank instead.
-- **May two names look alike?** Yes, if they differ in their inner spaces or by an invisible character, since reports always give the letter too. Refusing them would catch more candidates who were entered twice.
-- **What becomes of a ballot that ranks only withdrawn candidates?** It's exhausted before round 1. A withdrawal never makes a ballot valid or invalid.
-- **May several candidates go out at once?** No. One goes in each round, even if several have no votes, and that's a tie like any other.
 
 ## Rules that must always hold
 1. No ballot is lost or counted twice: in every round, active, exhausted and invalid ballots add up to the number cast.
@@ -24,11 +19,15 @@ SPEC.md leaves these open. Each is settled for now as it says here, and an assoc
 ## Other rules
 - An empty line is skipped, and isn't a blank ballot. A line of commas alone is one.
 - A skipped rank, as in `A,,B`, is closed up. Equal ranks, as in `A=B`, are an unknown mark.
-- A ballot with several mistakes is reported under the first from the left.
+- A ballot with a mistake is invalid as a whole. One with several is reported under the first from the left.
 - A header line that starts with `#` is a comment. After `ballots:` it's an invalid ballot.
 - The header is UTF-8. Lines may end in LF or CR LF, and the last needs no ending.
 - A file that's written to, or even touched, during its count is refused. If another is renamed over it, the one that was opened is counted.
 - Names that differ only in case are refused (but not by Turkish rules for I), and so is a name or a title with a control character.
+- Names that differ in their inner spaces, or by an invisible character, are accepted, since reports always give the letter too.
+- The file declares the tie rule and the lot, and there's no default. The program draws nothing, so a recount can't come out differently.
+- One candidate goes out in each round, even if several have no votes, and that's a tie like any other.
 - A dead heat between the last two is a tie for last place. The other candidate wins in one more round.
 - `--withdraw` takes a letter, and never a name. Withdrawing everyone leaves no winner.
+- A ballot that ranks only withdrawn candidates is exhausted before round 1. A withdrawal never makes a ballot valid or invalid.
 - A recount's tie rule looks at the recount's own rounds.

@@ -63,6 +63,11 @@ test "candidates can be told apart" {
   expect parse_with("Bo", each("B\ro", "B\u{1b}[2Jo", "B\u{202e}o")) fails :control_character
 }
 
+test "names may differ by just their inner spaces, or an invisible character" {
+  name = each("Zoë  Ng", "ZoëNg", "Zoë N\u{200b}g")
+  expect parse_with("Bo", name) is some(election) and election.names[1] == name
+}
+
 test "there's room for sixteen candidates" {
   var header = Header.new()
   for letter in "ABCDEFGHIJKLMNOP".chars { _ = header.add_line("candidate {letter}: {letter}") }
