@@ -15,12 +15,26 @@ const chair_json: Str = embed "../samples/chair.report.json"
 
 const two_candidates = "candidate A: Ada\ncandidate B: Bo\ntie rule: lot\nlot: BA\n"
 
+const three_candidates =
+  "candidate A: Ada\ncandidate B: Bo\ncandidate C: Cy\ntie rule: backwards\nlot: CBA\n"
+
 fn with_tool(scene: fn()) {
   scenarios.run(main, autostart: false, files: [("chair.txt", chair)], scene)
 }
 
 fn refused(message: Str) -> CommandResult {
   CommandResult { exit_code: 2, stderr: "runoff: {message}\n" }
+}
+
+const no_last_ending = "the last line has no line ending, so the input may have been cut short. "
+  + "If you know that it's whole, adding one will do"
+
+// Expects the same result from a file as from a pipe, and returns it.
+fn run_both_ways(election: Str, options: Str = "") -> CommandResult {
+  write_file("election", election)
+  result = run_command("{options} election")
+  expect run_command(options, input: election) == result
+  result
 }
 
 test "the sample election, from a file or from standard input" with scenarios {
@@ -69,6 +83,14 @@ test "a file with too few or too many ballots isn't counted" with scenarios {
       == refused("the header says `ballots: 16`, but the file has 15")
     expect run_command("", input: chair + "A\n")
       == refused("the header says `ballots: 16`, but the file has 17")
+  })
+}
+
+test "input that's cut inside its last ballot is refused" with scenarios {
+  whole = three_candidates + "ballots: 5\nA\nA\nB\nB\nCB\n"
+  with_tool(() => {
+    expect run_both_ways(whole).stdout.contains("Bo (B) is elected")
+    expect run_both_ways(whole.trim_suffix("B\n")) == refused(no_last_ending)
   })
 }
 
