@@ -1,6 +1,7 @@
 import random
 import system { FakeDisk }
 import tasks
+import ./ballot_lines
 import ./candidates { everyone }
 import ./helpers { any_ranking }
 import ./ties { Method }
@@ -42,6 +43,24 @@ test "a file is counted the same on all cores as in order" (
   save(count, lines, lines.size, method)
   withdrawn = List.filled_by(rng.below(3), _ => Candidate(rng.below(count)))
   expect counted(withdrawn, 1 + rng.below(1000)) == counted(withdrawn, in_order)
+}
+
+test "a file that's cut at any byte is refused, or counted as the whole is" (seed: u64) {
+  var rng = random.new(seed)
+  pieces: [Str] = ["A", "B", "C", "-", "?", ",", " ", "\t", "\r"]
+  lines = List.filled_by(rng.below(6), _ => {
+    List.filled_by(rng.below(5), _ => pieces[rng.below(pieces.size)]).join("")
+  })
+
+  papers = ballot_lines.read(lines.join("\n"), 3)
+  save(3, lines + [""], papers.valid.size + papers.invalid.total())
+  expected = counted([], in_order)
+
+  stretch_size = each(2, in_order)
+  while Fs.files["election"].pop() is not none {
+    found = counted([], stretch_size) catch BadFile(_) { continue }
+    expect found == expected
+  }
 }
 
 test "a failing disk never changes a count" {

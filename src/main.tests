@@ -94,6 +94,19 @@ test "input that's cut inside its last ballot is refused" with scenarios {
   })
 }
 
+test "input that's cut at any byte is refused, or has the report of the whole" with scenarios {
+  body = each("ballots: 5\nA\nA\nB\nB\nC,B\n \n", "ballots: 01\nA\n")
+  whole = (three_candidates + body).replace("\n", each("\n", "\r\n"))
+  with_tool(() => {
+    expected = run_both_ways(whole)
+    expect expected.exit_code == 0
+    for size in 0..whole.size {
+      result = run_both_ways(whole.first_bytes(size))
+      expect result == expected or (result.exit_code, result.stdout) == (2, "")
+    }
+  })
+}
+
 test "input that can't be read, or has a bad header, is refused" with scenarios {
   with_tool(() => {
     expect run_command("x") == refused("\"x\": no such file or folder")
