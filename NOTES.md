@@ -3,7 +3,6 @@
 ## Open questions
 SPEC.md leaves these open. Each is settled for now as it says here, and an association's bylaws may say otherwise.
 
-- **Must the last ballot end with a line ending?** No, so a file or a pipe that's cut off inside its last ballot is counted, with that ballot shortened. That can change the winner: Bo wins `A`, `A`, `B`, `B`, `CB`, but without the last `B` it's a dead heat. Requiring the ending would catch every cut, and would refuse files from editors that write none.
 - **How does a spreadsheet write a blank ballot?** As commas alone. `-,,` is reported as an unknown mark, and a line of tabs alone is skipped, so that its file is refused as a ballot short. Both could be taken as blank instead.
 
 ## Rules that must always hold
@@ -15,13 +14,15 @@ SPEC.md leaves these open. Each is settled for now as it says here, and an assoc
 6. A withdrawn candidate gets no votes, and the recount goes as if they had never stood.
 7. A sample never decides anything. The report is the same from a file or a pipe, and on any number of cores.
 8. A report is of one version of the file, and never of parts of two.
+9. If an input that can be counted is cut short at any byte, it's either refused or gives the same report as the whole.
 
 ## Other rules
 - An empty line is skipped, and isn't a blank ballot. A line of commas alone is one.
 - A skipped rank, as in `A,,B`, is closed up. Equal ranks, as in `A=B`, are an unknown mark.
 - A ballot with a mistake is invalid as a whole. One with several is reported under the first from the left.
 - A header line that starts with `#` is a comment. After `ballots:` it's an invalid ballot.
-- The header is UTF-8. Lines may end in LF or CR LF, and the last needs no ending.
+- The header is UTF-8. Lines may end in LF or CR LF.
+- A missing line feed at the end is only reported if there's no other reason to refuse the input.
 - A file that's written to, or even touched, during its count is refused. If another is renamed over it, the one that was opened is counted.
 - Names that differ only in case are refused (but not by Turkish rules for I), and so is a name or a title with a control character.
 - Names that differ in their inner spaces, or by an invisible character, are accepted, since reports always give the letter too.

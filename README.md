@@ -26,6 +26,8 @@ With no file it reads standard input. It exits with 0 if someone is elected, 1 i
 
 Only the title is optional. Candidates are lettered in order from A. `ballots:` gives the number cast and ends the header, and a file that has any other number of ballots is refused.
 
+The input's last byte has to be a line feed, or it's refused, since it may have been cut short. Some editors leave that off, so a hand-edited file may be refused too. If you know that it's whole, add a line ending.
+
 Each ballot is a line of capital letters, first choice first. Spaces, tabs and commas between them are ignored. A ballot is invalid if it's blank (`-`), repeats a candidate, or has any other mark.
 
 | Tie rule | Of those tied for last place, it eliminates |
@@ -93,7 +95,7 @@ The proofs are of the vector code that really runs, and of any number of ballots
 Both stages always come to an end. Neither is proved never to panic, but nothing is printed until the count is complete.
 
 ## What's checked at run time
-- The file has as many ballots as its header says, or it's refused. A cut inside the last ballot isn't noticed (see NOTES.md).
+- The input has as many ballots as its header says, and ends with a line feed, or it's refused.
 - The file has the same size and modification time after the count as before it, or it's refused. A write that leaves both as they were isn't noticed. Standard input that's already partly read, or is open for writing too, is taken as a pipe and has no such check.
 - Each elimination and withdrawal fits the forecast that the ballots were read with, or they're read again.
 - Before the rounds, no ballot is with someone who isn't a candidate. When a tie is settled, the lot has one of those who are left in it. The program panics if either is false, or if a total overflows.
@@ -101,6 +103,7 @@ Both stages always come to an end. Neither is proved never to panic, but nothing
 ## What's only tested
 - Reading the header and the options, and telling the reader which letters are candidates'.
 - Cutting a file or a pipe into pieces of text, so that each line is in just one. Reading on all cores is compared with reading in order, wherever the cuts fall, in any order of turns, and on a failing disk.
+- That input which is cut short is refused, or gives the report of the whole. Small elections are cut at every byte, and read from a pipe, in order and on all cores.
 - That a change to the file is noticed. A test rewrites it before each of the program's file operations in turn.
 - That both reports and the exit code show what was counted, including each tie. On generated elections, every line of the text and every field of the JSON is compared with a plain count.
 - That the built program gives the same report from a file, from a pipe, and on 1, 2, 3, 7 and 16 cores. test/large.py, which needs Python 3, tries that on four elections of eight to ten million ballots, one of which misleads its sample, and checks their totals and transfers.

@@ -13,7 +13,11 @@ import ./rounds { Count }
 import ./samples
 import ./stretches { Plan, Span }
 
-pub type BadFile = bad_line(Int, Problem) | no_ballots | wrong_cast(declared: Size, found: Size)
+pub type BadFile =
+  | bad_line(Int, Problem)
+  | no_ballots
+  | wrong_cast(declared: Size, found: Size)
+  | no_last_ending
 
 BadFile is Shown {
   fn text(self) -> LogLine {
@@ -22,6 +26,7 @@ BadFile is Shown {
       :no_ballots => "the file ends before its `ballots:` line"
       :wrong_cast(declared, found) =>
         "the header says `ballots: {declared}`, but the file has {found}"
+      :no_last_ending => "the last line has no line ending, so the input may have been cut short. If you know that it's whole, adding one will do"
     }
   }
 }
@@ -33,6 +38,7 @@ pub unique type ElectionFile {
   file: io.File?,
   version: Version?,
   input: io.Reader,
+  header_has_ending: Bool,
 }
 
 type Version { size: Int, modified: system.FileTime }
@@ -48,8 +54,8 @@ pub fn open(path: Path?) -> ElectionFile {
   file = if path is some(named) { io.open(named) } else { io.open_stdin() }
   version = if file is some(opened) { version_of(opened) } else { none }
   var input = if file is some(opened) { opened.reader() } else { io.stdin() }
-  election = read_header(edit input)
-  ElectionFile { election, file, version, input }
+  (election, header_has_ending) = read_header(edit input)
+  ElectionFile { election, file, version, input, header_has_ending }
 }
 
 // Whether it has the header's number of ballots, candidates and tie rule, and these withdrawals.
@@ -69,14 +75,21 @@ pub fn ElectionFile.count(
   // A wrong forecast is always made good, by a count that keeps every ballot.
   claim never fails WrongForecast
 
+  var has_ending = @header_has_ending  // Whether the last line so far has its line feed.
   count = if @as_large(stretch_size) is some(large) {
+    has_ending = large.has_ending()
     large.count(@election, withdrawn)
   } else {
-    count_all([read_in_order(edit @input, @election.candidate_count())], @election, withdrawn)
+    piles = read_in_order(edit @input, edit has_ending, @election.candidate_count())
+    count_all([piles], @election, withdrawn)
   }
 
   // Parts of two versions can add up to the number cast, and elect someone who wins in neither.
   if @file is some(file) and version_of(file) != @version { fail file.error(:changed) }
+
+  // A cut inside the last ballot leaves their number right. This comes after every other refusal,
+  // since its message says that adding an ending will do.
+  if not has_ending { fail BadFile.no_last_ending }
   count
 }
 
@@ -102,6 +115,8 @@ fn ElectionFile.as_large(self, stretch_size: Size) -> LargeFile? {
   if end - start <= stretch_size { return none }
   LargeFile { file, body: Span { start: start - 1, end }, stretch_size }
 }
+
+fn LargeFile.has_ending(self) -> Bool { @file.read_exact(@body.end - 1, 1) is some(['\n']) }
 
 fn LargeFile.count(self, election: Election, withdrawn: [Candidate]) -> Count {
   claim if succeeds { is_as_declared(result, election, withdrawn) }
@@ -161,8 +176,8 @@ fn LargeFile.read(self, one_in: Size, election: Election, forecast: Forecast) ->
   stretches.read(@file, @body, plan, election.candidate_count(), forecast)
 }
 
-// Only a batch of the text is in memory at a time.
-fn read_in_order(edit input: io.Reader, count: CandidateCount) -> Piles {
+// Only a batch of the text is in memory at a time. `has_ending` is left alone if there's no text.
+fn read_in_order(edit input: io.Reader, edit has_ending: Bool, count: CandidateCount) -> Piles {
   claim if succeeds { result.is_as_read(Forecast.unknown()) }
 
   var piles = Piles.new(), reader = fast_lines.Reader.new(count)
@@ -170,18 +185,25 @@ fn read_in_order(edit input: io.Reader, count: CandidateCount) -> Piles {
   while batches.next(() => input.next()) {
     text = batches.line_with_ending()
     reader.add_lines(edit piles, text, text.size)
+    has_ending = text.ends_with("\n")
   }
 
   piles
 }
 
-fn read_header(edit input: io.Reader) -> Election {
-  var header = Header.new(), number = 0
-  while input.read_line() is some(line) {
-    number += 1
-    finished = header.add_line(line) catch problem { fail BadFile.bad_line(number, problem) }
-    if finished is some(election) { return election }
-  }
+const byte_order_mark = "\u{feff}"
 
-  fail BadFile.no_ballots
+// Also returns whether the header's last line has its line feed, which `read_line` would hide.
+fn read_header(edit input: io.Reader) -> (Election, Bool) {
+  var header = Header.new(), number = 0
+  loop {
+    start = input.position()
+    line = input.read_until('\n') else fail BadFile.no_ballots
+    has_ending = input.position() > start + line.size
+    number += 1
+
+    text = if number == 1 { line.strip_prefix(byte_order_mark) else line[..] } else { line[..] }
+    finished = header.add_line(text) catch problem { fail BadFile.bad_line(number, problem) }
+    if finished is some(election) { return (election, has_ending) }
+  }
 }

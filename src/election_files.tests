@@ -14,7 +14,7 @@ fn save(count: CandidateCount, lines: [Text], cast: Size, method: Method = :back
   letters = everyone(count).map(each => candidates.letter(each))
   var header = letters.map(each => "candidate {each}: Name {each}")
   header += ["tie rule: {method.name}", "lot: {letters.join("")}", "ballots: {cast}"]
-  Fs.files["election"] = copy ("\u{feff}" + (header + lines).join("\n")).bytes
+  Fs.files["election"] = copy ("\u{feff}" + (header + lines).join("\n") + "\n").bytes
 }
 
 fn counted(withdrawn: [Candidate], stretch_size: Size) -> Count {
@@ -53,7 +53,7 @@ test "a file that's cut at any byte is refused, or counted as the whole is" (see
   })
 
   papers = ballot_lines.read(lines.join("\n"), 3)
-  save(3, lines + [""], papers.valid.size + papers.invalid.total())
+  save(3, lines, papers.valid.size + papers.invalid.total())
   expected = counted([], in_order)
 
   stretch_size = each(2, in_order)
@@ -114,6 +114,14 @@ test "a large file with too few or too many ballots isn't counted" {
   expect counted([], 16) fails BadFile.wrong_cast(cast, 100)
 }
 
+test "a large file needs its last line feed, but a wrong number of ballots is reported first" {
+  cast = each(99, 100, 101)
+  save(2, List.filled(100, each("AB", "AB\r")), cast)
+  _ = Fs.files["election"].pop()
+  expected = if cast == 100 { BadFile.no_last_ending } else { BadFile.wrong_cast(cast, 100) }
+  expect counted([], 16) fails BadFile(found) and found == expected
+}
+
 test "in a large file too, a letter that no candidate has is an unknown mark" {
   count = CandidateCount(each(1..16))
   stranger = candidates.letter(count)
@@ -136,6 +144,14 @@ test "a file whose ballots are sorted during the count isn't counted" {
 test "a file that grows within one tick of the disk's clock isn't counted" {
   save(2, ["A"], 1)
   var file = open("election")
-  Fs.files["election"].extend("\nB")
+  Fs.files["election"].extend("B\n")
   expect file.count([]) fails io.Error { reason: :changed, .. }
+}
+
+test "a file whose last line is finished during the count is refused as changed" {
+  save(2, ["A", "B"], 2)
+  _ = Fs.files["election"].pop()
+  var file = open("election")
+  Fs.files["election"].extend("A\n")
+  expect file.count([], each(2, in_order)) fails io.Error { reason: :changed, .. }
 }

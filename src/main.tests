@@ -50,11 +50,10 @@ test "the sample election as JSON" with scenarios {
   })
 }
 
-test "a file saved on Windows, or with no last newline, counts the same" with scenarios {
+test "a file saved on Windows counts the same" with scenarios {
   with_tool(() => {
     windows = "\u{feff}" + chair.replace("\n", "\r\n")
     expect run_command("", input: windows) == CommandResult { stdout: chair_report }
-    expect run_command("", input: chair.trim()) == CommandResult { stdout: chair_report }
   })
 }
 
@@ -71,7 +70,7 @@ test "a tie that the lot settles is disclosed" with scenarios {
 
 test "an election with no valid ballot has a report, and exits with 1" with scenarios {
   with_tool(() => {
-    result = run_command("", input: two_candidates + each("ballots: 0", "ballots: 1\n-\n"))
+    result = run_command("", input: two_candidates + each("ballots: 0\n", "ballots: 1\n-\n"))
     expect result.exit_code == 1
     expect result.stdout.ends_with("since no ballot is in play.\n\nRounds with a tie: none\n")
   })
@@ -91,6 +90,28 @@ test "input that's cut inside its last ballot is refused" with scenarios {
   with_tool(() => {
     expect run_both_ways(whole).stdout.contains("Bo (B) is elected")
     expect run_both_ways(whole.trim_suffix("B\n")) == refused(no_last_ending)
+  })
+}
+
+test "the last byte has to be a line feed, whatever the last line is" with scenarios {
+  body =
+    each("ballots: 0", "ballots: 0\n  ", "ballots: 1\nCB", "ballots: 1\r\nCB", "ballots: 1\nC?")
+  election = three_candidates + body + each("", "\r")
+  with_tool(() => {
+    expect run_both_ways(election, each("", "--json")) == refused(no_last_ending)
+  })
+}
+
+test "any other reason to refuse the input comes before a missing line feed" with scenarios {
+  cut = three_candidates + "ballots: 5\nA\nA\nB\nB"
+  with_tool(() => {
+    expect run_both_ways(cut) == refused("the header says `ballots: 5`, but the file has 4")
+    expect run_both_ways(cut + "\nC", "-w D")
+      == refused("--withdraw: no candidate has the letter D")
+    expect run_both_ways(three_candidates.trim())
+      == refused("the file ends before its `ballots:` line")
+    expect run_both_ways(three_candidates + "ballots:")
+      == refused("line 6: expected the number of ballots that were cast")
   })
 }
 
@@ -230,7 +251,7 @@ fn run_poll(poll: Poll, options: Str) -> CommandResult {
     "ballots: {poll.papers.size}",
   ]
   withdrawals = poll.withdrawn.map(each => " -w {each}").join("")
-  run_command("{options}{withdrawals}", input: (lines + poll.papers).join("\n"))
+  run_command("{options}{withdrawals}", input: (lines + poll.papers).join("\n") + "\n")
 }
 
 test "the JSON report matches a plain count" (seed: u64, method: Method) with scenarios {

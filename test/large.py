@@ -5,6 +5,7 @@ The other tests run vector code a lane at a time, and on one thread. This one us
 real instructions and several numbers of cores, and lines that cross from one read to the next.
 """
 import json
+import os
 import random
 import subprocess
 from collections import Counter
@@ -72,11 +73,15 @@ def tally(rankings, continuing):
     return Counter({letter: count * COPIES for letter, count in favorites.items()})
 
 
-def run(withdrawn):
-    """Counts the file by name, as standard input, through a pipe and on each number of cores."""
+def ways_to_count(withdrawn):
+    """By the file's name, as standard input, through a pipe and on each number of cores."""
     command = '"$PROGRAM" --json' + "".join(f" --withdraw {letter}" for letter in withdrawn)
     ways = [f"{command} election.txt", f"{command} < election.txt", f"cat election.txt | {command}"]
-    ways += [f"STET_CORES={cores} {command} election.txt" for cores in CORES]
+    return ways + [f"STET_CORES={cores} {command} election.txt" for cores in CORES]
+
+
+def run(withdrawn):
+    ways = ways_to_count(withdrawn)
     [output, *others] = [subprocess.check_output(way, shell=True) for way in ways]
     for way, other in zip(ways[1:], others):
         assert other == output, f"{way} gives another report"
@@ -114,6 +119,14 @@ def check(rankings, cast, withdrawn):
     assert 2 * last["votes"][report["winner"]] > last["active"]
 
 
+def check_without_last_byte():
+    os.truncate("election.txt", os.path.getsize("election.txt") - 1)
+    for way in ways_to_count(withdrawn=""):
+        result = subprocess.run(way, shell=True, capture_output=True)
+        assert (result.returncode, result.stdout) == (2, b""), f"{way} counts a file that's cut"
+        assert b"no line ending" in result.stderr
+
+
 for any_ranking, size, line_of, arrange in [
     (level_ranking, 39_000, mixed_line, rng.shuffle),
     (uneven_ranking, 39_000, compact_line, rng.shuffle),
@@ -124,3 +137,5 @@ for any_ranking, size, line_of, arrange in [
     cast = write_election(rankings, line_of, arrange)
     check(rankings, cast, withdrawn="")
     check(rankings, cast, withdrawn="AHP")
+
+check_without_last_byte()
