@@ -76,6 +76,32 @@ test "an election with no valid ballot has a report, and exits with 1" with scen
   })
 }
 
+test "a dash among empty cells is a blank ballot" with scenarios {
+  election = three_candidates + "ballots: 8\nA,B,\nA,,\nB,C,A\n-,,\n, - ,\n-,-,\nA,-,\n--\n"
+  with_tool(() => {
+    expect run_both_ways(election) == CommandResult {
+      stdout: """
+        Ballots cast: 8
+        Invalid: 2 blank, 0 with a repeated candidate, 3 with an unknown mark
+        Tie rule: earlier rounds from the latest backwards, then the lot C, B, A
+
+        Round 1
+          Ada (A)    2
+          Bo (B)     1
+          Cy (C)     0
+          Active     3
+          Exhausted  0
+          Invalid    5
+          Cast       8
+        Ada (A) is elected, with a majority of the active ballots.
+
+        Rounds with a tie: none
+
+        """,
+    }
+  })
+}
+
 test "a file with too few or too many ballots isn't counted" with scenarios {
   with_tool(() => {
     expect run_command("", input: chair.trim_suffix("A=B\n"))
