@@ -36,7 +36,7 @@ pub spec fn ballot_with(letters: [u8]) -> Ballot {
 // The ballot on a line that has been trimmed, and isn't empty.
 pub spec fn paper_on(line: [u8], count: CandidateCount) -> Paper {
   marks = marks_in(line)
-  if line == "-".bytes or marks.is_empty() { return :invalid(:blank) }
+  if marks == "-".bytes or marks.is_empty() { return :invalid(:blank) }
   if first_mistake(marks, count) is some(fault) {
     :invalid(fault)
   } else {

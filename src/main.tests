@@ -247,6 +247,9 @@ test "a mistyped withdrawal is refused without waiting for the ballots" with sce
   })
 }
 
+// Blank papers, and some that could be mistaken for them.
+const sparse_papers: List<Text> = ["-", "-,,", ", - ,", "\t-,", ",,", "--", "-,-", "A,-"]
+
 // Polls are small, so ties are common. About one paper in six is damaged or spaced out.
 fn any_poll(seed: u64, method: Method) -> Poll {
   var rng = random.new(seed)
@@ -260,7 +263,9 @@ fn any_poll(seed: u64, method: Method) -> Poll {
       marks.insert(rng.below(marks.size + 1), oddities[rng.below(oddities.size)])
     }
 
-    papers.push(if rng.below(30) == 0 { "-" } else { marks.join("") })
+    papers.push(
+      if rng.below(15) == 0 { sparse_papers[rng.below(sparse_papers.size)] } else { marks.join("") }
+    )
   }
 
   rng.shuffle(edit order)

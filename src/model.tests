@@ -20,7 +20,7 @@ pub fn expected_report(poll: Poll) -> Report {
     mistake = List
       .filled_by(marks.size, at => at)
       .first_where(at => not poll.letters.has(marks[at]) or marks[..at].has(marks[at]))
-    if marks.is_empty() or paper == "-" {
+    if marks.is_empty() or marks == ["-"] {
       invalid.blank += 1
     } else if mistake is some(at) {
       if poll.letters.has(marks[at]) {
