@@ -3,7 +3,7 @@
 ## Open questions
 SPEC.md leaves these open. Each is settled for now as it says here, and an association's bylaws may say otherwise.
 
-- **How does a spreadsheet write a blank ballot?** As commas alone. `-,,` is reported as an unknown mark, and a line of tabs alone is skipped, so that its file is refused as a ballot short. Both could be taken as blank instead.
+- **How does a spreadsheet write a blank ballot?** As commas alone, or with one `-`. A line of tabs alone is skipped, so that its file is refused as a ballot short. It could be taken as blank instead.
 
 ## Rules that must always hold
 1. No ballot is lost or counted twice: in every round, active, exhausted and invalid ballots add up to the number cast.

@@ -28,7 +28,7 @@ Only the title is optional. Candidates are lettered in order from A. `ballots:` 
 
 The input's last byte has to be a line feed, or it's refused, since it may have been cut short. Some editors leave that off, so a hand-edited file may be refused too. If you know that it's whole, add a line ending.
 
-Each ballot is a line of capital letters, first choice first. Spaces, tabs and commas between them are ignored. A ballot is invalid if it's blank (`-`), repeats a candidate, or has any other mark.
+Each ballot is a line of capital letters, first choice first. Spaces, tabs and commas between them are ignored. A ballot is invalid if it's blank, repeats a candidate, or has any other mark. It's blank if its only mark is one `-`, as in `-` or `-,,`.
 
 | Tie rule | Of those tied for last place, it eliminates |
 |-|-|

@@ -55,14 +55,14 @@ pub spec fn lines_with(paper: Paper, text: [u8], count: CandidateCount) -> Int {
   text.parts('\n').count(line => has_paper(line, paper, count))
 }
 
+const separators = ascii_set(" \t,")
+
 // Fails with the first thing that's wrong, from the left.
 pub fn parse_ballot(marks: [u8], count: CandidateCount) -> Ballot {
   claim match paper_on(marks, count) {
     :valid(ballot) => succeeds and result == ballot
     :invalid(fault) => fails found and found == fault
   }
-
-  if marks == "-".bytes { fail Fault.blank }
 
   var places = [u8(0); max_candidates], is_ranked = [false; max_candidates], size = 0
   for at, mark in marks {
@@ -74,8 +74,12 @@ pub fn parse_ballot(marks: [u8], count: CandidateCount) -> Ballot {
     invariant every each in 0..max_candidates { is_ranked[each] == so_far.has(u8('A' + each)) }
 
     proof one_more_byte(marks, at, count)
-    if mark is ' ' | '\t' | ',' { continue }
-    candidate = candidates.from_letter(mark, count) else fail Fault.unknown_mark
+    if separators.has(mark) { continue }
+    candidate = candidates.from_letter(mark, count) else {
+      is_alone = marks.count(byte => not separators.has(byte)) == 1
+      fail if mark == '-' and is_alone { Fault.blank } else { Fault.unknown_mark }
+    }
+
     if is_ranked[candidate] { fail Fault.repeated_candidate }
     is_ranked[candidate] = true
     places[size] = u8(candidate)

@@ -12,10 +12,16 @@ test "all sixteen places can be used, and no more" {
   expect parse_ballot("ABCDEFGHIJKLMNOPQ", 16) fails :unknown_mark
 }
 
-test "a ballot that ranks nobody is blank" { expect parse_ballot(each("-", ",,,"), 3) fails :blank }
+test "a ballot that ranks nobody is blank" {
+  expect parse_ballot(each("-", ",,,", "-,,", ",\t- ,"), 3) fails :blank
+}
 
 test "any other mark spoils the whole ballot" {
   expect parse_ballot(each("AD", "Ab", "A=B", "A-", "1 2", "# note", "AÉ"), 3) fails :unknown_mark
+}
+
+test "a dash isn't blank if there's another mark" {
+  expect parse_ballot(each("--", "-,-", "A,-", "-,A", "- ?"), 3) fails :unknown_mark
 }
 
 test "the first mistake is the one that's reported" {

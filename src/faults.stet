@@ -24,9 +24,11 @@ pub inline fn find(text: [u8], size: Size, count: CandidateCount) -> Invalid {
   commas = in_line & masks.bitmask_x32(k => text[k] == ',')
   spaces = in_line & masks.bitmask_x32(k => (text[k] == ' ') | (text[k] == '\t'))
   letters = in_line & masks.bitmask_x32(k => text[k] -% 'A' < u8(count))
-  unknown = in_line & ~(commas | spaces | letters)
+  marks = in_line & ~(commas | spaces)
+  unknown = marks & ~letters
   has_control = (unknown & masks.bitmask_x32(k => text[k] < ' ')) != 0
-  is_dash = (size == 1) & (text[0] == '-')
+  dashes = in_line & masks.bitmask_x32(k => text[k] == '-')
+  is_dash = (marks == dashes) & (marks.count_ones() == 1)
   spec line = text[..size]
   proof masks_describe(
     text[..max_line_size],
@@ -45,6 +47,7 @@ pub inline fn find(text: [u8], size: Size, count: CandidateCount) -> Invalid {
   spec known = line[..min(unknown.trailing_zeros(), size)]
   proof before_the_first_unknown(line, count, letters, unknown)
   is_repeated = has_repeat(text, first_letters, proof_only(known), proof_only(count))
+  proof masks_show_a_dash(line, marks, dashes)
   proof fault_is_found(line, known.size, count, is_repeated)
   Invalid {
     blank: Int(is_dash | ((commas == in_line) & (size > 0))),

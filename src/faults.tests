@@ -6,9 +6,10 @@ fn found_in(line: [u8], count: CandidateCount = 3) -> Invalid {
 }
 
 test "the usual mistakes are found without the plain reader" {
-  expect found_in(each("-", ",", ",".repeat(32))) == Invalid { blank: 1 }
+  expect found_in(each("-", "-,,", ",-", ",", ",".repeat(32))) == Invalid { blank: 1 }
   expect found_in(each("ABA", "A,B,B,,", "A A", "AA?")) == Invalid { repeated_candidate: 1 }
-  expect found_in(each("D", "A?A", "A,-,,", ",-", "A=B", "Aa", "É")) == Invalid { unknown_mark: 1 }
+  expect found_in(each("D", "A?A", "A,-,,", "--", "-,-", "-,A", "A=B", "Aa", "É"))
+    == Invalid { unknown_mark: 1 }
 }
 
 test "any other line is left to the plain reader" {

@@ -97,8 +97,6 @@ pub proof fn trimming_keeps_marks(line: [u8]) {
   require has_no_breaks(line)
   claim marks_in(line.trim()) == marks_in(line)
   claim if line.size > 0 and not is_white(line[0]) { not line.trim().is_empty() }
-  claim if line == "-".bytes { line.trim() == line }
-  claim if line.trim() == "-".bytes and line != "-".bytes { line.has(' ') or line.has('\t') }
 
   (start, end) = (trim_start(line), trim_end(line))
   trimming_is(line, start, end)

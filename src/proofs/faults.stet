@@ -146,6 +146,18 @@ proof fn clearing_a_bit(bits: u32, at: Int) {
   claim fewer.count_ones() == bits.count_ones() - Int(has_bit(bits, at)) by bits
 }
 
+proof fn masks_show_a_dash(line: [u8], marks: u32, dashes: u32) {
+  require line.size <= 32
+  require every k in 0..32 {
+    has_bit(marks, k) == (k < line.size and not is_separator(line[k]))
+  }
+
+  require every k in 0..32 { has_bit(dashes, k) == (k < line.size and line[k] == '-') }
+  claim (marks == dashes and marks.count_ones() == 1) == (marks_in(line) == "-".bytes)
+
+  ones_count_marks(line, marks)
+}
+
 spec fn has_fault(line: [u8], fault: Fault, count: CandidateCount) -> Bool {
   every paper: Paper {
     lines_with(paper, line, count) == Int(paper == :invalid(fault))
@@ -164,9 +176,12 @@ proof fn fault_is_found(line: [u8], known: Int, count: CandidateCount, is_repeat
   require is_repeated == (ballot_lines.first_mistake(marks_in(line[..known]), count) is not none)
 
   is_commas = line.size > 0 and every byte in line { byte == ',' }
-  claim if line == "-".bytes or is_commas { has_fault(line, :blank, count) and not is_repeated }
+  claim if marks_in(line) == "-".bytes or is_commas {
+    has_fault(line, :blank, count) and not is_repeated
+  }
+
   claim if is_repeated { has_fault(line, :repeated_candidate, count) }
-  claim if known < line.size and not is_repeated and line != "-".bytes {
+  claim if known < line.size and not is_repeated and marks_in(line) != "-".bytes {
     has_fault(line, :unknown_mark, count)
   }
 
