@@ -102,6 +102,32 @@ test "a dash among empty cells is a blank ballot" with scenarios {
   })
 }
 
+test "a row of tabs is a blank ballot, but is skipped in the header" with scenarios {
+  election = "\t\t\n{three_candidates}ballots: 5\nA\tB\t\nB\t\t\n\t\t\n\n  \nB\tC\tA\n \t \n"
+  with_tool(() => {
+    expect run_both_ways(election.replace("\n", each("\r\n", "\n"))) == CommandResult {
+      stdout: """
+        Ballots cast: 5
+        Invalid: 2 blank, 0 with a repeated candidate, 0 with an unknown mark
+        Tie rule: earlier rounds from the latest backwards, then the lot C, B, A
+
+        Round 1
+          Ada (A)    1
+          Bo (B)     2
+          Cy (C)     0
+          Active     3
+          Exhausted  0
+          Invalid    2
+          Cast       5
+        Bo (B) is elected, with a majority of the active ballots.
+
+        Rounds with a tie: none
+
+        """,
+    }
+  })
+}
+
 test "a file with too few or too many ballots isn't counted" with scenarios {
   with_tool(() => {
     expect run_command("", input: chair.trim_suffix("A=B\n"))
