@@ -33,7 +33,7 @@ pub spec fn ballot_with(letters: [u8]) -> Ballot {
   Ballot.ranking(letters.map(each => Int(each) - 'A'))
 }
 
-// The ballot on a line that has been trimmed, and isn't empty.
+// The ballot on a line that has been trimmed.
 pub spec fn paper_on(line: [u8], count: CandidateCount) -> Paper {
   marks = marks_in(line)
   if marks == "-".bytes or marks.is_empty() { return :invalid(:blank) }
@@ -44,8 +44,9 @@ pub spec fn paper_on(line: [u8], count: CandidateCount) -> Paper {
   }
 }
 
+// Whitespace alone is only a ballot if it has a tab, which makes it a row of empty cells.
 pub spec fn has_paper(line: [u8], paper: Paper, count: CandidateCount) -> Bool {
-  not line.trim().is_empty() and paper_on(line.trim(), count) == paper
+  (not line.trim().is_empty() or line.has('\t')) and paper_on(line.trim(), count) == paper
 }
 
 // How many of the text's lines have this ballot.
@@ -53,6 +54,24 @@ pub spec fn lines_with(paper: Paper, text: [u8], count: CandidateCount) -> Int {
   opaque
 
   text.parts('\n').count(line => has_paper(line, paper, count))
+}
+
+// A row has the same ballot whether it's exported with commas or with tabs.
+pub proof fn tabs_are_read_as_commas(row: [u8], ending: [u8], count: CandidateCount) {
+  require has_no_breaks(row), ending == ['\n'] or ending == ['\r', '\n']
+
+  with_tabs = row.map(byte => comma_to_tab(byte))
+  claim every paper: Paper {
+    lines_with(paper, with_tabs + ending, count) == lines_with(paper, row + ending, count)
+  }
+
+  tabs_keep_marks(row)
+  ending_adds_nothing(row, ending, count)
+  ending_adds_nothing(with_tabs, ending, count)
+  one_line(row, count)
+  one_line(with_tabs, count)
+  trimming_keeps_marks(row)
+  trimming_keeps_marks(with_tabs)
 }
 
 const separators = ascii_set(" \t,")

@@ -308,7 +308,7 @@ fn run_poll(poll: Poll, options: Str) -> CommandResult {
     "ballots: {poll.papers.size}",
   ]
   withdrawals = poll.withdrawn.map(each => " -w {each}").join("")
-  run_command("{options}{withdrawals}", input: (lines + poll.papers).join("\n") + "\n")
+  run_both_ways((lines + poll.papers).join("\n") + "\n", "{options}{withdrawals}")
 }
 
 test "the JSON report matches a plain count" (seed: u64, method: Method) with scenarios {
@@ -328,5 +328,16 @@ test "the text report says just what a plain count does" (seed: u64, method: Met
   with_tool(() => {
     // Without the padding of the columns.
     expect run_poll(poll, "").stdout.lines().map(line => line.words().list().join(" ")) == expected
+  })
+}
+
+test "rows count the same with tabs as with commas" (seed: u64, method: Method) with scenarios {
+  poll = any_poll(seed, method)
+  rows = poll.papers.map(paper => paper.char_list().map(char => "{char},").join(""))
+  with_tabs = Poll { ..poll, papers: rows.map(row => row.replace(",", "\t")) }
+  with_tool(() => {
+    expected = run_poll(poll, "")
+    expect run_poll(Poll { ..poll, papers: rows }, "") == expected
+    expect run_poll(with_tabs, "") == expected
   })
 }

@@ -96,13 +96,23 @@ spec fn trim_end(line: [u8]) -> Int {
 pub proof fn trimming_keeps_marks(line: [u8]) {
   require has_no_breaks(line)
   claim marks_in(line.trim()) == marks_in(line)
-  claim if line.size > 0 and not is_white(line[0]) { not line.trim().is_empty() }
+  claim line.trim().is_empty() == every byte in line { is_white(byte) }
 
   (start, end) = (trim_start(line), trim_end(line))
   trimming_is(line, start, end)
   prove marks_in(line[..start]).is_empty() by {
     filter_none(line[..start], byte => not is_separator(byte))
   }
+}
+
+spec fn comma_to_tab(byte: u8) -> u8 {
+  if byte == ',' { '\t' } else { byte }
+}
+
+proof fn tabs_keep_marks(row: [u8]) {
+  claim marks_in(row.map(byte => comma_to_tab(byte))) == marks_in(row)
+
+  if not row.is_empty() { tabs_keep_marks(row[..row.size - 1]) }
 }
 
 pub proof fn one_line(line: [u8], count: CandidateCount) {
