@@ -1,9 +1,7 @@
 # Notes
 
 ## Open questions
-SPEC.md leaves these open. Each is settled for now as it says here, and an association's bylaws may say otherwise.
-
-- **How does a spreadsheet write a blank ballot?** As commas alone, or with one `-`. A line of tabs alone is skipped, so that its file is refused as a ballot short. It could be taken as blank instead.
+None.
 
 ## Rules that must always hold
 1. No ballot is lost or counted twice: in every round, active, exhausted and invalid ballots add up to the number cast.
@@ -15,9 +13,11 @@ SPEC.md leaves these open. Each is settled for now as it says here, and an assoc
 7. A sample never decides anything. The report is the same from a file or a pipe, and on any number of cores.
 8. A report is of one version of the file, and never of parts of two.
 9. If an input that can be counted is cut short at any byte, it's either refused or gives the same report as the whole.
+10. An election gives the same report whether its rows are exported with commas or with tabs.
 
 ## Other rules
-- An empty line is skipped, and isn't a blank ballot. A line of commas alone is one.
+- In the header, a line of whitespace alone is skipped, even if it has a tab.
+- A form feed or a stray carriage return is ignored in the whitespace at either end of a line, and is an unknown mark anywhere else. A tab is whitespace and a comma isn't, so a row that has one is the exception to rule 10.
 - A skipped rank, as in `A,,B`, is closed up. Equal ranks, as in `A=B`, are an unknown mark.
 - A ballot with a mistake is invalid as a whole. One with several is reported under the first from the left.
 - A header line that starts with `#` is a comment. After `ballots:` it's an invalid ballot.

@@ -28,7 +28,7 @@ Only the title is optional. Candidates are lettered in order from A. `ballots:` 
 
 The input's last byte has to be a line feed, or it's refused, since it may have been cut short. Some editors leave that off, so a hand-edited file may be refused too. If you know that it's whole, add a line ending.
 
-Each ballot is a line of capital letters, first choice first. Spaces, tabs and commas between them are ignored. A ballot is invalid if it's blank, repeats a candidate, or has any other mark. It's blank if its only mark is one `-`, as in `-` or `-,,`.
+Each ballot is a line of capital letters, first choice first. Spaces, tabs and commas between them are ignored. A ballot is invalid if it's blank, repeats a candidate, or has any other mark. It's blank if its only mark is one `-`, as in `-` or `-,,`, or if it's a row of empty cells, with at least one comma or tab. A line of whitespace with no tab is skipped.
 
 | Tie rule | Of those tied for last place, it eliminates |
 |-|-|
@@ -75,8 +75,9 @@ The proofs are of the vector code that really runs, and of any number of ballots
 
 **From a piece of text to its ballots** (`Reader.add_lines` in src/fast_lines.stet):
 
-- Each line that has more than whitespace becomes exactly one ballot, and nothing else does.
-- A valid ballot has the voter's choices in the order that they were written. An invalid one is counted as blank, or under its first mistake from the left.
+- Each line that has a tab, or more than whitespace, becomes exactly one ballot, and nothing else does.
+- A valid ballot has the voter's choices in the order that they were written. One with no mark, or just one `-`, is blank, and any other is counted under its first mistake from the left.
+- A row has the same ballot with tabs as with commas, if its cells have no control characters.
 
 **From the ballots that were read to the rounds** (`count` in src/rounds.stet, and its callers):
 
@@ -106,5 +107,5 @@ Both stages always come to an end. Neither is proved never to panic, but nothing
 - That input which is cut short is refused, or gives the report of the whole. Small elections are cut at every byte, and read from a pipe, in order and on all cores.
 - That a change to the file is noticed. A test rewrites it before each of the program's file operations in turn.
 - That both reports and the exit code show what was counted, including each tie. On generated elections, every line of the text and every field of the JSON is compared with a plain count.
-- That the built program gives the same report from a file, from a pipe, and on 1, 2, 3, 7 and 16 cores. test/large.py, which needs Python 3, tries that on four elections of eight to ten million ballots, one of which misleads its sample, and checks their totals and transfers.
+- That the built program gives the same report from a file, from a pipe, and on 1, 2, 3, 7 and 16 cores. test/large.py, which needs Python 3, tries that on five elections of eight to ten million ballots, one of which misleads its sample, and checks their totals and transfers.
 - That a forecast is usually right, and that the vector code reads ordinary lines itself. Those only affect time and memory.

@@ -110,7 +110,7 @@ pub fn parse_ballot(marks: [u8], count: CandidateCount) -> Ballot {
   Ballot.of(places, size)
 }
 
-// Adds a ballot, valid or not, for each line of `text` that has more than whitespace.
+// Adds a ballot, valid or not, for each line of `text` that has a tab or more than whitespace.
 pub fn add_lines(edit papers: Papers, text: [u8], count: CandidateCount) {
   claim papers.valid.starts_with((old papers).valid)
   claim every paper: Paper {
@@ -125,7 +125,7 @@ pub fn add_lines(edit papers: Papers, text: [u8], count: CandidateCount) {
     }
 
     marks = line.trim()
-    if marks.is_empty() { continue }
+    if marks.is_empty() and not line.has('\t') { continue }
     ballot = parse_ballot(marks, count) catch fault {
       papers.invalid.add(fault)
       continue

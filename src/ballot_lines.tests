@@ -38,3 +38,9 @@ test "every line is a ballot, unless it's empty" {
   expect piles.invalid == Invalid { blank: 1, repeated_candidate: 1, unknown_mark: 1 }
   expect piles.cast == 5
 }
+
+test "whitespace alone is a blank ballot only if it has a tab" {
+  expect read(each("\t", "\t\t\r\n", " \t \n", "\u{c}\t\r \n"), 3)
+    == Papers { invalid: Invalid { blank: 1 } }
+  expect read(each("\n", "  \r\n", "\u{c}\r \n"), 3) == Papers {}
+}

@@ -12,7 +12,8 @@ import ./piles { Fault, Invalid, Paper }
 pub const max_line_size = 32
 
 // Returns a count of one if the line in `text[..size]`, which has no ending, is plainly invalid. It
-// counts nothing for a valid or empty line, or one that trimming might change.
+// counts nothing for a line that's valid or is skipped, or has a control character other than a
+// tab.
 pub inline fn find(text: [u8], size: Size, count: CandidateCount) -> Invalid {
   require size <= max_line_size <= text.size
   claim result.total() == 0 or has_no_breaks(text[..size])
@@ -21,10 +22,10 @@ pub inline fn find(text: [u8], size: Size, count: CandidateCount) -> Invalid {
   }
 
   in_line = u32((u64(1) << size) - 1)
-  commas = in_line & masks.bitmask_x32(k => text[k] == ',')
-  spaces = in_line & masks.bitmask_x32(k => (text[k] == ' ') | (text[k] == '\t'))
+  delimiters = in_line & masks.bitmask_x32(k => (text[k] == ',') | (text[k] == '\t'))
+  spaces = in_line & masks.bitmask_x32(k => text[k] == ' ')
   letters = in_line & masks.bitmask_x32(k => text[k] -% 'A' < u8(count))
-  marks = in_line & ~(commas | spaces)
+  marks = in_line & ~(delimiters | spaces)
   unknown = marks & ~letters
   has_control = (unknown & masks.bitmask_x32(k => text[k] < ' ')) != 0
   dashes = in_line & masks.bitmask_x32(k => text[k] == '-')
@@ -35,12 +36,12 @@ pub inline fn find(text: [u8], size: Size, count: CandidateCount) -> Invalid {
     size,
     count,
     in_line,
-    commas,
+    delimiters,
     spaces,
     letters,
     unknown,
   )
-  if has_control | ((spaces != 0) & (letters == 0)) { return Invalid {} }
+  if has_control { return Invalid {} }
 
   // The first mistake is the one that counts.
   first_letters = letters & (unknown -% 1) & ~unknown
@@ -50,7 +51,7 @@ pub inline fn find(text: [u8], size: Size, count: CandidateCount) -> Invalid {
   proof masks_show_a_dash(line, marks, dashes)
   proof fault_is_found(line, known.size, count, is_repeated)
   Invalid {
-    blank: Int(is_dash | ((commas == in_line) & (size > 0))),
+    blank: Int(is_dash | ((marks == 0) & (delimiters != 0))),
     repeated_candidate: Int(is_repeated),
     unknown_mark: Int((unknown != 0) & (not is_repeated) & (not is_dash)),
   }

@@ -7,13 +7,14 @@ fn found_in(line: [u8], count: CandidateCount = 3) -> Invalid {
 
 test "the usual mistakes are found without the plain reader" {
   expect found_in(each("-", "-,,", ",-", ",", ",".repeat(32))) == Invalid { blank: 1 }
+  expect found_in(each(" -", "-\t\t", "\t", " \t ", ", ,")) == Invalid { blank: 1 }
   expect found_in(each("ABA", "A,B,B,,", "A A", "AA?")) == Invalid { repeated_candidate: 1 }
   expect found_in(each("D", "A?A", "A,-,,", "--", "-,-", "-,A", "A=B", "Aa", "É"))
     == Invalid { unknown_mark: 1 }
 }
 
 test "any other line is left to the plain reader" {
-  expect found_in(each("", " ", " -", "AB", "A, B", "AB\r", "A\nA", "\u{c}A")) == Invalid {}
+  expect found_in(each("", " ", "\t\r", "AB", "A, B", "AB\r", "A\nA", "\u{c}A")) == Invalid {}
 }
 
 test "a mistake is the one that the plain reader finds" (seed: u64, count: CandidateCount) {

@@ -274,7 +274,9 @@ test "a mistyped withdrawal is refused without waiting for the ballots" with sce
 }
 
 // Blank papers, and some that could be mistaken for them.
-const sparse_papers: List<Text> = ["-", "-,,", ", - ,", "\t-,", ",,", "--", "-,-", "A,-"]
+const sparse_papers: List<Text> = [
+  "-", "-,,", ", - ,", "\t-,", ",,", "\t", " \t ", "--", "-,-", "A,-",
+]
 
 // Polls are small, so ties are common. About one paper in six is damaged or spaced out.
 fn any_poll(seed: u64, method: Method) -> Poll {

@@ -41,6 +41,11 @@ def spreadsheet_line(marks):
     return ",".join([*marks] + [""] * (16 - len(marks))) + "\r\n"
 
 
+def tabbed_line(marks):
+    cells = [*marks] or [rng.choice(["", "-"])]
+    return spreadsheet_line(cells).replace(",", "\t")
+
+
 def padded_line(marks):
     return ",".join(marks).ljust(31, ",") + "\n"
 
@@ -131,6 +136,7 @@ for any_ranking, size, line_of, arrange in [
     (level_ranking, 39_000, mixed_line, rng.shuffle),
     (uneven_ranking, 39_000, compact_line, rng.shuffle),
     (uneven_ranking, 39_000, spreadsheet_line, rng.shuffle),
+    (uneven_ranking, 39_000, tabbed_line, rng.shuffle),
     (uneven_ranking, STRETCH_SIZE // 32 - len(INVALID), padded_line, weakest_first),
 ]:
     rankings = [any_ranking() for _ in range(size)]

@@ -9,42 +9,37 @@ spec fn is_unknown(byte: u8, count: CandidateCount) -> Bool {
   not is_separator(byte) and not is_letter(byte, count)
 }
 
+spec fn has_cells(line: [u8]) -> Bool { line.has(',') or line.has('\t') }
+
 proof fn masks_describe(
   text: [u8],
   size: Int,
   count: CandidateCount,
   in_line: u32,
-  commas: u32,
+  delimiters: u32,
   spaces: u32,
   letters: u32,
   unknown: u32,
 ) {
   require text.size == 32, 0 <= size <= 32
   require every k in 0..32 { has_bit(in_line, k) == (k < size) }
-  require every k in 0..32 { has_bit(commas, k) == (k < size and text[k] == ',') }
+  require every k in 0..32 { has_bit(spaces, k) == (k < size and text[k] == ' ') }
   require every k in 0..32 {
-    has_bit(spaces, k) == (k < size and (text[k] == ' ' or text[k] == '\t'))
+    has_bit(delimiters, k) == (k < size and (text[k] == ',' or text[k] == '\t'))
   }
 
   require every k in 0..32 {
     has_bit(letters, k) == (k < size and is_letter(text[k], count))
   }
 
-  require unknown == in_line & ~(commas | spaces | letters)
+  require unknown == in_line & ~(delimiters | spaces | letters)
 
   line = text[..size]
   claim every k in 0..32 {
     has_bit(unknown, k) == (k < size and is_unknown(text[k], count))
   }
 
-  claim if commas == in_line {
-    every byte in line { byte == ',' }
-  }
-
-  claim if line.has(' ') or line.has('\t') { spaces != 0 }
-  claim if letters != 0 {
-    any byte in line { is_letter(byte, count) }
-  }
+  claim (delimiters != 0) == has_cells(line)
 }
 
 proof fn before_the_first_unknown(line: [u8], count: CandidateCount, letters: u32, unknown: u32) {
@@ -172,11 +167,10 @@ proof fn letters_can_only_repeat(marks: [u8], count: CandidateCount) {
 proof fn fault_is_found(line: [u8], known: Int, count: CandidateCount, is_repeated: Bool) {
   require has_no_breaks(line), 0 <= known <= line.size, is_known(line[..known], count)
   require known == line.size or is_unknown(line[known], count)
-  require not (line.has(' ') or line.has('\t')) or any byte in line { is_letter(byte, count) }
   require is_repeated == (ballot_lines.first_mistake(marks_in(line[..known]), count) is not none)
 
-  is_commas = line.size > 0 and every byte in line { byte == ',' }
-  claim if marks_in(line) == "-".bytes or is_commas {
+  is_empty_cells = has_cells(line) and marks_in(line).is_empty()
+  claim if marks_in(line) == "-".bytes or is_empty_cells {
     has_fault(line, :blank, count) and not is_repeated
   }
 
@@ -190,7 +184,6 @@ proof fn fault_is_found(line: [u8], known: Int, count: CandidateCount, is_repeat
   before = marks_in(line[..known])
   letters_can_only_repeat(before, count)
   if known < line.size { ballot_lines.one_more_byte(line, known, count) }
-  if is_commas { filter_none(line, byte => not is_separator(byte)) }
 
   prove if is_repeated {
     ballot_lines.first_mistake(marks_in(line), count) == :repeated_candidate
