@@ -74,7 +74,9 @@ pub proof fn tabs_are_read_as_commas(row: [u8], ending: [u8], count: CandidateCo
   trimming_keeps_marks(with_tabs)
 }
 
-const separators = ascii_set(" \t,")
+fn is_lone_dash(line: [u8]) -> Bool {
+  line.has('-') and line.count(byte => byte is not ' ' | '\t' | ',') == 1
+}
 
 // Fails with the first thing that's wrong, from the left.
 pub fn parse_ballot(marks: [u8], count: CandidateCount) -> Ballot {
@@ -93,12 +95,9 @@ pub fn parse_ballot(marks: [u8], count: CandidateCount) -> Ballot {
     invariant every each in 0..max_candidates { is_ranked[each] == so_far.has(u8('A' + each)) }
 
     proof one_more_byte(marks, at, count)
-    if separators.has(mark) { continue }
-    candidate = candidates.from_letter(mark, count) else {
-      is_alone = marks.count(byte => not separators.has(byte)) == 1
-      fail if mark == '-' and is_alone { Fault.blank } else { Fault.unknown_mark }
-    }
-
+    if mark is ' ' | '\t' | ',' { continue }
+    candidate = candidates.from_letter(mark, count)
+      else fail if is_lone_dash(marks) { Fault.blank } else { Fault.unknown_mark }
     if is_ranked[candidate] { fail Fault.repeated_candidate }
     is_ranked[candidate] = true
     places[size] = u8(candidate)
