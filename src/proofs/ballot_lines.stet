@@ -80,13 +80,6 @@ spec fn is_white(byte: u8) -> Bool {
   byte == ' ' or byte == '\t' or byte == '\n' or byte == '\r' or byte == 12
 }
 
-proof fn trimming_is(line: [u8], start: Int, end: Int) {
-  require 0 <= start <= end <= line.size
-  require every at in 0..line.size { start <= at < end or is_white(line[at]) }
-  require start == end or not (is_white(line[start]) or is_white(line[end - 1]))
-  claim line.trim() == line[start..end]
-}
-
 spec fn trim_start(line: [u8]) -> Int { line.find_where(byte => not is_white(byte)) else 0 }
 
 spec fn trim_end(line: [u8]) -> Int {
@@ -99,7 +92,6 @@ pub proof fn trimming_keeps_marks(line: [u8]) {
   claim line.trim().is_empty() == every byte in line { is_white(byte) }
 
   (start, end) = (trim_start(line), trim_end(line))
-  trimming_is(line, start, end)
   prove marks_in(line[..start]).is_empty() by {
     filter_none(line[..start], byte => not is_separator(byte))
   }

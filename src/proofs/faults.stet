@@ -87,7 +87,6 @@ proof fn ranking_one_more(
 
   before = marks_in(known[..min(k, known.size)])
   ballot_lines.ranked_has_the_letters(before, count)
-  prove (letters >> k) & 1 == Int(has_bit(letters, k))
   if has_bit(letters, k) {
     letters_bit_is_one_higher(ranked, ranked_in(before, count), byte)
   }
