@@ -76,7 +76,7 @@ The proofs are of the vector code that really runs, and of any number of ballots
 **From a piece of text to its ballots** (`Reader.add_lines` in src/fast_lines.stet):
 
 - Each line that has a tab, or more than whitespace, becomes exactly one ballot, and nothing else does.
-- A valid ballot has the voter's choices in the order that they were written. One with no mark, or just one `-`, is blank, and any other is counted under its first mistake from the left.
+- A valid ballot has the voter's choices in the order that they were written. An invalid one is counted as blank if it has no mark or just one `-`, and otherwise under its first mistake from the left.
 - A row has the same ballot with tabs as with commas, if its cells have no control characters.
 
 **From the ballots that were read to the rounds** (`count` in src/rounds.stet, and its callers):
