@@ -92,7 +92,7 @@ fn report_tie(tie: Tie) -> TieReport {
     between: letters(tie.between),
     comparisons: tie.comparisons.map(each => ComparisonReport {
       round: each.round,
-      fewest: letters(each.fewest),
+      fewest: letters(each.left),
     }),
     by_lot: tie.is_by_lot,
   }

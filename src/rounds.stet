@@ -84,45 +84,8 @@ spec fn Round.is_fair(self, rule: TieRule, earlier: [Votes]) -> Bool {
       and (every each in @continuing { 2 * @votes[each] <= @active })
       and @continuing.has(transfer.from)
       and (every each in @continuing { @votes[transfer.from] <= @votes[each] })
-      and @discloses(tie, transfer.from, rule, earlier)
-      and @is_true_tie(tie, transfer.from, rule, earlier)
-  }
-}
-
-// Whether every candidate who is level with the loser is named in a tie that the rule settled.
-spec fn Round.discloses(
-  self,
-  tie: Tie?,
-  loser: Candidate,
-  rule: TieRule,
-  earlier: [Votes],
-) -> Bool {
-  every other in @continuing {
-    if other != loser and @votes[other] == @votes[loser] {
-      tie is some(told)
-        and told.loser == loser
-        and told.between.has(loser)
-        and told.between.has(other)
-        and rule.goes_out_first(loser, other, earlier)
-    }
-  }
-}
-
-// Whether there's a tie just if others are level with the loser, and it names nobody else.
-spec fn Round.is_true_tie(
-  self,
-  tie: Tie?,
-  loser: Candidate,
-  rule: TieRule,
-  earlier: [Votes],
-) -> Bool {
-  level = @continuing.filter(each => @votes[each] == @votes[loser])
-  match tie {
-    some(told) => level.size > 1
-      and told.between == level
-      and told.loser == loser
-      and rule.explains(told, earlier)
-    none => level == [loser]
+      and rule.discloses(tie, transfer.from, :fewest, @votes, @continuing, earlier)
+      and rule.is_true_tie(tie, transfer.from, :fewest, @votes, @continuing, earlier)
   }
 }
 
@@ -356,9 +319,7 @@ fn count_round(
     return round
   }
 
-  last = ties.with_fewest(votes, continuing)
-  tie = if last.size > 1 { rule.settle(last, earlier) } else { none }
-  loser = tie?.loser else last[0]
+  (loser, tie) = rule.pick(:fewest, votes, continuing, earlier)
   departure = Departure.eliminating(loser, continuing)
   continuing = departure.after
   transfer = ledger.transfer(departure)

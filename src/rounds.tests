@@ -33,7 +33,7 @@ test "transfers can overturn the first round's lead" {
 test "a dead heat between the last two is a tie for last place" {
   rounds = counted(2, [[0], [1]])
 
-  expect rounds[0].decision is :eliminated(_, some(Tie { is_by_lot: true, loser: 0, .. }))
+  expect rounds[0].decision is :eliminated(_, some(Tie { is_by_lot: true, picked: 0, .. }))
   expect rounds[1].decision == :elected(1)
 }
 

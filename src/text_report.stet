@@ -65,11 +65,11 @@ fn decision(election: Election, round: Round) -> Text {
 fn disclosure(election: Election, tie: Tie) -> Text {
   var text = "Tie for last place: {labels(election, tie.between)}.\n"
   for comparison in tie.comparisons {
-    text += "  Of those, fewest votes in round {comparison.round}: {labels(election, comparison.fewest)}.\n"
+    text += "  Of those, fewest votes in round {comparison.round}: {labels(election, comparison.left)}.\n"
   }
 
   if tie.is_by_lot {
-    text += "  Of those, first in the lot: {label(election, tie.loser)}.\n"
+    text += "  Of those, first in the lot: {label(election, tie.picked)}.\n"
   }
 
   text

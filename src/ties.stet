@@ -1,130 +1,227 @@
-// Settles a tie for last place by the election's declared rule, and records how.
+// Picks whoever has the fewest votes, or the most. It settles a tie by the election's declared
+// rule, and records how.
 part proofs/ties
 
 import ./candidates { Candidate }
 import ./piles { Votes }
 
+// The fewest votes are last place, and the most are the largest surplus.
+pub type Extreme = fewest | most
+
+// The lowest rank is picked.
+pub fn Extreme.rank(self, votes: Size) -> Int {
+  match self {
+    :fewest => votes
+    :most => -votes
+  }
+}
+
 // `backwards` looks through the earlier rounds from the latest to the first, and `forwards` from
-// the first to the latest. Each round keeps only those of the tied who had the fewest votes in it.
+// the first to the latest. Each round keeps only those of the tied who were at the extreme in it.
 // If several are left at the end, or the method is `lot`, the lot decides.
 pub type Method = backwards | forwards | lot
 
-// The lot lists every candidate. Of those who are tied, the one that it lists first goes out.
+// The lot lists every candidate. Of those who are tied, the one that it lists first is picked.
 pub data TieRule { method: Method, lot: List<Candidate> }
 
-// An earlier round that told some of the tied candidates apart, and who had the fewest votes in it.
-pub data Comparison { round: Size, fewest: List<Candidate> }
+// An earlier round that told some of the tied candidates apart, and who was at the extreme in it.
+pub data Comparison { round: Size, left: List<Candidate> }
 
 pub data Tie {
+  extreme: Extreme,
   between: List<Candidate>,
   comparisons: List<Comparison>,
   is_by_lot: Bool,
-  loser: Candidate,
+  picked: Candidate,
 }
 
-// Returns those of `among` who have the fewest votes.
-pub fn with_fewest(votes: Votes, among: [Candidate]) -> List<Candidate> {
+// Returns those of `among` who have the fewest votes, or the most.
+fn at_extreme(extreme: Extreme, votes: Votes, among: [Candidate]) -> List<Candidate> {
   claim every each: Candidate {
-    result.has(each) == (among.has(each) and every other in among { votes[each] <= votes[other] })
+    result.has(each)
+      == (among.has(each)
+        and every other in among { extreme.rank(votes[each]) <= extreme.rank(votes[other]) })
   }
 
   claim result.is_empty() == among.is_empty()
-  claim every last in result { result == among.filter(each => votes[each] == votes[last]) }
+  claim every one in result { result == among.filter(each => votes[each] == votes[one]) }
 
-  last = among.min_by(each => votes[each]) else return []
-  among.filter(each => votes[each] == votes[last])
+  one = among.min_by(each => extreme.rank(votes[each])) else return []
+  among.filter(each => votes[each] == votes[one])
 }
 
 // The rule, put another way: between two candidates, the nearest round in which their votes differ
 // decides, and the lot only if there's no such round.
-pub spec fn TieRule.goes_out_first(self, a: Candidate, b: Candidate, earlier: [Votes]) -> Bool {
-  match standing(@method, a, b, earlier, earlier.size) {
-    :behind => true
-    :ahead => false
+spec fn TieRule.picks_first(
+  self,
+  extreme: Extreme,
+  a: Candidate,
+  b: Candidate,
+  earlier: [Votes],
+) -> Bool {
+  match standing(@method, extreme, a, b, earlier, earlier.size) {
+    :before => true
+    :after => false
     :level => @lot.first_where(each => each == a or each == b) == a
   }
 }
 
-type Standing = behind | level | ahead
+type Standing = before | level | after
 
 // How `a` stands against `b` once the method has looked at this many of the earlier rounds.
 spec fn standing(
   method: Method,
+  extreme: Extreme,
   a: Candidate,
   b: Candidate,
   earlier: [Votes],
   looked: Int,
 ) -> Standing {
   if method is :lot or looked <= 0 or looked > earlier.size { return :level }
-  so_far = standing(method, a, b, earlier, looked - 1)
+  so_far = standing(method, extreme, a, b, earlier, looked - 1)
   if so_far is not :level { return so_far }
   votes = if method is :forwards { earlier[looked - 1] } else { earlier[earlier.size - looked] }
-  if votes[a] < votes[b] { :behind } else if votes[a] > votes[b] { :ahead } else { :level }
+  if votes[a] == votes[b] { return :level }
+  if extreme.rank(votes[a]) < extreme.rank(votes[b]) { :before } else { :after }
 }
 
-// Those of `tied` who are ahead of none of the others, once the method has looked at this many
+// Those of `tied` who come after none of the others, once the method has looked at this many
 // rounds.
 spec fn still_tied(
   method: Method,
+  extreme: Extreme,
   tied: [Candidate],
   earlier: [Votes],
   looked: Int,
 ) -> [Candidate] {
-  tied.filter(a => every b in tied { standing(method, a, b, earlier, looked) is not :ahead })
+  tied.filter(a => every b in tied {
+    standing(method, extreme, a, b, earlier, looked) is not :after
+  })
 }
 
 // The number of each round so far that told some of the tied apart, and who was left.
 spec fn narrowings(
   method: Method,
+  extreme: Extreme,
   tied: [Candidate],
   earlier: [Votes],
   looked: Int,
 ) -> [(Int, [Candidate])] {
   if looked <= 0 { return [] }
-  so_far = narrowings(method, tied, earlier, looked - 1)
-  left = still_tied(method, tied, earlier, looked)
-  if left.size == still_tied(method, tied, earlier, looked - 1).size { return so_far }
+  so_far = narrowings(method, extreme, tied, earlier, looked - 1)
+  left = still_tied(method, extreme, tied, earlier, looked)
+  if left.size == still_tied(method, extreme, tied, earlier, looked - 1).size { return so_far }
   so_far + [(if method is :forwards { looked } else { earlier.size + 1 - looked }, left)]
 }
 
-// Whether the tie's loser is the rule's, and its record says truly how the rule got there.
+// Whether the tie's pick is the rule's, and its record says truly how the rule got there.
 pub spec fn TieRule.explains(self, tie: Tie, earlier: [Votes]) -> Bool {
   looked = if @method is :lot { 0 } else { earlier.size }
-  left = still_tied(@method, tie.between, earlier, looked)
-  tie.comparisons.map(each => each.told()) == narrowings(@method, tie.between, earlier, looked)
+  left = still_tied(@method, tie.extreme, tie.between, earlier, looked)
+  tie.comparisons.map(each => each.told())
+      == narrowings(@method, tie.extreme, tie.between, earlier, looked)
     and tie.is_by_lot == (left.size > 1)
-    and @lot.first_where(each => left.has(each)) == tie.loser
+    and @lot.first_where(each => left.has(each)) == tie.picked
 }
 
-spec fn Comparison.told(self) -> (Int, [Candidate]) { (@round, @fewest) }
+spec fn Comparison.told(self) -> (Int, [Candidate]) { (@round, @left) }
+
+// Whether every candidate who is level with the one picked is named in a tie that the rule settled.
+pub spec fn TieRule.discloses(
+  self,
+  tie: Tie?,
+  picked: Candidate,
+  extreme: Extreme,
+  votes: Votes,
+  among: [Candidate],
+  earlier: [Votes],
+) -> Bool {
+  every other in among {
+    if other != picked and votes[other] == votes[picked] {
+      tie is some(told)
+        and told.picked == picked
+        and told.between.has(picked)
+        and told.between.has(other)
+        and @picks_first(extreme, picked, other, earlier)
+    }
+  }
+}
+
+// Whether there's a tie just if others are level with the one picked, and it names nobody else.
+pub spec fn TieRule.is_true_tie(
+  self,
+  tie: Tie?,
+  picked: Candidate,
+  extreme: Extreme,
+  votes: Votes,
+  among: [Candidate],
+  earlier: [Votes],
+) -> Bool {
+  level = among.filter(each => votes[each] == votes[picked])
+  match tie {
+    some(told) => level.size > 1
+      and told.extreme == extreme
+      and told.between == level
+      and told.picked == picked
+      and @explains(told, earlier)
+    none => level == [picked]
+  }
+}
 
 // `earlier` has the votes of each round before this one, starting with the first.
-pub fn TieRule.settle(self, tied: [Candidate], earlier: [Votes]) -> Tie {
+pub fn TieRule.pick(
+  self,
+  extreme: Extreme,
+  votes: Votes,
+  among: [Candidate],
+  earlier: [Votes],
+) -> (Candidate, Tie?) {
+  require not among.is_empty()
+  claim among.has(result.0)
+  claim every each in among {
+    if extreme is :fewest { votes[result.0] <= votes[each] } else { votes[result.0] >= votes[each] }
+  }
+
+  claim @discloses(result.1, result.0, extreme, votes, among, earlier)
+  claim @is_true_tie(result.1, result.0, extreme, votes, among, earlier)
+
+  level = at_extreme(extreme, votes, among)
+  if level.size == 1 { return (level[0], none) }
+  tie = @settle(extreme, level, earlier)
+  (tie.picked, tie)
+}
+
+fn TieRule.settle(self, extreme: Extreme, tied: [Candidate], earlier: [Votes]) -> Tie {
   require not tied.is_empty()
-  claim result.between == tied and tied.has(result.loser)
-  claim every other in tied { @goes_out_first(result.loser, other, earlier) }
+  claim result.extreme == extreme and result.between == tied and tied.has(result.picked)
+  claim every other in tied { @picks_first(extreme, result.picked, other, earlier) }
   claim @explains(result, earlier)
 
   var left = copy tied, comparisons = List<Comparison>()
   steps = if @method is :lot { 0 } else { earlier.size }
   for step in 0..steps {
-    invariant left == still_tied(@method, tied, earlier, step) and not left.is_empty()
-    invariant comparisons.map(each => each.told()) == narrowings(@method, tied, earlier, step)
+    invariant left == still_tied(@method, extreme, tied, earlier, step) and not left.is_empty()
+    invariant comparisons.map(each => each.told())
+      == narrowings(@method, extreme, tied, earlier, step)
 
-    // Those who are left are level with each other, and behind all who have been cleared.
+    // Those who are left are level with each other, and come before all who have been cleared.
     invariant every a in left {
       every b in tied {
-        standing(@method, a, b, earlier, step) == if left.has(b) { :level } else { :behind }
+        standing(@method, extreme, a, b, earlier, step)
+          == if left.has(b) { :level } else { :before }
       }
     }
 
     index = if @method is :backwards { earlier.size - 1 - step } else { step }
-    fewest = with_fewest(earlier[index], left)
-    proof one_more_round(@method, tied, earlier, step, earlier[index], fewest[0])
-    if fewest.size < left.size { comparisons.push(Comparison { round: index + 1, fewest }) }
-    left = fewest
+    narrowed = at_extreme(extreme, earlier[index], left)
+    proof one_more_round(@method, extreme, tied, earlier, step, earlier[index], narrowed[0])
+    if narrowed.size < left.size {
+      comparisons.push(Comparison { round: index + 1, left: narrowed })
+    }
+
+    left = narrowed
   }
 
-  loser = @lot.first_where(each => left.has(each)) else panic("the lot lists every candidate")
-  Tie { between: tied, comparisons, is_by_lot: left.size > 1, loser }
+  picked = @lot.first_where(each => left.has(each)) else panic("the lot lists every candidate")
+  Tie { extreme, between: tied, comparisons, is_by_lot: left.size > 1, picked }
 }

@@ -3,31 +3,37 @@ part of ties
 
 proof fn one_more_round(
   method: Method,
+  extreme: Extreme,
   tied: [Candidate],
   earlier: [Votes],
   looked: Int,
   votes: Votes,
-  last: Candidate,
+  one: Candidate,
 ) {
-  left = still_tied(method, tied, earlier, looked)
+  left = still_tied(method, extreme, tied, earlier, looked)
 
   require method is not :lot, 0 <= looked < earlier.size
   require votes == earlier[if method is :forwards { looked } else { earlier.size - 1 - looked }]
-  require left.has(last), every each in left { votes[last] <= votes[each] }
+  require left.has(one),
+    every each in left { extreme.rank(votes[one]) <= extreme.rank(votes[each]) }
   require every a in left {
     every b in tied {
-      standing(method, a, b, earlier, looked) == if left.has(b) { :level } else { :behind }
+      standing(method, extreme, a, b, earlier, looked) == if left.has(b) { :level } else { :before }
     }
   }
 
-  claim still_tied(method, tied, earlier, looked + 1)
-    == left.filter(each => votes[each] == votes[last])
+  claim still_tied(method, extreme, tied, earlier, looked + 1)
+    == left.filter(each => votes[each] == votes[one])
 
   filter_twice(
     tied,
-    a => every b in tied { standing(method, a, b, earlier, looked) is not :ahead },
-    a => votes[a] == votes[last],
-    a => every b in tied { standing(method, a, b, earlier, looked + 1) is not :ahead },
+    a => every b in tied {
+      standing(method, extreme, a, b, earlier, looked) is not :after
+    },
+    a => votes[a] == votes[one],
+    a => every b in tied {
+      standing(method, extreme, a, b, earlier, looked + 1) is not :after
+    },
   )
 }
 
@@ -42,6 +48,9 @@ proof fn filter_twice(
 }
 
 pub proof fn explained_ties_agree(rule: TieRule, a: Tie, b: Tie, earlier: [Votes]) {
-  require rule.explains(a, earlier), rule.explains(b, earlier), a.between == b.between
+  require rule.explains(a, earlier),
+    rule.explains(b, earlier),
+    a.between == b.between,
+    a.extreme == b.extreme
   claim a == b
 }
