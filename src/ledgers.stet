@@ -118,6 +118,8 @@ pub fn Ledger.of(take parts: List<Piles>) -> Ledger {
   Ledger { votes, exhausted: 0, invalid, cast: parts.sum(each => each.cast), parts }
 }
 
+pub fn Ledger.into_parts(take self) -> List<Piles> { take @parts }
+
 fn first_choices(parts: [Piles], candidate: Candidate) -> Size {
   proved require every each in parts { each.dealt.is_empty() }
   claim result == added_to(parts).count(ballot => ballot.place(0) == candidate)

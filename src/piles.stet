@@ -8,7 +8,7 @@ import ./candidates { Candidate, max_candidates }
 import ./departures { Departure }
 import ./forecasts { Forecast }
 
-// A number of ballots for each candidate.
+// A number of ballots for each candidate, or in a board election what those are worth.
 pub type Votes = [Size; max_candidates]
 
 // Why a ballot is invalid.
@@ -63,7 +63,7 @@ pub spec fn Paper.number_among(self, valid: [Ballot], invalid: Invalid) -> Int {
 pub spec fn Papers.number_of(self, paper: Paper) -> Int { paper.number_among(@valid, @invalid) }
 
 // A pile for each candidate, of the ballots that start with their name.
-type Stacks = [List<Ballot>; max_candidates]
+pub type Stacks = [List<Ballot>; max_candidates]
 
 // One core's share of the ballots. `moves` has all that they've made, early or not. `aside` is
 // scratch space. For proofs, `added` has the valid ballots as they were read, and `dealt` has the
@@ -263,6 +263,22 @@ pub fn Piles.deal(edit self, departure: Departure) {
   }
 }
 
+// Deals ballots that start with `from` onto piles of their own, and drops those that are exhausted.
+pub fn deal_apart(take pile: List<Ballot>, from: Candidate, staying: [Candidate]) -> Stacks {
+  require not staying.has(from)
+
+  var stacks: Stacks = [List<Ballot>(); max_candidates], moves = Moves.new()
+  deal_pile(
+    edit pile,
+    Sieve.keeping(staying),
+    edit stacks,
+    edit moves,
+    proof_only(Forecast.unknown()),
+    proof_only(Departure.withdrawing(from, staying)),
+  )
+  stacks
+}
+
 fn deal_pile(
   edit pile: [Ballot],
   sieve: Sieve,
@@ -310,6 +326,8 @@ fn deal_pile(
     stack(edit stacks, handful[..left], forecast)
   }
 }
+
+pub fn Piles.into_stacks(take self) -> Stacks { take @by_candidate }
 
 pub fn Piles.can_count_moves(self, from: Candidate) -> Bool {
   @moves.total + @by_candidate[from].size <= Size.largest()
