@@ -6,6 +6,11 @@ pub type Worth = Size
 
 pub const one_vote = 100_000
 
+// Votes as the reports print them.
+pub type DecimalVotes = Decimal(5)
+
+pub fn as_decimal(worth: Worth) -> DecimalVotes { DecimalVotes.units(worth) }
+
 // A candidate who holds `total` passes on all of their ballots, each to its highest choice among
 // `hopefuls`. They keep the quota if they're elected, and nothing if they leave.
 pub data Handover { from: Candidate, hopefuls: List<Candidate>, total: Worth, kept: Worth }

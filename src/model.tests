@@ -13,7 +13,8 @@ pub data Poll {
   withdrawn: List<Text>,
 }
 
-pub fn expected_report(poll: Poll) -> Report {
+// Returns the valid ballots' rankings, and how many are invalid.
+pub fn sort_papers(poll: Poll) -> (List<List<Text>>, Invalid) {
   var invalid = Invalid {}, valid = List<List<Text>>()
   for paper in poll.papers {
     marks = paper.char_list().map(char => "{char}").filter(mark => not " ,\t".contains(mark))
@@ -33,6 +34,11 @@ pub fn expected_report(poll: Poll) -> Report {
     }
   }
 
+  (valid, invalid)
+}
+
+pub fn expected_report(poll: Poll) -> Report {
+  (valid, invalid) = sort_papers(poll)
   standing = poll.letters.filter(each => not poll.withdrawn.has(each))
   rounds = count_rounds(poll, valid, standing)
   Report {

@@ -42,7 +42,9 @@ fn round_lines(round: RoundReport, cast: Size) -> List<Text> {
 fn tie_lines(tie: TieReport, loser: Text) -> List<Text> {
   var lines: List<Text> = ["Tie for last place: {named(tie.between)}."]
   for each in tie.comparisons {
-    lines.push("Of those, fewest votes in round {each.round}: {named(each.fewest)}.")
+    if each.fewest is some(left) {
+      lines.push("Of those, fewest votes in round {each.round}: {named(left)}.")
+    }
   }
 
   if tie.by_lot { lines.push("Of those, first in the lot: {named([loser])}.") }
