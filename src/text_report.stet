@@ -1,13 +1,19 @@
 // The report for people to read.
 import unicode
+import ./boards
+import ./bundles
 import ./candidates { Candidate }
 import ./elections { Election }
+import ./handovers { Worth, as_decimal, one_vote }
 import ./ledgers { Transfer }
+import ./piles { Invalid }
 import ./rounds { Count, Round }
 import ./ties { Tie }
 
+const no_winner = "Nobody is elected, since no ballot is in play.\n"
+
 pub fn render(election: Election, count: Count) -> Text {
-  var sections: List<Text> = [heading(election, count)]
+  var sections: List<Text> = [heading(election, count.cast, count.invalid)]
   for transfer in count.withdrawals {
     sections.push("{label(election, transfer.from)} is withdrawn" + movements(election, transfer))
   }
@@ -18,11 +24,32 @@ pub fn render(election: Election, count: Count) -> Text {
     )
   }
 
-  sections.push(list_ties(count))
+  sections.push(list_ties(count.rounds.map(round => round.decision is :eliminated(_, some(_)))))
   sections.join("\n")
 }
 
-fn heading(election: Election, count: Count) -> Text {
+pub fn render_board(election: Election, count: boards.Count) -> Text {
+  terms = "Seats: {count.terms.seats}\nQuota: {(count.terms.quota / one_vote).with_commas()}\n"
+  var sections: List<Text> = [heading(election, count.cast, count.invalid) + terms]
+  for transfer in count.withdrawals {
+    sections.push(board_transfer(election, transfer, "is withdrawn"))
+  }
+
+  for at, round in count.rounds {
+    sections.push(
+      "Round {at + 1}\n"
+        + board_totals(election, round, count.cast)
+        + board_decision(election, round)
+    )
+  }
+
+  sections.push(
+    list_winners(election, count) + list_ties(count.rounds.map(round => round.tie() is not none))
+  )
+  sections.join("\n")
+}
+
+fn heading(election: Election, cast: Size, invalid: Invalid) -> Text {
   rule = election.tie_rule
   lot = "the lot " + rule.lot.map(each => candidates.letter(each)).join(", ")
   method = match rule.method {
@@ -32,10 +59,10 @@ fn heading(election: Election, count: Count) -> Text {
   }
 
   var text = if election.title is some(title) { "{title}\n" } else { "" }
-  text += "Ballots cast: {count.cast.with_commas()}\n"
-  text += "Invalid: {count.invalid.blank.with_commas()} blank, "
-  text += "{count.invalid.repeated_candidate.with_commas()} with a repeated candidate, "
-  text += "{count.invalid.unknown_mark.with_commas()} with an unknown mark\n"
+  text += "Ballots cast: {cast.with_commas()}\n"
+  text += "Invalid: {invalid.blank.with_commas()} blank, "
+  text += "{invalid.repeated_candidate.with_commas()} with a repeated candidate, "
+  text += "{invalid.unknown_mark.with_commas()} with an unknown mark\n"
   text + "Tie rule: {method}\n"
 }
 
@@ -51,7 +78,7 @@ fn totals(election: Election, round: Round, cast: Size) -> Text {
 fn decision(election: Election, round: Round) -> Text {
   needed = rounds.majority_of(round.active).with_commas()
   match round.decision {
-    :no_winner => "Nobody is elected, since no ballot is in play.\n"
+    :no_winner => no_winner
     :elected(winner) =>
       "{label(election, winner)} is elected, with a majority of the active ballots.\n"
     :eliminated(transfer, tie) => {
@@ -63,9 +90,14 @@ fn decision(election: Election, round: Round) -> Text {
 }
 
 fn disclosure(election: Election, tie: Tie) -> Text {
-  var text = "Tie for last place: {labels(election, tie.between)}.\n"
+  place = match tie.extreme {
+    :fewest => "last place"
+    :most => "the largest surplus"
+  }
+
+  var text = "Tie for {place}: {labels(election, tie.between)}.\n"
   for comparison in tie.comparisons {
-    text += "  Of those, fewest votes in round {comparison.round}: {labels(election, comparison.left)}.\n"
+    text += "  Of those, {tie.extreme.name} votes in round {comparison.round}: {labels(election, comparison.left)}.\n"
   }
 
   if tie.is_by_lot {
@@ -81,22 +113,81 @@ fn movements(election: Election, transfer: Transfer) -> Text {
 
   var rows = transfer.recipients().map(each => ("to {label(election, each)}", transfer.to[each]))
   if transfer.exhausted > 0 { rows.push(("exhausted", transfer.exhausted)) }
-  noun = if transfer.ballots == 1 { "ballot" } else { "ballots" }
-  ", with {transfer.ballots.with_commas()} {noun} to transfer:\n" + columns(rows)
+  ", with {number_of_ballots(transfer.ballots)} to transfer:\n" + columns(rows)
 }
 
-fn list_ties(count: Count) -> Text {
+fn board_totals(election: Election, round: boards.Round, cast: Size) -> Text {
+  var rows = round.continuing().map(each => (label(election, each), round.votes[each]))
+  rows.push(("Active", round.active))
+  rows.push(("Exhausted", round.exhausted))
+  rows.push(("Invalid", round.invalid))
+  rows.push(("Cast", cast * one_vote))
+  decimal_columns(rows)
+}
+
+fn board_decision(election: Election, round: boards.Round) -> Text {
+  elected = announce(election, round.reached_quota, "is elected, having reached the quota")
+  tie = round.tie().map(settled => disclosure(election, settled)) else ""
+  elected + tie + match round.decision {
+    :surplus(transfer, _) => board_transfer(election, transfer, "has a surplus")
+    :eliminated(transfer, _) => board_transfer(election, transfer, "is eliminated")
+    :seats_filled => ""
+    :rest_elected(rest) => announce(
+      election,
+      rest,
+      "is elected without the quota, since there's a seat for everyone left",
+    )
+    :no_winner => no_winner
+  }
+}
+
+fn announce(election: Election, group: [Candidate], news: Str) -> Text {
+  group.map(each => "{label(election, each)} {news}.\n").join("")
+}
+
+fn board_transfer(election: Election, transfer: bundles.Transfer, reason: Str) -> Text {
+  opening = "{label(election, transfer.handover.from)} {reason}, with {number_of_ballots(transfer.ballots)} to transfer"
+  if transfer.ballots == 0 { return "{opening}.\n" }
+
+  var rows = transfer.recipients().map(each => ("to {label(election, each)}", transfer.to[each]))
+  if transfer.exhausted > 0 { rows.push(("exhausted", transfer.exhausted)) }
+  if transfer.lost > 0 { rows.push(("lost to rounding", transfer.lost)) }
+  sentence = "{opening}, worth {decimal(transfer.handover.votes())}"
+  if rows.is_empty() { "{sentence}.\n" } else { "{sentence}:\n" + decimal_columns(rows) }
+}
+
+fn number_of_ballots(number: Size) -> Text {
+  match number {
+    0 => "no ballots"
+    1 => "1 ballot"
+    else => "{number.with_commas()} ballots"
+  }
+}
+
+fn list_winners(election: Election, count: boards.Count) -> Text {
+  text =
+    "Elected: {if count.winners.is_empty() { "nobody" } else { labels(election, count.winners) }}\n"
+  if count.empty_seats() == 0 { text } else { text + "Empty seats: {count.empty_seats()}\n" }
+}
+
+fn list_ties(has_tie_by_round: [Bool]) -> Text {
   var numbers = List<Text>()
-  for at, round in count.rounds {
-    if round.decision is :eliminated(_, some(_)) { numbers.push("{at + 1}") }
+  for at, has_tie in has_tie_by_round {
+    if has_tie { numbers.push("{at + 1}") }
   }
 
   "Rounds with a tie: {if numbers.is_empty() { "none" } else { numbers.join(", ") }}\n"
 }
 
-fn columns(rows: [(Text, Size)]) -> Text {
+fn columns(rows: [(Text, Size)]) -> Text { align(rows, number => number.with_commas()) }
+
+fn decimal_columns(rows: [(Text, Worth)]) -> Text { align(rows, decimal) }
+
+fn decimal(worth: Worth) -> Text { as_decimal(worth).text().with_commas() }
+
+fn align(rows: [(Text, Size)], figure: fn(Size) -> Text) -> Text {
   var cells = List<List<Text>>()
-  for (name, number) in rows { cells.push(["  {name}", number.with_commas()]) }
+  for (name, number) in rows { cells.push(["  {name}", figure(number)]) }
   unicode.format_table(cells, [:left, :right])
 }
 
