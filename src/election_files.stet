@@ -1,8 +1,10 @@
 // Counts an election file: the header, and then exactly as many ballots as it declares. A large
 // file is sampled first, so that most ballots needn't be kept, and read again if that misleads.
+// A board election isn't sampled, and keeps every ballot.
 import io
 import streams
 import system
+import ./boards
 import ./candidates { Candidate, CandidateCount, everyone }
 import ./elections { Election, Header, Problem }
 import ./fast_lines
@@ -58,10 +60,25 @@ pub fn open(path: Path?) -> ElectionFile {
   ElectionFile { election, file, version, input, header_has_ending }
 }
 
-// Whether it has the header's number of ballots, candidates and tie rule, and these withdrawals.
-spec fn is_as_declared(count: Count, election: Election, withdrawn: [Candidate]) -> Bool {
+pub type Outcome = one_seat(Count) | board(boards.Count)
+
+pub fn Outcome.fills_every_seat(self) -> Bool {
+  match self {
+    :one_seat(count) => count.winner() is not none
+    :board(count) => count.empty_seats() == 0
+  }
+}
+
+// Whether it has the header's number of ballots, seats, candidates and tie rule, and these
+// withdrawals.
+spec fn is_as_declared(outcome: Outcome, election: Election, withdrawn: [Candidate]) -> Bool {
   standing = everyone(election.names.size).filter(each => not withdrawn.has(each))
-  count.cast == election.cast and count.follows_rules(standing, election.tie_rule)
+  match outcome {
+    :one_seat(count) => election.seats == 1
+      and count.cast == election.cast
+      and count.follows_rules(standing, election.tie_rule)
+    :board(_) => election.seats > 1
+  }
 }
 
 // A file that has no more than one stretch is read on one core. Tests pass a smaller size.
@@ -69,14 +86,14 @@ pub fn ElectionFile.count(
   edit self,
   withdrawn: [Candidate],
   stretch_size: Size = 1 << 20,
-) -> Count {
+) -> Outcome {
   claim if succeeds { is_as_declared(result, @election, withdrawn) }
 
   // A wrong forecast is always made good, by a count that keeps every ballot.
   claim never fails WrongForecast
 
   var has_ending = @header_has_ending  // Whether the last line so far has its line feed.
-  count = if @as_large(stretch_size) is some(large) {
+  outcome = if @as_large(stretch_size) is some(large) {
     has_ending = large.has_ending()
     large.count(@election, withdrawn)
   } else {
@@ -90,10 +107,10 @@ pub fn ElectionFile.count(
   // A cut inside the last ballot leaves their number right. This comes after every other refusal,
   // since its message says that adding an ending will do.
   if not has_ending { fail BadFile.no_last_ending }
-  count
+  outcome
 }
 
-fn count_all(take parts: List<Piles>, election: Election, withdrawn: [Candidate]) -> Count {
+fn count_all(take parts: List<Piles>, election: Election, withdrawn: [Candidate]) -> Outcome {
   proved require every piles in parts { piles.dealt.is_empty() }
   claim if succeeds { is_as_declared(result, election, withdrawn) }
   claim if every piles in old parts { piles.forecast == Forecast.unknown() } {
@@ -102,7 +119,13 @@ fn count_all(take parts: List<Piles>, election: Election, withdrawn: [Candidate]
 
   ledger = Ledger.of(parts)
   if ledger.cast != election.cast { fail BadFile.wrong_cast(election.cast, ledger.cast) }
-  rounds.count(ledger, election.candidate_count(), withdrawn, election.tie_rule)
+
+  (candidate_count, rule) = (election.candidate_count(), election.tie_rule)
+  if election.seats == 1 {
+    :one_seat(rounds.count(ledger, candidate_count, withdrawn, rule))
+  } else {
+    :board(boards.count(ledger, candidate_count, election.seats, withdrawn, rule))
+  }
 }
 
 // A file that's read on all cores. `body` starts at the header's last line feed.
@@ -118,11 +141,11 @@ fn ElectionFile.as_large(self, stretch_size: Size) -> LargeFile? {
 
 fn LargeFile.has_ending(self) -> Bool { @file.read_exact(@body.end - 1, 1) is some(['\n']) }
 
-fn LargeFile.count(self, election: Election, withdrawn: [Candidate]) -> Count {
+fn LargeFile.count(self, election: Election, withdrawn: [Candidate]) -> Outcome {
   claim if succeeds { is_as_declared(result, election, withdrawn) }
   claim never fails WrongForecast
 
-  forecast = @forecast(election, withdrawn)
+  forecast = if election.seats == 1 { @forecast(election, withdrawn) } else { Forecast.unknown() }
   count_all(@read(1, election, forecast), election, withdrawn) catch WrongForecast(_) {
     count_all(@read(1, election, Forecast.unknown()), election, withdrawn)
   }

@@ -10,14 +10,21 @@ with Fs, Disk, FileInfo, FileControl = FakeDisk.new()
 
 const in_order = 1 << 40
 
-fn save(count: CandidateCount, lines: [Text], cast: Size, method: Method = :backwards) {
+fn save(
+  count: CandidateCount,
+  lines: [Text],
+  cast: Size,
+  method: Method = :backwards,
+  seats: Int = 1,
+) {
   letters = everyone(count).map(each => candidates.letter(each))
   var header = letters.map(each => "candidate {each}: Name {each}")
+  if seats > 1 { header.push("seats: {seats}") }
   header += ["tie rule: {method.name}", "lot: {letters.join("")}", "ballots: {cast}"]
   Fs.files["election"] = copy ("\u{feff}" + (header + lines).join("\n") + "\n").bytes
 }
 
-fn counted(withdrawn: [Candidate], stretch_size: Size) -> Count {
+fn counted(withdrawn: [Candidate], stretch_size: Size) -> Outcome {
   var file = open("election")
   file.count(withdrawn, stretch_size)
 }
@@ -40,9 +47,11 @@ test "a file is counted the same on all cores as in order" (
     lines.push(marks.join(separator) + if rng.below(20) == 0 { "A" } else { "" })
   }
 
-  save(count, lines, lines.size, method)
   withdrawn = List.filled_by(rng.below(3), _ => Candidate(rng.below(count)))
-  expect counted(withdrawn, 1 + rng.below(1000)) == counted(withdrawn, in_order)
+  for seats in [1, 1 + rng.below(count)] {
+    save(count, lines, lines.size, method, seats)
+    expect counted(withdrawn, 1 + rng.below(1000)) == counted(withdrawn, in_order)
+  }
 }
 
 test "a file that's cut at any byte is refused, or counted as the whole is" (seed: u64) {
@@ -88,9 +97,9 @@ test "a file that belies its sample is read again" {
   save(3, lines, lines.size)
 
   expect forecast_for(1024).fates[..3] == [:finalist, :finalist, :foreseen(1)]
-  count = counted([], 1024)
-  expect count.rounds[0].loser() == 0
-  expect count == counted([], in_order)
+  outcome = counted([], 1024)
+  expect outcome is :one_seat(count) and count.rounds[0].loser() == 0
+  expect outcome == counted([], in_order)
 }
 
 test "a larger sample settles a close call" {
@@ -110,13 +119,13 @@ test "a larger sample may overturn what the first one foresaw" {
 
 test "a large file with too few or too many ballots isn't counted" {
   cast = each(99, 101)
-  save(2, List.filled(100, "AB"), cast)
+  save(2, List.filled(100, "AB"), cast, seats: each(1, 2))
   expect counted([], 16) fails BadFile.wrong_cast(cast, 100)
 }
 
 test "a large file needs its last line feed, but a wrong number of ballots is reported first" {
   cast = each(99, 100, 101)
-  save(2, List.filled(100, each("AB", "AB\r")), cast)
+  save(2, List.filled(100, each("AB", "AB\r")), cast, seats: each(1, 2))
   _ = Fs.files["election"].pop()
   expected = if cast == 100 { BadFile.no_last_ending } else { BadFile.wrong_cast(cast, 100) }
   expect counted([], 16) fails BadFile(found) and found == expected
@@ -126,7 +135,7 @@ test "in a large file too, a letter that no candidate has is an unknown mark" {
   count = CandidateCount(each(1..16))
   stranger = candidates.letter(count)
   save(count, ["A", stranger, "A{stranger}"], 3)
-  expect counted([], 2).invalid.unknown_mark == 2
+  expect counted([], 2) is :one_seat(found) and found.invalid.unknown_mark == 2
 }
 
 // Ada wins before and after, but Bo would win with the start of the one and the end of the other.
@@ -142,7 +151,7 @@ test "a file whose ballots are sorted during the count isn't counted" {
 }
 
 test "a file that grows within one tick of the disk's clock isn't counted" {
-  save(2, ["A"], 1)
+  save(2, ["A"], 1, seats: each(1, 2))
   var file = open("election")
   Fs.files["election"].extend("B\n")
   expect file.count([]) fails io.Error { reason: :changed, .. }

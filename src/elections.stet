@@ -5,6 +5,7 @@
 //     candidate B: Bo
 //     tie rule: backwards
 //     lot: BA
+//     seats: 1
 //     ballots: 120
 must only panic explicitly
 
@@ -13,14 +14,19 @@ import ./ballot_lines
 import ./candidates { Candidate, CandidateCount, max_candidates }
 import ./ties { Method, TieRule }
 
-pub data Election { title: Text?, names: List<Text>, tie_rule: TieRule, cast: Size }
-  where 1 <= names.size <= max_candidates
+pub data Election {
+  title: Text?,
+  names: List<Text>,
+  tie_rule: TieRule,
+  seats: CandidateCount = 1,
+  cast: Size,
+} where seats <= names.size <= max_candidates
 
 pub fn Election.candidate_count(self) -> CandidateCount { @names.size }
 
 pub table Problem     | message: LogLine {
   not_utf8            | "the line isn't UTF-8"
-  unknown_line        | "expected `title:`, `candidate A:`, `tie rule:`, `lot:` or `ballots:`"
+  unknown_line        | "expected `title:`, `candidate A:`, `tie rule:`, `lot:`, `seats:` or `ballots:`"
   declared_twice      | "this was already declared"
   no_value            | "there's nothing after the colon"
   control_character   | "names and titles can't have control characters"
@@ -29,6 +35,7 @@ pub table Problem     | message: LogLine {
   same_name           | "two candidates have this name"
   unknown_tie_rule    | "the tie rule has to be backwards, forwards or lot"
   bad_lot             | "the lot has to list each candidate's letter once"
+  bad_seats           | "`seats:` has to be a whole number from 1 to the number of candidates"
   bad_cast            | "expected the number of ballots that were cast"
   no_candidates       | "no candidate is declared before the ballots"
   no_tie_rule         | "no `tie rule:` is declared before the ballots"
@@ -41,6 +48,7 @@ pub type Header {
   names: List<Text> = [],
   method: Method? = none,
   lot: List<Candidate>? = none,
+  seats: CandidateCount? = none,
 } where names.size <= max_candidates
 
 pub fn Header.new() -> Header { Header {} }
@@ -58,6 +66,7 @@ pub fn Header.add_line(edit self, line: [u8]) -> Election? {
     ["tie", "rule"] =>
       declare(edit @method, Method.from_name(value) else fail Problem.unknown_tie_rule)
     ["lot"] => declare(edit @lot, parse_lot(value))
+    ["seats"] => declare(edit @seats, parse_seats(value))
     ["ballots"] => return @finish(parse_cast(value))
     else => fail Problem.unknown_line
   }
@@ -83,7 +92,9 @@ fn Header.finish(self, cast: Size) -> Election {
   method = @method else fail Problem.no_tie_rule
   lot = @lot else fail Problem.no_lot
   if lot.size != @names.size or lot.any(each => each >= @names.size) { fail Problem.bad_lot }
-  Election { title: @title, names: @names, tie_rule: TieRule { method, lot }, cast }
+  seats = @seats else 1
+  if seats > @names.size { fail Problem.bad_seats }
+  Election { title: @title, names: @names, tie_rule: TieRule { method, lot }, seats, cast }
 }
 
 // Reports print names as they are, so none may hold a character that could forge or hide a line.
@@ -98,6 +109,11 @@ fn parse_name(value: Str) -> Text {
 fn parse_lot(value: Str) -> List<Candidate> {
   lot = ballot_lines.parse_ballot(value, max_candidates) catch _ { fail Problem.bad_lot }
   lot.choices()
+}
+
+fn parse_seats(value: Str) -> CandidateCount {
+  number = value.parse_digits(10) else fail Problem.bad_seats
+  CandidateCount.of(number) else fail Problem.bad_seats
 }
 
 fn parse_cast(value: Str) -> Size {

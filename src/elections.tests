@@ -29,7 +29,7 @@ test "a header declares the election, in any order" {
   }
 }
 
-test "only the title may be left out" {
+test "only the title and the seats may be left out" {
   expect parse_with("title", "#") is some(Election { title: none, .. })
   expect parse_with("candidate", "#") fails :no_candidates
   expect parse_with("tie rule", "#") fails :no_tie_rule
@@ -38,7 +38,7 @@ test "only the title may be left out" {
 }
 
 test "a line that can't be understood is refused" {
-  expect parse_with("title:", each("Title:", "seats:", "candidate:")) fails :unknown_line
+  expect parse_with("title:", each("Title:", "seat:", "candidate:")) fails :unknown_line
   expect parse("AB") fails :unknown_line
   expect parse([0xff]) fails :not_utf8
   expect parse_with("forwards", each("coin", "")) fails :unknown_tie_rule
@@ -50,6 +50,18 @@ test "nothing may be declared twice" {
     "ballots: 12",
     each("title: x", "lot: AB", "tie rule: lot"),
   ) fails :declared_twice
+}
+
+test "the seats are declared once, anywhere, and are from 1 to the number of candidates" {
+  place = each("title:", "candidate B", "ballots:")
+  seats = each(1, 2)
+  expect parse_with(place, "seats: {seats}\n{place}")?.seats == seats
+  expect parse_with(place, "seats: 0{seats}\n{place}")?.seats == seats
+  expect parse_with(place, "seats: 1\nseats: {seats}\n{place}") fails :declared_twice
+
+  for bad in ["", "0", "3", "17", "-1", "+2", "2.0", "1 2", "two", "99999999999999999999"] {
+    expect parse_with(place, "seats: {bad}\n{place}") fails :bad_seats
+  }
 }
 
 test "the lot has every candidate once" {

@@ -3,6 +3,7 @@ import json { Json }
 import ./boards
 import ./bundles
 import ./candidates { Candidate, everyone, letter }
+import ./election_files { Outcome }
 import ./elections { Election }
 import ./handovers { DecimalVotes, as_decimal, one_vote }
 import ./ledgers { Transfer }
@@ -81,7 +82,14 @@ pub RoundReport is Json { writes_null = true }
 pub BoardReport is Json { writes_null = true }
 pub BoardRoundReport is Json { writes_null = true }
 
-pub fn render(election: Election, count: Count) -> Text {
+pub fn render(election: Election, outcome: Outcome) -> Text {
+  match outcome {
+    :one_seat(count) => render_one_seat(election, count)
+    :board(count) => render_board(election, count)
+  }
+}
+
+fn render_one_seat(election: Election, count: Count) -> Text {
   report = Report {
     title: election.title,
     candidates: names(election),
@@ -128,7 +136,7 @@ fn report_transfer(transfer: Transfer) -> TransferReport {
   }
 }
 
-pub fn render_board(election: Election, count: boards.Count) -> Text {
+fn render_board(election: Election, count: boards.Count) -> Text {
   report = BoardReport {
     title: election.title,
     candidates: names(election),

@@ -1,7 +1,7 @@
 // runoff [--json] [--withdraw LETTER]... [FILE]
 //
-// Exits with 0 if someone is elected, 1 if nobody is, 2 if the input can't be counted, and 3 if
-// the report couldn't be written.
+// Exits with 0 if every seat is filled, 1 if any is empty, 2 if the input can't be counted, and 3
+// if the report couldn't be written.
 import cli
 import io
 import ./candidates { Candidate, CandidateCount }
@@ -49,7 +49,7 @@ fn main() -> u8 {
     withdrawn.push(candidate)
   }
 
-  count = file.count(withdrawn) catch e {
+  outcome = file.count(withdrawn) catch e {
     match e {
       WrongForecast(_) => panic("a count that keeps every ballot needs no forecast")
       else => return io.report(2, "runoff: {e}")
@@ -57,12 +57,12 @@ fn main() -> u8 {
   }
 
   report = if options.json {
-    json_report.render(election, count)
+    json_report.render(election, outcome)
   } else {
-    text_report.render(election, count)
+    text_report.render(election, outcome)
   }
 
   io.write_stdout(report) catch e { return io.report(3, "runoff: the report is incomplete: {e}") }
 
-  if count.winner() is none { 1 } else { 0 }
+  if outcome.fills_every_seat() { 0 } else { 1 }
 }

@@ -12,6 +12,8 @@ import ./wording
 const chair: Str = embed "../samples/chair.txt"
 const chair_report: Str = embed "../samples/chair.report.txt"
 const chair_json: Str = embed "../samples/chair.report.json"
+const board: Str = embed "../samples/board.txt"
+const board_report: Str = embed "../samples/board.report.txt"
 
 const two_candidates = "candidate A: Ada\ncandidate B: Bo\ntie rule: lot\nlot: BA\n"
 
@@ -341,5 +343,29 @@ test "rows count the same with tabs as with commas" (seed: u64, method: Method) 
     expected = run_poll(poll, "")
     expect run_poll(Poll { ..poll, papers: rows }, "") == expected
     expect run_poll(with_tabs, "") == expected
+  })
+}
+
+test "the sample board" with scenarios {
+  with_tool(() => {
+    expect run_both_ways(board) == CommandResult { stdout: board_report }
+  })
+}
+
+test "`seats: 1` changes nothing in a report" with scenarios {
+  nine_ballots = three_candidates.replace("CBA", "CAB") + "ballots: 9\nA\nA\nA\nA\nB\nB\nB\nC\nC\n"
+  election = each(chair, nine_ballots[..])
+  options = each("", "--json", "-w B")
+  with_tool(() => {
+    expected = run_both_ways(election, options)
+    expect expected.exit_code == 0
+    expect run_both_ways(election.replace("ballots:", "seats: 1\nballots:"), options) == expected
+  })
+}
+
+test "more seats than candidates are refused" with scenarios {
+  with_tool(() => {
+    expect run_both_ways("seats: 4\n{three_candidates}ballots: 1\nA\n")
+      == refused("line 7: `seats:` has to be a whole number from 1 to the number of candidates")
   })
 }

@@ -3,6 +3,7 @@ import unicode
 import ./boards
 import ./bundles
 import ./candidates { Candidate }
+import ./election_files { Outcome }
 import ./elections { Election }
 import ./handovers { Worth, as_decimal, one_vote }
 import ./ledgers { Transfer }
@@ -12,7 +13,14 @@ import ./ties { Tie }
 
 const no_winner = "Nobody is elected, since no ballot is in play.\n"
 
-pub fn render(election: Election, count: Count) -> Text {
+pub fn render(election: Election, outcome: Outcome) -> Text {
+  match outcome {
+    :one_seat(count) => render_one_seat(election, count)
+    :board(count) => render_board(election, count)
+  }
+}
+
+fn render_one_seat(election: Election, count: Count) -> Text {
   var sections: List<Text> = [heading(election, count.cast, count.invalid)]
   for transfer in count.withdrawals {
     sections.push("{label(election, transfer.from)} is withdrawn" + movements(election, transfer))
@@ -28,7 +36,7 @@ pub fn render(election: Election, count: Count) -> Text {
   sections.join("\n")
 }
 
-pub fn render_board(election: Election, count: boards.Count) -> Text {
+fn render_board(election: Election, count: boards.Count) -> Text {
   terms = "Seats: {count.terms.seats}\nQuota: {(count.terms.quota / one_vote).with_commas()}\n"
   var sections: List<Text> = [heading(election, count.cast, count.invalid) + terms]
   for transfer in count.withdrawals {
