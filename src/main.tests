@@ -4,7 +4,8 @@ import random
 import sim
 import tasks
 import server/scenarios { CommandResult, run_command, start_command, write_file }
-import ./json_report { Report }
+import ./board_model
+import ./json_report { BoardReport, Report }
 import ./model { Poll }
 import ./ties { Method }
 import ./wording
@@ -307,8 +308,9 @@ fn any_poll(seed: u64, method: Method) -> Poll {
   Poll { letters, method, lot: order, papers, withdrawn }
 }
 
-fn run_poll(poll: Poll, options: Str) -> CommandResult {
+fn run_poll(poll: Poll, options: Str, seats: Int = 1) -> CommandResult {
   var lines = poll.letters.map(each => "candidate {each}: Name {each}")
+  if seats > 1 { lines.push("seats: {seats}") }
   lines += [
     "tie rule: {poll.method.name}",
     "lot: {poll.lot.join("")}",
@@ -538,5 +540,20 @@ test "a board with no valid ballot elects nobody" with scenarios {
 
         """,
     }
+  })
+}
+
+test "both of a board's reports match a plain count" (seed: u64, method: Method) with scenarios {
+  poll = any_poll(seed, method)
+  if poll.letters.size == 1 { return }
+  seats = 2 + Int(seed % u64(poll.letters.size - 1))
+  expected = board_model.expected_report(poll, seats)
+  with_tool(() => {
+    result = run_poll(poll, "--json", seats)
+    expect json.decode_strict<BoardReport>(result.stdout) == expected
+    expect result.exit_code == if expected.winners.size == seats { 0 } else { 1 }
+
+    lines = run_poll(poll, "", seats).stdout.lines().map(line => line.words().list().join(" "))
+    expect lines == wording.lines_of_board(expected)
   })
 }
