@@ -9,9 +9,11 @@ import os
 import random
 import subprocess
 from collections import Counter
+from fractions import Fraction
 
 LETTERS = "ABCDEFGHIJKLMNOP"
 COPIES = 250
+ONE_VOTE = 100_000
 CORES = [1, 2, 3, 7, 16]
 STRETCH_SIZE = 1 << 20
 INVALID = [""] * 100 + ["ABCA"] * 400 + ["ABQ"] * 500
@@ -56,7 +58,7 @@ def weakest_first(lines):
     lines.sort(reverse=True)
 
 
-def write_election(rankings, line_of, arrange):
+def write_election(rankings, line_of, arrange, seats=1):
     """Returns the number of ballots cast."""
     lines = [line_of(marks) for marks in rankings + INVALID]
     arrange(lines)
@@ -65,6 +67,8 @@ def write_election(rankings, line_of, arrange):
     cast = COPIES * len(lines) + 1
     with open("election.txt", "w", newline="") as file:
         file.writelines(f"candidate {letter}: Name {letter}\n" for letter in LETTERS)
+        if seats > 1:
+            file.write(f"seats: {seats}\n")
         file.write(f"tie rule: lot\nlot: {LETTERS}\nballots: {cast}\n{huge_line}")
         file.writelines(block for _ in range(COPIES))
     return cast
@@ -86,11 +90,12 @@ def ways_to_count(withdrawn):
 
 
 def run(withdrawn):
+    """A board's votes are returned in hundred-thousandths."""
     ways = ways_to_count(withdrawn)
     [output, *others] = [subprocess.check_output(way, shell=True) for way in ways]
     for way, other in zip(ways[1:], others):
         assert other == output, f"{way} gives another report"
-    return json.loads(output)
+    return json.loads(output, parse_float=lambda votes: int(Fraction(votes) * ONE_VOTE))
 
 
 def check(rankings, cast, withdrawn):
@@ -124,6 +129,59 @@ def check(rankings, cast, withdrawn):
     assert 2 * last["votes"][report["winner"]] > last["active"]
 
 
+def move(piles, votes, letter, hopefuls, kept=0):
+    """Moves a candidate's ballots one by one, and returns the transfer that should be reported."""
+    pile, total, gains = piles.pop(letter), votes.pop(letter), Counter()
+    for ranking, value in pile:
+        if kept:
+            value = value * (total - kept) // total
+        to = next((choice for choice in ranking if choice in hopefuls), None)
+        gains[to] += value * COPIES
+        if to:
+            piles[to].append((ranking, value))
+            votes[to] += value * COPIES
+    if kept:
+        votes[letter] = kept
+    return {
+        "candidate": letter,
+        "ballots": len(pile) * COPIES,
+        "votes": total - kept,
+        "to": {to: gain for to, gain in gains.items() if to and gain},
+        "exhausted": gains[None],
+        "lost": total - kept - sum(gains.values()),
+    }
+
+
+def check_board(rankings, cast, seats, withdrawn):
+    report = run(withdrawn)
+    piles = {name: [(each, ONE_VOTE) for each in rankings if each[0] == name] for name in LETTERS}
+    votes = {letter: len(pile) * COPIES * ONE_VOTE for letter, pile in piles.items()}
+    hopefuls, winners = [letter for letter in LETTERS if letter not in withdrawn], []
+    assert report["withdrawals"] == [move(piles, votes, letter, hopefuls) for letter in withdrawn]
+    assert report["quota"] == sum(map(len, piles.values())) * COPIES // (seats + 1) + 1
+    quota = report["quota"] * ONE_VOTE
+
+    for round in report["rounds"]:
+        assert round["votes"] == votes
+        assert round["active"] == sum(votes.values())
+        assert round["active"] + round["exhausted"] + round["invalid"] == cast * ONE_VOTE
+        winners += [letter for letter in hopefuls if votes[letter] >= quota]
+        hopefuls = [letter for letter in hopefuls if letter not in winners]
+        is_last = len(winners) == seats or len(winners + hopefuls) <= seats
+        assert is_last == (round is report["rounds"][-1])
+        if is_last:
+            break
+        leader = max(sorted(votes), key=votes.get)
+        if votes[leader] > quota:
+            assert round["surplus"] == move(piles, votes, leader, hopefuls, quota)
+        else:
+            loser = min(hopefuls, key=votes.get)
+            hopefuls.remove(loser)
+            assert round["eliminated"] == move(piles, votes, loser, hopefuls)
+
+    assert report["winners"] == (winners + hopefuls)[:seats]
+
+
 def check_without_last_byte():
     os.truncate("election.txt", os.path.getsize("election.txt") - 1)
     for way in ways_to_count(withdrawn=""):
@@ -145,3 +203,9 @@ for any_ranking, size, line_of, arrange in [
     check(rankings, cast, withdrawn="AHP")
 
 check_without_last_byte()
+
+for any_ranking, seats in [(level_ranking, 5), (uneven_ranking, 12)]:
+    rankings = [any_ranking() for _ in range(39_000)]
+    cast = write_election(rankings, compact_line, rng.shuffle, seats)
+    check_board(rankings, cast, seats, withdrawn="")
+    check_board(rankings, cast, seats, withdrawn="AHP")
