@@ -65,6 +65,15 @@ pub spec fn Papers.number_of(self, paper: Paper) -> Int { paper.number_among(@va
 // A pile for each candidate, of the ballots that start with their name.
 pub type Stacks = [List<Ballot>; max_candidates]
 
+// Whether each pile has just those of the ballots that start with its candidate's name.
+pub spec fn are_stacked(stacks: Stacks, all: [Ballot]) -> Bool {
+  every each: Candidate { stacks[each] == starting_with(each, all) }
+}
+
+pub spec fn starting_with(name: Candidate, all: [Ballot]) -> [Ballot] {
+  all.filter(ballot => ballot.place(0) == name)
+}
+
 // One core's share of the ballots. `moves` has all that they've made, early or not. `aside` is
 // scratch space. For proofs, `added` has the valid ballots as they were read, and `dealt` has the
 // departures so far.
@@ -80,6 +89,9 @@ pub type Piles {
 }
   claim @cast == @added.size + @invalid.total()
   claim are_in_place(@by_candidate, @forecast)
+  claim if @forecast == Forecast.unknown() and @dealt.is_empty() {
+    are_stacked(@by_candidate, @added)
+  }
   // The moves and the piles say all that the count may still ask about the ballots that were read.
   claim every question: Question {
     if question.is_open(@forecast, @dealt) {
@@ -266,6 +278,8 @@ pub fn Piles.deal(edit self, departure: Departure) {
 // Deals ballots that start with `from` onto piles of their own, and drops those that are exhausted.
 pub fn deal_apart(take pile: List<Ballot>, from: Candidate, staying: [Candidate]) -> Stacks {
   require not staying.has(from)
+  proved require every ballot in pile { ballot.place(0) == from }
+  claim are_stacked(result, Sieve.keeping(staying).moving_on(old pile))
 
   var stacks: Stacks = [List<Ballot>(); max_candidates], moves = Moves.new()
   deal_pile(
@@ -295,6 +309,10 @@ fn deal_pile(
     departure.after.has(each) or stacks[each] == (old stacks)[each]
   }
 
+  claim every each: Candidate {
+    stacks[each] == (old stacks)[each] + starting_with(each, sieve.moving_on(old pile))
+  }
+
   claim every question: Question {
     if question.is_open(forecast, [departure]) {
       question.answer_from(forecast, moves.made, stacks)
@@ -310,6 +328,10 @@ fn deal_pile(
     invariant pile[done..] == (old pile)[done..]
     invariant every each: Candidate {
       departure.after.has(each) or stacks[each] == (old stacks)[each]
+    }
+
+    invariant every each: Candidate {
+      stacks[each] == (old stacks)[each] + starting_with(each, sieve.moving_on((old pile)[..done]))
     }
 
     invariant every question: Question {
@@ -367,12 +389,19 @@ fn stack(edit stacks: Stacks, handful: [Ballot], forecast: ProofOnly<Forecast>) 
     stacks[each] == (old stacks)[each] or any ballot in handful { ballot.place(0) == each }
   }
 
+  claim every each: Candidate {
+    stacks[each] == (old stacks)[each] + starting_with(each, handful)
+  }
+
   claim every question: Question {
     question.answer_in(stacks) == question.answer_in(old stacks) + question.answer(handful)
   }
 
-  for ballot in handful {
+  for at, ballot in handful {
     invariant are_in_place(stacks, forecast)
+    invariant every each: Candidate {
+      stacks[each] == (old stacks)[each] + starting_with(each, handful[..at])
+    }
 
     stacks[ballot.first_choice()].push(ballot)
   }
