@@ -1,8 +1,11 @@
 // The count for several seats, by single transferable vote: one round after another, until the
 // seats are filled or nobody is left.
+part proofs/boards
+
+import ./ballots { Ballot }
 import ./bundles { Bundles, Transfer }
-import ./candidates { Candidate, CandidateCount, everyone }
-import ./handovers { Worth, one_vote }
+import ./candidates { Candidate, CandidateCount, everyone, max_candidates }
+import ./handovers { Handover, Worth, is_tally, kept_by, one_vote }
 import ./ledgers { Ledger }
 import ./piles { Invalid, Votes }
 import ./ties { Tie, TieRule }
@@ -56,6 +59,145 @@ pub data Count {
 
 pub fn Count.empty_seats(self) -> Int { @terms.seats - @winners.size }
 
+spec fn Field.has(self, candidate: Candidate) -> Bool {
+  @hopefuls.has(candidate) or @winners.has(candidate)
+}
+
+spec fn Decision.transfer(self) -> Transfer? {
+  if self is :surplus(transfer, _) | :eliminated(transfer, _) { transfer } else { none }
+}
+
+spec fn Decision.handovers(self) -> [Handover] {
+  if @transfer() is some(transfer) { [transfer.handover] } else { [] }
+}
+
+spec fn handovers_in(withdrawals: [Transfer], rounds: [Round]) -> [Handover] {
+  withdrawals.map(each => each.handover) + rounds.flat_map(each => each.decision.handovers())
+}
+
+spec fn votes_in(rounds: [Round]) -> [Votes] { rounds.map(round => round.votes) }
+
+spec fn Round.adds_up_to(self, cast: Int) -> Bool {
+  @active == @votes.sum()
+    and @active + @exhausted + @invalid == cast * one_vote
+    and (every each: Candidate { @field.has(each) or @votes[each] == 0 })
+    and if @decision.transfer() is some(transfer) { transfer.adds_up() }
+}
+
+// Whether its totals and its transfer are what following each ballot on its own would give.
+spec fn Round.counts(self, ballots: [Ballot], made: [Handover]) -> Bool {
+  opaque
+
+  is_tally(@votes, ballots, made)
+    and if @decision.transfer() is some(transfer) { transfer.moves(ballots, made) }
+}
+
+// Whether each of the first candidates who isn't standing hands everything to those who are.
+spec fn are_withdrawals(
+  transfers: [Transfer],
+  ballots: [Ballot],
+  candidate_count: Int,
+  standing: [Candidate],
+) -> Bool {
+  opaque
+
+  transfers.map(each => Int(each.handover.from))
+      == range_list(0, candidate_count).filter(each => not standing.has(each))
+    and every at, each in transfers {
+      each.handover.kept == 0
+        and each.handover.hopefuls == standing
+        and each.adds_up()
+        and each.moves(ballots, handovers_in(transfers[..at], []))
+    }
+}
+
+// Whether it elects just the hopefuls who have the quota, and then does what the rules call for.
+spec fn Round.is_fair(self, terms: Terms, earlier: [Votes]) -> Bool {
+  opaque
+
+  hopefuls = @field.hopefuls.filter(each => @votes[each] < terms.quota)
+  @reached_quota == @field.hopefuls.filter(each => @votes[each] >= terms.quota)
+    and if earlier.is_empty() and @active == 0 {
+      @decision is :no_winner
+    } else {
+      @decision.is_due(hopefuls, @field.winners + @reached_quota, @votes, terms, earlier)
+    }
+}
+
+spec fn Decision.is_due(
+  self,
+  hopefuls: [Candidate],
+  winners: [Candidate],
+  votes: Votes,
+  terms: Terms,
+  earlier: [Votes],
+) -> Bool {
+  opaque
+
+  (empty_seats, rule) = (terms.seats - winners.size, terms.tie_rule)
+  over_quota = everyone(max_candidates).filter(each => votes[each] > terms.quota)
+  match self {
+    :no_winner => false
+    :seats_filled => empty_seats == 0
+    :rest_elected(rest) => empty_seats > 0 and hopefuls.size <= empty_seats and rest == hopefuls
+    :surplus(Transfer { handover, .. }, tie) => 0 < empty_seats < hopefuls.size
+      and winners.has(handover.from)
+      and over_quota.has(handover.from)
+      and (every each in over_quota { votes[each] <= votes[handover.from] })
+      and handover.kept == terms.quota
+      and handover.hopefuls == hopefuls
+      and rule.discloses(tie, handover.from, :most, votes, over_quota, earlier)
+      and rule.is_true_tie(tie, handover.from, :most, votes, over_quota, earlier)
+    :eliminated(Transfer { handover, .. }, tie) => 0 < empty_seats < hopefuls.size
+      and over_quota.is_empty()
+      and hopefuls.has(handover.from)
+      and (every each in hopefuls { votes[handover.from] <= votes[each] })
+      and handover.kept == 0
+      and handover.hopefuls == hopefuls.filter(each => each != handover.from)
+      and rule.discloses(tie, handover.from, :fewest, votes, hopefuls, earlier)
+      and rule.is_true_tie(tie, handover.from, :fewest, votes, hopefuls, earlier)
+  }
+}
+
+// Whether the next round starts with this one's winners, and its totals plus its transfer.
+spec fn Round.leads_to(self, field: Field, votes: Votes, exhausted: Int) -> Bool {
+  opaque
+
+  @decision.transfer() is some(transfer)
+    and field.hopefuls == transfer.handover.hopefuls
+    and field.winners == @field.winners + @reached_quota
+    and transfer.turns(@votes, votes)
+    and exhausted == @exhausted + transfer.exhausted + transfer.lost
+}
+
+spec fn follow_on(rounds: [Round]) -> Bool {
+  every at in 1..rounds.size {
+    rounds[at - 1].leads_to(rounds[at].field, rounds[at].votes, rounds[at].exhausted)
+  }
+}
+
+// The smallest whole number of votes that more candidates than there are seats can't all have.
+spec fn is_quota(quota: Int, active: Int, seats: Int) -> Bool {
+  quota % one_vote == 0 and (seats + 1) * (quota - one_vote) <= active < (seats + 1) * quota
+}
+
+// What can be said of a count without its ballots: it starts with those who are standing, and runs
+// to its end by rounds that add up, and are decided fairly under its terms.
+pub spec fn Count.follows_rules(self, standing: [Candidate]) -> Bool {
+  (@rounds.first() is some(first)
+      and first.field.hopefuls == standing
+      and first.field.winners.is_empty()
+      and is_quota(@terms.quota, first.active, @terms.seats))
+    and (@rounds.last() is some(last) and last.is_last() and @winners == last.winners_after())
+    and follow_on(@rounds)
+    and (every round in @rounds { round.adds_up_to(@cast) })
+    and every at, round in @rounds { round.is_fair(@terms, votes_in(@rounds[..at])) }
+}
+
+spec fn Round.winners_after(self) -> [Candidate] {
+  @field.winners + @reached_quota + if @decision is :rest_elected(rest) { rest } else { [] }
+}
+
 pub fn count(
   take ledger: Ledger,
   candidate_count: CandidateCount,
@@ -63,17 +205,89 @@ pub fn count(
   withdrawn: [Candidate],
   tie_rule: TieRule,
 ) -> Count {
+  spec ballots = (old ledger).ballots()
+  spec standing = everyone(candidate_count).filter(each => not withdrawn.has(each))
+
+  // The reader never passes on a ballot that names anyone else.
+  require ledger.has_only_the_first(candidate_count)
+  proved require ledger.is_as_read(), ledger.keeps_every_ballot()
+
+  claim terminates
+  claim result.cast == (old ledger).cast and result.invalid == (old ledger).invalid
+  claim result.terms.seats == seats and result.terms.tie_rule == tie_rule
+  claim result.follows_rules(standing)
+  claim are_withdrawals(result.withdrawals, ballots, candidate_count, standing)
+  claim every at, round in result.rounds {
+    round.counts(ballots, handovers_in(result.withdrawals, result.rounds[..at]))
+  }
+
+  // Nobody who ever has the quota goes without a seat.
+  claim every round in result.rounds {
+    every each: Candidate {
+      round.votes[each] < result.terms.quota or result.winners.has(each)
+    }
+  }
+
+  // The board is never too large, and is only short for want of candidates or of ballots.
+  claim result.winners.size
+    == if result.rounds[0].active == 0 { 0 } else { min(seats, standing.size) }
+  claim every each: Candidate { result.winners.count_of(each) <= 1 }
+
+  // A withdrawn candidate has no seat, and no votes.
+  claim every each in result.winners { not withdrawn.has(each) }
+  claim every round in result.rounds {
+    every each in withdrawn { round.votes[each] == 0 }
+  }
+
   (cast, invalid) = (ledger.cast, ledger.invalid)
   var held = Bundles.of(ledger.into_parts())
-  standing = everyone(candidate_count).filter(each => not withdrawn.has(each))
-  withdrawals = withdraw(edit held, candidate_count, standing)
-  terms = Terms { seats, quota: quota_of(held.votes.sum(), seats), tie_rule }
+  var field = Field {
+    hopefuls: everyone(candidate_count).filter(each => not withdrawn.has(each)),
+    winners: [],
+  }
 
-  var field = Field { hopefuls: standing, winners: [] }, rounds = List<Round>()
+  withdrawals = withdraw(edit held, candidate_count, field.hopefuls)
+  active = held.votes.sum()
+  terms = Terms { seats, quota: quota_of(active, seats), tie_rule }
+
+  proof nobody_stands_twice(candidate_count, withdrawn)
+  var rounds = List<Round>()
   loop {
+    decreases handovers_left(field, held.votes, terms.quota)
+    invariant held.ballots == ballots and held.made == handovers_in(withdrawals, rounds)
+    invariant is_settled(held, field, terms)
+    invariant if rounds.last() is some(last) {
+      last.leads_to(field, held.votes, held.exhausted)
+        and rounds[0].field.hopefuls == standing
+        and rounds[0].field.winners.is_empty()
+        and rounds[0].active == active
+        and active > 0
+    } else {
+      field.hopefuls == standing and field.winners.is_empty() and held.votes.sum() == active
+    }
+
+    invariant min(seats, standing.size) <= field.size() <= standing.size
+    invariant every each in withdrawn { not field.has(each) }
+    invariant follow_on(rounds)
+    invariant every done in rounds { done.adds_up_to(cast) }
+    invariant every at, done in rounds { done.is_fair(terms, votes_in(rounds[..at])) }
+    invariant every at, done in rounds {
+      done.counts(ballots, handovers_in(withdrawals, rounds[..at]))
+    }
+
+    invariant every done in rounds {
+      every each: Candidate { done.votes[each] < terms.quota or field.winners.has(each) }
+    }
+
+    invariant every done in rounds {
+      every each in withdrawn { done.votes[each] == 0 }
+    }
+
     earlier = rounds.map(each => each.votes)
-    round = count_round(edit held, edit field, invalid.total() * one_vote, terms, earlier)
+    round = count_round(edit held, edit field, invalid.total(), terms, earlier)
     is_last = round.is_last()
+    proof one_more_fair_round(rounds, round, terms)
+    proof one_more_true_round(rounds, round, ballots, withdrawals)
     rounds.push(round)
     if is_last {
       return Count { cast, invalid, terms, withdrawals, rounds, winners: field.winners }
@@ -82,6 +296,8 @@ pub fn count(
 }
 
 fn quota_of(active: Worth, seats: CandidateCount) -> Worth {
+  claim is_quota(result, active, seats) and result > 0
+
   (active / one_vote / (seats + 1) + 1) * one_vote
 }
 
@@ -91,9 +307,29 @@ fn withdraw(
   candidate_count: CandidateCount,
   standing: [Candidate],
 ) -> List<Transfer> {
+  proved require held.made.is_empty(), every each in standing { held.hopefuls.has(each) }
+  proved require every each in candidate_count..max_candidates { held.votes[each] == 0 }
+  claim held.ballots == (old held).ballots and held.made == handovers_in(result, [])
+  claim are_withdrawals(result, held.ballots, candidate_count, standing)
+  claim every each: Candidate {
+    kept_by(each, held.made) == 0
+      and if standing.has(each) { held.hopefuls.has(each) } else { held.votes[each] == 0 }
+  }
+
   var transfers = List<Transfer>()
   for candidate in 0..candidate_count {
-    if not standing.has(candidate) { transfers.push(held.transfer(candidate, 0, standing)) }
+    invariant held.ballots == (old held).ballots and held.made == handovers_in(transfers, [])
+    invariant are_withdrawals(transfers, held.ballots, candidate, standing)
+    invariant every each: Candidate { kept_by(each, held.made) == 0 }
+    invariant every each in standing { held.hopefuls.has(each) }
+    invariant every each: Candidate {
+      standing.has(each) or candidate <= each < candidate_count or held.votes[each] == 0
+    }
+
+    if standing.has(candidate) { continue }
+    transfer = held.transfer(candidate, 0, standing)
+    proof one_more_withdrawal(transfers, transfer, held.ballots, standing)
+    transfers.push(transfer)
   }
 
   transfers
@@ -102,30 +338,90 @@ fn withdraw(
 fn count_round(
   edit held: Bundles,
   edit field: Field,
-  invalid: Worth,
+  invalid: Size,
   terms: Terms,
   earlier: [Votes],
 ) -> Round {
+  proved require is_settled(held, field, terms)
+  claim result.is_last() or is_settled(held, field, terms)
+  claim held.ballots == (old held).ballots
+    and held.made == (old held).made + result.decision.handovers()
+  claim (result.field, result.votes, result.exhausted)
+    == (old field, (old held).votes, (old held).exhausted)
+  claim result.counts(held.ballots, (old held).made)
+  claim result.adds_up_to(held.ballots.size + invalid)
+  claim result.is_fair(terms, earlier)
+  claim field.winners == result.winners_after()
+  claim every each: Candidate { result.votes[each] < terms.quota or field.winners.has(each) }
+  claim field.is_left_of(old field, terms.seats)
+  claim if earlier.is_empty() and result.active == 0 {
+    result.is_last() and field == old field
+  } else if result.is_last() {
+    field.winners.size == min(terms.seats, field.size())
+  } else {
+    result.leads_to(field, held.votes, held.exhausted)
+      and handovers_left(field, held.votes, terms.quota)
+        < handovers_left(old field, (old held).votes, terms.quota)
+  }
+
   votes = held.votes
   var round = Round {
     field,
     votes,
     active: votes.sum(),
     exhausted: held.exhausted,
-    invalid,
-    reached_quota: field.hopefuls.filter(each => votes[each] >= terms.quota),
+    invalid: invalid * one_vote,
+    reached_quota: [],
     decision: :no_winner,
   }
 
-  if earlier.is_empty() and round.active == 0 { return round }
+  if earlier.is_empty() and round.active == 0 {
+    prove every each: Candidate { votes[each] == 0 }
+    return round
+  }
 
-  field.winners.extend(round.reached_quota)
-  field.hopefuls.retain(each => votes[each] < terms.quota)
+  round.reached_quota = field.elect(votes, terms.quota)
   round.decision = decide(edit held, edit field, terms, earlier)
   round
 }
 
+// Returns the hopefuls who have the quota, and makes them winners.
+fn Field.elect(edit self, votes: Votes, quota: Worth) -> List<Candidate> {
+  claim result == (old @hopefuls).filter(each => votes[each] >= quota)
+  claim @hopefuls == (old @hopefuls).filter(each => votes[each] < quota)
+  claim @winners == old @winners + result and @size() == (old self).size()
+  claim every each: Candidate { @places_of(each) == (old self).places_of(each) }
+  claim handovers_left(self, votes, quota) <= handovers_left(old self, votes, quota)
+
+  elected = @hopefuls.filter(each => votes[each] >= quota)
+  @hopefuls.retain(each => votes[each] < quota)
+  @winners.extend(elected)
+  elected
+}
+
 fn decide(edit held: Bundles, edit field: Field, terms: Terms, earlier: [Votes]) -> Decision {
+  proved require is_settled(held, field, terms)
+  proved require every each in field.hopefuls { held.votes[each] < terms.quota }
+  claim result.transfer() is none or is_settled(held, field, terms)
+  claim held.ballots == (old held).ballots and held.made == (old held).made + result.handovers()
+  claim result.is_due((old field).hopefuls, (old field).winners, (old held).votes, terms, earlier)
+  claim result is not :no_winner
+  claim field.winners == (old field).winners + if result is :rest_elected(rest) { rest } else { [] }
+  claim field.is_left_of(old field, terms.seats)
+  claim if result.transfer() is some(transfer) {
+    transfer.moves(held.ballots, (old held).made)
+      and transfer.adds_up()
+      and transfer.turns((old held).votes, held.votes)
+      and held.exhausted == (old held).exhausted + transfer.exhausted + transfer.lost
+      and field.hopefuls == transfer.handover.hopefuls
+      and handovers_left(field, held.votes, terms.quota)
+        < handovers_left(old field, (old held).votes, terms.quota)
+  } else {
+    field.winners.size == min(terms.seats, field.size())
+  }
+
+  votes = held.votes
+  proof quotas_fit_the_seats(field.winners, votes, terms)
   empty_seats = terms.seats - field.winners.size
   if empty_seats == 0 { return :seats_filled }
   if field.hopefuls.size <= empty_seats {
@@ -134,14 +430,18 @@ fn decide(edit held: Bundles, edit field: Field, terms: Terms, earlier: [Votes])
     return :rest_elected(rest)
   }
 
-  votes = held.votes
-  with_surplus = field.winners.filter(each => votes[each] > terms.quota).sorted()
+  with_surplus = everyone(max_candidates).filter(each => votes[each] > terms.quota)
   if not with_surplus.is_empty() {
     (largest, tie) = terms.tie_rule.pick(:most, votes, with_surplus, earlier)
-    return :surplus(held.transfer(largest, terms.quota, field.hopefuls), tie)
+    transfer = held.transfer(largest, terms.quota, field.hopefuls)
+    proof one_handover_fewer(old field, (old held).votes, field, held.votes, terms.quota, largest)
+    return :surplus(transfer, tie)
   }
 
   (loser, tie) = terms.tie_rule.pick(:fewest, votes, field.hopefuls, earlier)
+  proof only_one_leaves(field.hopefuls, loser)
   field.hopefuls.retain(each => each != loser)
-  :eliminated(held.transfer(loser, 0, field.hopefuls), tie)
+  transfer = held.transfer(loser, 0, field.hopefuls)
+  proof one_handover_fewer(old field, (old held).votes, field, held.votes, terms.quota, loser)
+  :eliminated(transfer, tie)
 }

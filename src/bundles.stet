@@ -70,6 +70,9 @@ pub fn Bundles.of(take parts: List<Piles>) -> Bundles {
   proved require every each in parts { each.is_as_read(Forecast.unknown()) }
   claim result.ballots == read and result.made.is_empty() and result.exhausted == 0
   claim every each: Candidate { result.hopefuls.has(each) }
+  claim every each: Candidate {
+    result.votes[each] == starting_with(each, read).size * one_vote
+  }
 
   var all = List<Bundle>(), votes: Votes = [0; max_candidates]
   for at, each in take parts {

@@ -77,7 +77,11 @@ spec fn is_as_declared(outcome: Outcome, election: Election, withdrawn: [Candida
     :one_seat(count) => election.seats == 1
       and count.cast == election.cast
       and count.follows_rules(standing, election.tie_rule)
-    :board(_) => election.seats > 1
+    :board(count) => election.seats > 1
+      and count.cast == election.cast
+      and count.terms.seats == election.seats
+      and count.terms.tie_rule == election.tie_rule
+      and count.follows_rules(standing)
   }
 }
 
@@ -112,6 +116,8 @@ pub fn ElectionFile.count(
 
 fn count_all(take parts: List<Piles>, election: Election, withdrawn: [Candidate]) -> Outcome {
   proved require every piles in parts { piles.dealt.is_empty() }
+  proved require election.seats == 1
+    or every piles in parts { piles.forecast == Forecast.unknown() }
   claim if succeeds { is_as_declared(result, election, withdrawn) }
   claim if every piles in old parts { piles.forecast == Forecast.unknown() } {
     never fails WrongForecast
