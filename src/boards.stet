@@ -1,6 +1,6 @@
 // The count for several seats, by single transferable vote: one round after another, until the
 // seats are filled or nobody is left.
-part proofs/boards
+part proofs/boards, proofs/board_agreement
 
 import ./ballots { Ballot }
 import ./bundles { Bundles, Transfer }
@@ -191,7 +191,14 @@ pub spec fn Count.follows_rules(self, standing: [Candidate]) -> Bool {
     and (@rounds.last() is some(last) and last.is_last() and @winners == last.winners_after())
     and follow_on(@rounds)
     and (every round in @rounds { round.adds_up_to(@cast) })
+    and (every round in @rounds { round.invalid == @invalid.total() * one_vote })
     and every at, round in @rounds { round.is_fair(@terms, votes_in(@rounds[..at])) }
+}
+
+spec fn Count.counts(self, ballots: [Ballot]) -> Bool {
+  every at, round in @rounds {
+    round.counts(ballots, handovers_in(@withdrawals, @rounds[..at]))
+  }
 }
 
 spec fn Round.winners_after(self) -> [Candidate] {
@@ -217,9 +224,7 @@ pub fn count(
   claim result.terms.seats == seats and result.terms.tie_rule == tie_rule
   claim result.follows_rules(standing)
   claim are_withdrawals(result.withdrawals, ballots, candidate_count, standing)
-  claim every at, round in result.rounds {
-    round.counts(ballots, handovers_in(result.withdrawals, result.rounds[..at]))
-  }
+  claim result.counts(ballots)
 
   // Nobody who ever has the quota goes without a seat.
   claim every round in result.rounds {
@@ -270,6 +275,7 @@ pub fn count(
     invariant every each in withdrawn { not field.has(each) }
     invariant follow_on(rounds)
     invariant every done in rounds { done.adds_up_to(cast) }
+    invariant every done in rounds { done.invalid == invalid.total() * one_vote }
     invariant every at, done in rounds { done.is_fair(terms, votes_in(rounds[..at])) }
     invariant every at, done in rounds {
       done.counts(ballots, handovers_in(withdrawals, rounds[..at]))
@@ -292,6 +298,32 @@ pub fn count(
     if is_last {
       return Count { cast, invalid, terms, withdrawals, rounds, winners: field.winners }
     }
+  }
+}
+
+// Neither the order of the ballots, nor how the cores shared them, can change anything in a count.
+pub proof fn only_the_ballots_decide(
+  one: Ledger,
+  other: Ledger,
+  candidate_count: CandidateCount,
+  seats: CandidateCount,
+  withdrawn: [Candidate],
+  rule: TieRule,
+) {
+  require one.is_as_read(), one.keeps_every_ballot(), one.has_only_the_first(candidate_count)
+  require other.is_as_read(), other.keeps_every_ballot(), other.has_only_the_first(candidate_count)
+  require is_permutation(one.ballots(), other.ballots()), one.invalid == other.invalid
+  claim if count(one, candidate_count, seats, withdrawn, rule) returns a
+      and count(other, candidate_count, seats, withdrawn, rule) returns b {
+    a == b
+  }
+
+  if count(one, candidate_count, seats, withdrawn, rule) returns a
+      and count(other, candidate_count, seats, withdrawn, rule) returns b {
+    (these, those) = (one.ballots(), other.ballots())
+    standing = everyone(candidate_count).filter(each => not withdrawn.has(each))
+    withdrawals_agree(a.withdrawals, b.withdrawals, these, those, candidate_count, standing)
+    counts_agree(a, b, these, those, standing)
   }
 }
 
@@ -349,7 +381,7 @@ fn count_round(
   claim (result.field, result.votes, result.exhausted)
     == (old field, (old held).votes, (old held).exhausted)
   claim result.counts(held.ballots, (old held).made)
-  claim result.adds_up_to(held.ballots.size + invalid)
+  claim result.adds_up_to(held.ballots.size + invalid) and result.invalid == invalid * one_vote
   claim result.is_fair(terms, earlier)
   claim field.winners == result.winners_after()
   claim every each: Candidate { result.votes[each] < terms.quota or field.winners.has(each) }

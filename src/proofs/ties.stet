@@ -54,3 +54,20 @@ pub proof fn explained_ties_agree(rule: TieRule, a: Tie, b: Tie, earlier: [Votes
     a.extreme == b.extreme
   claim a == b
 }
+
+pub proof fn picks_agree(
+  rule: TieRule,
+  a: (Candidate, Tie?),
+  b: (Candidate, Tie?),
+  extreme: Extreme,
+  votes: Votes,
+  among: [Candidate],
+  earlier: [Votes],
+) {
+  require rule.is_true_tie(a.1, a.0, extreme, votes, among, earlier)
+  require rule.is_true_tie(b.1, b.0, extreme, votes, among, earlier)
+  require votes[a.0] == votes[b.0]
+  claim a == b
+
+  if a.1 is some(one) and b.1 is some(other) { explained_ties_agree(rule, one, other, earlier) }
+}
