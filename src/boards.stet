@@ -350,10 +350,7 @@ fn withdraw(
 
   var transfers = List<Transfer>()
   for candidate in 0..candidate_count {
-    invariant held.ballots == (old held).ballots and held.made == handovers_in(transfers, [])
-    invariant are_withdrawals(transfers, held.ballots, candidate, standing)
     invariant every each: Candidate { kept_by(each, held.made) == 0 }
-    invariant every each in standing { held.hopefuls.has(each) }
     invariant every each: Candidate {
       standing.has(each) or candidate <= each < candidate_count or held.votes[each] == 0
     }

@@ -81,12 +81,7 @@ pub fn Bundles.of(take parts: List<Piles>) -> Bundles {
       votes[name] == starting_with(name, added_to((old parts)[..at])).size * one_vote
     }
 
-    invariant every question: Question {
-      question.answer_in(all) == question.answer_at(added_to((old parts)[..at]), one_vote)
-    }
-
     spec added = each.added
-    prove added_to((old parts)[..at + 1]) == added_to((old parts)[..at]) + added
     _ = tie_up(each.into_stacks(), one_vote, edit all, edit votes, proof_only(added))
   }
 
@@ -139,17 +134,13 @@ fn deal_all(edit all: List<Bundle>, handover: Handover) -> Transfer {
   var transfer = Transfer { handover }
   before = all.take()
   for at, bundle in take before {
-    invariant are_in_place(all) and transfer.handover == handover
     invariant transfer.accounts_for((old all)[..at])
     invariant are_dealt((old all)[..at], all, handover)
 
-    proof one_more_bundle((old all)[..at], bundle)
-    prove (old all)[..at + 1] == (old all)[..at] + [bundle]
     if bundle.holder == handover.from {
       deal(bundle, edit all, edit transfer)
     } else {
       proof others_stay(bundle, handover)
-      proof one_more_bundle(all, bundle)
       all.push(bundle)
     }
   }
@@ -202,13 +193,6 @@ fn tie_up(
   var number = 0
   for holder in 0..max_candidates {
     invariant are_in_place(all) and number == starting_before(holder, stacked).size
-    invariant every each in holder..max_candidates { stacks[each] == starting_with(each, stacked) }
-    invariant votes.sum() == (old votes).sum() + number * value
-    invariant every each: Candidate {
-      votes[each]
-        == (old votes)[each]
-          + if each < holder { starting_with(each, stacked).size * value } else { 0 }
-    }
 
     invariant every question: Question {
       question.answer_in(all)
@@ -217,12 +201,10 @@ fn tie_up(
 
     bundle = Bundle { holder, value, ballots: stacks[holder].take() }
     proof one_more_pile(bundle, stacked)
-    proof one_more_bundle(all, bundle)
     number += bundle.ballots.size
     votes[holder] += bundle.ballots.size * value
     if not bundle.ballots.is_empty() { all.push(bundle) }
   }
 
-  prove starting_before(max_candidates, stacked) == stacked
   number
 }

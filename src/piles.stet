@@ -397,11 +397,8 @@ fn stack(edit stacks: Stacks, handful: [Ballot], forecast: ProofOnly<Forecast>) 
     question.answer_in(stacks) == question.answer_in(old stacks) + question.answer(handful)
   }
 
-  for at, ballot in handful {
+  for ballot in handful {
     invariant are_in_place(stacks, forecast)
-    invariant every each: Candidate {
-      stacks[each] == (old stacks)[each] + starting_with(each, handful[..at])
-    }
 
     stacks[ballot.first_choice()].push(ballot)
   }

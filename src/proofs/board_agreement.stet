@@ -11,13 +11,6 @@ proof fn transfers_agree(
   require is_permutation(these, those), a.moves(these, made), b.moves(those, made)
   require are_alike(a.handover, b.handover), a.adds_up(), b.adds_up()
   claim a == b
-
-  prove a.handover == b.handover
-  prove every to: Candidate? {
-    a.handover.worth_sent(to, these, made) == a.handover.worth_sent(to, those, made)
-  }
-
-  prove a.to == b.to
 }
 
 spec fn are_alike(a: Handover, b: Handover) -> Bool {
@@ -36,8 +29,6 @@ proof fn withdrawals_agree(
   require are_withdrawals(a, these, candidate_count, standing),
     are_withdrawals(b, those, candidate_count, standing)
   claim a == b
-
-  prove a.size == b.size
 
   first_transfers_agree(a, b, these, those, a.size)
 }
@@ -64,7 +55,6 @@ proof fn first_transfers_agree(
   if size > 0 {
     at = size - 1
     first_transfers_agree(a, b, these, those, at)
-    transfers_agree(a[at], b[at], these, those, handovers_in(a[..at], []))
   }
 }
 
@@ -158,16 +148,10 @@ proof fn counts_agree(a: Count, b: Count, these: [Ballot], those: [Ballot], stan
   claim a == b
 
   tallies_agree(a.rounds[0], b.rounds[0], these, those, handovers_in(a.withdrawals, []))
-  quotas_agree(a.terms.quota, b.terms.quota, a.rounds[0].active, a.terms.seats)
   size = min(a.rounds.size, b.rounds.size)
   first_rounds_agree(a, b, these, those, standing, size)
   prove a.rounds[size - 1] == b.rounds[size - 1]
   prove a.rounds.size == b.rounds.size
-}
-
-proof fn quotas_agree(a: Int, b: Int, active: Int, seats: CandidateCount) {
-  require is_quota(a, active, seats), is_quota(b, active, seats)
-  claim a == b
 }
 
 proof fn first_rounds_agree(

@@ -91,7 +91,6 @@ proof fn quotas_fit_the_seats(winners: [Candidate], votes: Votes, terms: Terms) 
   claim winners.size <= terms.seats
 
   quotas_add_up(winners, votes, terms.quota, max_candidates)
-  prove winners.count(each => each < max_candidates) == winners.size
 }
 
 proof fn quotas_add_up(winners: [Candidate], votes: Votes, quota: Worth, end: Int) {

@@ -103,12 +103,6 @@ spec fn starting_before(end: Int, group: [Ballot]) -> [Ballot] {
   group.filter(ballot => ballot.place(0) < end)
 }
 
-proof fn one_more_bundle(all: [Bundle], bundle: Bundle) {
-  claim every question: Question {
-    question.answer_in(all + [bundle]) == question.answer_in(all) + question.answer_of(bundle)
-  }
-}
-
 proof fn one_more_pile(bundle: Bundle, stacked: [Ballot]) {
   (before, after) =
     (starting_before(bundle.holder, stacked), starting_before(bundle.holder + 1, stacked))
@@ -146,10 +140,6 @@ proof fn first_choices_stand_for(all: [Bundle], read: [Ballot], hopefuls: [Candi
   }
 
   claim stand_for(all, read, [], hopefuls)
-
-  prove every question: Question {
-    question.answer_at(read, one_vote) == question.answer_for(read, [])
-  }
 }
 
 proof fn others_stay(bundle: Bundle, handover: Handover) {
@@ -180,6 +170,7 @@ proof fn squeezed_answers_alike(
     :number(_) | :moved(_) => {}
     :sent(handover, _) => ballots.squeezing_keeps_order(sieve, ballot, handover.hopefuls)
     :after(handover, next) => {
+      // Both go to the same hopeful, so they face the next question with the same holding.
       ballots.squeezing_keeps_order(sieve, ballot, handover.hopefuls)
       squeezed_answers_alike(
         next,
@@ -220,7 +211,6 @@ proof fn squeezing_keeps_answer(
     squeezing_keeps_answer(question, rest, value, handover, sieve)
     squeezing_reaches_hopeful(sieve, last, handover)
     squeezed_answers_alike(question, sieve, last, holding, handover.hopefuls)
-    prove sieve.moving_on(group) == sieve.moving_on(rest) + sieve.moving_on([last])
   }
 }
 
@@ -279,7 +269,6 @@ proof fn squeezing_sends(bundle: Bundle, handover: Handover, sieve: Sieve) {
   claim Question.number(handover.from).answer_of(bundle) == size
   claim Question.moved(handover).answer_of(bundle) == size * value
   claim Question.sent(handover, none).answer_of(bundle) == (size - moving.size) * value by {
-    squeezing_sorts(bundle.ballots, handover, sieve, none)
     all_send_the_same(bundle, handover, none)
   }
 
@@ -287,7 +276,6 @@ proof fn squeezing_sends(bundle: Bundle, handover: Handover, sieve: Sieve) {
     Question.sent(handover, each).answer_of(bundle) == starting_with(each, moving).size * value
   } by {
     squeezing_sorts(bundle.ballots, handover, sieve, each)
-    all_send_the_same(bundle, handover, each)
   }
 }
 
@@ -320,19 +308,8 @@ proof fn dealing_follows_each_ballot(
       question.answer_in(after) == question.answer_for(read, made + [handover])
     }
   } by {
-    prove Question.after(handover, question).is_open(hopefuls)
     asking_later(question, read, made, handover)
   }
-
-  prove every to: Candidate? {
-    Question.sent(handover, to).answer_in(before) == handover.worth_sent(to, read, made)
-  } by {
-    prove Question.sent(handover, to).is_open(hopefuls)
-    prove Question.sent(handover, to).answer_for(read, made) == handover.worth_sent(to, read, made)
-  }
-
-  prove Question.number(handover.from).answer_for(read, made)
-    == number_with(handover.from, read, made)
 }
 
 proof fn shares_are_rounded_down(handover: Handover, read: [Ballot], made: [Handover]) {
@@ -361,31 +338,13 @@ proof fn rounding_loses_little(handover: Handover, read: [Ballot], made: [Handov
 
   claim 0 <= lost <= if handover.kept == 0 { 0 } else { number_with(handover.from, read, made) }
 
-  if handover.kept > 0 {
-    shares_are_rounded_down(handover, read, made)
-  } else {
-    prove Question.moved(handover).answer_for(read, made) == worth_with(handover.from, read, made)
-  }
+  if handover.kept > 0 { shares_are_rounded_down(handover, read, made) }
 }
 
 proof fn only_hopefuls_gain(transfer: Transfer, read: [Ballot], made: [Handover]) {
   require transfer.moves(read, made)
   claim every each: Candidate {
     transfer.handover.hopefuls.has(each) or transfer.to[each] == 0
-  }
-}
-
-proof fn worth_moves(holder: Candidate, read: [Ballot], made: [Handover], next: Handover) {
-  claim worth_with(holder, read, made + [next])
-    == if holder == next.from {
-      0
-    } else {
-      worth_with(holder, read, made) + next.worth_sent(holder, read, made)
-    }
-
-  if read.last() is some(last) {
-    worth_moves(holder, read[..read.size - 1], made, next)
-    prove holding_of(last, made + [next]) == holding_of(last, made).after(last, next)
   }
 }
 
@@ -404,7 +363,5 @@ proof fn transfer_keeps_tally(
 
   prove every each: Candidate {
     after[each] == worth_with(each, read, now) + kept_by(each, now)
-  } by {
-    worth_moves(each, read, made, transfer.handover)
   }
 }
