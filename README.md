@@ -1,13 +1,14 @@
 # runoff
 
-Counts a ranked election of up to sixteen candidates. The last-place candidate goes out in each round, and their ballots pass to the next choice, until someone has a majority of the ballots still in play. It prints every round's totals, transfers and ties, as text or as JSON for a results site.
+Counts a ranked election of up to sixteen candidates. The last-place candidate goes out in each round, and their ballots pass to the next choice, until someone has a majority of the ballots still in play. It can also fill several seats, by single transferable vote. It prints every round's totals, transfers and ties, as text or as JSON for a results site.
 
     stet build -o tmp/runoff
     tmp/runoff samples/chair.txt                 # prints samples/chair.report.txt
     tmp/runoff --json samples/chair.txt          # prints samples/chair.report.json
     tmp/runoff --withdraw B samples/chair.txt    # recounts without B; repeat it for several
+    tmp/runoff samples/board.txt                 # fills three seats: samples/board.report.txt
 
-With no file it reads standard input. It exits with 0 if someone is elected, 1 if no ballot is in play, 2 if the input can't be counted, and 3 if the report couldn't be written.
+With no file it reads standard input. It exits with 0 if every seat is filled, 1 if any is left empty, 2 if the input can't be counted, and 3 if the report couldn't be written.
 
 ## The election file
 
@@ -24,7 +25,7 @@ With no file it reads standard input. It exits with 0 if someone is elected, 1 i
     A
     -
 
-Only the title is optional. Candidates are lettered in order from A. `ballots:` gives the number cast and ends the header, and a file that has any other number of ballots is refused.
+Of these lines, only the title is optional. Candidates are lettered in order from A. `ballots:` gives the number cast and ends the header, and a file that has any other number of ballots is refused.
 
 The input's last byte has to be a line feed, or it's refused, since it may have been cut short. Some editors leave that off, so a hand-edited file may be refused too. If you know that it's whole, add a line ending.
 
@@ -38,6 +39,30 @@ Each ballot is a line of capital letters, first choice first. Spaces, tabs and c
 
 The lot also settles any tie that the earlier rounds don't.
 
+## Boards
+To fill several seats, add `seats: N` once, anywhere before `ballots:`. N is from 1 to the number of candidates, and `seats: 1` changes nothing.
+
+With two or more seats, a *quota* replaces the majority. It's round 1's active ballots ÷ (N + 1), rounded down, plus 1, and never changes. A *hopeful* is a candidate who isn't elected, eliminated or withdrawn. Each valid ballot starts worth 1. When it moves, even if it's worth nothing, it goes to its highest hopeful, or is exhausted if it has none.
+
+Withdrawals come first. If no ballot is then active, nobody is elected. Otherwise each round shows its totals, and then:
+
+1. Every hopeful with at least the quota is elected, in letter order.
+2. If every seat is filled, the count ends. If the hopefuls are no more than the empty seats, they're all elected, even with no votes, and it ends.
+3. Otherwise, if anyone elected holds more than the quota, the largest such *surplus* is transferred. All of that candidate's ballots move, each now worth its value × the surplus ÷ the candidate's total, rounded down to five decimal places. The candidate keeps exactly the quota, and what rounding loses joins the exhausted total.
+4. Otherwise the last-place hopeful is eliminated, and their ballots move at their present values.
+
+Equal largest surpluses are a tie. The tie rule looks at the same rounds as for last place, but picks whoever had the most votes, and then whoever is first in the lot. That surplus moves first.
+
+For example, samples/board.txt has three seats and 23 valid ballots, so the quota is 6.
+
+| Round | Ada | Bo | Cy | Dev | Eve | Exhausted | Then |
+|-|-|-|-|-|-|-|-|
+| 1 | 11 | 4 | 1 | 3 | 4 | 0 | Ada is elected. Her 11 ballots move, each worth 1 × 5 ÷ 11 = 0.45454. Nine go to Bo, and rounding loses 0.00006. |
+| 2 | 6 | 8.09086 | 1 | 3 | 4.45454 | 0.45460 | Bo is elected, with a surplus of 2.09086. His own four ballots move at 0.25842, and the nine from Ada at 0.11746. |
+| 3 | 6 | 6 | 1.82222 | 4.01018 | 4.45454 | 0.71306 | Nobody has a surplus, so Cy is eliminated. |
+| 4 | 6 | 6 | | 5.01018 | 4.45454 | 1.53528 | Eve is eliminated. |
+| 5 | 6 | 6 | | 5.01018 | | 5.98982 | Dev is the only hopeful for the last seat, and is elected. |
+
 ## The JSON report
 Candidates go by their letters, and `candidates` gives their names. Every field is always there, and is null where it doesn't apply.
 
@@ -45,6 +70,14 @@ Candidates go by their letters, and `candidates` gives their names. Every field 
 - A round has `round`, `votes`, `active`, `exhausted`, `invalid` and `majority` as it begins, and then `elected`, `tie` and `eliminated` (a transfer).
 - A transfer has the `candidate` who left, their number of `ballots`, how many went `to` each candidate who gained any, and how many were `exhausted`.
 - A tie has who it was `between`, the `comparisons` with earlier rounds that narrowed it, and whether it was settled `by_lot`.
+
+A board's report differs in these ways. samples/board_recount.report.json is one, from `--json --withdraw F samples/board_recount.txt`.
+
+- It also has `seats` and `quota`, and has `winners`, in order of election, in place of `winner`.
+- Votes in rounds and transfers have five decimal places. The elected stay in `votes`, and count as `active`.
+- A round has `surplus` (a transfer) and no `majority`, and its `elected` is a list.
+- A transfer also has the `votes` that it passes on, and how much of them was `lost` to rounding. Its `ballots` is still a whole number.
+- In a tie for the largest surplus, each comparison has `most` in place of `fewest`.
 
 ## How it works
 A ballot is one 64-bit word, with a half byte for each place (src/ballots.stet). When its first choice leaves, a vector lookup finds the next name that stays, and a shuffle removes those before it. Ballots are read and squeezed eight at a time.
@@ -57,8 +90,10 @@ Ballots lie in a pile for each candidate, and only the pile of a candidate who l
 
 A pipe can't be sampled, so it's read on one core and every ballot is kept.
 
+A board election isn't sampled, and keeps every ballot. Those that have made the same moves lie in a bundle that has one value (src/bundles.stet), in whole hundred-thousandths of a vote. The same vector code squeezes them, on one core.
+
 ## Speed
-These are for 100 million ballots among sixteen candidates, on four cores of a Xeon with AVX-512, with the file in the system's cache. `PROGRAM=tmp/runoff bench/load.sh FOLDER` writes and times the first two. A recount takes about as long as a count.
+These are for 100 million ballots among sixteen candidates, on four cores of a Xeon with AVX-512, with the file in the system's cache. `PROGRAM=tmp/runoff bench/load.sh FOLDER` writes and times the first two, and the board of five. A recount takes about as long as a count.
 
 | Election | Time | Memory |
 |-|-|-|
@@ -67,11 +102,13 @@ These are for 100 million ballots among sixteen candidates, on four cores of a X
 | Level support, so that every round is close | 0.7 s | 1 GB |
 | A file that its sample misrepresents | 0.7 s | 0.9 GB |
 | The first two through a pipe | 2 s and 3.5 s | 0.9 GB |
+| The first, for a board of five | 2.5 s | 1 GB |
+| A board of fifteen, in which every ballot moves fourteen times | 10 s | 1 GB, or 1.6 GB through a pipe |
 
 Each ballot that's kept takes 8 bytes, so one close round can add 100 MB or more. With only AVX2, the first two take twice as long. Lines that are written in some other way, such as `A, B, C` or `A,,B`, go to a plain reader that's over ten times slower.
 
 ## What's proved
-The proofs are of the vector code that really runs, and of any number of ballots. Their lemmas are in src/proofs/. They cover two stages. That the first is given all of the file, and the second all of the first's ballots, is only tested.
+The proofs are of the vector code that really runs, and of any number of ballots. Their lemmas are in src/proofs/. They cover two stages, reading and counting. That the first is given all of the file, and the second all of the first's ballots, is only tested.
 
 **From a piece of text to its ballots** (`Reader.add_lines` in src/fast_lines.stet):
 
@@ -79,7 +116,7 @@ The proofs are of the vector code that really runs, and of any number of ballots
 - A valid ballot has the voter's choices in the order that they were written. An invalid one is counted as blank if it has no mark or just one `-`, and otherwise under its first mistake from the left.
 - A row has the same ballot with tabs as with commas, if its cells have no control characters.
 
-**From the ballots that were read to the rounds** (`count` in src/rounds.stet, and its callers):
+**From the ballots that were read to the rounds, for one seat** (`count` in src/rounds.stet, and its callers):
 
 - In every round, active, exhausted and invalid ballots add up to the number that were read.
 - Squeezing a ballot never changes the order of the names that stay, and neither drops nor adds one.
@@ -92,6 +129,18 @@ The proofs are of the vector code that really runs, and of any number of ballots
 - The count is among the header's candidates and under its tie rule, and withdraws just those whose letters were given, however the file is read.
 - Two counts of the same ballots agree in every detail, whatever the forecast, the order of the ballots, and how the cores shared them.
 - A wrong forecast never makes a count fail. The file is read again with every ballot kept, and that count needs no forecast.
+
+**The same, for a board** (`count` in src/boards.stet, and its callers):
+
+- Every candidate's total, and every transfer, is what following each ballot on its own would give: from its first choice to its highest hopeful at each move, at the value that the method says. No ballot ever gains value.
+- In every round, active, exhausted and invalid votes add up exactly to the number of ballots that were read. Each round's totals are the last round's plus its transfer.
+- Only a surplus loses anything to rounding, and at most 0.00001 for each of its ballots.
+- The quota is the method's, and each round takes the step that the method calls for.
+- Whoever reaches the quota is elected and stays elected, and nobody is elected twice.
+- No more are elected than there are seats. A seat is only empty if too few candidates stand, or no ballot is active in round 1.
+- Ties for last place and for the largest surplus are settled by the declared rule, and recorded as truly as for one seat.
+- The count has the header's seats, candidates and tie rule. The first round has everyone who isn't withdrawn, and a withdrawn candidate has no votes and no seat.
+- Two counts of the same ballots agree in every detail, whatever their order, and however the cores shared them.
 
 Both stages always come to an end. Neither is proved never to panic, but nothing is printed until the count is complete.
 
@@ -107,5 +156,5 @@ Both stages always come to an end. Neither is proved never to panic, but nothing
 - That input which is cut short is refused, or gives the report of the whole. Small elections are cut at every byte, and read from a pipe, in order and on all cores.
 - That a change to the file is noticed. A test rewrites it before each of the program's file operations in turn.
 - That both reports and the exit code show what was counted, including each tie. On generated elections, every line of the text and every field of the JSON is compared with a plain count.
-- That the built program gives the same report from a file, from a pipe, and on 1, 2, 3, 7 and 16 cores. test/large.py, which needs Python 3, tries that on five elections of eight to ten million ballots, one of which misleads its sample, and checks their totals and transfers.
+- That the built program gives the same report from a file, from a pipe, and on 1, 2, 3, 7 and 16 cores. test/large.py, which needs Python 3, tries that on five elections of eight to ten million ballots, one of which misleads its sample, and on two boards of ten million, and checks their totals and transfers.
 - That a forecast is usually right, and that the vector code reads ordinary lines itself. Those only affect time and memory.
