@@ -1,10 +1,10 @@
 # Notes
 
 ## Open questions
-None.
+- With `--decimals`, may a round's printed figures add up to more than the number cast? If active and exhausted both end in an exact half, as 7.5 and 0.5 of 8 do, "a half goes up" would print 8 and 1, which breaks rule 1. For now rule 1 wins: in just that case the round's exhausted total goes down, so they print as 8 and 0.
 
 ## Rules that must always hold
-1. No ballot is lost, counted twice or gains value: in every round, active, exhausted and invalid votes add up exactly to the number cast.
+1. No ballot is lost, counted twice or gains value: in every round, active, exhausted and invalid votes add up exactly to the number cast. So do their printed figures, with any `--decimals`.
 2. Removing a candidate never changes the order of my other choices, and my ballot counts for the highest of them. For a board, it moves to my highest hopeful, even if it's worth nothing.
 3. For one seat, nobody wins without more than half of the ballots still in play, and whoever has that many wins. For a board, whoever reaches the quota is elected and stays elected, and no more are elected than there are seats.
 4. Only a candidate in last place is eliminated. For a board, that's last among the hopefuls.
@@ -14,6 +14,8 @@ None.
 8. A report is of one version of the file, and never of parts of two.
 9. If an input that can be counted is cut short at any byte, it's either refused or gives the same report as the whole.
 10. An election gives the same report whether its rows are exported with commas or with tabs, unless a row has a stray form feed or carriage return.
+11. `--decimals` never changes who is elected or eliminated, in which round, or the exit code.
+12. Without `--decimals`, or with `--decimals 5`, a board's reports show the count's own five places, unrounded.
 
 ## Other rules
 - In the header, a line of whitespace alone is skipped, even if it has a tab.
@@ -36,3 +38,4 @@ None.
 - Withdrawn candidates count toward the limit on `seats:`. A recount that leaves too few is a report with empty seats, and isn't refused.
 - A ballot that's worth nothing is still one of a transfer's ballots. If all of them are, the text reads `with 3 ballots to transfer, worth 0.00000.`
 - Someone who's elected with exactly the quota has no surplus, so their ballots never move. A surplus that's left when the count ends doesn't move either.
+- `--decimals` takes exactly one digit, so `02` and `+2` are refused, for one seat too. That's done before any input is read.
