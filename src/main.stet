@@ -6,6 +6,7 @@ import cli
 import io
 import ./candidates { Candidate, CandidateCount }
 import ./election_files
+import ./figures { all_places }
 import ./forecasts { WrongForecast }
 import ./json_report
 import ./text_report
@@ -59,7 +60,7 @@ fn main() -> u8 {
   report = if options.json {
     json_report.render(election, outcome)
   } else {
-    text_report.render(election, outcome)
+    text_report.render(election, outcome, all_places)
   }
 
   io.write_stdout(report) catch e { return io.report(3, "runoff: the report is incomplete: {e}") }

@@ -5,7 +5,8 @@ import ./bundles
 import ./candidates { Candidate }
 import ./election_files { Outcome }
 import ./elections { Election }
-import ./handovers { Worth, as_decimal, one_vote }
+import ./figures { Balance, Figure, Places }
+import ./handovers { one_vote }
 import ./ledgers { Transfer }
 import ./piles { Invalid }
 import ./rounds { Count, Round }
@@ -13,10 +14,10 @@ import ./ties { Tie }
 
 const no_winner = "Nobody is elected, since no ballot is in play.\n"
 
-pub fn render(election: Election, outcome: Outcome) -> Text {
+pub fn render(election: Election, outcome: Outcome, places: Places) -> Text {
   match outcome {
     :one_seat(count) => render_one_seat(election, count)
-    :board(count) => render_board(election, count)
+    :board(count) => render_board(election, count, places)
   }
 }
 
@@ -36,18 +37,18 @@ fn render_one_seat(election: Election, count: Count) -> Text {
   sections.join("\n")
 }
 
-fn render_board(election: Election, count: boards.Count) -> Text {
+fn render_board(election: Election, count: boards.Count, places: Places) -> Text {
   terms = "Seats: {count.terms.seats}\nQuota: {(count.terms.quota / one_vote).with_commas()}\n"
   var sections: List<Text> = [heading(election, count.cast, count.invalid) + terms]
   for transfer in count.withdrawals {
-    sections.push(board_transfer(election, transfer, "is withdrawn"))
+    sections.push(board_transfer(election, transfer, "is withdrawn", places))
   }
 
   for at, round in count.rounds {
     sections.push(
       "Round {at + 1}\n"
-        + board_totals(election, round, count.cast)
-        + board_decision(election, round)
+        + board_totals(election, round, count.cast, places)
+        + board_decision(election, round, places)
     )
   }
 
@@ -124,21 +125,23 @@ fn movements(election: Election, transfer: Transfer) -> Text {
   ", with {number_of_ballots(transfer.ballots)} to transfer:\n" + columns(rows)
 }
 
-fn board_totals(election: Election, round: boards.Round, cast: Size) -> Text {
-  var rows = round.continuing().map(each => (label(election, each), round.votes[each]))
-  rows.push(("Active", round.active))
-  rows.push(("Exhausted", round.exhausted))
-  rows.push(("Invalid", round.invalid))
-  rows.push(("Cast", cast * one_vote))
-  decimal_columns(rows)
+fn board_totals(election: Election, round: boards.Round, cast: Size, places: Places) -> Text {
+  balance = Balance.of(round.active, round.exhausted, round.invalid, places)
+  var rows =
+    round.continuing().map(each => (label(election, each), Figure.of(round.votes[each], places)))
+  rows.push(("Active", balance.active))
+  rows.push(("Exhausted", balance.exhausted))
+  rows.push(("Invalid", balance.invalid))
+  rows.push(("Cast", Figure.of(cast * one_vote, places)))
+  align(rows, decimal)
 }
 
-fn board_decision(election: Election, round: boards.Round) -> Text {
+fn board_decision(election: Election, round: boards.Round, places: Places) -> Text {
   elected = announce(election, round.reached_quota, "is elected, having reached the quota")
   tie = round.tie().map(settled => disclosure(election, settled)) else ""
   elected + tie + match round.decision {
-    :surplus(transfer, _) => board_transfer(election, transfer, "has a surplus")
-    :eliminated(transfer, _) => board_transfer(election, transfer, "is eliminated")
+    :surplus(transfer, _) => board_transfer(election, transfer, "has a surplus", places)
+    :eliminated(transfer, _) => board_transfer(election, transfer, "is eliminated", places)
     :seats_filled => ""
     :rest_elected(rest) => announce(
       election,
@@ -153,15 +156,21 @@ fn announce(election: Election, group: [Candidate], news: Str) -> Text {
   group.map(each => "{label(election, each)} {news}.\n").join("")
 }
 
-fn board_transfer(election: Election, transfer: bundles.Transfer, reason: Str) -> Text {
+fn board_transfer(
+  election: Election,
+  transfer: bundles.Transfer,
+  reason: Str,
+  places: Places,
+) -> Text {
   opening = "{label(election, transfer.handover.from)} {reason}, with {number_of_ballots(transfer.ballots)} to transfer"
   if transfer.ballots == 0 { return "{opening}.\n" }
 
   var rows = transfer.recipients().map(each => ("to {label(election, each)}", transfer.to[each]))
   if transfer.exhausted > 0 { rows.push(("exhausted", transfer.exhausted)) }
   if transfer.lost > 0 { rows.push(("lost to rounding", transfer.lost)) }
-  sentence = "{opening}, worth {decimal(transfer.handover.votes())}"
-  if rows.is_empty() { "{sentence}.\n" } else { "{sentence}:\n" + decimal_columns(rows) }
+  sentence = "{opening}, worth {decimal(Figure.of(transfer.handover.votes(), places))}"
+  if rows.is_empty() { return "{sentence}.\n" }
+  "{sentence}:\n" + align(rows, worth => decimal(Figure.of(worth, places)))
 }
 
 fn number_of_ballots(number: Size) -> Text {
@@ -189,11 +198,9 @@ fn list_ties(has_tie_by_round: [Bool]) -> Text {
 
 fn columns(rows: [(Text, Size)]) -> Text { align(rows, number => number.with_commas()) }
 
-fn decimal_columns(rows: [(Text, Worth)]) -> Text { align(rows, decimal) }
+fn decimal(figure: Figure) -> Text { figure.text().with_commas() }
 
-fn decimal(worth: Worth) -> Text { as_decimal(worth).text().with_commas() }
-
-fn align(rows: [(Text, Size)], figure: fn(Size) -> Text) -> Text {
+fn align<T>(rows: [(Text, T)], figure: fn(T) -> Text) -> Text {
   var cells = List<List<Text>>()
   for (name, number) in rows { cells.push(["  {name}", figure(number)]) }
   unicode.format_table(cells, [:left, :right])
