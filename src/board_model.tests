@@ -1,10 +1,12 @@
 // A slow and obvious count of a board, written from the owner's rules. Each ballot is kept as text,
 // with its own holder and value. It shares only the report's types with the program.
 import ./handovers { DecimalVotes }
-import ./json_report {
-  BoardReport, BoardRoundReport, BoardTransferReport, ComparisonReport, TieReport,
-}
+import ./json_report { ComparisonReport, TieReport }
 import ./model { Poll }
+
+pub type BoardReport = json_report.BoardReport<DecimalVotes>
+pub type BoardRoundReport = json_report.BoardRoundReport<DecimalVotes>
+pub type BoardTransferReport = json_report.BoardTransferReport<DecimalVotes>
 
 type Slip { ranking: List<Text>, holder: Text?, value: DecimalVotes = 1 }
 

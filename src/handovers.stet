@@ -8,10 +8,8 @@ pub type Worth = Size
 
 pub const one_vote = 100_000
 
-// Votes as the reports print them.
+// Votes with all of their places. Its units are a Worth's.
 pub type DecimalVotes = Decimal(5)
-
-pub fn as_decimal(worth: Worth) -> DecimalVotes { DecimalVotes.units(worth) }
 
 // A candidate who holds `total` passes on all of their ballots, each to its highest choice among
 // `hopefuls`. They keep the quota if they're elected, and nothing if they leave.

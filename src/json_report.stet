@@ -1,11 +1,12 @@
 // The report for a results site. These types are its published shape, which README.md describes.
-import json { Json }
+import json { Json, Number }
 import ./boards
 import ./bundles
 import ./candidates { Candidate, everyone, letter }
 import ./election_files { Outcome }
 import ./elections { Election }
-import ./handovers { DecimalVotes, as_decimal, one_vote }
+import ./figures { Balance, Figure, Places }
+import ./handovers { one_vote }
 import ./ledgers { Transfer }
 import ./piles { Invalid, Votes }
 import ./rounds { Count, Round }
@@ -41,7 +42,9 @@ pub data TieReport { between: List<Text>, comparisons: List<ComparisonReport>, b
 // Only one of the two lists is written.
 pub data ComparisonReport { round: Size, fewest: List<Text>? = none, most: List<Text>? = none }
 
-pub data BoardReport {
+// `N` is a number of votes. It's written as a Number, which keeps just the places that it's given,
+// and can be read back as a Decimal.
+pub data BoardReport<N> {
   title: Text?,
   candidates: Map<Text, Text>,
   tie_rule: Method,
@@ -50,42 +53,42 @@ pub data BoardReport {
   quota: Size,
   cast: Size,
   invalid: Invalid,
-  withdrawals: List<BoardTransferReport>,
-  rounds: List<BoardRoundReport>,
+  withdrawals: List<BoardTransferReport<N>>,
+  rounds: List<BoardRoundReport<N>>,
   winners: List<Text>,
 }
 
-pub data BoardRoundReport {
+pub data BoardRoundReport<N> {
   round: Int,
-  votes: Map<Text, DecimalVotes>,
-  active: DecimalVotes,
-  exhausted: DecimalVotes,
-  invalid: DecimalVotes,
+  votes: Map<Text, N>,
+  active: N,
+  exhausted: N,
+  invalid: N,
   elected: List<Text> = [],
   tie: TieReport? = none,
-  surplus: BoardTransferReport? = none,
-  eliminated: BoardTransferReport? = none,
+  surplus: BoardTransferReport<N>? = none,
+  eliminated: BoardTransferReport<N>? = none,
 }
 
-pub data BoardTransferReport {
+pub data BoardTransferReport<N> {
   candidate: Text,
   ballots: Size,
-  votes: DecimalVotes,
-  to: Map<Text, DecimalVotes>,
-  exhausted: DecimalVotes,
-  lost: DecimalVotes,
+  votes: N,
+  to: Map<Text, N>,
+  exhausted: N,
+  lost: N,
 }
 
 // Every field is always written, so that a site needn't ask which ones are there.
 pub Report is Json { writes_null = true }
 pub RoundReport is Json { writes_null = true }
-pub BoardReport is Json { writes_null = true }
-pub BoardRoundReport is Json { writes_null = true }
+pub BoardReport<N: Json> is Json { writes_null = true }
+pub BoardRoundReport<N: Json> is Json { writes_null = true }
 
-pub fn render(election: Election, outcome: Outcome) -> Text {
+pub fn render(election: Election, outcome: Outcome, places: Places) -> Text {
   match outcome {
     :one_seat(count) => render_one_seat(election, count)
-    :board(count) => render_board(election, count)
+    :board(count) => render_board(election, count, places)
   }
 }
 
@@ -136,7 +139,7 @@ fn report_transfer(transfer: Transfer) -> TransferReport {
   }
 }
 
-fn render_board(election: Election, count: boards.Count) -> Text {
+fn render_board(election: Election, count: boards.Count, places: Places) -> Text {
   report = BoardReport {
     title: election.title,
     candidates: names(election),
@@ -146,42 +149,53 @@ fn render_board(election: Election, count: boards.Count) -> Text {
     quota: count.terms.quota / one_vote,
     cast: count.cast,
     invalid: count.invalid,
-    withdrawals: count.withdrawals.map(transfer => report_board_transfer(transfer)),
-    rounds: List.filled_by(count.rounds.size, at => report_board_round(at + 1, count.rounds[at])),
+    withdrawals: count.withdrawals.map(transfer => report_board_transfer(transfer, places)),
+    rounds: List.filled_by(
+      count.rounds.size,
+      at => report_board_round(at + 1, count.rounds[at], places),
+    ),
     winners: letters(count.winners),
   }
 
   json.pretty(json.encode(report)) + "\n"
 }
 
-fn report_board_round(number: Int, round: boards.Round) -> BoardRoundReport {
+fn report_board_round(
+  number: Int,
+  round: boards.Round,
+  places: Places,
+) -> BoardRoundReport<Number> {
+  balance = Balance.of(round.active, round.exhausted, round.invalid, places)
   var report = BoardRoundReport {
     round: number,
-    votes: decimals_by_letter(round.votes, round.continuing()),
-    active: as_decimal(round.active),
-    exhausted: as_decimal(round.exhausted),
-    invalid: as_decimal(round.invalid),
+    votes: decimals_by_letter(round.votes, round.continuing(), places),
+    active: decimal(balance.active),
+    exhausted: decimal(balance.exhausted),
+    invalid: decimal(balance.invalid),
     elected: letters(round.elected()),
     tie: round.tie().map(settled => report_tie(settled)),
   }
 
   match round.decision {
-    :surplus(transfer, _) => report.surplus = report_board_transfer(transfer)
-    :eliminated(transfer, _) => report.eliminated = report_board_transfer(transfer)
+    :surplus(transfer, _) => report.surplus = report_board_transfer(transfer, places)
+    :eliminated(transfer, _) => report.eliminated = report_board_transfer(transfer, places)
     :seats_filled | :rest_elected(_) | :no_winner => {}
   }
 
   report
 }
 
-fn report_board_transfer(transfer: bundles.Transfer) -> BoardTransferReport {
+fn report_board_transfer(
+  transfer: bundles.Transfer,
+  places: Places,
+) -> BoardTransferReport<Number> {
   BoardTransferReport {
     candidate: letter(transfer.handover.from),
     ballots: transfer.ballots,
-    votes: as_decimal(transfer.handover.votes()),
-    to: decimals_by_letter(transfer.to, transfer.recipients()),
-    exhausted: as_decimal(transfer.exhausted),
-    lost: as_decimal(transfer.lost),
+    votes: decimal(Figure.of(transfer.handover.votes(), places)),
+    to: decimals_by_letter(transfer.to, transfer.recipients(), places),
+    exhausted: decimal(Figure.of(transfer.exhausted, places)),
+    lost: decimal(Figure.of(transfer.lost, places)),
   }
 }
 
@@ -204,8 +218,12 @@ fn by_letter(votes: Votes, group: [Candidate]) -> Map<Text, Size> {
   Map.of(group, each => (letter(each), votes[each]))
 }
 
-fn decimals_by_letter(votes: Votes, group: [Candidate]) -> Map<Text, DecimalVotes> {
-  Map.of(group, each => (letter(each), as_decimal(votes[each])))
+fn decimals_by_letter(votes: Votes, group: [Candidate], places: Places) -> Map<Text, Number> {
+  Map.of(group, each => (letter(each), decimal(Figure.of(votes[each], places))))
+}
+
+fn decimal(figure: Figure) -> Number {
+  Number.of(figure.text()) else panic("a figure's text is a JSON number")
 }
 
 fn letters(group: [Candidate]) -> List<Text> { group.map(each => letter(each)) }

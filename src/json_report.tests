@@ -36,6 +36,18 @@ test "a board with slates matches a plain count" (
   }
 
   report =
-    render_board(election, boards.count(ledger_of(rankings), count, seats, withdrawn, tie_rule))
-  expect json.decode_strict<BoardReport>(report) == board_model.expected_report(poll, seats)
+    render_board(election, boards.count(ledger_of(rankings), count, seats, withdrawn, tie_rule), 5)
+  expect json.decode_strict<board_model.BoardReport>(report)
+    == board_model.expected_report(poll, seats)
+}
+
+test "a round adds up when active and exhausted both end in a half" {
+  rankings: List<List<Candidate>> = [[0, 1], [0, 1], [0], [0], [1], [1], [2], [2]]
+  tie_rule = TieRule { method: :lot, lot: [0, 1, 2] }
+  election = Election { title: none, names: ["Ada", "Bo", "Cy"], tie_rule, cast: rankings.size }
+  report = render_board(election, boards.count(ledger_of(rankings), 3, 2, [], tie_rule), places: 0)
+
+  rounds = json.decode_strict<BoardReport<Int>>(report).rounds
+  expect rounds.map(round => (round.active, round.exhausted)) == [(8, 0), (8, 0), (6, 2)]
+  expect rounds[0].surplus?.exhausted == 1
 }

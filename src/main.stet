@@ -58,7 +58,7 @@ fn main() -> u8 {
   }
 
   report = if options.json {
-    json_report.render(election, outcome)
+    json_report.render(election, outcome, all_places)
   } else {
     text_report.render(election, outcome, all_places)
   }

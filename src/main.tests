@@ -4,8 +4,8 @@ import random
 import sim
 import tasks
 import server/scenarios { CommandResult, run_command, start_command, write_file }
-import ./board_model
-import ./json_report { BoardReport, Report }
+import ./board_model { BoardReport }
+import ./json_report { Report }
 import ./model { Poll }
 import ./ties { Method }
 import ./wording

@@ -1,9 +1,7 @@
 // The lines that the text report should have, without their padding, for the plain count's report.
 // Its elections have no title, and fewer than a thousand ballots.
-import ./json_report {
-  BoardReport, BoardRoundReport, BoardTransferReport, Report, RoundReport, TieReport,
-  TransferReport,
-}
+import ./board_model { BoardReport, BoardRoundReport, BoardTransferReport }
+import ./json_report { Report, RoundReport, TieReport, TransferReport }
 import ./piles { Invalid }
 import ./ties { Method }
 
