@@ -1,4 +1,4 @@
-// runoff [--json] [--withdraw LETTER]... [FILE]
+// runoff [--json] [--decimals N] [--withdraw LETTER]... [FILE]
 //
 // Exits with 0 if every seat is filled, 1 if any is empty, 2 if the input can't be counted, and 3
 // if the report couldn't be written.
@@ -6,19 +6,25 @@ import cli
 import io
 import ./candidates { Candidate, CandidateCount }
 import ./election_files
-import ./figures { all_places }
+import ./figures { Places }
 import ./forecasts { WrongForecast }
 import ./json_report
 import ./text_report
 
 // Counts a ranked election, and prints each round's totals and transfers.
 data Options {
-  file: cli.File?,       // the election file, or standard input if there's none
-  withdraw: List<Text>,  // count as if this candidate had never stood
-  json: Bool,            // print JSON for a results site
+  file: cli.File?,        // the election file, or standard input if there's none
+  withdraw: List<Text>,   // count as if this candidate had never stood
+  json: Bool,             // print JSON for a results site
+  decimals: Digit = "5",  // show a board's votes with N decimal places, from 0 to 5
 }
 
-Options is cli.Cli { file as "FILE", withdraw as "-w --withdraw LETTER" }
+Options is cli.Cli {
+  file as "FILE", withdraw as "-w --withdraw LETTER", decimals as "--decimals N"
+}
+
+// It's read as text, since a number could also be written as `02` or `+2`.
+type Digit = Text where it.size == 1 and it[0] is '0'..='5', "has to be one digit from 0 to 5"
 
 fn find_candidate(letter: Str, count: CandidateCount) -> Candidate? {
   [mark] = letter.bytes else return none
@@ -57,10 +63,11 @@ fn main() -> u8 {
     }
   }
 
+  places = Places(options.decimals[0] - '0')
   report = if options.json {
-    json_report.render(election, outcome, all_places)
+    json_report.render(election, outcome, places)
   } else {
-    text_report.render(election, outcome, all_places)
+    text_report.render(election, outcome, places)
   }
 
   io.write_stdout(report) catch e { return io.report(3, "runoff: the report is incomplete: {e}") }

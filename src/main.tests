@@ -557,3 +557,219 @@ test "both of a board's reports match a plain count" (seed: u64, method: Method)
     expect lines == wording.lines_of_board(expected)
   })
 }
+
+// Each paper comes with how many there are of it.
+fn two_seats(among: Int, papers: [(Size, Str)]) -> Text {
+  names = ["A: Ada", "B: Bo", "C: Cy", "D: Dev"][..among].map(name => "candidate {name}\n").join("")
+  lines = papers.map(((number, paper)) => "{paper}\n".repeat(number)).join("")
+  "{names}tie rule: backwards\nlot: {"ABCD".first_bytes(among)}\nseats: 2\nballots: {lines.count("\n")}\n{lines}"
+}
+
+test "a board with two decimal places" with scenarios {
+  election = two_seats(among: 4, [
+    (17, "AB"),
+    (30, "AC"),
+    (9, "AD"),
+    (1, "A"),
+    (7, "B"),
+    (23, "C"),
+    (14, "D"),
+    (1, "-"),
+  ])
+  with_tool(() => {
+    expect run_both_ways(election, "--decimals 2") == CommandResult {
+      stdout: """
+        Ballots cast: 102
+        Invalid: 1 blank, 0 with a repeated candidate, 0 with an unknown mark
+        Tie rule: earlier rounds from the latest backwards, then the lot A, B, C, D
+        Seats: 2
+        Quota: 34
+
+        Round 1
+          Ada (A)     57.00
+          Bo (B)       7.00
+          Cy (C)      23.00
+          Dev (D)     14.00
+          Active     101.00
+          Exhausted    0.00
+          Invalid      1.00
+          Cast       102.00
+        Ada (A) is elected, having reached the quota.
+        Ada (A) has a surplus, with 57 ballots to transfer, worth 23.00:
+          to Bo (B)          6.86
+          to Cy (C)         12.11
+          to Dev (D)         3.63
+          exhausted          0.40
+          lost to rounding   0.00
+
+        Round 2
+          Ada (A)     34.00
+          Bo (B)      13.86
+          Cy (C)      35.11
+          Dev (D)     17.63
+          Active     100.60
+          Exhausted    0.40
+          Invalid      1.00
+          Cast       102.00
+        Cy (C) is elected, having reached the quota.
+
+        Elected: Ada (A), Cy (C)
+        Rounds with a tie: none
+
+        """,
+    }
+  })
+}
+
+test "totals that only print alike aren't a tie" with scenarios {
+  election =
+    two_seats(among: 4, [(6, "AB"), (3, "AD"), (3, "A"), (5, "BA"), (3, "C"), (2, "DB"), (1, "-")])
+  with_tool(() => {
+    expect run_both_ways(election, "--decimals 1") == CommandResult {
+      stdout: """
+        Ballots cast: 23
+        Invalid: 1 blank, 0 with a repeated candidate, 0 with an unknown mark
+        Tie rule: earlier rounds from the latest backwards, then the lot A, B, C, D
+        Seats: 2
+        Quota: 8
+
+        Round 1
+          Ada (A)    12.0
+          Bo (B)      5.0
+          Cy (C)      3.0
+          Dev (D)     2.0
+          Active     22.0
+          Exhausted   0.0
+          Invalid     1.0
+          Cast       23.0
+        Ada (A) is elected, having reached the quota.
+        Ada (A) has a surplus, with 12 ballots to transfer, worth 4.0:
+          to Bo (B)         2.0
+          to Dev (D)        1.0
+          exhausted         1.0
+          lost to rounding  0.0
+
+        Round 2
+          Ada (A)     8.0
+          Bo (B)      7.0
+          Cy (C)      3.0
+          Dev (D)     3.0
+          Active     21.0
+          Exhausted   1.0
+          Invalid     1.0
+          Cast       23.0
+        Dev (D) is eliminated, with 5 ballots to transfer, worth 3.0:
+          to Bo (B)  2.0
+          exhausted  1.0
+
+        Round 3
+          Ada (A)     8.0
+          Bo (B)      9.0
+          Cy (C)      3.0
+          Active     20.0
+          Exhausted   2.0
+          Invalid     1.0
+          Cast       23.0
+        Bo (B) is elected, having reached the quota.
+
+        Elected: Ada (A), Bo (B)
+        Rounds with a tie: none
+
+        """,
+    }
+  })
+}
+
+test "a recount in whole votes" with scenarios {
+  election = two_seats(among: 4, [
+    (1302, "AB"),
+    (401, "AC"),
+    (50, "A"),
+    (150, "DA"),
+    (700, "B"),
+    (998, "C"),
+    (3, "-"),
+  ])
+  with_tool(() => {
+    expect run_both_ways(election, "--decimals 0 --withdraw D") == CommandResult {
+      stdout: """
+        Ballots cast: 3,604
+        Invalid: 3 blank, 0 with a repeated candidate, 0 with an unknown mark
+        Tie rule: earlier rounds from the latest backwards, then the lot A, B, C, D
+        Seats: 2
+        Quota: 1,201
+
+        Dev (D) is withdrawn, with 150 ballots to transfer, worth 150:
+          to Ada (A)  150
+
+        Round 1
+          Ada (A)    1,903
+          Bo (B)       700
+          Cy (C)       998
+          Active     3,601
+          Exhausted      0
+          Invalid        3
+          Cast       3,604
+        Ada (A) is elected, having reached the quota.
+        Ada (A) has a surplus, with 1,903 ballots to transfer, worth 702:
+          to Bo (B)         480
+          to Cy (C)         148
+          exhausted          74
+          lost to rounding    0
+
+        Round 2
+          Ada (A)    1,201
+          Bo (B)     1,180
+          Cy (C)     1,146
+          Active     3,527
+          Exhausted     74
+          Invalid        3
+          Cast       3,604
+        Cy (C) is eliminated, with 1,399 ballots to transfer, worth 1,146:
+          exhausted  1,146
+
+        Round 3
+          Ada (A)    1,201
+          Bo (B)     1,180
+          Active     2,381
+          Exhausted  1,220
+          Invalid        3
+          Cast       3,604
+        Bo (B) is elected without the quota, since there's a seat for everyone left.
+
+        Elected: Ada (A), Bo (B)
+        Rounds with a tie: none
+
+        """,
+    }
+  })
+}
+
+test "`--decimals` changes nothing for one seat" with scenarios {
+  five_ballots = three_candidates.replace("CBA", "ABC") + "ballots: 5\nA\nA\nB\nB\nCB\n"
+  election = each(chair, five_ballots[..])
+  options = each("", "--json", "-w B")
+  with_tool(() => {
+    expected = run_both_ways(election, options)
+    expect expected.exit_code == 0
+    for places in 0..=5 {
+      expect run_both_ways(election, "{options} --decimals {places}") == expected
+    }
+  })
+}
+
+test "`--decimals` takes only one digit from 0 to 5" with scenarios {
+  value = each("6", "9", "10", "02", "+2", "-0", "-1", "2.0", "two", "/", "\u{662}", "")
+  with_tool(() => {
+    expect run_both_ways(each(board, chair), "--decimals={value}")
+      == refused("--decimals: has to be one digit from 0 to 5 (see --help)")
+  })
+}
+
+test "a wrong `--decimals` is refused without waiting for input" with scenarios {
+  with_tool(() => {
+    process = start_command(each("--decimals 6", "--decimals"))
+    expect process.wait_for_exit(1m) == 2
+    expect process.stderr().contains("--decimals")
+  })
+}
