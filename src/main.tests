@@ -773,3 +773,228 @@ test "a wrong `--decimals` is refused without waiting for input" with scenarios 
     expect process.stderr().contains("--decimals")
   })
 }
+
+test "a board's JSON with two decimal places" with scenarios {
+  election = two_seats(among: 4, [
+    (17, "AB"),
+    (30, "AC"),
+    (9, "AD"),
+    (1, "A"),
+    (7, "B"),
+    (23, "C"),
+    (14, "D"),
+    (1, "-"),
+  ])
+  with_tool(() => {
+    expect run_both_ways(election, "--json --decimals 2") == CommandResult {
+      stdout: """
+        \{
+          "title": null,
+          "candidates": \{
+            "A": "Ada",
+            "B": "Bo",
+            "C": "Cy",
+            "D": "Dev"
+          },
+          "tie_rule": "backwards",
+          "lot": [
+            "A",
+            "B",
+            "C",
+            "D"
+          ],
+          "seats": 2,
+          "quota": 34,
+          "cast": 102,
+          "invalid": \{
+            "blank": 1,
+            "repeated_candidate": 0,
+            "unknown_mark": 0
+          },
+          "withdrawals": [],
+          "rounds": [
+            \{
+              "round": 1,
+              "votes": \{
+                "A": 57.00,
+                "B": 7.00,
+                "C": 23.00,
+                "D": 14.00
+              },
+              "active": 101.00,
+              "exhausted": 0.00,
+              "invalid": 1.00,
+              "elected": [
+                "A"
+              ],
+              "tie": null,
+              "surplus": \{
+                "candidate": "A",
+                "ballots": 57,
+                "votes": 23.00,
+                "to": \{
+                  "B": 6.86,
+                  "C": 12.11,
+                  "D": 3.63
+                },
+                "exhausted": 0.40,
+                "lost": 0.00
+              },
+              "eliminated": null
+            },
+            \{
+              "round": 2,
+              "votes": \{
+                "A": 34.00,
+                "B": 13.86,
+                "C": 35.11,
+                "D": 17.63
+              },
+              "active": 100.60,
+              "exhausted": 0.40,
+              "invalid": 1.00,
+              "elected": [
+                "C"
+              ],
+              "tie": null,
+              "surplus": null,
+              "eliminated": null
+            }
+          ],
+          "winners": [
+            "A",
+            "C"
+          ]
+        }
+
+        """,
+    }
+  })
+}
+
+test "a board's JSON in whole votes" with scenarios {
+  election = two_seats(among: 3, [(5, "AB"), (2, "AC"), (2, "B"), (2, "C"), (1, "-")])
+  with_tool(() => {
+    expect run_both_ways(election, "--json --decimals 0") == CommandResult {
+      stdout: """
+        \{
+          "title": null,
+          "candidates": \{
+            "A": "Ada",
+            "B": "Bo",
+            "C": "Cy"
+          },
+          "tie_rule": "backwards",
+          "lot": [
+            "A",
+            "B",
+            "C"
+          ],
+          "seats": 2,
+          "quota": 4,
+          "cast": 12,
+          "invalid": \{
+            "blank": 1,
+            "repeated_candidate": 0,
+            "unknown_mark": 0
+          },
+          "withdrawals": [],
+          "rounds": [
+            \{
+              "round": 1,
+              "votes": \{
+                "A": 7,
+                "B": 2,
+                "C": 2
+              },
+              "active": 11,
+              "exhausted": 0,
+              "invalid": 1,
+              "elected": [
+                "A"
+              ],
+              "tie": null,
+              "surplus": \{
+                "candidate": "A",
+                "ballots": 7,
+                "votes": 3,
+                "to": \{
+                  "B": 2,
+                  "C": 1
+                },
+                "exhausted": 0,
+                "lost": 0
+              },
+              "eliminated": null
+            },
+            \{
+              "round": 2,
+              "votes": \{
+                "A": 4,
+                "B": 4,
+                "C": 3
+              },
+              "active": 11,
+              "exhausted": 0,
+              "invalid": 1,
+              "elected": [
+                "B"
+              ],
+              "tie": null,
+              "surplus": null,
+              "eliminated": null
+            }
+          ],
+          "winners": [
+            "A",
+            "B"
+          ]
+        }
+
+        """,
+    }
+  })
+}
+
+test "`--decimals 5` shows every place" with scenarios {
+  election = two_seats(among: 3, [(5, "AB"), (2, "AC"), (2, "B"), (2, "C"), (1, "-")])
+  with_tool(() => {
+    expect run_both_ways(election, "--decimals 5") == CommandResult {
+      stdout: """
+        Ballots cast: 12
+        Invalid: 1 blank, 0 with a repeated candidate, 0 with an unknown mark
+        Tie rule: earlier rounds from the latest backwards, then the lot A, B, C
+        Seats: 2
+        Quota: 4
+
+        Round 1
+          Ada (A)     7.00000
+          Bo (B)      2.00000
+          Cy (C)      2.00000
+          Active     11.00000
+          Exhausted   0.00000
+          Invalid     1.00000
+          Cast       12.00000
+        Ada (A) is elected, having reached the quota.
+        Ada (A) has a surplus, with 7 ballots to transfer, worth 3.00000:
+          to Bo (B)         2.14285
+          to Cy (C)         0.85714
+          lost to rounding  0.00001
+
+        Round 2
+          Ada (A)     4.00000
+          Bo (B)      4.14285
+          Cy (C)      2.85714
+          Active     10.99999
+          Exhausted   0.00001
+          Invalid     1.00000
+          Cast       12.00000
+        Bo (B) is elected, having reached the quota.
+
+        Elected: Ada (A), Bo (B)
+        Rounds with a tie: none
+
+        """,
+    }
+  })
+}
