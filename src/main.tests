@@ -5,6 +5,8 @@ import sim
 import tasks
 import server/scenarios { CommandResult, run_command, start_command, write_file }
 import ./board_model { BoardReport }
+import ./by_hand
+import ./figures { Places }
 import ./json_report { Report }
 import ./model { Poll }
 import ./ties { Method }
@@ -995,6 +997,32 @@ test "`--decimals 5` shows every place" with scenarios {
         Rounds with a tie: none
 
         """,
+    }
+  })
+}
+
+test "`--decimals` shortens a board's figures, and changes nothing else" (
+  seed: u64,
+  method: Method,
+  places: Places,
+) with scenarios {
+  poll = any_poll(seed, method)
+  if poll.letters.size == 1 { return }
+  seats = 2 + Int(seed % u64(poll.letters.size - 1))
+  with_tool(() => {
+    for options in ["", "--json"] {
+      in_full = run_poll(poll, options, seats)
+      result = run_poll(poll, "{options} --decimals {places}", seats)
+      expect result.exit_code == in_full.exit_code
+      expect result.stdout.lines().map(line => line.words().list().join(" "))
+        == by_hand.shorten(in_full.stdout, places)
+      if places == 5 { expect result == in_full }
+      if options == "" { continue }
+
+      report = json.decode_strict<BoardReport>(result.stdout)
+      for round in report.rounds {
+        expect (round.active + round.exhausted + round.invalid).units == report.cast * 100_000
+      }
     }
   })
 }
