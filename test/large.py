@@ -9,6 +9,7 @@ import os
 import random
 import subprocess
 from collections import Counter
+from decimal import ROUND_HALF_UP, Decimal
 from fractions import Fraction
 
 LETTERS = "ABCDEFGHIJKLMNOP"
@@ -182,6 +183,19 @@ def check_board(rankings, cast, seats, withdrawn):
     assert report["winners"] == (winners + hopefuls)[:seats]
 
 
+def check_decimals(places):
+    """The half that goes down is the exhausted total's, so that each round still adds up."""
+    command = '"$PROGRAM" --json election.txt'
+    expected = json.loads(
+        subprocess.check_output(command, shell=True),
+        parse_float=lambda votes: Decimal(votes).quantize(Decimal(10) ** -places, ROUND_HALF_UP),
+    )
+    for round in expected["rounds"]:
+        round["exhausted"] = expected["cast"] - round["active"] - round["invalid"]
+    output = subprocess.check_output(f"{command} --decimals {places}", shell=True)
+    assert json.loads(output, parse_float=Decimal) == expected
+
+
 def check_without_last_byte():
     os.truncate("election.txt", os.path.getsize("election.txt") - 1)
     for way in ways_to_count(withdrawn=""):
@@ -209,3 +223,5 @@ for any_ranking, seats in [(level_ranking, 5), (uneven_ranking, 12)]:
     cast = write_election(rankings, compact_line, rng.shuffle, seats)
     check_board(rankings, cast, seats, withdrawn="")
     check_board(rankings, cast, seats, withdrawn="AHP")
+    check_decimals(places=0)
+    check_decimals(places=2)
