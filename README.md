@@ -7,6 +7,7 @@ Counts a ranked election of up to sixteen candidates. The last-place candidate g
     tmp/runoff --json samples/chair.txt          # prints samples/chair.report.json
     tmp/runoff --withdraw B samples/chair.txt    # recounts without B; repeat it for several
     tmp/runoff samples/board.txt                 # fills three seats: samples/board.report.txt
+    tmp/runoff --decimals 2 samples/board.txt    # shows its votes with two decimal places
 
 With no file it reads standard input. It exits with 0 if every seat is filled, 1 if any is left empty, 2 if the input can't be counted, and 3 if the report couldn't be written.
 
@@ -63,6 +64,13 @@ For example, samples/board.txt has three seats and 23 valid ballots, so the quot
 | 4 | 6 | 6 | | 5.01018 | 4.45454 | 1.53528 | Eve is eliminated. |
 | 5 | 6 | 6 | | 5.01018 | | 5.98982 | Dev is the only hopeful for the last seat, and is elected. |
 
+### Fewer decimal places
+`--decimals N`, where N is one digit from 0 to 5, shows the votes in a board's rounds and transfers with exactly N places, in the text and the JSON. Each is rounded to the nearest, and a half goes up, so Bo's 8.09086 above is `8.09` with 2 and `8` with 0. For one seat it changes nothing.
+
+The count still works to five places. So totals that print alike needn't be a tie, one that prints as the quota may be short of it, and a transfer may have a row that reads as zero. Rounded candidates' votes needn't add up to the active total, nor a transfer's rows to its worth.
+
+A round's active, exhausted and invalid figures do always add up to the number cast. That takes one exception: if active and exhausted both end in an exact half, the exhausted total goes down. With 0 places, 7.5 and 0.5 of 8 print as `8` and `0`.
+
 ## The JSON report
 Candidates go by their letters, and `candidates` gives their names. Every field is always there, and is null where it doesn't apply.
 
@@ -74,7 +82,7 @@ Candidates go by their letters, and `candidates` gives their names. Every field 
 A board's report differs in these ways. samples/board_recount.report.json is one, from `--json --withdraw F samples/board_recount.txt`.
 
 - It also has `seats` and `quota`, and has `winners`, in order of election, in place of `winner`.
-- Votes in rounds and transfers have five decimal places. The elected stay in `votes`, and count as `active`.
+- Votes in rounds and transfers have five decimal places, or as many as `--decimals` says. The elected stay in `votes`, and count as `active`.
 - A round has `surplus` (a transfer) and no `majority`, and its `elected` is a list.
 - A transfer also has the `votes` that it passes on, and how much of them was `lost` to rounding. Its `ballots` is still a whole number.
 - In a tie for the largest surplus, each comparison has `most` in place of `fewest`.
@@ -108,7 +116,7 @@ These are for 100 million ballots among sixteen candidates, on four cores of a X
 Each ballot that's kept takes 8 bytes, so one close round can add 100 MB or more. With only AVX2, the first two take twice as long. Lines that are written in some other way, such as `A, B, C` or `A,,B`, go to a plain reader that's over ten times slower.
 
 ## What's proved
-The proofs are of the vector code that really runs, and of any number of ballots. Their lemmas are in src/proofs/. They cover two stages, reading and counting. That the first is given all of the file, and the second all of the first's ballots, is only tested.
+The proofs are of the vector code that really runs, and of any number of ballots. Their lemmas are in src/proofs/. They cover two stages, reading and counting, and the rounding of a board's figures. That reading is given all of the file, and counting all of the ballots that were read, is only tested.
 
 **From a piece of text to its ballots** (`Reader.add_lines` in src/fast_lines.stet):
 
@@ -144,6 +152,11 @@ The proofs are of the vector code that really runs, and of any number of ballots
 
 Both stages always come to an end. Neither is proved never to panic, but nothing is printed until the count is complete.
 
+**Rounding for `--decimals`** (src/figures.stet). Writing the rounded values as digits, each in its place in a report, is only tested.
+
+- A value is rounded to the nearest, a half goes up, and with five places it's unchanged. Rounding never puts a candidate ahead of one who has more votes.
+- A round's rounded active, exhausted and invalid totals add up to the number cast. The exhausted total is rounded in the same way unless that would break the sum, and then it's an exact half that goes down.
+
 ## What's checked at run time
 - The input has as many ballots as its header says, and ends with a line feed, or it's refused.
 - The file has the same size and modification time after the count as before it, or it's refused. A write that leaves both as they were isn't noticed. Standard input that's already partly read, or is open for writing too, is taken as a pipe and has no such check.
@@ -156,5 +169,6 @@ Both stages always come to an end. Neither is proved never to panic, but nothing
 - That input which is cut short is refused, or gives the report of the whole. Small elections are cut at every byte, and read from a pipe, in order and on all cores.
 - That a change to the file is noticed. A test rewrites it before each of the program's file operations in turn.
 - That both reports and the exit code show what was counted, including each tie. On generated elections, every line of the text and every field of the JSON is compared with a plain count.
+- That `--decimals` changes only a board's figures, and never who is elected or eliminated, or the exit code. On generated elections, both reports are compared with the five-place ones, shortened digit by digit.
 - That the built program gives the same report from a file, from a pipe, and on 1, 2, 3, 7 and 16 cores. test/large.py, which needs Python 3, tries that on five elections of eight to ten million ballots, one of which misleads its sample, and on two boards of ten million, and checks their totals and transfers.
 - That a forecast is usually right, and that the vector code reads ordinary lines itself. Those only affect time and memory.
