@@ -1026,3 +1026,10 @@ test "`--decimals` shortens a board's figures, and changes nothing else" (
     }
   })
 }
+
+test "only the last `--decimals` is read" with scenarios {
+  with_tool(() => {
+    expect run_both_ways(board, "--decimals {each(2, 9)} --decimals 5")
+      == CommandResult { stdout: board_report }
+  })
+}
