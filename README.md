@@ -116,7 +116,9 @@ These are for 100 million ballots among sixteen candidates, on four cores of a X
 Each ballot that's kept takes 8 bytes, so one close round can add 100 MB or more. With only AVX2, the first two take twice as long. Lines that are written in some other way, such as `A, B, C` or `A,,B`, go to a plain reader that's over ten times slower.
 
 ## What's proved
-The proofs are of the vector code that really runs, and of any number of ballots. Their lemmas are in src/proofs/. They cover two stages, reading and counting, and the rounding of a board's figures. That reading is given all of the file, and counting all of the ballots that were read, is only tested.
+The proofs are of the vector code that really runs, and of any number of ballots. Their lemmas are in src/proofs/. They cover turning text into ballots, counting those, and rounding a board's figures.
+
+The work around those is only tested: reading the header and the options, passing on every line of the file and every ballot that was read, and writing the report. So below, the header's candidates, seats, tie rule and lot are those that the program read.
 
 **From a piece of text to its ballots** (`Reader.add_lines` in src/fast_lines.stet):
 
@@ -150,12 +152,12 @@ The proofs are of the vector code that really runs, and of any number of ballots
 - The count has the header's seats, candidates and tie rule. The first round has everyone who isn't withdrawn, and a withdrawn candidate has no votes and no seat.
 - Two counts of the same ballots agree in every detail, whatever their order, and however the cores shared them.
 
-Both stages always come to an end. Neither is proved never to panic, but nothing is printed until the count is complete.
+Turning a piece of text into ballots always comes to an end, and so does a count. That isn't proved of reading the file. The program isn't proved never to panic, but nothing is printed until the count is complete.
 
-**Rounding for `--decimals`** (src/figures.stet). Writing the rounded values as digits, each in its place in a report, is only tested.
+**Rounding for `--decimals`** (src/figures.stet). That a value is rounded at the decimal place that was asked for is only tested, as is writing its digits in the report.
 
-- A value is rounded to the nearest, a half goes up, and with five places it's unchanged. Rounding never puts a candidate ahead of one who has more votes.
-- A round's rounded active, exhausted and invalid totals add up to the number cast. The exhausted total is rounded in the same way unless that would break the sum, and then it's an exact half that goes down.
+- A value is rounded to the nearest, and with five places it's unchanged. A half goes up, except in a round's exhausted total. Rounding never puts a candidate ahead of one who has more votes.
+- A round's rounded active, exhausted and invalid totals add up to the number cast. To keep that so, an exact half in the exhausted total goes down.
 
 ## What's checked at run time
 - The input has as many ballots as its header says, and ends with a line feed, or it's refused.
