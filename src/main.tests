@@ -9,6 +9,7 @@ import ./by_hand
 import ./figures { Places }
 import ./json_report { Report }
 import ./model { Poll }
+import ./piles { Invalid }
 import ./ties { Method }
 import ./wording
 
@@ -133,6 +134,88 @@ test "a row of tabs is a blank ballot, but is skipped in the header" with scenar
 
         """,
     }
+  })
+}
+
+// Its lot is in letter order.
+fn election_among(count: Int, cast: Int, lines: Str) -> Text {
+  names = "Ada Bo Cy Dev Eve Fay Gus Hal Ida Jo Kit Lee Max Ned".words().list()
+  letters = List.filled_by(count, at => candidates.letter(at))
+  header = List.filled_by(count, at => "candidate {letters[at]}: {names[at]}\n").join("")
+  "{header}tie rule: lot\nlot: {letters.join("")}\nballots: {cast}\n{lines}"
+}
+
+test "two first choices in one cell count for nobody" with scenarios {
+  election = election_among(2, cast: 5, "AB,\nAB,\nA,B\nB,A\nB,\n")
+  with_tool(() => {
+    expect run_both_ways(election) == CommandResult {
+      stdout: """
+        Ballots cast: 5
+        Invalid: 0 blank, 0 with a repeated candidate, 2 with an unknown mark
+        Tie rule: the lot A, B
+
+        Round 1
+          Ada (A)    1
+          Bo (B)     2
+          Active     3
+          Exhausted  0
+          Invalid    2
+          Cast       5
+        Bo (B) is elected, with a majority of the active ballots.
+
+        Rounds with a tie: none
+
+        """,
+    }
+  })
+}
+
+test "`NA` in a cell isn't a ranking" with scenarios {
+  election = election_among(14, cast: 9, "A,B\n".repeat(3) + "B,A\n".repeat(4) + "C,NA\n".repeat(2))
+  with_tool(() => {
+    expect run_both_ways(election) == CommandResult {
+      stdout: """
+        Ballots cast: 9
+        Invalid: 0 blank, 0 with a repeated candidate, 2 with an unknown mark
+        Tie rule: the lot A, B, C, D, E, F, G, H, I, J, K, L, M, N
+
+        Round 1
+          Ada (A)    3
+          Bo (B)     4
+          Cy (C)     0
+          Dev (D)    0
+          Eve (E)    0
+          Fay (F)    0
+          Gus (G)    0
+          Hal (H)    0
+          Ida (I)    0
+          Jo (J)     0
+          Kit (K)    0
+          Lee (L)    0
+          Max (M)    0
+          Ned (N)    0
+          Active     7
+          Exhausted  0
+          Invalid    2
+          Cast       9
+        Bo (B) is elected, with a majority of the active ballots.
+
+        Rounds with a tie: none
+
+        """,
+    }
+  })
+}
+
+test "a cell's second letter is an unknown mark, unless a mistake comes before it" with scenarios {
+  invalid = "AA,\nA,A,BC\nAB,A\nA B,C\nABC\t\n\tAB\nA\tBC\nAA\n"
+  valid = "ABC\nA B C\nB, A, C\nB,,A\n C \t B \t\n"
+  with_tool(() => {
+    result = run_both_ways(election_among(3, cast: 13, invalid + valid), "--json")
+    report = json.decode_strict<Report>(result.stdout)
+    expect report.invalid == Invalid { repeated_candidate: 2, unknown_mark: 6 }
+    expect report.rounds.map(round => round.votes.values()) == [[2, 2, 1], [2, 3]]
+    expect report.winner == "B" and result.exit_code == 0
   })
 }
 
