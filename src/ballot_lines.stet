@@ -9,6 +9,8 @@ import ./piles { Fault, Paper, Papers }
 
 pub spec fn is_separator(byte: u8) -> Bool { byte == ' ' or byte == '\t' or byte == ',' }
 
+pub spec fn has_cells(line: [u8]) -> Bool { line.has(',') or line.has('\t') }
+
 pub spec fn is_letter(mark: u8, count: CandidateCount) -> Bool { 'A' <= mark < 'A' + count }
 
 pub spec fn marks_in(line: [u8]) -> [u8] { line.filter(byte => not is_separator(byte)) }
@@ -72,6 +74,13 @@ pub proof fn tabs_are_read_as_commas(row: [u8], ending: [u8], count: CandidateCo
   one_line(with_tabs, count)
   trimming_keeps_marks(row)
   trimming_keeps_marks(with_tabs)
+}
+
+// If a row has commas or tabs, and two letters with neither between them, it counts for nobody.
+pub proof fn two_letters_spoil_a_row(row: [u8], first: Int, second: Int, count: CandidateCount) {
+  require has_cells(row), 0 <= first < second < row.size, not has_cells(row[first..second])
+  require row[first].is_letter(), row[second].is_letter()
+  claim every ballot: Ballot { not has_paper(row, :valid(ballot), count) }
 }
 
 fn is_lone_dash(line: [u8]) -> Bool {

@@ -5,7 +5,7 @@ must only panic explicitly
 part proofs/faults
 
 import masks
-import ./ballot_lines { has_no_breaks, is_letter, is_separator, lines_with, marks_in, ranked_in }
+import ./ballot_lines { has_cells, has_no_breaks, is_letter, is_separator, lines_with, marks_in, ranked_in }
 import ./candidates { CandidateCount }
 import ./piles { Fault, Invalid, Paper }
 

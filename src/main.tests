@@ -374,10 +374,11 @@ fn any_poll(seed: u64, method: Method) -> Poll {
   var rng = random.new(seed)
   letters = "ABCDEFGHIJKLMNOP".char_list()[..1 + rng.below(16)].map(char => "{char}")
   var order = copy letters, papers = List<Text>()
+  separator = ["", "", ",", "\t", " ", ", "][rng.below(6)]
   for _ in 0..rng.below(80) {
     rng.shuffle(edit order)
-    var marks = copy order[..1 + rng.below(order.size)]
-    oddities: List<Text> = ["A", "B", "P", "Q", "@", "a", "=", " ", ",", "é"]
+    var marks = order[..1 + rng.below(order.size)].join(separator).char_list().map(char => "{char}")
+    oddities: List<Text> = ["A", "B", "P", "Q", "@", "a", "=", " ", ",", "\t", " A", "é"]
     if rng.below(6) == 0 {
       marks.insert(rng.below(marks.size + 1), oddities[rng.below(oddities.size)])
     }
@@ -405,6 +406,10 @@ fn run_poll(poll: Poll, options: Str, seats: Int = 1) -> CommandResult {
   run_both_ways((lines + poll.papers).join("\n") + "\n", "{options}{withdrawals}")
 }
 
+fn run_rewritten(poll: Poll, rewrite: fn(Str) -> Text) -> CommandResult {
+  run_poll(Poll { ..poll, papers: poll.papers.map(paper => rewrite(paper)) }, "")
+}
+
 test "the JSON report matches a plain count" (seed: u64, method: Method) with scenarios {
   poll = any_poll(seed, method)
   expected = model.expected_report(poll)
@@ -427,12 +432,24 @@ test "the text report says just what a plain count does" (seed: u64, method: Met
 
 test "rows count the same with tabs as with commas" (seed: u64, method: Method) with scenarios {
   poll = any_poll(seed, method)
-  rows = poll.papers.map(paper => paper.char_list().map(char => "{char},").join(""))
-  with_tabs = Poll { ..poll, papers: rows.map(row => row.replace(",", "\t")) }
   with_tool(() => {
-    expected = run_poll(poll, "")
-    expect run_poll(Poll { ..poll, papers: rows }, "") == expected
-    expect run_poll(with_tabs, "") == expected
+    expect run_rewritten(poll, row => row.replace(",", "\t")) == run_poll(poll, "")
+  })
+}
+
+test "marks count the same in a cell each as run together" (seed: u64, method: Method)
+    with scenarios {
+  poll = any_poll(seed, method)
+  with_tool(() => {
+    expected = run_rewritten(poll, row => {
+      marks = row.replace(",", "").replace("\t", "")
+      if marks.is_blank() { row } else { marks }
+    })
+
+    for delimiter in [",", "\t"] {
+      expect run_rewritten(poll, row => row.char_list().map(char => "{char}{delimiter}").join(""))
+        == expected
+    }
   })
 }
 

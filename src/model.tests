@@ -13,11 +13,24 @@ pub data Poll {
   withdrawn: List<Text>,
 }
 
+// Whatever follows a cell's first mark is given as `?`.
+fn marks_on(paper: Str) -> List<Text> {
+  cells = paper.replace("\t", ",").split(',').map(cell => cell.replace(" ", ""))
+  var marks = List<Text>()
+  for cell in cells {
+    for at, char in cell.char_list() {
+      marks.push(if at > 0 and cells.size > 1 { "?" } else { "{char}" })
+    }
+  }
+
+  marks
+}
+
 // Returns the valid ballots' rankings, and how many are invalid.
 pub fn sort_papers(poll: Poll) -> (List<List<Text>>, Invalid) {
   var invalid = Invalid {}, valid = List<List<Text>>()
   for paper in poll.papers {
-    marks = paper.char_list().map(char => "{char}").filter(mark => not " ,\t".contains(mark))
+    marks = marks_on(paper)
     mistake = List
       .filled_by(marks.size, at => at)
       .first_where(at => not poll.letters.has(marks[at]) or marks[..at].has(marks[at]))

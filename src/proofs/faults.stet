@@ -9,8 +9,6 @@ spec fn is_unknown(byte: u8, count: CandidateCount) -> Bool {
   not is_separator(byte) and not is_letter(byte, count)
 }
 
-spec fn has_cells(line: [u8]) -> Bool { line.has(',') or line.has('\t') }
-
 proof fn masks_describe(
   text: [u8],
   size: Int,
