@@ -16,6 +16,7 @@
 10. An election gives the same report whether its rows are exported with commas or with tabs, unless a row has a stray form feed or carriage return.
 11. `--decimals` never changes who is elected or eliminated, in which round, or the exit code.
 12. Without `--decimals`, or with `--decimals 5`, a board's reports show the count's own five places, unrounded.
+13. If my row has commas or tabs, and two letters with neither between them, it counts for nobody.
 
 ## Other rules
 - In the header, a line of whitespace alone is skipped, even if it has a tab.
@@ -23,6 +24,7 @@
 - A skipped rank, as in `A,,B`, is closed up. Equal ranks, as in `A=B`, are an unknown mark.
 - A ballot with a mistake is invalid as a whole. One with several is reported under the first from the left.
 - A header line that starts with `#` is a comment. After `ballots:` it's an invalid ballot.
+- `lot:` has no cells, so `lot: AB, C` is accepted.
 - The header is UTF-8. Lines may end in LF or CR LF.
 - A missing line feed at the end is only reported if there's no other reason to refuse the input.
 - A file that's written to, or even touched, during its count is refused. If another is renamed over it, the one that was opened is counted.

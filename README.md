@@ -30,7 +30,9 @@ Of these lines, only the title is optional. Candidates are lettered in order fro
 
 The input's last byte has to be a line feed, or it's refused, since it may have been cut short. Some editors leave that off, so a hand-edited file may be refused too. If you know that it's whole, add a line ending.
 
-Each ballot is a line of capital letters, first choice first. Spaces, tabs and commas between them are ignored. A ballot is invalid if it's blank, repeats a candidate, or has any other mark. It's blank if its only mark is one `-`, as in `-` or `-,,`, or if it's a row of empty cells, with at least one comma or tab. A line of whitespace with no tab is skipped.
+Each ballot is a line of capital letters, first choice first. Spaces between them are ignored. A ballot is invalid if it's blank, repeats a candidate, or has any other mark. It's blank if its only mark is one `-`, as in `-` or `-,,`, or if it's a row of empty cells, with at least one comma or tab. A line of whitespace with no tab is skipped.
+
+If a line has a comma or a tab anywhere, those divide it into cells, and a cell's second letter is an unknown mark, even after a space or as a repeat. So `AB,`, `A B,C` and `C,NA` are invalid, while `ABC` and `A B C` are valid. That leaves a limit: on a line with no comma or tab, a lone word can still be a ranking. With fourteen or more candidates, `BLANK` is a vote for B.
 
 | Tie rule | Of those tied for last place, it eliminates |
 |-|-|

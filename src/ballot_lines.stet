@@ -15,6 +15,20 @@ pub spec fn is_letter(mark: u8, count: CandidateCount) -> Bool { 'A' <= mark < '
 
 pub spec fn marks_in(line: [u8]) -> [u8] { line.filter(byte => not is_separator(byte)) }
 
+// Whether the last of the line's cells has a mark.
+pub spec fn ends_with_mark(line: [u8]) -> Bool {
+  last = line.last() else return false
+  if last == ' ' { ends_with_mark(line[..line.size - 1]) } else { not is_separator(last) }
+}
+
+// The line's marks. If it's read in cells, whatever follows a cell's first mark is given as `?`.
+pub spec fn marks_read(line: [u8], in_cells: Bool) -> [u8] {
+  last = line.last() else return []
+  before = line[..line.size - 1]
+  if is_separator(last) { return marks_read(before, in_cells) }
+  marks_read(before, in_cells) + [if in_cells and ends_with_mark(before) { '?' } else { last }]
+}
+
 pub spec fn are_different_letters(marks: [u8], count: CandidateCount) -> Bool {
   every at, mark in marks {
     is_letter(mark, count) and every before in 0..at { marks[before] != mark }
@@ -35,9 +49,7 @@ pub spec fn ballot_with(letters: [u8]) -> Ballot {
   Ballot.ranking(letters.map(each => Int(each) - 'A'))
 }
 
-// The ballot on a line that has been trimmed.
-pub spec fn paper_on(line: [u8], count: CandidateCount) -> Paper {
-  marks = marks_in(line)
+pub spec fn paper_with(marks: [u8], count: CandidateCount) -> Paper {
   if marks == "-".bytes or marks.is_empty() { return :invalid(:blank) }
   if first_mistake(marks, count) is some(fault) {
     :invalid(fault)
@@ -46,9 +58,14 @@ pub spec fn paper_on(line: [u8], count: CandidateCount) -> Paper {
   }
 }
 
+// A tab divides a row into cells even if it's trimmed off.
+pub spec fn paper_on(row: [u8], count: CandidateCount) -> Paper {
+  paper_with(marks_read(row.trim(), has_cells(row)), count)
+}
+
 // Whitespace alone is only a ballot if it has a tab, which makes it a row of empty cells.
 pub spec fn has_paper(line: [u8], paper: Paper, count: CandidateCount) -> Bool {
-  (not line.trim().is_empty() or line.has('\t')) and paper_on(line.trim(), count) == paper
+  (not line.trim().is_empty() or line.has('\t')) and paper_on(line, count) == paper
 }
 
 // How many of the text's lines have this ballot.
@@ -87,24 +104,39 @@ fn is_lone_dash(line: [u8]) -> Bool {
   line.has('-') and line.count(byte => byte is not ' ' | '\t' | ',') == 1
 }
 
-// Fails with the first thing that's wrong, from the left.
-pub fn parse_ballot(marks: [u8], count: CandidateCount) -> Ballot {
-  claim match paper_on(marks, count) {
+fn parse_ballot(row: [u8], count: CandidateCount) -> Ballot {
+  claim match paper_on(row, count) {
+    :valid(ballot) => succeeds and result == ballot
+    :invalid(fault) => fails found and found == fault
+  }
+
+  parse_marks(row.trim(), count, in_cells: row.has(',') or row.has('\t'))
+}
+
+// Fails with the first thing that's wrong, from the left. With `in_cells`, there has to be a comma
+// or a tab between any two letters.
+pub fn parse_marks(marks: [u8], count: CandidateCount, in_cells: Bool) -> Ballot {
+  claim match paper_with(marks_read(marks, in_cells), count) {
     :valid(ballot) => succeeds and result == ballot
     :invalid(fault) => fails found and found == fault
   }
 
   var places = [u8(0); max_candidates], is_ranked = [false; max_candidates], size = 0
+  var is_cell_full = false
   for at, mark in marks {
-    spec so_far = marks_in(marks[..at])
+    spec so_far = marks_read(marks[..at], in_cells)
 
+    invariant is_cell_full == (in_cells and ends_with_mark(marks[..at]))
     invariant size == is_ranked.count(each => each)
     invariant size == so_far.size and first_mistake(so_far, count) is none
     invariant every k in 0..size { places[k] + 'A' == so_far[k] }
     invariant every each in 0..max_candidates { is_ranked[each] == so_far.has(u8('A' + each)) }
 
     proof one_more_byte(marks, at, count)
+    if mark is '\t' | ',' { is_cell_full = false }
     if mark is ' ' | '\t' | ',' { continue }
+    if is_cell_full { fail Fault.unknown_mark }
+    is_cell_full = in_cells
     candidate = candidates.from_letter(mark, count)
       else fail if is_lone_dash(marks) { Fault.blank } else { Fault.unknown_mark }
     if is_ranked[candidate] { fail Fault.repeated_candidate }
@@ -132,9 +164,8 @@ pub fn add_lines(edit papers: Papers, text: [u8], count: CandidateCount) {
         == (old papers).number_of(paper) + lines_with(paper, text, count)
     }
 
-    marks = line.trim()
-    if marks.is_empty() and not line.has('\t') { continue }
-    ballot = parse_ballot(marks, count) catch fault {
+    if line.trim().is_empty() and not line.has('\t') { continue }
+    ballot = parse_ballot(line, count) catch fault {
       papers.invalid.add(fault)
       continue
     }

@@ -29,6 +29,19 @@ test "the first mistake is the one that's reported" {
   expect parse_ballot("A?A", 3) fails :unknown_mark
 }
 
+test "a cell's second letter is an unknown mark" {
+  expect parse_ballot(
+    each("AB,", "AA,", "A B,C", "AB,A", "C,BA", "ABC\t", "\tA B\r"),
+    3,
+  ) fails :unknown_mark
+  expect parse_ballot(each("A,A,BC", "A,AB"), 3) fails :repeated_candidate
+}
+
+test "a lone word can be a ranking" {
+  expect parse_ballot("BLANK", 14).choices() == [1, 11, 0, 13, 10]
+  expect parse_ballot("BLANK,", 14) fails :unknown_mark
+}
+
 test "every line is a ballot, unless it's empty" {
   var piles = Piles.new(), papers = Papers {}
   add_lines(edit papers, "AB\r\n\n  \r\n - \nBB\nZ\n C", 3)

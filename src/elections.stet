@@ -104,10 +104,13 @@ fn parse_name(value: Str) -> Text {
   value
 }
 
-// The lot is written as a ballot is. More candidates may follow it, so `finish` checks who is in
-// it.
+// The lot is written as a ballot is, but has no cells. More candidates may follow it, so `finish`
+// checks who is in it.
 fn parse_lot(value: Str) -> List<Candidate> {
-  lot = ballot_lines.parse_ballot(value, max_candidates) catch _ { fail Problem.bad_lot }
+  lot = ballot_lines.parse_marks(value, max_candidates, in_cells: false) catch _ {
+    fail Problem.bad_lot
+  }
+
   lot.choices()
 }
 

@@ -68,6 +68,10 @@ test "the lot has every candidate once" {
   expect parse_with("B, A", each("", "B", "BB", "BC", "BAC", "ba")) fails :bad_lot
 }
 
+test "the lot may have several letters between its commas" {
+  expect parse_with("B, A", each("BA,", "B A,", ",BA")) == parse(sample)
+}
+
 test "candidates can be told apart" {
   expect parse_with("candidate B", each("candidate A", "candidate C")) fails :wrong_letter
   expect parse_with("Bo", "ZOË NG") fails :same_name

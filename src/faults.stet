@@ -5,7 +5,9 @@ must only panic explicitly
 part proofs/faults
 
 import masks
-import ./ballot_lines { has_cells, has_no_breaks, is_letter, is_separator, lines_with, marks_in, ranked_in }
+import ./ballot_lines {
+  has_cells, has_no_breaks, is_letter, is_separator, lines_with, marks_in, ranked_in,
+}
 import ./candidates { CandidateCount }
 import ./piles { Fault, Invalid, Paper }
 
@@ -26,7 +28,8 @@ pub inline fn find(text: [u8], size: Size, count: CandidateCount) -> Invalid {
   spaces = in_line & masks.bitmask_x32(k => text[k] == ' ')
   letters = in_line & masks.bitmask_x32(k => text[k] -% 'A' < u8(count))
   marks = in_line & ~(delimiters | spaces)
-  unknown = marks & ~letters
+  crowded = if delimiters == 0 { 0 } else { marks & after_marks(marks, spaces) }
+  unknown = (marks & ~letters) | crowded
   has_control = (unknown & masks.bitmask_x32(k => text[k] < ' ')) != 0
   dashes = in_line & masks.bitmask_x32(k => text[k] == '-')
   is_dash = (marks == dashes) & (marks.count_ones() == 1)
@@ -56,6 +59,10 @@ pub inline fn find(text: [u8], size: Size, count: CandidateCount) -> Invalid {
     unknown_mark: Int((unknown != 0) & (not is_repeated) & (not is_dash)),
   }
 }
+
+// Has a bit for each byte that follows a mark, with only spaces between them. In the sum, a mark
+// makes a carry, and a space passes one on.
+inline fn after_marks(marks: u32, spaces: u32) -> u32 { (marks +% (marks | spaces)) ^ spaces }
 
 // `letters` has a bit for each of the letters that `text` starts with, which are those in `known`.
 inline fn has_repeat(

@@ -13,6 +13,13 @@ test "the usual mistakes are found without the plain reader" {
     == Invalid { unknown_mark: 1 }
 }
 
+test "a cell's second letter is found without the plain reader" {
+  expect found_in(
+    each("AB,", "AA,", "\tAB", "A  B,C", "AB,A", "A,B A", "A" + " ".repeat(29) + "B,")
+  ) == Invalid { unknown_mark: 1 }
+  expect found_in(each("A,A,BC", "A,AB", "A ,\t A")) == Invalid { repeated_candidate: 1 }
+}
+
 test "any other line is left to the plain reader" {
   expect found_in(each("", " ", "\t\r", "AB", "A, B", "AB\r", "A\nA", "\u{c}A")) == Invalid {}
 }
@@ -20,7 +27,7 @@ test "any other line is left to the plain reader" {
 test "a mistake is the one that the plain reader finds" (seed: u64, count: CandidateCount) {
   var rng = random.new(seed)
   for _ in 0..50 {
-    likely = ["ABCDEFGHIJKLMNOP,,,,,,,,", ",, \t-", "AB-\r"][rng.below(3)].bytes
+    likely = ["ABCDEFGHIJKLMNOP,,,,,,,,", ",, \t-", "AB-\r", "ABC   ,\t"][rng.below(4)].bytes
     line = List.filled_by(rng.below(1 + [3, max_line_size][rng.below(2)]), _ => {
       if rng.below(12) == 0 { u8(rng.below(256)) } else { likely[rng.below(likely.size)] }
     })
