@@ -219,6 +219,56 @@ test "a cell's second letter is an unknown mark, unless a mistake comes before i
   })
 }
 
+test "a byte order mark doesn't spoil an export's first ballot" with scenarios {
+  election = election_among(2, cast: 3, "\u{feff}A,B\r\nA,B\r\nB,A\r\n")
+  with_tool(() => {
+    expect run_both_ways(election) == CommandResult {
+      stdout: """
+        Ballots cast: 3
+        Invalid: 0 blank, 0 with a repeated candidate, 0 with an unknown mark
+        Tie rule: the lot A, B
+
+        Round 1
+          Ada (A)    2
+          Bo (B)     1
+          Active     3
+          Exhausted  0
+          Invalid    0
+          Cast       3
+        Ada (A) is elected, with a majority of the active ballots.
+
+        Rounds with a tie: none
+
+        """,
+    }
+  })
+}
+
+test "one byte order mark is dropped from the very start of any line" with scenarios {
+  lines = "B,A\n^A,B\n^\n^-,,\n^\t\n^A,B\n^^B\n ^B\nB^\n".replace("^", "\u{feff}")
+  with_tool(() => {
+    expect run_both_ways(election_among(2, cast: 8, lines)) == CommandResult {
+      stdout: """
+        Ballots cast: 8
+        Invalid: 2 blank, 0 with a repeated candidate, 3 with an unknown mark
+        Tie rule: the lot A, B
+
+        Round 1
+          Ada (A)    2
+          Bo (B)     1
+          Active     3
+          Exhausted  0
+          Invalid    5
+          Cast       8
+        Ada (A) is elected, with a majority of the active ballots.
+
+        Rounds with a tie: none
+
+        """,
+    }
+  })
+}
+
 test "a file with too few or too many ballots isn't counted" with scenarios {
   with_tool(() => {
     expect run_command("", input: chair.trim_suffix("A=B\n"))
