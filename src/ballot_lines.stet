@@ -7,6 +7,8 @@ import ./ballots { Ballot }
 import ./candidates { CandidateCount, max_candidates }
 import ./piles { Fault, Paper, Papers }
 
+pub const byte_order_mark = "\u{feff}"
+
 pub spec fn is_separator(byte: u8) -> Bool { byte == ' ' or byte == '\t' or byte == ',' }
 
 pub spec fn has_cells(line: [u8]) -> Bool { line.has(',') or line.has('\t') }
@@ -98,6 +100,15 @@ pub proof fn two_letters_spoil_a_row(row: [u8], first: Int, second: Int, count: 
   require has_cells(row), 0 <= first < second < row.size, not has_cells(row[first..second])
   require row[first].is_letter(), row[second].is_letter()
   claim every ballot: Ballot { not has_paper(row, :valid(ballot), count) }
+}
+
+// A line has the same ballot, or is skipped just the same, if an export puts a byte order mark
+// before it.
+pub proof fn byte_order_mark_changes_nothing(line: [u8], count: CandidateCount) {
+  require not line.starts_with(byte_order_mark)
+  claim every paper: Paper {
+    has_paper(byte_order_mark.bytes + line, paper, count) == has_paper(line, paper, count)
+  }
 }
 
 fn is_lone_dash(line: [u8]) -> Bool {

@@ -4,6 +4,7 @@
 import io
 import streams
 import system
+import ./ballot_lines { byte_order_mark }
 import ./boards
 import ./candidates { Candidate, CandidateCount, everyone }
 import ./elections { Election, Header, Problem }
@@ -219,8 +220,6 @@ fn read_in_order(edit input: io.Reader, edit has_ending: Bool, count: CandidateC
 
   piles
 }
-
-const byte_order_mark = "\u{feff}"
 
 // Also returns whether the header's last line has its line feed, which `read_line` would hide.
 fn read_header(edit input: io.Reader) -> (Election, Bool) {

@@ -1,7 +1,6 @@
 import random
 import system { FakeDisk }
 import tasks
-import ./ballot_lines
 import ./candidates { everyone }
 import ./helpers { any_ranking }
 import ./ties { Method }

@@ -444,6 +444,23 @@ fn any_poll(seed: u64, method: Method) -> Poll {
   Poll { letters, method, lot: order, papers, withdrawn }
 }
 
+// A poll whose rows have what an export may add, in its usual place or in any other.
+fn any_export(seed: u64, method: Method) -> Poll {
+  var rng = random.new(~seed), poll = any_poll(seed, method)
+  strays: List<Text> = ["\u{feff}", " ", ",", "\t"]
+  for edit paper in poll.papers {
+    if rng.below(4) == 0 { paper.insert(0, "\u{feff}") }
+    if rng.below(4) == 0 {
+      var chars = paper.char_list().map(char => "{char}")
+      at = [0, chars.size, rng.below(chars.size + 1)][rng.below(3)]
+      chars.insert(at, strays[rng.below(strays.size)])
+      paper = chars.join("")
+    }
+  }
+
+  poll
+}
+
 fn run_poll(poll: Poll, options: Str, seats: Int = 1) -> CommandResult {
   var lines = poll.letters.map(each => "candidate {each}: Name {each}")
   if seats > 1 { lines.push("seats: {seats}") }
@@ -461,7 +478,7 @@ fn run_rewritten(poll: Poll, rewrite: fn(Str) -> Text) -> CommandResult {
 }
 
 test "the JSON report matches a plain count" (seed: u64, method: Method) with scenarios {
-  poll = any_poll(seed, method)
+  poll = each(any_poll(seed, method), any_export(seed, method))
   expected = model.expected_report(poll)
   with_tool(() => {
     result = run_poll(poll, "--json")
@@ -481,7 +498,7 @@ test "the text report says just what a plain count does" (seed: u64, method: Met
 }
 
 test "rows count the same with tabs as with commas" (seed: u64, method: Method) with scenarios {
-  poll = any_poll(seed, method)
+  poll = any_export(seed, method)
   with_tool(() => {
     expect run_rewritten(poll, row => row.replace(",", "\t")) == run_poll(poll, "")
   })
@@ -500,6 +517,13 @@ test "marks count the same in a cell each as run together" (seed: u64, method: M
       expect run_rewritten(poll, row => row.char_list().map(char => "{char}{delimiter}").join(""))
         == expected
     }
+  })
+}
+
+test "rows count the same after a byte order mark" (seed: u64, method: Method) with scenarios {
+  poll = any_poll(seed, method)
+  with_tool(() => {
+    expect run_rewritten(poll, row => "\u{feff}{row}") == run_poll(poll, "")
   })
 }
 

@@ -30,7 +30,7 @@ fn marks_on(paper: Str) -> List<Text> {
 pub fn sort_papers(poll: Poll) -> (List<List<Text>>, Invalid) {
   var invalid = Invalid {}, valid = List<List<Text>>()
   for paper in poll.papers {
-    marks = marks_on(paper)
+    marks = marks_on(paper.trim_prefix("\u{feff}"))
     mistake = List
       .filled_by(marks.size, at => at)
       .first_where(at => not poll.letters.has(marks[at]) or marks[..at].has(marks[at]))
