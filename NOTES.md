@@ -17,6 +17,7 @@
 11. `--decimals` never changes who is elected or eliminated, in which round, or the exit code.
 12. Without `--decimals`, or with `--decimals 5`, a board's reports show the count's own five places, unrounded.
 13. If my row has commas or tabs, and two letters with neither between them, it counts for nobody.
+14. My ballot counts the same if the export puts a byte order mark before it.
 
 ## Other rules
 - In the header, a line of whitespace alone is skipped, even if it has a tab.

@@ -34,6 +34,8 @@ Each ballot is a line of capital letters, first choice first. Spaces between the
 
 If a line has a comma or a tab anywhere, those divide it into cells, and a cell's second letter is an unknown mark, even after a space or as a repeat. So `AB,`, `A B,C` and `C,NA` are invalid, while `ABC` and `A B C` are valid. That leaves a limit: on a line with no comma or tab, a lone word can still be a ranking. With fourteen or more candidates, `BLANK` is a vote for B.
 
+Exports get joined, so one byte order mark (U+FEFF) is dropped from the very start of any line after `ballots:`. The rest is read as usual, even if that skips the line. Anywhere else in a ballot, it's an unknown mark.
+
 | Tie rule | Of those tied for last place, it eliminates |
 |-|-|
 | `backwards` | whoever had the fewest votes in the previous round, then in the one before, and so on |

@@ -65,9 +65,15 @@ pub spec fn paper_on(row: [u8], count: CandidateCount) -> Paper {
   paper_with(marks_read(row.trim(), has_cells(row)), count)
 }
 
+// What's left of a line without one byte order mark at its very start.
+pub spec fn row_on(line: [u8]) -> [u8] {
+  if line.starts_with(byte_order_mark) { line[byte_order_mark.size..] } else { line }
+}
+
 // Whitespace alone is only a ballot if it has a tab, which makes it a row of empty cells.
 pub spec fn has_paper(line: [u8], paper: Paper, count: CandidateCount) -> Bool {
-  (not line.trim().is_empty() or line.has('\t')) and paper_on(line, count) == paper
+  row = row_on(line)
+  (not row.trim().is_empty() or row.has('\t')) and paper_on(row, count) == paper
 }
 
 // How many of the text's lines have this ballot.
@@ -161,7 +167,8 @@ pub fn parse_marks(marks: [u8], count: CandidateCount, in_cells: Bool) -> Ballot
   Ballot.of(places, size)
 }
 
-// Adds a ballot, valid or not, for each line of `text` that has a tab or more than whitespace.
+// Adds a ballot, valid or not, for each line of `text` that has a tab or more than whitespace,
+// besides a byte order mark at its start.
 pub fn add_lines(edit papers: Papers, text: [u8], count: CandidateCount) {
   claim papers.valid.starts_with((old papers).valid)
   claim every paper: Paper {
@@ -175,8 +182,10 @@ pub fn add_lines(edit papers: Papers, text: [u8], count: CandidateCount) {
         == (old papers).number_of(paper) + lines_with(paper, text, count)
     }
 
-    if line.trim().is_empty() and not line.has('\t') { continue }
-    ballot = parse_ballot(line, count) catch fault {
+    // Exports get joined, so any line may be the first of one.
+    row = line.strip_prefix(byte_order_mark) else line[..]
+    if row.trim().is_empty() and not row.has('\t') { continue }
+    ballot = parse_ballot(row, count) catch fault {
       papers.invalid.add(fault)
       continue
     }

@@ -28,8 +28,8 @@ pub fn Reader.new(count: CandidateCount) -> Reader {
   Reader { count, starts: Box.of(LineStarts.new()) }
 }
 
-// Adds a ballot, valid or not, for each line of `buffer[..size]` that has a tab or more than
-// whitespace. It saves a copy if the buffer has `readable_size` more bytes, whatever they are.
+// Adds a ballot, valid or not, for each line of `buffer[..size]` that the plain reader wouldn't
+// skip. It saves a copy if the buffer has `readable_size` more bytes, whatever they are.
 pub fn Reader.add_lines(edit self, edit piles: Piles, buffer: [u8], size: Size) {
   require size <= buffer.size
   decreases Int(buffer.size - size < readable_size)

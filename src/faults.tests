@@ -22,6 +22,7 @@ test "a cell's second letter is found without the plain reader" {
 
 test "any other line is left to the plain reader" {
   expect found_in(each("", " ", "\t\r", "AB", "A, B", "AB\r", "A\nA", "\u{c}A")) == Invalid {}
+  expect found_in("\u{feff}" + each("", "A,B", "-", "AA")) == Invalid {}
 }
 
 test "a mistake is the one that the plain reader finds" (seed: u64, count: CandidateCount) {

@@ -269,6 +269,14 @@ test "one byte order mark is dropped from the very start of any line" with scena
   })
 }
 
+// The library's readers of lines may drop one of their own from the first line that they see.
+test "only one byte order mark is dropped from the first ballot" with scenarios {
+  with_tool(() => {
+    result = run_both_ways(election_among(2, cast: 2, "\u{feff}\u{feff}A\nB\n"))
+    expect result.stdout.contains("1 with an unknown mark")
+  })
+}
+
 test "a file with too few or too many ballots isn't counted" with scenarios {
   with_tool(() => {
     expect run_command("", input: chair.trim_suffix("A=B\n"))

@@ -26,7 +26,7 @@ fn expect_read_once(lines: Str, stretch_size: Size) {
 }
 
 test "each line is read once, wherever the stretches are cut" {
-  lines = "AB\r\n\nC\nDD\n\n\nBADC\n-\nA,,B\nC" + each("", "\n", "\r")
+  lines = "AB\r\n\nC\nDD\n\n\nBADC\n-\nA,,B\n\u{feff}B\n\u{feff}\u{feff}B\nC" + each("", "\n", "\r")
   expect_read_once(lines, each(1..=lines.size + 2))
 }
 
