@@ -245,7 +245,7 @@ test "a byte order mark doesn't spoil an export's first ballot" with scenarios {
 }
 
 test "one byte order mark is dropped from the very start of any line" with scenarios {
-  lines = "B,A\n^A,B\n^\n^-,,\n^\t\n^A,B\n^^B\n ^B\nB^\n".replace("^", "\u{feff}")
+  lines = "B,A\n^A,B\n^\n^-,,\n^\t\n^\"A,B\"\n^^B\n ^B\nB^\n".replace("^", "\u{feff}")
   with_tool(() => {
     expect run_both_ways(election_among(2, cast: 8, lines)) == CommandResult {
       stdout: """
@@ -274,6 +274,54 @@ test "only one byte order mark is dropped from the first ballot" with scenarios 
   with_tool(() => {
     result = run_both_ways(election_among(2, cast: 2, "\u{feff}\u{feff}A\nB\n"))
     expect result.stdout.contains("1 with an unknown mark")
+  })
+}
+
+test "a quoted ranking is counted" with scenarios {
+  with_tool(() => {
+    report = run_both_ways(election_among(2, cast: 3, "\"A,B\"\n\"A,B\"\nB\n")).stdout
+    expect report.contains("  Ada (A)    2\n  Bo (B)     1\n")
+    expect report.contains("Ada (A) is elected")
+  })
+}
+
+test "a row may be quoted whole, and any other quote is an unknown mark" with scenarios {
+  valid = [`"A,B"`, `"A,B"`, "B", ` "C, A" `, `"BC"`]
+  invalid = [`""`, `"-"`, `"A,A"`, `"B","A"`, `"B,A",`, "\"B,A\"\t", `"BC,A"`, `"B`, "B;A"]
+  election =
+    election_among(3, cast: 14, valid.join("\r\n") + "\r\n" + invalid.join("\r\n") + "\r\n")
+  with_tool(() => {
+    expect run_both_ways(election) == CommandResult {
+      stdout: """
+        Ballots cast: 14
+        Invalid: 2 blank, 1 with a repeated candidate, 6 with an unknown mark
+        Tie rule: the lot A, B, C
+
+        Round 1
+          Ada (A)     2
+          Bo (B)      2
+          Cy (C)      1
+          Active      5
+          Exhausted   0
+          Invalid     9
+          Cast       14
+        Nobody has the 3 needed for a majority.
+        Cy (C) is eliminated, with 1 ballot to transfer:
+          to Ada (A)  1
+
+        Round 2
+          Ada (A)     3
+          Bo (B)      2
+          Active      5
+          Exhausted   0
+          Invalid     9
+          Cast       14
+        Ada (A) is elected, with a majority of the active ballots.
+
+        Rounds with a tie: none
+
+        """,
+    }
   })
 }
 
