@@ -117,6 +117,15 @@ pub proof fn byte_order_mark_changes_nothing(line: [u8], count: CandidateCount) 
   }
 }
 
+// A ballot is the same if an export quotes it whole. `ending` is what comes before the line feed.
+pub proof fn quotes_change_nothing(row: [u8], ending: [u8], count: CandidateCount) {
+  require not row.has('"'), not row.starts_with(byte_order_mark)
+  require ending.is_empty() or ending == ['\r']
+  claim every paper: Paper {
+    if has_paper(row, paper, count) { has_paper(['"'] + row + ['"'] + ending, paper, count) }
+  }
+}
+
 fn is_lone_dash(line: [u8]) -> Bool {
   line.has('-') and line.count(byte => byte is not ' ' | '\t' | ',') == 1
 }

@@ -503,8 +503,9 @@ fn any_poll(seed: u64, method: Method) -> Poll {
 // A poll whose rows have what an export may add, in its usual place or in any other.
 fn any_export(seed: u64, method: Method) -> Poll {
   var rng = random.new(~seed), poll = any_poll(seed, method)
-  strays: List<Text> = ["\u{feff}", " ", ",", "\t"]
+  strays: List<Text> = ["\u{feff}", "\"", "\"\"", " ", ",", "\t"]
   for edit paper in poll.papers {
+    if rng.below(2) == 0 { paper = "\"{paper}\"" }
     if rng.below(4) == 0 { paper.insert(0, "\u{feff}") }
     if rng.below(4) == 0 {
       var chars = paper.char_list().map(char => "{char}")
@@ -576,10 +577,14 @@ test "marks count the same in a cell each as run together" (seed: u64, method: M
   })
 }
 
-test "rows count the same after a byte order mark" (seed: u64, method: Method) with scenarios {
+test "rows count the same in quotes, or after a byte order mark" (seed: u64, method: Method)
+    with scenarios {
   poll = any_poll(seed, method)
   with_tool(() => {
-    expect run_rewritten(poll, row => "\u{feff}{row}") == run_poll(poll, "")
+    expected = run_poll(poll, "")
+    expect run_rewritten(poll, row => "\u{feff}{row}") == expected
+    expect run_rewritten(poll, row => "\"{row}\"") == expected
+    expect run_rewritten(poll, row => "\u{feff}\"{row}\"\r") == expected
   })
 }
 

@@ -13,6 +13,11 @@ pub data Poll {
   withdrawn: List<Text>,
 }
 
+fn unquoted(paper: Str) -> Text {
+  [before, inside, after] = paper.split('"').list() else return paper
+  if (before + after).replace(" ", "").is_empty() { inside } else { paper }
+}
+
 // Whatever follows a cell's first mark is given as `?`.
 fn marks_on(paper: Str) -> List<Text> {
   cells = paper.replace("\t", ",").split(',').map(cell => cell.replace(" ", ""))
@@ -30,7 +35,7 @@ fn marks_on(paper: Str) -> List<Text> {
 pub fn sort_papers(poll: Poll) -> (List<List<Text>>, Invalid) {
   var invalid = Invalid {}, valid = List<List<Text>>()
   for paper in poll.papers {
-    marks = marks_on(paper.trim_prefix("\u{feff}"))
+    marks = marks_on(unquoted(paper.trim_prefix("\u{feff}")))
     mistake = List
       .filled_by(marks.size, at => at)
       .first_where(at => not poll.letters.has(marks[at]) or marks[..at].has(marks[at]))
