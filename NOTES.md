@@ -17,7 +17,7 @@
 11. `--decimals` never changes who is elected or eliminated, in which round, or the exit code.
 12. Without `--decimals`, or with `--decimals 5`, a board's reports show the count's own five places, unrounded.
 13. If my row has commas or tabs, and two letters with neither between them, it counts for nobody.
-14. My ballot counts the same if the export puts a byte order mark before it.
+14. My ballot counts the same if the export quotes it whole, or puts a byte order mark before it.
 
 ## Other rules
 - In the header, a line of whitespace alone is skipped, even if it has a tab.
@@ -25,7 +25,8 @@
 - A skipped rank, as in `A,,B`, is closed up. Equal ranks, as in `A=B`, are an unknown mark.
 - A ballot with a mistake is invalid as a whole. One with several is reported under the first from the left.
 - A header line that starts with `#` is a comment. After `ballots:` it's an invalid ballot.
-- `lot:` has no cells, so `lot: AB, C` is accepted.
+- A form feed or a stray carriage return is also ignored at either end of what's between a row's quotes. A byte order mark there isn't at the very start of its line, so it's an unknown mark.
+- `lot:` has no cells or quotes, so `lot: AB, C` is accepted and `lot: "A,B,C"` isn't.
 - The header is UTF-8. Lines may end in LF or CR LF.
 - A missing line feed at the end is only reported if there's no other reason to refuse the input.
 - A file that's written to, or even touched, during its count is refused. If another is renamed over it, the one that was opened is counted.

@@ -36,6 +36,8 @@ If a line has a comma or a tab anywhere, those divide it into cells, and a cell'
 
 Exports get joined, so one byte order mark (U+FEFF) is dropped from the very start of any line after `ballots:`. The rest is read as usual, even if that skips the line. Anywhere else in a ballot, it's an unknown mark.
 
+A line with exactly two double quotes, and no mark, comma or tab outside them, is read as what's between them. So `"A,B"` counts as `A,B` does, and `""` is blank. Any other quote is an unknown mark, as in `"A","B"` or `"A,B",`.
+
 | Tie rule | Of those tied for last place, it eliminates |
 |-|-|
 | `backwards` | whoever had the fewest votes in the previous round, then in the one before, and so on |

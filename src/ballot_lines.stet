@@ -8,6 +8,7 @@ import ./candidates { CandidateCount, max_candidates }
 import ./piles { Fault, Paper, Papers }
 
 pub const byte_order_mark = "\u{feff}"
+const form_feed: u8 = 12
 
 pub spec fn is_separator(byte: u8) -> Bool { byte == ' ' or byte == '\t' or byte == ',' }
 
@@ -70,10 +71,22 @@ pub spec fn row_on(line: [u8]) -> [u8] {
   if line.starts_with(byte_order_mark) { line[byte_order_mark.size..] } else { line }
 }
 
-// Whitespace alone is only a ballot if it has a tab, which makes it a row of empty cells.
+// Whitespace with no tab, since a tab would make it a row of empty cells.
+pub spec fn is_padding(text: [u8]) -> Bool {
+  every byte in text { byte == ' ' or byte == '\r' or byte == form_feed }
+}
+
+// What's between the quotes, if the row has just two, and only padding outside them.
+pub spec fn unquoted(row: [u8]) -> [u8] {
+  open = row.find_where(byte => byte == '"') else return row
+  close = row.find_last_where(byte => byte == '"') else return row
+  if open == close or row[open + 1..close].has('"') { return row }
+  if is_padding(row[..open]) and is_padding(row[close + 1..]) { row[open + 1..close] } else { row }
+}
+
 pub spec fn has_paper(line: [u8], paper: Paper, count: CandidateCount) -> Bool {
   row = row_on(line)
-  (not row.trim().is_empty() or row.has('\t')) and paper_on(row, count) == paper
+  not is_padding(row) and paper_on(unquoted(row), count) == paper
 }
 
 // How many of the text's lines have this ballot.
@@ -124,6 +137,21 @@ pub proof fn quotes_change_nothing(row: [u8], ending: [u8], count: CandidateCoun
   claim every paper: Paper {
     if has_paper(row, paper, count) { has_paper(['"'] + row + ['"'] + ending, paper, count) }
   }
+}
+
+fn has_only_padding(text: [u8]) -> Bool {
+  claim result == is_padding(text)
+
+  text.all(byte => byte is ' ' | '\r' | ballot_lines.form_feed)
+}
+
+// A one-column export quotes the rankings that have commas.
+fn strip_quotes(row: [u8]) -> [u8] {
+  claim result == unquoted(row)
+
+  (before, some(rest)) = row.cut('"') else return row
+  (inside, some(after)) = rest.cut('"') else return row
+  if has_only_padding(before) and has_only_padding(after) { inside } else { row }
 }
 
 fn is_lone_dash(line: [u8]) -> Bool {
@@ -193,8 +221,8 @@ pub fn add_lines(edit papers: Papers, text: [u8], count: CandidateCount) {
 
     // Exports get joined, so any line may be the first of one.
     row = line.strip_prefix(byte_order_mark) else line[..]
-    if row.trim().is_empty() and not row.has('\t') { continue }
-    ballot = parse_ballot(row, count) catch fault {
+    if has_only_padding(row) { continue }
+    ballot = parse_ballot(strip_quotes(row), count) catch fault {
       papers.invalid.add(fault)
       continue
     }

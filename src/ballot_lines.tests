@@ -57,3 +57,24 @@ test "whitespace alone is a blank ballot only if it has a tab" {
     == Papers { invalid: Invalid { blank: 1 } }
   expect read(each("\n", "  \r\n", "\u{c}\r \n"), 3) == Papers {}
 }
+
+test "whitespace is trimmed both outside quotes and inside them" {
+  expect read(each(" \"B A\" ", "\u{c}\"B\tA\"\r\r", "\"\u{c}B,A\r\"", "\"\tB\tA\t\""), 3)
+    == read("BA", 3)
+}
+
+test "quotes with no mark between them are a blank ballot" {
+  expect read("\"" + each("", " ", "\r", ",", "\t", " - ") + "\"", 3)
+    == Papers { invalid: Invalid { blank: 1 } }
+}
+
+test "only what's between the quotes is divided into cells" {
+  expect read(each(`"AB,"`, "\"AB\t\"", `"AB",`, "\"AB\"\t", "\t\"A\"", "\"\"\t"), 3)
+    == Papers { invalid: Invalid { unknown_mark: 1 } }
+}
+
+test "any other quote is an unknown mark, and so is a byte order mark after one" {
+  expect read(each(`"`, `A"`, `"""`, `""A""`, `"A"B`, `A"B"`, `-""`, "\"\u{feff}A\""), 3)
+    == Papers { invalid: Invalid { unknown_mark: 1 } }
+  expect read(`AA""`, 3) == Papers { invalid: Invalid { repeated_candidate: 1 } }
+}

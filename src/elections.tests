@@ -65,7 +65,7 @@ test "the seats are declared once, anywhere, and are from 1 to the number of can
 }
 
 test "the lot has every candidate once" {
-  expect parse_with("B, A", each("", "B", "BB", "BC", "BAC", "ba")) fails :bad_lot
+  expect parse_with("B, A", each("", "B", "BB", "BC", "BAC", "ba", `"B, A"`)) fails :bad_lot
 }
 
 test "the lot may have several letters between its commas" {

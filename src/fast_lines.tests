@@ -57,7 +57,7 @@ test "the vector code reads what the plain code does" (seed: u64, count: Candida
       ]
     )
     if rng.below(4) == 0 {
-      likely = "@ABPQ -,\t\r\n".bytes
+      likely = "@ABPQ -\",\t\r\n".bytes
       byte = if rng.below(2) == 0 { likely[rng.below(likely.size)] } else { u8(rng.below(256)) }
       text[text.size - 1 - rng.below(min(text.size, 34))] = byte
     }

@@ -14,8 +14,8 @@ import ./piles { Fault, Invalid, Paper }
 pub const max_line_size = 32
 
 // Returns a count of one if the line in `text[..size]`, which has no ending, is plainly invalid. It
-// counts nothing for a line that's valid or is skipped, starts with a byte order mark, or has a
-// control character other than a tab.
+// counts nothing for a line that's valid or is skipped, starts with a byte order mark, has just two
+// quotes, or has a control character other than a tab.
 pub inline fn find(text: [u8], size: Size, count: CandidateCount) -> Invalid {
   require size <= max_line_size <= text.size
   claim result.total() == 0 or has_no_breaks(text[..size])
@@ -31,6 +31,7 @@ pub inline fn find(text: [u8], size: Size, count: CandidateCount) -> Invalid {
   crowded = if delimiters == 0 { 0 } else { marks & after_marks(marks, spaces) }
   unknown = (marks & ~letters) | crowded
   has_control = (unknown & masks.bitmask_x32(k => text[k] < ' ')) != 0
+  quotes = in_line & masks.bitmask_x32(k => text[k] == '"')
   dashes = in_line & masks.bitmask_x32(k => text[k] == '-')
   is_dash = (marks == dashes) & (marks.count_ones() == 1)
   spec line = text[..size]
@@ -44,7 +45,9 @@ pub inline fn find(text: [u8], size: Size, count: CandidateCount) -> Invalid {
     letters,
     unknown,
   )
-  if has_control or text.starts_with(ballot_lines.byte_order_mark) { return Invalid {} }
+  if has_control or quotes.count_ones() == 2 or text.starts_with(ballot_lines.byte_order_mark) {
+    return Invalid {}
+  }
 
   // The first mistake is the one that counts.
   first_letters = letters & (unknown -% 1) & ~unknown
