@@ -8,7 +8,6 @@ import ./candidates { CandidateCount, max_candidates }
 import ./piles { Fault, Paper, Papers }
 
 pub const byte_order_mark = "\u{feff}"
-const form_feed: u8 = 12
 
 pub spec fn is_separator(byte: u8) -> Bool { byte == ' ' or byte == '\t' or byte == ',' }
 
@@ -73,7 +72,7 @@ pub spec fn row_on(line: [u8]) -> [u8] {
 
 // Whitespace with no tab, since a tab would make it a row of empty cells.
 pub spec fn is_padding(text: [u8]) -> Bool {
-  every byte in text { byte == ' ' or byte == '\r' or byte == form_feed }
+  every byte in text { byte == ' ' or byte == '\r' or byte == '\u{c}' }
 }
 
 // What's between the quotes, if the row has just two, and only padding outside them.
@@ -139,37 +138,40 @@ pub proof fn quotes_change_nothing(row: [u8], ending: [u8], count: CandidateCoun
   }
 }
 
+fn is_padding_byte(byte: u8) -> Bool { byte is ' ' | '\r' | '\u{c}' }
+
 fn has_only_padding(text: [u8]) -> Bool {
   claim result == is_padding(text)
 
-  text.all(byte => byte is ' ' | '\r' | ballot_lines.form_feed)
+  text.all(byte => is_padding_byte(byte))
 }
 
 // A one-column export quotes the rankings that have commas.
 fn strip_quotes(row: [u8]) -> [u8] {
   claim result == unquoted(row)
 
-  (before, some(rest)) = row.cut('"') else return row
-  (inside, some(after)) = rest.cut('"') else return row
-  if has_only_padding(before) and has_only_padding(after) { inside } else { row }
+  first = row.find_where(byte => not is_padding_byte(byte)) else return row
+  if row[first] != '"' { return row }
+  (inside, some(after)) = row[first + 1..].cut('"') else return row
+  if has_only_padding(after) { inside } else { row }
 }
 
 fn is_lone_dash(line: [u8]) -> Bool {
   line.has('-') and line.count(byte => byte is not ' ' | '\t' | ',') == 1
 }
 
-fn parse_ballot(row: [u8], count: CandidateCount) -> Ballot {
+inline fn parse_ballot(row: [u8], count: CandidateCount) -> Ballot {
   claim match paper_on(row, count) {
     :valid(ballot) => succeeds and result == ballot
     :invalid(fault) => fails found and found == fault
   }
 
-  parse_marks(row.trim(), count, in_cells: row.has(',') or row.has('\t'))
+  parse_marks(row.trim(), count, in_cells: row.any(byte => byte is ',' | '\t'))
 }
 
 // Fails with the first thing that's wrong, from the left. With `in_cells`, there has to be a comma
 // or a tab between any two letters.
-pub fn parse_marks(marks: [u8], count: CandidateCount, in_cells: Bool) -> Ballot {
+pub inline fn parse_marks(marks: [u8], count: CandidateCount, in_cells: Bool) -> Ballot {
   claim match paper_with(marks_read(marks, in_cells), count) {
     :valid(ballot) => succeeds and result == ballot
     :invalid(fault) => fails found and found == fault
@@ -187,12 +189,18 @@ pub fn parse_marks(marks: [u8], count: CandidateCount, in_cells: Bool) -> Ballot
     invariant every each in 0..max_candidates { is_ranked[each] == so_far.has(u8('A' + each)) }
 
     proof one_more_byte(marks, at, count)
-    if mark is '\t' | ',' { is_cell_full = false }
-    if mark is ' ' | '\t' | ',' { continue }
+    candidate = candidates.from_letter(mark, count) else {
+      if mark == ' ' { continue }
+      if mark is not '\t' | ',' {
+        fail if is_lone_dash(marks) { Fault.blank } else { Fault.unknown_mark }
+      }
+
+      is_cell_full = false
+      continue
+    }
+
     if is_cell_full { fail Fault.unknown_mark }
     is_cell_full = in_cells
-    candidate = candidates.from_letter(mark, count)
-      else fail if is_lone_dash(marks) { Fault.blank } else { Fault.unknown_mark }
     if is_ranked[candidate] { fail Fault.repeated_candidate }
     is_ranked[candidate] = true
     places[size] = u8(candidate)

@@ -223,7 +223,7 @@ inline fn replace_word(
 
   papers.invalid = papers.invalid.plus(found)
   if found.total() == 0 {
-    ballot_lines.add_lines(edit papers, buffer[start..end], count)
+    ballot_lines.add_lines(edit papers, buffer[start..end - 1], count)
   }
 }
 
