@@ -14,11 +14,13 @@ import ./line_starts { Ending, LineStarts, is_line, readable_size, window_size }
 import ./piles { Invalid, Paper, Papers, Piles }
 import ./rows { Words, lanes }
 
-// `valid` has a bit for each line of the window that the vector code read.
+// `valid` has a bit for each line of the window that the vector code read. `unquoted` is scratch
+// space.
 pub type Reader {
   pub readonly count: CandidateCount,
   starts: Box<LineStarts>,
   valid: List<u8> = [],
+  unquoted: Unquoted = Unquoted {},
   papers: Papers = Papers {},
 }
 
@@ -84,7 +86,14 @@ fn Reader.read_window(edit self, buffer: [u8], size: Size) -> Size {
 
   // The spare lanes of the last group read whatever their old offsets point to.
   groups = lines.ceil_div(lanes)
-  (offsets, lengths) = (@starts.offsets[..lanes * groups], @starts.lengths[..lanes * groups])
+  (line_offsets, line_lengths) = (@starts.offsets[..lines + 1], @starts.lengths[..lines])
+  if layout.has_quotes { @unquoted.find(buffer, line_offsets, line_lengths) }
+  (offsets, lengths) = if layout.has_quotes {
+    (@unquoted.offsets[..lanes * groups], @unquoted.lengths[..lanes * groups])
+  } else {
+    (@starts.offsets[..lanes * groups], @starts.lengths[..lanes * groups])
+  }
+
   @papers.valid.grow_to(lanes * groups, 0)
   @papers.invalid = Invalid {}
   @valid.grow_to(groups.round_up(8), 0)
@@ -97,8 +106,26 @@ fn Reader.read_window(edit self, buffer: [u8], size: Size) -> Size {
   }
 
   @papers.valid.truncate(lines)
-  read_others(buffer, @starts.offsets[..lines + 1], lengths[..lines], @count, @valid, edit @papers)
+  read_others(buffer, line_offsets, line_lengths, @count, @valid, edit @papers)
   @starts.offsets[lines]
+}
+
+// Where each of a window's lines would be without a quote at each end, if it has those.
+type Unquoted { offsets: List<u16> = [], lengths: List<u16> = [] }
+
+fn Unquoted.find(edit self, buffer: [u8], offsets: [u16], lengths: [u16]) {
+  require buffer.size >= readable_size, offsets.size == lengths.size + 1
+  proved require are_lines(buffer, offsets, lengths)
+
+  @offsets.grow_to(lengths.size.round_up(lanes), 0)
+  @lengths.grow_to(lengths.size.round_up(lanes), 0)
+  for line, length in lengths {
+    start = offsets[line]
+    last = start + max(length, 1) - 1
+    is_quoted = (length > 2) & (buffer[start] == '"') & (buffer[last] == '"')
+    @offsets[line] = start + u16(is_quoted)
+    @lengths[line] = length - 2 * u16(is_quoted)
+  }
 }
 
 // Replaces the words of the lines that aren't in `valid` with whatever those lines really have.
@@ -228,7 +255,7 @@ inline fn replace_word(
 }
 
 // How most lines seem to be written. A wrong guess only costs time.
-type Layout { ending: Ending, separator: u8?, has_long_lines: Bool }
+type Layout { ending: Ending, separator: u8?, has_quotes: Bool, has_long_lines: Bool }
 
 const sample_size = 256
 
@@ -239,13 +266,15 @@ simd fn Layout.guess(sample: [u8], size: Size) -> Layout {
 
   lines = count_in(sample, size, '\n')
   returns = count_in(sample, size, '\r')
+  quotes = count_in(sample, size, '"')
   var separator: u8? = none
   for each in " \t,".bytes {
-    if 6 * count_in(sample, size, each) > min(size, sample_size) { separator = each }
+    if 6 * count_in(sample, size, each) > min(size, sample_size) - quotes { separator = each }
   }
 
   Layout {
     separator,
+    has_quotes: quotes > 0,
     ending: if returns == 0 { :lf } else if returns >= lines { :cr_lf } else { :either },
     has_long_lines: 20 * lines < sample_size,
   }

@@ -23,7 +23,9 @@ fn expect_read_plainly(text: [u8], count: CandidateCount, after: [u8]) {
 
 test "the vector code reads an ordinary ballot of any length itself" {
   ranking = everyone(each(1..=16))
-  line = line_of(ranking, each("", ",", " ", "\t"), cells: each(0, 16)) + each("\n", "\r\n")
+  row = line_of(ranking, each("", ",", " ", "\t"), cells: each(0, 16))
+  quote = each("", "\"")
+  line = quote + row + quote + each("\n", "\r\n")
   var buffer = copy line.repeat(8).bytes, reader = Reader.new(16)
   size = buffer.size
   buffer.grow_by(readable_size, 0)
@@ -49,8 +51,10 @@ test "the vector code reads what the plain code does" (seed: u64, count: Candida
   separator = ["", "", ",", ",", " ", "\t", ", "][rng.below(7)]
   cells = [0, Int(count), 16, 17, 18][rng.below(5)]
   tidy_lines = rng.below(2) * 40  // So that the layout is guessed from one line ending.
+  quoted_share = [0, 0, 2, 4][rng.below(4)]
   for line in 0..rng.below(200) {
-    text.extend(line_of(any_ranking(edit rng, count), separator, cells))
+    quote = if rng.below(4) < quoted_share { "\"" } else { "" }
+    text.extend(quote + line_of(any_ranking(edit rng, count), separator, cells) + quote)
     text.extend(
       [usual, usual, usual, usual, usual, "\n", "\r\n", "\n\n", ""][
         if line < tidy_lines { 0 } else { rng.below(9) }
@@ -68,7 +72,12 @@ test "the vector code reads what the plain code does" (seed: u64, count: Candida
 
 test "no other byte is taken for a letter or a separator, in any place" {
   var text = List<u8>()
-  ballot = each("ABCDEFGHIJKLMNOP\n", "A,B,C,D,E,F,G,H,I,J,K,L,M,N,O,P\r\n", "A,B,C,,,,\r\n")
+  ballot = each(
+    "ABCDEFGHIJKLMNOP\n",
+    "A,B,C,D,E,F,G,H,I,J,K,L,M,N,O,P\r\n",
+    "A,B,C,,,,\r\n",
+    "\"A,B,C\"\n",
+  )
   place = each(0..ballot.size)
   for byte in 0..256 {
     var line = copy ballot.bytes
