@@ -821,6 +821,7 @@ test "a board with two decimal places" with scenarios {
         Tie rule: earlier rounds from the latest backwards, then the lot A, B, C, D
         Seats: 2
         Quota: 34
+        Rounded: votes are counted to 5 decimal places and shown to 2, so totals that look equal may differ
 
         Round 1
           Ada (A)     57.00
@@ -869,6 +870,7 @@ test "totals that only print alike aren't a tie" with scenarios {
         Tie rule: earlier rounds from the latest backwards, then the lot A, B, C, D
         Seats: 2
         Quota: 8
+        Rounded: votes are counted to 5 decimal places and shown to 1, so totals that look equal may differ
 
         Round 1
           Ada (A)    12.0
@@ -935,6 +937,7 @@ test "a recount in whole votes" with scenarios {
         Tie rule: earlier rounds from the latest backwards, then the lot A, B, C, D
         Seats: 2
         Quota: 1,201
+        Rounded: votes are counted to 5 decimal places and shown to 0, so totals that look equal may differ
 
         Dev (D) is withdrawn, with 150 ballots to transfer, worth 150:
           to Ada (A)  150
@@ -1266,5 +1269,58 @@ test "only the last `--decimals` is read" with scenarios {
   with_tool(() => {
     expect run_both_ways(board, "--decimals {each(2, 9)} --decimals 5")
       == CommandResult { stdout: board_report }
+  })
+}
+
+test "a shortened report says that totals which look equal may differ" with scenarios {
+  election = "seats: 2\n" + election_among(3, cast: 9, "AB\nA\nA\nA\nA\nB\nB\nC\nC\n")
+  with_tool(() => {
+    expect run_both_ways(election, "--decimals 2 --decimals 0") == CommandResult {
+      stdout: """
+        Ballots cast: 9
+        Invalid: 0 blank, 0 with a repeated candidate, 0 with an unknown mark
+        Tie rule: the lot A, B, C
+        Seats: 2
+        Quota: 4
+        Rounded: votes are counted to 5 decimal places and shown to 0, so totals that look equal may differ
+
+        Round 1
+          Ada (A)    5
+          Bo (B)     2
+          Cy (C)     2
+          Active     9
+          Exhausted  0
+          Invalid    0
+          Cast       9
+        Ada (A) is elected, having reached the quota.
+        Ada (A) has a surplus, with 5 ballots to transfer, worth 1:
+          to Bo (B)  0
+          exhausted  1
+
+        Round 2
+          Ada (A)    4
+          Bo (B)     2
+          Cy (C)     2
+          Active     8
+          Exhausted  1
+          Invalid    0
+          Cast       9
+        Cy (C) is eliminated, with 2 ballots to transfer, worth 2:
+          exhausted  2
+
+        Round 3
+          Ada (A)    4
+          Bo (B)     2
+          Active     6
+          Exhausted  3
+          Invalid    0
+          Cast       9
+        Bo (B) is elected without the quota, since there's a seat for everyone left.
+
+        Elected: Ada (A), Bo (B)
+        Rounds with a tie: none
+
+        """,
+    }
   })
 }
