@@ -1239,7 +1239,7 @@ test "`--decimals 5` shows every place" with scenarios {
   })
 }
 
-test "`--decimals` shortens a board's figures, and changes nothing else" (
+test "`--decimals` shortens a board's figures, says so, and changes nothing else" (
   seed: u64,
   method: Method,
   places: Places,
