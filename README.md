@@ -73,7 +73,9 @@ For example, samples/board.txt has three seats and 23 valid ballots, so the quot
 ### Fewer decimal places
 `--decimals N`, where N is one digit from 0 to 5, shows the votes in a board's rounds and transfers with exactly N places, in the text and the JSON. Each is rounded to the nearest, and a half goes up, so Bo's 8.09086 above is `8.09` with 2 and `8` with 0. For one seat it changes nothing.
 
-The count still works to five places. So totals that print alike needn't be a tie, one that prints as the quota may be short of it, and a transfer may have a row that reads as zero. Rounded candidates' votes needn't add up to the active total, nor a transfer's rows to its worth.
+The count still works to five places. So totals that print alike needn't be a tie, one that prints as the quota may be short of it, and a transfer may have a row that reads as zero. Rounded candidates' votes needn't add up to the active total, nor a transfer's rows to its worth. With N from 0 to 4, the text report says so straight after `Quota:`, and the JSON has no such line:
+
+    Rounded: votes are counted to 5 decimal places and shown to 2, so totals that look equal may differ
 
 A round's active, exhausted and invalid figures do always add up to the number cast. That takes one exception: if active and exhausted both end in an exact half, the exhausted total goes down. With 0 places, 7.5 and 0.5 of 8 print as `8` and `0`.
 
@@ -177,6 +179,6 @@ Turning a piece of text into ballots always comes to an end, and so does a count
 - That input which is cut short is refused, or gives the report of the whole. Small elections are cut at every byte, and read from a pipe, in order and on all cores.
 - That a change to the file is noticed. A test rewrites it before each of the program's file operations in turn.
 - That both reports and the exit code show what was counted, including each tie. On generated elections, every line of the text and every field of the JSON is compared with a plain count.
-- That `--decimals` changes only a board's figures, and never who is elected or eliminated, or the exit code. On generated elections, both reports are compared with the five-place ones, shortened digit by digit.
+- That `--decimals` changes only a board's figures and its `Rounded:` line, and never who is elected or eliminated, or the exit code. On generated elections, both reports are compared with the five-place ones, shortened digit by digit.
 - That the built program gives the same report from a file, from a pipe, and on 1, 2, 3, 7 and 16 cores. test/large.py, which needs Python 3, tries that on five elections of eight to ten million ballots, one of which misleads its sample, and on two boards of ten million, and checks their totals and transfers.
 - That a forecast is usually right, and that the vector code reads ordinary lines itself. Those only affect time and memory.

@@ -5,7 +5,7 @@ import ./bundles
 import ./candidates { Candidate }
 import ./election_files { Outcome }
 import ./elections { Election }
-import ./figures { Balance, Figure, Places }
+import ./figures { Balance, Figure, Places, all_places }
 import ./handovers { one_vote }
 import ./ledgers { Transfer }
 import ./piles { Invalid }
@@ -38,7 +38,12 @@ fn render_one_seat(election: Election, count: Count) -> Text {
 }
 
 fn render_board(election: Election, count: boards.Count, places: Places) -> Text {
-  terms = "Seats: {count.terms.seats}\nQuota: {(count.terms.quota / one_vote).with_commas()}\n"
+  var terms = "Seats: {count.terms.seats}\nQuota: {(count.terms.quota / one_vote).with_commas()}\n"
+  if places < all_places {
+    terms += "Rounded: votes are counted to {all_places} decimal places and shown to {places}, "
+    terms += "so totals that look equal may differ\n"
+  }
+
   var sections: List<Text> = [heading(election, count.cast, count.invalid) + terms]
   for transfer in count.withdrawals {
     sections.push(board_transfer(election, transfer, "is withdrawn", places))
