@@ -1265,10 +1265,12 @@ test "`--decimals` shortens a board's figures, says so, and changes nothing else
   })
 }
 
-test "only the last `--decimals` is read" with scenarios {
+test "the last `--decimals` counts, but an earlier wrong one is refused" with scenarios {
   with_tool(() => {
-    expect run_both_ways(board, "--decimals {each(2, 9)} --decimals 5")
+    expect run_both_ways(board, "--decimals 2 --decimals 5")
       == CommandResult { stdout: board_report }
+    expect run_both_ways(board, "--decimals 9 --decimals 2")
+      == refused("--decimals: has to be one digit from 0 to 5 (see --help)")
   })
 }
 
