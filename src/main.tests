@@ -1326,3 +1326,17 @@ test "a shortened report says that totals which look equal may differ" with scen
     }
   })
 }
+
+test "a wrong option is refused among any others, just as when it's alone" with scenarios {
+  wrong = each("--decimals 6", "--decimals 02", "--decimals=", "--decimals two", "-w Z", "--json=1")
+  right = ["", "--decimals 0", "--decimals 5 --decimals 2", "-w A", "--json"]
+  with_tool(() => {
+    alone = run_command(wrong, input: board)
+    expect (alone.exit_code, alone.stdout) == (2, "")
+    for before in right {
+      for after in right {
+        expect run_command("{before} {wrong} {after}", input: board) == alone
+      }
+    }
+  })
+}
