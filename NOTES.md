@@ -43,4 +43,4 @@
 - A ballot that's worth nothing is still one of a transfer's ballots. If all of them are, the text reads `with 3 ballots to transfer, worth 0.00000.`
 - Someone who's elected with exactly the quota has no surplus, so their ballots never move. A surplus that's left when the count ends doesn't move either.
 - `--decimals` takes exactly one digit, so `02` and `+2` are refused, for one seat too. That's done before any input is read.
-- If `--decimals` is given more than once, only the last is read, so an earlier wrong value isn't refused.
+- If `--decimals` is given more than once, a wrong value is refused wherever it is. If all are right, the last counts.

@@ -6,7 +6,7 @@ import cli
 import io
 import ./candidates { Candidate, CandidateCount }
 import ./election_files
-import ./figures { Places }
+import ./figures { Places, all_places }
 import ./forecasts { WrongForecast }
 import ./json_report
 import ./text_report
@@ -16,7 +16,7 @@ data Options {
   file: cli.File?,        // the election file, or standard input if there's none
   withdraw: List<Text>,   // count as if this candidate had never stood
   json: Bool,             // print JSON for a results site
-  decimals: Digit = "5",  // show a board's votes with N decimal places, from 0 to 5
+  decimals: List<Digit>,  // show a board's votes with N decimal places, from 0 to 5 (5 by default)
 }
 
 Options is cli.Cli {
@@ -63,7 +63,8 @@ fn main() -> u8 {
     }
   }
 
-  places = Places(options.decimals[0] - '0')
+  // The option is a list so that each of its values is checked, but only the last counts.
+  places = options.decimals.last().map(digit => Places(digit[0] - '0')) else all_places
   report = if options.json {
     json_report.render(election, outcome, places)
   } else {
