@@ -19,12 +19,16 @@ pub spec fn marks_in(line: [u8]) -> [u8] { line.filter(byte => not is_separator(
 
 // Whether the last of the line's cells has a mark.
 pub spec fn ends_with_mark(line: [u8]) -> Bool {
+  claim if result { not marks_in(line).is_empty() }
+
   last = line.last() else return false
   if last == ' ' { ends_with_mark(line[..line.size - 1]) } else { not is_separator(last) }
 }
 
 // The line's marks. If it's read in cells, whatever follows a cell's first mark is given as `?`.
 pub spec fn marks_read(line: [u8], in_cells: Bool) -> [u8] {
+  claim result.size == marks_in(line).size and result.first() == marks_in(line).first()
+
   last = line.last() else return []
   before = line[..line.size - 1]
   if is_separator(last) { return marks_read(before, in_cells) }
@@ -104,13 +108,11 @@ pub proof fn tabs_are_read_as_commas(row: [u8], ending: [u8], count: CandidateCo
     lines_with(paper, with_tabs + ending, count) == lines_with(paper, row + ending, count)
   }
 
-  tabs_keep_marks(row)
+  tabs_keep_paper(row, count)
   ending_adds_nothing(row, ending, count)
   ending_adds_nothing(with_tabs, ending, count)
   one_line(row, count)
   one_line(with_tabs, count)
-  trimming_keeps_marks(row)
-  trimming_keeps_marks(with_tabs)
 }
 
 // If a row has commas or tabs, and two letters with neither between them, it counts for nobody.
@@ -118,6 +120,12 @@ pub proof fn two_letters_spoil_a_row(row: [u8], first: Int, second: Int, count: 
   require has_cells(row), 0 <= first < second < row.size, not has_cells(row[first..second])
   require row[first].is_letter(), row[second].is_letter()
   claim every ballot: Ballot { not has_paper(row, :valid(ballot), count) }
+
+  rest = row_on(row)
+  dropped = row.size - rest.size
+  prove first >= dropped and has_cells(rest)
+  prove rest[first - dropped..second - dropped] == row[first..second]
+  crowding_survives_unquoting(rest, first - dropped, second - dropped, count)
 }
 
 // A line has the same ballot, or is skipped just the same, if an export puts a byte order mark
@@ -136,6 +144,10 @@ pub proof fn quotes_change_nothing(row: [u8], ending: [u8], count: CandidateCoun
   claim every paper: Paper {
     if has_paper(row, paper, count) { has_paper(['"'] + row + ['"'] + ending, paper, count) }
   }
+
+  quoted = ['"'] + row + ['"'] + ending
+  prove quoted[1..row.size + 1] == row and row_on(quoted) == quoted
+  quotes_are_found(quoted, 0, row.size + 1)
 }
 
 fn is_padding_byte(byte: u8) -> Bool { byte is ' ' | '\r' | '\u{c}' }
@@ -153,6 +165,7 @@ fn strip_quotes(row: [u8]) -> [u8] {
   first = row.find_where(byte => not is_padding_byte(byte)) else return row
   if row[first] != '"' { return row }
   (inside, some(after)) = row[first + 1..].cut('"') else return row
+  proof quotes_are_found(row, first, first + 1 + inside.size)
   if has_only_padding(after) { inside } else { row }
 }
 
@@ -188,7 +201,7 @@ pub inline fn parse_marks(marks: [u8], count: CandidateCount, in_cells: Bool) ->
     invariant every k in 0..size { places[k] + 'A' == so_far[k] }
     invariant every each in 0..max_candidates { is_ranked[each] == so_far.has(u8('A' + each)) }
 
-    proof one_more_byte(marks, at, count)
+    proof one_more_byte(marks, at, in_cells, count)
     candidate = candidates.from_letter(mark, count) else {
       if mark == ' ' { continue }
       if mark is not '\t' | ',' {
@@ -208,7 +221,8 @@ pub inline fn parse_marks(marks: [u8], count: CandidateCount, in_cells: Bool) ->
   }
 
   if size == 0 { fail Fault.blank }
-  prove places[..size].map(place => Int(place)) == marks_in(marks).map(each => Int(each) - 'A')
+  prove places[..size].map(place => Int(place))
+    == marks_read(marks, in_cells).map(each => Int(each) - 'A')
   Ballot.of(places, size)
 }
 

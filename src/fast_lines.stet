@@ -106,6 +106,9 @@ fn Reader.read_window(edit self, buffer: [u8], size: Size) -> Size {
   }
 
   @papers.valid.truncate(lines)
+  proof packed_lines_are_ballots(
+    buffer, line_offsets, line_lengths, offsets, lengths, @count, @papers.valid, @valid,
+  )
   read_others(buffer, line_offsets, line_lengths, @count, @valid, edit @papers)
   @starts.offsets[lines]
 }
@@ -116,10 +119,15 @@ type Unquoted { offsets: List<u16> = [], lengths: List<u16> = [] }
 fn Unquoted.find(edit self, buffer: [u8], offsets: [u16], lengths: [u16]) {
   require buffer.size >= readable_size, offsets.size == lengths.size + 1
   proved require are_lines(buffer, offsets, lengths)
+  claim @offsets.size >= lengths.size.round_up(lanes)
+    and @lengths.size >= lengths.size.round_up(lanes)
+  claim are_inside(buffer, offsets, lengths, @offsets, @lengths, lengths.size)
 
   @offsets.grow_to(lengths.size.round_up(lanes), 0)
   @lengths.grow_to(lengths.size.round_up(lanes), 0)
   for line, length in lengths {
+    invariant are_inside(buffer, offsets, lengths, @offsets, @lengths, line)
+
     start = offsets[line]
     last = start + max(length, 1) - 1
     is_quoted = (length > 2) & (buffer[start] == '"') & (buffer[last] == '"')
@@ -142,7 +150,7 @@ simd fn read_others(
   spec words = (old papers).valid
   proved require papers.valid.size == lengths.size, papers.invalid == Invalid {}
   proved require offsets[0] == 0, are_lines(buffer, offsets, lengths)
-  proved require are_packed(buffer, offsets, lengths, count, words, valid, lengths.size)
+  proved require are_ballots(buffer, offsets, count, words, valid)
   claim every paper: Paper {
     papers.number_of(paper) == lines_with(paper, buffer[..offsets[lengths.size]], count)
   }
@@ -248,6 +256,7 @@ inline fn replace_word(
     }
   }
 
+  proof ballot_lines.feed_adds_nothing(buffer[start..end], count)
   papers.invalid = papers.invalid.plus(found)
   if found.total() == 0 {
     ballot_lines.add_lines(edit papers, buffer[start..end - 1], count)

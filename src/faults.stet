@@ -6,7 +6,7 @@ part proofs/faults
 
 import masks
 import ./ballot_lines {
-  has_cells, has_no_breaks, is_letter, is_separator, lines_with, marks_in, ranked_in,
+  has_cells, has_no_breaks, is_crowded, is_letter, is_separator, lines_with, marks_in, ranked_in,
 }
 import ./candidates { CandidateCount }
 import ./piles { Fault, Invalid, Paper }
@@ -43,6 +43,7 @@ pub inline fn find(text: [u8], size: Size, count: CandidateCount) -> Invalid {
     delimiters,
     spaces,
     letters,
+    crowded,
     unknown,
   )
   if has_control or quotes.count_ones() == 2 or text.starts_with(ballot_lines.byte_order_mark) {
@@ -54,6 +55,7 @@ pub inline fn find(text: [u8], size: Size, count: CandidateCount) -> Invalid {
   spec known = line[..min(unknown.trailing_zeros(), size)]
   proof before_the_first_unknown(line, count, letters, unknown)
   is_repeated = has_repeat(text, first_letters, proof_only(known), proof_only(count))
+  proof masks_show_quotes(line, quotes)
   proof masks_show_a_dash(line, marks, dashes)
   proof fault_is_found(line, known.size, count, is_repeated)
   Invalid {
@@ -65,7 +67,16 @@ pub inline fn find(text: [u8], size: Size, count: CandidateCount) -> Invalid {
 
 // Has a bit for each byte that follows a mark, with only spaces between them. In the sum, a mark
 // makes a carry, and a space passes one on.
-inline fn after_marks(marks: u32, spaces: u32) -> u32 { (marks +% (marks | spaces)) ^ spaces }
+inline fn after_marks(marks: u32, spaces: u32) -> u32 {
+  claim if marks & spaces == 0 { not has_bit(result, 0) } by bits
+  claim every k in 0..31 {
+    marks & spaces != 0
+      or has_bit(result, k + 1)
+        == (has_bit(marks, k) or (has_bit(spaces, k) and has_bit(result, k)))
+  } by bits
+
+  (marks +% (marks | spaces)) ^ spaces
+}
 
 // `letters` has a bit for each of the letters that `text` starts with, which are those in `known`.
 inline fn has_repeat(

@@ -16,6 +16,7 @@ spec fn is_packed(
       is_letter(buffer[start], count)
     } else {
       letters.spell(marks_in(buffer[start..start + length]), ballot, count)
+        and ballot_lines.is_uncrowded(buffer[start..start + length])
     }
 }
 
@@ -67,6 +68,10 @@ proof fn letters_are_packed(
   require size <= 16, letters.spell(marks[..size], ballot, count)
 
   claim is_packed(buffer, start, length, count, ballot)
+
+  line = buffer[start..start + length]
+  prove every at, byte in line { byte == marks[..size][at] and is_letter(byte, count) }
+  prove not ballot_lines.has_cells(line)
 }
 
 spec fn mask_of(filled: Filled, lane: Int) -> u32 {
@@ -146,6 +151,30 @@ proof fn cells_are_packed(
   }
 
   cells_are_the_marks(line, marks[..size])
+  prove every byte in line {
+    if is_separator(byte) { byte == separator }
+  }
+
+  cells_are_apart(line, separator)
+}
+
+proof fn cells_are_apart(line: [u8], separator: u8) {
+  require is_separator(separator)
+  require every at, byte in line {
+    byte == separator or (at % 2 == 0 and not is_separator(byte))
+  }
+
+  claim ballot_lines.is_uncrowded(line)
+
+  if separator == ' ' {
+    prove not ballot_lines.has_cells(line)
+  } else {
+    prove every at in 0..line.size {
+      if at % 2 == 0 { not ballot_lines.ends_with_mark(line[..at]) }
+    } by {
+      if at > 0 and at % 2 == 0 { prove line[at - 1] == separator }
+    }
+  }
 }
 
 spec fn are_lines(buffer: [u8], offsets: [u16], lengths: [u16]) -> Bool {
@@ -198,22 +227,123 @@ proof fn ending_makes_no_difference(
   )
 }
 
+// Whether the inner bytes are the whole line, or all of it but a quote at each end.
+spec fn is_inside(
+  buffer: [u8],
+  start: Int,
+  length: Int,
+  inner_start: Int,
+  inner_length: Int,
+) -> Bool {
+  (inner_start == start and inner_length == length)
+    or (inner_start == start + 1
+      and inner_length == length - 2
+      and inner_length > 0
+      and buffer.get(start) == '"'
+      and buffer.get(start + length - 1) == '"')
+}
+
+spec fn are_inside(
+  buffer: [u8],
+  offsets: [u16],
+  lengths: [u16],
+  inner_offsets: [u16],
+  inner_lengths: [u16],
+  lines: Int,
+) -> Bool {
+  lines <= min(offsets.size, lengths.size)
+    and lines <= min(inner_offsets.size, inner_lengths.size)
+    and every k in 0..lines {
+      is_inside(buffer, offsets[k], lengths[k], inner_offsets[k], inner_lengths[k])
+    }
+}
+
+// Whether `buffer[start..end]` has this valid ballot, and no other.
+spec fn is_ballot(
+  buffer: [u8],
+  start: Int,
+  end: Int,
+  count: CandidateCount,
+  ballot: Ballot,
+) -> Bool {
+  opaque
+
+  0 <= start <= end <= buffer.size and every paper: Paper {
+    lines_with(paper, buffer[start..end], count) == Int(paper == :valid(ballot))
+  }
+}
+
+// Whether each line that's in `valid` has the ballot that's given for it.
+spec fn are_ballots(
+  buffer: [u8],
+  offsets: [u16],
+  count: CandidateCount,
+  ballots: [Ballot],
+  valid: [u8],
+) -> Bool {
+  offsets.size == ballots.size + 1 and every line in 0..ballots.size {
+    if is_valid(valid, line) {
+      is_ballot(buffer, offsets[line], offsets[line + 1], count, ballots[line])
+    }
+  }
+}
+
 proof fn packed_line_is_its_ballot(
   buffer: [u8],
   start: Int,
   end: Int,
   length: Int,
+  inner_start: Int,
+  inner_length: Int,
   count: CandidateCount,
   ballot: Ballot,
 ) {
-  require is_line(buffer, start, end, length), is_packed(buffer, start, length, count, ballot)
-  claim every paper: Paper {
-    lines_with(paper, buffer[start..end], count) == Int(paper == :valid(ballot))
-  }
+  require is_line(buffer, start, end, length),
+    is_inside(buffer, start, length, inner_start, inner_length)
+  require is_packed(buffer, inner_start, inner_length, count, ballot)
+  claim is_ballot(buffer, start, end, count, ballot)
 
-  line = buffer[start..start + length]
-  ballot_lines.different_letters_are_valid(line, count)
+  inner = buffer[inner_start..inner_start + inner_length]
+  prove buffer[start..start + length]
+    == if inner_start == start { inner } else { ['"'] + inner + ['"'] }
+  ballot_lines.different_letters_are_valid(inner, count)
   ending_makes_no_difference(buffer, start, end, length, count)
+}
+
+proof fn packed_lines_are_ballots(
+  buffer: [u8],
+  offsets: [u16],
+  lengths: [u16],
+  inner_offsets: [u16],
+  inner_lengths: [u16],
+  count: CandidateCount,
+  ballots: [Ballot],
+  valid: [u8],
+) {
+  lines = lengths.size
+
+  require are_lines(buffer, offsets, lengths), ballots.size == lines
+  require are_inside(buffer, offsets, lengths, inner_offsets, inner_lengths, lines)
+  require are_packed(buffer, inner_offsets, inner_lengths, count, ballots, valid, lines)
+
+  claim are_ballots(buffer, offsets, count, ballots, valid)
+
+  prove every k in 0..lines {
+    if is_valid(valid, k) {
+      is_ballot(buffer, offsets[k], offsets[k + 1], count, ballots[k])
+    }
+  } by {
+    packed_line_is_its_ballot(
+      buffer,
+      offsets[k],
+      offsets[k + 1],
+      lengths[k],
+      inner_offsets[k],
+      inner_lengths[k],
+      count,
+      ballots[k],
+    )
+  }
 }
 
 // Whether the papers are these words, still in place, and then the ballots in the text.
@@ -246,7 +376,7 @@ proof fn valid_lines_are_read(
 
   require buffer.size >= readable_size,
     are_lines(buffer, offsets, lengths),
-    are_packed(buffer, offsets, lengths, count, words, valid, lines)
+    are_ballots(buffer, offsets, count, words, valid)
   require every k in 0..offsets.size { offsets[k] <= offsets[lines] }
   require 0 <= first <= next <= lines, every line in first..next { is_valid(valid, line) }
   require is_read_from(papers, words[..next], buffer[offsets[next]..offsets[lines]], count)
@@ -255,14 +385,7 @@ proof fn valid_lines_are_read(
 
   if first < next {
     line = next - 1
-    packed_line_is_its_ballot(
-      buffer,
-      offsets[line],
-      offsets[next],
-      lengths[line],
-      count,
-      words[line],
-    )
+    prove is_ballot(buffer, offsets[line], offsets[next], count, words[line])
     cutting_loses_nothing(buffer, offsets[line], offsets[next], offsets[lines], count)
     valid_lines_are_read(papers, buffer, offsets, lengths, count, words, valid, first, line)
   }

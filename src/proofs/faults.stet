@@ -5,8 +5,39 @@ spec fn is_known(bytes: [u8], count: CandidateCount) -> Bool {
   every byte in bytes { is_separator(byte) or is_letter(byte, count) }
 }
 
-spec fn is_unknown(byte: u8, count: CandidateCount) -> Bool {
-  not is_separator(byte) and not is_letter(byte, count)
+spec fn is_unknown(line: [u8], at: Int, count: CandidateCount) -> Bool {
+  require 0 <= at < line.size
+
+  (not is_separator(line[at]) and not is_letter(line[at], count))
+    or is_crowded(line, at, has_cells(line))
+}
+
+proof fn carries_follow_marks(line: [u8], marks: u32, spaces: u32, at: Int) {
+  decreases at
+  require 0 <= at < line.size <= 32, marks & spaces == 0
+  require every k in 0..32 { has_bit(spaces, k) == (k < line.size and line[k] == ' ') }
+  require every k in 0..32 {
+    has_bit(marks, k) == (k < line.size and not is_separator(line[k]))
+  }
+
+  claim has_bit(after_marks(marks, spaces), at) == ballot_lines.ends_with_mark(line[..at])
+
+  if at > 0 { carries_follow_marks(line, marks, spaces, at - 1) }
+}
+
+proof fn masks_show_quotes(line: [u8], quotes: u32) {
+  require line.size <= 32, quotes.count_ones() != 2
+  require every k in 0..32 { has_bit(quotes, k) == (k < line.size and line[k] == '"') }
+  claim ballot_lines.unquoted(line) == line
+
+  ballot_lines.only_quotes_are_dropped(line)
+  (open, close) = (ballot_lines.first_quote(line), ballot_lines.last_quote(line))
+  if ballot_lines.is_quoted(line, open, close) { two_bits_are_two_ones(quotes, open, close) }
+}
+
+proof fn two_bits_are_two_ones(bits: u32, low: Int, high: Int) {
+  require 0 <= low < high < 32, every k in 0..32 { has_bit(bits, k) == (k == low or k == high) }
+  claim bits.count_ones() == 2 by bits
 }
 
 proof fn masks_describe(
@@ -17,6 +48,7 @@ proof fn masks_describe(
   delimiters: u32,
   spaces: u32,
   letters: u32,
+  crowded: u32,
   unknown: u32,
 ) {
   require text.size == 32, 0 <= size <= 32
@@ -30,14 +62,33 @@ proof fn masks_describe(
     has_bit(letters, k) == (k < size and is_letter(text[k], count))
   }
 
-  require unknown == in_line & ~(delimiters | spaces | letters)
+  marks = in_line & ~(delimiters | spaces)
+
+  require crowded == if delimiters == 0 { 0 } else { marks & after_marks(marks, spaces) }
+  require unknown == (marks & ~letters) | crowded
 
   line = text[..size]
   claim every k in 0..32 {
-    has_bit(unknown, k) == (k < size and is_unknown(text[k], count))
+    has_bit(unknown, k) == (k < size and is_unknown(line, k, count))
   }
 
   claim (delimiters != 0) == has_cells(line)
+
+  prove (delimiters != 0) == has_cells(line)
+  prove marks & spaces == 0
+  prove every k in 0..32 {
+    has_bit(marks, k) == (k < size and not is_separator(line[k]))
+  }
+
+  prove every k in 0..size {
+    has_bit(after_marks(marks, spaces), k) == ballot_lines.ends_with_mark(line[..k])
+  } by {
+    carries_follow_marks(line, marks, spaces, k)
+  }
+
+  prove every k in 0..32 {
+    has_bit(crowded, k) == (k < size and is_crowded(line, k, has_cells(line)))
+  }
 }
 
 proof fn before_the_first_unknown(line: [u8], count: CandidateCount, letters: u32, unknown: u32) {
@@ -47,12 +98,13 @@ proof fn before_the_first_unknown(line: [u8], count: CandidateCount, letters: u3
   }
 
   require every k in 0..32 {
-    has_bit(unknown, k) == (k < line.size and is_unknown(line[k], count))
+    has_bit(unknown, k) == (k < line.size and is_unknown(line, k, count))
   }
 
   size = min(unknown.trailing_zeros(), line.size)
   claim is_known(line[..size], count) and (unknown != 0) == (size < line.size)
-  claim size == line.size or is_unknown(line[size], count)
+  claim every at in 0..size { not is_unknown(line, at, count) }
+  claim size == line.size or is_unknown(line, size, count)
   claim every k in 0..32 {
     has_bit(letters & (unknown -% 1) & ~unknown, k) == (k < size and is_letter(line[k], count))
   }
@@ -163,7 +215,9 @@ proof fn letters_can_only_repeat(marks: [u8], count: CandidateCount) {
 
 proof fn fault_is_found(line: [u8], known: Int, count: CandidateCount, is_repeated: Bool) {
   require has_no_breaks(line), 0 <= known <= line.size, is_known(line[..known], count)
-  require known == line.size or is_unknown(line[known], count)
+  require not line.starts_with(ballot_lines.byte_order_mark), ballot_lines.unquoted(line) == line
+  require every at in 0..known { not is_unknown(line, at, count) }
+  require known == line.size or is_unknown(line, known, count)
   require is_repeated == (ballot_lines.first_mistake(marks_in(line[..known]), count) is not none)
 
   is_empty_cells = has_cells(line) and marks_in(line).is_empty()
@@ -176,17 +230,22 @@ proof fn fault_is_found(line: [u8], known: Int, count: CandidateCount, is_repeat
     has_fault(line, :unknown_mark, count)
   }
 
-  ballot_lines.one_line(line, count)
-  ballot_lines.trimming_keeps_marks(line)
+  marks = ballot_lines.marks_read(line, has_cells(line))
+  prove (marks == "-".bytes) == (marks_in(line) == "-".bytes)
+  prove if has_cells(line) or not marks_in(line).is_empty() { not ballot_lines.is_padding(line) }
+  ballot_lines.bare_line(line, count)
+  ballot_lines.uncrowded_marks_are_kept(line, known, has_cells(line))
   before = marks_in(line[..known])
   letters_can_only_repeat(before, count)
-  if known < line.size { ballot_lines.one_more_byte(line, known, count) }
+  if known < line.size {
+    ballot_lines.one_more_byte(line, known, has_cells(line), count)
+  }
 
   prove if is_repeated {
-    ballot_lines.first_mistake(marks_in(line), count) == :repeated_candidate
+    ballot_lines.first_mistake(marks, count) == :repeated_candidate
   }
 
   prove if known < line.size and not is_repeated {
-    ballot_lines.first_mistake(marks_in(line), count) == :unknown_mark
+    ballot_lines.first_mistake(marks, count) == :unknown_mark
   }
 }
