@@ -123,8 +123,6 @@ pub proof fn two_letters_spoil_a_row(row: [u8], first: Int, second: Int, count: 
 
   rest = row_on(row)
   dropped = row.size - rest.size
-  prove first >= dropped and has_cells(rest)
-  prove rest[first - dropped..second - dropped] == row[first..second]
   crowding_survives_unquoting(rest, first - dropped, second - dropped, count)
 }
 
@@ -147,7 +145,6 @@ pub proof fn quotes_change_nothing(row: [u8], ending: [u8], count: CandidateCoun
 
   quoted = ['"'] + row + ['"'] + ending
   prove quoted[1..row.size + 1] == row and row_on(quoted) == quoted
-  quotes_are_found(quoted, 0, row.size + 1)
 }
 
 fn is_padding_byte(byte: u8) -> Bool { byte is ' ' | '\r' | '\u{c}' }
@@ -165,7 +162,6 @@ fn strip_quotes(row: [u8]) -> [u8] {
   first = row.find_where(byte => not is_padding_byte(byte)) else return row
   if row[first] != '"' { return row }
   (inside, some(after)) = row[first + 1..].cut('"') else return row
-  proof quotes_are_found(row, first, first + 1 + inside.size)
   if has_only_padding(after) { inside } else { row }
 }
 

@@ -126,6 +126,7 @@ fn Unquoted.find(edit self, buffer: [u8], offsets: [u16], lengths: [u16]) {
   @offsets.grow_to(lengths.size.round_up(lanes), 0)
   @lengths.grow_to(lengths.size.round_up(lanes), 0)
   for line, length in lengths {
+    // Each line so far is given whole, or without just its two quotes.
     invariant are_inside(buffer, offsets, lengths, @offsets, @lengths, line)
 
     start = offsets[line]
@@ -159,7 +160,6 @@ simd fn read_others(
   lines = lengths.size
   spec var next = lines  // The first of the lines that have been dealt with.
   proof lines_are_in_order(buffer, offsets, lengths)
-  proof nothing_is_replaced_yet(papers, buffer, offsets[lines], count)
   for word in reverse 0..lines.ceil_div(64) {
     invariant 0 <= next <= lines and next == min(64 * word, lines)
     invariant is_read_from(papers, words[..next], buffer[offsets[next]..offsets[lines]], count)
@@ -210,9 +210,7 @@ simd fn read_others(
       spec next = line
     }
 
-    prove every later in 64 * word..next { is_valid(valid, later) } by {
-      prove not has_bit(others, later - 64 * word)
-    }
+    prove every later in 64 * word..next { is_valid(valid, later) }
 
     proof valid_lines_are_read(
       papers,

@@ -37,6 +37,7 @@ pub proof fn one_more_byte(line: [u8], at: Int, in_cells: Bool, count: Candidate
     first_mistake(marks_read(line, in_cells), count) == fault
   }
 
+  // Later bytes only add marks, and those can't undo a mistake.
   marks_only_grow(line, at + 1, in_cells)
   first_mistake_stands(marks_read(line, in_cells), after.size, count)
 }
@@ -46,10 +47,7 @@ pub proof fn uncrowded_marks_are_kept(line: [u8], size: Int, in_cells: Bool) {
   require 0 <= size <= line.size, every at in 0..size { not is_crowded(line, at, in_cells) }
   claim marks_read(line[..size], in_cells) == marks_in(line[..size])
 
-  if size > 0 {
-    uncrowded_marks_are_kept(line, size - 1, in_cells)
-    prove not is_crowded(line, size - 1, in_cells)
-  }
+  if size > 0 { uncrowded_marks_are_kept(line, size - 1, in_cells) }
 }
 
 // A bit for each candidate whose letter is one of the marks.
@@ -133,12 +131,7 @@ proof fn trimming_keeps_marks(line: [u8], in_cells: Bool) {
   claim marks_read(line.trim(), in_cells) == marks_read(line, in_cells)
 
   (start, end) = (trim_start(line), trim_end(line))
-  prove line.trim() == line[start..end]
-  if end == 0 {
-    separators_add_nothing(line, line.size, line.size, in_cells)
-  } else {
-    separators_add_nothing(line, start, end, in_cells)
-  }
+  if end > 0 { separators_add_nothing(line, start, end, in_cells) }
 }
 
 // Whether these are the row's only quotes, and it has only padding outside them.
@@ -186,8 +179,7 @@ proof fn crowding_spoils(row: [u8], first: Int, second: Int, count: CandidateCou
   require share_a_cell(row, first, second)
   claim paper_on(row, count) is :invalid(_)
 
-  (start, end) = (trim_start(row), trim_end(row))
-  prove start <= first and second < end and row.trim() == row[start..end]
+  start = trim_start(row)
   cell_keeps_its_mark(row.trim(), first - start, second - start)
   one_more_byte(row.trim(), second - start, true, count)
 }
@@ -199,8 +191,6 @@ proof fn crowding_survives_unquoting(row: [u8], first: Int, second: Int, count: 
   only_quotes_are_dropped(row)
   (open, close) = (first_quote(row), last_quote(row))
   if is_quoted(row, open, close) {
-    prove open < first and second < close
-    prove has_cells(row[open + 1..close])
     crowding_spoils(row[open + 1..close], first - open - 1, second - open - 1, count)
   } else {
     crowding_spoils(row, first, second, count)
@@ -226,10 +216,7 @@ proof fn tabs_keep_marks(row: [u8], in_cells: Bool) {
 proof fn tabs_keep_quotes(row: [u8]) {
   claim unquoted(tabbed(row)) == tabbed(unquoted(row))
 
-  only_quotes_are_dropped(row)
   only_quotes_are_dropped(tabbed(row))
-  quotes_are_found(tabbed(row), first_quote(row), last_quote(row))
-  quotes_are_found(row, first_quote(tabbed(row)), last_quote(tabbed(row)))
 }
 
 proof fn tabs_keep_paper(line: [u8], count: CandidateCount) {
@@ -243,7 +230,6 @@ proof fn tabs_keep_paper(line: [u8], count: CandidateCount) {
   prove row_on(tabbed(line)) == tabbed(row)
   prove is_padding(tabbed(row)) == is_padding(row)
   tabs_keep_quotes(row)
-  only_quotes_are_dropped(row)
   prove has_no_breaks(inside)
   prove has_cells(tabbed(inside)) == has_cells(inside)
   tabs_keep_marks(inside, has_cells(inside))
@@ -287,9 +273,6 @@ pub proof fn feed_adds_nothing(text: [u8], count: CandidateCount) {
   }
 
   prove text == text[..text.size - 1] + ['\n'] + []
-
-  feed_parts_texts(text[..text.size - 1], [], count)
-  one_line([], count)
 }
 
 pub proof fn ending_adds_nothing(line: [u8], ending: [u8], count: CandidateCount) {
@@ -316,10 +299,7 @@ proof fn return_adds_nothing(line: [u8], count: CandidateCount) {
   prove row_on(line + ['\r']) == longer
   prove is_padding(longer) == is_padding(row)
   only_quotes_are_dropped(row)
-  only_quotes_are_dropped(longer)
-  quotes_are_found(longer, first_quote(row), last_quote(row))
   quotes_are_found(row, first_quote(longer), last_quote(longer))
-  prove unquoted(longer) == unquoted(row) or (unquoted(longer) == longer and unquoted(row) == row)
   prove longer.trim() == row.trim() and has_cells(longer) == has_cells(row)
 }
 
@@ -359,7 +339,6 @@ pub proof fn different_letters_are_valid(line: [u8], count: CandidateCount) {
 
   uncrowded_marks_are_kept(line, line.size, has_cells(line))
   bare_line(line, count)
-  one_line(line, count)
   one_line(quoted, count)
   quotes_change_nothing(line, [], count)
   prove has_paper(quoted, :valid(ballot_with(marks)), count)

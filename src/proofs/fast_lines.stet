@@ -68,10 +68,6 @@ proof fn letters_are_packed(
   require size <= 16, letters.spell(marks[..size], ballot, count)
 
   claim is_packed(buffer, start, length, count, ballot)
-
-  line = buffer[start..start + length]
-  prove every at, byte in line { byte == marks[..size][at] and is_letter(byte, count) }
-  prove not ballot_lines.has_cells(line)
 }
 
 spec fn mask_of(filled: Filled, lane: Int) -> u32 {
@@ -151,9 +147,6 @@ proof fn cells_are_packed(
   }
 
   cells_are_the_marks(line, marks[..size])
-  prove every byte in line {
-    if is_separator(byte) { byte == separator }
-  }
 
   cells_are_apart(line, separator)
 }
@@ -165,16 +158,6 @@ proof fn cells_are_apart(line: [u8], separator: u8) {
   }
 
   claim ballot_lines.is_uncrowded(line)
-
-  if separator == ' ' {
-    prove not ballot_lines.has_cells(line)
-  } else {
-    prove every at in 0..line.size {
-      if at % 2 == 0 { not ballot_lines.ends_with_mark(line[..at]) }
-    } by {
-      if at > 0 and at % 2 == 0 { prove line[at - 1] == separator }
-    }
-  }
 }
 
 spec fn are_lines(buffer: [u8], offsets: [u16], lengths: [u16]) -> Bool {
@@ -304,8 +287,6 @@ proof fn packed_line_is_its_ballot(
   claim is_ballot(buffer, start, end, count, ballot)
 
   inner = buffer[inner_start..inner_start + inner_length]
-  prove buffer[start..start + length]
-    == if inner_start == start { inner } else { ['"'] + inner + ['"'] }
   ballot_lines.different_letters_are_valid(inner, count)
   ending_makes_no_difference(buffer, start, end, length, count)
 }
@@ -354,11 +335,6 @@ spec fn is_read_from(papers: Papers, words: [Ballot], text: [u8], count: Candida
   }
 }
 
-proof fn nothing_is_replaced_yet(papers: Papers, buffer: [u8], end: Int, count: CandidateCount) {
-  require papers.invalid == Invalid {}, 0 <= end <= buffer.size
-  claim is_read_from(papers, papers.valid, buffer[end..end], count)
-}
-
 proof fn valid_lines_are_read(
   papers: Papers,
   buffer: [u8],
@@ -385,7 +361,6 @@ proof fn valid_lines_are_read(
 
   if first < next {
     line = next - 1
-    prove is_ballot(buffer, offsets[line], offsets[next], count, words[line])
     cutting_loses_nothing(buffer, offsets[line], offsets[next], offsets[lines], count)
     valid_lines_are_read(papers, buffer, offsets, lengths, count, words, valid, first, line)
   }

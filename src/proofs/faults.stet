@@ -12,25 +12,11 @@ spec fn is_unknown(line: [u8], at: Int, count: CandidateCount) -> Bool {
     or is_crowded(line, at, has_cells(line))
 }
 
-proof fn carries_follow_marks(line: [u8], marks: u32, spaces: u32, at: Int) {
-  decreases at
-  require 0 <= at < line.size <= 32, marks & spaces == 0
-  require every k in 0..32 { has_bit(spaces, k) == (k < line.size and line[k] == ' ') }
-  require every k in 0..32 {
-    has_bit(marks, k) == (k < line.size and not is_separator(line[k]))
-  }
-
-  claim has_bit(after_marks(marks, spaces), at) == ballot_lines.ends_with_mark(line[..at])
-
-  if at > 0 { carries_follow_marks(line, marks, spaces, at - 1) }
-}
-
 proof fn masks_show_quotes(line: [u8], quotes: u32) {
   require line.size <= 32, quotes.count_ones() != 2
   require every k in 0..32 { has_bit(quotes, k) == (k < line.size and line[k] == '"') }
   claim ballot_lines.unquoted(line) == line
 
-  ballot_lines.only_quotes_are_dropped(line)
   (open, close) = (ballot_lines.first_quote(line), ballot_lines.last_quote(line))
   if ballot_lines.is_quoted(line, open, close) { two_bits_are_two_ones(quotes, open, close) }
 }
@@ -75,19 +61,9 @@ proof fn masks_describe(
   claim (delimiters != 0) == has_cells(line)
 
   prove (delimiters != 0) == has_cells(line)
-  prove marks & spaces == 0
-  prove every k in 0..32 {
-    has_bit(marks, k) == (k < size and not is_separator(line[k]))
-  }
 
   prove every k in 0..size {
     has_bit(after_marks(marks, spaces), k) == ballot_lines.ends_with_mark(line[..k])
-  } by {
-    carries_follow_marks(line, marks, spaces, k)
-  }
-
-  prove every k in 0..32 {
-    has_bit(crowded, k) == (k < size and is_crowded(line, k, has_cells(line)))
   }
 }
 
@@ -232,17 +208,12 @@ proof fn fault_is_found(line: [u8], known: Int, count: CandidateCount, is_repeat
 
   marks = ballot_lines.marks_read(line, has_cells(line))
   prove (marks == "-".bytes) == (marks_in(line) == "-".bytes)
-  prove if has_cells(line) or not marks_in(line).is_empty() { not ballot_lines.is_padding(line) }
   ballot_lines.bare_line(line, count)
   ballot_lines.uncrowded_marks_are_kept(line, known, has_cells(line))
   before = marks_in(line[..known])
   letters_can_only_repeat(before, count)
   if known < line.size {
     ballot_lines.one_more_byte(line, known, has_cells(line), count)
-  }
-
-  prove if is_repeated {
-    ballot_lines.first_mistake(marks, count) == :repeated_candidate
   }
 
   prove if known < line.size and not is_repeated {
