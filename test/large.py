@@ -49,6 +49,16 @@ def tabbed_line(marks):
     return spreadsheet_line(cells).replace(",", "\t")
 
 
+def one_column_line(marks):
+    """From exports that were joined. Most unknown marks become a second letter in a cell."""
+    row = ",".join(marks)
+    if marks == "ABQ":
+        row = rng.choice([row, "AB,", "AA,", "A,B C", "ABC\t"])
+    if len(marks) != 1:
+        row = f'"{row}"'
+    return ("\ufeff" if rng.randrange(100) == 0 else "") + row + "\r\n"
+
+
 def padded_line(marks):
     return ",".join(marks).ljust(31, ",") + "\n"
 
@@ -66,7 +76,7 @@ def write_election(rankings, line_of, arrange, seats=1):
     block = "".join(lines)
     huge_line = "A" * (5 * STRETCH_SIZE - 1) + "\n"
     cast = COPIES * len(lines) + 1
-    with open("election.txt", "w", newline="") as file:
+    with open("election.txt", "w", encoding="utf-8", newline="") as file:
         file.writelines(f"candidate {letter}: Name {letter}\n" for letter in LETTERS)
         if seats > 1:
             file.write(f"seats: {seats}\n")
@@ -209,6 +219,7 @@ for any_ranking, size, line_of, arrange in [
     (uneven_ranking, 39_000, compact_line, rng.shuffle),
     (uneven_ranking, 39_000, spreadsheet_line, rng.shuffle),
     (uneven_ranking, 39_000, tabbed_line, rng.shuffle),
+    (uneven_ranking, 39_000, one_column_line, rng.shuffle),
     (uneven_ranking, STRETCH_SIZE // 32 - len(INVALID), padded_line, weakest_first),
 ]:
     rankings = [any_ranking() for _ in range(size)]
