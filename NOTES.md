@@ -1,7 +1,7 @@
 # Notes
 
 ## Open questions
-- With `--decimals`, may a round's printed figures add up to more than the number cast? If active and exhausted both end in an exact half, as 7.5 and 0.5 of 8 do, "a half goes up" would print 8 and 1, which breaks rule 1. For now rule 1 wins: in just that case the round's exhausted total goes down, so they print as 8 and 0.
+- Is a byte order mark dropped if it comes just after a row's opening quote? What's between the quotes is read "under all the usual rules", but the mark is only dropped "from the very start of any line". For now it's an unknown mark there. One before the quote, where exports put it, is dropped.
 
 ## Rules that must always hold
 1. No ballot is lost, counted twice or gains value: in every round, active, exhausted and invalid votes add up exactly to the number cast. So do their printed figures, with any `--decimals`.
@@ -11,7 +11,7 @@
 5. A tie for last place, or for the largest surplus, is settled by the declared rule, and the report always says so.
 6. A withdrawn candidate gets no votes, and the recount goes as if they had never stood.
 7. A sample never decides anything. The report is the same from a file or a pipe, and on any number of cores.
-8. A report is of one version of the file, and never of parts of two.
+8. A report is of one version of the file, and never of parts of two. The limit, which the owner accepts, is a write that leaves the file's size and time as they were when the count began. One that's already under way then can do that, and go unnoticed.
 9. If an input that can be counted is cut short at any byte, it's either refused or gives the same report as the whole.
 10. An election gives the same report whether its rows are exported with commas or with tabs, unless a row has a stray form feed or carriage return.
 11. `--decimals` never changes who is elected or eliminated, in which round, or the exit code.
@@ -20,16 +20,18 @@
 14. My ballot counts the same if the export quotes it whole, or puts a byte order mark before it.
 
 ## Other rules
+- Where a round's active and exhausted totals both end in a half, the exhausted one goes down, which keeps rule 1. The owner has settled that.
+- A semicolon is an unknown mark, and an empty line is skipped, even if it's a one-column export's blank ballot. The owner has settled both.
 - In the header, a line of whitespace alone is skipped, even if it has a tab.
 - A form feed or a stray carriage return is ignored in the whitespace at either end of a line, and is an unknown mark anywhere else. A tab is whitespace and a comma isn't, so a row that has one is the exception to rule 10, which the owner accepts.
 - A skipped rank, as in `A,,B`, is closed up. Equal ranks, as in `A=B`, are an unknown mark.
 - A ballot with a mistake is invalid as a whole. One with several is reported under the first from the left.
 - A header line that starts with `#` is a comment. After `ballots:` it's an invalid ballot.
-- A form feed or a stray carriage return is also ignored at either end of what's between a row's quotes. A byte order mark there isn't at the very start of its line, so it's an unknown mark.
+- A form feed or a stray carriage return is also ignored at either end of what's between a row's quotes.
 - `lot:` has no cells or quotes, so `lot: AB, C` is accepted and `lot: "A,B,C"` isn't.
 - The header is UTF-8. Lines may end in LF or CR LF.
 - A missing line feed at the end is only reported if there's no other reason to refuse the input.
-- A file that's written to, or even touched, during its count is refused. If another is renamed over it, the one that was opened is counted.
+- A file that's written to, or even touched, during its count is refused, within rule 8's limit. If another is renamed over it, the one that was opened is counted.
 - Names that differ only in case are refused (but not by Turkish rules for I), and so is a name or a title with a control character.
 - Names that differ in their inner spaces, or by an invisible character, are accepted, since reports always give the letter too.
 - The file declares the tie rule and the lot, and there's no default. The program draws nothing, so a recount can't come out differently.

@@ -28,7 +28,7 @@ With no file it reads standard input. It exits with 0 if every seat is filled, 1
 
 Of these lines, only the title is optional. Candidates are lettered in order from A. `ballots:` gives the number cast and ends the header, and a file that has any other number of ballots is refused.
 
-The input's last byte has to be a line feed, or it's refused, since it may have been cut short. Some editors leave that off, so a hand-edited file may be refused too. If you know that it's whole, add a line ending.
+The input's last byte has to be a line feed, or it's refused, since it may have been cut short. Some editors leave that off, so a hand-edited file may be refused too. If you know that it's whole, add a line ending. Let any write to the file finish first, since one that's under way when a count begins can go unnoticed.
 
 Each ballot is a line of capital letters, first choice first. Spaces between them are ignored. A ballot is invalid if it's blank, repeats a candidate, or has any other mark. It's blank if its only mark is one `-`, as in `-` or `-,,`, or if it's a row of empty cells, with at least one comma or tab. A line of whitespace with no tab is skipped.
 
@@ -115,6 +115,7 @@ These are for 100 million ballots among sixteen candidates, on four cores of a X
 |-|-|-|
 | Uneven support, letters run together (1.0 GB) | 0.2 s | 7 MB |
 | The same, as a spreadsheet exports it (2.6 GB) | 0.3 s | 7 MB |
+| The same, quoted in one column (2.1 GB) | 0.3 s | 7 MB |
 | Level support, so that every round is close | 0.7 s | 1 GB |
 | A file that its sample misrepresents | 0.7 s | 0.9 GB |
 | The first two through a pipe | 2 s and 3.5 s | 0.9 GB |
@@ -130,8 +131,10 @@ The work around those is only tested: reading the header and the options, passin
 
 **From a piece of text to its ballots** (`Reader.add_lines` in src/fast_lines.stet):
 
-- Each line that has a tab, or more than whitespace, becomes exactly one ballot, and nothing else does.
-- A valid ballot has the voter's choices in the order that they were written. An invalid one is counted as blank if it has no mark or just one `-`, and otherwise under its first mistake from the left.
+- Each line that has a tab, or more than whitespace, becomes exactly one ballot, and nothing else does. One byte order mark at its very start is dropped first, and a row that's quoted whole is read as what's between the quotes.
+- A valid ballot has the voter's choices in the order that they were written. An invalid one is counted as blank if it has no mark or just one `-`, and otherwise under its first mistake from the left, where a cell's second letter is an unknown mark.
+- A row that has commas or tabs, and two letters with neither between them, counts for nobody.
+- A ballot is the same with a byte order mark before it, unless it already starts with one. With that exception, it's also the same when it's quoted whole, if it has no quote of its own.
 - A row has the same ballot with tabs as with commas, if its cells have no control characters.
 
 **From the ballots that were read to the rounds, for one seat** (`count` in src/rounds.stet, and its callers):
@@ -169,7 +172,7 @@ Turning a piece of text into ballots always comes to an end, and so does a count
 
 ## What's checked at run time
 - The input has as many ballots as its header says, and ends with a line feed, or it's refused.
-- The file has the same size and modification time after the count as before it, or it's refused. A write that leaves both as they were isn't noticed. Standard input that's already partly read, or is open for writing too, is taken as a pipe and has no such check.
+- The file has the same size and modification time after the count as before it, or it's refused. A write that leaves both as they were isn't noticed. So a write that's already under way when a count begins can go unnoticed, and the report may then mix two versions. Standard input that's already partly read, or is open for writing too, is taken as a pipe and has no such check.
 - Each elimination and withdrawal fits the forecast that the ballots were read with, or they're read again.
 - Before the rounds, no ballot is with someone who isn't a candidate. When a tie is settled, the lot has one of those who are left in it. The program panics if either is false, or if a total overflows.
 
