@@ -9,7 +9,7 @@ Counts a ranked election of up to sixteen candidates. The last-place candidate g
     tmp/runoff samples/board.txt                 # fills three seats: samples/board.report.txt
     tmp/runoff --decimals 2 samples/board.txt    # shows its votes with two decimal places
 
-With no file it reads standard input. It exits with 0 if every seat is filled, 1 if any is left empty, 2 if the input can't be counted, and 3 if the report couldn't be written.
+`--withdraw` takes a letter, and never a name. With no file it reads standard input. It exits with 0 if every seat is filled, 1 if any is left empty, 2 if the input can't be counted, and 3 if the report couldn't be written.
 
 ## The election file
 
@@ -30,11 +30,11 @@ Of these lines, only the title is optional. Candidates are lettered in order fro
 
 The input's last byte has to be a line feed, or it's refused, since it may have been cut short. Some editors leave that off, so a hand-edited file may be refused too. If you know that it's whole, add a line ending. Let any write to the file finish first, since one that's under way when a count begins can go unnoticed.
 
-Each ballot is a line of capital letters, first choice first. Spaces between them are ignored. A ballot is invalid if it's blank, repeats a candidate, or has any other mark. It's blank if its only mark is one `-`, as in `-` or `-,,`, or if it's a row of empty cells, with at least one comma or tab. A line of whitespace with no tab is skipped.
+Each ballot is a line of capital letters, first choice first. Spaces between them are ignored. A ballot is invalid if it's blank, repeats a candidate, or has any other mark, as `A;B` and `A=B` do. It's blank if its only mark is one `-`, as in `-` or `-,,`, or if it's a row of empty cells, with at least one comma or tab. A line of whitespace with no tab is skipped, even if it's a one-column export's blank ballot.
 
 If a line has a comma or a tab anywhere, those divide it into cells, and a cell's second letter is an unknown mark, even after a space or as a repeat. So `AB,`, `A B,C` and `C,NA` are invalid, while `ABC` and `A B C` are valid. That leaves a limit: on a line with no comma or tab, a lone word can still be a ranking. With fourteen or more candidates, `BLANK` is a vote for B.
 
-Exports get joined, so one byte order mark (U+FEFF) is dropped from the very start of any line after `ballots:`. The rest is read as usual, even if that skips the line. Anywhere else in a ballot, it's an unknown mark.
+Exports get joined, so one byte order mark (U+FEFF) is dropped from the very start of any line after `ballots:`. The rest is read as usual, even if that skips the line. Anywhere else in a ballot, even just after an opening quote, it's an unknown mark.
 
 A line with exactly two double quotes, and no mark, comma or tab outside them, is read as what's between them. So `"A,B"` counts as `A,B` does, and `""` is blank. Any other quote is an unknown mark, as in `"A","B"` or `"A,B",`.
 
@@ -44,7 +44,7 @@ A line with exactly two double quotes, and no mark, comma or tab outside them, i
 | `forwards` | whoever had the fewest votes in round 1, then in round 2, and so on |
 | `lot` | whoever is first in `lot:`, which lists every candidate and is drawn before the count |
 
-The lot also settles any tie that the earlier rounds don't.
+The lot also settles any tie that the earlier rounds don't. The program draws nothing, so a recount can't come out differently.
 
 ## Boards
 To fill several seats, add `seats: N` once, anywhere before `ballots:`. N is from 1 to the number of candidates, and `seats: 1` changes nothing.
@@ -57,6 +57,8 @@ Withdrawals come first. If no ballot is then active, nobody is elected. Otherwis
 2. If every seat is filled, the count ends. If the hopefuls are no more than the empty seats, they're all elected, even with no votes, and it ends.
 3. Otherwise, if anyone elected holds more than the quota, the largest such *surplus* is transferred. All of that candidate's ballots move, each now worth its value × the surplus ÷ the candidate's total, rounded down to five decimal places. The candidate keeps exactly the quota, and what rounding loses joins the exhausted total.
 4. Otherwise the last-place hopeful is eliminated, and their ballots move at their present values.
+
+Someone who's elected with exactly the quota has no surplus, so their ballots never move. Nor does a surplus that's left when the count ends.
 
 Equal largest surpluses are a tie. The tie rule looks at the same rounds as for last place, but picks whoever had the most votes, and then whoever is first in the lot. That surplus moves first.
 
