@@ -1,7 +1,7 @@
 import random
 import system { FakeDisk }
 import tasks
-import ./candidates { everyone }
+import ./election_texts { body, header, text_of }
 import ./helpers { any_ranking }
 import ./ties { Method }
 
@@ -9,19 +9,8 @@ with Fs, Disk, FileInfo, FileControl = FakeDisk.new()
 
 const in_order = 1 << 40
 
-fn save(
-  count: CandidateCount,
-  lines: [Text],
-  cast: Size,
-  method: Method = :backwards,
-  seats: Int = 1,
-) {
-  letters = everyone(count).map(each => candidates.letter(each))
-  var header = letters.map(each => "candidate {each}: Name {each}")
-  if seats > 1 { header.push("seats: {seats}") }
-  header += ["tie rule: {method.name}", "lot: {letters.join("")}", "ballots: {cast}"]
-  Fs.files["election"] = copy ("\u{feff}" + (header + lines).join("\n") + "\n").bytes
-}
+// It's saved as a spreadsheet would, with a byte order mark.
+fn save(election: Str) { Fs.files["election"] = copy "\u{feff}{election}".bytes }
 
 fn counted(withdrawn: [Candidate], stretch_size: Size) -> Outcome {
   var file = open("election")
@@ -48,7 +37,7 @@ test "a file is counted the same on all cores as in order" (
 
   withdrawn = List.filled_by(rng.below(3), _ => Candidate(rng.below(count)))
   for seats in [1, 1 + rng.below(count)] {
-    save(count, lines, lines.size, method, seats)
+    save(header(count, method, seats: seats) + body(text_of(lines)))
     expect counted(withdrawn, 1 + rng.below(1000)) == counted(withdrawn, in_order)
   }
 }
@@ -61,7 +50,10 @@ test "a file that's cut at any byte is refused, or counted as the whole is" (see
   })
 
   papers = ballot_lines.read(lines.join("\n"), 3)
-  save(3, lines, papers.valid.size + papers.invalid.total())
+  save(
+    header(among: 3, :backwards)
+      + body(text_of(lines), cast: papers.valid.size + papers.invalid.total())
+  )
   expected = counted([], in_order)
 
   stretch_size = each(2, in_order)
@@ -73,7 +65,7 @@ test "a file that's cut at any byte is refused, or counted as the whole is" (see
 
 test "a failing disk never changes a count" {
   lines = List.filled_by(12, at => c_is_last[at % c_is_last.size]).map(line => "{line}")
-  save(3, lines, lines.size)
+  save(header(among: 3, :backwards) + body(text_of(lines)))
   expected = counted([], in_order)
 
   stretch_size = each(16, in_order)
@@ -93,7 +85,7 @@ const a_is_last: [Str] = ["CBA", "BCA", "CAB", "BAC", "ABC"]
 
 test "a file that belies its sample is read again" {
   lines = lines_with(sampled: c_is_last, others: a_is_last)
-  save(3, lines, lines.size)
+  save(header(among: 3, :backwards) + body(text_of(lines)))
 
   expect forecast_for(1024).fates[..3] == [:finalist, :finalist, :foreseen(1)]
   outcome = counted([], 1024)
@@ -103,7 +95,7 @@ test "a file that belies its sample is read again" {
 
 test "a larger sample settles a close call" {
   lines = lines_with(sampled: ["ABC", "BCA", "CAB"], others: a_is_last)
-  save(3, lines, lines.size)
+  save(header(among: 3, :backwards) + body(text_of(lines)))
 
   expect forecast_for(1024).fates[..3] == [:foreseen(1), :finalist, :finalist]
 }
@@ -111,20 +103,22 @@ test "a larger sample settles a close call" {
 test "a larger sample may overturn what the first one foresaw" {
   lines =
     lines_with(sampled: ["ABC", "BCA", "CAB"], others: ["DAB", "DBC", "DCA", "ABC", "ABC", "BCA"])
-  save(4, lines, lines.size)
+  save(header(among: 4, :backwards) + body(text_of(lines)))
 
   expect forecast_for(1024).fates[3] == :finalist
 }
 
 test "a large file with too few or too many ballots isn't counted" {
   cast = each(99, 101)
-  save(2, List.filled(100, "AB"), cast, seats: each(1, 2))
+  save(header(among: 2, :backwards, seats: each(1, 2)) + body("AB\n".repeat(100), cast))
   expect counted([], 16) fails BadFile.wrong_cast(cast, 100)
 }
 
 test "a large file needs its last line feed, but a wrong number of ballots is reported first" {
   cast = each(99, 100, 101)
-  save(2, List.filled(100, each("AB", "AB\r")), cast, seats: each(1, 2))
+  save(
+    header(among: 2, :backwards, seats: each(1, 2)) + body(each("AB\n", "AB\r\n").repeat(100), cast)
+  )
   _ = Fs.files["election"].pop()
   expected = if cast == 100 { BadFile.no_last_ending } else { BadFile.wrong_cast(cast, 100) }
   expect counted([], 16) fails BadFile(found) and found == expected
@@ -133,31 +127,31 @@ test "a large file needs its last line feed, but a wrong number of ballots is re
 test "in a large file too, a letter that no candidate has is an unknown mark" {
   count = CandidateCount(each(1..16))
   stranger = candidates.letter(count)
-  save(count, ["A", stranger, "A{stranger}"], 3)
+  save(header(count, :backwards) + body("A\n{stranger}\nA{stranger}\n"))
   expect counted([], 2) is :one_seat(found) and found.invalid.unknown_mark == 2
 }
 
 // Ada wins before and after, but Bo would win with the start of the one and the end of the other.
 test "a file whose ballots are sorted during the count isn't counted" {
-  header = "candidate A: Ada\ncandidate B: Bo\ntie rule: lot\nlot: BA\nballots: 5000\n"
+  declarations = header(among: 2, lot: "BA")
   (for_ada, for_bo) = ("A\n".repeat(3000), "B\n".repeat(2000))
-  Fs.write_file("election", header + for_bo + for_ada)
+  Fs.write_file("election", declarations + body(for_bo + for_ada))
   var file = open("election")
 
   _ = tasks.sleep(1s)
-  Fs.write_file("election", header + for_ada + for_bo)
+  Fs.write_file("election", declarations + body(for_ada + for_bo))
   expect file.count([]) fails io.Error { reason: :changed, .. }
 }
 
 test "a file that grows within one tick of the disk's clock isn't counted" {
-  save(2, ["A"], 1, seats: each(1, 2))
+  save(header(among: 2, :backwards, seats: each(1, 2)) + body("A\n"))
   var file = open("election")
   Fs.files["election"].extend("B\n")
   expect file.count([]) fails io.Error { reason: :changed, .. }
 }
 
 test "a file whose last line is finished during the count is refused as changed" {
-  save(2, ["A", "B"], 2)
+  save(header(among: 2, :backwards) + body("A\nB\n"))
   _ = Fs.files["election"].pop()
   var file = open("election")
   Fs.files["election"].extend("A\n")

@@ -6,6 +6,7 @@ import tasks
 import server/scenarios { CommandResult, run_command, start_command, write_file }
 import ./board_model { BoardReport }
 import ./by_hand
+import ./election_texts { body, copies, header, text_of }
 import ./figures { Places }
 import ./json_report { Report }
 import ./model { Poll }
@@ -21,11 +22,6 @@ const board_report: Str = embed "../samples/board.report.txt"
 const recount: Str = embed "../samples/board_recount.txt"
 const recount_report: Str = embed "../samples/board_recount.report.txt"
 const recount_json: Str = embed "../samples/board_recount.report.json"
-
-const two_candidates = "candidate A: Ada\ncandidate B: Bo\ntie rule: lot\nlot: BA\n"
-
-const three_candidates =
-  "candidate A: Ada\ncandidate B: Bo\ncandidate C: Cy\ntie rule: backwards\nlot: CBA\n"
 
 fn with_tool(scene: fn()) {
   scenarios.run(main, autostart: false, files: [("chair.txt", chair)], scene)
@@ -68,7 +64,7 @@ test "a file saved on Windows counts the same" with scenarios {
 
 test "a tie that the lot settles is disclosed" with scenarios {
   with_tool(() => {
-    report = run_command("", input: two_candidates + "ballots: 2\nA\nB\n").stdout
+    report = run_command("", input: header(among: 2, lot: "BA") + body("A\nB\n")).stdout
     expect report.contains("Tie rule: the lot B, A\n")
     expect report.contains(
       "Tie for last place: Ada (A), Bo (B).\n  Of those, first in the lot: Bo (B).\nBo (B) is eliminated"
@@ -79,14 +75,15 @@ test "a tie that the lot settles is disclosed" with scenarios {
 
 test "an election with no valid ballot has a report, and exits with 1" with scenarios {
   with_tool(() => {
-    result = run_command("", input: two_candidates + each("ballots: 0\n", "ballots: 1\n-\n"))
+    result = run_command("", input: header(among: 2, lot: "BA") + body(each("", "-\n")))
     expect result.exit_code == 1
     expect result.stdout.ends_with("since no ballot is in play.\n\nRounds with a tie: none\n")
   })
 }
 
 test "a dash among empty cells is a blank ballot" with scenarios {
-  election = three_candidates + "ballots: 8\nA,B,\nA,,\nB,C,A\n-,,\n, - ,\n-,-,\nA,-,\n--\n"
+  election = header(among: 3, :backwards, lot: "CBA")
+    + body("A,B,\nA,,\nB,C,A\n-,,\n, - ,\n-,-,\nA,-,\n--\n")
   with_tool(() => {
     expect run_both_ways(election) == CommandResult {
       stdout: """
@@ -112,7 +109,9 @@ test "a dash among empty cells is a blank ballot" with scenarios {
 }
 
 test "a row of tabs is a blank ballot, but is skipped in the header" with scenarios {
-  election = "\t\t\n{three_candidates}ballots: 5\nA\tB\t\nB\t\t\n\t\t\n\n  \nB\tC\tA\n \t \n"
+  election = "\t\t\n"
+    + header(among: 3, :backwards, lot: "CBA")
+    + body("A\tB\t\nB\t\t\n\t\t\n\n  \nB\tC\tA\n \t \n", cast: 5)
   with_tool(() => {
     expect run_both_ways(election.replace("\n", each("\r\n", "\n"))) == CommandResult {
       stdout: """
@@ -137,16 +136,8 @@ test "a row of tabs is a blank ballot, but is skipped in the header" with scenar
   })
 }
 
-// Its lot is in letter order.
-fn election_among(count: Int, cast: Int, lines: Str) -> Text {
-  names = "Ada Bo Cy Dev Eve Fay Gus Hal Ida Jo Kit Lee Max Ned".words().list()
-  letters = List.filled_by(count, at => candidates.letter(at))
-  header = List.filled_by(count, at => "candidate {letters[at]}: {names[at]}\n").join("")
-  "{header}tie rule: lot\nlot: {letters.join("")}\nballots: {cast}\n{lines}"
-}
-
 test "two first choices in one cell count for nobody" with scenarios {
-  election = election_among(2, cast: 5, "AB,\nAB,\nA,B\nB,A\nB,\n")
+  election = header(among: 2) + body("AB,\nAB,\nA,B\nB,A\nB,\n")
   with_tool(() => {
     expect run_both_ways(election) == CommandResult {
       stdout: """
@@ -171,7 +162,7 @@ test "two first choices in one cell count for nobody" with scenarios {
 }
 
 test "`NA` in a cell isn't a ranking" with scenarios {
-  election = election_among(14, cast: 9, "A,B\n".repeat(3) + "B,A\n".repeat(4) + "C,NA\n".repeat(2))
+  election = header(among: 14) + body("A,B\n".repeat(3) + "B,A\n".repeat(4) + "C,NA\n".repeat(2))
   with_tool(() => {
     expect run_both_ways(election) == CommandResult {
       stdout: """
@@ -211,7 +202,7 @@ test "a cell's second letter is an unknown mark, unless a mistake comes before i
   invalid = "AA,\nA,A,BC\nAB,A\nA B,C\nABC\t\n\tAB\nA\tBC\nAA\n"
   valid = "ABC\nA B C\nB, A, C\nB,,A\n C \t B \t\n"
   with_tool(() => {
-    result = run_both_ways(election_among(3, cast: 13, invalid + valid), "--json")
+    result = run_both_ways(header(among: 3) + body(invalid + valid), "--json")
     report = json.decode_strict<Report>(result.stdout)
     expect report.invalid == Invalid { repeated_candidate: 2, unknown_mark: 6 }
     expect report.rounds.map(round => round.votes.values()) == [[2, 2, 1], [2, 3]]
@@ -220,7 +211,7 @@ test "a cell's second letter is an unknown mark, unless a mistake comes before i
 }
 
 test "a byte order mark doesn't spoil an export's first ballot" with scenarios {
-  election = election_among(2, cast: 3, "\u{feff}A,B\r\nA,B\r\nB,A\r\n")
+  election = header(among: 2) + body("\u{feff}A,B\r\nA,B\r\nB,A\r\n")
   with_tool(() => {
     expect run_both_ways(election) == CommandResult {
       stdout: """
@@ -247,7 +238,7 @@ test "a byte order mark doesn't spoil an export's first ballot" with scenarios {
 test "one byte order mark is dropped from the very start of any line" with scenarios {
   lines = "B,A\n^A,B\n^\n^-,,\n^\t\n^\"A,B\"\n^^B\n ^B\nB^\n".replace("^", "\u{feff}")
   with_tool(() => {
-    expect run_both_ways(election_among(2, cast: 8, lines)) == CommandResult {
+    expect run_both_ways(header(among: 2) + body(lines, cast: 8)) == CommandResult {
       stdout: """
         Ballots cast: 8
         Invalid: 2 blank, 0 with a repeated candidate, 3 with an unknown mark
@@ -272,14 +263,14 @@ test "one byte order mark is dropped from the very start of any line" with scena
 // The library's readers of lines may drop one of their own from the first line that they see.
 test "only one byte order mark is dropped from the first ballot" with scenarios {
   with_tool(() => {
-    result = run_both_ways(election_among(2, cast: 2, "\u{feff}\u{feff}A\nB\n"))
+    result = run_both_ways(header(among: 2) + body("\u{feff}\u{feff}A\nB\n"))
     expect result.stdout.contains("1 with an unknown mark")
   })
 }
 
 test "a quoted ranking is counted" with scenarios {
   with_tool(() => {
-    report = run_both_ways(election_among(2, cast: 3, "\"A,B\"\n\"A,B\"\nB\n")).stdout
+    report = run_both_ways(header(among: 2) + body("\"A,B\"\n\"A,B\"\nB\n")).stdout
     expect report.contains("  Ada (A)    2\n  Bo (B)     1\n")
     expect report.contains("Ada (A) is elected")
   })
@@ -288,8 +279,7 @@ test "a quoted ranking is counted" with scenarios {
 test "a row may be quoted whole, and any other quote is an unknown mark" with scenarios {
   valid = [`"A,B"`, `"A,B"`, "B", ` "C, A" `, `"BC"`]
   invalid = [`""`, `"-"`, `"A,A"`, `"B","A"`, `"B,A",`, "\"B,A\"\t", `"BC,A"`, `"B`, "B;A"]
-  election =
-    election_among(3, cast: 14, valid.join("\r\n") + "\r\n" + invalid.join("\r\n") + "\r\n")
+  election = header(among: 3) + body(valid.join("\r\n") + "\r\n" + invalid.join("\r\n") + "\r\n")
   with_tool(() => {
     expect run_both_ways(election) == CommandResult {
       stdout: """
@@ -335,7 +325,7 @@ test "a file with too few or too many ballots isn't counted" with scenarios {
 }
 
 test "input that's cut inside its last ballot is refused" with scenarios {
-  whole = three_candidates + "ballots: 5\nA\nA\nB\nB\nCB\n"
+  whole = header(among: 3, :backwards, lot: "CBA") + body("A\nA\nB\nB\nCB\n")
   with_tool(() => {
     expect run_both_ways(whole).stdout.contains("Bo (B) is elected")
     expect run_both_ways(whole.trim_suffix("B\n")) == refused(no_last_ending)
@@ -343,30 +333,30 @@ test "input that's cut inside its last ballot is refused" with scenarios {
 }
 
 test "the last byte has to be a line feed, whatever the last line is" with scenarios {
-  body =
+  rest =
     each("ballots: 0", "ballots: 0\n  ", "ballots: 1\nCB", "ballots: 1\r\nCB", "ballots: 1\nC?")
-  election = three_candidates + body + each("", "\r")
+  election = header(among: 3, :backwards, lot: "CBA") + rest + each("", "\r")
   with_tool(() => {
     expect run_both_ways(election, each("", "--json")) == refused(no_last_ending)
   })
 }
 
 test "any other reason to refuse the input comes before a missing line feed" with scenarios {
-  cut = three_candidates + "ballots: 5\nA\nA\nB\nB"
+  declarations = header(among: 3, :backwards, lot: "CBA")
+  cut = declarations + body("A\nA\nB\nB", cast: 5)
   with_tool(() => {
     expect run_both_ways(cut) == refused("the header says `ballots: 5`, but the file has 4")
     expect run_both_ways(cut + "\nC", "-w D")
       == refused("--withdraw: no candidate has the letter D")
-    expect run_both_ways(three_candidates.trim())
-      == refused("the file ends before its `ballots:` line")
-    expect run_both_ways(three_candidates + "ballots:")
+    expect run_both_ways(declarations.trim()) == refused("the file ends before its `ballots:` line")
+    expect run_both_ways(declarations + "ballots:")
       == refused("line 6: expected the number of ballots that were cast")
   })
 }
 
 test "input that's cut at any byte is refused, or has the report of the whole" with scenarios {
-  body = each("ballots: 5\nA\nA\nB\nB\nC,B\n \n", "ballots: 01\nA\n")
-  whole = (three_candidates + body).replace("\n", each("\n", "\r\n"))
+  rest = each("ballots: 5\nA\nA\nB\nB\nC,B\n \n", "ballots: 01\nA\n")
+  whole = (header(among: 3, :backwards, lot: "CBA") + rest).replace("\n", each("\n", "\r\n"))
   with_tool(() => {
     expected = run_both_ways(whole)
     expect expected.exit_code == 0
@@ -387,21 +377,21 @@ test "input that can't be read, or has a bad header, is refused" with scenarios 
 }
 
 // Each letter stands for 300 ballots, whose lines are padded to this width.
-fn election_of(letters: Str, width: Int) -> Text {
-  blocks = letters.char_list().map(letter => "{letter}{" ".repeat(width - 1)}\n".repeat(300))
-  "{two_candidates}ballots: {300 * letters.size}\n{blocks.join("")}"
+fn blocks_of(letters: Str, width: Int) -> Text {
+  letters.char_list().map(letter => "{letter}{" ".repeat(width - 1)}\n".repeat(300)).join("")
 }
 
 const max_file_operations = 50
 
 test "a report is of one version of the file, whenever and however that changes" with scenarios {
   width = each(8, 700)  // The wider file is sampled, and read on all cores.
-  before = election_of("BBAAA", width)
+  declarations = header(among: 2, lot: "BA")
+  before = declarations + body(blocks_of("BBAAA", width))
   after = match each(0..5) {
-    0 => election_of("AAABB", width)
-    1 => election_of("BBBBA", width).replace("Ada", "Eve")
-    2 => election_of("BBBBAAA", width)
-    3 => election_of("BAA", width)
+    0 => declarations + body(blocks_of("AAABB", width))
+    1 => declarations.replace("Ada", "Eve") + body(blocks_of("BBBBA", width))
+    2 => declarations + body(blocks_of("BBBBAAA", width))
+    3 => declarations + body(blocks_of("BAA", width))
     else => before + "B\n"
   }
 
@@ -464,7 +454,7 @@ test "only a candidate can be withdrawn" with scenarios {
 test "a mistyped withdrawal is refused without waiting for the ballots" with scenarios {
   with_tool(() => {
     process = start_command("-w A -w b")
-    process.type_text(two_candidates + "ballots: 2\n")
+    process.type_text(header(among: 2, lot: "BA") + body("", cast: 2))
     expect process.wait_for_exit(1m) == 2
     expect process.stderr() == "runoff: --withdraw: no candidate has the letter b\n"
   })
@@ -519,15 +509,11 @@ fn any_export(seed: u64, method: Method) -> Poll {
 }
 
 fn run_poll(poll: Poll, options: Str, seats: Int = 1) -> CommandResult {
-  var lines = poll.letters.map(each => "candidate {each}: Name {each}")
-  if seats > 1 { lines.push("seats: {seats}") }
-  lines += [
-    "tie rule: {poll.method.name}",
-    "lot: {poll.lot.join("")}",
-    "ballots: {poll.papers.size}",
-  ]
+  names = poll.letters.map(each => "Name {each}")
+  election =
+    header(names.size, poll.method, poll.lot.join(""), seats, names) + body(text_of(poll.papers))
   withdrawals = poll.withdrawn.map(each => " -w {each}").join("")
-  run_both_ways((lines + poll.papers).join("\n") + "\n", "{options}{withdrawals}")
+  run_both_ways(election, "{options}{withdrawals}")
 }
 
 fn run_rewritten(poll: Poll, rewrite: fn(Str) -> Text) -> CommandResult {
@@ -595,7 +581,7 @@ test "the sample board" with scenarios {
 }
 
 test "`seats: 1` changes nothing in a report" with scenarios {
-  nine_ballots = three_candidates.replace("CBA", "CAB") + "ballots: 9\nA\nA\nA\nA\nB\nB\nB\nC\nC\n"
+  nine_ballots = header(among: 3, :backwards, lot: "CAB") + body("A\nA\nA\nA\nB\nB\nB\nC\nC\n")
   election = each(chair, nine_ballots[..])
   options = each("", "--json", "-w B")
   with_tool(() => {
@@ -607,7 +593,7 @@ test "`seats: 1` changes nothing in a report" with scenarios {
 
 test "more seats than candidates are refused" with scenarios {
   with_tool(() => {
-    expect run_both_ways("seats: 4\n{three_candidates}ballots: 1\nA\n")
+    expect run_both_ways("seats: 4\n" + header(among: 3, :backwards, lot: "CBA") + body("A\n"))
       == refused("line 7: `seats:` has to be a whole number from 1 to the number of candidates")
   })
 }
@@ -620,9 +606,9 @@ test "a board's recount, with both kinds of tie" with scenarios {
 }
 
 test "a surplus passes over those who are already elected" with scenarios {
-  election = "seats: 4\ncandidate A: Ada\ncandidate B: Bo\ncandidate C: Cy\ncandidate D: Dev\n"
-    + "candidate E: Eve\ncandidate F: Fay\ntie rule: lot\nlot: FEDCBA\n"
-    + "ballots: 17\nAE\nAE\nAE\nAE\nAE\nBACE\nBACE\nBACE\nBACE\nBACE\nCD\nCD\nCD\nCD\nD\nD\nE\n"
+  election = "seats: 4\n"
+    + header(among: 6, lot: "FEDCBA")
+    + body("AE\nAE\nAE\nAE\nAE\nBACE\nBACE\nBACE\nBACE\nBACE\nCD\nCD\nCD\nCD\nD\nD\nE\n")
   with_tool(() => {
     expect run_both_ways(election) == CommandResult {
       stdout: """
@@ -711,9 +697,7 @@ test "a surplus passes over those who are already elected" with scenarios {
 }
 
 test "a board with an empty seat exits with 1" with scenarios {
-  election = "candidate A: Ada\ncandidate B: Bo\ncandidate C: Cy\ncandidate D: Dev\n"
-    + "tie rule: forwards\nlot: ABCD\nseats: 3\n"
-    + "ballots: 4\nA\nA\nCA\nD\n"
+  election = header(among: 4, :forwards, seats: 3) + body("A\nA\nCA\nD\n")
   with_tool(() => {
     expect run_both_ways(election, "--withdraw C --withdraw D") == CommandResult {
       exit_code: 1,
@@ -750,8 +734,7 @@ test "a board with an empty seat exits with 1" with scenarios {
 }
 
 test "a board with no valid ballot elects nobody" with scenarios {
-  election = "candidate A: Ada\ncandidate B: Bo\ntie rule: forwards\nlot: AB\nseats: 2\n"
-    + "ballots: 2\n-\nAA\n"
+  election = header(among: 2, :forwards, seats: 2) + body("-\nAA\n")
   with_tool(() => {
     expect run_both_ways(election) == CommandResult {
       exit_code: 1,
@@ -795,15 +778,8 @@ test "both of a board's reports match a plain count" (seed: u64, method: Method)
   })
 }
 
-// Each paper comes with how many there are of it.
-fn two_seats(among: Int, papers: [(Size, Str)]) -> Text {
-  names = ["A: Ada", "B: Bo", "C: Cy", "D: Dev"][..among].map(name => "candidate {name}\n").join("")
-  lines = papers.map(((number, paper)) => "{paper}\n".repeat(number)).join("")
-  "{names}tie rule: backwards\nlot: {"ABCD".first_bytes(among)}\nseats: 2\nballots: {lines.count("\n")}\n{lines}"
-}
-
 test "a board with two decimal places" with scenarios {
-  election = two_seats(among: 4, [
+  election = header(among: 4, :backwards, seats: 2) + body(copies([
     (17, "AB"),
     (30, "AC"),
     (9, "AD"),
@@ -812,7 +788,7 @@ test "a board with two decimal places" with scenarios {
     (23, "C"),
     (14, "D"),
     (1, "-"),
-  ])
+  ]))
   with_tool(() => {
     expect run_both_ways(election, "--decimals 2") == CommandResult {
       stdout: """
@@ -860,8 +836,8 @@ test "a board with two decimal places" with scenarios {
 }
 
 test "totals that only print alike aren't a tie" with scenarios {
-  election =
-    two_seats(among: 4, [(6, "AB"), (3, "AD"), (3, "A"), (5, "BA"), (3, "C"), (2, "DB"), (1, "-")])
+  election = header(among: 4, :backwards, seats: 2)
+    + body(copies([(6, "AB"), (3, "AD"), (3, "A"), (5, "BA"), (3, "C"), (2, "DB"), (1, "-")]))
   with_tool(() => {
     expect run_both_ways(election, "--decimals 1") == CommandResult {
       stdout: """
@@ -920,7 +896,7 @@ test "totals that only print alike aren't a tie" with scenarios {
 }
 
 test "a recount in whole votes" with scenarios {
-  election = two_seats(among: 4, [
+  election = header(among: 4, :backwards, seats: 2) + body(copies([
     (1302, "AB"),
     (401, "AC"),
     (50, "A"),
@@ -928,7 +904,7 @@ test "a recount in whole votes" with scenarios {
     (700, "B"),
     (998, "C"),
     (3, "-"),
-  ])
+  ]))
   with_tool(() => {
     expect run_both_ways(election, "--decimals 0 --withdraw D") == CommandResult {
       stdout: """
@@ -986,7 +962,7 @@ test "a recount in whole votes" with scenarios {
 }
 
 test "`--decimals` changes nothing for one seat" with scenarios {
-  five_ballots = three_candidates.replace("CBA", "ABC") + "ballots: 5\nA\nA\nB\nB\nCB\n"
+  five_ballots = header(among: 3, :backwards, lot: "ABC") + body("A\nA\nB\nB\nCB\n")
   election = each(chair, five_ballots[..])
   options = each("", "--json", "-w B")
   with_tool(() => {
@@ -1015,7 +991,7 @@ test "a wrong `--decimals` is refused without waiting for input" with scenarios 
 }
 
 test "a board's JSON with two decimal places" with scenarios {
-  election = two_seats(among: 4, [
+  election = header(among: 4, :backwards, seats: 2) + body(copies([
     (17, "AB"),
     (30, "AC"),
     (9, "AD"),
@@ -1024,7 +1000,7 @@ test "a board's JSON with two decimal places" with scenarios {
     (23, "C"),
     (14, "D"),
     (1, "-"),
-  ])
+  ]))
   with_tool(() => {
     expect run_both_ways(election, "--json --decimals 2") == CommandResult {
       stdout: """
@@ -1113,7 +1089,8 @@ test "a board's JSON with two decimal places" with scenarios {
 }
 
 test "a board's JSON in whole votes" with scenarios {
-  election = two_seats(among: 3, [(5, "AB"), (2, "AC"), (2, "B"), (2, "C"), (1, "-")])
+  election = header(among: 3, :backwards, seats: 2)
+    + body(copies([(5, "AB"), (2, "AC"), (2, "B"), (2, "C"), (1, "-")]))
   with_tool(() => {
     expect run_both_ways(election, "--json --decimals 0") == CommandResult {
       stdout: """
@@ -1197,7 +1174,8 @@ test "a board's JSON in whole votes" with scenarios {
 }
 
 test "`--decimals 5` shows every place" with scenarios {
-  election = two_seats(among: 3, [(5, "AB"), (2, "AC"), (2, "B"), (2, "C"), (1, "-")])
+  election = header(among: 3, :backwards, seats: 2)
+    + body(copies([(5, "AB"), (2, "AC"), (2, "B"), (2, "C"), (1, "-")]))
   with_tool(() => {
     expect run_both_ways(election, "--decimals 5") == CommandResult {
       stdout: """
@@ -1275,7 +1253,7 @@ test "the last `--decimals` counts, but an earlier wrong one is refused" with sc
 }
 
 test "a shortened report says that totals which look equal may differ" with scenarios {
-  election = "seats: 2\n" + election_among(3, cast: 9, "AB\nA\nA\nA\nA\nB\nB\nC\nC\n")
+  election = "seats: 2\n" + header(among: 3) + body("AB\nA\nA\nA\nA\nB\nB\nC\nC\n")
   with_tool(() => {
     expect run_both_ways(election, "--decimals 2 --decimals 0") == CommandResult {
       stdout: """
