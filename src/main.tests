@@ -42,6 +42,11 @@ fn run_both_ways(election: Str, options: Str = "") -> CommandResult {
   result
 }
 
+// A report's lines, without the spaces that line up its columns.
+fn unpadded_lines(report: Str) -> List<Text> {
+  report.lines().map(line => line.words().list().join(" "))
+}
+
 test "the sample election, from a file or from standard input" with scenarios {
   with_tool(() => {
     expect run_command("chair.txt") == CommandResult { stdout: chair_report }
@@ -534,10 +539,7 @@ test "the text report says just what a plain count does" (seed: u64, method: Met
     with scenarios {
   poll = any_poll(seed, method)
   expected = wording.lines_of(model.expected_report(poll))
-  with_tool(() => {
-    // Without the padding of the columns.
-    expect run_poll(poll, "").stdout.lines().map(line => line.words().list().join(" ")) == expected
-  })
+  with_tool(() => { expect unpadded_lines(run_poll(poll, "").stdout) == expected })
 }
 
 test "rows count the same with tabs as with commas" (seed: u64, method: Method) with scenarios {
@@ -773,24 +775,24 @@ test "both of a board's reports match a plain count" (seed: u64, method: Method)
     expect json.decode_strict<BoardReport>(result.stdout) == expected
     expect result.exit_code == if expected.winners.size == seats { 0 } else { 1 }
 
-    lines = run_poll(poll, "", seats).stdout.lines().map(line => line.words().list().join(" "))
-    expect lines == wording.lines_of_board(expected)
+    expect unpadded_lines(run_poll(poll, "", seats).stdout) == wording.lines_of_board(expected)
   })
 }
 
+fn board_of_102() -> Text {
+  for_ada = copies([(17, "AB"), (30, "AC"), (9, "AD"), (1, "A")])
+  others = copies([(7, "B"), (23, "C"), (14, "D"), (1, "-")])
+  header(among: 4, :backwards, seats: 2) + body(for_ada + others)
+}
+
+fn board_of_12() -> Text {
+  lines = copies([(5, "AB"), (2, "AC"), (2, "B"), (2, "C"), (1, "-")])
+  header(among: 3, :backwards, seats: 2) + body(lines)
+}
+
 test "a board with two decimal places" with scenarios {
-  election = header(among: 4, :backwards, seats: 2) + body(copies([
-    (17, "AB"),
-    (30, "AC"),
-    (9, "AD"),
-    (1, "A"),
-    (7, "B"),
-    (23, "C"),
-    (14, "D"),
-    (1, "-"),
-  ]))
   with_tool(() => {
-    expect run_both_ways(election, "--decimals 2") == CommandResult {
+    expect run_both_ways(board_of_102(), "--decimals 2") == CommandResult {
       stdout: """
         Ballots cast: 102
         Invalid: 1 blank, 0 with a repeated candidate, 0 with an unknown mark
@@ -991,18 +993,8 @@ test "a wrong `--decimals` is refused without waiting for input" with scenarios 
 }
 
 test "a board's JSON with two decimal places" with scenarios {
-  election = header(among: 4, :backwards, seats: 2) + body(copies([
-    (17, "AB"),
-    (30, "AC"),
-    (9, "AD"),
-    (1, "A"),
-    (7, "B"),
-    (23, "C"),
-    (14, "D"),
-    (1, "-"),
-  ]))
   with_tool(() => {
-    expect run_both_ways(election, "--json --decimals 2") == CommandResult {
+    expect run_both_ways(board_of_102(), "--json --decimals 2") == CommandResult {
       stdout: """
         \{
           "title": null,
@@ -1089,10 +1081,8 @@ test "a board's JSON with two decimal places" with scenarios {
 }
 
 test "a board's JSON in whole votes" with scenarios {
-  election = header(among: 3, :backwards, seats: 2)
-    + body(copies([(5, "AB"), (2, "AC"), (2, "B"), (2, "C"), (1, "-")]))
   with_tool(() => {
-    expect run_both_ways(election, "--json --decimals 0") == CommandResult {
+    expect run_both_ways(board_of_12(), "--json --decimals 0") == CommandResult {
       stdout: """
         \{
           "title": null,
@@ -1174,10 +1164,8 @@ test "a board's JSON in whole votes" with scenarios {
 }
 
 test "`--decimals 5` shows every place" with scenarios {
-  election = header(among: 3, :backwards, seats: 2)
-    + body(copies([(5, "AB"), (2, "AC"), (2, "B"), (2, "C"), (1, "-")]))
   with_tool(() => {
-    expect run_both_ways(election, "--decimals 5") == CommandResult {
+    expect run_both_ways(board_of_12(), "--decimals 5") == CommandResult {
       stdout: """
         Ballots cast: 12
         Invalid: 1 blank, 0 with a repeated candidate, 0 with an unknown mark
@@ -1230,8 +1218,7 @@ test "`--decimals` shortens a board's figures, says so, and changes nothing else
       in_full = run_poll(poll, options, seats)
       result = run_poll(poll, "{options} --decimals {places}", seats)
       expect result.exit_code == in_full.exit_code
-      expect result.stdout.lines().map(line => line.words().list().join(" "))
-        == by_hand.shorten(in_full.stdout, places)
+      expect unpadded_lines(result.stdout) == by_hand.shorten(in_full.stdout, places)
       if places == 5 { expect result == in_full }
       if options == "" { continue }
 
