@@ -42,7 +42,7 @@ test "a lone word can be a ranking" {
   expect parse_ballot("BLANK,", 14) fails :unknown_mark
 }
 
-test "every line is a ballot, unless it's empty" {
+test "every line is a ballot, unless it's empty or has only spaces" {
   var piles = Piles.new(), papers = Papers {}
   add_lines(edit papers, "AB\r\n\n  \r\n - \nBB\nZ\n C", 3)
   piles.add(edit papers)

@@ -32,6 +32,7 @@ test "a board with slates matches a plain count" (
     title: none,
     names: poll.letters.map(each => "Name {each}"),
     tie_rule,
+    seats,
     cast: rankings.size,
   }
 
@@ -44,7 +45,14 @@ test "a board with slates matches a plain count" (
 test "a round adds up when active and exhausted both end in a half" {
   rankings: List<List<Candidate>> = [[0, 1], [0, 1], [0], [0], [1], [1], [2], [2]]
   tie_rule = TieRule { method: :lot, lot: [0, 1, 2] }
-  election = Election { title: none, names: ["Ada", "Bo", "Cy"], tie_rule, cast: rankings.size }
+  election = Election {
+    title: none,
+    names: ["Ada", "Bo", "Cy"],
+    tie_rule,
+    seats: 2,
+    cast: rankings.size,
+  }
+
   report = render_board(election, boards.count(ledger_of(rankings), 3, 2, [], tie_rule), places: 0)
 
   rounds = json.decode_strict<BoardReport<Int>>(report).rounds
