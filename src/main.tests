@@ -1,8 +1,6 @@
 // Runs the real main on a simulated machine. The tests in command/ use the helpers here, and have a
 // file for each subject.
 import json
-import sim
-import tasks
 import server/scenarios { CommandResult, run_command, start_command, write_file }
 import ./board_model { BoardReport }
 import ./by_hand
@@ -14,11 +12,11 @@ import ./ties { Method }
 import ./wording
 import ./command/polls { any_export, any_poll, run_poll }
 
-const chair: Str = embed "../samples/chair.txt"
+pub const chair: Str = embed "../samples/chair.txt"
 const chair_report: Str = embed "../samples/chair.report.txt"
 const chair_json: Str = embed "../samples/chair.report.json"
-const board: Str = embed "../samples/board.txt"
-const board_report: Str = embed "../samples/board.report.txt"
+pub const board: Str = embed "../samples/board.txt"
+pub const board_report: Str = embed "../samples/board.report.txt"
 const recount: Str = embed "../samples/board_recount.txt"
 const recount_report: Str = embed "../samples/board_recount.report.txt"
 const recount_json: Str = embed "../samples/board_recount.report.json"
@@ -27,12 +25,9 @@ pub fn with_tool(scene: fn()) {
   scenarios.run(main, autostart: false, files: [("chair.txt", chair)], scene)
 }
 
-fn refused(message: Str) -> CommandResult {
+pub fn refused(message: Str) -> CommandResult {
   CommandResult { exit_code: 2, stderr: "runoff: {message}\n" }
 }
-
-const no_last_ending = "the last line has no line ending, so the input may have been cut short. "
-  + "If you know that it's whole, adding one will do"
 
 // Expects the same result from a file as from a pipe, and returns it.
 pub fn run_both_ways(election: Str, options: Str = "") -> CommandResult {
@@ -86,111 +81,6 @@ test "an election with no valid ballot has a report, and exits with 1" with scen
   })
 }
 
-test "a file with too few or too many ballots isn't counted" with scenarios {
-  with_tool(() => {
-    expect run_command("", input: chair.trim_suffix("A=B\n"))
-      == refused("the header says `ballots: 16`, but the file has 15")
-    expect run_command("", input: chair + "A\n")
-      == refused("the header says `ballots: 16`, but the file has 17")
-  })
-}
-
-test "input that's cut inside its last ballot is refused" with scenarios {
-  whole = header(among: 3, :backwards, lot: "CBA") + body("A\nA\nB\nB\nCB\n")
-  with_tool(() => {
-    expect run_both_ways(whole).stdout.contains("Bo (B) is elected")
-    expect run_both_ways(whole.trim_suffix("B\n")) == refused(no_last_ending)
-  })
-}
-
-test "the last byte has to be a line feed, whatever the last line is" with scenarios {
-  rest =
-    each("ballots: 0", "ballots: 0\n  ", "ballots: 1\nCB", "ballots: 1\r\nCB", "ballots: 1\nC?")
-  election = header(among: 3, :backwards, lot: "CBA") + rest + each("", "\r")
-  with_tool(() => {
-    expect run_both_ways(election, each("", "--json")) == refused(no_last_ending)
-  })
-}
-
-test "any other reason to refuse the input comes before a missing line feed" with scenarios {
-  declarations = header(among: 3, :backwards, lot: "CBA")
-  cut = declarations + body("A\nA\nB\nB", cast: 5)
-  with_tool(() => {
-    expect run_both_ways(cut) == refused("the header says `ballots: 5`, but the file has 4")
-    expect run_both_ways(cut + "\nC", "-w D")
-      == refused("--withdraw: no candidate has the letter D")
-    expect run_both_ways(declarations.trim()) == refused("the file ends before its `ballots:` line")
-    expect run_both_ways(declarations + "ballots:")
-      == refused("line 6: expected the number of ballots that were cast")
-  })
-}
-
-test "input that's cut at any byte is refused, or has the report of the whole" with scenarios {
-  rest = each("ballots: 5\nA\nA\nB\nB\nC,B\n \n", "ballots: 01\nA\n")
-  whole = (header(among: 3, :backwards, lot: "CBA") + rest).replace("\n", each("\n", "\r\n"))
-  with_tool(() => {
-    expected = run_both_ways(whole)
-    expect expected.exit_code == 0
-    for size in 0..whole.size {
-      result = run_both_ways(whole.first_bytes(size))
-      expect result == expected or (result.exit_code, result.stdout) == (2, "")
-    }
-  })
-}
-
-test "input that can't be read, or has a bad header, is refused" with scenarios {
-  with_tool(() => {
-    expect run_command("x") == refused("\"x\": no such file or folder")
-    expect run_command("", input: "") == refused("the file ends before its `ballots:` line")
-    expect run_command("", input: chair.replace("backwards", "coin"))
-      == refused("line 7: the tie rule has to be backwards, forwards or lot")
-  })
-}
-
-// Each letter stands for 300 ballots, whose lines are padded to this width.
-fn blocks_of(letters: Str, width: Int) -> Text {
-  letters.char_list().map(letter => "{letter}{" ".repeat(width - 1)}\n".repeat(300)).join("")
-}
-
-const max_file_operations = 50
-
-test "a report is of one version of the file, whenever and however that changes" with scenarios {
-  width = each(8, 700)  // The wider file is sampled, and read on all cores.
-  declarations = header(among: 2, lot: "BA")
-  before = declarations + body(blocks_of("BBAAA", width))
-  after = match each(0..5) {
-    0 => declarations + body(blocks_of("AAABB", width))
-    1 => declarations.replace("Ada", "Eve") + body(blocks_of("BBBBA", width))
-    2 => declarations + body(blocks_of("BBBBAAA", width))
-    3 => declarations + body(blocks_of("BAA", width))
-    else => before + "B\n"
-  }
-
-  operation = each(1..=max_file_operations)
-  with_tool(() => {
-    write_file("election", before)
-    _ = tasks.sleep(1s)
-    (result, change) = sim.pause_at_file_operation(
-      operation,
-      1m,
-      () => run_command("election"),
-      _ => write_file("election", after),
-    )
-
-    if change is none {
-      expect result == run_command("", input: before)
-      return
-    }
-
-    expect operation < max_file_operations  // So none was left out.
-    if result.exit_code == 2 {
-      expect result.stdout == ""
-    } else {
-      expect [before, after].any(version => run_command("", input: version) == result)
-    }
-  })
-}
-
 test "a report that can't be written exits with 3" with scenarios {
   with_tool(() => {
     process = start_command("chair.txt")
@@ -211,23 +101,6 @@ test "a recount says who withdrew, and where their ballots went" with scenarios 
       Round 1
       """)
     expect report.count("Bo Lindqvist") == 1
-  })
-}
-
-test "only a candidate can be withdrawn" with scenarios {
-  with_tool(() => {
-    letter = each("E", "a", "AB")
-    expect run_command("-w {letter} chair.txt")
-      == refused("--withdraw: no candidate has the letter {letter}")
-  })
-}
-
-test "a mistyped withdrawal is refused without waiting for the ballots" with scenarios {
-  with_tool(() => {
-    process = start_command("-w A -w b")
-    process.type_text(header(among: 2, lot: "BA") + body("", cast: 2))
-    expect process.wait_for_exit(1m) == 2
-    expect process.stderr() == "runoff: --withdraw: no candidate has the letter b\n"
   })
 }
 
@@ -262,13 +135,6 @@ test "`seats: 1` changes nothing in a report" with scenarios {
     expected = run_both_ways(election, options)
     expect expected.exit_code == 0
     expect run_both_ways(election.replace("ballots:", "seats: 1\nballots:"), options) == expected
-  })
-}
-
-test "more seats than candidates are refused" with scenarios {
-  with_tool(() => {
-    expect run_both_ways("seats: 4\n" + header(among: 3, :backwards, lot: "CBA") + body("A\n"))
-      == refused("line 7: `seats:` has to be a whole number from 1 to the number of candidates")
   })
 }
 
@@ -648,22 +514,6 @@ test "`--decimals` changes nothing for one seat" with scenarios {
   })
 }
 
-test "`--decimals` takes only one digit from 0 to 5" with scenarios {
-  value = each("6", "9", "10", "02", "+2", "-0", "-1", "2.0", "two", "/", "\u{662}", "")
-  with_tool(() => {
-    expect run_both_ways(each(board, chair), "--decimals={value}")
-      == refused("--decimals: has to be one digit from 0 to 5 (see --help)")
-  })
-}
-
-test "a wrong `--decimals` is refused without waiting for input" with scenarios {
-  with_tool(() => {
-    process = start_command(each("--decimals 6", "--decimals"))
-    expect process.wait_for_exit(1m) == 2
-    expect process.stderr().contains("--decimals")
-  })
-}
-
 test "a board's JSON with two decimal places" with scenarios {
   with_tool(() => {
     expect run_both_ways(board_of_102(), "--json --decimals 2") == CommandResult {
@@ -902,15 +752,6 @@ test "`--decimals` shortens a board's figures, says so, and changes nothing else
   })
 }
 
-test "the last `--decimals` counts, but an earlier wrong one is refused" with scenarios {
-  with_tool(() => {
-    expect run_both_ways(board, "--decimals 2 --decimals 5")
-      == CommandResult { stdout: board_report }
-    expect run_both_ways(board, "--decimals 9 --decimals 2")
-      == refused("--decimals: has to be one digit from 0 to 5 (see --help)")
-  })
-}
-
 test "a shortened report says that totals which look equal may differ" with scenarios {
   election = "seats: 2\n" + header(among: 3) + body("AB\nA\nA\nA\nA\nB\nB\nC\nC\n")
   with_tool(() => {
@@ -960,20 +801,6 @@ test "a shortened report says that totals which look equal may differ" with scen
         Rounds with a tie: none
 
         """,
-    }
-  })
-}
-
-test "a wrong option is refused among any others, just as when it's alone" with scenarios {
-  wrong = each("--decimals 6", "--decimals 02", "--decimals=", "--decimals two", "-w Z", "--json=1")
-  right = ["", "--decimals 0", "--decimals 5 --decimals 2", "-w A", "--json"]
-  with_tool(() => {
-    alone = run_command(wrong, input: board)
-    expect (alone.exit_code, alone.stdout) == (2, "")
-    for before in right {
-      for after in right {
-        expect run_command("{before} {wrong} {after}", input: board) == alone
-      }
     }
   })
 }
