@@ -6,20 +6,14 @@ import ./board_model { BoardReport }
 import ./by_hand
 import ./election_texts { body, copies, header }
 import ./figures { Places }
-import ./json_report { Report }
-import ./model
 import ./ties { Method }
-import ./wording
-import ./command/polls { any_export, any_poll, run_poll }
+import ./command/polls { any_poll, run_poll }
 
 pub const chair: Str = embed "../samples/chair.txt"
 const chair_report: Str = embed "../samples/chair.report.txt"
 const chair_json: Str = embed "../samples/chair.report.json"
 pub const board: Str = embed "../samples/board.txt"
 pub const board_report: Str = embed "../samples/board.report.txt"
-const recount: Str = embed "../samples/board_recount.txt"
-const recount_report: Str = embed "../samples/board_recount.report.txt"
-const recount_json: Str = embed "../samples/board_recount.report.json"
 
 pub fn with_tool(scene: fn()) {
   scenarios.run(main, autostart: false, files: [("chair.txt", chair)], scene)
@@ -38,7 +32,7 @@ pub fn run_both_ways(election: Str, options: Str = "") -> CommandResult {
 }
 
 // A report's lines, without the spaces that line up its columns.
-fn unpadded_lines(report: Str) -> List<Text> {
+pub fn unpadded_lines(report: Str) -> List<Text> {
   report.lines().map(line => line.words().list().join(" "))
 }
 
@@ -62,258 +56,11 @@ test "a file saved on Windows counts the same" with scenarios {
   })
 }
 
-test "a tie that the lot settles is disclosed" with scenarios {
-  with_tool(() => {
-    report = run_command("", input: header(among: 2, lot: "BA") + body("A\nB\n")).stdout
-    expect report.contains("Tie rule: the lot B, A\n")
-    expect report.contains(
-      "Tie for last place: Ada (A), Bo (B).\n  Of those, first in the lot: Bo (B).\nBo (B) is eliminated"
-    )
-    expect report.ends_with("Rounds with a tie: 1\n")
-  })
-}
-
-test "an election with no valid ballot has a report, and exits with 1" with scenarios {
-  with_tool(() => {
-    result = run_command("", input: header(among: 2, lot: "BA") + body(each("", "-\n")))
-    expect result.exit_code == 1
-    expect result.stdout.ends_with("since no ballot is in play.\n\nRounds with a tie: none\n")
-  })
-}
-
 test "a report that can't be written exits with 3" with scenarios {
   with_tool(() => {
     process = start_command("chair.txt")
     process.close_output()
     expect process.wait_for_exit(1m) == 3
-  })
-}
-
-test "a recount says who withdrew, and where their ballots went" with scenarios {
-  with_tool(() => {
-    report = run_command("--withdraw B chair.txt").stdout
-    expect report.contains("""
-      Bo Lindqvist (B) is withdrawn, with 4 ballots to transfer:
-        to Ada Okafor (A)   1
-        to Chloé Marin (C)  2
-        exhausted           1
-
-      Round 1
-      """)
-    expect report.count("Bo Lindqvist") == 1
-  })
-}
-
-test "the JSON report matches a plain count" (seed: u64, method: Method) with scenarios {
-  poll = each(any_poll(seed, method), any_export(seed, method))
-  expected = model.expected_report(poll)
-  with_tool(() => {
-    result = run_poll(poll, "--json")
-    expect json.decode_strict<Report>(result.stdout) == expected
-    expect result.exit_code == if expected.winner is none { 1 } else { 0 }
-  })
-}
-
-test "the text report says just what a plain count does" (seed: u64, method: Method)
-    with scenarios {
-  poll = any_poll(seed, method)
-  expected = wording.lines_of(model.expected_report(poll))
-  with_tool(() => { expect unpadded_lines(run_poll(poll, "").stdout) == expected })
-}
-
-test "the sample board" with scenarios {
-  with_tool(() => {
-    expect run_both_ways(board) == CommandResult { stdout: board_report }
-  })
-}
-
-test "`seats: 1` changes nothing in a report" with scenarios {
-  nine_ballots = header(among: 3, :backwards, lot: "CAB") + body("A\nA\nA\nA\nB\nB\nB\nC\nC\n")
-  election = each(chair, nine_ballots[..])
-  options = each("", "--json", "-w B")
-  with_tool(() => {
-    expected = run_both_ways(election, options)
-    expect expected.exit_code == 0
-    expect run_both_ways(election.replace("ballots:", "seats: 1\nballots:"), options) == expected
-  })
-}
-
-test "a board's recount, with both kinds of tie" with scenarios {
-  with_tool(() => {
-    expect run_both_ways(recount, "--withdraw F") == CommandResult { stdout: recount_report }
-    expect run_both_ways(recount, "--json --withdraw F") == CommandResult { stdout: recount_json }
-  })
-}
-
-test "a surplus passes over those who are already elected" with scenarios {
-  election = "seats: 4\n"
-    + header(among: 6, lot: "FEDCBA")
-    + body("AE\nAE\nAE\nAE\nAE\nBACE\nBACE\nBACE\nBACE\nBACE\nCD\nCD\nCD\nCD\nD\nD\nE\n")
-  with_tool(() => {
-    expect run_both_ways(election) == CommandResult {
-      stdout: """
-        Ballots cast: 17
-        Invalid: 0 blank, 0 with a repeated candidate, 0 with an unknown mark
-        Tie rule: the lot F, E, D, C, B, A
-        Seats: 4
-        Quota: 4
-
-        Round 1
-          Ada (A)     5.00000
-          Bo (B)      5.00000
-          Cy (C)      4.00000
-          Dev (D)     2.00000
-          Eve (E)     1.00000
-          Fay (F)     0.00000
-          Active     17.00000
-          Exhausted   0.00000
-          Invalid     0.00000
-          Cast       17.00000
-        Ada (A) is elected, having reached the quota.
-        Bo (B) is elected, having reached the quota.
-        Cy (C) is elected, having reached the quota.
-        Tie for the largest surplus: Ada (A), Bo (B).
-          Of those, first in the lot: Bo (B).
-        Bo (B) has a surplus, with 5 ballots to transfer, worth 1.00000:
-          to Eve (E)  1.00000
-
-        Round 2
-          Ada (A)     5.00000
-          Bo (B)      4.00000
-          Cy (C)      4.00000
-          Dev (D)     2.00000
-          Eve (E)     2.00000
-          Fay (F)     0.00000
-          Active     17.00000
-          Exhausted   0.00000
-          Invalid     0.00000
-          Cast       17.00000
-        Ada (A) has a surplus, with 5 ballots to transfer, worth 1.00000:
-          to Eve (E)  1.00000
-
-        Round 3
-          Ada (A)     4.00000
-          Bo (B)      4.00000
-          Cy (C)      4.00000
-          Dev (D)     2.00000
-          Eve (E)     3.00000
-          Fay (F)     0.00000
-          Active     17.00000
-          Exhausted   0.00000
-          Invalid     0.00000
-          Cast       17.00000
-        Fay (F) is eliminated, with no ballots to transfer.
-
-        Round 4
-          Ada (A)     4.00000
-          Bo (B)      4.00000
-          Cy (C)      4.00000
-          Dev (D)     2.00000
-          Eve (E)     3.00000
-          Active     17.00000
-          Exhausted   0.00000
-          Invalid     0.00000
-          Cast       17.00000
-        Dev (D) is eliminated, with 2 ballots to transfer, worth 2.00000:
-          exhausted  2.00000
-
-        Round 5
-          Ada (A)     4.00000
-          Bo (B)      4.00000
-          Cy (C)      4.00000
-          Eve (E)     3.00000
-          Active     15.00000
-          Exhausted   2.00000
-          Invalid     0.00000
-          Cast       17.00000
-        Eve (E) is elected without the quota, since there's a seat for everyone left.
-
-        Elected: Ada (A), Bo (B), Cy (C), Eve (E)
-        Rounds with a tie: 1
-
-        """,
-    }
-  })
-}
-
-test "a board with an empty seat exits with 1" with scenarios {
-  election = header(among: 4, :forwards, seats: 3) + body("A\nA\nCA\nD\n")
-  with_tool(() => {
-    expect run_both_ways(election, "--withdraw C --withdraw D") == CommandResult {
-      exit_code: 1,
-      stdout: """
-        Ballots cast: 4
-        Invalid: 0 blank, 0 with a repeated candidate, 0 with an unknown mark
-        Tie rule: earlier rounds from the first forwards, then the lot A, B, C, D
-        Seats: 3
-        Quota: 1
-
-        Cy (C) is withdrawn, with 1 ballot to transfer, worth 1.00000:
-          to Ada (A)  1.00000
-
-        Dev (D) is withdrawn, with 1 ballot to transfer, worth 1.00000:
-          exhausted  1.00000
-
-        Round 1
-          Ada (A)    3.00000
-          Bo (B)     0.00000
-          Active     3.00000
-          Exhausted  1.00000
-          Invalid    0.00000
-          Cast       4.00000
-        Ada (A) is elected, having reached the quota.
-        Bo (B) is elected without the quota, since there's a seat for everyone left.
-
-        Elected: Ada (A), Bo (B)
-        Empty seats: 1
-        Rounds with a tie: none
-
-        """,
-    }
-  })
-}
-
-test "a board with no valid ballot elects nobody" with scenarios {
-  election = header(among: 2, :forwards, seats: 2) + body("-\nAA\n")
-  with_tool(() => {
-    expect run_both_ways(election) == CommandResult {
-      exit_code: 1,
-      stdout: """
-        Ballots cast: 2
-        Invalid: 1 blank, 1 with a repeated candidate, 0 with an unknown mark
-        Tie rule: earlier rounds from the first forwards, then the lot A, B
-        Seats: 2
-        Quota: 1
-
-        Round 1
-          Ada (A)    0.00000
-          Bo (B)     0.00000
-          Active     0.00000
-          Exhausted  0.00000
-          Invalid    2.00000
-          Cast       2.00000
-        Nobody is elected, since no ballot is in play.
-
-        Elected: nobody
-        Empty seats: 2
-        Rounds with a tie: none
-
-        """,
-    }
-  })
-}
-
-test "both of a board's reports match a plain count" (seed: u64, method: Method) with scenarios {
-  poll = any_poll(seed, method)
-  if poll.letters.size == 1 { return }
-  seats = 2 + Int(seed % u64(poll.letters.size - 1))
-  expected = board_model.expected_report(poll, seats)
-  with_tool(() => {
-    result = run_poll(poll, "--json", seats)
-    expect json.decode_strict<BoardReport>(result.stdout) == expected
-    expect result.exit_code == if expected.winners.size == seats { 0 } else { 1 }
-
-    expect unpadded_lines(run_poll(poll, "", seats).stdout) == wording.lines_of_board(expected)
   })
 }
 
