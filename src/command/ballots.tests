@@ -270,6 +270,55 @@ test "a row may be quoted whole, and any other quote is an unknown mark" with sc
   })
 }
 
+test "a byte order mark after a quote is an unknown mark, and so is a comment" with scenarios {
+  lines = "\"\u{feff}A,B\"\n\u{feff}\"A,B\"\nB\n# late ballot\n"
+  election = "# The lot was drawn at the meeting.\n" + header(among: 3, lot: "AB, C") + body(lines)
+  with_tool(() => {
+    expect run_both_ways(election) == CommandResult {
+      stdout: """
+        Ballots cast: 4
+        Invalid: 0 blank, 0 with a repeated candidate, 2 with an unknown mark
+        Tie rule: the lot A, B, C
+
+        Round 1
+          Ada (A)    1
+          Bo (B)     1
+          Cy (C)     0
+          Active     2
+          Exhausted  0
+          Invalid    2
+          Cast       4
+        Nobody has the 2 needed for a majority.
+        Cy (C) is eliminated, with no ballots to transfer.
+
+        Round 2
+          Ada (A)    1
+          Bo (B)     1
+          Active     2
+          Exhausted  0
+          Invalid    2
+          Cast       4
+        Nobody has the 2 needed for a majority.
+        Tie for last place: Ada (A), Bo (B).
+          Of those, first in the lot: Ada (A).
+        Ada (A) is eliminated, with 1 ballot to transfer:
+          to Bo (B)  1
+
+        Round 3
+          Bo (B)     2
+          Active     2
+          Exhausted  0
+          Invalid    2
+          Cast       4
+        Bo (B) is elected, with a majority of the active ballots.
+
+        Rounds with a tie: 2
+
+        """,
+    }
+  })
+}
+
 test "rows count the same in quotes, or after a byte order mark" (seed: u64, method: Method)
     with scenarios {
   poll = any_poll(seed, method)

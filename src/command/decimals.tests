@@ -235,6 +235,59 @@ test "a shortened report says that totals which look equal may differ" with scen
   })
 }
 
+test "a half goes up, except in a round's exhausted total" with scenarios {
+  election = header(among: 3, seats: 2) + body("AB\nAB\nA\nA\nB\nB\nC\nC\n")
+  with_tool(() => {
+    expect run_both_ways(election, "--decimals 0") == CommandResult {
+      stdout: """
+        Ballots cast: 8
+        Invalid: 0 blank, 0 with a repeated candidate, 0 with an unknown mark
+        Tie rule: the lot A, B, C
+        Seats: 2
+        Quota: 3
+        Rounded: votes are counted to 5 decimal places and shown to 0, so totals that look equal may differ
+
+        Round 1
+          Ada (A)    4
+          Bo (B)     2
+          Cy (C)     2
+          Active     8
+          Exhausted  0
+          Invalid    0
+          Cast       8
+        Ada (A) is elected, having reached the quota.
+        Ada (A) has a surplus, with 4 ballots to transfer, worth 1:
+          to Bo (B)  1
+          exhausted  1
+
+        Round 2
+          Ada (A)    3
+          Bo (B)     3
+          Cy (C)     2
+          Active     8
+          Exhausted  0
+          Invalid    0
+          Cast       8
+        Cy (C) is eliminated, with 2 ballots to transfer, worth 2:
+          exhausted  2
+
+        Round 3
+          Ada (A)    3
+          Bo (B)     3
+          Active     6
+          Exhausted  2
+          Invalid    0
+          Cast       8
+        Bo (B) is elected without the quota, since there's a seat for everyone left.
+
+        Elected: Ada (A), Bo (B)
+        Rounds with a tie: none
+
+        """,
+    }
+  })
+}
+
 test "a recount in whole votes" with scenarios {
   election = header(among: 4, :backwards, seats: 2) + body(copies([
     (1302, "AB"),

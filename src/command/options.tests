@@ -11,6 +11,13 @@ test "only a candidate can be withdrawn" with scenarios {
   })
 }
 
+test "a candidate can't be withdrawn by name" with scenarios {
+  with_tool(() => {
+    expect run_both_ways(header(among: 2) + body("A\n"), "--withdraw Bo")
+      == refused("--withdraw: no candidate has the letter Bo")
+  })
+}
+
 test "a mistyped withdrawal is refused without waiting for the ballots" with scenarios {
   with_tool(() => {
     process = start_command("-w A -w b")

@@ -24,6 +24,13 @@ test "input that can't be read, or has a bad header, is refused" with scenarios 
   })
 }
 
+test "names that differ only in case are refused" with scenarios {
+  with_tool(() => {
+    expect run_both_ways(header(among: 2, names: ["Ada", "ADA"]) + body("A\n"))
+      == refused("line 2: two candidates have this name")
+  })
+}
+
 test "more seats than candidates are refused" with scenarios {
   with_tool(() => {
     expect run_both_ways("seats: 4\n" + header(among: 3, :backwards, lot: "CBA") + body("A\n"))
