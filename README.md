@@ -139,7 +139,7 @@ The work around those is only tested: reading the header and the options, passin
 - A ballot is the same with a byte order mark before it, unless it already starts with one. With that exception, it's also the same when it's quoted whole, if it has no quote of its own.
 - A row has the same ballot with tabs as with commas, if its cells have no control characters.
 
-**From the ballots that were read to the rounds, for one seat** (`count` in src/rounds.stet, and its callers):
+**From the ballots that were read to the rounds, for one seat** (`count` in src/one_seat.stet, and its callers):
 
 - In every round, active, exhausted and invalid ballots add up to the number that were read.
 - Squeezing a ballot never changes the order of the names that stay, and neither drops nor adds one.

@@ -12,7 +12,7 @@ import ./fast_lines
 import ./forecasts { Forecast, WrongForecast }
 import ./ledgers { Ledger }
 import ./piles { Piles }
-import ./rounds { Count }
+import ./one_seat
 import ./samples
 import ./stretches { Plan, Span }
 
@@ -61,7 +61,7 @@ pub fn open(path: Path?) -> ElectionFile {
   ElectionFile { election, file, version, input, header_has_ending }
 }
 
-pub type Outcome = one_seat(Count) | board(boards.Count)
+pub type Outcome = one_seat(one_seat.Count) | board(boards.Count)
 
 pub fn Outcome.fills_every_seat(self) -> Bool {
   match self {
@@ -129,7 +129,7 @@ fn count_all(take parts: List<Piles>, election: Election, withdrawn: [Candidate]
 
   (candidate_count, rule) = (election.candidate_count(), election.tie_rule)
   if election.seats == 1 {
-    :one_seat(rounds.count(ledger, candidate_count, withdrawn, rule))
+    :one_seat(one_seat.count(ledger, candidate_count, withdrawn, rule))
   } else {
     :board(boards.count(ledger, candidate_count, election.seats, withdrawn, rule))
   }
@@ -189,11 +189,11 @@ fn LargeFile.count_sample(
   election: Election,
   withdrawn: [Candidate],
   forecast: Forecast,
-) -> Count {
+) -> one_seat.Count {
   claim if forecast == Forecast.unknown() { never fails WrongForecast }
 
   ledger = Ledger.of(@read(one_in, election, forecast))
-  rounds.count(ledger, election.candidate_count(), withdrawn, election.tie_rule)
+  one_seat.count(ledger, election.candidate_count(), withdrawn, election.tie_rule)
 }
 
 // Reads one part in `one_in` of each stretch.

@@ -1,7 +1,7 @@
 import random
 import ./candidates { CandidateCount }
 import ./helpers { any_ranking, ledger_of, piles_of }
-import ./rounds { Count }
+import ./one_seat { Count }
 import ./ties { TieRule }
 
 // The rest of the sixteen aren't candidates.
@@ -18,7 +18,7 @@ fn counted(
   forecast: Forecast,
 ) -> Count {
   rule = TieRule { method: :backwards, lot: everyone(count) }
-  rounds.count(ledger_of(rankings, forecast), count, withdrawn, rule)
+  one_seat.count(ledger_of(rankings, forecast), count, withdrawn, rule)
 }
 
 test "a forecast allows only the eliminations that it foresaw" {

@@ -7,9 +7,9 @@ import ./election_files { Outcome }
 import ./elections { Election }
 import ./figures { Balance, Figure, Places }
 import ./handovers { one_vote }
-import ./ledgers { Transfer }
+import ./ledgers
 import ./piles { Invalid, Votes }
-import ./rounds { Count, Round }
+import ./one_seat
 import ./ties { Method, Tie }
 
 pub data Report {
@@ -92,7 +92,7 @@ pub fn render(election: Election, outcome: Outcome, places: Places) -> Text {
   }
 }
 
-fn render_one_seat(election: Election, count: Count) -> Text {
+fn render_one_seat(election: Election, count: one_seat.Count) -> Text {
   report = Report {
     title: election.title,
     candidates: names(election),
@@ -108,14 +108,14 @@ fn render_one_seat(election: Election, count: Count) -> Text {
   json.pretty(json.encode(report)) + "\n"
 }
 
-fn report_round(number: Int, round: Round) -> RoundReport {
+fn report_round(number: Int, round: one_seat.Round) -> RoundReport {
   var report = RoundReport {
     round: number,
     votes: by_letter(round.votes, round.continuing),
     active: round.active,
     exhausted: round.exhausted,
     invalid: round.invalid,
-    majority: rounds.majority_of(round.active),
+    majority: one_seat.majority_of(round.active),
   }
 
   match round.decision {
@@ -130,7 +130,7 @@ fn report_round(number: Int, round: Round) -> RoundReport {
   report
 }
 
-fn report_transfer(transfer: Transfer) -> TransferReport {
+fn report_transfer(transfer: ledgers.Transfer) -> TransferReport {
   TransferReport {
     candidate: letter(transfer.from),
     ballots: transfer.ballots,

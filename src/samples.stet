@@ -2,7 +2,7 @@
 // result: a poor forecast only costs time and memory.
 import ./candidates { Candidate, max_candidates }
 import ./forecasts { Fate, Forecast }
-import ./rounds { Count, Round }
+import ./one_seat { Count, Round }
 
 // Whether the gap between two totals is within three standard errors, and so could be chance.
 fn is_close(a: Size, b: Size) -> Bool { (a - b).abs() <= 3 * (a + b).isqrt() }

@@ -7,7 +7,7 @@ fn sample_of(votes: [Size], withdrawn: [Candidate] = []) -> Count {
   var rankings = List<List<Candidate>>()
   for candidate, count in votes { rankings.grow_by(count, [candidate]) }
   rule = TieRule { method: :lot, lot: everyone(votes.size) }
-  rounds.count(ledger_of(rankings), votes.size, withdrawn, rule)
+  one_seat.count(ledger_of(rankings), votes.size, withdrawn, rule)
 }
 
 fn fates_for(votes: [Size], withdrawn: [Candidate] = []) -> List<Fate> {

@@ -7,9 +7,9 @@ import ./election_files { Outcome }
 import ./elections { Election }
 import ./figures { Balance, Figure, Places, all_places }
 import ./handovers { one_vote }
-import ./ledgers { Transfer }
+import ./ledgers
 import ./piles { Invalid }
-import ./rounds { Count, Round }
+import ./one_seat
 import ./ties { Tie }
 
 const no_winner = "Nobody is elected, since no ballot is in play.\n"
@@ -21,7 +21,7 @@ pub fn render(election: Election, outcome: Outcome, places: Places) -> Text {
   }
 }
 
-fn render_one_seat(election: Election, count: Count) -> Text {
+fn render_one_seat(election: Election, count: one_seat.Count) -> Text {
   var sections: List<Text> = [heading(election, count.cast, count.invalid)]
   for transfer in count.withdrawals {
     sections.push("{label(election, transfer.from)} is withdrawn" + movements(election, transfer))
@@ -80,7 +80,7 @@ fn heading(election: Election, cast: Size, invalid: Invalid) -> Text {
   text + "Tie rule: {method}\n"
 }
 
-fn totals(election: Election, round: Round, cast: Size) -> Text {
+fn totals(election: Election, round: one_seat.Round, cast: Size) -> Text {
   var rows = round.continuing.map(each => (label(election, each), round.votes[each]))
   rows.push(("Active", round.active))
   rows.push(("Exhausted", round.exhausted))
@@ -89,8 +89,8 @@ fn totals(election: Election, round: Round, cast: Size) -> Text {
   columns(rows)
 }
 
-fn decision(election: Election, round: Round) -> Text {
-  needed = rounds.majority_of(round.active).with_commas()
+fn decision(election: Election, round: one_seat.Round) -> Text {
+  needed = one_seat.majority_of(round.active).with_commas()
   match round.decision {
     :no_winner => no_winner
     :elected(winner) =>
@@ -122,7 +122,7 @@ fn disclosure(election: Election, tie: Tie) -> Text {
 }
 
 // Ends the sentence that says who leaves, and lists where their ballots go.
-fn movements(election: Election, transfer: Transfer) -> Text {
+fn movements(election: Election, transfer: ledgers.Transfer) -> Text {
   if transfer.ballots == 0 { return ", with no ballots to transfer.\n" }
 
   var rows = transfer.recipients().map(each => ("to {label(election, each)}", transfer.to[each]))

@@ -1,5 +1,5 @@
 // Why the claims on `count` leave only one possible result for the same ballots.
-part of rounds
+part of one_seat
 
 proof fn withdrawals_agree(
   a: [Transfer],

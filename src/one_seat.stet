@@ -1,5 +1,5 @@
-// The count itself: one round after another, until someone has a majority.
-part proofs/rounds, proofs/agreement
+// The count for one seat: one round after another, until someone has a majority.
+part proofs/one_seat, proofs/one_seat_agreement
 
 import ./ballots { Ballot }
 import ./candidates { Candidate, CandidateCount, everyone, max_candidates }

@@ -1,5 +1,5 @@
 // Why the ledger's totals are always those of a fresh count of the ballots.
-part of rounds
+part of one_seat
 
 // Whether the ledger is ready for a round among these candidates.
 spec fn is_settled(ledger: Ledger, continuing: [Candidate]) -> Bool {
