@@ -5,7 +5,7 @@ part proofs/ballot_lines
 
 import ./ballots { Ballot }
 import ./candidates { CandidateCount, max_candidates }
-import ./piles { Fault, Paper, Papers }
+import ./papers { Fault, Paper, Papers }
 
 pub const byte_order_mark = "\u{feff}"
 

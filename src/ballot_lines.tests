@@ -1,5 +1,6 @@
 import ./candidates { everyone }
-import ./piles { Invalid, Piles }
+import ./papers { Invalid }
+import ./piles { Piles }
 
 test "letters may be run together, or set apart by spaces, tabs and commas" {
   marks = each("CAB", "C A B", "C,A,B,,", ",C,\tA, ,B")

@@ -7,7 +7,8 @@ import ./bundles { Bundles, Transfer }
 import ./candidates { Candidate, CandidateCount, everyone, max_candidates }
 import ./handovers { Handover, Worth, is_tally, kept_by, one_vote }
 import ./ledgers { Ledger }
-import ./piles { Invalid, Votes }
+import ./papers { Invalid }
+import ./piles { Votes }
 import ./ties { Tie, TieRule }
 
 // What stays the same in every round. The quota is a whole number of votes.

@@ -8,10 +8,11 @@ import masks
 import ./ballot_lines { is_letter, is_separator, lines_with, marks_in }
 import ./ballots { Ballot }
 import ./candidates { CandidateCount, max_candidates }
-import ./faults
+import ./fast_faults
 import ./letters { Alphabet, Marks }
 import ./line_starts { Ending, LineStarts, is_line, readable_size, window_size }
-import ./piles { Invalid, Paper, Papers, Piles }
+import ./papers { Invalid, Paper, Papers }
+import ./piles { Piles }
 import ./rows { Words, lanes }
 
 // `valid` has a bit for each line of the window that the vector code read. `unquoted` is scratch
@@ -242,8 +243,8 @@ inline fn replace_word(
   claim is_replaced(old papers, papers, line, buffer[start..end], count)
 
   papers.valid.swap_remove(line)
-  found = if length <= faults.max_line_size {
-    faults.find(buffer[start..], length, count)
+  found = if length <= fast_faults.max_line_size {
+    fast_faults.find(buffer[start..], length, count)
   } else {
     Invalid {}
   }

@@ -4,7 +4,8 @@ import ./ballots { Ballot }
 import ./candidates { Candidate, CandidateCount, everyone, max_candidates }
 import ./forecasts { Forecast }
 import ./ledgers { Ledger }
-import ./piles { Papers, Piles, Votes }
+import ./papers { Papers }
+import ./piles { Piles, Votes }
 
 pub fn ballot_of(choices: [Candidate]) -> Ballot {
   var places = [u8(0); max_candidates]

@@ -8,8 +8,9 @@ import ./elections { Election }
 import ./figures { Balance, Figure, Places }
 import ./handovers { one_vote }
 import ./ledgers
-import ./piles { Invalid, Votes }
+import ./papers { Invalid }
 import ./one_seat
+import ./piles { Votes }
 import ./ties { Method, Tie }
 
 pub data Report {

@@ -6,7 +6,8 @@ import ./ballots { Ballot }
 import ./candidates { Candidate, CandidateCount, everyone, max_candidates }
 import ./departures { Departure }
 import ./forecasts { Forecast, WrongForecast }
-import ./piles { Fault, Invalid, Piles, Votes }
+import ./papers { Fault, Invalid }
+import ./piles { Piles, Votes }
 
 // Where one candidate's ballots went.
 pub data Transfer { from: Candidate, ballots: Size, to: Votes, exhausted: Size }

@@ -1,7 +1,7 @@
 // A slow and obvious count, written from SPEC.md and NOTES.md. It keeps ballots as text, never
 // changes one, and counts every round afresh. It shares only the report's types with the program.
 import ./json_report { ComparisonReport, Report, RoundReport, TieReport, TransferReport }
-import ./piles { Invalid }
+import ./papers { Invalid }
 import ./ties { Method }
 
 // Candidates are letters. A paper is a line of the file, and may be invalid.

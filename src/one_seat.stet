@@ -5,7 +5,8 @@ import ./ballots { Ballot }
 import ./candidates { Candidate, CandidateCount, everyone, max_candidates }
 import ./departures { Departure }
 import ./ledgers { Ledger, Transfer }
-import ./piles { Invalid, Votes }
+import ./papers { Invalid }
+import ./piles { Votes }
 import ./ties { Tie, TieRule }
 
 pub type Decision =

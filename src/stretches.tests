@@ -3,7 +3,7 @@ import system { FakeDisk }
 import ./ballot_lines
 import ./candidates { everyone }
 import ./helpers { any_ranking }
-import ./piles { Papers }
+import ./papers { Papers }
 
 with Fs, Disk, FileInfo, FileControl = FakeDisk.new()
 

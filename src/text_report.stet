@@ -8,7 +8,7 @@ import ./elections { Election }
 import ./figures { Balance, Figure, Places, all_places }
 import ./handovers { one_vote }
 import ./ledgers
-import ./piles { Invalid }
+import ./papers { Invalid }
 import ./one_seat
 import ./ties { Tie }
 

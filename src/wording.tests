@@ -2,7 +2,7 @@
 // Its elections have no title, and fewer than a thousand ballots.
 import ./board_model { BoardReport, BoardRoundReport, BoardTransferReport }
 import ./json_report { Report, RoundReport, TieReport, TransferReport }
-import ./piles { Invalid }
+import ./papers { Invalid }
 import ./ties { Method }
 
 pub fn lines_of(report: Report) -> List<Text> {

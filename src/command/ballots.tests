@@ -5,7 +5,7 @@ import ../election_texts { body, header }
 import ../json_report { Report }
 import ../main { run_both_ways, with_tool }
 import ../model { Poll }
-import ../piles { Invalid }
+import ../papers { Invalid }
 import ../ties { Method }
 import ./polls { any_export, any_poll, run_poll }
 

@@ -1,5 +1,5 @@
 // Why the masks of a line's bytes show the same mistake as reading it from the left.
-part of faults
+part of fast_faults
 
 spec fn is_known(bytes: [u8], count: CandidateCount) -> Bool {
   every byte in bytes { is_separator(byte) or is_letter(byte, count) }

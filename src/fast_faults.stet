@@ -2,14 +2,14 @@
 // are rare, but a loop over one's marks mispredicts enough branches to take as long as 15 others.
 must only panic explicitly
 
-part proofs/faults
+part proofs/fast_faults
 
 import masks
 import ./ballot_lines {
   has_cells, has_no_breaks, is_crowded, is_letter, is_separator, lines_with, marks_in, ranked_in,
 }
 import ./candidates { CandidateCount }
-import ./piles { Fault, Invalid, Paper }
+import ./papers { Fault, Invalid, Paper }
 
 pub const max_line_size = 32
 

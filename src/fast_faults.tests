@@ -1,5 +1,5 @@
 import random
-import ./piles { Papers }
+import ./papers { Papers }
 
 fn found_in(line: [u8], count: CandidateCount = 3) -> Invalid {
   find(concat([line, "AA?,".repeat(8)]), line.size, count)
