@@ -5,10 +5,9 @@ part proofs/boards, proofs/board_agreement
 import ./ballots { Ballot }
 import ./bundles { Bundles, Transfer }
 import ./candidates { Candidate, CandidateCount, everyone, max_candidates }
-import ./handovers { Handover, Worth, is_tally, kept_by, one_vote }
+import ./handovers { Handover, Worth, Worths, is_tally, kept_by, one_vote }
 import ./ledgers { Ledger }
 import ./papers { Invalid }
-import ./piles { Votes }
 import ./ties { Tie, TieRule }
 
 // What stays the same in every round. The quota is a whole number of votes.
@@ -28,7 +27,7 @@ pub type Decision =
 // The field and the totals as a round begins, and what they decide.
 pub data Round {
   field: Field,
-  votes: Votes,
+  votes: Worths,
   active: Worth,
   exhausted: Worth,
   invalid: Worth,
@@ -76,7 +75,7 @@ spec fn handovers_in(withdrawals: [Transfer], rounds: [Round]) -> [Handover] {
   withdrawals.map(each => each.handover) + rounds.flat_map(each => each.decision.handovers())
 }
 
-spec fn votes_in(rounds: [Round]) -> [Votes] { rounds.map(round => round.votes) }
+spec fn votes_in(rounds: [Round]) -> [Worths] { rounds.map(round => round.votes) }
 
 spec fn Round.adds_up_to(self, cast: Int) -> Bool {
   @active == @votes.sum()
@@ -113,7 +112,7 @@ spec fn are_withdrawals(
 }
 
 // Whether it elects just the hopefuls who have the quota, and then does what the rules call for.
-spec fn Round.is_fair(self, terms: Terms, earlier: [Votes]) -> Bool {
+spec fn Round.is_fair(self, terms: Terms, earlier: [Worths]) -> Bool {
   opaque
 
   hopefuls = @field.hopefuls.filter(each => @votes[each] < terms.quota)
@@ -129,9 +128,9 @@ spec fn Decision.is_due(
   self,
   hopefuls: [Candidate],
   winners: [Candidate],
-  votes: Votes,
+  votes: Worths,
   terms: Terms,
-  earlier: [Votes],
+  earlier: [Worths],
 ) -> Bool {
   opaque
 
@@ -161,7 +160,7 @@ spec fn Decision.is_due(
 }
 
 // Whether the next round starts with this one's winners, and its totals plus its transfer.
-spec fn Round.leads_to(self, field: Field, votes: Votes, exhausted: Int) -> Bool {
+spec fn Round.leads_to(self, field: Field, votes: Worths, exhausted: Int) -> Bool {
   opaque
 
   @decision.transfer() is some(transfer)
@@ -370,7 +369,7 @@ fn count_round(
   edit field: Field,
   invalid: Size,
   terms: Terms,
-  earlier: [Votes],
+  earlier: [Worths],
 ) -> Round {
   proved require is_settled(held, field, terms)
   claim result.is_last() or is_settled(held, field, terms)
@@ -416,7 +415,7 @@ fn count_round(
 }
 
 // Returns the hopefuls who have the quota, and makes them winners.
-fn Field.elect(edit self, votes: Votes, quota: Worth) -> List<Candidate> {
+fn Field.elect(edit self, votes: Worths, quota: Worth) -> List<Candidate> {
   claim result == (old @hopefuls).filter(each => votes[each] >= quota)
   claim @hopefuls == (old @hopefuls).filter(each => votes[each] < quota)
   claim @winners == old @winners + result and @size() == (old self).size()
@@ -429,7 +428,7 @@ fn Field.elect(edit self, votes: Votes, quota: Worth) -> List<Candidate> {
   elected
 }
 
-fn decide(edit held: Bundles, edit field: Field, terms: Terms, earlier: [Votes]) -> Decision {
+fn decide(edit held: Bundles, edit field: Field, terms: Terms, earlier: [Worths]) -> Decision {
   proved require is_settled(held, field, terms)
   proved require every each in field.hopefuls { held.votes[each] < terms.quota }
   claim result.transfer() is none or is_settled(held, field, terms)

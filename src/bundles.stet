@@ -6,16 +6,17 @@ import ./ballots { Ballot, Sieve }
 import ./candidates { Candidate, everyone, max_candidates }
 import ./forecasts { Forecast }
 import ./handovers {
-  Handover, Holding, Worth, holding_of, is_tally, kept_by, number_with, one_vote, worth_with,
+  Handover, Holding, Worth, Worths, holding_of, is_tally, kept_by, number_with, one_vote,
+  worth_with,
 }
 import ./ledgers { added_to }
-import ./piles { Piles, Stacks, Votes, are_stacked, starting_with }
+import ./piles { Piles, Stacks, are_stacked, starting_with }
 
 // How many ballots a handover moved, and where its votes went. `lost` is what rounding took.
 pub data Transfer {
   handover: Handover,
   ballots: Size = 0,
-  to: Votes = [0; max_candidates],
+  to: Worths = [0; max_candidates],
   exhausted: Worth = 0,
   lost: Worth = 0,
 }
@@ -39,7 +40,7 @@ pub spec fn Transfer.adds_up(self) -> Bool {
 }
 
 // Whether these are the votes before and after it. Only a hopeful gains any.
-pub spec fn Transfer.turns(self, before: Votes, after: Votes) -> Bool {
+pub spec fn Transfer.turns(self, before: Worths, after: Worths) -> Bool {
   @handover.total == before[@handover.from] and every each: Candidate {
     (@handover.hopefuls.has(each) or @to[each] == 0)
       and after[each]
@@ -52,7 +53,7 @@ type Bundle { holder: Candidate, value: Worth, ballots: List<Ballot> }
 // `exhausted` includes what rounding has lost. For proofs, `ballots` has them as they were read,
 // `made` has the handovers so far, and `hopefuls` has those whom a ballot may still move to.
 pub type Bundles {
-  pub readonly votes: Votes,
+  pub readonly votes: Worths,
   pub readonly exhausted: Worth = 0,
   all: List<Bundle>,
   pub readonly ballots: ProofOnly<List<Ballot>>,
@@ -74,7 +75,7 @@ pub fn Bundles.of(take parts: List<Piles>) -> Bundles {
     result.votes[each] == starting_with(each, read).size * one_vote
   }
 
-  var all = List<Bundle>(), votes: Votes = [0; max_candidates]
+  var all = List<Bundle>(), votes: Worths = [0; max_candidates]
   for at, each in take parts {
     invariant are_in_place(all) and votes.sum() == added_to((old parts)[..at]).size * one_vote
     invariant every name: Candidate {
@@ -176,7 +177,7 @@ fn tie_up(
   take stacks: Stacks,
   value: Worth,
   edit all: List<Bundle>,
-  edit votes: Votes,
+  edit votes: Worths,
   stacked: ProofOnly<List<Ballot>>,
 ) -> Size {
   proved require are_in_place(all), are_stacked(stacks, stacked)

@@ -1,10 +1,12 @@
 // What a ballot is worth in a board election, and how that changes when it moves.
 import ./ballots { Ballot }
-import ./candidates { Candidate }
-import ./piles { Votes }
+import ./candidates { Candidate, max_candidates }
 
 // A number of votes, in hundred-thousandths, so that all sums are exact.
 pub type Worth = Size
+
+// One for each candidate.
+pub type Worths = [Worth; max_candidates]
 
 pub const one_vote = 100_000
 
@@ -83,7 +85,7 @@ pub spec fn Handover.worth_sent(self, to: Candidate?, all: [Ballot], made: [Hand
 }
 
 // Whether each candidate has what their ballots are worth, and any quota that they've kept.
-pub spec fn is_tally(votes: Votes, all: [Ballot], made: [Handover]) -> Bool {
+pub spec fn is_tally(votes: Worths, all: [Ballot], made: [Handover]) -> Bool {
   every each: Candidate {
     votes[each] == worth_with(each, all, made) + kept_by(each, made)
   }

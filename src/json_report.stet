@@ -6,11 +6,10 @@ import ./candidates { Candidate, everyone, letter }
 import ./election_files { Outcome }
 import ./elections { Election }
 import ./figures { Balance, Figure, Places }
-import ./handovers { one_vote }
-import ./ledgers
+import ./handovers { Worths, one_vote }
+import ./ledgers { WholeVotes }
 import ./papers { Invalid }
 import ./one_seat
-import ./piles { Votes }
 import ./ties { Method, Tie }
 
 pub data Report {
@@ -215,11 +214,11 @@ fn names(election: Election) -> Map<Text, Text> {
   Map.of(everyone(election.candidate_count()), each => (letter(each), election.names[each]))
 }
 
-fn by_letter(votes: Votes, group: [Candidate]) -> Map<Text, Size> {
+fn by_letter(votes: WholeVotes, group: [Candidate]) -> Map<Text, Size> {
   Map.of(group, each => (letter(each), votes[each]))
 }
 
-fn decimals_by_letter(votes: Votes, group: [Candidate], places: Places) -> Map<Text, Number> {
+fn decimals_by_letter(votes: Worths, group: [Candidate], places: Places) -> Map<Text, Number> {
   Map.of(group, each => (letter(each), decimal(Figure.of(votes[each], places))))
 }
 

@@ -7,10 +7,13 @@ import ./candidates { Candidate, CandidateCount, everyone, max_candidates }
 import ./departures { Departure }
 import ./forecasts { Forecast, WrongForecast }
 import ./papers { Fault, Invalid }
-import ./piles { Piles, Votes }
+import ./piles { Piles }
+
+// A number of ballots for each candidate.
+pub type WholeVotes = [Size; max_candidates]
 
 // Where one candidate's ballots went.
-pub data Transfer { from: Candidate, ballots: Size, to: Votes, exhausted: Size }
+pub data Transfer { from: Candidate, ballots: Size, to: WholeVotes, exhausted: Size }
 
 pub fn Transfer.recipients(self) -> List<Candidate> {
   everyone(max_candidates).filter(each => @to[each] > 0)
@@ -36,14 +39,14 @@ pub spec fn Transfer.moves(
 }
 
 // Whether these are the votes before and after it.
-pub spec fn Transfer.turns(self, before: Votes, after: Votes) -> Bool {
+pub spec fn Transfer.turns(self, before: WholeVotes, after: WholeVotes) -> Bool {
   every each: Candidate {
     after[each] == if each == @from { 0 } else { before[each] + @to[each] }
   }
 }
 
 pub type Ledger {
-  pub readonly votes: Votes,
+  pub readonly votes: WholeVotes,
   pub readonly exhausted: Size,
   pub readonly invalid: Invalid,
   pub readonly cast: Size,
@@ -97,7 +100,7 @@ pub fn Ledger.of(take parts: List<Piles>) -> Ledger {
   claim result.keeps_every_ballot()
     == every each in old parts { each.forecast == Forecast.unknown() }
 
-  var votes: Votes = [0; max_candidates], invalid = Invalid {}
+  var votes: WholeVotes = [0; max_candidates], invalid = Invalid {}
   for candidate in 0..max_candidates {
     invariant every done in 0..candidate {
       votes[done] == added_to(parts).count(ballot => ballot.place(0) == done)
@@ -191,7 +194,7 @@ fn add_up_moves(parts: [Piles], departure: Departure, ballots: Size) -> Transfer
   claim result.from == departure.from and result.moves(all, departure.before, departure.after)
   claim result.to.sum() + result.exhausted == ballots and result.to[departure.from] == 0
 
-  var to: Votes = [0; max_candidates]
+  var to: WholeVotes = [0; max_candidates]
   for candidate in 0..max_candidates {
     invariant every each in 0..max_candidates {
       to[each]

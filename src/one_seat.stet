@@ -4,9 +4,8 @@ part proofs/one_seat, proofs/one_seat_agreement
 import ./ballots { Ballot }
 import ./candidates { Candidate, CandidateCount, everyone, max_candidates }
 import ./departures { Departure }
-import ./ledgers { Ledger, Transfer }
+import ./ledgers { Ledger, Transfer, WholeVotes }
 import ./papers { Invalid }
-import ./piles { Votes }
 import ./ties { Tie, TieRule }
 
 pub type Decision =
@@ -17,7 +16,7 @@ pub type Decision =
 // The totals as a round begins, and what they decide.
 pub data Round {
   continuing: List<Candidate>,
-  votes: Votes,
+  votes: WholeVotes,
   active: Size,
   exhausted: Size,
   invalid: Size,
@@ -56,7 +55,7 @@ spec fn Round.counts(self, ballots: [Ballot]) -> Bool {
     }
 }
 
-spec fn is_tally(votes: Votes, exhausted: Int, ballots: [Ballot], among: [Candidate]) -> Bool {
+spec fn is_tally(votes: WholeVotes, exhausted: Int, ballots: [Ballot], among: [Candidate]) -> Bool {
   exhausted == ballots.count(ballot => ballot.favorite(among) is none) and every each: Candidate {
     votes[each] == ballots.count(ballot => ballot.favorite(among) == each)
   }
@@ -75,7 +74,7 @@ spec fn are_withdrawals(
 }
 
 // Whether the decision is the one that the votes call for.
-spec fn Round.is_fair(self, rule: TieRule, earlier: [Votes]) -> Bool {
+spec fn Round.is_fair(self, rule: TieRule, earlier: [WholeVotes]) -> Bool {
   opaque
 
   match @decision {
@@ -91,7 +90,7 @@ spec fn Round.is_fair(self, rule: TieRule, earlier: [Votes]) -> Bool {
 }
 
 // Whether the next round starts with this one's totals plus its transfer, and without its loser.
-spec fn Round.leads_to(self, continuing: [Candidate], votes: Votes, exhausted: Int) -> Bool {
+spec fn Round.leads_to(self, continuing: [Candidate], votes: WholeVotes, exhausted: Int) -> Bool {
   @decision is :eliminated(transfer, _)
     and continuing == @continuing.filter(each => each != transfer.from)
     and transfer.turns(@votes, votes)
@@ -105,7 +104,7 @@ spec fn follow_on(rounds: [Round]) -> Bool {
   }
 }
 
-spec fn votes_in(rounds: [Round]) -> [Votes] { rounds.map(round => round.votes) }
+spec fn votes_in(rounds: [Round]) -> [WholeVotes] { rounds.map(round => round.votes) }
 
 // What can be said of a count without its ballots: it starts with those who are standing, and runs
 // to its end by rounds that add up, and are decided fairly under this tie rule.
@@ -280,7 +279,7 @@ fn count_round(
   edit ledger: Ledger,
   edit continuing: List<Candidate>,
   rule: TieRule,
-  earlier: [Votes],
+  earlier: [WholeVotes],
 ) -> Round {
   proved require is_settled(ledger, continuing)
   claim ledger.cast == (old ledger).cast and ledger.invalid == (old ledger).invalid

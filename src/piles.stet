@@ -9,9 +9,6 @@ import ./departures { Departure }
 import ./forecasts { Forecast }
 import ./papers { Invalid, Paper, Papers }
 
-// A number of ballots for each candidate, or in a board election what those are worth.
-pub type Votes = [Size; max_candidates]
-
 // A pile for each candidate, of the ballots that start with their name.
 pub type Stacks = [List<Ballot>; max_candidates]
 

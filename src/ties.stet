@@ -2,8 +2,10 @@
 // rule, and records how.
 part proofs/ties
 
-import ./candidates { Candidate }
-import ./piles { Votes }
+import ./candidates { Candidate, max_candidates }
+
+// Each candidate's votes in a round. They're only compared, so either count's unit will do.
+pub type Totals = [Size; max_candidates]
 
 // The fewest votes are last place, and the most are the largest surplus.
 pub type Extreme = fewest | most
@@ -36,7 +38,7 @@ pub data Tie {
 }
 
 // Returns those of `among` who have the fewest votes, or the most.
-fn at_extreme(extreme: Extreme, votes: Votes, among: [Candidate]) -> List<Candidate> {
+fn at_extreme(extreme: Extreme, votes: Totals, among: [Candidate]) -> List<Candidate> {
   claim every each: Candidate {
     result.has(each)
       == (among.has(each)
@@ -57,7 +59,7 @@ spec fn TieRule.picks_first(
   extreme: Extreme,
   a: Candidate,
   b: Candidate,
-  earlier: [Votes],
+  earlier: [Totals],
 ) -> Bool {
   match standing(@method, extreme, a, b, earlier, earlier.size) {
     :before => true
@@ -74,7 +76,7 @@ spec fn standing(
   extreme: Extreme,
   a: Candidate,
   b: Candidate,
-  earlier: [Votes],
+  earlier: [Totals],
   looked: Int,
 ) -> Standing {
   if method is :lot or looked <= 0 or looked > earlier.size { return :level }
@@ -91,7 +93,7 @@ spec fn still_tied(
   method: Method,
   extreme: Extreme,
   tied: [Candidate],
-  earlier: [Votes],
+  earlier: [Totals],
   looked: Int,
 ) -> [Candidate] {
   tied.filter(a => every b in tied {
@@ -104,7 +106,7 @@ spec fn narrowings(
   method: Method,
   extreme: Extreme,
   tied: [Candidate],
-  earlier: [Votes],
+  earlier: [Totals],
   looked: Int,
 ) -> [(Int, [Candidate])] {
   if looked <= 0 { return [] }
@@ -115,7 +117,7 @@ spec fn narrowings(
 }
 
 // Whether the tie's pick is the rule's, and its record says truly how the rule got there.
-pub spec fn TieRule.explains(self, tie: Tie, earlier: [Votes]) -> Bool {
+pub spec fn TieRule.explains(self, tie: Tie, earlier: [Totals]) -> Bool {
   looked = if @method is :lot { 0 } else { earlier.size }
   left = still_tied(@method, tie.extreme, tie.between, earlier, looked)
   tie.comparisons.map(each => each.told())
@@ -132,9 +134,9 @@ pub spec fn TieRule.discloses(
   tie: Tie?,
   picked: Candidate,
   extreme: Extreme,
-  votes: Votes,
+  votes: Totals,
   among: [Candidate],
-  earlier: [Votes],
+  earlier: [Totals],
 ) -> Bool {
   every other in among {
     if other != picked and votes[other] == votes[picked] {
@@ -153,9 +155,9 @@ pub spec fn TieRule.is_true_tie(
   tie: Tie?,
   picked: Candidate,
   extreme: Extreme,
-  votes: Votes,
+  votes: Totals,
   among: [Candidate],
-  earlier: [Votes],
+  earlier: [Totals],
 ) -> Bool {
   level = among.filter(each => votes[each] == votes[picked])
   match tie {
@@ -172,9 +174,9 @@ pub spec fn TieRule.is_true_tie(
 pub fn TieRule.pick(
   self,
   extreme: Extreme,
-  votes: Votes,
+  votes: Totals,
   among: [Candidate],
-  earlier: [Votes],
+  earlier: [Totals],
 ) -> (Candidate, Tie?) {
   require not among.is_empty()
   claim among.has(result.0)
@@ -191,7 +193,7 @@ pub fn TieRule.pick(
   (tie.picked, tie)
 }
 
-fn TieRule.settle(self, extreme: Extreme, tied: [Candidate], earlier: [Votes]) -> Tie {
+fn TieRule.settle(self, extreme: Extreme, tied: [Candidate], earlier: [Totals]) -> Tie {
   require not tied.is_empty()
   claim result.extreme == extreme and result.between == tied and tied.has(result.picked)
   claim every other in tied { @picks_first(extreme, result.picked, other, earlier) }

@@ -1,6 +1,11 @@
 import ./helpers { votes_of }
 
-fn settled(method: Method, tied: [Candidate], earlier: [Votes], extreme: Extreme = :fewest) -> Tie {
+fn settled(
+  method: Method,
+  tied: [Candidate],
+  earlier: [Totals],
+  extreme: Extreme = :fewest,
+) -> Tie {
   TieRule { method, lot: [3, 2, 0, 1] }.settle(extreme, tied, earlier)
 }
 

@@ -71,7 +71,7 @@ proof fn rounds_agree(
   made: [Handover],
   cast: Int,
   terms: Terms,
-  earlier: [Votes],
+  earlier: [Worths],
 ) {
   require is_permutation(these, those), a.field == b.field, a.invalid == b.invalid
   require a.counts(these, made), a.adds_up_to(cast), a.is_fair(terms, earlier)
@@ -101,9 +101,9 @@ proof fn decisions_agree(
   b: Decision,
   hopefuls: [Candidate],
   winners: [Candidate],
-  votes: Votes,
+  votes: Worths,
   terms: Terms,
-  earlier: [Votes],
+  earlier: [Worths],
 ) {
   require a.is_due(hopefuls, winners, votes, terms, earlier),
     b.is_due(hopefuls, winners, votes, terms, earlier)

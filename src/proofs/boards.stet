@@ -27,11 +27,11 @@ spec fn is_settled(held: Bundles, field: Field, terms: Terms) -> Bool {
     }
 }
 
-spec fn may_hand_over(candidate: Candidate, field: Field, votes: Votes, quota: Int) -> Bool {
+spec fn may_hand_over(candidate: Candidate, field: Field, votes: Worths, quota: Int) -> Bool {
   field.hopefuls.has(candidate) or votes[candidate] > quota
 }
 
-spec fn handovers_left(field: Field, votes: Votes, quota: Int) -> Int {
+spec fn handovers_left(field: Field, votes: Worths, quota: Int) -> Int {
   opaque
 
   claim result >= 0
@@ -41,9 +41,9 @@ spec fn handovers_left(field: Field, votes: Votes, quota: Int) -> Int {
 
 proof fn one_handover_fewer(
   field: Field,
-  votes: Votes,
+  votes: Worths,
   next: Field,
-  next_votes: Votes,
+  next_votes: Worths,
   quota: Int,
   from: Candidate,
 ) {
@@ -85,7 +85,7 @@ proof fn only_one_leaves(hopefuls: [Candidate], loser: Candidate) {
   claim every each: Candidate { rest.count_of(each) <= hopefuls.count_of(each) }
 }
 
-proof fn quotas_fit_the_seats(winners: [Candidate], votes: Votes, terms: Terms) {
+proof fn quotas_fit_the_seats(winners: [Candidate], votes: Worths, terms: Terms) {
   require votes.sum() < (terms.seats + 1) * terms.quota
   require every each in winners { winners.count_of(each) <= 1 and votes[each] >= terms.quota }
   claim winners.size <= terms.seats
@@ -93,7 +93,7 @@ proof fn quotas_fit_the_seats(winners: [Candidate], votes: Votes, terms: Terms) 
   quotas_add_up(winners, votes, terms.quota, max_candidates)
 }
 
-proof fn quotas_add_up(winners: [Candidate], votes: Votes, quota: Worth, end: Int) {
+proof fn quotas_add_up(winners: [Candidate], votes: Worths, quota: Worth, end: Int) {
   require 0 <= end <= max_candidates
   require every each in winners { winners.count_of(each) <= 1 and votes[each] >= quota }
   claim winners.count(each => each < end) * quota <= votes[..end].sum()

@@ -125,7 +125,7 @@ proof fn answers_add_by_pile(question: Question, group: [Ballot], holder: Candid
       + question.answer_at(starting_with(holder, group), value)
 }
 
-proof fn first_choices_are_a_tally(votes: Votes, read: [Ballot]) {
+proof fn first_choices_are_a_tally(votes: Worths, read: [Ballot]) {
   require every each: Candidate { votes[each] == starting_with(each, read).size * one_vote }
   claim is_tally(votes, read, [])
 
@@ -349,8 +349,8 @@ proof fn only_hopefuls_gain(transfer: Transfer, read: [Ballot], made: [Handover]
 }
 
 proof fn transfer_keeps_tally(
-  before: Votes,
-  after: Votes,
+  before: Worths,
+  after: Worths,
   transfer: Transfer,
   read: [Ballot],
   made: [Handover],

@@ -2,7 +2,7 @@
 part of ledgers
 
 // If each ballot counts for at most one candidate, their votes add up to those that count for any.
-proof fn shares_add_up(ballots: [Ballot], holder: fn(Ballot) -> Candidate?, votes: Votes) {
+proof fn shares_add_up(ballots: [Ballot], holder: fn(Ballot) -> Candidate?, votes: WholeVotes) {
   require every each: Candidate {
     votes[each] == ballots.count(ballot => holder(ballot) == each)
   }

@@ -11,7 +11,7 @@ spec fn is_settled(ledger: Ledger, continuing: [Candidate]) -> Bool {
 }
 
 proof fn only_those_among_have_votes(
-  votes: Votes,
+  votes: WholeVotes,
   exhausted: Int,
   all: [Ballot],
   among: [Candidate],
@@ -21,12 +21,12 @@ proof fn only_those_among_have_votes(
 }
 
 proof fn elimination_keeps_tally(
-  votes: Votes,
+  votes: WholeVotes,
   exhausted: Int,
   all: [Ballot],
   departure: Departure,
   transfer: Transfer,
-  now: Votes,
+  now: WholeVotes,
 ) {
   require every each in departure.before { each == departure.from or departure.after.has(each) }
   require is_tally(votes, exhausted, all, departure.before), transfer.from == departure.from
@@ -59,7 +59,7 @@ spec fn holder(ballot: Ballot, standing: [Candidate], next: Int) -> Candidate? {
 }
 
 spec fn is_part_withdrawn(
-  votes: Votes,
+  votes: WholeVotes,
   exhausted: Int,
   all: [Ballot],
   standing: [Candidate],
@@ -72,7 +72,7 @@ spec fn is_part_withdrawn(
 }
 
 proof fn standing_changes_nothing(
-  votes: Votes,
+  votes: WholeVotes,
   exhausted: Int,
   all: [Ballot],
   standing: [Candidate],
@@ -83,7 +83,7 @@ proof fn standing_changes_nothing(
 }
 
 proof fn withdrawn_have_first_choices(
-  votes: Votes,
+  votes: WholeVotes,
   exhausted: Int,
   all: [Ballot],
   departure: Departure,
@@ -95,12 +95,12 @@ proof fn withdrawn_have_first_choices(
 }
 
 proof fn withdrawal_keeps_tally(
-  votes: Votes,
+  votes: WholeVotes,
   exhausted: Int,
   all: [Ballot],
   departure: Departure,
   transfer: Transfer,
-  now: Votes,
+  now: WholeVotes,
 ) {
   require every each: Candidate { departure.before.has(each) }
   require is_part_withdrawn(votes, exhausted, all, departure.after, departure.from),
@@ -131,7 +131,7 @@ proof fn withdrawal_moves_only_first_choices(all: [Ballot], departure: Departure
 }
 
 proof fn all_are_withdrawn(
-  votes: Votes,
+  votes: WholeVotes,
   exhausted: Int,
   all: [Ballot],
   standing: [Candidate],

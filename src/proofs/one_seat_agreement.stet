@@ -30,7 +30,7 @@ proof fn rounds_agree(
   those: [Ballot],
   cast: Int,
   rule: TieRule,
-  earlier: [Votes],
+  earlier: [WholeVotes],
 ) {
   require is_permutation(these, those), a.continuing == b.continuing
   require a.counts(these), a.adds_up_to(cast), a.is_fair(rule, earlier)

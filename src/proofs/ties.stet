@@ -5,9 +5,9 @@ proof fn one_more_round(
   method: Method,
   extreme: Extreme,
   tied: [Candidate],
-  earlier: [Votes],
+  earlier: [Totals],
   looked: Int,
-  votes: Votes,
+  votes: Totals,
   one: Candidate,
 ) {
   left = still_tied(method, extreme, tied, earlier, looked)
@@ -47,7 +47,7 @@ proof fn filter_twice(
   claim group.filter(both) == group.filter(first).filter(second)
 }
 
-pub proof fn explained_ties_agree(rule: TieRule, a: Tie, b: Tie, earlier: [Votes]) {
+pub proof fn explained_ties_agree(rule: TieRule, a: Tie, b: Tie, earlier: [Totals]) {
   require rule.explains(a, earlier),
     rule.explains(b, earlier),
     a.between == b.between,
@@ -60,9 +60,9 @@ pub proof fn picks_agree(
   a: (Candidate, Tie?),
   b: (Candidate, Tie?),
   extreme: Extreme,
-  votes: Votes,
+  votes: Totals,
   among: [Candidate],
-  earlier: [Votes],
+  earlier: [Totals],
 ) {
   require rule.is_true_tie(a.1, a.0, extreme, votes, among, earlier)
   require rule.is_true_tie(b.1, b.0, extreme, votes, among, earlier)
