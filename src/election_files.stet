@@ -5,30 +5,24 @@ import io
 import streams
 import system
 import ./ballot_lines { byte_order_mark }
-import ./boards
-import ./candidates { Candidate, CandidateCount, everyone }
+import ./candidates { Candidate, CandidateCount }
 import ./elections { Election, Header, Problem }
 import ./fast_lines
 import ./forecasts { Forecast, WrongForecast }
 import ./ledgers { Ledger }
+import ./outcomes { Outcome, is_as_declared }
 import ./piles { Piles }
 import ./one_seat
 import ./samples
 import ./stretches { Plan, Span }
 
-pub type BadFile =
-  | bad_line(Int, Problem)
-  | no_ballots
-  | wrong_cast(declared: Size, found: Size)
-  | no_last_ending
+pub type BadFile = bad_line(Int, Problem) | no_ballots | no_last_ending
 
 BadFile is Shown {
   fn text(self) -> LogLine {
     match self {
       :bad_line(number, problem) => "line {number}: {problem.message}"
       :no_ballots => "the file ends before its `ballots:` line"
-      :wrong_cast(declared, found) =>
-        "the header says `ballots: {declared}`, but the file has {found}"
       :no_last_ending => "the last line has no line ending, so the input may have been cut short. If you know that it's whole, adding one will do"
     }
   }
@@ -61,31 +55,6 @@ pub fn open(path: Path?) -> ElectionFile {
   ElectionFile { election, file, version, input, header_has_ending }
 }
 
-pub type Outcome = one_seat(one_seat.Count) | board(boards.Count)
-
-pub fn Outcome.fills_every_seat(self) -> Bool {
-  match self {
-    :one_seat(count) => count.winner() is not none
-    :board(count) => count.empty_seats() == 0
-  }
-}
-
-// Whether it has the header's number of ballots, seats, candidates and tie rule, and these
-// withdrawals.
-spec fn is_as_declared(outcome: Outcome, election: Election, withdrawn: [Candidate]) -> Bool {
-  standing = everyone(election.names.size).filter(each => not withdrawn.has(each))
-  match outcome {
-    :one_seat(count) => election.seats == 1
-      and count.cast == election.cast
-      and count.follows_rules(standing, election.tie_rule)
-    :board(count) => election.seats > 1
-      and count.cast == election.cast
-      and count.terms.seats == election.seats
-      and count.terms.tie_rule == election.tie_rule
-      and count.follows_rules(standing)
-  }
-}
-
 // A file that has no more than one stretch is read on one core. Tests pass a smaller size.
 pub fn ElectionFile.count(
   edit self,
@@ -103,7 +72,7 @@ pub fn ElectionFile.count(
     large.count(@election, withdrawn)
   } else {
     piles = read_in_order(edit @input, edit has_ending, @election.candidate_count())
-    count_all([piles], @election, withdrawn)
+    outcomes.count([piles], @election, withdrawn)
   }
 
   // Parts of two versions can add up to the number cast, and elect someone who wins in neither.
@@ -113,26 +82,6 @@ pub fn ElectionFile.count(
   // since its message says that adding an ending will do.
   if not has_ending { fail BadFile.no_last_ending }
   outcome
-}
-
-fn count_all(take parts: List<Piles>, election: Election, withdrawn: [Candidate]) -> Outcome {
-  proved require every piles in parts { piles.dealt.is_empty() }
-  proved require election.seats == 1
-    or every piles in parts { piles.forecast == Forecast.unknown() }
-  claim if succeeds { is_as_declared(result, election, withdrawn) }
-  claim if every piles in old parts { piles.forecast == Forecast.unknown() } {
-    never fails WrongForecast
-  }
-
-  ledger = Ledger.of(parts)
-  if ledger.cast != election.cast { fail BadFile.wrong_cast(election.cast, ledger.cast) }
-
-  (candidate_count, rule) = (election.candidate_count(), election.tie_rule)
-  if election.seats == 1 {
-    :one_seat(one_seat.count(ledger, candidate_count, withdrawn, rule))
-  } else {
-    :board(boards.count(ledger, candidate_count, election.seats, withdrawn, rule))
-  }
 }
 
 // A file that's read on all cores. `body` starts at the header's last line feed.
@@ -153,8 +102,8 @@ fn LargeFile.count(self, election: Election, withdrawn: [Candidate]) -> Outcome 
   claim never fails WrongForecast
 
   forecast = if election.seats == 1 { @forecast(election, withdrawn) } else { Forecast.unknown() }
-  count_all(@read(1, election, forecast), election, withdrawn) catch WrongForecast(_) {
-    count_all(@read(1, election, Forecast.unknown()), election, withdrawn)
+  outcomes.count(@read(1, election, forecast), election, withdrawn) catch WrongForecast(_) {
+    outcomes.count(@read(1, election, Forecast.unknown()), election, withdrawn)
   }
 }
 

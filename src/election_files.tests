@@ -3,6 +3,7 @@ import system { FakeDisk }
 import tasks
 import ./election_texts { body, header, text_of }
 import ./helpers { any_ranking }
+import ./outcomes { WrongCast }
 import ./ties { Method }
 
 with Fs, Disk, FileInfo, FileControl = FakeDisk.new()
@@ -58,7 +59,7 @@ test "a file that's cut at any byte is refused, or counted as the whole is" (see
 
   stretch_size = each(2, in_order)
   while Fs.files["election"].pop() is not none {
-    found = counted([], stretch_size) catch BadFile(_) { continue }
+    found = counted([], stretch_size) catch BadFile(_) | WrongCast(_) { continue }
     expect found == expected
   }
 }
@@ -111,7 +112,7 @@ test "a larger sample may overturn what the first one foresaw" {
 test "a large file with too few or too many ballots isn't counted" {
   cast = each(99, 101)
   save(header(among: 2, :backwards, seats: each(1, 2)) + body("AB\n".repeat(100), cast))
-  expect counted([], 16) fails BadFile.wrong_cast(cast, 100)
+  expect counted([], 16) fails WrongCast { declared: cast, found: 100 }
 }
 
 test "a large file needs its last line feed, but a wrong number of ballots is reported first" {
@@ -120,8 +121,11 @@ test "a large file needs its last line feed, but a wrong number of ballots is re
     header(among: 2, :backwards, seats: each(1, 2)) + body(each("AB\n", "AB\r\n").repeat(100), cast)
   )
   _ = Fs.files["election"].pop()
-  expected = if cast == 100 { BadFile.no_last_ending } else { BadFile.wrong_cast(cast, 100) }
-  expect counted([], 16) fails BadFile(found) and found == expected
+  if cast == 100 {
+    expect counted([], 16) fails BadFile.no_last_ending
+  } else {
+    expect counted([], 16) fails WrongCast { declared: cast, found: 100 }
+  }
 }
 
 test "in a large file too, a letter that no candidate has is an unknown mark" {

@@ -3,11 +3,11 @@ import json { Json, Number }
 import ./boards
 import ./bundles
 import ./candidates { Candidate, everyone, letter }
-import ./election_files { Outcome }
 import ./elections { Election }
 import ./figures { Balance, Figure, Places }
 import ./handovers { Worths, one_vote }
 import ./ledgers { WholeVotes }
+import ./outcomes { Outcome }
 import ./papers { Invalid }
 import ./one_seat
 import ./ties { Method, Tie }

@@ -3,11 +3,11 @@ import unicode
 import ./boards
 import ./bundles
 import ./candidates { Candidate }
-import ./election_files { Outcome }
 import ./elections { Election }
 import ./figures { Balance, Figure, Places, all_places }
 import ./handovers { one_vote }
 import ./ledgers
+import ./outcomes { Outcome }
 import ./papers { Invalid }
 import ./one_seat
 import ./ties { Tie }
