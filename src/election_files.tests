@@ -1,8 +1,10 @@
+import io
 import random
 import system { FakeDisk }
 import tasks
 import ./election_texts { body, header, text_of }
 import ./helpers { any_ranking }
+import ./inputs { NoLastEnding }
 import ./outcomes { WrongCast }
 import ./ties { Method }
 
@@ -18,15 +20,15 @@ fn counted(withdrawn: [Candidate], stretch_size: Size) -> Outcome {
   file.count(withdrawn, stretch_size)
 }
 
-fn forecast_for(stretch_size: Size) -> Forecast {
+fn forecast_for(stretch_size: Size) -> forecasts.Forecast {
   opened = open("election")
-  large = opened.as_large(stretch_size) else panic("it has several stretches")
+  large = opened.input.as_large(stretch_size) else panic("it has several stretches")
   large.forecast(opened.election, [])
 }
 
 test "a file is counted the same on all cores as in order" (
   seed: u64,
-  count: CandidateCount,
+  count: candidates.CandidateCount,
   method: Method,
 ) {
   var rng = random.new(seed), lines = List<Text>()
@@ -59,7 +61,10 @@ test "a file that's cut at any byte is refused, or counted as the whole is" (see
 
   stretch_size = each(2, in_order)
   while Fs.files["election"].pop() is not none {
-    found = counted([], stretch_size) catch BadFile(_) | WrongCast(_) { continue }
+    found = counted([], stretch_size) catch BadHeader(_) | WrongCast(_) | NoLastEnding(_) {
+      continue
+    }
+
     expect found == expected
   }
 }
@@ -122,14 +127,14 @@ test "a large file needs its last line feed, but a wrong number of ballots is re
   )
   _ = Fs.files["election"].pop()
   if cast == 100 {
-    expect counted([], 16) fails BadFile.no_last_ending
+    expect counted([], 16) fails NoLastEnding {}
   } else {
     expect counted([], 16) fails WrongCast { declared: cast, found: 100 }
   }
 }
 
 test "in a large file too, a letter that no candidate has is an unknown mark" {
-  count = CandidateCount(each(1..16))
+  count = candidates.CandidateCount(each(1..16))
   stranger = candidates.letter(count)
   save(header(count, :backwards) + body("A\n{stranger}\nA{stranger}\n"))
   expect counted([], 2) is :one_seat(found) and found.invalid.unknown_mark == 2

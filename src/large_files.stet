@@ -14,8 +14,6 @@ import ./stretches { Plan, Span }
 // `body` starts at the header's last line feed.
 pub data LargeFile { file: read io.File, body: Span, stretch_size: Size }
 
-pub fn LargeFile.has_ending(self) -> Bool { @file.read_exact(@body.end - 1, 1) is some(['\n']) }
-
 pub fn LargeFile.count(self, election: Election, withdrawn: [Candidate]) -> Outcome {
   claim if succeeds { is_as_declared(result, election, withdrawn) }
   claim never fails WrongForecast
