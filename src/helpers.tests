@@ -3,9 +3,10 @@ import random
 import ./ballots { Ballot }
 import ./candidates { Candidate, CandidateCount, everyone, max_candidates }
 import ./forecasts { Forecast }
-import ./ledgers { Ledger, WholeVotes }
+import ./ledgers { Ledger }
 import ./papers { Papers }
 import ./piles { Piles }
+import ./ties { Totals }
 
 pub fn ballot_of(choices: [Candidate]) -> Ballot {
   var places = [u8(0); max_candidates]
@@ -40,8 +41,8 @@ pub fn ledger_of(rankings: [List<Candidate>], forecast: Forecast = Forecast.unkn
 }
 
 // Gives the rest of the candidates no votes.
-pub fn votes_of(first: [Size]) -> WholeVotes {
-  var votes: WholeVotes = [0; max_candidates]
+pub fn votes_of(first: [Size]) -> Totals {
+  var votes: Totals = [0; max_candidates]
   for candidate, count in first { votes[candidate] = count }
   votes
 }

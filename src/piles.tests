@@ -1,10 +1,11 @@
 import ./candidates { everyone }
 import ./helpers { piles_of }
+import ./papers { Fault }
 
 test "a ballot goes to the pile of its first choice, and an invalid one to none" {
   var piles = piles_of([[0, 1], [2], [0]])
   var papers = Papers {}
-  for fault in [papers.Fault.blank, :unknown_mark, :unknown_mark] { papers.invalid.add(fault) }
+  for fault in [Fault.blank, :unknown_mark, :unknown_mark] { papers.invalid.add(fault) }
   piles.add(edit papers)
 
   expect everyone(4).map(each => piles.votes(each)) == [2, 0, 1, 0]
