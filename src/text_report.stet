@@ -1,65 +1,33 @@
 // The report for people to read.
 import unicode
 import ./boards
-import ./bundles
 import ./candidates { Candidate }
 import ./elections { Election }
-import ./figures { Balance, Figure, Places, all_places }
+import ./figures { Places, all_places }
 import ./handovers { one_vote }
-import ./ledgers
 import ./outcomes { Outcome }
 import ./papers { Invalid }
-import ./one_seat
+import ./summaries { Event, RoundSummary, Summary, TransferSummary }
 import ./ties { Tie }
 
-const no_winner = "Nobody is elected, since no ballot is in play.\n"
-
 pub fn render(election: Election, outcome: Outcome, places: Places) -> Text {
-  match outcome {
-    :one_seat(count) => render_one_seat(election, count)
-    :board(count) => render_board(election, count, places)
-  }
-}
-
-fn render_one_seat(election: Election, count: one_seat.Count) -> Text {
-  var sections: List<Text> = [heading(election, count.cast, count.invalid)]
-  for transfer in count.withdrawals {
-    sections.push("{label(election, transfer.from)} is withdrawn" + movements(election, transfer))
+  summary = Summary.of(outcome, places)
+  (terms, winners) = match outcome {
+    :one_seat(_) => ("", "")
+    :board(count) => (list_terms(count.terms, places), list_winners(election, count))
   }
 
-  for at, round in count.rounds {
-    sections.push(
-      "Round {at + 1}\n" + totals(election, round, count.cast) + decision(election, round)
-    )
+  var sections: List<Text> = [heading(election, summary.cast, summary.invalid) + terms]
+  for transfer in summary.withdrawals {
+    sections.push(movements(election, transfer, "is withdrawn"))
   }
 
-  sections.push(list_ties(count.rounds.map(round => round.decision is :eliminated(_, some(_)))))
-  sections.join("\n")
-}
-
-fn render_board(election: Election, count: boards.Count, places: Places) -> Text {
-  var terms = "Seats: {count.terms.seats}\nQuota: {(count.terms.quota / one_vote).with_commas()}\n"
-  if places < all_places {
-    terms += "Rounded: votes are counted to {all_places} decimal places and shown to {places}, "
-    terms += "so totals that look equal may differ\n"
+  for at, round in summary.rounds {
+    events = round.events.map(event => tell(election, event)).join("")
+    sections.push("Round {at + 1}\n" + totals(election, round) + events)
   }
 
-  var sections: List<Text> = [heading(election, count.cast, count.invalid) + terms]
-  for transfer in count.withdrawals {
-    sections.push(board_transfer(election, transfer, "is withdrawn", places))
-  }
-
-  for at, round in count.rounds {
-    sections.push(
-      "Round {at + 1}\n"
-        + board_totals(election, round, count.cast, places)
-        + board_decision(election, round, places)
-    )
-  }
-
-  sections.push(
-    list_winners(election, count) + list_ties(count.rounds.map(round => round.tie() is not none))
-  )
+  sections.push(winners + list_ties(summary.rounds))
   sections.join("\n")
 }
 
@@ -80,26 +48,36 @@ fn heading(election: Election, cast: Size, invalid: Invalid) -> Text {
   text + "Tie rule: {method}\n"
 }
 
-fn totals(election: Election, round: one_seat.Round, cast: Size) -> Text {
-  var rows = round.continuing.map(each => (label(election, each), round.votes[each]))
+fn list_terms(terms: boards.Terms, places: Places) -> Text {
+  var text = "Seats: {terms.seats}\nQuota: {(terms.quota / one_vote).with_commas()}\n"
+  if places < all_places {
+    text += "Rounded: votes are counted to {all_places} decimal places and shown to {places}, "
+    text += "so totals that look equal may differ\n"
+  }
+
+  text
+}
+
+fn totals(election: Election, round: RoundSummary) -> Text {
+  var rows = round.votes.map(((each, votes)) => (label(election, each), votes))
   rows.push(("Active", round.active))
   rows.push(("Exhausted", round.exhausted))
   rows.push(("Invalid", round.invalid))
-  rows.push(("Cast", cast))
+  rows.push(("Cast", round.cast))
   columns(rows)
 }
 
-fn decision(election: Election, round: one_seat.Round) -> Text {
-  needed = one_seat.majority_of(round.active).with_commas()
-  match round.decision {
-    :no_winner => no_winner
-    :elected(winner) =>
+fn tell(election: Election, event: Event) -> Text {
+  match event {
+    :majority(winner) =>
       "{label(election, winner)} is elected, with a majority of the active ballots.\n"
-    :eliminated(transfer, tie) => {
-      var text = "Nobody has the {needed} needed for a majority.\n"
-      if tie is some(settled) { text += disclosure(election, settled) }
-      text + "{label(election, transfer.from)} is eliminated" + movements(election, transfer)
-    }
+    :no_majority(needed) => "Nobody has the {needed.with_commas()} needed for a majority.\n"
+    :reached_quota(winner) => "{label(election, winner)} is elected, having reached the quota.\n"
+    :elected_without_quota(winner) => "{label(election, winner)} is elected without the quota, since there's a seat for everyone left.\n"
+    :no_winner => "Nobody is elected, since no ballot is in play.\n"
+    :tie(tie) => disclosure(election, tie)
+    :surplus(transfer) => movements(election, transfer, "has a surplus")
+    :eliminated(transfer) => movements(election, transfer, "is eliminated")
   }
 }
 
@@ -121,61 +99,16 @@ fn disclosure(election: Election, tie: Tie) -> Text {
   text
 }
 
-// Ends the sentence that says who leaves, and lists where their ballots go.
-fn movements(election: Election, transfer: ledgers.Transfer) -> Text {
-  if transfer.ballots == 0 { return ", with no ballots to transfer.\n" }
+// Says whose ballots move and why, and lists where they go.
+fn movements(election: Election, transfer: TransferSummary, reason: Str) -> Text {
+  var sentence = "{label(election, transfer.from)} {reason}, "
+  sentence += "with {number_of_ballots(transfer.ballots)} to transfer"
+  if transfer.ballots > 0 and transfer.worth is some(worth) { sentence += ", worth {worth}" }
 
-  var rows = transfer.recipients().map(each => ("to {label(election, each)}", transfer.to[each]))
-  if transfer.exhausted > 0 { rows.push(("exhausted", transfer.exhausted)) }
-  ", with {number_of_ballots(transfer.ballots)} to transfer:\n" + columns(rows)
-}
-
-fn board_totals(election: Election, round: boards.Round, cast: Size, places: Places) -> Text {
-  balance = Balance.of(round.active, round.exhausted, round.invalid, places)
-  var rows =
-    round.continuing().map(each => (label(election, each), Figure.of(round.votes[each], places)))
-  rows.push(("Active", balance.active))
-  rows.push(("Exhausted", balance.exhausted))
-  rows.push(("Invalid", balance.invalid))
-  rows.push(("Cast", Figure.of(cast * one_vote, places)))
-  align(rows, decimal)
-}
-
-fn board_decision(election: Election, round: boards.Round, places: Places) -> Text {
-  elected = announce(election, round.reached_quota, "is elected, having reached the quota")
-  tie = round.tie().map(settled => disclosure(election, settled)) else ""
-  elected + tie + match round.decision {
-    :surplus(transfer, _) => board_transfer(election, transfer, "has a surplus", places)
-    :eliminated(transfer, _) => board_transfer(election, transfer, "is eliminated", places)
-    :seats_filled => ""
-    :rest_elected(rest) => announce(
-      election,
-      rest,
-      "is elected without the quota, since there's a seat for everyone left",
-    )
-    :no_winner => no_winner
-  }
-}
-
-fn announce(election: Election, group: [Candidate], news: Str) -> Text {
-  group.map(each => "{label(election, each)} {news}.\n").join("")
-}
-
-fn board_transfer(
-  election: Election,
-  transfer: bundles.Transfer,
-  reason: Str,
-  places: Places,
-) -> Text {
-  opening = "{label(election, transfer.handover.from)} {reason}, with {number_of_ballots(transfer.ballots)} to transfer"
-  if transfer.ballots == 0 { return "{opening}.\n" }
-
-  var rows = transfer.recipients().map(each => ("to {label(election, each)}", transfer.to[each]))
-  if transfer.exhausted > 0 { rows.push(("exhausted", transfer.exhausted)) }
-  if transfer.lost > 0 { rows.push(("lost to rounding", transfer.lost)) }
-  sentence = "{opening}, worth {decimal(Figure.of(transfer.handover.votes(), places))}"
-  if rows.is_empty() { return "{sentence}.\n" }
-  "{sentence}:\n" + align(rows, worth => decimal(Figure.of(worth, places)))
+  var rows = transfer.to.map(((each, votes)) => ("to {label(election, each)}", votes))
+  if transfer.exhausted is some(votes) { rows.push(("exhausted", votes)) }
+  if transfer.lost is some(votes) { rows.push(("lost to rounding", votes)) }
+  if rows.is_empty() { "{sentence}.\n" } else { "{sentence}:\n" + columns(rows) }
 }
 
 fn number_of_ballots(number: Size) -> Text {
@@ -192,22 +125,18 @@ fn list_winners(election: Election, count: boards.Count) -> Text {
   if count.empty_seats() == 0 { text } else { text + "Empty seats: {count.empty_seats()}\n" }
 }
 
-fn list_ties(has_tie_by_round: [Bool]) -> Text {
+fn list_ties(rounds: [RoundSummary]) -> Text {
   var numbers = List<Text>()
-  for at, has_tie in has_tie_by_round {
-    if has_tie { numbers.push("{at + 1}") }
+  for at, round in rounds {
+    if round.events.any(event => event is :tie(_)) { numbers.push("{at + 1}") }
   }
 
   "Rounds with a tie: {if numbers.is_empty() { "none" } else { numbers.join(", ") }}\n"
 }
 
-fn columns(rows: [(Text, Size)]) -> Text { align(rows, number => number.with_commas()) }
-
-fn decimal(figure: Figure) -> Text { figure.text().with_commas() }
-
-fn align<T>(rows: [(Text, T)], figure: fn(T) -> Text) -> Text {
+fn columns(rows: [(Text, Text)]) -> Text {
   var cells = List<List<Text>>()
-  for (name, number) in rows { cells.push(["  {name}", figure(number)]) }
+  for (name, votes) in rows { cells.push(["  {name}", votes]) }
   unicode.format_table(cells, [:left, :right])
 }
 
