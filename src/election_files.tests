@@ -2,7 +2,9 @@ import io
 import random
 import system { FakeDisk }
 import tasks
+import ./candidates { CandidateCount }
 import ./election_texts { body, header, text_of }
+import ./forecasts { Forecast }
 import ./helpers { any_ranking }
 import ./inputs { NoLastEnding }
 import ./outcomes { WrongCast }
@@ -20,7 +22,7 @@ fn counted(withdrawn: [Candidate], stretch_size: Size) -> Outcome {
   file.count(withdrawn, stretch_size)
 }
 
-fn forecast_for(stretch_size: Size) -> forecasts.Forecast {
+fn forecast_for(stretch_size: Size) -> Forecast {
   opened = open("election")
   large = opened.input.as_large(stretch_size) else panic("it has several stretches")
   large.forecast(opened.election, [])
@@ -28,7 +30,7 @@ fn forecast_for(stretch_size: Size) -> forecasts.Forecast {
 
 test "a file is counted the same on all cores as in order" (
   seed: u64,
-  count: candidates.CandidateCount,
+  count: CandidateCount,
   method: Method,
 ) {
   var rng = random.new(seed), lines = List<Text>()
@@ -134,7 +136,7 @@ test "a large file needs its last line feed, but a wrong number of ballots is re
 }
 
 test "in a large file too, a letter that no candidate has is an unknown mark" {
-  count = candidates.CandidateCount(each(1..16))
+  count = CandidateCount(each(1..16))
   stranger = candidates.letter(count)
   save(header(count, :backwards) + body("A\n{stranger}\nA{stranger}\n"))
   expect counted([], 2) is :one_seat(found) and found.invalid.unknown_mark == 2
