@@ -116,6 +116,10 @@ pub spec fn Count.follows_rules(self, standing: [Candidate], rule: TieRule) -> B
     and every at, round in @rounds { round.is_fair(rule, votes_in(@rounds[..at])) }
 }
 
+spec fn Count.counts(self, ballots: [Ballot]) -> Bool {
+  every round in @rounds { round.counts(ballots) }
+}
+
 // Fails if the ballots were read with a forecast that turns out to be wrong.
 pub fn count(
   take ledger: Ledger,
@@ -133,32 +137,13 @@ pub fn count(
   claim terminates
   claim if (old ledger).keeps_every_ballot() { succeeds }
   claim if succeeds {
-    every round in result.rounds { round.counts(ballots) }
-  }
-
-  claim if succeeds {
     result.cast == (old ledger).cast and result.invalid == (old ledger).invalid
   }
 
+  claim if succeeds { result.follows_rules(standing, rule) }
+  claim if succeeds { result.counts(ballots) }
   claim if succeeds {
     are_withdrawals(result.withdrawals, ballots, candidate_count, standing)
-  }
-
-  claim if succeeds {
-    result.rounds.first() is some(first) and first.continuing == standing
-  }
-
-  claim if succeeds { follow_on(result.rounds) }
-  claim if succeeds {
-    result.rounds.last() is some(last) and last.decision is not :eliminated(_, _)
-  }
-
-  claim if succeeds {
-    every round in result.rounds { round.adds_up_to(result.cast) }
-  }
-
-  claim if succeeds {
-    every at, round in result.rounds { round.is_fair(rule, votes_in(result.rounds[..at])) }
   }
 
   claim if succeeds {
@@ -222,7 +207,7 @@ pub proof fn only_the_ballots_decide(
       candidate_count,
       standing,
     )
-    all_rounds_agree(a.rounds, b.rounds, one.ballots(), other.ballots(), a.cast, rule)
+    all_rounds_agree(a, b, one.ballots(), other.ballots(), standing, rule)
   }
 }
 

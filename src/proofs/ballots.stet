@@ -129,16 +129,6 @@ proof fn highest_is_favorite(ballot: Ballot, among: [Candidate], at: Int) {
   claim ballot.favorite(among) == ballot.place(at)
 }
 
-// A ballot's favorite stays its favorite when others leave.
-pub proof fn favorite_among_fewer(ballot: Ballot, among: [Candidate], fewer: [Candidate]) {
-  require every each in fewer { among.has(each) }
-  claim if ballot.favorite(among) is some(name) and fewer.has(name) {
-    ballot.favorite(fewer) == name
-  }
-
-  claim if ballot.favorite(among) is none { ballot.favorite(fewer) is none }
-}
-
 proof fn skip_keeps_order(ballot: Ballot, gap: Int, among: [Candidate]) {
   require 0 <= gap < max_candidates, every k in 0..gap { not among.has(ballot.place(k)) }
   claim ballot.skip(gap).favorite(among) == ballot.favorite(among)

@@ -49,49 +49,38 @@ proof fn rounds_agree(
   }
 }
 
-spec fn are_the_rounds(rounds: [Round], all: [Ballot], cast: Int, rule: TieRule) -> Bool {
-  follow_on(rounds)
-    and (rounds.last() is some(last) and last.decision is not :eliminated(_, _))
-    and (every round in rounds { round.counts(all) })
-    and (every round in rounds { round.adds_up_to(cast) })
-    and every at, round in rounds { round.is_fair(rule, votes_in(rounds[..at])) }
-}
-
 proof fn all_rounds_agree(
-  a: [Round],
-  b: [Round],
+  a: Count,
+  b: Count,
   these: [Ballot],
   those: [Ballot],
-  cast: Int,
+  standing: [Candidate],
   rule: TieRule,
 ) {
-  require is_permutation(these, those),
-    are_the_rounds(a, these, cast, rule),
-    are_the_rounds(b, those, cast, rule)
-  require a[0].continuing == b[0].continuing
-  claim a == b
+  require is_permutation(these, those), a.counts(these), b.counts(those)
+  require a.follows_rules(standing, rule), b.follows_rules(standing, rule), a.cast == b.cast
+  claim a.rounds == b.rounds
 
-  first_rounds_agree(a, b, these, those, cast, rule, min(a.size, b.size))
+  first_rounds_agree(a, b, these, those, standing, rule, min(a.rounds.size, b.rounds.size))
 }
 
 proof fn first_rounds_agree(
-  a: [Round],
-  b: [Round],
+  a: Count,
+  b: Count,
   these: [Ballot],
   those: [Ballot],
-  cast: Int,
+  standing: [Candidate],
   rule: TieRule,
   size: Int,
 ) {
-  require is_permutation(these, those),
-    are_the_rounds(a, these, cast, rule),
-    are_the_rounds(b, those, cast, rule)
-  require a[0].continuing == b[0].continuing, 0 <= size <= min(a.size, b.size)
-  claim a[..size] == b[..size]
+  require is_permutation(these, those), a.counts(these), b.counts(those)
+  require a.follows_rules(standing, rule), b.follows_rules(standing, rule), a.cast == b.cast
+  require 0 <= size <= min(a.rounds.size, b.rounds.size)
+  claim a.rounds[..size] == b.rounds[..size]
 
   if size > 0 {
     at = size - 1
-    first_rounds_agree(a, b, these, those, cast, rule, at)
-    rounds_agree(a[at], b[at], these, those, cast, rule, votes_in(a[..at]))
+    first_rounds_agree(a, b, these, those, standing, rule, at)
+    rounds_agree(a.rounds[at], b.rounds[at], these, those, a.cast, rule, votes_in(a.rounds[..at]))
   }
 }
