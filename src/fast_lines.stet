@@ -9,8 +9,9 @@ import ./ballot_lines { is_letter, is_separator, lines_with, marks_in }
 import ./ballots { Ballot }
 import ./candidates { CandidateCount, max_candidates }
 import ./fast_faults
+import ./layouts { Layout, sample_size }
 import ./letters { Alphabet, Marks }
-import ./line_starts { Ending, LineStarts, is_line, readable_size, window_size }
+import ./line_starts { LineStarts, is_line, readable_size, window_size }
 import ./papers { Invalid, Paper, Papers }
 import ./piles { Piles }
 import ./rows { Words, lanes }
@@ -260,44 +261,6 @@ inline fn replace_word(
   if found.total() == 0 {
     ballot_lines.add_lines(edit papers, buffer[start..end - 1], count)
   }
-}
-
-// How most lines seem to be written. A wrong guess only costs time.
-type Layout { ending: Ending, separator: u8?, has_quotes: Bool, has_long_lines: Bool }
-
-const sample_size = 256
-
-// Only the first `size` bytes of the sample are text.
-simd fn Layout.guess(sample: [u8], size: Size) -> Layout {
-  require sample.size == sample_size
-  claim if result.separator is some(separator) { is_separator(separator) }
-
-  lines = count_in(sample, size, '\n')
-  returns = count_in(sample, size, '\r')
-  quotes = count_in(sample, size, '"')
-  var separator: u8? = none
-  for each in " \t,".bytes {
-    if 6 * count_in(sample, size, each) > min(size, sample_size) - quotes { separator = each }
-  }
-
-  Layout {
-    separator,
-    has_quotes: quotes > 0,
-    ending: if returns == 0 { :lf } else if returns >= lines { :cr_lf } else { :either },
-    has_long_lines: 20 * lines < sample_size,
-  }
-}
-
-inline fn count_in(sample: [u8], size: Size, byte: u8) -> Int {
-  require sample.size == sample_size
-
-  var count = 0
-  for at in 0..min(size, sample_size) by 64 {
-    found = masks.bitmask_x64(k => sample[at + k] == byte)
-    count += (found <<% max(at + 64 - size, 0)).count_ones()
-  }
-
-  count
 }
 
 // For lines whose letters are run together.
