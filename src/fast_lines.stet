@@ -16,13 +16,12 @@ import ./papers { Invalid, Paper, Papers }
 import ./piles { Piles }
 import ./rows { Words, lanes }
 
-// `valid` has a bit for each line of the window that the vector code read. `unquoted` is scratch
-// space.
+// `valid` has a bit for each line of the window that the vector code read.
 pub type Reader {
   pub readonly count: CandidateCount,
   starts: Box<LineStarts>,
   valid: List<u8> = [],
-  unquoted: Unquoted = Unquoted {},
+  trimmer: QuoteTrimmer = QuoteTrimmer {},
   papers: Papers = Papers {},
 }
 
@@ -80,45 +79,46 @@ fn Reader.read_window(edit self, buffer: [u8], size: Size) -> Size {
   layout = Layout.guess(buffer[..sample_size], size)
   lines = @starts.value.find(buffer, min(size, window_size), layout.ending, layout.has_long_lines)
   if lines == 0 {
-    last = min(size, window_size) - 1
-    end = min(last + buffer[last..size].find_or_end('\n') + 1, size)
+    end = end_of_last_line(buffer[..size])
     @papers = ballot_lines.read(buffer[..end], @count)
     return end
   }
 
-  // The spare lanes of the last group read whatever their old offsets point to.
-  groups = lines.ceil_div(lanes)
-  (line_offsets, line_lengths) = (@starts.offsets[..lines + 1], @starts.lengths[..lines])
-  if layout.has_quotes { @unquoted.find(buffer, line_offsets, line_lengths) }
-  (offsets, lengths) = if layout.has_quotes {
-    (@unquoted.offsets[..lanes * groups], @unquoted.lengths[..lanes * groups])
+  (offsets, lengths) = (@starts.offsets[..lines + 1], @starts.lengths[..lines])
+  extents = if layout.has_quotes {
+    @trimmer.trim(buffer, offsets, lengths)
+    Extents { offsets: @trimmer.offsets, lengths: @trimmer.lengths }
   } else {
-    (@starts.offsets[..lanes * groups], @starts.lengths[..lanes * groups])
+    Extents { offsets: @starts.offsets, lengths: @starts.lengths }
   }
 
-  @papers.valid.grow_to(lanes * groups, 0)
-  @papers.invalid = Invalid {}
-  @valid.grow_to(groups.round_up(8), 0)
-  edit packed = @papers.valid[..lanes * groups]
-  edit valid = @valid[..groups]
-  if layout.separator is some(separator) {
-    pack_cells(buffer, offsets, lengths, separator, @count, edit packed, edit valid)
-  } else {
-    pack_compact(buffer, offsets, lengths, @count, edit packed, edit valid)
-  }
-
-  @papers.valid.truncate(lines)
+  pack_lines(buffer, extents, lines, layout.separator, @count, edit @valid, edit @papers)
   proof packed_lines_are_ballots(
-    buffer, line_offsets, line_lengths, offsets, lengths, @count, @papers.valid, @valid,
+    buffer, offsets, lengths, extents.offsets, extents.lengths, @count, @papers.valid, @valid,
   )
-  read_others(buffer, line_offsets, line_lengths, @count, @valid, edit @papers)
-  @starts.offsets[lines]
+  read_others(buffer, offsets, lengths, @count, @valid, edit @papers)
+  offsets[lines]
 }
 
-// Where each of a window's lines would be without a quote at each end, if it has those.
-type Unquoted { offsets: List<u16> = [], lengths: List<u16> = [] }
+// Returns the end of the last line that starts in the text's first window, however long it is.
+fn end_of_last_line(text: [u8]) -> Size {
+  require not text.is_empty()
+  claim 0 < result <= text.size and (result == text.size or text[result - 1] == '\n')
 
-fn Unquoted.find(edit self, buffer: [u8], offsets: [u16], lengths: [u16]) {
+  last = min(text.size, window_size) - 1
+  min(last + text[last..].find_or_end('\n') + 1, text.size)
+}
+
+// The bytes of each line in which the vector code looks for a ballot. Entries past the window's
+// last line are left from earlier ones.
+type Extents { offsets: [u16], lengths: [u16] }
+
+// Holds the extents of a window's lines, without their first and last bytes where both are quotes.
+// That's only the simplest case of the rule `ballot_lines.unquoted`. Any other quote stays in its
+// line, so the vector code doesn't take that for a ballot.
+type QuoteTrimmer { offsets: List<u16> = [], lengths: List<u16> = [] }
+
+fn QuoteTrimmer.trim(edit self, buffer: [u8], offsets: [u16], lengths: [u16]) {
   require buffer.size >= readable_size, offsets.size == lengths.size + 1
   proved require are_lines(buffer, offsets, lengths)
   claim @offsets.size >= lengths.size.round_up(lanes)
@@ -137,6 +137,40 @@ fn Unquoted.find(edit self, buffer: [u8], offsets: [u16], lengths: [u16]) {
     @offsets[line] = start + u16(is_quoted)
     @lengths[line] = length - 2 * u16(is_quoted)
   }
+}
+
+// Makes `papers` one word for each line. `valid` gets a bit for each whose word is its ballot.
+fn pack_lines(
+  buffer: [u8],
+  extents: Extents,
+  lines: Size,
+  separator: u8?,
+  count: CandidateCount,
+  edit valid: List<u8>,
+  edit papers: Papers,
+) {
+  require buffer.size >= readable_size, lines <= window_size
+  require lines.round_up(lanes) <= min(extents.offsets.size, extents.lengths.size)
+  proved require if separator is some(byte) { is_separator(byte) }
+  claim papers.valid.size == lines and papers.invalid == Invalid {}
+  claim valid.size >= 8 * lines.ceil_div(64)
+  claim are_packed(buffer, extents.offsets, extents.lengths, count, papers.valid, valid, lines)
+
+  groups = lines.ceil_div(lanes)
+  papers.valid.grow_to(lanes * groups, 0)
+  papers.invalid = Invalid {}
+  valid.grow_to(groups.round_up(8), 0)
+
+  // The spare lanes of the last group read whatever their old offsets point to.
+  (offsets, lengths) = (extents.offsets[..lanes * groups], extents.lengths[..lanes * groups])
+  edit words = papers.valid[..lanes * groups]
+  if separator is some(byte) {
+    pack_cells(buffer, offsets, lengths, byte, count, edit words, edit valid[..groups])
+  } else {
+    pack_compact(buffer, offsets, lengths, count, edit words, edit valid[..groups])
+  }
+
+  papers.valid.truncate(lines)
 }
 
 // Replaces the words of the lines that aren't in `valid` with whatever those lines really have.
