@@ -11,17 +11,33 @@ import ./ballot_lines {
 import ./candidates { CandidateCount }
 import ./papers { Fault, Invalid, Paper }
 
-pub const max_line_size = 32
+const max_line_size = 32
 
-// Returns a count of one if the line in `text[..size]`, which has no ending, is plainly invalid. It
-// counts nothing for a line that's valid or is skipped, starts with a byte order mark, has just two
-// quotes, or has a control character other than a tab.
-pub inline fn find(text: [u8], size: Size, count: CandidateCount) -> Invalid {
-  require size <= max_line_size <= text.size
-  claim result.total() == 0 or has_no_breaks(text[..size])
-  claim result.total() == 0 or every paper: Paper {
-    paper.number_among([], result) == lines_with(paper, text[..size], count)
+// Adds the line in `text[..size]`, which has no ending, to `invalid` if it's plainly invalid, and
+// returns whether it did. It leaves to the plain reader a line that's too long, is valid or is
+// skipped, starts with a byte order mark, has just two quotes, or has a control character other
+// than a tab.
+pub inline fn try_to_count(
+  edit invalid: Invalid,
+  text: [u8],
+  size: Size,
+  count: CandidateCount,
+) -> Bool {
+  require text.size >= max_line_size
+  claim if result {
+    size <= max_line_size and has_no_breaks(text[..size])
+  } else {
+    invalid == old invalid
   }
+
+  claim if result {
+    every paper: Paper {
+      paper.number_among([], invalid)
+        == paper.number_among([], old invalid) + lines_with(paper, text[..size], count)
+    }
+  }
+
+  if size > max_line_size { return false }
 
   in_line = u32((u64(1) << size) - 1)
   delimiters = in_line & masks.bitmask_x32(k => (text[k] == ',') | (text[k] == '\t'))
@@ -47,7 +63,7 @@ pub inline fn find(text: [u8], size: Size, count: CandidateCount) -> Invalid {
     unknown,
   )
   if has_control or quotes.count_ones() == 2 or text.starts_with(ballot_lines.byte_order_mark) {
-    return Invalid {}
+    return false
   }
 
   // The first mistake is the one that counts.
@@ -58,11 +74,16 @@ pub inline fn find(text: [u8], size: Size, count: CandidateCount) -> Invalid {
   proof masks_show_quotes(line, quotes)
   proof masks_show_a_dash(line, marks, dashes)
   proof fault_is_found(line, known.size, count, is_repeated)
-  Invalid {
+
+  // Faults come in no order, so a branch for each would often be mispredicted.
+  found = Invalid {
     blank: Int(is_dash | ((marks == 0) & (delimiters != 0))),
     repeated_candidate: Int(is_repeated),
     unknown_mark: Int((unknown != 0) & (not is_repeated) & (not is_dash)),
   }
+
+  invalid = invalid.plus(found)
+  found.total() > 0
 }
 
 // Has a bit for each byte that follows a mark, with only spaces between them. In the sum, a mark

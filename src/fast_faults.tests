@@ -2,7 +2,10 @@ import random
 import ./papers { Papers }
 
 fn found_in(line: [u8], count: CandidateCount = 3) -> Invalid {
-  find(concat([line, "AA?,".repeat(8)]), line.size, count)
+  var found = Invalid {}
+  is_counted = try_to_count(edit found, concat([line, "AA?,".repeat(8)]), line.size, count)
+  expect found.total() == Int(is_counted)
+  found
 }
 
 test "the usual mistakes are found without the plain reader" {
@@ -24,6 +27,7 @@ test "any other line is left to the plain reader" {
   expect found_in(each("", " ", "\t\r", "AB", "A, B", "AB\r", "A\nA", "\u{c}A")) == Invalid {}
   expect found_in("\u{feff}" + each("", "A,B", "-", "AA")) == Invalid {}
   expect found_in(each(`""`, `"A,B"`, ` "AA" `)) == Invalid {}
+  expect found_in(",".repeat(max_line_size + 1)) == Invalid {}
 }
 
 test "a mistake is the one that the plain reader finds" (seed: u64, count: CandidateCount) {

@@ -278,23 +278,13 @@ inline fn replace_word(
   claim is_replaced(old papers, papers, line, buffer[start..end], count)
 
   papers.valid.swap_remove(line)
-  found = if length <= fast_faults.max_line_size {
-    fast_faults.find(buffer[start..], length, count)
-  } else {
-    Invalid {}
-  }
-
-  proof {
-    if found.total() > 0 {
-      ending_makes_no_difference(buffer, start, end, length, count)
-    }
+  if fast_faults.try_to_count(edit papers.invalid, buffer[start..], length, count) {
+    proof ending_makes_no_difference(buffer, start, end, length, count)
+    return
   }
 
   proof ballot_lines.feed_adds_nothing(buffer[start..end], count)
-  papers.invalid = papers.invalid.plus(found)
-  if found.total() == 0 {
-    ballot_lines.add_lines(edit papers, buffer[start..end - 1], count)
-  }
+  ballot_lines.add_lines(edit papers, buffer[start..end - 1], count)
 }
 
 // For lines whose letters are run together.
