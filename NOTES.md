@@ -6,7 +6,7 @@
 3. For one seat, nobody wins without more than half of the ballots still in play, and whoever has that many wins. For a board, whoever reaches the quota is elected and stays elected, and no more are elected than there are seats.
 4. Only a candidate in last place is eliminated. For a board, that's last among the hopefuls.
 5. A tie for last place, or for the largest surplus, is settled by the declared rule, and the report always says so.
-6. A withdrawn candidate gets no votes, and the recount goes as if they had never stood.
+6. A withdrawn candidate gets no votes, and the recount goes as if they had never stood, so its tie rule looks at its own rounds.
 7. A sample never decides anything. The report is the same from a file or a pipe, and on any number of cores.
 8. A report is of one version of the file, and never of parts of two. A file that's written to, or even touched, during its count is refused, and if another is renamed over it, the one that was opened is counted. The limit is a write that leaves the file's size and time as they were when the count began, as one that's already under way can.
 9. If an input that can be counted is cut short at any byte, it's either refused or gives the same report as the whole.

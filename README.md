@@ -1,50 +1,95 @@
 # runoff
 
-Counts a ranked election of up to sixteen candidates. The last-place candidate goes out in each round, and their ballots pass to the next choice, until someone has a majority of the ballots still in play. It can also fill several seats, by single transferable vote. It prints every round's totals, transfers and ties, as text or as JSON for a results site.
+runoff counts an association's ranked election, in which each voter puts up to sixteen candidates in order of preference. The candidate in last place goes out in each round, and their ballots pass to the next choice, until someone has a majority of the ballots still in play. It can also fill several seats on a board, by single transferable vote.
 
-    stet build -o tmp/runoff
-    tmp/runoff samples/chair.txt                 # prints samples/chair.report.txt
-    tmp/runoff --json samples/chair.txt          # prints samples/chair.report.json
-    tmp/runoff --withdraw B samples/chair.txt    # recounts without B; repeat it for several
-    tmp/runoff samples/board.txt                 # fills three seats: samples/board.report.txt
-    tmp/runoff --decimals 2 samples/board.txt    # shows its votes with two decimal places
+It prints every round's totals, transfers and ties, as text for members or as JSON for a results site. The counting itself is proved to follow the rules, while handling files and printing the report are only tested. [What's proved](#whats-proved) says just where that line falls.
 
-`--withdraw` takes a letter, and never a name. With no file it reads standard input. It exits with 0 if every seat is filled, 1 if any is left empty, 2 if the input can't be counted, and 3 if the report couldn't be written.
+## A first election
+An election is a text file that names the candidates, says how ties are settled, and then has a line for each ballot. This one is samples/treasurer.txt.
 
-## The election file
-
-    title: Chair, 2027
+    title: Treasurer, 2027
     candidate A: Ada
     candidate B: Bo
     candidate C: Cy
     tie rule: backwards
     lot: CAB
-    ballots: 5
+    ballots: 6
     ABC
-    BA
-    C, B
     A
+    BA
+    BC
+    CB
     -
 
-Of these lines, only the title is optional. Candidates are lettered in order from A. `ballots:` gives the number cast and ends the header, and a file that has any other number of ballots is refused.
+The first voter ranks Ada, then Bo, then Cy. The second ranks only Ada, and the last has left the ballot blank. To count it, build the program and give it the file:
 
-The input's last byte has to be a line feed, or it's refused, since it may have been cut short. Some editors leave that off, so a hand-edited file may be refused too. If you know that it's whole, add a line ending. Let any write to the file finish first, since one that's under way when a count begins can go unnoticed.
+    stet build -o tmp/runoff
+    tmp/runoff samples/treasurer.txt
 
-Each ballot is a line of capital letters, first choice first. Spaces between them are ignored. A ballot is invalid if it's blank, repeats a candidate, or has any other mark, as `A;B` and `A=B` do. It's blank if its only mark is one `-`, as in `-` or `-,,`, or if it's a row of empty cells, with at least one comma or tab. A line of whitespace with no tab is skipped, even if it's a one-column export's blank ballot.
+It prints this report:
 
-If a line has a comma or a tab anywhere, those divide it into cells, and a cell's second letter is an unknown mark, even after a space or as a repeat. So `AB,`, `A B,C` and `C,NA` are invalid, while `ABC` and `A B C` are valid. That leaves a limit: on a line with no comma or tab, a lone word can still be a ranking. With fourteen or more candidates, `BLANK` is a vote for B.
+    Treasurer, 2027
+    Ballots cast: 6
+    Invalid: 1 blank, 0 with a repeated candidate, 0 with an unknown mark
+    Tie rule: earlier rounds from the latest backwards, then the lot C, A, B
 
-Exports get joined, so one byte order mark (U+FEFF) is dropped from the very start of any line after `ballots:`. The rest is read as usual, even if that skips the line. Anywhere else in a ballot, even just after an opening quote, it's an unknown mark.
+    Round 1
+      Ada (A)    2
+      Bo (B)     2
+      Cy (C)     1
+      Active     5
+      Exhausted  0
+      Invalid    1
+      Cast       6
+    Nobody has the 3 needed for a majority.
+    Cy (C) is eliminated, with 1 ballot to transfer:
+      to Bo (B)  1
 
-A line with exactly two double quotes, and no mark, comma or tab outside them, is read as what's between them. So `"A,B"` counts as `A,B` does, and `""` is blank. Any other quote is an unknown mark, as in `"A","B"` or `"A,B",`.
+    Round 2
+      Ada (A)    2
+      Bo (B)     3
+      Active     5
+      Exhausted  0
+      Invalid    1
+      Cast       6
+    Bo (B) is elected, with a majority of the active ballots.
+
+    Rounds with a tie: none
+
+Cy is last in round 1, so the ballot `CB` passes to Bo, who then has three of the five. A ballot is *active* while it counts for someone, and is *exhausted* once everyone that it ranks is out. An *invalid* one, such as the blank, never counts for anyone. In every round, the three add up to the number cast.
+
+## Running a count
+The command is `runoff [--json] [--decimals N] [--withdraw LETTER]... [FILE]`. With no file, it reads standard input.
+
+- `--json` prints [the JSON report](#the-json-report) in place of the text.
+- `--withdraw B`, or `-w B`, recounts as if B had never stood. It takes a letter and never a name, and you can repeat it to withdraw several candidates.
+- `--decimals 2` shows a board's votes with [fewer decimal places](#fewer-decimal-places).
+
+The program exits with 0 if every seat is filled, 1 if any is left empty, 2 if the input can't be counted, and 3 if the report couldn't be written.
+
+There are longer elections to try in samples/, beside their reports:
+
+    tmp/runoff samples/chair.txt           # prints samples/chair.report.txt
+    tmp/runoff --json samples/chair.txt    # prints samples/chair.report.json
+    tmp/runoff samples/board.txt           # prints samples/board.report.txt
+
+## Writing an election file
+The lines down to `ballots:` are the header. Of those in the election above, only the title is optional. Candidates are lettered in order from A. `ballots:` gives the number cast, and a file that has any other number of ballots is refused.
+
+Each ballot is a line of capital letters, with the first choice first. They may be run together, as in `ABC`, or set apart by spaces, commas or tabs. A ballot is invalid as a whole if it's blank, repeats a candidate, or has any other mark, as `A;B` and `A=B` do. One with several mistakes is reported under the first from the left.
+
+The last line needs a line ending, like the others. If your ballots come from a spreadsheet, read [the finer points](#finer-points-of-the-input) too.
+
+### Ties
+`tie rule:` says who goes out when several candidates are level in last place. `lot:` lists every candidate, in an order that you draw before the count.
 
 | Tie rule | Of those tied for last place, it eliminates |
 |-|-|
 | `backwards` | whoever had the fewest votes in the previous round, then in the one before, and so on |
 | `forwards` | whoever had the fewest votes in round 1, then in round 2, and so on |
-| `lot` | whoever is first in `lot:`, which lists every candidate and is drawn before the count |
+| `lot` | whoever is first in the lot |
 
-The lot also settles any tie that the earlier rounds don't. The program draws nothing, so a recount can't come out differently.
+The lot also settles any tie that the earlier rounds don't. The program draws nothing, so counting again can't come out differently. The report names every tie, and says how it was settled.
 
 ## Boards
 To fill several seats, add `seats: N` once, anywhere before `ballots:`. N is from 1 to the number of candidates, and `seats: 1` changes nothing.
@@ -97,6 +142,94 @@ A board's report differs in these ways. samples/board_recount.report.json is one
 - A transfer also has the `votes` that it passes on, and how much of them was `lost` to rounding. Its `ballots` is still a whole number.
 - In a tie for the largest surplus, each comparison has `most` in place of `fewest`.
 
+## Finer points of the input
+### Blank ballots and empty lines
+A ballot is blank if its only mark is one `-`, as in `-` or `-,,`, or if it's a row of empty cells, with at least one comma or tab. A line of whitespace with no tab is skipped, and so is an empty line, even if it's a one-column export's blank ballot.
+
+### Cells
+If a line has a comma or a tab anywhere, those divide it into cells, and a cell's second letter is an unknown mark, even after a space or as a repeat. So `AB,`, `A B,C` and `C,NA` are invalid, while `ABC` and `A B C` are valid. That leaves a limit: on a line with no comma or tab, a lone word can still be a ranking. With fourteen or more candidates, `BLANK` is a vote for B.
+
+### Quotes
+A line with exactly two double quotes, and no mark, comma or tab outside them, is read as what's between them. So `"A,B"` counts as `A,B` does, and `""` is blank. Any other quote is an unknown mark, as in `"A","B"` or `"A,B",`.
+
+### Byte order marks
+Some spreadsheets begin an export with an invisible byte order mark (U+FEFF). Since exports get joined, one is dropped from the very start of any line after `ballots:`. The rest is read as usual, even if that skips the line. Anywhere else in a ballot, even just after an opening quote, it's an unknown mark.
+
+### Input that's cut short, or is still being written
+The input's last byte has to be a line feed, or it's refused, since it may have been cut short. Some editors leave that off, so a hand-edited file may be refused too. If you know that it's whole, add a line ending.
+
+Let any write to the file finish before you count it, since one that's under way when a count begins can go unnoticed.
+
+## What's proved
+A test tries some elections, but a proof, which the compiler checks, covers every one. The proofs are of the vector code that really runs, and of any number of ballots. Their lemmas are in src/proofs/. They cover turning text into ballots, counting those, and rounding a board's figures.
+
+The work around those is only tested: reading the header and the options, passing on every line of the file and every ballot that was read, and writing the report. So below, the header's candidates, seats, tie rule and lot are those that the program read.
+
+Turning a piece of text into ballots always comes to an end, and so does a count. That isn't proved of reading the file. The program isn't proved never to panic, but nothing is printed until the count is complete.
+
+### From a piece of text to its ballots
+These are proved of `Reader.add_lines` in src/fast_lines.stet.
+
+- Each line that has a tab, or more than whitespace, becomes exactly one ballot, and nothing else does. One byte order mark at its very start is dropped first, and a row that's quoted whole is read as what's between the quotes.
+- A valid ballot has the voter's choices in the order that they were written. An invalid one is counted as blank if it has no mark or just one `-`, and otherwise under its first mistake from the left, where a cell's second letter is an unknown mark.
+- A row that has commas or tabs, and two letters with neither between them, counts for nobody.
+- A ballot is the same with a byte order mark before it, unless it already starts with one. With that exception, it's also the same when it's quoted whole, if it has no quote of its own.
+- A row has the same ballot with tabs as with commas, if its cells have no control characters.
+
+### From the ballots that were read to the rounds, for one seat
+These are proved of `count` in src/one_seat.stet, and of its callers.
+
+- In every round, active, exhausted and invalid ballots add up to the number that were read.
+- Squeezing a ballot never changes the order of the names that stay, and neither drops nor adds one.
+- In every round, each ballot counts for its highest choice among those who remain, and is exhausted only if it has none.
+- A transfer says just where the ballots of the candidate who left went. Each round's totals are the last round's plus its transfer.
+- A winner has more than half of the active ballots. Nobody is eliminated while a candidate has that many, and there's no winner exactly when no ballot is active.
+- The eliminated candidate has the fewest votes, and nobody else leaves in that round.
+- A tie is recorded exactly when others are level with them, and names just those who are level. The declared rule picks who goes out, and the record says truly which earlier rounds narrowed the tie, and whether the lot was needed.
+- The first round has everyone who isn't withdrawn, and a withdrawn candidate is in no round and has no votes.
+- The count is among the header's candidates and under its tie rule, and withdraws just those whose letters were given, however the file is read.
+- Two counts of the same ballots agree in every detail, whatever the forecast, the order of the ballots, and how the cores shared them.
+- A wrong forecast never makes a count fail. The file is read again with every ballot kept, and that count needs no forecast.
+
+### From the ballots that were read to the rounds, for a board
+These are proved of `count` in src/boards.stet, and of its callers.
+
+- Every candidate's total, and every transfer, is what following each ballot on its own would give: from its first choice to its highest hopeful at each move, at the value that the method says. No ballot ever gains value.
+- In every round, active, exhausted and invalid votes add up exactly to the number of ballots that were read. Each round's totals are the last round's plus its transfer.
+- Only a surplus loses anything to rounding, and at most 0.00001 for each of its ballots.
+- The quota is the method's, and each round takes the step that the method calls for.
+- Whoever reaches the quota is elected and stays elected, and nobody is elected twice.
+- No more are elected than there are seats. A seat is only empty if too few candidates stand, or no ballot is active in round 1.
+- Ties for last place and for the largest surplus are settled by the declared rule, and recorded as truly as for one seat.
+- The count has the header's seats, candidates and tie rule. The first round has everyone who isn't withdrawn, and a withdrawn candidate has no votes and no seat.
+- Two counts of the same ballots agree in every detail, whatever their order, and however the cores shared them.
+
+### Rounding for `--decimals`
+These are proved in src/figures.stet. That a value is rounded at the decimal place that was asked for is only tested, as is writing its digits in the report.
+
+- A value is rounded to the nearest, and with five places it's unchanged. A half goes up, except in a round's exhausted total. Rounding never puts a candidate ahead of one who has more votes.
+- A round's rounded active, exhausted and invalid totals add up to the number cast. To keep that so, an exact half in the exhausted total goes down.
+
+## What's checked at run time
+The program checks these on every count.
+
+- The input has as many ballots as its header says, and ends with a line feed, or it's refused.
+- The file has the same size and modification time after the count as before it, or it's refused. A write that leaves both as they were isn't noticed. So a write that's already under way when a count begins can go unnoticed, and the report may then mix two versions. Standard input that's already partly read, or is open for writing too, is taken as a pipe and has no such check.
+- Each elimination and withdrawal fits the forecast that the ballots were read with, or they're read again.
+- Before the rounds, no ballot is with someone who isn't a candidate. When a tie is settled, the lot has one of those who are left in it. The program panics if either is false, or if a total overflows.
+
+## What's only tested
+No proof covers these, so they rest on tests alone.
+
+- The header and the options are read correctly, and the reader of ballots is told which letters are candidates'.
+- A file or a pipe is cut into pieces of text so that each line is in just one. Reading on all cores is compared with reading in order, wherever the cuts fall, in any order of turns, and on a failing disk.
+- Input that's cut short is refused, or gives the report of the whole. Small elections are cut at every byte, and read from a pipe, in order and on all cores.
+- A change to the file is noticed. A test rewrites it before each of the program's file operations in turn.
+- Both reports and the exit code show what was counted, including each tie. On generated elections, every line of the text and every field of the JSON is compared with a plain count.
+- `--decimals` changes only a board's figures and its `Rounded:` line, and never who is elected or eliminated, or the exit code. On generated elections, both reports are compared with the five-place ones, shortened digit by digit.
+- The built program gives the same report from a file, from a pipe, and on 1, 2, 3, 7 and 16 cores. test/large.py, which needs Python 3, tries that on six elections of eight to ten million ballots, one of which misleads its sample, and on two boards of ten million, and checks their totals and transfers.
+- A forecast is usually right, and the vector code reads ordinary lines itself. Those only affect time and memory.
+
 ## How it works
 A ballot is one 64-bit word, with a half byte for each place (src/ballots.stet). When its first choice leaves, a vector lookup finds the next name that stays, and a shuffle removes those before it. Ballots are read and squeezed eight at a time.
 
@@ -126,64 +259,18 @@ These are for 100 million ballots among sixteen candidates, on four cores of a X
 
 Each ballot that's kept takes 8 bytes, so one close round can add 100 MB or more. With only AVX2, the first two take twice as long. Lines that are written in some other way, such as `A, B, C` or `A,,B`, go to a plain reader that's over ten times slower.
 
-## What's proved
-The proofs are of the vector code that really runs, and of any number of ballots. Their lemmas are in src/proofs/. They cover turning text into ballots, counting those, and rounding a board's figures.
+## Finding your way in the code
+Each module is a file in src/, and begins by saying what it's for.
 
-The work around those is only tested: reading the header and the options, passing on every line of the file and every ballot that was read, and writing the report. So below, the header's candidates, seats, tie rule and lot are those that the program read.
+| To change | Start with |
+|-|-|
+| the options or the exit codes | main |
+| how the input is opened, sampled and checked | election_files, inputs, large_files |
+| the header | elections |
+| what a ballot's line means | ballot_lines, and then fast_lines and fast_faults, which have to agree with it |
+| a count | one_seat, boards, ties |
+| a report | text_report, summaries, json_report, figures |
 
-**From a piece of text to its ballots** (`Reader.add_lines` in src/fast_lines.stet):
+A module's tests are beside it, and the tests of the whole command are in src/command/, with a file for each subject. The plain counts that they compare it with are src/model.tests and src/board_model.tests. The scripts in test/ run the built program.
 
-- Each line that has a tab, or more than whitespace, becomes exactly one ballot, and nothing else does. One byte order mark at its very start is dropped first, and a row that's quoted whole is read as what's between the quotes.
-- A valid ballot has the voter's choices in the order that they were written. An invalid one is counted as blank if it has no mark or just one `-`, and otherwise under its first mistake from the left, where a cell's second letter is an unknown mark.
-- A row that has commas or tabs, and two letters with neither between them, counts for nobody.
-- A ballot is the same with a byte order mark before it, unless it already starts with one. With that exception, it's also the same when it's quoted whole, if it has no quote of its own.
-- A row has the same ballot with tabs as with commas, if its cells have no control characters.
-
-**From the ballots that were read to the rounds, for one seat** (`count` in src/one_seat.stet, and its callers):
-
-- In every round, active, exhausted and invalid ballots add up to the number that were read.
-- Squeezing a ballot never changes the order of the names that stay, and neither drops nor adds one.
-- In every round, each ballot counts for its highest choice among those who remain, and is exhausted only if it has none.
-- A transfer says just where the ballots of the candidate who left went. Each round's totals are the last round's plus its transfer.
-- A winner has more than half of the active ballots. Nobody is eliminated while a candidate has that many, and there's no winner exactly when no ballot is active.
-- The eliminated candidate has the fewest votes, and nobody else leaves in that round.
-- A tie is recorded exactly when others are level with them, and names just those who are level. The declared rule picks who goes out, and the record says truly which earlier rounds narrowed the tie, and whether the lot was needed.
-- The first round has everyone who isn't withdrawn, and a withdrawn candidate is in no round and has no votes.
-- The count is among the header's candidates and under its tie rule, and withdraws just those whose letters were given, however the file is read.
-- Two counts of the same ballots agree in every detail, whatever the forecast, the order of the ballots, and how the cores shared them.
-- A wrong forecast never makes a count fail. The file is read again with every ballot kept, and that count needs no forecast.
-
-**The same, for a board** (`count` in src/boards.stet, and its callers):
-
-- Every candidate's total, and every transfer, is what following each ballot on its own would give: from its first choice to its highest hopeful at each move, at the value that the method says. No ballot ever gains value.
-- In every round, active, exhausted and invalid votes add up exactly to the number of ballots that were read. Each round's totals are the last round's plus its transfer.
-- Only a surplus loses anything to rounding, and at most 0.00001 for each of its ballots.
-- The quota is the method's, and each round takes the step that the method calls for.
-- Whoever reaches the quota is elected and stays elected, and nobody is elected twice.
-- No more are elected than there are seats. A seat is only empty if too few candidates stand, or no ballot is active in round 1.
-- Ties for last place and for the largest surplus are settled by the declared rule, and recorded as truly as for one seat.
-- The count has the header's seats, candidates and tie rule. The first round has everyone who isn't withdrawn, and a withdrawn candidate has no votes and no seat.
-- Two counts of the same ballots agree in every detail, whatever their order, and however the cores shared them.
-
-Turning a piece of text into ballots always comes to an end, and so does a count. That isn't proved of reading the file. The program isn't proved never to panic, but nothing is printed until the count is complete.
-
-**Rounding for `--decimals`** (src/figures.stet). That a value is rounded at the decimal place that was asked for is only tested, as is writing its digits in the report.
-
-- A value is rounded to the nearest, and with five places it's unchanged. A half goes up, except in a round's exhausted total. Rounding never puts a candidate ahead of one who has more votes.
-- A round's rounded active, exhausted and invalid totals add up to the number cast. To keep that so, an exact half in the exhausted total goes down.
-
-## What's checked at run time
-- The input has as many ballots as its header says, and ends with a line feed, or it's refused.
-- The file has the same size and modification time after the count as before it, or it's refused. A write that leaves both as they were isn't noticed. So a write that's already under way when a count begins can go unnoticed, and the report may then mix two versions. Standard input that's already partly read, or is open for writing too, is taken as a pipe and has no such check.
-- Each elimination and withdrawal fits the forecast that the ballots were read with, or they're read again.
-- Before the rounds, no ballot is with someone who isn't a candidate. When a tie is settled, the lot has one of those who are left in it. The program panics if either is false, or if a total overflows.
-
-## What's only tested
-- Reading the header and the options, and telling the reader which letters are candidates'.
-- Cutting a file or a pipe into pieces of text, so that each line is in just one. Reading on all cores is compared with reading in order, wherever the cuts fall, in any order of turns, and on a failing disk.
-- That input which is cut short is refused, or gives the report of the whole. Small elections are cut at every byte, and read from a pipe, in order and on all cores.
-- That a change to the file is noticed. A test rewrites it before each of the program's file operations in turn.
-- That both reports and the exit code show what was counted, including each tie. On generated elections, every line of the text and every field of the JSON is compared with a plain count.
-- That `--decimals` changes only a board's figures and its `Rounded:` line, and never who is elected or eliminated, or the exit code. On generated elections, both reports are compared with the five-place ones, shortened digit by digit.
-- That the built program gives the same report from a file, from a pipe, and on 1, 2, 3, 7 and 16 cores. test/large.py, which needs Python 3, tries that on six elections of eight to ten million ballots, one of which misleads its sample, and on two boards of ten million, and checks their totals and transfers.
-- That a forecast is usually right, and that the vector code reads ordinary lines itself. Those only affect time and memory.
+A change has to pass `stet prove --thorough`, and then `stet test --thorough --scripts`.

@@ -2,6 +2,8 @@
 // file for each subject.
 import server/scenarios { CommandResult, run_command, start_command, write_file }
 
+const readme: Str = embed "../README.md"
+const treasurer: Str = embed "../samples/treasurer.txt"
 pub const chair: Str = embed "../samples/chair.txt"
 const chair_report: Str = embed "../samples/chair.report.txt"
 const chair_json: Str = embed "../samples/chair.report.json"
@@ -27,6 +29,18 @@ pub fn run_both_ways(election: Str, options: Str = "") -> CommandResult {
 // A report's lines, without the spaces that line up its columns.
 pub fn unpadded_lines(report: Str) -> List<Text> {
   report.lines().map(line => line.words().list().join(" "))
+}
+
+fn as_code_block(text: Str) -> Text {
+  lines = text.lines().map(line => if line.is_empty() { "" } else { "    {line}" })
+  "\n\n{lines.join("\n")}\n\n"
+}
+
+test "README.md shows its first election and report as they are" with scenarios {
+  with_tool(() => {
+    expect readme.contains(as_code_block(treasurer))
+    expect readme.contains(as_code_block(run_both_ways(treasurer).stdout))
+  })
 }
 
 test "the sample election, from a file or from standard input" with scenarios {
