@@ -319,7 +319,6 @@ inline fn find_gaps(words: Words, stages: Bytes, sieve: ProofOnly<Sieve>) -> Wor
     places_in_byte(Ballot(words[k / 8]), k % 8)
   }
 
-  prove every k in 0..64 { high_stages[k] == sieve.stages[high[k]] }
   prove every k in 0..64 { stays[k] == sieve.flags(Ballot(words[k / 8]), k % 8) }
 
   var gaps = words_of(stays)

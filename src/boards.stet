@@ -357,7 +357,6 @@ fn withdraw(
 
     if standing.has(candidate) { continue }
     transfer = held.transfer(candidate, 0, standing)
-    proof one_more_withdrawal(transfers, transfer, held.ballots, standing)
     transfers.push(transfer)
   }
 

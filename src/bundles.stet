@@ -78,9 +78,6 @@ pub fn Bundles.of(take parts: List<Piles>) -> Bundles {
   var all = List<Bundle>(), votes: Worths = [0; max_candidates]
   for at, each in take parts {
     invariant are_in_place(all) and votes.sum() == added_to((old parts)[..at]).size * one_vote
-    invariant every name: Candidate {
-      votes[name] == starting_with(name, added_to((old parts)[..at])).size * one_vote
-    }
 
     spec added = each.added
     _ = tie_up(each.into_stacks(), one_vote, edit all, edit votes, proof_only(added))

@@ -180,11 +180,7 @@ fn deal_all(edit parts: [Piles], departure: Departure) {
   claim added_to(parts) == added_to(old parts)
   claim every at, each in parts { is_dealt((old parts)[at], each, departure) }
 
-  parts.parallel_each((at, edit each) => {
-    invariant every rest in at..parts.size { identical(parts[rest], (old parts)[rest]) }
-
-    each.deal(departure)
-  })
+  parts.parallel_each((at, edit each) => each.deal(departure))
 }
 
 fn add_up_moves(parts: [Piles], departure: Departure, ballots: Size) -> Transfer {

@@ -179,7 +179,6 @@ inline fn LineStarts.fill_quads(edit self, used: Size, ending: Ending, depth: In
 
   var bases = [u16(0); 4 * lanes]
   for k in 0..4 * lanes { bases[k] = u16(64 * (k / 4)) + ending.size }
-  prove every k in 0..4 * lanes { bases[k] == 64 * (k / 4) + ending.size }
 
   for group in 0..used.ceil_div(lanes) {
     invariant every block in 0..lanes * group {

@@ -158,7 +158,10 @@ pub fn count(
   var rounds = List<Round>()
   loop {
     decreases continuing.size
+
+    // The ledger's totals are those of a fresh count among the candidates who continue.
     invariant ledger.ballots() == ballots and is_settled(ledger, continuing)
+
     invariant if rounds.last() is some(last) {
       last.leads_to(continuing, ledger.votes, ledger.exhausted) and rounds[0].continuing == standing
     } else {

@@ -143,7 +143,6 @@ inline fn move_handful(
     decreases ballots.last_stage - passes
     invariant moving <= handful.size and (moving == 0 or passes < ballots.last_stage)
     invariant every ballot in handful[..moving] { sieve.stages[ballot.place(0)] >= passes }
-    invariant are_in_place(stacks, forecast)
     invariant every question: Question {
       if question.is_open(forecast, []) {
         question.answer_from(forecast, moves.made, stacks) + question.answer(handful[..moving])
@@ -344,9 +343,5 @@ fn stack(edit stacks: Stacks, handful: [Ballot], forecast: ProofOnly<Forecast>) 
     question.answer_in(stacks) == question.answer_in(old stacks) + question.answer(handful)
   }
 
-  for ballot in handful {
-    invariant are_in_place(stacks, forecast)
-
-    stacks[ballot.first_choice()].push(ballot)
-  }
+  for ballot in handful { stacks[ballot.first_choice()].push(ballot) }
 }

@@ -203,6 +203,8 @@ fn TieRule.settle(self, extreme: Extreme, tied: [Candidate], earlier: [Totals]) 
   steps = if @method is :lot { 0 } else { earlier.size }
   for step in 0..steps {
     invariant left == still_tied(@method, extreme, tied, earlier, step) and not left.is_empty()
+
+    // The record has just the rounds so far that narrowed the tie.
     invariant comparisons.map(each => each.told())
       == narrowings(@method, extreme, tied, earlier, step)
 

@@ -37,8 +37,10 @@ pub proof fn one_more_byte(line: [u8], at: Int, in_cells: Bool, count: Candidate
     first_mistake(marks_read(line, in_cells), count) == fault
   }
 
-  // Later bytes only add marks, and those can't undo a mistake.
+  // Later bytes only add marks.
   marks_only_grow(line, at + 1, in_cells)
+
+  // Those can't undo a mistake.
   first_mistake_stands(marks_read(line, in_cells), after.size, count)
 }
 

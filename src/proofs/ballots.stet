@@ -198,8 +198,5 @@ proof fn pairs_are_places(row: [u8; 16], pairs: [u8; 8], ballot: Ballot) {
   require every k in 0..16 { row[k] < 16 }
   require every k in 0..8 { pairs[k] == row[2 * k] | (row[2 * k + 1] <<% 4) }
   require ballot == Ballot(pairs.load_le64(0))
-  claim every k in 0..16 { ballot.place(k) == row[k] } by {
-    places_in_byte(ballot, k / 2)
-    prove byte_of(u64(ballot), k / 2) == pairs[k / 2]
-  }
+  claim every k in 0..16 { ballot.place(k) == row[k] } by { places_in_byte(ballot, k / 2) }
 }

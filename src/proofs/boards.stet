@@ -105,18 +105,6 @@ proof fn quotas_add_up(winners: [Candidate], votes: Worths, quota: Worth, end: I
   }
 }
 
-proof fn one_more_withdrawal(
-  earlier: [Transfer],
-  next: Transfer,
-  all: [Ballot],
-  standing: [Candidate],
-) {
-  require are_withdrawals(earlier, all, next.handover.from, standing)
-  require next.handover.kept == 0, next.handover.hopefuls == standing, next.adds_up()
-  require next.moves(all, handovers_in(earlier, []))
-  claim are_withdrawals(earlier + [next], all, next.handover.from + 1, standing)
-}
-
 proof fn one_more_fair_round(earlier: [Round], next: Round, terms: Terms) {
   all = earlier + [next]
 

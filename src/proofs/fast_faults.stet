@@ -215,8 +215,4 @@ proof fn fault_is_found(line: [u8], known: Int, count: CandidateCount, is_repeat
   if known < line.size {
     ballot_lines.one_more_byte(line, known, has_cells(line), count)
   }
-
-  prove if known < line.size and not is_repeated {
-    ballot_lines.first_mistake(marks, count) == :unknown_mark
-  }
 }

@@ -41,8 +41,6 @@ proof fn rounds_agree(
 
   if a.decision is :eliminated(one, tie) and b.decision is :eliminated(other, other_tie) {
     prove a.votes[one.from] == a.votes[other.from]
-    prove a.continuing.filter(each => a.votes[each] == a.votes[one.from])
-      == b.continuing.filter(each => b.votes[each] == b.votes[other.from])
     if tie is some(told) and other_tie is some(other_told) {
       ties.explained_ties_agree(rule, told, other_told, earlier)
     }

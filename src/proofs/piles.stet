@@ -102,7 +102,6 @@ proof fn early_move_keeps_answer(
     } else if not departure.before.has(first) {
       ballots.squeezing_keeps_order(sieve, ballot, departure.before)
       ballots.squeezing_keeps_order(sieve, ballot, departure.after)
-      ballots.has_no_favorite(ballot, departure.before)
     }
   }
 }
