@@ -211,7 +211,7 @@ These are proved in src/figures.stet. That a value is rounded at the decimal pla
 - A round's rounded active, exhausted and invalid totals add up to the number cast. To keep that so, an exact half in the exhausted total goes down.
 
 ## What's checked at run time
-The program checks these on every count.
+The program checks these as it counts.
 
 - The input has as many ballots as its header says, and ends with a line feed, or it's refused.
 - The file has the same size and modification time after the count as before it, or it's refused. A write that leaves both as they were isn't noticed. So a write that's already under way when a count begins can go unnoticed, and the report may then mix two versions. Standard input that's already partly read, or is open for writing too, is taken as a pipe and has no such check.

@@ -10,8 +10,8 @@ pub data Layout { ending: Ending, separator: u8?, has_quotes: Bool, has_long_lin
 
 pub const sample_size = 256
 
-// Rows of cells have a separator in fewer bytes than this. Even `A,B` with CR LF has one in five,
-// while a few such rows among letters that are run together don't come close.
+// Lines are taken for rows of cells if more than one byte in this many is a separator. Even `A,B`
+// with CR LF has one in five, while a few such rows among letters that are run together fall short.
 const bytes_per_separator = 6
 
 // `LineStarts` is quicker if few of its 64-byte blocks have more than four lines. That's 16 bytes
